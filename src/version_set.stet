@@ -12,3 +12,37 @@ pub fn VersionSet.add(edit self, version: Size) { @words[version / 64] |= u64(1)
 pub fn VersionSet.add_all(edit self, other: VersionSet) {
   for at, word in other.words { @words[at] |= word }
 }
+
+// One of a VersionSet's words, which isn't zero.
+type Word { at: Size, bits: u64 }
+
+// A set that only stores the words that have members. Few versions accept a given argument, so
+// narrowing by the later arguments takes a word or two, however many versions there are.
+pub type SparseSet { words: List<Word> }
+
+pub fn SparseSet.empty() -> SparseSet { SparseSet { words: [] } }
+
+pub fn SparseSet.full(version_count: Size) -> SparseSet {
+  words = List.filled_by(version_count.ceil_div(64), at => {
+    members = min(version_count - at * 64, 64)
+    Word { at, bits: u64.max_value() >> (64 - members) }
+  })
+
+  SparseSet { words }
+}
+
+pub fn SparseSet.count(self) -> Int { @words.sum(word => Int(word.bits.count_ones())) }
+
+pub fn SparseSet.last(self) -> Int? {
+  word = try @words.last()
+  word.at * 64 + word.bits.bit_width() - 1
+}
+
+// Replaces the members with those that `a` and `b` share. It reuses this set's memory.
+pub fn SparseSet.set_to_shared(edit self, a: SparseSet, b: VersionSet) {
+  @words.clear()
+  for word in a.words {
+    bits = word.bits & b.words[word.at]
+    if bits != 0 { @words.push(Word { at: word.at, bits }) }
+  }
+}

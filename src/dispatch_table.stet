@@ -1,0 +1,106 @@
+// One function's compressed table. It has an axis for each argument position, and a cell for each
+// combination of groups.
+//
+// Versions are numbered in the order of their signatures, and not in the order they were added, so
+// the same versions always make the same table. A subtype has a greater id than its ancestors, so a
+// version also comes after all those that it's more specific than.
+import ./groups { Grouping, Groups, group_types }
+import ./hierarchy { Hierarchy, TypeId }
+import ./version_set { SparseSet }
+
+const no_choice: u32 = 0xffff_ffff
+
+// The stride is how many cells apart two neighboring groups are.
+type Axis { groups: Groups, stride: Size }
+
+pub type DispatchTable {
+  pub readonly arity: u8,
+  // At `id * arity + position` is the type's group times the stride, so a lookup only has to add.
+  offsets: List<u32>,
+  // Each is the number of the chosen version, or no_choice.
+  cells: List<u32>,
+  axes: List<Axis>,
+  pub readonly signatures: List<List<TypeId>>,
+}
+
+pub fn DispatchTable.new(
+  hierarchy: Hierarchy,
+  arity: u8,
+  take signatures: List<List<TypeId>>,
+) -> DispatchTable {
+  require every at in 1..signatures.size { signatures[at - 1] < signatures[at] }
+
+  groupings = List.filled_by(arity, position => {
+    group_types(hierarchy, signatures.map(signature => signature[position]))
+  })
+
+  group_counts = groupings.map(grouping => grouping.groups.count())
+  var offsets = List.filled(hierarchy.types.size * arity, u32(0))
+  var axes = List<Axis>()
+  for position, grouping in take groupings {
+    Grouping { groups, group_of_type } = take grouping
+    stride = product(group_counts[position + 1..])
+    for id, group in group_of_type { offsets[id * arity + position] = u32(group * stride) }
+    axes.push(Axis { groups, stride })
+  }
+
+  var built = DispatchTable { arity, offsets, cells: [], axes, signatures }
+  built.fill_cells(product(group_counts))
+  built
+}
+
+// Returns the number of the version to run, given each argument's type by its position.
+pub inline fn DispatchTable.choose(self, type_at: fn(Int) -> TypeId) -> u32? {
+  var at = 0
+  for position in 0..Int(@arity) { at += @offset(type_at(position), position) }
+  version = @cells[at]
+  if version == no_choice { none } else { version }
+}
+
+fn DispatchTable.offset(self, id: TypeId, position: Int) -> u32 {
+  @offsets[Int(id) * @arity + position]
+}
+
+fn DispatchTable.group(self, id: TypeId, position: Int) -> Int {
+  @offset(id, position) / @axes[position].stride
+}
+
+fn DispatchTable.applicable(self, types: [TypeId]) -> SparseSet {
+  var versions = SparseSet.full(@signatures.size), narrowed = SparseSet.empty()
+  for position, axis in @axes {
+    narrowed.set_to_shared(versions, axis.groups.candidates(@group(types[position], position)))
+    swap(edit versions, edit narrowed)
+  }
+
+  versions
+}
+
+fn DispatchTable.fill_cells(edit self, cell_count: Size) {
+  // A version is at least as specific as exactly the ones that apply to its own signature.
+  beaten_counts = @signatures.map(signature => @applicable(signature).count())
+  @cells = List.filled(cell_count, no_choice)
+  fill(@axes, SparseSet.full(@signatures.size), beaten_counts, edit @cells)
+}
+
+// Fills the block of cells that `axes` span, given the versions that the earlier axes have left.
+fn fill(axes: [Axis], applicable: SparseSet, beaten_counts: [Int], edit cells: [u32]) {
+  last = applicable.last() else return
+  axis = axes.first() else {
+    // Only the last version can be the most specific. All those that it beats apply here too, so
+    // counting them shows whether it beats every one that does.
+    if beaten_counts[last] == applicable.count() { cells[0] = u32(last) }
+    return
+  }
+
+  var narrowed = SparseSet.empty()
+  for group in 0..axis.groups.count() {
+    narrowed.set_to_shared(applicable, axis.groups.candidates(group))
+    fill(axes[1..], narrowed, beaten_counts, edit cells.chunk(group, axis.stride))
+  }
+}
+
+fn product(counts: [Size]) -> Size {
+  var total = 1
+  for count in counts { total *= count }
+  total
+}
