@@ -57,6 +57,19 @@ pub inline fn DispatchTable.choose(self, type_at: fn(Int) -> TypeId) -> u32? {
   if version == no_choice { none } else { version }
 }
 
+// Returns the applicable versions that no other applicable one is more specific than, in order.
+// Only a failed call needs them, so they aren't stored.
+pub fn DispatchTable.most_specific(self, types: [TypeId]) -> List<Int> {
+  var remaining = @applicable(types), found = List<Int>()
+  while remaining.last() is some(version) {
+    found.push(version)
+    remaining.remove_all(@applicable(@signatures[version]))
+  }
+
+  found.reverse()
+  found
+}
+
 fn DispatchTable.offset(self, id: TypeId, position: Int) -> u32 {
   @offsets[Int(id) * @arity + position]
 }

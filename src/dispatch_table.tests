@@ -1,7 +1,7 @@
 import random
 import ./model { Model, ids, random_model }
 
-test "every cell has the model's choice" (seed: u32) {
+test "every cell has the model's choice and rivals" (seed: u32) {
   var rng = random.new(seed)
   arity = u8(rng.below(4))
   world = random_model(edit rng, rng.between(1, if arity == 3 { 7 } else { 14 }))
@@ -10,6 +10,9 @@ test "every cell has the model's choice" (seed: u32) {
   for call in world.every_call(arity) {
     chosen = built.choose(position => call[position]).map(version => copy signatures[version])
     expect chosen == world.choice(signatures, call)
+
+    rivals = built.most_specific(call).map(version => copy signatures[version])
+    expect rivals == world.unbeaten(signatures, call)
   }
 }
 

@@ -23,6 +23,13 @@ pub fn Model.choice(self, signatures: [List<TypeId>], call: [TypeId]) -> List<Ty
   applicable.first_where(signature => applicable.all(other => @is_as_specific(signature, other)))
 }
 
+pub fn Model.unbeaten(self, signatures: [List<TypeId>], call: [TypeId]) -> List<List<TypeId>> {
+  applicable = signatures.filter(signature => @is_as_specific(call, signature))
+  applicable.filter(signature => {
+    not applicable.any(other => other != signature and @is_as_specific(other, signature))
+  })
+}
+
 pub fn ids(numbers: [Int]) -> List<TypeId> { numbers.map(number => TypeId(number)) }
 
 pub fn Model.types(self) -> List<TypeId> { List.filled_by(@parents.size, id => TypeId(id)) }

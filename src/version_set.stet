@@ -46,3 +46,12 @@ pub fn SparseSet.set_to_shared(edit self, a: SparseSet, b: VersionSet) {
     if bits != 0 { @words.push(Word { at: word.at, bits }) }
   }
 }
+
+pub fn SparseSet.remove_all(edit self, other: SparseSet) {
+  for removed in other.words {
+    place = @words.partition_point(word => word.at < removed.at)
+    if edit @words.get(place) is some(word) and word.at == removed.at { word.bits &= ~removed.bits }
+  }
+
+  @words.retain(word => word.bits != 0)
+}
