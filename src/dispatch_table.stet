@@ -49,6 +49,26 @@ pub fn DispatchTable.new(
   built
 }
 
+// Takes in the hierarchy's newest type. The table is only rebuilt if that needs a new group.
+pub fn DispatchTable.add_type(edit self, hierarchy: Hierarchy) {
+  parents = hierarchy.types[hierarchy.types.size - 1].parents
+  for position in 0..Int(@arity) {
+    offset = @offset_under(parents, position) else {
+      self = DispatchTable(hierarchy, @arity, @signatures.take())
+      return
+    }
+
+    @offsets.push(offset)
+  }
+}
+
+fn DispatchTable.offset_under(self, parents: [TypeId], position: Int) -> u32? {
+  if parents is [parent] { return @offset(parent, position) }
+  axis = @axes[position]
+  group = try axis.groups.group_under(parents, parent => @group(parent, position))
+  u32(group * axis.stride)
+}
+
 // Returns the number of the version to run, given each argument's type by its position.
 pub inline fn DispatchTable.choose(self, type_at: fn(Int) -> TypeId) -> u32? {
   var at = 0

@@ -30,3 +30,21 @@ test "versions on either side of a word's edge are told apart" {
 }
 
 expect DispatchTable(Hierarchy(), 2, []).cells.is_empty()
+
+test "a table that takes in new types equals one that's built afresh" (seed: u32) {
+  var rng = random.new(seed)
+  arity = u8(rng.below(4))
+  var world = random_model(edit rng, rng.below(8))
+  signatures = if world.parents.is_empty() {
+    []
+  } else {
+    world.random_signatures(edit rng, arity).sorted()
+  }
+
+  var grown = DispatchTable(world.hierarchy(), arity, signatures)
+  for _ in 0..8 {
+    world.parents.push(world.random_parents(edit rng))
+    grown.add_type(world.hierarchy())
+    expect grown == DispatchTable(world.hierarchy(), arity, signatures)
+  }
+}

@@ -40,6 +40,11 @@ pub fn group_types(hierarchy: Hierarchy, named: [TypeId]) -> Grouping {
   Grouping { groups, group_of_type }
 }
 
+// Returns the group of a new type, or none if its parents' candidates make a new combination.
+pub fn Groups.group_under(self, parents: [TypeId], group_of: fn(TypeId) -> Int) -> Int? {
+  @by_candidates.position(@inherited(parents, group_of))
+}
+
 fn Groups.inherited(self, parents: [TypeId], group_of: fn(TypeId) -> Int) -> VersionSet {
   var candidates = VersionSet.empty(@version_count)
   for parent in parents { candidates.add_all(@candidates(group_of(parent))) }
