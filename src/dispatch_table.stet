@@ -90,6 +90,8 @@ pub fn DispatchTable.most_specific(self, types: [TypeId]) -> List<Int> {
   found
 }
 
+pub fn DispatchTable.group_counts(self) -> List<Size> { @axes.map(axis => axis.groups.count()) }
+
 fn DispatchTable.offset(self, id: TypeId, position: Int) -> u32 {
   @offsets[Int(id) * @arity + position]
 }

@@ -25,7 +25,7 @@ pub fn Model.choice(self, signatures: [List<TypeId>], call: [TypeId]) -> List<Ty
 
 pub fn Model.unbeaten(self, signatures: [List<TypeId>], call: [TypeId]) -> List<List<TypeId>> {
   applicable = signatures.filter(signature => @is_as_specific(call, signature))
-  applicable.filter(signature => {
+  applicable.sorted().filter(signature => {
     not applicable.any(other => other != signature and @is_as_specific(other, signature))
   })
 }

@@ -1,0 +1,119 @@
+import random
+import ./model { Model, ids, random_model }
+
+fn outcome(shapes: Dispatcher<Text>, function: FunctionId, types: [TypeId]) -> Text {
+  shapes.select(function, types) catch e { return "{e}" }
+}
+
+test "an ambiguous call lists its rivals, until a version settles it" {
+  var shapes = Dispatcher<Text>.new()
+  shape = shapes.add_type("Shape")
+  circle = shapes.add_type("Circle", [shape])
+  sound = shapes.add_type("Sound")
+  hit = shapes.add_function("hit", 2)
+  shapes.add_version(hit, [circle, shape], "left")
+  shapes.add_version(hit, [shape, shape], "fallback")
+  shapes.add_version(hit, [shape, circle], "right")
+
+  expect outcome(shapes, hit, [shape, shape]) == "fallback"
+  expect outcome(shapes, hit, [circle, shape]) == "left"
+  expect outcome(shapes, hit, [circle, sound]) == "no version applies to hit(Circle, Sound)"
+  expect outcome(shapes, hit, [circle]) == "hit takes 2 arguments, not 1"
+  expect outcome(shapes, hit, [circle, circle])
+    == "hit(Circle, Circle) is ambiguous between hit(Shape, Circle) and hit(Circle, Shape)"
+
+  shapes.add_version(hit, [circle, circle], "both")
+  ball = shapes.add_type("Ball", [circle])
+  expect outcome(shapes, hit, [ball, circle]) == "both"
+  expect shapes.group_counts(hit) == [3, 3]
+}
+
+test "a batch with a bad version adds nothing" {
+  var shapes = Dispatcher<Text>.new()
+  shape = shapes.add_type("Shape")
+  circle = shapes.add_type("Circle", [shape])
+  area = shapes.add_function("area", 1)
+  shapes.add_version(area, [shape], "first")
+
+  before = copy shapes
+  (signature, expected) = each(
+    ([shape].list(), "area(Shape) can't be defined twice"),
+    ([circle].list(), "area(Circle) can't be defined twice"),
+    ([shape, shape].list(), "area takes 1 argument, not 2"),
+  )
+
+  var message = ""
+  good = Version<Text> { signature: [circle], body: "good" }
+  shapes.add_versions(area, [good, Version { signature, body: "bad" }]) catch e { message = "{e}" }
+  expect message == expected and shapes == before
+}
+
+// Each body is its own signature, so a choice shows which version it was.
+type Echo = Dispatcher<List<TypeId>>
+
+fn echo_versions(signatures: [List<TypeId>]) -> List<Version<List<TypeId>>> {
+  signatures.map(signature => Version { signature, body: copy signature })
+}
+
+fn expect_as_model(echo: Echo, function: FunctionId, world: Model, signatures: [List<TypeId>]) {
+  for call in world.every_call(echo.function(function).choices.arity) {
+    expected = world.choice(signatures, call)
+    body = echo.select(function, call) catch e {
+      unbeaten = world.unbeaten(signatures, call)
+      expect expected is none
+      expect match e {
+        NoVersion(missing) => missing.call.types == call and unbeaten.is_empty()
+        Ambiguous(tie) =>
+          unbeaten.size >= 2 and tie.rivals.map(rival => copy rival.types) == unbeaten
+        WrongArity(_) => false
+      }
+
+      continue
+    }
+
+    expect expected == body
+  }
+}
+
+test "types and versions may be added in any mix" (seed: u32) {
+  var rng = random.new(seed), world = Model { parents: [[]] }, echo = Echo.new()
+  functions = [0, 1, 2, 3].map(arity => echo.add_function("f", u8(arity)))
+  _ = echo.add_type("Root")
+
+  var defined = List.filled(functions.size, List<List<TypeId>>())
+  for _ in 0..6 {
+    parents = world.random_parents(edit rng)
+    _ = echo.add_type("T", parents)
+    world.parents.push(parents)
+
+    for _ in 0..rng.below(8) {
+      arity = rng.below(functions.size)
+      signature = world.random_types(edit rng, arity)
+      if defined[arity].has(signature) {
+        expect echo.add_version(functions[arity], signature, []) fails DuplicateVersion { .. }
+      } else {
+        echo.add_version(functions[arity], signature, signature)
+        defined[arity].push(signature)
+      }
+    }
+
+    for arity, function in functions { expect_as_model(echo, function, world, defined[arity]) }
+  }
+}
+
+test "the order and batching of versions leave no trace" (seed: u32) {
+  var rng = random.new(seed), together = Echo.new()
+  world = random_model(edit rng, rng.between(1, 12))
+  for parents in world.parents { _ = together.add_type("T", parents) }
+  arity = u8(rng.between(1, 3))
+  function = together.add_function("f", arity)
+
+  var piecemeal = copy together, signatures = world.random_signatures(edit rng, arity)
+  together.add_versions(function, echo_versions(signatures))
+  rng.shuffle(edit signatures)
+  for batch in signatures.chunks(rng.between(1, 9)) {
+    piecemeal.add_versions(function, echo_versions(batch))
+  }
+
+  expect piecemeal == together
+}

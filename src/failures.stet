@@ -1,0 +1,35 @@
+// Why a call or a definition was refused.
+import ./hierarchy { TypeId }
+
+// The types of a call or a version, with a text for people such as "collide(Circle, Shape)".
+pub data Signature { types: List<TypeId>, text: Text }
+
+// No version accepts the call's arguments.
+pub data NoVersion { call: Signature }
+
+// Several versions accept the call's arguments, and none is the most specific. The rivals are the
+// ones that no other is more specific than, in the order of their types' ids.
+pub data Ambiguous { call: Signature, rivals: List<Signature> }
+
+pub data WrongArity { function: Text, expected: Int, given: Int }
+pub data DuplicateVersion { signature: Signature }
+
+NoVersion is Shown {
+  fn text(self) -> Text { "no version applies to {@call.text}" }
+}
+
+Ambiguous is Shown {
+  fn text(self) -> Text {
+    "{@call.text} is ambiguous between {@rivals.map(rival => rival.text).join(" and ")}"
+  }
+}
+
+WrongArity is Shown {
+  fn text(self) -> Text {
+    "{@function} takes {@expected.with_noun("argument", "arguments")}, not {@given}"
+  }
+}
+
+DuplicateVersion is Shown {
+  fn text(self) -> Text { "{@signature.text} can't be defined twice" }
+}
