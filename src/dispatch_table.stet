@@ -10,6 +10,12 @@ import ./version_set { SparseSet }
 
 const no_choice: u32 = 0xffff_ffff
 
+// An offset is a u32, so it can't reach any more cells than this.
+pub const addressable_cells = 1 << 32
+
+pub type CellLimit = Int where 1 <= it <= addressable_cells
+pub data TooManyCells {}
+
 // The stride is how many cells apart two neighboring groups are.
 type Axis { groups: Groups, stride: Size }
 
@@ -27,6 +33,7 @@ pub fn DispatchTable.new(
   hierarchy: Hierarchy,
   arity: u8,
   take signatures: List<List<TypeId>>,
+  max_cells: CellLimit = addressable_cells,
 ) -> DispatchTable {
   require every at in 1..signatures.size { signatures[at - 1] < signatures[at] }
 
@@ -35,6 +42,8 @@ pub fn DispatchTable.new(
   })
 
   group_counts = groupings.map(grouping => grouping.groups.count())
+  if not fits(group_counts, max_cells) { fail TooManyCells {} }
+
   var offsets = List.filled(hierarchy.types.size * arity, u32(0))
   var axes = List<Axis>()
   for position, grouping in take groupings {
@@ -49,12 +58,26 @@ pub fn DispatchTable.new(
   built
 }
 
+pub fn DispatchTable.has_room_for_type(self, parents: [TypeId], max_cells: CellLimit) -> Bool {
+  if parents.size == 1 { return true }
+
+  var counts = @group_counts()
+  for position, edit count in counts {
+    if @offset_under(parents, position) is none { count += 1 }
+  }
+
+  fits(counts, max_cells)
+}
+
 // Takes in the hierarchy's newest type. The table is only rebuilt if that needs a new group.
 pub fn DispatchTable.add_type(edit self, hierarchy: Hierarchy) {
   parents = hierarchy.types[hierarchy.types.size - 1].parents
   for position in 0..Int(@arity) {
     offset = @offset_under(parents, position) else {
-      self = DispatchTable(hierarchy, @arity, @signatures.take())
+      self = DispatchTable(hierarchy, @arity, @signatures.take()) catch _ {
+        panic("the caller has asked has_room_for_type")
+      }
+
       return
     }
 
@@ -132,6 +155,17 @@ fn fill(axes: [Axis], applicable: SparseSet, beaten_counts: [Int], edit cells: [
     narrowed.set_to_shared(applicable, axis.groups.candidates(group))
     fill(axes[1..], narrowed, beaten_counts, edit cells.chunk(group, axis.stride))
   }
+}
+
+// It stops early, since the whole product could overflow.
+fn fits(group_counts: [Size], max_cells: CellLimit) -> Bool {
+  var cells: i128 = 1
+  for count in group_counts {
+    cells *= count
+    if cells > max_cells { return false }
+  }
+
+  true
 }
 
 fn product(counts: [Size]) -> Size {

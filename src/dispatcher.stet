@@ -2,8 +2,8 @@
 //
 // An id only has a meaning in the dispatcher that it came from. Another one panics if the id is out
 // of its range, and otherwise takes it for one of its own.
-import ./dispatch_table { DispatchTable }
-import ./failures { Ambiguous, DuplicateVersion, NoVersion, Signature, WrongArity }
+import ./dispatch_table { CellLimit, DispatchTable, addressable_cells }
+import ./failures { Ambiguous, DuplicateVersion, NoVersion, Signature, TableTooLarge, WrongArity }
 import ./hierarchy { Hierarchy, TypeId }
 
 pub type FunctionId = distinct u32
@@ -14,12 +14,31 @@ pub data Version<Body: Owned> { signature: List<TypeId>, body: Body }
 // The bodies are in the order of the table's signatures.
 type Function<Body: Owned> { name: Text, choices: DispatchTable, bodies: List<Body> }
 
-pub type Dispatcher<Body: Owned> { hierarchy: Hierarchy, functions: List<Function<Body>> }
+pub type Dispatcher<Body: Owned> {
+  hierarchy: Hierarchy,
+  functions: List<Function<Body>>,
+  max_cells: CellLimit,
+}
 
-pub fn Dispatcher.new() -> Dispatcher<Body> { Dispatcher { hierarchy: Hierarchy(), functions: [] } }
+// A table has a cell of four bytes for each combination of groups, so a few versions with many
+// arguments can need a huge one. A definition is refused if any table would exceed `max_cells`.
+pub fn Dispatcher.new(max_cells: CellLimit = addressable_cells) -> Dispatcher<Body> {
+  Dispatcher { hierarchy: Hierarchy(), functions: [], max_cells }
+}
 
 // Adds a subtype of each of `parents`. Existing versions apply to it at once.
-pub fn Dispatcher.add_type(edit self, name: Str, parents: [TypeId] = []) -> TypeId {
+pub fn Dispatcher.add_type(edit self, name: Str, parents: [TypeId] = []) -> TypeId
+    fails TableTooLarge {
+  require parents.all(parent => @has_type(parent))
+
+  claim if fails { identical(self, old self) }
+
+  for function in @functions {
+    if not function.choices.has_room_for_type(parents, @max_cells) {
+      fail TableTooLarge { function: function.name, max_cells: @max_cells }
+    }
+  }
+
   id = @hierarchy.add(name, parents)
   for edit function in @functions { function.choices.add_type(@hierarchy) }
   id
@@ -28,19 +47,20 @@ pub fn Dispatcher.add_type(edit self, name: Str, parents: [TypeId] = []) -> Type
 // Adds a function that has no versions yet.
 pub fn Dispatcher.add_function(edit self, name: Str, arity: u8) -> FunctionId {
   id = FunctionId(@functions.size)
-  @functions.push(Function { name, choices: DispatchTable(@hierarchy, arity, []), bodies: [] })
+  choices = DispatchTable(@hierarchy, arity, []) catch _ { panic("an empty table needs one cell") }
+  @functions.push(Function { name, choices, bodies: [] })
   id
 }
 
 // Adds a version, and rebuilds its function's table.
 pub fn Dispatcher.add_version(edit self, function: FunctionId, signature: [TypeId], take body: Body)
-    fails DuplicateVersion | WrongArity {
+    fails DuplicateVersion | TableTooLarge | WrongArity {
   @add_versions(function, [Version { signature, body }])
 }
 
 // Adds all of the versions with one rebuild, or fails and adds none.
 pub fn Dispatcher.add_versions(edit self, function: FunctionId, take versions: List<Version<Body>>)
-    fails DuplicateVersion | WrongArity {
+    fails DuplicateVersion | TableTooLarge | WrongArity {
   require versions.all(version => version.signature.all(id => @has_type(id)))
 
   claim if fails { identical(self, old self) }
@@ -61,7 +81,12 @@ pub fn Dispatcher.add_versions(edit self, function: FunctionId, take versions: L
   }
 
   edit changed = @functions[Int(function)]
-  changed.choices = DispatchTable(@hierarchy, changed.choices.arity, signatures)
+  changed.choices = DispatchTable(
+    @hierarchy, changed.choices.arity, signatures, @max_cells,
+  ) catch _ {
+    fail TableTooLarge { function: changed.name, max_cells: @max_cells }
+  }
+
   for version in take versions {
     place = changed.choices.signatures.partition_point(other => other < version.signature)
     changed.bodies.insert(place, version.body)

@@ -48,6 +48,34 @@ test "a batch with a bad version adds nothing" {
   expect message == expected and shapes == before
 }
 
+test "a table may reach max_cells, and a version or type that would pass it changes nothing" {
+  var zoo = Dispatcher<Int>.new(max_cells: 3)
+  swimmer = zoo.add_type("Swimmer")
+  flier = zoo.add_type("Flier")
+  walker = zoo.add_type("Walker")
+  fish = zoo.add_type("Fish", [swimmer])
+  feed = zoo.add_function("feed", 1)
+  travel = zoo.add_function("travel", 1)
+  zoo.add_version(feed, [swimmer], 0)  // This table comes first, and has room.
+  for id in [swimmer, flier, walker] { zoo.add_version(travel, [id], 0) }
+
+  before = copy zoo
+  expect zoo.add_version(travel, [fish], 0) fails TableTooLarge { function: "travel", max_cells: 3 }
+  expect zoo.add_type("Duck", [swimmer, flier]) fails TableTooLarge { function: "travel", .. }
+  expect zoo.add_type("Rock") fails TableTooLarge { function: "travel", .. }
+  expect zoo == before
+
+  _ = zoo.add_type("Cod", [fish, swimmer])
+  expect zoo.group_counts(travel) == [3]
+}
+
+test "a table of 2^255 cells is refused without an overflow" {
+  var wide = Dispatcher<Int>.new()
+  leaf = wide.add_type("Leaf", [wide.add_type("Root")])
+  function = wide.add_function("f", 255)
+  expect wide.add_version(function, [leaf; 255], 0) fails TableTooLarge { .. }
+}
+
 // Each body is its own signature, so a choice shows which version it was.
 type Echo = Dispatcher<List<TypeId>>
 

@@ -13,6 +13,7 @@ pub data Ambiguous { call: Signature, rivals: List<Signature> }
 
 pub data WrongArity { function: Text, expected: Int, given: Int }
 pub data DuplicateVersion { signature: Signature }
+pub data TableTooLarge { function: Text, max_cells: Int }
 
 NoVersion is Shown {
   fn text(self) -> Text { "no version applies to {@call.text}" }
@@ -32,4 +33,10 @@ WrongArity is Shown {
 
 DuplicateVersion is Shown {
   fn text(self) -> Text { "{@signature.text} can't be defined twice" }
+}
+
+TableTooLarge is Shown {
+  fn text(self) -> Text {
+    "the table of {@function} would exceed max_cells, which is {@max_cells}"
+  }
 }
