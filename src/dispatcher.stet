@@ -125,7 +125,16 @@ pub inline fn Dispatcher.select_by<Body: Owned, Argument>(
 
 pub fn Dispatcher.has_type(self, id: TypeId) -> Bool { @hierarchy.has(id) }
 
+pub fn Dispatcher.has_function(self, id: FunctionId) -> Bool { Int(id) < @functions.size }
+
+pub fn Dispatcher.arity(self, function: FunctionId) -> u8 { @function(function).choices.arity }
+
 pub fn Dispatcher.type_name(self, id: TypeId) -> Str { @hierarchy.types[id].name }
+
+pub fn Dispatcher.describe(self, function: FunctionId, types: [TypeId]) -> Signature {
+  names = types.map(id => @type_name(id)).join(", ")
+  Signature { types, text: "{@function(function).name}({names})" }
+}
 
 // Returns how many groups each argument position has. Their product is the table's size in cells.
 pub fn Dispatcher.group_counts(self, function: FunctionId) -> List<Size> {
@@ -135,7 +144,7 @@ pub fn Dispatcher.group_counts(self, function: FunctionId) -> List<Size> {
 fn Dispatcher.function(self, id: FunctionId) -> read Function<Body> { @functions[Int(id)] }
 
 fn Dispatcher.check_arity(self, function: FunctionId, given: Size) {
-  expected = @function(function).choices.arity
+  expected = @arity(function)
   if given != expected {
     fail WrongArity { function: @function(function).name, expected, given }
   }
@@ -144,9 +153,4 @@ fn Dispatcher.check_arity(self, function: FunctionId, given: Size) {
 fn Dispatcher.rivals(self, function: FunctionId, types: [TypeId]) -> List<Signature> {
   choices = @function(function).choices
   choices.most_specific(types).map(version => @describe(function, choices.signatures[version]))
-}
-
-fn Dispatcher.describe(self, function: FunctionId, types: [TypeId]) -> Signature {
-  names = types.map(id => @type_name(id)).join(", ")
-  Signature { types, text: "{@function(function).name}({names})" }
 }

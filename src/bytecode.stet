@@ -1,0 +1,61 @@
+// The values and instructions of a register machine.
+import ./dispatcher { FunctionId }
+import ./hierarchy { TypeId }
+
+// The host decides what each type's payload means, such as a number or a handle to its own object.
+pub data Value { type_id: TypeId, payload: Int }
+
+// Each call has its own registers. Its arguments arrive in the first ones, and the rest are unset.
+pub type Register = u8
+
+// A position in the version's list of instructions.
+pub type Target = u32
+
+// An instruction that has a result names the result's register first.
+pub type Instruction =
+  | load(Register, Value)
+  | move(Register, Register)
+  // Copies a payload, and gives it another type.
+  | retype(Register, Register, TypeId)
+  // Arithmetic works on payloads, and its result has the left operand's type.
+  | add(Register, Register, Register)
+  | subtract(Register, Register, Register)
+  | multiply(Register, Register, Register)
+  // Rounds toward zero.
+  | divide(Register, Register, Register)
+  | jump(Target)
+  // These compare payloads, and ignore types.
+  | jump_if_less(Register, Register, Target)
+  | jump_if_equal(Register, Register, Target)
+  // The arguments are in consecutive registers, which are given as the first and a count.
+  | call(Register, FunctionId, Register, u8)
+  | return_value(Register)
+
+// A call's arguments can run past the last register, so these aren't Registers.
+internal fn Instruction.reads(self) -> List<Int> {
+  match self {
+    :load(_, _) | :jump(_) => []
+    :move(_, source) | :retype(_, source, _) | :return_value(source) => [source]
+    :add(_, a, b) | :subtract(_, a, b) | :multiply(_, a, b) | :divide(_, a, b) => [a, b]
+    :jump_if_less(a, b, _) | :jump_if_equal(a, b, _) => [a, b]
+    :call(_, _, first, count) => List.filled_by(count, at => Int(first) + at)
+  }
+}
+
+internal fn Instruction.writes(self) -> Register? {
+  match self {
+    :load(to, _) | :move(to, _) | :retype(to, _, _) => to
+    :add(to, _, _) | :subtract(to, _, _) | :multiply(to, _, _) | :divide(to, _, _) => to
+    :call(to, _, _, _) => to
+    :jump(_) | :jump_if_less(_, _, _) | :jump_if_equal(_, _, _) | :return_value(_) => none
+  }
+}
+
+internal fn Instruction.target(self) -> Target? {
+  match self {
+    :jump(target) | :jump_if_less(_, _, target) | :jump_if_equal(_, _, target) => target
+    else => none
+  }
+}
+
+internal fn Instruction.falls_through(self) -> Bool { self is not :jump(_) | :return_value(_) }

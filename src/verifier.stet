@@ -1,0 +1,88 @@
+// Checks bytecode once, as it's added, so that the interpreter can trust it.
+import bitset { BitSet }
+import ./bytecode { Instruction }
+import ./dispatcher { Dispatcher }
+import ./failures { Signature }
+
+// Bytecode that has been checked. Only `verify` can make one.
+pub type Routine {
+  pub readonly code: List<Instruction>,
+  pub readonly register_count: Size,
+  pub readonly signature: Signature,
+}
+  claim @code.size > 0 and not @code[@code.size - 1].falls_through()
+  claim every instruction in @code {
+    if instruction.target() is some(target) { target < @code.size }
+  }
+
+pub table Flaw     | message: Str {
+  no_return        | "the code runs off its end"
+  bad_jump         | "the jump leaves the code"
+  unknown_type     | "the type doesn't exist"
+  unknown_function | "the function doesn't exist"
+  wrong_arity      | "the function takes another number of arguments"
+  unset_register   | "a register may be read before it's set"
+}
+
+// `at` is the instruction's position, from 0.
+pub data BadCode { version: Signature, at: Int, flaw: Flaw }
+
+BadCode is Shown {
+  fn text(self) -> Text { "{@version.text}, instruction {@at}: {@flaw.message}" }
+}
+
+pub fn verify(known: Dispatcher<Routine>, version: Signature, code: [Instruction]) -> Routine {
+  last = code.last() else fail BadCode { version, at: 0, flaw: :no_return }
+  if last.falls_through() {
+    fail BadCode { version, at: code.size - 1, flaw: :no_return }
+  }
+
+  var register_count = version.types.size
+  for at, instruction in code {
+    if operand_flaw(known, instruction, code.size) is some(flaw) {
+      fail BadCode { version, at, flaw }
+    }
+
+    if instruction.writes() is some(to) { register_count = max(register_count, Int(to) + 1) }
+  }
+
+  for at, reached in registers_set_before(code, version.types.size) {
+    if reached is some(set) and not code[at].reads().all(register => set.has(register)) {
+      fail BadCode { version, at, flaw: :unset_register }
+    }
+  }
+
+  Routine { code, register_count, signature: version }
+}
+
+fn operand_flaw(known: Dispatcher<Routine>, instruction: Instruction, code_size: Size) -> Flaw? {
+  if instruction.target() is some(target) and target >= code_size { return :bad_jump }
+  match instruction {
+    :load(_, value) if not known.has_type(value.type_id) => :unknown_type
+    :retype(_, _, id) if not known.has_type(id) => :unknown_type
+    :call(_, function, _, _) if not known.has_function(function) => :unknown_function
+    :call(_, function, _, count) if known.arity(function) != count => :wrong_arity
+    else => none
+  }
+}
+
+// For each instruction, returns the registers that are set on every path to it, or none if no path
+// reaches it. This is what lets the interpreter reuse registers without clearing them.
+fn registers_set_before(code: [Instruction], arity: Size) -> List<BitSet?> {
+  var before = List<BitSet?>.filled(code.size, none)
+  var paths: List<(Int, BitSet)> = [(0, BitSet.new().complement(arity))]
+  while paths.pop() is some((at, arriving)) {
+    var set = take arriving
+    if before[at] is some(earlier) {
+      if set.has_all(earlier) { continue }
+      set.retain_all(earlier)
+    }
+
+    before[at] = set
+    if code[at].writes() is some(to) { set.add(to) }
+    if code[at].target() is some(target) { paths.push((target, set)) }
+    if code[at].falls_through() { paths.push((at + 1, set)) }
+  }
+
+  before
+}
