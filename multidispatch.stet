@@ -2,12 +2,24 @@
 
 pub module
 
+import ./src/bytecode
 import ./src/dispatch_table
 import ./src/dispatcher
 import ./src/failures
 import ./src/hierarchy
+import ./src/interpreter
+import ./src/runtime
+import ./src/verifier
 
-// Holds types, functions and versions, and chooses among the versions. A body can be of any type.
+// Holds types, functions and versions that are written in bytecode, and runs them.
+pub type Runtime = runtime.Runtime
+pub type Code = runtime.Code
+pub type Instruction = bytecode.Instruction
+pub type Register = bytecode.Register
+pub type Target = bytecode.Target
+pub type Value = bytecode.Value
+
+// The tables alone, for a host that runs the versions itself. A body can be of any type.
 pub type Dispatcher<Body: Owned> = dispatcher.Dispatcher<Body>
 pub type Version<Body: Owned> = dispatcher.Version<Body>
 pub type FunctionId = dispatcher.FunctionId
@@ -16,8 +28,12 @@ pub type CellLimit = dispatch_table.CellLimit
 
 // Why a call or a definition was refused.
 pub type Ambiguous = failures.Ambiguous
+pub type BadCode = verifier.BadCode
 pub type DuplicateVersion = failures.DuplicateVersion
+pub type Flaw = verifier.Flaw
 pub type NoVersion = failures.NoVersion
 pub type Signature = failures.Signature
 pub type TableTooLarge = failures.TableTooLarge
+pub type Trap = interpreter.Trap
+pub type TrapReason = interpreter.TrapReason
 pub type WrongArity = failures.WrongArity

@@ -51,6 +51,13 @@ internal fn Instruction.writes(self) -> Register? {
   }
 }
 
+// What's read needs no room of its own, since it has to be an argument or written first. But even
+// an empty run of arguments has to start inside the frame.
+internal fn Instruction.registers_needed(self) -> Size {
+  to = @writes() else return 0
+  if self is :call(_, _, first, _) { max(Int(to) + 1, first) } else { Int(to) + 1 }
+}
+
 internal fn Instruction.target(self) -> Target? {
   match self {
     :jump(target) | :jump_if_less(_, _, target) | :jump_if_equal(_, _, target) => target

@@ -43,7 +43,7 @@ pub fn verify(known: Dispatcher<Routine>, version: Signature, code: [Instruction
       fail BadCode { version, at, flaw }
     }
 
-    if instruction.writes() is some(to) { register_count = max(register_count, Int(to) + 1) }
+    register_count = max(register_count, instruction.registers_needed())
   }
 
   for at, reached in registers_set_before(code, version.types.size) {

@@ -1,0 +1,66 @@
+// A Dispatcher whose versions are bytecode, and the calls that run them.
+import ./bytecode { Instruction, Value }
+import ./dispatch_table { CellLimit, addressable_cells }
+import ./dispatcher { Dispatcher, FunctionId, Version }
+import ./failures { Ambiguous, DuplicateVersion, NoVersion, TableTooLarge, WrongArity }
+import ./hierarchy { TypeId }
+import ./interpreter { Trap }
+import ./verifier { BadCode, Routine, verify }
+
+pub type Code = List<Instruction>
+
+pub type Runtime { routines: Dispatcher<Routine> }
+
+// A definition is refused if any function's table would have more than `max_cells` cells.
+pub fn Runtime.new(max_cells: CellLimit = addressable_cells) -> Runtime {
+  Runtime { routines: Dispatcher.new(max_cells) }
+}
+
+// Adds a subtype of each of `parents`. Existing versions apply to it at once.
+pub fn Runtime.add_type(edit self, name: Str, parents: [TypeId] = []) -> TypeId
+    fails TableTooLarge {
+  @routines.add_type(name, parents)
+}
+
+// Adds a function that has no versions yet. Code can call it from now on.
+pub fn Runtime.add_function(edit self, name: Str, arity: u8) -> FunctionId {
+  @routines.add_function(name, arity)
+}
+
+// Verifies the code, adds it as a version, and rebuilds its function's table.
+pub fn Runtime.add_version(
+  edit self,
+  function: FunctionId,
+  signature: [TypeId],
+  code: [Instruction],
+) fails BadCode | DuplicateVersion | TableTooLarge | WrongArity {
+  claim if fails { identical(self, old self) }
+
+  @add_versions(function, [Version { signature, body: code }])
+}
+
+// Adds all of the versions with one rebuild, or fails and adds none.
+pub fn Runtime.add_versions(edit self, function: FunctionId, versions: [Version<Code>])
+    fails BadCode | DuplicateVersion | TableTooLarge | WrongArity {
+  claim if fails { identical(self, old self) }
+
+  verified = versions.map(version => {
+    body = verify(@routines, @routines.describe(function, version.signature), version.body)
+    Version { signature: version.signature, body }
+  })
+
+  @routines.add_versions(function, verified)
+}
+
+// Runs the version that the arguments' types select. A failure at any depth ends the whole call.
+pub fn Runtime.call(self, function: FunctionId, arguments: [Value]) -> Value
+    fails Ambiguous | NoVersion | Trap | WrongArity {
+  interpreter.run(@routines, function, arguments)
+}
+
+pub fn Runtime.type_name(self, id: TypeId) -> Str { @routines.type_name(id) }
+
+// Returns how many groups each argument position has. Their product is the table's size in cells.
+pub fn Runtime.group_counts(self, function: FunctionId) -> List<Size> {
+  @routines.group_counts(function)
+}

@@ -1,0 +1,116 @@
+const number = TypeId(0)
+const even = TypeId(1)
+const odd = TypeId(2)
+
+fn numbers() -> Runtime {
+  var runtime = Runtime()
+  _ = runtime.add_type("Number")
+  for name in ["Even", "Odd"] { _ = runtime.add_type(name, [number]) }
+  runtime
+}
+
+fn value(type_id: TypeId, payload: Int) -> Value { Value { type_id, payload } }
+
+// Adds a function with one version, which takes any numbers.
+fn Runtime.define(edit self, name: Str, arity: u8, code: [Instruction]) -> FunctionId {
+  function = @add_function(name, arity)
+  @add_version(function, List.filled(arity, number), code)
+  function
+}
+
+fn apply(instruction: Instruction, left: Int, right: Int) -> Value {
+  var runtime = numbers()
+  function = runtime.define("apply", 2, [instruction, :return_value(2)])
+  runtime.call(function, [value(even, left), value(odd, right)])
+}
+
+expect apply(:load(2, value(odd, 9)), 0, 0) == value(odd, 9)
+expect apply(:move(2, 1), 8, 3) == value(odd, 3)
+expect apply(:retype(2, 1, number), 8, 3) == value(number, 3)
+expect apply(:add(2, 0, 1), 8, 3) == value(even, 11)
+expect apply(:subtract(2, 1, 0), 8, 3) == value(odd, -5)
+expect apply(:multiply(2, 0, 1), 8, 3) == value(even, 24)
+expect apply(:divide(2, 0, 1), -8, 3) == value(even, -2)
+
+expect apply(:add(2, 0, 1), Int.max_value(), 1) fails Trap { reason: :overflow, at: 0, .. }
+expect apply(:subtract(2, 0, 1), Int.min_value(), 1) fails Trap { reason: :overflow, .. }
+expect apply(:multiply(2, 0, 1), 1 << 32, 1 << 31) fails Trap { reason: :overflow, .. }
+expect apply(:divide(2, 0, 1), Int.min_value(), -1) fails Trap { reason: :overflow, .. }
+expect apply(:divide(2, 0, 1), 1, 0) fails Trap { reason: :division_by_zero, .. }
+
+test "a loop adds up a range" {
+  var runtime = numbers()
+  triangle = runtime.define("triangle", 1, [
+    :load(1, value(number, 0)),
+    :load(2, value(number, 1)),
+    :move(3, 1),
+    :jump_if_equal(0, 1, 7),
+    :add(3, 3, 0),
+    :subtract(0, 0, 2),
+    :jump(3),
+    :return_value(3),
+  ])
+
+  expect runtime.call(triangle, [value(even, 100)]).payload == 5050
+}
+
+test "a recursive call leaves its caller's registers alone" {
+  var runtime = numbers()
+  fibonacci = runtime.add_function("fibonacci", 1)
+  runtime.add_version(
+    fibonacci,
+    [number],
+    [
+      :load(1, value(number, 1)),
+      :jump_if_less(1, 0, 3),
+      :return_value(0),
+      :subtract(0, 0, 1),
+      :call(2, fibonacci, 0, 1),
+      :subtract(0, 0, 1),
+      :call(0, fibonacci, 0, 1),
+      :add(0, 0, 2),
+      :return_value(0),
+    ],
+  )
+
+  expect runtime.call(fibonacci, [value(number, 15)]).payload == 610
+}
+
+test "a call in bytecode dispatches on every argument, and sees later versions" {
+  var runtime = numbers()
+  mix = runtime.add_function("mix", 2)
+  outer = runtime.define("outer", 3, [:call(0, mix, 1, 2), :return_value(0)])
+  arguments = [value(number, 0), value(even, 4), value(odd, 7)]
+  expect runtime.call(outer, arguments) fails NoVersion { .. }
+
+  runtime.add_version(mix, [even, number], [:return_value(0)])
+  expect runtime.call(outer, arguments) == value(even, 4)
+
+  runtime.add_version(mix, [number, odd], [:return_value(1)])
+  message = ("{runtime.call(outer, arguments)}") catch e { "{e}" }
+  expect message == "mix(Even, Odd) is ambiguous between mix(Number, Odd) and mix(Even, Number)"
+
+  runtime.add_version(mix, [even, odd], [:add(0, 1, 0), :return_value(0)])
+  expect runtime.call(outer, arguments) == value(odd, 11)
+  expect runtime.call(mix, arguments) fails WrongArity { expected: 2, given: 3, .. }
+}
+
+test "a call may have no arguments, or 255" {
+  var runtime = numbers()
+  seven = runtime.define("seven", 0, [:load(0, value(odd, 7)), :return_value(0)])
+  outer = runtime.define("outer", 0, [:call(0, seven, 200, 0), :return_value(0)])
+  expect runtime.call(outer, []) == value(odd, 7)
+
+  last = runtime.define("last", 255, [:return_value(254)])
+  wide = runtime.define("wide", 255, [:call(255, last, 0, 255), :return_value(255)])
+  expect runtime.call(wide, List.filled_by(255, at => value(number, at))).payload == 254
+}
+
+test "one bad version keeps its whole batch out" {
+  var runtime = numbers()
+  function = runtime.add_function("f", 1)
+  good = Version<Code> { signature: [even], body: [:return_value(0)] }
+  bad = Version<Code> { signature: [odd], body: [:return_value(1)] }
+  expect runtime.add_versions(function, [good, bad]) fails BadCode { flaw: :unset_register, .. }
+  expect runtime.call(function, [value(even, 2)]) fails NoVersion { .. }
+}
