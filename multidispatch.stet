@@ -15,6 +15,7 @@ import ./src/verifier
 pub type Runtime = runtime.Runtime
 pub type Code = runtime.Code
 pub type Instruction = bytecode.Instruction
+pub type Limits = interpreter.Limits
 pub type Register = bytecode.Register
 pub type Target = bytecode.Target
 pub type Value = bytecode.Value

@@ -5,9 +5,19 @@ import ./failures { Signature }
 import ./hierarchy { TypeId }
 import ./verifier { Routine }
 
+// What one call from the host may use.
+pub data Limits {
+  // How many calls may be in progress at once. This keeps runaway recursion from filling memory.
+  max_frames: Size = 100_000,
+  // How many instructions may run, or none for no limit.
+  max_steps: Size? = none,
+} where max_frames >= 1
+
 pub table TrapReason | message: Str {
   overflow           | "the result doesn't fit in 64 bits"
   division_by_zero   | "division by zero"
+  too_many_frames    | "the call would exceed max_frames"
+  too_many_steps     | "the code has run for max_steps instructions"
 }
 
 // The instruction at position `at` of this version couldn't be carried out.
@@ -23,16 +33,27 @@ type Frame { routine: read Routine, base: Size, next: Size }
 // A frame that's waiting for a call's result.
 type Caller { frame: Frame, result: Register }
 
-pub fn run(routines: Dispatcher<Routine>, function: FunctionId, arguments: [Value]) -> Value {
+pub fn run(
+  routines: Dispatcher<Routine>,
+  function: FunctionId,
+  arguments: [Value],
+  limits: Limits,
+) -> Value {
   routine = routines.select_by(function, arguments, value => value.type_id)
   var frame = Frame { routine, base: 0, next: 0 }, callers = List<Caller>()
   var registers = List.filled(routine.register_count, unset)
   registers[..arguments.size].copy_from(arguments)
 
+  var steps_left: Int = limits.max_steps else Int.max_value()
   loop {
+    decreases steps_left
+
     base = frame.base
     instruction = frame.routine.code[frame.next]
     frame.next += 1
+    if steps_left <= 0 { fail frame.trap(:too_many_steps) }
+    steps_left -= 1
+
     match instruction {
       :load(to, value) => registers[base + to] = value
       :move(to, source) => registers[base + to] = registers[base + source]
@@ -60,6 +81,7 @@ pub fn run(routines: Dispatcher<Routine>, function: FunctionId, arguments: [Valu
         frame.next = target
       }
       :call(result, called, first, count) => {
+        if callers.size + 1 >= limits.max_frames { fail frame.trap(:too_many_frames) }
         start = base + first
         callee = routines.select_by(called, registers[start..start + count], value => value.type_id)
         callers.push(Caller { frame, result })

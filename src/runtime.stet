@@ -4,7 +4,7 @@ import ./dispatch_table { CellLimit, addressable_cells }
 import ./dispatcher { Dispatcher, FunctionId, Version }
 import ./failures { Ambiguous, DuplicateVersion, NoVersion, TableTooLarge, WrongArity }
 import ./hierarchy { TypeId }
-import ./interpreter { Trap }
+import ./interpreter { Limits, Trap }
 import ./verifier { BadCode, Routine, verify }
 
 pub type Code = List<Instruction>
@@ -53,9 +53,13 @@ pub fn Runtime.add_versions(edit self, function: FunctionId, versions: [Version<
 }
 
 // Runs the version that the arguments' types select. A failure at any depth ends the whole call.
-pub fn Runtime.call(self, function: FunctionId, arguments: [Value]) -> Value
-    fails Ambiguous | NoVersion | Trap | WrongArity {
-  interpreter.run(@routines, function, arguments)
+pub fn Runtime.call(
+  self,
+  function: FunctionId,
+  arguments: [Value],
+  limits: Limits = Limits {},
+) -> Value fails Ambiguous | NoVersion | Trap | WrongArity {
+  interpreter.run(@routines, function, arguments, limits)
 }
 
 pub fn Runtime.type_name(self, id: TypeId) -> Str { @routines.type_name(id) }

@@ -114,3 +114,26 @@ test "one bad version keeps its whole batch out" {
   expect runtime.add_versions(function, [good, bad]) fails BadCode { flaw: :unset_register, .. }
   expect runtime.call(function, [value(even, 2)]) fails NoVersion { .. }
 }
+
+test "a call may use all of its limits, and no more" {
+  var runtime = numbers()
+  inner = runtime.define("inner", 1, [:return_value(0)])
+  outer = runtime.define("outer", 1, [:call(0, inner, 0, 1), :return_value(0)])
+  one = value(odd, 1)
+  expect runtime.call(outer, [one], Limits { max_frames: 2, max_steps: 3 }) == one
+  expect runtime.call(outer, [one], Limits { max_frames: 1 }) fails Trap {
+    reason: :too_many_frames,
+    at: 0,
+    ..,
+  }
+
+  message = ("{runtime.call(outer, [one], Limits { max_steps: 2 })}") catch e { "{e}" }
+  expect message == "outer(Number), instruction 1: the code has run for max_steps instructions"
+}
+
+test "endless recursion traps by default" {
+  var runtime = numbers()
+  forever = runtime.add_function("forever", 0)
+  runtime.add_version(forever, [], [:call(0, forever, 0, 0), :return_value(0)])
+  expect runtime.call(forever, []) fails Trap { reason: :too_many_frames, .. }
+}
