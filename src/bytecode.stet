@@ -29,6 +29,8 @@ pub type Instruction =
   | jump_if_equal(Register, Register, Target)
   // The arguments are in consecutive registers, which are given as the first and a count.
   | call(Register, FunctionId, Register, u8)
+  // Like `call`, but it passes an operation's number and the arguments to the host.
+  | call_host(Register, u32, Register, u8)
   | return_value(Register)
 
 // A call's arguments can run past the last register, so these aren't Registers.
@@ -38,7 +40,8 @@ internal fn Instruction.reads(self) -> List<Int> {
     :move(_, source) | :retype(_, source, _) | :return_value(source) => [source]
     :add(_, a, b) | :subtract(_, a, b) | :multiply(_, a, b) | :divide(_, a, b) => [a, b]
     :jump_if_less(a, b, _) | :jump_if_equal(a, b, _) => [a, b]
-    :call(_, _, first, count) => List.filled_by(count, at => Int(first) + at)
+    :call(_, _, first, count) | :call_host(_, _, first, count) =>
+      List.filled_by(count, at => Int(first) + at)
   }
 }
 
@@ -46,7 +49,7 @@ internal fn Instruction.writes(self) -> Register? {
   match self {
     :load(to, _) | :move(to, _) | :retype(to, _, _) => to
     :add(to, _, _) | :subtract(to, _, _) | :multiply(to, _, _) | :divide(to, _, _) => to
-    :call(to, _, _, _) => to
+    :call(to, _, _, _) | :call_host(to, _, _, _) => to
     :jump(_) | :jump_if_less(_, _, _) | :jump_if_equal(_, _, _) | :return_value(_) => none
   }
 }
@@ -55,7 +58,10 @@ internal fn Instruction.writes(self) -> Register? {
 // an empty run of arguments has to start inside the frame.
 internal fn Instruction.registers_needed(self) -> Size {
   to = @writes() else return 0
-  if self is :call(_, _, first, _) { max(Int(to) + 1, first) } else { Int(to) + 1 }
+  match self {
+    :call(_, _, first, _) | :call_host(_, _, first, _) => max(Int(to) + 1, first)
+    else => Int(to) + 1
+  }
 }
 
 internal fn Instruction.target(self) -> Target? {

@@ -16,6 +16,7 @@ pub data Limits {
 pub table TrapReason | message: Str {
   overflow           | "the result doesn't fit in 64 bits"
   division_by_zero   | "division by zero"
+  unknown_operation  | "the host has no such operation"
   too_many_frames    | "the call would exceed max_frames"
   too_many_steps     | "the code has run for max_steps instructions"
 }
@@ -33,11 +34,12 @@ type Frame { routine: read Routine, base: Size, next: Size }
 // A frame that's waiting for a call's result.
 type Caller { frame: Frame, result: Register }
 
-pub fn run(
+pub fn run<E>(
   routines: Dispatcher<Routine>,
   function: FunctionId,
   arguments: [Value],
   limits: Limits,
+  host: fn(u32, [Value]) -> Value? fails E,
 ) -> Value {
   routine = routines.select_by(function, arguments, value => value.type_id)
   var frame = Frame { routine, base: 0, next: 0 }, callers = List<Caller>()
@@ -88,6 +90,12 @@ pub fn run(
         frame = Frame { routine: callee, base: base + frame.routine.register_count, next: 0 }
         registers.grow_to(frame.base + callee.register_count, unset)
         for at in 0..Int(count) { registers[frame.base + at] = registers[start + at] }
+      }
+      :call_host(to, operation, first, count) => {
+        start = base + first
+        value =
+          host(operation, registers[start..start + count]) else fail frame.trap(:unknown_operation)
+        registers[base + to] = value
       }
       :return_value(source) => {
         value = registers[base + source]

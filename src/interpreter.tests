@@ -9,6 +9,7 @@ import ./verifier { BadCode }
 
 const max_frames = 4
 const max_steps = 60
+const limits = Limits { max_frames, max_steps }
 
 type Stop = no_choice(List<TypeId>) | trapped(List<TypeId>, Int, TrapReason)
 
@@ -57,9 +58,19 @@ fn Program.plain_call(
         passed = List.filled_by(count, offset => registers[Int(first) + offset])
         registers[to] = @plain_call(called, passed, depth + 1, edit steps)
       }
+      :call_host(to, operation, first, count) => {
+        passed = List.filled_by(count, offset => registers[Int(first) + offset])
+        registers[to] =
+          last_argument(operation, passed) else fail Stop.trapped(signature, at, :unknown_operation)
+      }
       :return_value(source) => return registers[source]
     }
   }
+}
+
+// This is the host, whose only operation is 0.
+fn last_argument(operation: u32, passed: [Value]) -> Value? {
+  if operation == 0 { passed.last() else Value { type_id: TypeId(1), payload: 5 } } else { none }
 }
 
 fn exact_result(instruction: Instruction, a: i128, b: i128) -> i128? {
@@ -81,7 +92,7 @@ fn Program.random_instruction(self, edit rng: Rng, code_size: Int) -> Instructio
   type_id = TypeId(rng.below(@world.parents.size + 1))
   target = u32(rng.below(code_size + 1))
   function = rng.below(@functions.size + 1)
-  match rng.below(16) {
+  match rng.below(17) {
     0 | 1 => :load(to, random_value(edit rng, type_id))
     2 => :move(to, a)
     3 => :retype(to, a, type_id)
@@ -94,6 +105,7 @@ fn Program.random_instruction(self, edit rng: Rng, code_size: Int) -> Instructio
     10 => :jump_if_equal(a, b, target)
     11 => :return_value(a)
     12 => :call(to, FunctionId(function), a, b)
+    13 => :call_host(to, u32(rng.chance(0.1)), a, b)
     else => :call(to, FunctionId(function), b, u8(function))
   }
 }
@@ -124,7 +136,7 @@ test "whatever the verifier accepts runs as it does in a plain interpreter" (see
         "{stop}"
       }
 
-      actual = ("{machine.call(function, arguments, Limits { max_frames, max_steps })}") catch e {
+      actual = ("{machine.call_with_host(function, arguments, limits, last_argument)}") catch e {
         match e {
           Trap(trap) => "{Stop.trapped(trap.version.types, trap.at, trap.reason)}"
           NoVersion { call } | Ambiguous { call, .. } => "{Stop.no_choice(call.types)}"

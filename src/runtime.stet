@@ -59,7 +59,20 @@ pub fn Runtime.call(
   arguments: [Value],
   limits: Limits = Limits {},
 ) -> Value fails Ambiguous | NoVersion | Trap | WrongArity {
-  interpreter.run(@routines, function, arguments, limits)
+  interpreter.run(@routines, function, arguments, limits, (_, _) => none)
+}
+
+// Like `call`, with `host` to answer each `call_host` instruction. It gets the operation's number
+// and the arguments, and returns none if it has no such operation. It may call this runtime again,
+// and that call has limits of its own.
+pub fn Runtime.call_with_host<E>(
+  self,
+  function: FunctionId,
+  arguments: [Value],
+  limits: Limits = Limits {},
+  host: fn(u32, [Value]) -> Value? fails E,
+) -> Value fails Ambiguous | NoVersion | Trap | WrongArity | E {
+  interpreter.run(@routines, function, arguments, limits, host)
 }
 
 pub fn Runtime.type_name(self, id: TypeId) -> Str { @routines.type_name(id) }

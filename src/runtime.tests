@@ -137,3 +137,20 @@ test "endless recursion traps by default" {
   runtime.add_version(forever, [], [:call(0, forever, 0, 0), :return_value(0)])
   expect runtime.call(forever, []) fails Trap { reason: :too_many_frames, .. }
 }
+
+data Denied {}
+
+test "the host can keep state, fail, and call back in" {
+  var runtime = numbers(), seen = List<Value>()
+  double = runtime.define("double", 1, [:add(0, 0, 0), :return_value(0)])
+  outer = runtime.define("outer", 2, [:call_host(2, 5, 1, 1), :add(0, 0, 2), :return_value(0)])
+  arguments = [value(odd, 1), value(even, 10)]
+  answer = runtime.call_with_host(outer, arguments, (operation, passed) => {
+    seen.extend(passed)
+    if operation == 5 { runtime.call(double, passed) } else { none }
+  })
+
+  expect answer == value(odd, 21) and seen == [value(even, 10)]
+  expect runtime.call_with_host(outer, arguments, (_, _) => fail Denied {}) fails Denied {}
+  expect runtime.call(outer, arguments) fails Trap { reason: :unknown_operation, at: 0, .. }
+}
