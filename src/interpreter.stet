@@ -34,6 +34,9 @@ type Frame { routine: read Routine, base: Size, next: Size }
 // A frame that's waiting for a call's result.
 type Caller { frame: Frame, result: Register }
 
+// How control leaves a frame. `enter` has the operands of a `call` instruction.
+type Transfer = enter(Register, FunctionId, Register, u8) | leave(Value)
+
 pub fn run<E>(
   routines: Dispatcher<Routine>,
   function: FunctionId,
@@ -48,61 +51,63 @@ pub fn run<E>(
 
   var steps_left: Int = limits.max_steps else Int.max_value()
   loop {
-    decreases steps_left
-
-    base = frame.base
-    instruction = frame.routine.code[frame.next]
-    frame.next += 1
-    if steps_left <= 0 { fail frame.trap(:too_many_steps) }
-    steps_left -= 1
-
-    match instruction {
-      :load(to, value) => registers[base + to] = value
-      :move(to, source) => registers[base + to] = registers[base + source]
-      :retype(to, source, type_id) => registers[base + to] = Value {
-        type_id,
-        payload: registers[base + source].payload,
-      }
-      :add(to, a, b) => registers[base + to] =
-        frame.combine(registers[base + a], registers[base + b], (x, y) => x.checked_add(y))
-      :subtract(to, a, b) => registers[base + to] =
-        frame.combine(registers[base + a], registers[base + b], (x, y) => x.checked_sub(y))
-      :multiply(to, a, b) => registers[base + to] =
-        frame.combine(registers[base + a], registers[base + b], (x, y) => x.checked_mul(y))
-      :divide(to, a, b) => {
-        if registers[base + b].payload == 0 { fail frame.trap(:division_by_zero) }
-        registers[base + to] =
-          frame.combine(registers[base + a], registers[base + b], (x, y) => x.checked_div(y))
-      }
-      :jump(target) => frame.next = target
-      :jump_if_less(a, b, target) => if registers[base + a].payload < registers[base + b].payload {
-        frame.next = target
-      }
-      :jump_if_equal(a, b, target) => if registers[base + a].payload
-          == registers[base + b].payload {
-        frame.next = target
-      }
-      :call(result, called, first, count) => {
+    match frame.advance(edit registers[frame.base..], edit steps_left, host) {
+      :enter(result, called, first, count) => {
         if callers.size + 1 >= limits.max_frames { fail frame.trap(:too_many_frames) }
-        start = base + first
+        start = frame.base + first
         callee = routines.select_by(called, registers[start..start + count], value => value.type_id)
+        base = frame.base + frame.routine.register_count
+        top = base + callee.register_count
+        if registers.size < top { registers.grow_to(top, unset) }
+        for at in 0..Int(count) { registers[base + at] = registers[start + at] }
         callers.push(Caller { frame, result })
-        frame = Frame { routine: callee, base: base + frame.routine.register_count, next: 0 }
-        registers.grow_to(frame.base + callee.register_count, unset)
-        for at in 0..Int(count) { registers[frame.base + at] = registers[start + at] }
+        frame = Frame { routine: callee, base, next: 0 }
       }
-      :call_host(to, operation, first, count) => {
-        start = base + first
-        value =
-          host(operation, registers[start..start + count]) else fail frame.trap(:unknown_operation)
-        registers[base + to] = value
-      }
-      :return_value(source) => {
-        value = registers[base + source]
+      :leave(value) => {
         caller = callers.pop() else return value
         frame = caller.frame
         registers[frame.base + caller.result] = value
       }
+    }
+  }
+}
+
+// Runs one frame's instructions, on its own registers, until it calls a function or returns.
+inline fn Frame.advance<E>(
+  edit self,
+  edit slots: [Value],
+  edit steps_left: Int,
+  host: fn(u32, [Value]) -> Value? fails E,
+) -> Transfer {
+  code = @routine.code[..]
+  loop {
+    decreases steps_left
+
+    instruction = code[@next]
+    @next += 1
+    if steps_left <= 0 { fail @trap(:too_many_steps) }
+    steps_left -= 1
+
+    match instruction {
+      :load(to, value) => slots[to] = value
+      :move(to, source) => slots[to] = slots[source]
+      :retype(to, source, type_id) => slots[to] = Value { type_id, payload: slots[source].payload }
+      :add(to, a, b) => slots[to] = @combine(slots[a], slots[b], (x, y) => x.checked_add(y))
+      :subtract(to, a, b) => slots[to] = @combine(slots[a], slots[b], (x, y) => x.checked_sub(y))
+      :multiply(to, a, b) => slots[to] = @combine(slots[a], slots[b], (x, y) => x.checked_mul(y))
+      :divide(to, a, b) => {
+        if slots[b].payload == 0 { fail @trap(:division_by_zero) }
+        slots[to] = @combine(slots[a], slots[b], (x, y) => x.checked_div(y))
+      }
+      :jump(target) => @next = target
+      :jump_if_less(a, b, target) => if slots[a].payload < slots[b].payload { @next = target }
+      :jump_if_equal(a, b, target) => if slots[a].payload == slots[b].payload { @next = target }
+      :call(to, called, first, count) => return :enter(to, called, first, count)
+      :call_host(to, operation, first, count) => {
+        value = host(operation, slots[first..][..count]) else fail @trap(:unknown_operation)
+        slots[to] = value
+      }
+      :return_value(source) => return :leave(slots[source])
     }
   }
 }
