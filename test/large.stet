@@ -1,0 +1,97 @@
+// Tries the shapes that generated tests are too small for: deep, wide and long.
+import multidispatch { Code, Dispatcher, Runtime, TypeId, Value, Version }
+
+fn main() {
+  deep_hierarchy()
+  version_for_every_pair()
+  many_arguments()
+  long_code()
+  deep_recursion()
+}
+
+fn confirm(holds: Bool, what: Str) {
+  if not holds { panic("wrong answer for {what}") }
+}
+
+// Each type is under the two before it, so there are exponentially many paths to the root.
+fn deep_hierarchy() {
+  var tables = Dispatcher<Int>.new(), types = List<TypeId>()
+  for _ in 0..200_000 { types.push(tables.add_type("T", types.last_items(2))) }
+  function = tables.add_function("f", 1)
+  versions = List.filled_by(200, at => Version<Int> { signature: [types[at * 1000]], body: at })
+  tables.add_versions(function, versions)
+  for at, id in types {
+    confirm(tables.select(function, [id]) == at / 1000, "a deep hierarchy")
+  }
+}
+
+fn version_for_every_pair() {
+  var tables = Dispatcher<Int>.new()
+  types = List.filled_by(200, _ => tables.add_type("T"))
+  versions = List.filled_by(200 * 200, at => {
+    Version<Int> { signature: [types[at % 200], types[at / 200]], body: at }
+  })
+
+  function = tables.add_function("f", 2)
+  tables.add_versions(function, versions)
+  for version in versions {
+    confirm(tables.select(function, version.signature) == version.body, "40,000 versions")
+  }
+}
+
+// Each version narrows one position, so the table has 2^20 cells and the last has 20 rivals.
+fn many_arguments() {
+  var tables = Dispatcher<Int>.new()
+  root = tables.add_type("Root")
+  leaf = tables.add_type("Leaf", [root])
+  function = tables.add_function("f", 20)
+  for narrow in 0..20 {
+    signature = List.filled_by(20, position => if position == narrow { leaf } else { root })
+    tables.add_version(function, signature, narrow)
+    confirm(tables.select(function, signature) == narrow, "20 arguments")
+  }
+
+  var rival_count = 0
+  _ = tables.select(function, [leaf; 20]) catch multidispatch.Ambiguous(tie) {
+    rival_count = tie.rivals.size
+  }
+
+  confirm(rival_count == 20, "20 rivals")
+}
+
+// Every block may be skipped, so the verifier has many paths to merge.
+fn long_code() {
+  var runtime = Runtime(), code = Code()
+  number = runtime.add_type("Number")
+  for block in 0..100_000 {
+    code.push(:jump_if_less(0, 1, u32(code.size + 3)))
+    code.push(:move(u8(2 + block % 254), 0))
+    code.push(:add(0, 0, 1))
+  }
+
+  code.push(:return_value(0))
+  function = runtime.add_function("f", 2)
+  runtime.add_version(function, [number, number], code)
+  one = Value { type_id: number, payload: 1 }
+  confirm(runtime.call(function, [one, one]).payload == 100_001, "long code")
+}
+
+// This uses every frame that the default limit allows.
+fn deep_recursion() {
+  var runtime = Runtime()
+  number = runtime.add_type("Number")
+  count = runtime.add_function("count", 1)
+  one = Value { type_id: number, payload: 1 }
+  code: Code = [
+    :load(1, one),
+    :jump_if_equal(0, 1, 5),
+    :subtract(0, 0, 1),
+    :call(0, count, 0, 1),
+    :add(0, 0, 1),
+    :return_value(0),
+  ]
+
+  runtime.add_version(count, [number], code)
+  depth = Value { ..one, payload: 100_000 }
+  confirm(runtime.call(count, [depth]) == depth, "deep recursion")
+}
