@@ -80,8 +80,11 @@ fn registers_set_before(code: [Instruction], arity: Size) -> List<BitSet?> {
 
     before[at] = set
     if code[at].writes() is some(to) { set.add(to) }
-    if code[at].target() is some(target) { paths.push((target, set)) }
+
+    // An instruction is visited again each time its set shrinks. A jump tends to skip writes, so
+    // it's pushed last, to be followed first.
     if code[at].falls_through() { paths.push((at + 1, set)) }
+    if code[at].target() is some(target) { paths.push((target, set)) }
   }
 
   before
