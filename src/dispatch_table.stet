@@ -94,6 +94,8 @@ fn DispatchTable.offset_under(self, parents: [TypeId], position: Int) -> u32? {
 
 // Returns the number of the version to run, given each argument's type by its position.
 pub inline fn DispatchTable.choose(self, type_at: fn(Int) -> TypeId) -> u32? {
+  claim never allocates
+
   var at = 0
   for position in 0..Int(@arity) { at += @offset(type_at(position), position) }
   version = @cells[at]
@@ -142,6 +144,8 @@ fn DispatchTable.fill_cells(edit self, cell_count: Size) {
 
 // Fills the block of cells that `axes` span, given the versions that the earlier axes have left.
 fn fill(axes: [Axis], applicable: SparseSet, beaten_counts: [Int], edit cells: [u32]) {
+  claim terminates
+
   last = applicable.last() else return
   axis = axes.first() else {
     // Only the last version can be the most specific. All those that it beats apply here too, so
@@ -153,6 +157,8 @@ fn fill(axes: [Axis], applicable: SparseSet, beaten_counts: [Int], edit cells: [
   var narrowed = SparseSet.empty()
   for group in 0..axis.groups.count() {
     narrowed.set_to_shared(applicable, axis.groups.candidates(group))
+
+    // allow(deep-input): there's one level for each argument, and a function has at most 255.
     fill(axes[1..], narrowed, beaten_counts, edit cells.chunk(group, axis.stride))
   }
 }

@@ -12,6 +12,10 @@ pub type Routine {
 }
   claim @code.size > 0 and not @code[@code.size - 1].falls_through()
   claim every instruction in @code {
+    if instruction.writes() is some(to) { to < @register_count }
+  }
+  claim @signature.types.size <= @register_count
+  claim every instruction in @code {
     if instruction.target() is some(target) { target < @code.size }
   }
 
