@@ -55,6 +55,8 @@ pub fn Dispatcher.add_function(edit self, name: Str, arity: u8) -> FunctionId {
 // Adds a version, and rebuilds its function's table.
 pub fn Dispatcher.add_version(edit self, function: FunctionId, signature: [TypeId], take body: Body)
     fails DuplicateVersion | TableTooLarge | WrongArity {
+  claim if fails { identical(self, old self) }
+
   @add_versions(function, [Version { signature, body }])
 }
 

@@ -19,6 +19,8 @@ pub fn Runtime.new(max_cells: CellLimit = addressable_cells) -> Runtime {
 // Adds a subtype of each of `parents`. Existing versions apply to it at once.
 pub fn Runtime.add_type(edit self, name: Str, parents: [TypeId] = []) -> TypeId
     fails TableTooLarge {
+  claim if fails { identical(self, old self) }
+
   @routines.add_type(name, parents)
 }
 
