@@ -4,11 +4,10 @@
 // Versions are numbered in the order of their signatures, and not in the order they were added, so
 // the same versions always make the same table. A subtype has a greater id than its ancestors, so a
 // version also comes after all those that it's more specific than.
+import ./cells { Cells }
 import ./groups { Grouping, Groups, group_types }
 import ./hierarchy { Hierarchy, TypeId }
 import ./version_set { SparseSet }
-
-const no_choice: u32 = 0xffff_ffff
 
 // An offset is a u32, so it can't reach any more cells than this.
 pub const addressable_cells = 1 << 32
@@ -23,8 +22,7 @@ pub type DispatchTable {
   pub readonly arity: u8,
   // At `id * arity + position` is the type's group times the stride, so a lookup only has to add.
   offsets: List<u32>,
-  // Each is the number of the chosen version, or no_choice.
-  cells: List<u32>,
+  cells: Cells,
   axes: List<Axis>,
   pub readonly signatures: List<List<TypeId>>,
 }
@@ -53,7 +51,7 @@ pub fn DispatchTable.new(
     axes.push(Axis { groups, stride })
   }
 
-  var built = DispatchTable { arity, offsets, cells: [], axes, signatures }
+  var built = DispatchTable { arity, offsets, cells: Cells(0, 0), axes, signatures }
   built.fill_cells(product(group_counts))
   built
 }
@@ -98,8 +96,7 @@ pub inline fn DispatchTable.choose(self, type_at: fn(Int) -> TypeId) -> u32? {
 
   var at = 0
   for position in 0..Int(@arity) { at += @offset(type_at(position), position) }
-  version = @cells[at]
-  if version == no_choice { none } else { version }
+  @cells.get(at)
 }
 
 // Returns the applicable versions that no other applicable one is more specific than, in order.
@@ -138,19 +135,19 @@ fn DispatchTable.applicable(self, types: [TypeId]) -> SparseSet {
 fn DispatchTable.fill_cells(edit self, cell_count: Size) {
   // A version is at least as specific as exactly the ones that apply to its own signature.
   beaten_counts = @signatures.map(signature => @applicable(signature).count())
-  @cells = List.filled(cell_count, no_choice)
-  fill(@axes, SparseSet.full(@signatures.size), beaten_counts, edit @cells)
+  @cells = Cells(cell_count, @signatures.size)
+  fill(@axes, SparseSet.full(@signatures.size), beaten_counts, edit @cells, 0)
 }
 
 // Fills the block of cells that `axes` span, given the versions that the earlier axes have left.
-fn fill(axes: [Axis], applicable: SparseSet, beaten_counts: [Int], edit cells: [u32]) {
+fn fill(axes: [Axis], applicable: SparseSet, beaten_counts: [Int], edit cells: Cells, start: Int) {
   claim terminates
 
   last = applicable.last() else return
   axis = axes.first() else {
     // Only the last version can be the most specific. All those that it beats apply here too, so
     // counting them shows whether it beats every one that does.
-    if beaten_counts[last] == applicable.count() { cells[0] = u32(last) }
+    if beaten_counts[last] == applicable.count() { cells.set(start, u32(last)) }
     return
   }
 
@@ -159,7 +156,7 @@ fn fill(axes: [Axis], applicable: SparseSet, beaten_counts: [Int], edit cells: [
     narrowed.set_to_shared(applicable, axis.groups.candidates(group))
 
     // allow(deep-input): there's one level for each argument, and a function has at most 255.
-    fill(axes[1..], narrowed, beaten_counts, edit cells.chunk(group, axis.stride))
+    fill(axes[1..], narrowed, beaten_counts, edit cells, start + group * axis.stride)
   }
 }
 

@@ -1,6 +1,10 @@
 import random
 import ./model { Model, ids, random_model }
 
+fn DispatchTable.choices(self) -> List<u32> {
+  List.filled_by(@cells.size(), at => @cells.get(at) else panic("a cell has no choice"))
+}
+
 test "every cell has the model's choice and rivals" (seed: u32) {
   var rng = random.new(seed)
   arity = u8(rng.below(4))
@@ -19,17 +23,17 @@ test "every cell has the model's choice and rivals" (seed: u32) {
 test "a thousand types that behave in two ways need four cells" {
   world = Model { parents: List.filled_by(1000, id => if id == 0 { [] } else { ids([id / 2]) }) }
   built = DispatchTable(world.hierarchy(), 2, [ids([0, 0]), ids([2, 3])])
-  expect built.cells == [0, 0, 0, 1]
+  expect built.choices() == [0, 0, 0, 1]
 }
 
 test "versions on either side of a word's edge are told apart" {
   count = each(63, 64, 65, 128, 129)
   chain = Model { parents: List.filled_by(count, id => if id == 0 { [] } else { ids([id - 1]) }) }
   built = DispatchTable(chain.hierarchy(), 1, chain.every_call(1))
-  expect built.cells == List.filled_by(count, version => u32(version))
+  expect built.choices() == List.filled_by(count, version => u32(version))
 }
 
-expect DispatchTable(Hierarchy(), 2, []).cells.is_empty()
+expect DispatchTable(Hierarchy(), 2, []).choices().is_empty()
 
 test "a table that takes in new types equals one that's built afresh" (seed: u32) {
   var rng = random.new(seed)

@@ -1,0 +1,33 @@
+// A table's cells. Each holds a version's number or none, in as few bytes as the versions allow.
+
+// Every read takes four bytes, whatever the width, so the last cell needs some after it.
+const padding = 3
+
+// A cell holds 0 for none, or else 1 more than the version's number.
+pub type Cells { bytes: List<u8>, width: u8, mask: u32 }
+
+pub fn Cells.new(size: Size, version_count: Size) -> Cells {
+  width = width_for(version_count)
+  bytes = List.filled(size * width + padding, u8(0))
+  Cells { bytes, width, mask: u32((1 << (8 * width)) - 1) }
+}
+
+fn width_for(version_count: Size) -> u8 {
+  if version_count <= 0xff { 1 } else if version_count <= 0xffff { 2 } else { 4 }
+}
+
+pub fn Cells.size(self) -> Size { (@bytes.size - padding) / @width }
+
+pub inline fn Cells.get(self, at: Int) -> u32? {
+  stored = @bytes.load_le32(at * @width) & @mask
+  if stored == 0 { none } else { stored - 1 }
+}
+
+pub inline fn Cells.set(edit self, at: Int, version: u32?) {
+  stored = version.map(number => number + 1) else 0
+  match @width {
+    1 => @bytes[at] = u8(stored)
+    2 => @bytes.store_le16(2 * at, u16(stored))
+    else => @bytes.store_le32(4 * at, stored)
+  }
+}
