@@ -5,107 +5,116 @@
 // the same versions always make the same table. A subtype has a greater id than its ancestors, so a
 // version also comes after all those that it's more specific than.
 import ./cells { Cells }
+import ./group_map { Column, GroupMap }
 import ./groups { Grouping, Groups, group_types }
 import ./hierarchy { Hierarchy, TypeId }
 import ./version_set { SparseSet }
 
-// An offset is a u32, so it can't reach any more cells than this.
 pub const addressable_cells = 1 << 32
 
 pub type CellLimit = Int where 1 <= it <= addressable_cells
 pub data TooManyCells {}
 
 // The stride is how many cells apart two neighboring groups are.
-type Axis { groups: Groups, stride: Size }
+type Axis { column: Column, stride: Size, groups: Groups }
 
 pub type DispatchTable {
-  pub readonly arity: u8,
-  // At `id * arity + position` is the type's group times the stride, so a lookup only has to add.
-  offsets: List<u32>,
-  cells: Cells,
   axes: List<Axis>,
+  cells: Cells,
   pub readonly signatures: List<List<TypeId>>,
 }
 
-pub fn DispatchTable.new(
+// Makes a table that has no versions.
+pub fn DispatchTable.new(hierarchy: Hierarchy, edit map: GroupMap, arity: u8) -> DispatchTable {
+  axes = List.filled_by(arity, _ => {
+    Axis { column: map.add_column(), stride: 1, groups: group_types(hierarchy, []).groups }
+  })
+
+  cells = Cells(product(axes.map(axis => axis.groups.count())), 0)
+  DispatchTable { axes, cells, signatures: [] }
+}
+
+pub fn DispatchTable.arity(self) -> Size { @axes.size }
+
+// Replaces all of the versions, or fails and changes nothing.
+pub fn DispatchTable.rebuild(
+  edit self,
   hierarchy: Hierarchy,
-  arity: u8,
-  take signatures: List<List<TypeId>>,
+  edit map: GroupMap,
+  signatures: [List<TypeId>],
   max_cells: CellLimit = addressable_cells,
-) -> DispatchTable {
+) {
   require every at in 1..signatures.size { signatures[at - 1] < signatures[at] }
 
-  groupings = List.filled_by(arity, position => {
+  groupings = List.filled_by(@arity(), position => {
     group_types(hierarchy, signatures.map(signature => signature[position]))
   })
 
   group_counts = groupings.map(grouping => grouping.groups.count())
   if not fits(group_counts, max_cells) { fail TooManyCells {} }
 
-  var offsets = List.filled(hierarchy.types.size * arity, u32(0))
-  var axes = List<Axis>()
   for position, grouping in take groupings {
     Grouping { groups, group_of_type } = take grouping
-    stride = product(group_counts[position + 1..])
-    for id, group in group_of_type { offsets[id * arity + position] = u32(group * stride) }
-    axes.push(Axis { groups, stride })
+    edit axis = @axes[position]
+    map.make_room(edit axis.column, groups.count())
+    for id, group in group_of_type { map.set(TypeId(id), axis.column, group) }
+    axis.stride = product(group_counts[position + 1..])
+    axis.groups = groups
   }
 
-  var built = DispatchTable { arity, offsets, cells: Cells(0, 0), axes, signatures }
-  built.fill_cells(product(group_counts))
-  built
+  @signatures = signatures
+  @fill_cells(map, product(group_counts))
 }
 
-pub fn DispatchTable.has_room_for_type(self, parents: [TypeId], max_cells: CellLimit) -> Bool {
-  if parents.size == 1 { return true }
-
+pub fn DispatchTable.has_room_for_type(
+  self,
+  map: GroupMap,
+  parents: [TypeId],
+  max_cells: CellLimit,
+) -> Bool {
   var counts = @group_counts()
   for position, edit count in counts {
-    if @offset_under(parents, position) is none { count += 1 }
+    if @axes[position].group_under(map, parents) is none { count += 1 }
   }
 
   fits(counts, max_cells)
 }
 
-// Takes in the hierarchy's newest type. The table is only rebuilt if that needs a new group.
-pub fn DispatchTable.add_type(edit self, hierarchy: Hierarchy) {
-  parents = hierarchy.types[hierarchy.types.size - 1].parents
-  for position in 0..Int(@arity) {
-    offset = @offset_under(parents, position) else {
-      self = DispatchTable(hierarchy, @arity, @signatures.take()) catch _ {
+// Takes in a type that's been added to the map. The table is only rebuilt if it needs a new group.
+pub fn DispatchTable.add_type(edit self, hierarchy: Hierarchy, edit map: GroupMap, id: TypeId) {
+  for position in 0..@arity() {
+    group = @axes[position].group_under(map, hierarchy.types[id].parents) else {
+      @rebuild(hierarchy, edit map, copy @signatures) catch _ {
         panic("the caller has asked has_room_for_type")
       }
 
       return
     }
 
-    @offsets.push(offset)
+    map.set(id, @axes[position].column, group)
   }
 }
 
-fn DispatchTable.offset_under(self, parents: [TypeId], position: Int) -> u32? {
-  if parents is [parent] { return @offset(parent, position) }
-  axis = @axes[position]
-  group = try axis.groups.group_under(parents, parent => @group(parent, position))
-  u32(group * axis.stride)
+fn Axis.group_under(self, map: GroupMap, parents: [TypeId]) -> Int? {
+  @groups.group_under(parents, parent => map.get(parent, @column))
 }
 
 // Returns the number of the version to run, given each argument's type by its position.
-pub inline fn DispatchTable.choose(self, type_at: fn(Int) -> TypeId) -> u32? {
+pub inline fn DispatchTable.choose(self, map: GroupMap, type_at: fn(Int) -> TypeId) -> u32? {
   claim never allocates
 
   var at = 0
-  for position in 0..Int(@arity) { at += @offset(type_at(position), position) }
+  for position, axis in @axes { at += map.get(type_at(position), axis.column) * axis.stride }
   @cells.get(at)
 }
 
 // Returns the applicable versions that no other applicable one is more specific than, in order.
 // Only a failed call needs them, so they aren't stored.
-pub fn DispatchTable.most_specific(self, types: [TypeId]) -> List<Int> {
-  var remaining = @applicable(types), found = List<Int>()
+pub fn DispatchTable.most_specific(self, map: GroupMap, types: [TypeId]) -> List<Int> {
+  var remaining = @applicable(map, types), found = List<Int>()
   while remaining.last() is some(version) {
     found.push(version)
-    remaining.remove_all(@applicable(@signatures[version]))
+    remaining.remove_all(@applicable(map, @signatures[version]))
   }
 
   found.reverse()
@@ -114,27 +123,19 @@ pub fn DispatchTable.most_specific(self, types: [TypeId]) -> List<Int> {
 
 pub fn DispatchTable.group_counts(self) -> List<Size> { @axes.map(axis => axis.groups.count()) }
 
-fn DispatchTable.offset(self, id: TypeId, position: Int) -> u32 {
-  @offsets[Int(id) * @arity + position]
-}
-
-fn DispatchTable.group(self, id: TypeId, position: Int) -> Int {
-  @offset(id, position) / @axes[position].stride
-}
-
-fn DispatchTable.applicable(self, types: [TypeId]) -> SparseSet {
+fn DispatchTable.applicable(self, map: GroupMap, types: [TypeId]) -> SparseSet {
   var versions = SparseSet.full(@signatures.size), narrowed = SparseSet.empty()
   for position, axis in @axes {
-    narrowed.set_to_shared(versions, axis.groups.candidates(@group(types[position], position)))
+    narrowed.set_to_shared(versions, axis.groups.candidates(map.get(types[position], axis.column)))
     swap(edit versions, edit narrowed)
   }
 
   versions
 }
 
-fn DispatchTable.fill_cells(edit self, cell_count: Size) {
+fn DispatchTable.fill_cells(edit self, map: GroupMap, cell_count: Size) {
   // A version is at least as specific as exactly the ones that apply to its own signature.
-  beaten_counts = @signatures.map(signature => @applicable(signature).count())
+  beaten_counts = @signatures.map(signature => @applicable(map, signature).count())
   @cells = Cells(cell_count, @signatures.size)
   fill(@axes, SparseSet.full(@signatures.size), beaten_counts, edit @cells, 0)
 }

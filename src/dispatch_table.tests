@@ -1,8 +1,38 @@
 import random
 import ./model { Model, ids, random_model }
 
-fn DispatchTable.choices(self) -> List<u32> {
-  List.filled_by(@cells.size(), at => @cells.get(at) else panic("a cell has no choice"))
+type Built { choices: DispatchTable, map: GroupMap }
+
+fn build(world: Model, arity: u8, signatures: [List<TypeId>]) -> Built {
+  var map = GroupMap()
+  for _ in world.parents { map.add_type(none) }
+  var choices = DispatchTable(world.hierarchy(), edit map, arity)
+  choices.rebuild(world.hierarchy(), edit map, signatures)
+  Built { choices, map }
+}
+
+fn Built.add_last_type(edit self, world: Model) {
+  @map.add_type(none)
+  @choices.add_type(world.hierarchy(), edit @map, TypeId(world.parents.size - 1))
+}
+
+fn Built.cells(self) -> List<u32> {
+  List.filled_by(@choices.cells.size(), at => @choices.cells.get(at) else panic("no choice"))
+}
+
+fn Built.choice(self, call: [TypeId]) -> List<TypeId>? {
+  @choices.signatures[try @choices.choose(@map, position => call[position])]
+}
+
+fn Built.rivals(self, call: [TypeId]) -> List<List<TypeId>> {
+  @choices.most_specific(@map, call).map(version => copy @choices.signatures[version])
+}
+
+fn expect_same(grown: Built, fresh: Built, world: Model) {
+  expect grown.choices.group_counts() == fresh.choices.group_counts()
+  for call in world.every_call(fresh.choices.arity()) {
+    expect grown.choice(call) == fresh.choice(call) and grown.rivals(call) == fresh.rivals(call)
+  }
 }
 
 test "every cell has the model's choice and rivals" (seed: u32) {
@@ -10,32 +40,32 @@ test "every cell has the model's choice and rivals" (seed: u32) {
   arity = u8(rng.below(4))
   world = random_model(edit rng, rng.between(1, if arity == 3 { 7 } else { 14 }))
   signatures = world.random_signatures(edit rng, arity).sorted()
-  built = DispatchTable(world.hierarchy(), arity, signatures)
+  built = build(world, arity, signatures)
   for call in world.every_call(arity) {
-    chosen = built.choose(position => call[position]).map(version => copy signatures[version])
+    chosen = built.choice(call)
     expect chosen == world.choice(signatures, call)
 
-    rivals = built.most_specific(call).map(version => copy signatures[version])
+    rivals = built.rivals(call)
     expect rivals == world.unbeaten(signatures, call)
   }
 }
 
 test "a thousand types that behave in two ways need four cells" {
   world = Model { parents: List.filled_by(1000, id => if id == 0 { [] } else { ids([id / 2]) }) }
-  built = DispatchTable(world.hierarchy(), 2, [ids([0, 0]), ids([2, 3])])
-  expect built.choices() == [0, 0, 0, 1]
+  built = build(world, 2, [ids([0, 0]), ids([2, 3])])
+  expect built.cells() == [0, 0, 0, 1]
 }
 
 test "versions on either side of a word's edge are told apart" {
   count = each(63, 64, 65, 128, 129)
   chain = Model { parents: List.filled_by(count, id => if id == 0 { [] } else { ids([id - 1]) }) }
-  built = DispatchTable(chain.hierarchy(), 1, chain.every_call(1))
-  expect built.choices() == List.filled_by(count, version => u32(version))
+  built = build(chain, 1, chain.every_call(1))
+  expect built.cells() == List.filled_by(count, version => u32(version))
 }
 
-expect DispatchTable(Hierarchy(), 2, []).choices().is_empty()
+expect build(Model {}, 2, []).cells().is_empty()
 
-test "a table that takes in new types equals one that's built afresh" (seed: u32) {
+test "a table that takes in new types agrees with one that's built afresh" (seed: u32) {
   var rng = random.new(seed)
   arity = u8(rng.below(4))
   var world = random_model(edit rng, rng.below(8))
@@ -45,10 +75,10 @@ test "a table that takes in new types equals one that's built afresh" (seed: u32
     world.random_signatures(edit rng, arity).sorted()
   }
 
-  var grown = DispatchTable(world.hierarchy(), arity, signatures)
+  var grown = build(world, arity, signatures)
   for _ in 0..8 {
     world.parents.push(world.random_parents(edit rng))
-    grown.add_type(world.hierarchy())
-    expect grown == DispatchTable(world.hierarchy(), arity, signatures)
+    grown.add_last_type(world)
+    expect_same(grown, build(world, arity, signatures), world)
   }
 }

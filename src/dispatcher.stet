@@ -4,6 +4,7 @@
 // of its range, and otherwise takes it for one of its own.
 import ./dispatch_table { CellLimit, DispatchTable, addressable_cells }
 import ./failures { Ambiguous, DuplicateVersion, NoVersion, Signature, TableTooLarge, WrongArity }
+import ./group_map { GroupMap }
 import ./hierarchy { Hierarchy, TypeId }
 
 pub type FunctionId = distinct u32
@@ -16,6 +17,7 @@ type Function<Body: Owned> { name: Text, choices: DispatchTable, bodies: List<Bo
 
 pub type Dispatcher<Body: Owned> {
   hierarchy: Hierarchy,
+  map: GroupMap,
   functions: List<Function<Body>>,
   max_cells: CellLimit,
 }
@@ -23,7 +25,7 @@ pub type Dispatcher<Body: Owned> {
 // A table has a cell of four bytes for each combination of groups, so a few versions with many
 // arguments can need a huge one. A definition is refused if any table would exceed `max_cells`.
 pub fn Dispatcher.new(max_cells: CellLimit = addressable_cells) -> Dispatcher<Body> {
-  Dispatcher { hierarchy: Hierarchy(), functions: [], max_cells }
+  Dispatcher { hierarchy: Hierarchy(), map: GroupMap(), functions: [], max_cells }
 }
 
 // Adds a subtype of each of `parents`. Existing versions apply to it at once.
@@ -31,23 +33,30 @@ pub fn Dispatcher.add_type(edit self, name: Str, parents: [TypeId] = []) -> Type
     fails TableTooLarge {
   require parents.all(parent => @has_type(parent))
 
-  claim if fails { identical(self, old self) }
+  tested claim if fails { identical(self, old self) }
+
+  // With one parent, it has that parent's groups everywhere.
+  if parents is [parent] {
+    @map.add_type(parent)
+    return @hierarchy.add(name, parents)
+  }
 
   for function in @functions {
-    if not function.choices.has_room_for_type(parents, @max_cells) {
+    if not function.choices.has_room_for_type(@map, parents, @max_cells) {
       fail TableTooLarge { function: function.name, max_cells: @max_cells }
     }
   }
 
   id = @hierarchy.add(name, parents)
-  for edit function in @functions { function.choices.add_type(@hierarchy) }
+  @map.add_type(none)
+  for edit function in @functions { function.choices.add_type(@hierarchy, edit @map, id) }
   id
 }
 
 // Adds a function that has no versions yet.
 pub fn Dispatcher.add_function(edit self, name: Str, arity: u8) -> FunctionId {
   id = FunctionId(@functions.size)
-  choices = DispatchTable(@hierarchy, arity, []) catch _ { panic("an empty table needs one cell") }
+  choices = DispatchTable(@hierarchy, edit @map, arity)
   @functions.push(Function { name, choices, bodies: [] })
   id
 }
@@ -55,7 +64,7 @@ pub fn Dispatcher.add_function(edit self, name: Str, arity: u8) -> FunctionId {
 // Adds a version, and rebuilds its function's table.
 pub fn Dispatcher.add_version(edit self, function: FunctionId, signature: [TypeId], take body: Body)
     fails DuplicateVersion | TableTooLarge | WrongArity {
-  claim if fails { identical(self, old self) }
+  tested claim if fails { identical(self, old self) }
 
   @add_versions(function, [Version { signature, body }])
 }
@@ -65,9 +74,9 @@ pub fn Dispatcher.add_versions(edit self, function: FunctionId, take versions: L
     fails DuplicateVersion | TableTooLarge | WrongArity {
   require versions.all(version => version.signature.all(id => @has_type(id)))
 
-  claim if fails { identical(self, old self) }
-  claim identical(@hierarchy, old @hierarchy) and @functions.size == old @functions.size
-  claim every other in 0..@functions.size {
+  tested claim if fails { identical(self, old self) }
+  tested claim identical(@hierarchy, old @hierarchy) and @functions.size == old @functions.size
+  tested claim every other in 0..@functions.size {
     other == Int(function) or identical(@functions[other], (old @functions)[other])
   }
 
@@ -83,9 +92,7 @@ pub fn Dispatcher.add_versions(edit self, function: FunctionId, take versions: L
   }
 
   edit changed = @functions[Int(function)]
-  changed.choices = DispatchTable(
-    @hierarchy, changed.choices.arity, signatures, @max_cells,
-  ) catch _ {
+  changed.choices.rebuild(@hierarchy, edit @map, signatures, @max_cells) catch _ {
     fail TableTooLarge { function: changed.name, max_cells: @max_cells }
   }
 
@@ -115,7 +122,7 @@ pub inline fn Dispatcher.select_by<Body: Owned, Argument>(
 
   @check_arity(function, arguments.size)
   called = @function(function)
-  if called.choices.choose(position => type_of(arguments[position])) is some(version) {
+  if called.choices.choose(@map, position => type_of(arguments[position])) is some(version) {
     return called.bodies[version]
   }
 
@@ -129,7 +136,9 @@ pub fn Dispatcher.has_type(self, id: TypeId) -> Bool { @hierarchy.has(id) }
 
 pub fn Dispatcher.has_function(self, id: FunctionId) -> Bool { Int(id) < @functions.size }
 
-pub fn Dispatcher.arity(self, function: FunctionId) -> u8 { @function(function).choices.arity }
+pub fn Dispatcher.arity(self, function: FunctionId) -> u8 {
+  u8(@function(function).choices.arity())
+}
 
 pub fn Dispatcher.type_name(self, id: TypeId) -> Str { @hierarchy.types[id].name }
 
@@ -154,5 +163,6 @@ fn Dispatcher.check_arity(self, function: FunctionId, given: Size) {
 
 fn Dispatcher.rivals(self, function: FunctionId, types: [TypeId]) -> List<Signature> {
   choices = @function(function).choices
-  choices.most_specific(types).map(version => @describe(function, choices.signatures[version]))
+  choices.most_specific(@map, types)
+    .map(version => @describe(function, choices.signatures[version]))
 }

@@ -84,7 +84,7 @@ fn echo_versions(signatures: [List<TypeId>]) -> List<Version<List<TypeId>>> {
 }
 
 fn expect_as_model(echo: Echo, function: FunctionId, world: Model, signatures: [List<TypeId>]) {
-  for call in world.every_call(echo.function(function).choices.arity) {
+  for call in world.every_call(echo.arity(function)) {
     expected = world.choice(signatures, call)
     body = echo.select(function, call) catch e {
       unbeaten = world.unbeaten(signatures, call)
@@ -129,7 +129,11 @@ test "types and versions may be added in any mix" (seed: u32) {
   }
 }
 
-test "the order and batching of versions leave no trace" (seed: u32) {
+fn answer(echo: Echo, function: FunctionId, call: [TypeId]) -> Text {
+  ("{echo.select(function, call)}") catch e { "{e}" }
+}
+
+test "the order and batching of versions change no answer" (seed: u32) {
   var rng = random.new(seed), together = Echo.new()
   world = random_model(edit rng, rng.between(1, 12))
   for parents in world.parents { _ = together.add_type("T", parents) }
@@ -143,5 +147,8 @@ test "the order and batching of versions leave no trace" (seed: u32) {
     piecemeal.add_versions(function, echo_versions(batch))
   }
 
-  expect piecemeal == together
+  expect piecemeal.group_counts(function) == together.group_counts(function)
+  for call in world.every_call(arity) {
+    expect answer(piecemeal, function, call) == answer(together, function, call)
+  }
 }
