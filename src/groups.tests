@@ -18,7 +18,32 @@ test "types share a group exactly when they have the same candidates" (seed: u32
   expected = world.types().map(id => named.map(name => world.is_subtype(id, name)))
   expect groups.count() == Set.of(expected).size
   for id, group in group_of_type {
-    words = groups.candidates(group).words
+    words = groups.candidates(group)
     expect List.filled_by(count, at => ((words[at / 64] >> (at % 64)) & 1) == 1) == expected[id]
+  }
+}
+
+test "splitting for one version at a time makes the same groups as starting afresh" (seed: u32) {
+  var rng = random.new(seed)
+  world = random_model(edit rng, rng.between(1, 30))
+  hierarchy = world.hierarchy()
+  named = world.random_types(edit rng, rng.below(if rng.chance(0.2) { 140 } else { 12 }))
+  var grown = group_types(hierarchy, [])
+  for version, name in named {
+    split = grown.groups.split_by(hierarchy, name, id => grown.group_of_type[Int(id)])
+    if named[..version].find(name) is some(other) {
+      expect split.accepting.sorted() == grown.groups.split_like(other).accepting
+    }
+
+    grown.groups.add_version(split)
+    for (id, group) in split.moves { grown.group_of_type[Int(id)] = u32(group) }
+  }
+
+  fresh = group_types(hierarchy, named)
+  expect grown.groups.count() == fresh.groups.count()
+  for id, group in grown.group_of_type {
+    expected = fresh.group_of_type[id]
+    expect grown.groups.candidates(group) == fresh.groups.candidates(expected)
+    expect grown.groups.founder_counts[group] == fresh.groups.founder_counts[expected]
   }
 }

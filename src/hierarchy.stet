@@ -6,12 +6,12 @@ pub type TypeId = index of Hierarchy.types
 
 pub data TypeInfo { name: Text, parents: List<TypeId> }
 
-pub type Hierarchy { pub readonly types: List<TypeInfo> }
+pub type Hierarchy { pub readonly types: List<TypeInfo>, children: List<List<TypeId>> }
   claim every id, info in @types {
     every parent in info.parents { Int(parent) < id }
   }
 
-pub fn Hierarchy.new() -> Hierarchy { Hierarchy { types: [] } }
+pub fn Hierarchy.new() -> Hierarchy { Hierarchy { types: [], children: [] } }
 
 pub fn Hierarchy.has(self, id: TypeId) -> Bool { Int(id) < @types.size }
 
@@ -20,5 +20,23 @@ pub fn Hierarchy.add(edit self, name: Str, parents: [TypeId]) -> TypeId {
 
   id = TypeId(@types.size)
   @types.push(TypeInfo { name, parents })
+  @children.push([])
+  for parent in parents { @children[Int(parent)].push(id) }
   id
+}
+
+// Returns the type and all that are under it, once each and in order.
+pub fn Hierarchy.family(self, top: TypeId) -> List<TypeId> {
+  var found: List<TypeId> = [top], seen = Set<TypeId>(), next = 0
+  while next < found.size {
+    for child in @children[Int(found[next])] {
+      // Only a type with several parents can be reached twice.
+      if @types[child].parents.size == 1 or seen.add(child) { found.push(child) }
+    }
+
+    next += 1
+  }
+
+  found.sort_by_int(id => Int(id))
+  found
 }

@@ -3,14 +3,21 @@
 
 pub data VersionSet { words: List<u64> }
 
+// The words of a set that's stored elsewhere.
+pub type Versions = [u64]
+
+pub inline fn has_version(set: Versions, version: Size) -> Bool {
+  ((set[version / 64] >> (version % 64)) & 1) == 1
+}
+
 pub fn VersionSet.empty(version_count: Size) -> VersionSet {
   VersionSet { words: List.filled(version_count.ceil_div(64), u64(0)) }
 }
 
 pub fn VersionSet.add(edit self, version: Size) { @words[version / 64] |= u64(1) << (version % 64) }
 
-pub fn VersionSet.add_all(edit self, other: VersionSet) {
-  for at, word in other.words { @words[at] |= word }
+pub fn VersionSet.add_all(edit self, other: Versions) {
+  for at, word in other { @words[at] |= word }
 }
 
 // One of a VersionSet's words, which isn't zero.
@@ -39,10 +46,10 @@ pub fn SparseSet.last(self) -> Int? {
 }
 
 // Replaces the members with those that `a` and `b` share. It reuses this set's memory.
-pub fn SparseSet.set_to_shared(edit self, a: SparseSet, b: VersionSet) {
+pub fn SparseSet.set_to_shared(edit self, a: SparseSet, b: Versions) {
   @words.clear()
   for word in a.words {
-    bits = word.bits & b.words[word.at]
+    bits = word.bits & b[word.at]
     if bits != 0 { @words.push(Word { at: word.at, bits }) }
   }
 }

@@ -3,7 +3,7 @@ const version_count = 256
 fn sparse(members: [Size]) -> SparseSet {
   var dense = VersionSet.empty(version_count), made = SparseSet.empty()
   for member in members { dense.add(member) }
-  made.set_to_shared(SparseSet.full(version_count), dense)
+  made.set_to_shared(SparseSet.full(version_count), dense.words)
   made
 }
 
