@@ -31,3 +31,28 @@ pub inline fn Cells.set(edit self, at: Int, version: u32?) {
     else => @bytes.store_le32(4 * at, stored)
   }
 }
+
+// Widens the cells, if they're too narrow for this many versions.
+pub fn Cells.make_room(edit self, version_count: Size) {
+  if width_for(version_count) <= @width { return }
+
+  var wider = Cells(@size(), version_count)
+  for at in 0..@size() { wider.set(at, @get(at)) }
+  self = wider
+}
+
+// Takes the cells as `count` blocks of `size`, and lengthens each. The new cells may hold anything.
+pub fn Cells.lengthen_blocks(edit self, count: Size, size: Size, new_size: Size) {
+  total = count * new_size * @width + padding
+  @bytes.reserve_exact(total - @bytes.size)
+  @bytes.grow_to(total, 0)
+  for block in reverse 1..count { @copy_run(block * size, block * new_size, size) }
+}
+
+pub inline fn Cells.copy_run(edit self, source: Int, to: Int, size: Size) {
+  if size == 1 {
+    @set(to, @get(source))
+  } else {
+    @bytes.copy_items(source * @width, to * @width, size * @width)
+  }
+}

@@ -7,3 +7,12 @@ test "a cell holds the last version's number, and leaves its neighbors alone" {
   expect cells.size() == 3
   expect cells.get(0) is none and cells.get(1) == last and cells.get(2) == 0
 }
+
+test "cells keep their versions as they get wider and their blocks get longer" {
+  var cells = Cells(6, 255)
+  for at in 1..6 { cells.set(at, u32(249 + at)) }
+  cells.make_room(each(255, 256, 65_536))
+  cells.lengthen_blocks(3, 2, 5)
+  expect cells.size() == 15 and cells.get(0) is none
+  expect [1, 5, 6, 10, 11].filter_map(at => cells.get(at)) == [250, 251, 252, 253, 254]
+}

@@ -1,42 +1,64 @@
 // One function's compressed table. It has an axis for each argument position, and a cell for each
 // combination of groups.
 //
-// Versions are numbered in the order of their signatures, and not in the order they were added, so
-// the same versions always make the same table. A subtype has a greater id than its ancestors, so a
-// version also comes after all those that it's more specific than.
+// One new version only changes the cells that it applies to, and a new type only adds cells. A
+// batch of versions rebuilds the whole table.
 import ./cells { Cells }
 import ./group_map { Column, GroupMap }
-import ./groups { Grouping, Groups, group_types }
+import ./groups { Grouping, Groups, Split, group_types }
 import ./hierarchy { Hierarchy, TypeId }
-import ./version_set { SparseSet }
+import ./version_set { SparseSet, VersionSet, count_of, has_version }
 
 pub const addressable_cells = 1 << 32
 
 pub type CellLimit = Int where 1 <= it <= addressable_cells
 pub data TooManyCells {}
 
-// The stride is how many cells apart two neighboring groups are.
-type Axis { column: Column, stride: Size, groups: Groups }
+// A new type's group in each position, or none where it needs a group of its own.
+pub type Placement { groups: List<Size?> }
+
+type Axis {
+  column: Column,
+  // How many cells apart two neighboring groups are.
+  stride: Size,
+  // How many groups the cells have room for.
+  capacity: Size,
+  groups: Groups,
+}
 
 pub type DispatchTable {
   axes: List<Axis>,
   cells: Cells,
-  pub readonly signatures: List<List<TypeId>>,
+  pub readonly version_count: Size,
+  // The first version's types, then the second's, and so on.
+  signatures: List<TypeId>,
 }
 
 // Makes a table that has no versions.
 pub fn DispatchTable.new(hierarchy: Hierarchy, edit map: GroupMap, arity: u8) -> DispatchTable {
+  groups = group_types(hierarchy, []).groups
   axes = List.filled_by(arity, _ => {
-    Axis { column: map.add_column(), stride: 1, groups: group_types(hierarchy, []).groups }
+    Axis { column: map.add_column(), stride: 1, capacity: groups.count(), groups }
   })
 
   cells = Cells(product(axes.map(axis => axis.groups.count())), 0)
-  DispatchTable { axes, cells, signatures: [] }
+  DispatchTable { axes, cells, version_count: 0, signatures: [] }
 }
 
 pub fn DispatchTable.arity(self) -> Size { @axes.size }
 
-// Replaces all of the versions, or fails and changes nothing.
+pub fn DispatchTable.signature(self, version: Size) -> [TypeId] {
+  @signatures.chunk(version, @arity())
+}
+
+// A version is always the choice for its own signature.
+pub fn DispatchTable.has_signature(self, map: GroupMap, signature: [TypeId]) -> Bool {
+  @choose(map, position => signature[position]) is some(version)
+    and @signature(version) == signature
+}
+
+// Replaces all of the versions, or fails and changes nothing. A subtype has a greater id than its
+// ancestors, so in this order a version comes after all those that it's more specific than.
 pub fn DispatchTable.rebuild(
   edit self,
   hierarchy: Hierarchy,
@@ -59,44 +81,223 @@ pub fn DispatchTable.rebuild(
     map.make_room(edit axis.column, groups.count())
     for id, group in group_of_type { map.set(TypeId(id), axis.column, group) }
     axis.stride = product(group_counts[position + 1..])
+    axis.capacity = groups.count()
     axis.groups = groups
   }
 
-  @signatures = signatures
-  @fill_cells(map, product(group_counts))
+  @version_count = signatures.size
+  @signatures = signatures.flatten()
+
+  // A version is at least as specific as exactly the ones that apply to its own signature.
+  beaten_counts = signatures.map(signature => count_of(@applicable(map, signature).words))
+  @cells = Cells(product(group_counts), signatures.size)
+  fill(@axes, SparseSet.full(signatures.size), beaten_counts, edit @cells, 0)
 }
 
-pub fn DispatchTable.has_room_for_type(
+// Adds a version that the table doesn't have, with the next number, or fails and changes nothing.
+pub fn DispatchTable.add_version(
+  edit self,
+  hierarchy: Hierarchy,
+  edit map: GroupMap,
+  signature: [TypeId],
+  max_cells: CellLimit = addressable_cells,
+) {
+  splits =
+    List.filled_by(@arity(), position => @split(hierarchy, map, position, signature[position]))
+  var counts = @group_counts()
+  for position, split in splits { counts[position] += split.sources.size }
+  if not fits(counts, max_cells) { fail TooManyCells {} }
+
+  @version_count += 1
+  @signatures.extend(signature)
+  @cells.make_room(@version_count)
+  for position, split in splits {
+    @reserve_groups(position, counts[position])
+    for at, source in split.sources {
+      @copy_slab(position, source, @axes[position].groups.count() + at)
+    }
+
+    edit axis = @axes[position]
+    axis.groups.add_version(split)
+    map.make_room(edit axis.column, axis.groups.count())
+    for (id, group) in split.moves { map.set(id, axis.column, group) }
+  }
+
+  @admit(map, @version_count - 1, splits.map(split => split.accepting[..]))
+}
+
+fn DispatchTable.split(
+  self,
+  hierarchy: Hierarchy,
+  map: GroupMap,
+  position: Int,
+  named: TypeId,
+) -> Split {
+  axis = @axes[position]
+
+  // This saves visiting every type each time that a version names the root.
+  for other in 0..@version_count {
+    if @signatures[other * @arity() + position] == named { return axis.groups.split_like(other) }
+  }
+
+  axis.groups.split_by(hierarchy, named, id => map.get(id, axis.column))
+}
+
+// A group's slab is all of the cells that it's in. With no source, the slab gets no choices.
+fn DispatchTable.copy_slab(edit self, position: Int, source: Size?, group: Size) {
+  stride = @axes[position].stride
+  block_size = @axes[position].capacity * stride
+  for block in 0..@block_count(position) {
+    to = block * block_size + group * stride
+    if source is some(original) {
+      @cells.copy_run(to - (group - original) * stride, to, stride)
+    } else {
+      for at in to..to + stride { @cells.set(at, none) }
+    }
+  }
+}
+
+// How many combinations the earlier positions have room for.
+fn DispatchTable.block_count(self, position: Int) -> Size {
+  var total = 1
+  for axis in @axes[..position] { total *= axis.capacity }
+  total
+}
+
+// Lengthening an axis moves most of the cells, so it leaves room for an eighth more groups.
+fn DispatchTable.reserve_groups(edit self, position: Int, count: Size) {
+  (stride, before) = (@axes[position].stride, @axes[position].capacity)
+  if count <= before { return }
+
+  capacity = count + count / 8
+  @cells.lengthen_blocks(@block_count(position), before * stride, capacity * stride)
+  @axes[position].capacity = capacity
+  for earlier in reverse 0..position {
+    @axes[earlier].stride = @axes[earlier + 1].capacity * @axes[earlier + 1].stride
+  }
+}
+
+// Updates the cells that a version has just begun to apply to, given their groups in each position.
+// It may win a cell or leave it with no choice, but it can't make another version win.
+fn DispatchTable.admit(edit self, map: GroupMap, version: Size, region: [[Size]]) {
+  last = @axes.last() else {
+    @cells.set(0, u32(version))
+    return
+  }
+
+  (arity, groups) = (@arity(), region[region.size - 1])
+  beaten = @applicable(map, @signature(version)).words
+  visit_rows(@axes[..arity - 1], region, SparseSet.full(@version_count), 0, (start, applicable) => {
+    for group in groups {
+      match @cells.get(start + group) {
+        none => if applicable.shares_only(last.groups.candidates(group), beaten) {
+          @cells.set(start + group, u32(version))
+        }
+        some(chosen) => if has_version(beaten, chosen) {
+          @cells.set(start + group, u32(version))
+        } else if not applies(@axes, map, version, @signatures.chunk(chosen, arity)) {
+          @cells.set(start + group, none)
+        }
+      }
+    }
+  })
+}
+
+// Visits each combination of the region's groups on these axes, with its first cell and the
+// versions that accept it.
+fn visit_rows(
+  axes: [Axis],
+  region: [[Size]],
+  applicable: SparseSet,
+  start: Int,
+  visit: fn(Int, SparseSet),
+) {
+  axis = axes.first() else return visit(start, applicable)
+  var narrowed = SparseSet.empty()
+  for group in region[0] {
+    narrowed.set_to_shared(applicable, axis.groups.candidates(group))
+
+    // allow(deep-input): there's one level for each argument, and a function has at most 255.
+    visit_rows(axes[1..], region[1..], narrowed, start + group * axis.stride, visit)
+  }
+}
+
+fn applies(axes: [Axis], map: GroupMap, version: Size, types: [TypeId]) -> Bool {
+  for position, axis in axes {
+    if not has_version(axis.candidates(map, types[position]), version) { return false }
+  }
+
+  true
+}
+
+inline fn Axis.candidates(self, map: GroupMap, id: TypeId) -> [u64] {
+  from self
+
+  @groups.candidates(map.get(id, @column))
+}
+
+// A quick test of whether a second parent changes nothing here. That's so if it has the groups of
+// the first parent's root, as a mixin does in every function that doesn't name it.
+pub inline fn DispatchTable.treats_alike(self, map: GroupMap, a: TypeId, b: TypeId) -> Bool {
+  @axes.all(axis => map.get(a, axis.column) == map.get(b, axis.column))
+}
+
+// Works out a new type's group in each position, or fails if the table has no room for it.
+pub fn DispatchTable.place_type(
   self,
   map: GroupMap,
   parents: [TypeId],
-  max_cells: CellLimit,
-) -> Bool {
-  var counts = @group_counts()
-  for position, edit count in counts {
-    if @axes[position].group_under(map, parents) is none { count += 1 }
-  }
-
-  fits(counts, max_cells)
+  max_cells: CellLimit = addressable_cells,
+) -> Placement {
+  groups = @axes.map(axis => axis.groups.group_under(axis.groups_of(map, parents)))
+  counts = List.filled_by(@arity(), at => Size(@axes[at].groups.count() + Int(groups[at] is none)))
+  if not fits(counts, max_cells) { fail TooManyCells {} }
+  Placement { groups }
 }
 
-// Takes in a type that's been added to the map. The table is only rebuilt if it needs a new group.
-pub fn DispatchTable.add_type(edit self, hierarchy: Hierarchy, edit map: GroupMap, id: TypeId) {
-  for position in 0..@arity() {
-    group = @axes[position].group_under(map, hierarchy.types[id].parents) else {
-      @rebuild(hierarchy, edit map, copy @signatures) catch _ {
-        panic("the caller has asked has_room_for_type")
-      }
-
-      return
+// Takes in a type that's just been added to the map.
+pub fn DispatchTable.add_type(
+  edit self,
+  edit map: GroupMap,
+  id: TypeId,
+  parents: [TypeId],
+  placement: Placement,
+) {
+  for position, found in placement.groups {
+    parent_groups = @axes[position].groups_of(map, parents)
+    if found is some(joined) and not parent_groups.has(joined) {
+      @axes[position].groups.add_founder(joined)
     }
 
+    group = found else @add_group(map, position, parent_groups)
+    map.make_room(edit @axes[position].column, group + 1)
     map.set(id, @axes[position].column, group)
   }
 }
 
-fn Axis.group_under(self, map: GroupMap, parents: [TypeId]) -> Int? {
-  @groups.group_under(parents, parent => map.get(parent, @column))
+// The new group starts as a copy of one parent's, and gains the others' candidates one by one.
+fn DispatchTable.add_group(edit self, map: GroupMap, position: Int, parent_groups: [Size]) -> Size {
+  group = @axes[position].groups.count()
+  source: Size? =
+    parent_groups.max_by(parent => count_of(@axes[position].groups.candidates(parent)))
+  @reserve_groups(position, group + 1)
+  @copy_slab(position, source, group)
+  @axes[position].groups.add_group(source)
+
+  for version in @axes[position].groups.missing(group, parent_groups) {
+    @axes[position].groups.add_candidate(group, version)
+    region = List.filled_by(@arity(), other => {
+      if other == position { [group].list() } else { @axes[other].groups.accepting(version) }
+    })
+
+    @admit(map, version, region.map(groups => groups[..]))
+  }
+
+  group
+}
+
+fn Axis.groups_of(self, map: GroupMap, types: [TypeId]) -> List<Size> {
+  types.map(id => Size(map.get(id, @column)))
 }
 
 // Returns the number of the version to run, given each argument's type by its position.
@@ -111,10 +312,15 @@ pub inline fn DispatchTable.choose(self, map: GroupMap, type_at: fn(Int) -> Type
 // Returns the applicable versions that no other applicable one is more specific than, in order.
 // Only a failed call needs them, so they aren't stored.
 pub fn DispatchTable.most_specific(self, map: GroupMap, types: [TypeId]) -> List<Int> {
-  var remaining = @applicable(map, types), found = List<Int>()
-  while remaining.last() is some(version) {
+  var versions = @applicable(map, types).members()
+  versions.sort_with((a, b) => @signature(a) < @signature(b))
+
+  // A version comes after all those that it's more specific than.
+  var beaten = VersionSet.empty(@version_count), found = List<Int>()
+  for version in reverse versions {
+    if has_version(beaten.words, version) { continue }
     found.push(version)
-    remaining.remove_all(@applicable(map, @signatures[version]))
+    beaten.add_all(@applicable(map, @signature(version)).words)
   }
 
   found.reverse()
@@ -123,21 +329,10 @@ pub fn DispatchTable.most_specific(self, map: GroupMap, types: [TypeId]) -> List
 
 pub fn DispatchTable.group_counts(self) -> List<Size> { @axes.map(axis => axis.groups.count()) }
 
-fn DispatchTable.applicable(self, map: GroupMap, types: [TypeId]) -> SparseSet {
-  var versions = SparseSet.full(@signatures.size), narrowed = SparseSet.empty()
-  for position, axis in @axes {
-    narrowed.set_to_shared(versions, axis.groups.candidates(map.get(types[position], axis.column)))
-    swap(edit versions, edit narrowed)
-  }
-
+fn DispatchTable.applicable(self, map: GroupMap, types: [TypeId]) -> VersionSet {
+  var versions = VersionSet.full(@version_count)
+  for position, axis in @axes { versions.retain_all(axis.candidates(map, types[position])) }
   versions
-}
-
-fn DispatchTable.fill_cells(edit self, map: GroupMap, cell_count: Size) {
-  // A version is at least as specific as exactly the ones that apply to its own signature.
-  beaten_counts = @signatures.map(signature => @applicable(map, signature).count())
-  @cells = Cells(cell_count, @signatures.size)
-  fill(@axes, SparseSet.full(@signatures.size), beaten_counts, edit @cells, 0)
 }
 
 // Fills the block of cells that `axes` span, given the versions that the earlier axes have left.

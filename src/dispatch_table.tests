@@ -12,8 +12,10 @@ fn build(world: Model, arity: u8, signatures: [List<TypeId>]) -> Built {
 }
 
 fn Built.add_last_type(edit self, world: Model) {
+  id = world.parents.size - 1
+  placement = @choices.place_type(@map, world.parents[id])
   @map.add_type(none)
-  @choices.add_type(world.hierarchy(), edit @map, TypeId(world.parents.size - 1))
+  @choices.add_type(edit @map, TypeId(id), world.parents[id], placement)
 }
 
 fn Built.cells(self) -> List<u32> {
@@ -21,11 +23,11 @@ fn Built.cells(self) -> List<u32> {
 }
 
 fn Built.choice(self, call: [TypeId]) -> List<TypeId>? {
-  @choices.signatures[try @choices.choose(@map, position => call[position])]
+  @choices.signature(try @choices.choose(@map, position => call[position]))
 }
 
 fn Built.rivals(self, call: [TypeId]) -> List<List<TypeId>> {
-  @choices.most_specific(@map, call).map(version => copy @choices.signatures[version])
+  @choices.most_specific(@map, call).map(version => copy @choices.signature(version))
 }
 
 fn expect_same(grown: Built, fresh: Built, world: Model) {
@@ -81,4 +83,39 @@ test "a table that takes in new types agrees with one that's built afresh" (seed
     grown.add_last_type(world)
     expect_same(grown, build(world, arity, signatures), world)
   }
+}
+
+test "a table that takes one version at a time agrees with one that's built afresh" (seed: u32) {
+  var rng = random.new(seed)
+  arity = u8(rng.below(4))
+  world = random_model(edit rng, rng.between(1, [1, 60, 22, 9][arity]))
+  signatures = world.random_signatures(edit rng, arity)
+  var grown = build(world, arity, [])
+  hierarchy = world.hierarchy()
+  for signature in signatures {
+    grown.choices.add_version(hierarchy, edit grown.map, signature)
+  }
+
+  expect_same(grown, build(world, arity, signatures.sorted()), world)
+}
+
+test "a table that takes types and versions in turn agrees with one that's built afresh" (
+  seed: u32,
+) {
+  var rng = random.new(seed), world = Model {}, signatures = Set<List<TypeId>>()
+  arity = u8(rng.between(1, 3))
+  var grown = build(world, arity, [])
+  for _ in 0..rng.between(1, [0, 60, 24, 9][arity]) {
+    world.parents.push(world.random_parents(edit rng))
+    grown.add_last_type(world)
+    for _ in 0..rng.below(if rng.chance(0.2) { 20 } else { 3 }) {
+      signature = world.random_types(edit rng, arity)
+      expect grown.choices.has_signature(grown.map, signature) == signatures.has(signature)
+      if signatures.add(signature) {
+        grown.choices.add_version(world.hierarchy(), edit grown.map, signature)
+      }
+    }
+  }
+
+  expect_same(grown, build(world, arity, signatures.keys().sorted()), world)
 }

@@ -2,7 +2,7 @@
 //
 // An id only has a meaning in the dispatcher that it came from. Another one panics if the id is out
 // of its range, and otherwise takes it for one of its own.
-import ./dispatch_table { CellLimit, DispatchTable, addressable_cells }
+import ./dispatch_table { CellLimit, DispatchTable, Placement, addressable_cells }
 import ./failures { Ambiguous, DuplicateVersion, NoVersion, Signature, TableTooLarge, WrongArity }
 import ./group_map { GroupMap }
 import ./hierarchy { Hierarchy, TypeId }
@@ -12,7 +12,7 @@ pub type FunctionId = distinct u32
 // The body is whatever the host runs when the version is chosen.
 pub data Version<Body: Owned> { signature: List<TypeId>, body: Body }
 
-// The bodies are in the order of the table's signatures.
+// A body's position is its version's number in the table.
 type Function<Body: Owned> { name: Text, choices: DispatchTable, bodies: List<Body> }
 
 pub type Dispatcher<Body: Owned> {
@@ -36,21 +36,34 @@ pub fn Dispatcher.add_type(edit self, name: Str, parents: [TypeId] = []) -> Type
   tested claim if fails { identical(self, old self) }
 
   // With one parent, it has that parent's groups everywhere.
-  if parents is [parent] {
-    @map.add_type(parent)
-    return @hierarchy.add(name, parents)
+  placements = if parents.size == 1 { [] } else { @place_type(parents) }
+  id = @hierarchy.add(name, parents)
+  @map.add_type(parents.first())
+  for (function, placement) in placements {
+    @functions[function].choices.add_type(edit @map, id, parents, placement)
   }
 
-  for function in @functions {
-    if not function.choices.has_room_for_type(@map, parents, @max_cells) {
+  id
+}
+
+// Places a new type in each function where it might not have the groups of its first parent.
+fn Dispatcher.place_type(self, parents: [TypeId]) -> List<(Int, Placement)> {
+  root = parents.first().map(parent => @hierarchy.types[parent].root)
+  var placements = List<(Int, Placement)>()
+  for at, function in @functions {
+    if root is some(top)
+        and parents[1..].all(other => function.choices.treats_alike(@map, top, other)) {
+      continue
+    }
+
+    placement = function.choices.place_type(@map, parents, @max_cells) catch _ {
       fail TableTooLarge { function: function.name, max_cells: @max_cells }
     }
+
+    placements.push((at, placement))
   }
 
-  id = @hierarchy.add(name, parents)
-  @map.add_type(none)
-  for edit function in @functions { function.choices.add_type(@hierarchy, edit @map, id) }
-  id
+  placements
 }
 
 // Adds a function that has no versions yet.
@@ -61,7 +74,7 @@ pub fn Dispatcher.add_function(edit self, name: Str, arity: u8) -> FunctionId {
   id
 }
 
-// Adds a version, and rebuilds its function's table.
+// Adds a version, and updates the part of its function's table that it applies to.
 pub fn Dispatcher.add_version(edit self, function: FunctionId, signature: [TypeId], take body: Body)
     fails DuplicateVersion | TableTooLarge | WrongArity {
   tested claim if fails { identical(self, old self) }
@@ -82,24 +95,44 @@ pub fn Dispatcher.add_versions(edit self, function: FunctionId, take versions: L
 
   for version in versions { @check_arity(function, version.signature.size) }
   versions.sort_with((a, b) => a.signature < b.signature)
-  signatures = (
-    @function(function).choices.signatures + versions.map(version => copy version.signature)
-  ).sorted()
-  for at in 1..signatures.size {
-    if signatures[at - 1] == signatures[at] {
-      fail DuplicateVersion { signature: @describe(function, signatures[at]) }
+  for at, version in versions {
+    is_repeated = at > 0 and versions[at - 1].signature == version.signature
+    if is_repeated or @function(function).choices.has_signature(@map, version.signature) {
+      fail DuplicateVersion { signature: @describe(function, version.signature) }
     }
   }
 
   edit changed = @functions[Int(function)]
-  changed.choices.rebuild(@hierarchy, edit @map, signatures, @max_cells) catch _ {
+  changed.add_versions(@hierarchy, edit @map, versions, @max_cells) catch _ {
     fail TableTooLarge { function: changed.name, max_cells: @max_cells }
   }
+}
 
-  for version in take versions {
-    place = changed.choices.signatures.partition_point(other => other < version.signature)
-    changed.bodies.insert(place, version.body)
+fn Function.add_versions(
+  edit self,
+  hierarchy: Hierarchy,
+  edit map: GroupMap,
+  take versions: List<Version<Body>>,
+  max_cells: CellLimit,
+) {
+  if versions.size <= 1 {
+    version = versions.pop() else return
+    @choices.add_version(hierarchy, edit map, version.signature, max_cells)
+    @bodies.push(take version.body)
+    return
   }
+
+  signatures = List.filled_by(@bodies.size, version => copy @choices.signature(version))
+    + versions.map(version => copy version.signature)
+  @choices.rebuild(hierarchy, edit map, signatures.sorted(), max_cells)
+
+  // That has numbered the versions in the order of their signatures.
+  for version in take versions { @bodies.push(version.body) }
+  var numbered = List<(Int, Body)>()
+  bodies = @bodies.take()
+  for at, body in take bodies { numbered.push((at, body)) }
+  numbered.sort_with((a, b) => signatures[a.0] < signatures[b.0])
+  for (_, body) in take numbered { @bodies.push(body) }
 }
 
 // Returns the body of the most specific version that accepts these types, or fails and says why
@@ -163,6 +196,5 @@ fn Dispatcher.check_arity(self, function: FunctionId, given: Size) {
 
 fn Dispatcher.rivals(self, function: FunctionId, types: [TypeId]) -> List<Signature> {
   choices = @function(function).choices
-  choices.most_specific(@map, types)
-    .map(version => @describe(function, choices.signatures[version]))
+  choices.most_specific(@map, types).map(version => @describe(function, choices.signature(version)))
 }

@@ -7,7 +7,7 @@
 // them, so counting founders is enough to tell whether a type is above the whole group. Unlike a
 // count of members, that doesn't change when a type with one parent is added.
 import ./hierarchy { Hierarchy, TypeId }
-import ./version_set { VersionSet, Versions, has_version }
+import ./version_set { VersionSet, Versions, has_all, has_version }
 
 pub type Groups {
   version_count: Size,
@@ -141,14 +141,12 @@ pub fn Groups.add_version(edit self, split: Split) {
   @version_count += 1
 
   for at, source in split.sources {
+    @add_group(source)
     @founder_counts[source] -= split.founders[at].before
-    @founder_counts.push(split.founders[at].after)
-    @words.extend(copy @candidates(source))
+    @founder_counts[@count() - 1] = split.founders[at].after
   }
 
-  for group in split.accepting {
-    @words[group * @width() + version / 64] |= u64(1) << (version % 64)
-  }
+  for group in split.accepting { @add_candidate(group, version) }
 }
 
 // Gives each set room for 64 more versions.
@@ -163,12 +161,46 @@ fn Groups.add_word(edit self) {
 }
 
 // Returns the group of a new type, or none if its parents' candidates make a new combination.
-pub fn Groups.group_under(self, parents: [TypeId], group_of: fn(TypeId) -> Size) -> Int? {
+pub fn Groups.group_under(self, parent_groups: [Size]) -> Size? {
+  if parent_groups is [a, b] {
+    if has_all(@candidates(a), @candidates(b)) { return a }
+    if has_all(@candidates(b), @candidates(a)) { return b }
+  }
+
   var candidates = VersionSet.empty(@version_count)
-  for parent in parents { candidates.add_all(@candidates(group_of(parent))) }
+  for group in parent_groups { candidates.add_all(@candidates(group)) }
+
+  // Few groups have the newest of the candidates, so its word rules out most of them.
+  (words, width) = (candidates.words[..], @width())
+  telling = words.find_last_where(word => word != 0)
   for group in 0..@count() {
-    if @candidates(group) == candidates.words { return group }
+    if telling is some(at) and @words[group * width + at] != words[at] { continue }
+    if @candidates(group) == words { return group }
   }
 
   none
+}
+
+pub fn Groups.add_founder(edit self, group: Size) { @founder_counts[group] += 1 }
+
+// Adds a group for one new type. It starts with the candidates of `source`.
+pub fn Groups.add_group(edit self, source: Size?) {
+  @words.grow_by(@width(), 0)
+  if source is some(group) {
+    @words.copy_items(group * @width(), @count() * @width(), @width())
+  }
+
+  @founder_counts.push(1)
+}
+
+pub fn Groups.add_candidate(edit self, group: Size, version: Size) {
+  @words[group * @width() + version / 64] |= u64(1) << (version % 64)
+}
+
+// Returns the versions that some of `others` have as candidates, and `group` doesn't.
+pub fn Groups.missing(self, group: Size, others: [Size]) -> List<Size> {
+  var versions = VersionSet.empty(@version_count)
+  for other in others { versions.add_all(@candidates(other)) }
+  versions.remove_all(@candidates(group))
+  versions.members()
 }

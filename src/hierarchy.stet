@@ -4,7 +4,8 @@
 // rely on that, and it also rules out cycles.
 pub type TypeId = index of Hierarchy.types
 
-pub data TypeInfo { name: Text, parents: List<TypeId> }
+// `root` is where the type's line of first parents ends, which may be the type itself.
+pub data TypeInfo { name: Text, parents: List<TypeId>, root: TypeId }
 
 pub type Hierarchy { pub readonly types: List<TypeInfo>, children: List<List<TypeId>> }
   claim every id, info in @types {
@@ -19,7 +20,8 @@ pub fn Hierarchy.add(edit self, name: Str, parents: [TypeId]) -> TypeId {
   require parents.all(parent => @has(parent))
 
   id = TypeId(@types.size)
-  @types.push(TypeInfo { name, parents })
+  root = parents.first().map(parent => @types[parent].root) else id
+  @types.push(TypeInfo { name, parents, root })
   @children.push([])
   for parent in parents { @children[Int(parent)].push(id) }
   id

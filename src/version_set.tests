@@ -1,21 +1,29 @@
 const version_count = 256
 
-fn sparse(members: [Size]) -> SparseSet {
-  var dense = VersionSet.empty(version_count), made = SparseSet.empty()
-  for member in members { dense.add(member) }
-  made.set_to_shared(SparseSet.full(version_count), dense.words)
-  made
-}
-
 // The members use the same two bits of every word, so mixing up two words shows.
 type Pick = Int where 0 <= it < 8
 
 fn member(pick: Pick) -> Size { pick * 32 }
 
-test "remove_all leaves just the other members" (present: [Pick], removed: [Pick]) {
-  var set = sparse(present.map(member))
-  set.remove_all(sparse(removed.map(member)))
-  left = present.filter(pick => not removed.has(pick)).map(member)
-  expect set == sparse(left)
-  expect set.count() == Set.of(left).size and set.last() == left.max()
+fn dense(picks: [Pick]) -> VersionSet {
+  var made = VersionSet.empty(version_count)
+  for pick in picks { made.add(member(pick)) }
+  made
+}
+
+fn sparse(picks: [Pick]) -> SparseSet {
+  var made = SparseSet.empty()
+  made.set_to_shared(SparseSet.full(version_count), dense(picks).words)
+  made
+}
+
+test "a set has just the members that were added" (present: [Pick]) {
+  members = Set.of(present.map(member)).keys().sorted()
+  expect dense(present).members() == members and count_of(dense(present).words) == members.size
+  expect sparse(present).count() == members.size and sparse(present).last() == members.max()
+}
+
+test "sets whose words don't line up are compared" (a: [Pick], b: [Pick], allowed: [Pick]) {
+  expect sparse(a).shares_only(dense(b).words, dense(allowed).words)
+    == a.all(pick => not b.has(pick) or allowed.has(pick))
 }
