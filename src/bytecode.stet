@@ -34,14 +34,20 @@ pub type Instruction =
   | return_value(Register)
 
 // A call's arguments can run past the last register, so these aren't Registers.
-internal fn Instruction.reads(self) -> List<Int> {
+internal fn Instruction.only_reads(self, is_set: fn(Size) -> Bool) -> Bool {
   match self {
-    :load(_, _) | :jump(_) => []
-    :move(_, source) | :retype(_, source, _) | :return_value(source) => [source]
-    :add(_, a, b) | :subtract(_, a, b) | :multiply(_, a, b) | :divide(_, a, b) => [a, b]
-    :jump_if_less(a, b, _) | :jump_if_equal(a, b, _) => [a, b]
-    :call(_, _, first, count) | :call_host(_, _, first, count) =>
-      List.filled_by(count, at => Int(first) + at)
+    :load(_, _) | :jump(_) => true
+    :move(_, source) | :retype(_, source, _) | :return_value(source) => is_set(source)
+    :add(_, a, b) | :subtract(_, a, b) | :multiply(_, a, b) | :divide(_, a, b) =>
+      is_set(a) and is_set(b)
+    :jump_if_less(a, b, _) | :jump_if_equal(a, b, _) => is_set(a) and is_set(b)
+    :call(_, _, first, count) | :call_host(_, _, first, count) => {
+      for at in 0..Int(count) {
+        if not is_set(first + at) { return false }
+      }
+
+      true
+    }
   }
 }
 

@@ -1,12 +1,14 @@
 // Checks bytecode once, as it's added, so that the interpreter can trust it.
-import bitset { BitSet }
 import ./bytecode { Instruction }
 import ./dispatcher { Dispatcher }
 import ./failures { Signature }
+import ./register_set { RegisterSet }
 
 // Bytecode that has been checked. Only `verify` can make one.
 pub type Routine {
   pub readonly code: List<Instruction>,
+  // An instruction that no path reaches may read any register.
+  pub readonly is_reached: List<Bool>,
   pub readonly register_count: Size,
   pub readonly signature: Signature,
 }
@@ -50,13 +52,20 @@ pub fn verify(known: Dispatcher<Routine>, version: Signature, code: [Instruction
     register_count = max(register_count, instruction.registers_needed())
   }
 
-  for at, reached in registers_set_before(code, version.types.size) {
-    if reached is some(set) and not code[at].reads().all(register => set.has(register)) {
+  written_before = registers_written_before(code)
+  for at, reached in written_before {
+    written = reached else continue
+    if not code[at].only_reads(number => is_set(number, version.types.size, written)) {
       fail BadCode { version, at, flaw: :unset_register }
     }
   }
 
-  Routine { code, register_count, signature: version }
+  is_reached = written_before.map(written => written is not none)
+  Routine { code, is_reached, register_count, signature: version }
+}
+
+fn is_set(number: Size, arity: Size, written: RegisterSet) -> Bool {
+  number < arity or (u8.of(number) is some(register) and written.has(register))
 }
 
 fn operand_flaw(known: Dispatcher<Routine>, instruction: Instruction, code_size: Size) -> Flaw? {
@@ -70,16 +79,16 @@ fn operand_flaw(known: Dispatcher<Routine>, instruction: Instruction, code_size:
   }
 }
 
-// For each instruction, returns the registers that are set on every path to it, or none if no path
-// reaches it. This is what lets the interpreter reuse registers without clearing them.
-fn registers_set_before(code: [Instruction], arity: Size) -> List<BitSet?> {
-  var before = List<BitSet?>.filled(code.size, none)
-  var paths: List<(Int, BitSet)> = [(0, BitSet.new().complement(arity))]
+// For each instruction, returns the registers that are written on every path to it, or none if no
+// path reaches it. This is what lets the interpreter reuse registers without clearing them.
+fn registers_written_before(code: [Instruction]) -> List<RegisterSet?> {
+  var before = List<RegisterSet?>.filled(code.size, none)
+  var paths: List<(Int, RegisterSet)> = [(0, RegisterSet())]
   while paths.pop() is some((at, arriving)) {
-    var set = take arriving
+    var set = arriving
     if before[at] is some(earlier) {
-      if set.has_all(earlier) { continue }
       set.retain_all(earlier)
+      if set == earlier { continue }
     }
 
     before[at] = set

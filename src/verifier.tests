@@ -53,6 +53,13 @@ test "a register has to be set on every path to where it's read" {
   expect flaw == if left == 1 and right == 1 { none } else { (4, :unset_register) }
 }
 
+test "a call's arguments can't run past the last register" {
+  expect flaw_in([:move(255, 0), :call_host(0, 0, 255, 1), done]) is none
+  expect flaw_in([:move(255, 0), :call_host(0, 0, 255, 2), done]) == (1, :unset_register)
+}
+
+expect checked([:jump(2), done, done]).is_reached == [true, false, true]
+
 test "the message says where the flaw is" {
   var message = ""
   _ = checked([:jump(7)]) catch e { message = "{e}" }
