@@ -11,6 +11,12 @@ pub fn RegisterSet.has(self, register: Register) -> Bool {
 
 pub fn RegisterSet.add(edit self, register: Register) { @words[register / 64] |= bit(register) }
 
+pub fn RegisterSet.remove(edit self, register: Register) { @words[register / 64] &= ~bit(register) }
+
+pub fn RegisterSet.add_all(edit self, other: RegisterSet) {
+  for at in 0..4 { @words[at] |= other.words[at] }
+}
+
 pub fn RegisterSet.retain_all(edit self, other: RegisterSet) {
   for at in 0..4 { @words[at] &= other.words[at] }
 }
