@@ -1,0 +1,84 @@
+// The compiled form of bytecode, which the machine runs.
+import ./bytecode { Register }
+
+// The machine holds the latest payload that it worked out, apart from storing it. An opcode that
+// ends in `held` uses that in place of register a, so that it needn't wait for the store.
+pub type Opcode =
+  | set_payload
+  // The constant has the upper half, and the next op's has the lower.
+  | set_wide_payload
+  | copy_payload
+  | set_type
+  | copy_type
+  | add
+  | add_held
+  | add_constant
+  | add_constant_held
+  | subtract
+  | subtract_held
+  // This one takes the held payload from register a's.
+  | subtract_reversed
+  | subtract_constant
+  | subtract_constant_held
+  | multiply
+  | multiply_held
+  | multiply_constant
+  | multiply_constant_held
+  | divide
+  | divide_held
+  | divide_constant
+  // These divide by multiplying. The reciprocal is a wide constant, and b is its shift.
+  | reciprocal
+  | reciprocal_held
+  // A jump's constant is how many ops away its target is. One more op follows it, which has any
+  // constant to compare with.
+  | jump
+  | jump_if_less
+  | jump_if_equal
+  | jump_if_less_constant
+  | jump_if_greater_constant
+  | jump_if_equal_constant
+  // The constant is the function or the operation, a counts the arguments, and b is the caller's
+  // last register. An op follows for each argument.
+  | call_1
+  | call_2
+  | call_3
+  | call
+  | call_host
+  // The payload is in register a. The type is in register b, or with `as` it's the constant.
+  | return_value
+  | return_held
+  | return_as
+  // These follow another op, and are never run.
+  | argument
+  | argument_as
+  | extension
+
+// A constant that's an id has the bits of a u32.
+pub data Op {
+  opcode: Opcode,
+  to: Register = 0,
+  a: Register = 0,
+  b: Register = 0,
+  constant: i32 = 0,
+}
+
+pub inline fn wide_constant(upper: Op, lower: Op) -> Int {
+  (Int(upper.constant) << 32) | Int(u32.wrap(lower.constant))
+}
+
+// Granlund and Montgomery's way to divide by a constant. The multiplier's top bit is always set,
+// and is kept as its sign.
+pub data Reciprocal { multiplier: Int, shift: u8 }
+
+pub fn Reciprocal.new(divisor: i32) -> Reciprocal {
+  require divisor >= 2
+
+  shift = u8(u32(divisor - 1).bit_width() - 1)
+  Reciprocal { multiplier: Int.wrap((i128(1) << (64 + shift)) / divisor + 1), shift }
+}
+
+pub inline fn Reciprocal.divide(self, dividend: Int) -> Int {
+  upper = Int((i128(dividend) * @multiplier) >> 64)
+  ((upper + dividend) >> @shift) - (dividend >> 63)
+}
