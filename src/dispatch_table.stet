@@ -53,7 +53,7 @@ pub fn DispatchTable.signature(self, version: Size) -> [TypeId] {
 
 // A version is always the choice for its own signature.
 pub fn DispatchTable.has_signature(self, map: GroupMap, signature: [TypeId]) -> Bool {
-  @choose(map, position => signature[position]) is some(version)
+  @choose(map, @arity(), position => signature[position]) is some(version)
     and @signature(version) == signature
 }
 
@@ -301,11 +301,20 @@ fn Axis.groups_of(self, map: GroupMap, types: [TypeId]) -> List<Size> {
 }
 
 // Returns the number of the version to run, given each argument's type by its position.
-pub inline fn DispatchTable.choose(self, map: GroupMap, type_at: fn(Int) -> TypeId) -> u32? {
+pub inline fn DispatchTable.choose(
+  self,
+  map: GroupMap,
+  arity: Size,
+  type_at: fn(Int) -> TypeId,
+) -> u32? {
   claim never allocates
 
   var at = 0
-  for position, axis in @axes { at += map.get(type_at(position), axis.column) * axis.stride }
+  axes = @axes[..arity]
+  for position in 0..arity {
+    at += map.get(type_at(position), axes[position].column) * axes[position].stride
+  }
+
   @cells.get(at)
 }
 

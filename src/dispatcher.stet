@@ -154,15 +154,37 @@ pub inline fn Dispatcher.select_by<Body: Owned, Argument>(
   from self
 
   @check_arity(function, arguments.size)
-  called = @function(function)
-  if called.choices.choose(@map, position => type_of(arguments[position])) is some(version) {
-    return called.bodies[version]
+  if @find(function, arguments.size, position => type_of(arguments[position])) is some(body) {
+    return body
   }
 
   call = @describe(function, arguments.map(type_of))
   rivals = @rivals(function, call.types)
   if rivals.is_empty() { fail NoVersion { call } }
   fail Ambiguous { call, rivals }
+}
+
+// For a caller that knows the function's arity. Given a constant, the lookup has no loop.
+internal inline fn Dispatcher.find(
+  self,
+  function: FunctionId,
+  arity: Size,
+  type_at: fn(Int) -> TypeId,
+) -> read Body? {
+  from self
+
+  called = @function(function)
+  called.bodies[try called.choices.choose(@map, arity, type_at)]
+}
+
+internal fn Dispatcher.describe_version(
+  self,
+  function: FunctionId,
+  is_wanted: fn(Body) -> Bool,
+) -> Signature {
+  called = @function(function)
+  version = called.bodies.find_where(is_wanted) else panic("the function has that version")
+  @describe(function, called.choices.signature(version))
 }
 
 pub fn Dispatcher.has_type(self, id: TypeId) -> Bool { @hierarchy.has(id) }
@@ -187,7 +209,7 @@ pub fn Dispatcher.group_counts(self, function: FunctionId) -> List<Size> {
 
 fn Dispatcher.function(self, id: FunctionId) -> read Function<Body> { @functions[Int(id)] }
 
-fn Dispatcher.check_arity(self, function: FunctionId, given: Size) {
+internal fn Dispatcher.check_arity(self, function: FunctionId, given: Size) {
   expected = @arity(function)
   if given != expected {
     fail WrongArity { function: @function(function).name, expected, given }

@@ -1,9 +1,12 @@
-// Runs verified bytecode. Frames are on the heap, so deep recursion doesn't use the host's stack.
-import ./bytecode { Register, Value }
+// Runs one call from the host. It gives the machine its stack, and deals with each of its pauses.
+// Frames are data, so deep recursion doesn't use up the host's stack.
+import hint
+import ./bytecode { Value }
 import ./dispatcher { Dispatcher, FunctionId }
 import ./failures { Signature }
 import ./hierarchy { TypeId }
-import ./verifier { Routine }
+import ./machine { Caller, Machine, Mode, Pause, type_of, window_size }
+import ./program { Entry, Program }
 
 // What one call from the host may use.
 pub data Limits {
@@ -28,98 +31,186 @@ Trap is Shown {
   fn text(self) -> Text { "{@version.text}, instruction {@at}: {@reason.message}" }
 }
 
-// A call in progress. Its registers start at `base`, and `next` is the instruction to run next.
-type Frame { routine: read Routine, base: Size, next: Size }
+// The function that has the version whose code starts here.
+pub data Owner { start: Size, function: FunctionId }
 
-// A frame that's waiting for a call's result.
-type Caller { frame: Frame, result: Register }
+// All that the host has defined. The owners are in the order of their code.
+pub data Image {
+  routines: Dispatcher<Entry>,
+  program: Program = Program(),
+  owners: List<Owner> = [],
+}
 
-// How control leaves a frame. `enter` has the operands of a `call` instruction.
-type Transfer = enter(Register, FunctionId, Register, u8) | leave(Value)
+// Most calls from the host are short. They start on a stack this small, which needs no allocation.
+const brief_slots = 32
+const brief_callers = 4
 
-pub fn run<E>(
-  routines: Dispatcher<Routine>,
+pub fn Image.run<E>(
+  self,
   function: FunctionId,
   arguments: [Value],
   limits: Limits,
   host: fn(u32, [Value]) -> Value? fails E,
 ) -> Value {
-  routine = routines.select_by(function, arguments, value => value.type_id)
-  var frame = Frame { routine, base: 0, next: 0 }, callers = List<Caller>()
-  var registers = List.filled(routine.register_count, unset)
-  registers[..arguments.size].copy_from(arguments)
+  entry = @routines.select_by(function, arguments, value => value.type_id)
+  held = arguments.first()?.payload else 0
+  var machine = Machine { next: entry.start, held, deadline: limits.max_steps else 0 }
+  if limits.max_steps is not none or entry.register_count > brief_slots {
+    payloads = arguments.map(value => value.payload)
+    return @run_long(machine, payloads, arguments.map(value => value.type_id), [], limits, host)
+  }
 
-  var steps_left: Int = limits.max_steps else Int.max_value()
+  // The verifier has made sure that no code reads a slot before it's set.
+  var payloads = [0; brief_slots], types = [TypeId(0); brief_slots]
+  var callers = [Caller {}; brief_callers]
+  for at, value in arguments { (payloads[at], types[at]) = (value.payload, value.type_id) }
+
+  max_callers = min(brief_callers, limits.max_frames - 1)
   loop {
-    match frame.advance(edit registers[frame.base..], edit steps_left, host) {
-      :enter(result, called, first, count) => {
-        if callers.size + 1 >= limits.max_frames { fail frame.trap(:too_many_frames) }
-        start = frame.base + first
-        callee = routines.select_by(called, registers[start..start + count], value => value.type_id)
-        base = frame.base + frame.routine.register_count
-        top = base + callee.register_count
-        if registers.size < top { registers.grow_to(top, unset) }
-        for at in 0..Int(count) { registers[base + at] = registers[start + at] }
-        callers.push(Caller { frame, result })
-        frame = Frame { routine: callee, base, next: 0 }
-      }
-      :leave(value) => {
-        caller = callers.pop() else return value
-        frame = caller.frame
-        registers[frame.base + caller.result] = value
-      }
+    pause = @resume_brief(edit machine, edit payloads, edit types, edit callers[..max_callers])
+    match pause {
+      :finished => return @result(machine, types)
+      :needs_room => return @run_long(
+        machine,
+        payloads.list(),
+        types.list(),
+        callers[..max_callers].list(),
+        limits,
+        host,
+      )
+      else => @handle(pause, edit machine, edit payloads, edit types, host)
     }
   }
 }
 
-// Runs one frame's instructions, on its own registers, until it calls a function or returns.
-inline fn Frame.advance<E>(
-  edit self,
-  edit slots: [Value],
-  edit steps_left: Int,
+// Carries on with a stack that can grow.
+fn Image.run_long<E>(
+  self,
+  take machine: Machine,
+  take payloads: List<Int>,
+  take types: List<TypeId>,
+  take callers: List<Caller>,
+  limits: Limits,
   host: fn(u32, [Value]) -> Value? fails E,
-) -> Transfer {
-  code = @routine.code[..]
+) -> Value {
+  hint.no_inline()
+  is_metered = limits.max_steps is not none
   loop {
-    decreases steps_left
+    pause = if is_metered {
+      @resume_metered(edit machine, edit payloads, edit types, edit callers)
+    } else {
+      @resume_long(edit machine, edit payloads, edit types, edit callers)
+    }
 
-    instruction = code[@next]
-    @next += 1
-    if steps_left <= 0 { fail @trap(:too_many_steps) }
-    steps_left -= 1
+    // What ran after the steps were used up was only arithmetic, which nobody can have seen.
+    if is_metered and @program.positions[machine.next] >= machine.deadline {
+      fail Trap { ..@trap(machine, :too_many_steps), at: machine.deadline }
+    }
 
-    match instruction {
-      :load(to, value) => slots[to] = value
-      :move(to, source) => slots[to] = slots[source]
-      :retype(to, source, type_id) => slots[to] = Value { type_id, payload: slots[source].payload }
-      :add(to, a, b) => slots[to] = @combine(slots[a], slots[b], (x, y) => x.checked_add(y))
-      :subtract(to, a, b) => slots[to] = @combine(slots[a], slots[b], (x, y) => x.checked_sub(y))
-      :multiply(to, a, b) => slots[to] = @combine(slots[a], slots[b], (x, y) => x.checked_mul(y))
-      :divide(to, a, b) => {
-        if slots[b].payload == 0 { fail @trap(:division_by_zero) }
-        slots[to] = @combine(slots[a], slots[b], (x, y) => x.checked_div(y))
+    match pause {
+      :finished => return @result(machine, types)
+      :needs_room if machine.base + window_size > payloads.size => {
+        size = window_size + max(machine.base + machine.base / 2, 4 * brief_slots)
+        payloads.grow_to(size, 0)
+        types.grow_to(size, TypeId(0))
       }
-      :jump(target) => @next = target
-      :jump_if_less(a, b, target) => if slots[a].payload < slots[b].payload { @next = target }
-      :jump_if_equal(a, b, target) => if slots[a].payload == slots[b].payload { @next = target }
-      :call(to, called, first, count) => return :enter(to, called, first, count)
-      :call_host(to, operation, first, count) => {
-        value = host(operation, slots[first..][..count]) else fail @trap(:unknown_operation)
-        slots[to] = value
+      :needs_room => {
+        if machine.depth + 1 >= limits.max_frames { fail @trap(machine, :too_many_frames) }
+        callers.grow_to(min(2 * callers.size + 16, limits.max_frames - 1), Caller {})
       }
-      :return_value(source) => return :leave(slots[source])
+      else => @handle(pause, edit machine, edit payloads, edit types, host)
     }
   }
 }
 
-// The verifier has made sure that no code reads this.
+fn Image.resume_brief(
+  self,
+  edit machine: Machine,
+  edit payloads: [Int],
+  edit types: [TypeId],
+  edit callers: [Caller],
+) -> Pause {
+  hint.no_inline()
+  var running = machine
+  pause = running.run(:brief, @routines, @program, edit payloads, edit types, edit callers)
+  machine = running
+  pause
+}
+
+fn Image.resume_long(
+  self,
+  edit machine: Machine,
+  edit payloads: [Int],
+  edit types: [TypeId],
+  edit callers: [Caller],
+) -> Pause {
+  hint.no_inline()
+  var running = machine
+  pause = running.run(:long, @routines, @program, edit payloads, edit types, edit callers)
+  machine = running
+  pause
+}
+
+fn Image.resume_metered(
+  self,
+  edit machine: Machine,
+  edit payloads: [Int],
+  edit types: [TypeId],
+  edit callers: [Caller],
+) -> Pause {
+  hint.no_inline()
+  var running = machine
+  pause = running.run(:metered, @routines, @program, edit payloads, edit types, edit callers)
+  machine = running
+  pause
+}
+
+inline fn Image.result(self, machine: Machine, types: [TypeId]) -> Value {
+  Value { type_id: type_of(@program.ops[machine.next], types), payload: machine.held }
+}
+
+// Calls the host, or else fails with the reason for the pause.
+fn Image.handle<E>(
+  self,
+  pause: Pause,
+  edit machine: Machine,
+  edit all_payloads: [Int],
+  edit all_types: [TypeId],
+  host: fn(u32, [Value]) -> Value? fails E,
+) {
+  op = @program.ops[machine.next]
+  edit payloads = all_payloads[machine.base..]
+  edit types = all_types[machine.base..]
+  if pause is :bad_arithmetic {
+    is_by_zero = (op.opcode is :divide | :divide_held and payloads[op.b] == 0)
+      or (op.opcode is :divide_constant and op.constant == 0)
+    fail @trap(machine, if is_by_zero { :division_by_zero } else { :overflow })
+  }
+
+  sources = @program.ops[machine.next + 1..][..op.a]
+  var few = [unset; 4], many = List<Value>()
+  if sources.size > few.size { many.grow_to(sources.size, unset) }
+  edit arguments = if many.is_empty() { few[..sources.size] } else { many[..] }
+  for at, source in sources {
+    arguments[at] = Value { type_id: type_of(source, types), payload: payloads[source.a] }
+  }
+
+  called = u32.wrap(op.constant)
+  if pause is :no_choice {
+    _ = @routines.select(FunctionId(called), arguments.map(value => value.type_id))
+    panic("the machine found no choice in the same table")
+  }
+
+  value = host(called, arguments) else fail @trap(machine, :unknown_operation)
+  (payloads[op.to], types[op.to]) = (value.payload, value.type_id)
+  machine.held = value.payload
+  machine.next += 1 + sources.size
+}
+
 const unset = Value { type_id: TypeId(0), payload: 0 }
 
-inline fn Frame.combine(self, left: Value, right: Value, operation: fn(Int, Int) -> Int?) -> Value {
-  payload = operation(left.payload, right.payload) else fail @trap(:overflow)
-  Value { type_id: left.type_id, payload }
-}
-
-fn Frame.trap(self, reason: TrapReason) -> Trap {
-  Trap { version: @routine.signature, at: @next - 1, reason }
+fn Image.trap(self, machine: Machine, reason: TrapReason) -> Trap {
+  owner = @owners[@owners.partition_point(other => other.start <= machine.next) - 1]
+  version = @routines.describe_version(owner.function, entry => entry.start == owner.start)
+  Trap { version, at: @program.positions[machine.next], reason }
 }

@@ -14,9 +14,9 @@ const limits = Limits { max_frames, max_steps }
 type Stop = no_choice(List<TypeId>) | trapped(List<TypeId>, Int, TrapReason)
 
 // Function n takes n arguments.
-type Program { world: Model, functions: List<Map<List<TypeId>, Code>> }
+type Plain { world: Model, functions: List<Map<List<TypeId>, Code>> }
 
-fn Program.plain_call(
+fn Plain.plain_call(
   self,
   function: FunctionId,
   arguments: [Value],
@@ -87,7 +87,7 @@ fn random_value(edit rng: Rng, type_id: TypeId) -> Value {
 }
 
 // Its ids, target and count of arguments are sometimes wrong, for the verifier to refuse.
-fn Program.random_instruction(self, edit rng: Rng, code_size: Int) -> Instruction {
+fn Plain.random_instruction(self, edit rng: Rng, code_size: Int) -> Instruction {
   (to, a, b) = (u8(rng.below(4)), u8(rng.below(4)), u8(rng.below(3)))
   type_id = TypeId(rng.below(@world.parents.size + 1))
   target = u32(rng.below(code_size + 1))
@@ -112,29 +112,27 @@ fn Program.random_instruction(self, edit rng: Rng, code_size: Int) -> Instructio
 
 test "whatever the verifier accepts runs as it does in a plain interpreter" (seed: u32) {
   var rng = random.new(seed), machine = Runtime()
-  var program = Program { world: random_model(edit rng, 4), functions: List.filled(4, Map()) }
-  for parents in program.world.parents { _ = machine.add_type("T", parents) }
+  var plain = Plain { world: random_model(edit rng, 4), functions: List.filled(4, Map()) }
+  for parents in plain.world.parents { _ = machine.add_type("T", parents) }
   functions = List.filled_by(4, arity => machine.add_function("f", u8(arity)))
 
   for _ in 0..200 {
     arity = rng.below(4)
-    signature = program.world.random_types(edit rng, arity)
-    if program.functions[arity].has(signature) { continue }
+    signature = plain.world.random_types(edit rng, arity)
+    if plain.functions[arity].has(signature) { continue }
 
     size = rng.between(2, 7)
-    var code = List.filled_by(size, _ => program.random_instruction(edit rng, size))
+    var code = List.filled_by(size, _ => plain.random_instruction(edit rng, size))
     if rng.chance(0.9) { code[size - 1] = :return_value(u8(rng.below(4))) }
     machine.add_version(functions[arity], signature, code) catch BadCode(_) { continue }
-    program.functions[arity][signature] = code
+    plain.functions[arity][signature] = code
   }
 
   for arity, function in functions {
-    for types in program.world.every_call(arity) {
+    for types in plain.world.every_call(arity) {
       arguments = types.map(id => random_value(edit rng, id))
       var steps = 0
-      expected = ("{program.plain_call(function, arguments, 1, edit steps)}") catch stop {
-        "{stop}"
-      }
+      expected = ("{plain.plain_call(function, arguments, 1, edit steps)}") catch stop { "{stop}" }
 
       actual = ("{machine.call_with_host(function, arguments, limits, last_argument)}") catch e {
         match e {

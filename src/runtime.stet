@@ -4,16 +4,17 @@ import ./dispatch_table { CellLimit, addressable_cells }
 import ./dispatcher { Dispatcher, FunctionId, Version }
 import ./failures { Ambiguous, DuplicateVersion, NoVersion, TableTooLarge, WrongArity }
 import ./hierarchy { TypeId }
-import ./interpreter { Limits, Trap }
-import ./verifier { BadCode, Routine, verify }
+import ./interpreter { Image, Limits, Owner, Trap }
+import ./program { Entry, Program, compile }
+import ./verifier { BadCode, verify }
 
 pub type Code = List<Instruction>
 
-pub type Runtime { routines: Dispatcher<Routine> }
+pub type Runtime { image: Image }
 
 // A definition is refused if any function's table would have more than `max_cells` cells.
 pub fn Runtime.new(max_cells: CellLimit = addressable_cells) -> Runtime {
-  Runtime { routines: Dispatcher.new(max_cells) }
+  Runtime { image: Image { routines: Dispatcher.new(max_cells) } }
 }
 
 // Adds a subtype of each of `parents`. Existing versions apply to it at once.
@@ -21,15 +22,15 @@ pub fn Runtime.add_type(edit self, name: Str, parents: [TypeId] = []) -> TypeId
     fails TableTooLarge {
   tested claim if fails { identical(self, old self) }
 
-  @routines.add_type(name, parents)
+  @image.routines.add_type(name, parents)
 }
 
 // Adds a function that has no versions yet. Code can call it from now on.
 pub fn Runtime.add_function(edit self, name: Str, arity: u8) -> FunctionId {
-  @routines.add_function(name, arity)
+  @image.routines.add_function(name, arity)
 }
 
-// Verifies the code, adds it as a version, and rebuilds its function's table.
+// Verifies and compiles the code, adds it as a version, and updates its function's table.
 pub fn Runtime.add_version(
   edit self,
   function: FunctionId,
@@ -47,11 +48,22 @@ pub fn Runtime.add_versions(edit self, function: FunctionId, versions: [Version<
   tested claim if fails { identical(self, old self) }
 
   verified = versions.map(version => {
-    body = verify(@routines, @routines.describe(function, version.signature), version.body)
-    Version { signature: version.signature, body }
+    verify(@image.routines, @image.routines.describe(function, version.signature), version.body)
   })
 
-  @routines.add_versions(function, verified)
+  var added = Program(), compiled = List<Version<Entry>>()
+  for routine in verified {
+    @image.routines.check_arity(function, routine.signature.types.size)
+    start = @image.program.ops.size + added.ops.size
+    body = Entry { start, register_count: u16(routine.register_count) }
+    compiled.push(Version { signature: routine.signature.types, body })
+    added.append(compile(routine))
+  }
+
+  owners = compiled.map(version => Owner { start: version.body.start, function })
+  @image.routines.add_versions(function, compiled)
+  @image.program.append(added)
+  @image.owners.append(owners)
 }
 
 // Runs the version that the arguments' types select. A failure at any depth ends the whole call.
@@ -61,7 +73,7 @@ pub fn Runtime.call(
   arguments: [Value],
   limits: Limits = Limits {},
 ) -> Value fails Ambiguous | NoVersion | Trap | WrongArity {
-  interpreter.run(@routines, function, arguments, limits, (_, _) => none)
+  @image.run(function, arguments, limits, (_, _) => none)
 }
 
 // Like `call`, with `host` to answer each `call_host` instruction. It gets the operation's number
@@ -74,12 +86,12 @@ pub fn Runtime.call_with_host<E>(
   limits: Limits = Limits {},
   host: fn(u32, [Value]) -> Value? fails E,
 ) -> Value fails Ambiguous | NoVersion | Trap | WrongArity | E {
-  interpreter.run(@routines, function, arguments, limits, host)
+  @image.run(function, arguments, limits, host)
 }
 
-pub fn Runtime.type_name(self, id: TypeId) -> Str { @routines.type_name(id) }
+pub fn Runtime.type_name(self, id: TypeId) -> Str { @image.routines.type_name(id) }
 
 // Returns how many groups each argument position has. Their product is the table's size in cells.
 pub fn Runtime.group_counts(self, function: FunctionId) -> List<Size> {
-  @routines.group_counts(function)
+  @image.routines.group_counts(function)
 }

@@ -37,7 +37,11 @@ BadCode is Shown {
   fn text(self) -> Text { "{@version.text}, instruction {@at}: {@flaw.message}" }
 }
 
-pub fn verify(known: Dispatcher<Routine>, version: Signature, code: [Instruction]) -> Routine {
+pub fn verify<Body: Owned>(
+  known: Dispatcher<Body>,
+  version: Signature,
+  code: [Instruction],
+) -> Routine {
   last = code.last() else fail BadCode { version, at: 0, flaw: :no_return }
   if last.falls_through() {
     fail BadCode { version, at: code.size - 1, flaw: :no_return }
@@ -68,7 +72,11 @@ fn is_set(number: Size, arity: Size, written: RegisterSet) -> Bool {
   number < arity or (u8.of(number) is some(register) and written.has(register))
 }
 
-fn operand_flaw(known: Dispatcher<Routine>, instruction: Instruction, code_size: Size) -> Flaw? {
+fn operand_flaw<Body: Owned>(
+  known: Dispatcher<Body>,
+  instruction: Instruction,
+  code_size: Size,
+) -> Flaw? {
   if instruction.target() is some(target) and target >= code_size { return :bad_jump }
   match instruction {
     :load(_, value) if not known.has_type(value.type_id) => :unknown_type
