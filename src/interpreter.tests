@@ -3,18 +3,19 @@
 import random { Rng }
 import ./bytecode { Instruction }
 import ./failures { Ambiguous, NoVersion }
-import ./model { Model, random_model }
+import ./model { Model, ids, random_model }
 import ./runtime { Code, Runtime }
 import ./verifier { BadCode }
-
-const max_frames = 4
-const max_steps = 60
-const limits = Limits { max_frames, max_steps }
 
 type Stop = no_choice(List<TypeId>) | trapped(List<TypeId>, Int, TrapReason)
 
 // Function n takes n arguments.
-type Plain { world: Model, functions: List<Map<List<TypeId>, Code>> }
+type Plain {
+  world: Model,
+  functions: List<Map<List<TypeId>, Code>>,
+  max_frames: Size = 4,
+  max_steps: Size = 60,
+}
 
 fn Plain.plain_call(
   self,
@@ -33,7 +34,7 @@ fn Plain.plain_call(
     at = next
     next += 1
     steps += 1
-    if steps > max_steps { fail Stop.trapped(signature, at, :too_many_steps) }
+    if steps > @max_steps { fail Stop.trapped(signature, at, :too_many_steps) }
 
     instruction = versions[signature][at]
     match instruction {
@@ -54,7 +55,7 @@ fn Plain.plain_call(
         next = target
       }
       :call(to, called, first, count) => {
-        if depth == max_frames { fail Stop.trapped(signature, at, :too_many_frames) }
+        if depth == @max_frames { fail Stop.trapped(signature, at, :too_many_frames) }
         passed = List.filled_by(count, offset => registers[Int(first) + offset])
         registers[to] = @plain_call(called, passed, depth + 1, edit steps)
       }
@@ -131,18 +132,107 @@ test "whatever the verifier accepts runs as it does in a plain interpreter" (see
   for arity, function in functions {
     for types in plain.world.every_call(arity) {
       arguments = types.map(id => random_value(edit rng, id))
-      var steps = 0
-      expected = ("{plain.plain_call(function, arguments, 1, edit steps)}") catch stop { "{stop}" }
-
-      actual = ("{machine.call_with_host(function, arguments, limits, last_argument)}") catch e {
-        match e {
-          Trap(trap) => "{Stop.trapped(trap.version.types, trap.at, trap.reason)}"
-          NoVersion { call } | Ambiguous { call, .. } => "{Stop.no_choice(call.types)}"
-          else => "{e}"
-        }
-      }
-
-      expect actual == expected
+      plain.expect_same(machine, function, arguments)
     }
+  }
+}
+
+fn Plain.expect_same(self, runtime: Runtime, function: FunctionId, arguments: [Value]) {
+  var steps = 0
+  expected = ("{@plain_call(function, arguments, 1, edit steps)}") catch stop { "{stop}" }
+  limits = Limits { max_frames: @max_frames, max_steps: @max_steps }
+  expect outcome(runtime, function, arguments, limits) == expected
+
+  // A call that has no limit on its steps runs in other modes.
+  if steps <= @max_steps {
+    expect outcome(runtime, function, arguments, Limits { ..limits, max_steps: none }) == expected
+    expect outcome(runtime, function, arguments, Limits { ..limits, max_steps: steps }) == expected
+  }
+}
+
+fn outcome(runtime: Runtime, function: FunctionId, arguments: [Value], limits: Limits) -> Text {
+  ("{runtime.call_with_host(function, arguments, limits, last_argument)}") catch e {
+    match e {
+      Trap(trap) => "{Stop.trapped(trap.version.types, trap.at, trap.reason)}"
+      NoVersion { call } | Ambiguous { call, .. } => "{Stop.no_choice(call.types)}"
+      else => "{e}"
+    }
+  }
+}
+
+// Mostly small, so that a program gets far, and sometimes at the edge of what an op can hold.
+fn tame_value(edit rng: Rng) -> Value {
+  edges = [-(1 << 31) - 1, -(1 << 31), (1 << 31) - 1, 1 << 31, Int.min_value(), Int.max_value()]
+  payload = if rng.chance(0.05) { edges[rng.below(6)] } else { rng.between(-4, 20) }
+  Value { type_id: TypeId(rng.below(4)), payload }
+}
+
+// Returns valid code, which starts by setting the six registers that it uses.
+fn tame_code(edit rng: Rng, arity: Int) -> Code {
+  low = [0, 0, 0, 2, 24, 250][rng.below(6)]
+  size = rng.between(7, 36)
+  var code = Code()
+  for register in max(low, arity)..low + 6 {
+    is_copy = arity > 0 and rng.chance(0.6)
+    code.push(
+      if is_copy {
+        :move(u8(register), u8(rng.below(arity)))
+      } else {
+        :load(u8(register), tame_value(edit rng))
+      }
+    )
+  }
+
+  while code.size < size {
+    (to, a, b) = (u8(low + rng.below(6)), u8(low + rng.below(6)), u8(low + rng.below(6)))
+    target = u32(
+      if rng.chance(0.15) { rng.between(6, size) } else { rng.between(max(6, code.size + 1), size) }
+    )
+    count = rng.below(6)
+    first = u8(low + rng.below(6 - count))
+    code.push(match rng.below(20) {
+      0 | 1 => :load(to, tame_value(edit rng))
+      2 | 3 => :move(to, a)
+      4 => :retype(to, a, TypeId(rng.below(4)))
+      5..=7 => :add(to, a, b)
+      8..=10 => :subtract(to, a, b)
+      11 | 12 => :multiply(to, a, b)
+      13 => :divide(to, a, b)
+      14 => if rng.chance(0.5) { :jump(target) } else { :return_value(a) }
+      15 | 16 => :jump_if_less(a, b, target)
+      17 => :jump_if_equal(a, b, target)
+      else => if count == 5 or rng.chance(0.2) {
+        :call_host(to, 0, first, u8(count))
+      } else {
+        :call(to, FunctionId(count), first, u8(count))
+      }
+    })
+  }
+
+  code + [:return_value(u8(low + rng.below(6)))]
+}
+
+test "longer programs run as they do in a plain interpreter, under any limits" (seed: u32) {
+  var rng = random.new(seed), runtime = Runtime()
+  world = Model { parents: [[], ids([0]), ids([0]), ids([1])] }
+  var plain = Plain { world, functions: List.filled(5, Map()) }
+  for parents in world.parents { _ = runtime.add_type("T", parents) }
+  functions = List.filled_by(5, arity => runtime.add_function("f", u8(arity)))
+  for arity, function in functions {
+    fallback = List.filled(arity, TypeId(0))
+    for signature in Set.of(
+      [fallback] + List.filled_by(2, _ => world.random_types(edit rng, arity))
+    ) {
+      code = tame_code(edit rng, arity)
+      runtime.add_version(function, signature, code)
+      plain.functions[arity][signature] = code
+    }
+  }
+
+  for _ in 0..30 {
+    plain.max_frames = rng.between(1, 30)
+    plain.max_steps = rng.below(if rng.chance(0.3) { 60 } else { 1000 })
+    arity = rng.below(5)
+    plain.expect_same(runtime, functions[arity], List.filled_by(arity, _ => tame_value(edit rng)))
   }
 }
