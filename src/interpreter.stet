@@ -5,7 +5,7 @@ import ./bytecode { Value }
 import ./dispatcher { Dispatcher, FunctionId }
 import ./failures { Signature }
 import ./hierarchy { TypeId }
-import ./machine { Caller, Machine, Mode, Pause, type_of, window_size }
+import ./machine { Caller, Machine, Mode, Pause, Site, site_count, type_of, window_size }
 import ./program { Entry, Program }
 
 // What one call from the host may use.
@@ -86,7 +86,7 @@ pub fn Image.run<E>(
 // Carries on with a stack that can grow.
 fn Image.run_long<E>(
   self,
-  take machine: Machine,
+  paused: Machine,
   take payloads: List<Int>,
   take types: List<TypeId>,
   take callers: List<Caller>,
@@ -94,12 +94,13 @@ fn Image.run_long<E>(
   host: fn(u32, [Value]) -> Value? fails E,
 ) -> Value {
   hint.no_inline()
+  var machine = paused, sites = List.filled(site_count, Site {})
   is_metered = limits.max_steps is not none
   loop {
     pause = if is_metered {
-      @resume_metered(edit machine, edit payloads, edit types, edit callers)
+      @resume_metered(edit machine, edit payloads, edit types, edit callers, edit sites)
     } else {
-      @resume_long(edit machine, edit payloads, edit types, edit callers)
+      @resume_long(edit machine, edit payloads, edit types, edit callers, edit sites)
     }
 
     // What ran after the steps were used up was only arithmetic, which nobody can have seen.
@@ -131,10 +132,8 @@ fn Image.resume_brief(
   edit callers: [Caller],
 ) -> Pause {
   hint.no_inline()
-  var running = machine
-  pause = running.run(:brief, @routines, @program, edit payloads, edit types, edit callers)
-  machine = running
-  pause
+  var sites = List<Site>()
+  machine.resume(:brief, @routines, @program, edit payloads, edit types, edit callers, edit sites)
 }
 
 fn Image.resume_long(
@@ -143,12 +142,18 @@ fn Image.resume_long(
   edit payloads: [Int],
   edit types: [TypeId],
   edit callers: [Caller],
+  edit sites: [Site],
 ) -> Pause {
   hint.no_inline()
-  var running = machine
-  pause = running.run(:long, @routines, @program, edit payloads, edit types, edit callers)
-  machine = running
-  pause
+  machine.resume(
+    :long,
+    @routines,
+    @program,
+    edit payloads,
+    edit types,
+    edit callers,
+    edit sites[..site_count],
+  )
 }
 
 fn Image.resume_metered(
@@ -157,16 +162,26 @@ fn Image.resume_metered(
   edit payloads: [Int],
   edit types: [TypeId],
   edit callers: [Caller],
+  edit sites: [Site],
 ) -> Pause {
   hint.no_inline()
-  var running = machine
-  pause = running.run(:metered, @routines, @program, edit payloads, edit types, edit callers)
-  machine = running
-  pause
+  machine.resume(
+    :metered,
+    @routines,
+    @program,
+    edit payloads,
+    edit types,
+    edit callers,
+    edit sites[..site_count],
+  )
 }
 
 inline fn Image.result(self, machine: Machine, types: [TypeId]) -> Value {
-  Value { type_id: type_of(@program.ops[machine.next], types), payload: machine.held }
+  op = @program.ops[machine.next]
+  Value {
+    type_id: if op.opcode is :return_as { TypeId(u32.wrap(op.constant)) } else { types[op.b] },
+    payload: machine.held,
+  }
 }
 
 // Calls the host, or else fails with the reason for the pause.

@@ -1,5 +1,6 @@
 // The loop that runs compiled ops. It never allocates or fails. It pauses instead, at the op that
 // it can't carry out, and leaves the rest to the interpreter.
+import hint
 import ./bytecode { Register, Value }
 import ./dispatcher { Dispatcher, FunctionId }
 import ./hierarchy { TypeId }
@@ -13,6 +14,12 @@ pub const window_size = 512
 // A frame that's waiting for a call's result.
 pub data Caller { next: Size = 0, base: Size = 0, result: Register = 0 }
 
+// The latest choice at one call site, which is known by the op after it. Most sites only see one
+// combination of types, and nothing can be defined while a call from the host runs.
+pub data Site { after: Size = 0, start: Size = 0, types: [TypeId; 4] = [TypeId(0); 4] }
+
+pub const site_count = 256
+
 pub data Machine {
   // The op to run next.
   next: Size,
@@ -24,6 +31,8 @@ pub data Machine {
   // The position of the instruction that would run out of steps, if the code went straight on. So
   // only an op that goes elsewhere has to count them.
   deadline: Int,
+  // How many more calls it may make in brief mode.
+  calls_left: Size = brief_calls,
 }
 
 pub type Pause = finished | needs_host | needs_room | no_choice | bad_arithmetic | out_of_steps
@@ -36,11 +45,37 @@ pub type Mode = brief | long | metered
 const brief_calls = 100
 
 pub inline fn type_of(op: Op, types: [TypeId]) -> TypeId {
-  if op.opcode is :argument_as | :return_as { TypeId(u32.wrap(op.constant)) } else { types[op.b] }
+  if op.opcode is :argument_as { TypeId(u32.wrap(op.constant)) } else { types[op.b] }
 }
 
 // This is inlined into a function for each mode, so that none of them tests the mode as it runs.
-pub inline fn Machine.run(
+pub inline fn Machine.resume(
+  edit self,
+  mode: Mode,
+  routines: Dispatcher<Entry>,
+  program: Program,
+  edit payloads: [Int],
+  edit types: [TypeId],
+  edit callers: [Caller],
+  edit sites: [Site],
+) -> Pause {
+  var running = Machine {
+    next: @next,
+    held: @held,
+    base: @base,
+    depth: @depth,
+    deadline: @deadline,
+    calls_left: @calls_left,
+  }
+
+  pause = running.run(mode, routines, program, edit payloads, edit types, edit callers, edit sites)
+  (@next, @held, @base, @depth) = (running.next, running.held, running.base, running.depth)
+  if mode is :brief { @calls_left = running.calls_left }
+  if mode is :metered { @deadline = running.deadline }
+  pause
+}
+
+inline fn Machine.run(
   edit self,
   mode: Mode,
   routines: Dispatcher<Entry>,
@@ -48,11 +83,11 @@ pub inline fn Machine.run(
   edit all_payloads: [Int],
   edit all_types: [TypeId],
   edit callers: [Caller],
+  edit sites: [Site],
 ) -> Pause {
   require all_types.size == all_payloads.size
 
   code = program.ops[..]
-  var calls_left = brief_calls
   loop {
     end = if mode is :brief { all_payloads.size } else { @base + window_size }
     if end > all_payloads.size { return :needs_room }
@@ -173,48 +208,24 @@ pub inline fn Machine.run(
           @next += 1
         }
         :call_1 => {
-          if @enter(
-            mode,
-            routines,
-            program,
-            1,
-            edit payloads,
-            edit types,
-            edit callers,
-            edit calls_left,
-          ) is some(pause) {
+          if @enter(mode, routines, program, 1, edit payloads, edit types, edit callers, edit sites)
+              is some(pause) {
             return pause
           }
 
           break
         }
         :call_2 => {
-          if @enter(
-            mode,
-            routines,
-            program,
-            2,
-            edit payloads,
-            edit types,
-            edit callers,
-            edit calls_left,
-          ) is some(pause) {
+          if @enter(mode, routines, program, 2, edit payloads, edit types, edit callers, edit sites)
+              is some(pause) {
             return pause
           }
 
           break
         }
         :call_3 => {
-          if @enter(
-            mode,
-            routines,
-            program,
-            3,
-            edit payloads,
-            edit types,
-            edit callers,
-            edit calls_left,
-          ) is some(pause) {
+          if @enter(mode, routines, program, 3, edit payloads, edit types, edit callers, edit sites)
+              is some(pause) {
             return pause
           }
 
@@ -229,7 +240,7 @@ pub inline fn Machine.run(
             edit payloads,
             edit types,
             edit callers,
-            edit calls_left,
+            edit sites,
           ) is some(pause) {
             return pause
           }
@@ -316,7 +327,7 @@ inline fn Machine.enter(
   edit payloads: [Int],
   edit types: [TypeId],
   edit callers: [Caller],
-  edit calls_left: Int,
+  edit sites: [Site],
 ) -> Pause? {
   if @is_late(mode, program) { return :out_of_steps }
   if @depth >= callers.size { return :needs_room }
@@ -325,13 +336,30 @@ inline fn Machine.enter(
   after = @next + 1 + count
   arguments = program.ops[@next + 1..after]
   function = FunctionId(u32.wrap(op.constant))
-  callee =
-    routines.find(function, count, at => type_of(arguments[at], types)) else return :no_choice
-
   frame_size = Int(op.b) + 1
-  if mode is :brief {
-    if calls_left == 0 or frame_size + callee.register_count > payloads.size { return :needs_room }
-    calls_left -= 1
+  var start: Size = 0
+  if mode is :brief or count > 3 {
+    callee =
+      routines.find(function, count, at => type_of(arguments[at], types)) else return :no_choice
+    if mode is :brief {
+      if @calls_left == 0 or frame_size + callee.register_count > payloads.size {
+        return :needs_room
+      }
+
+      @calls_left -= 1
+    }
+
+    start = callee.start
+  } else {
+    edit site = sites[after % site_count]
+    if site.after != after or not site.has_types(count, at => type_of(arguments[at], types)) {
+      hint.cold_path()
+      for at in 0..Int(count) { site.types[at] = type_of(arguments[at], types) }
+      callee = routines.find(function, count, at => site.types[at]) else return :no_choice
+      (site.after, site.start) = (after, callee.start)
+    }
+
+    start = site.start
   }
 
   for at in reverse 0..Int(count) {
@@ -343,8 +371,14 @@ inline fn Machine.enter(
   callers[@depth] = Caller { next: after, base: @base, result: op.to }
   @depth += 1
   @base += frame_size
-  @go_to(mode, program, callee.start, () => 0)
+  @go_to(mode, program, start, () => 0)
   none
+}
+
+inline fn Site.has_types(self, count: u8, type_at: fn(Int) -> TypeId) -> Bool {
+  (count < 1 or @types[0] == type_at(0))
+    and (count < 2 or @types[1] == type_at(1))
+    and (count < 3 or @types[2] == type_at(2))
 }
 
 // The result's payload is the held one.

@@ -64,7 +64,7 @@ pub data Op {
 }
 
 pub inline fn wide_constant(upper: Op, lower: Op) -> Int {
-  (Int(upper.constant) << 32) | Int(u32.wrap(lower.constant))
+  Int.wrap((u64(u32.wrap(upper.constant)) << 32) | u32.wrap(lower.constant))
 }
 
 // Granlund and Montgomery's way to divide by a constant. The multiplier's top bit is always set,
