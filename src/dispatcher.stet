@@ -115,7 +115,8 @@ fn Function.add_versions(
   take versions: List<Version<Body>>,
   max_cells: CellLimit,
 ) {
-  if versions.size <= 1 {
+  // A first version often names the root, and then a rebuild is quicker.
+  if versions.size <= 1 and not @bodies.is_empty() {
     version = versions.pop() else return
     @choices.add_version(hierarchy, edit map, version.signature, max_cells)
     @bodies.push(take version.body)

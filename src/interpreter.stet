@@ -5,7 +5,7 @@ import ./bytecode { Value }
 import ./dispatcher { Dispatcher, FunctionId }
 import ./failures { Signature }
 import ./hierarchy { TypeId }
-import ./machine { Caller, Machine, Mode, Pause, Site, site_count, type_of, window_size }
+import ./machine { Caller, Machine, Mode, Pause, Site, site_count, window_size }
 import ./program { Entry, Program }
 
 // What one call from the host may use.
@@ -179,7 +179,7 @@ fn Image.resume_metered(
 inline fn Image.result(self, machine: Machine, types: [TypeId]) -> Value {
   op = @program.ops[machine.next]
   Value {
-    type_id: if op.opcode is :return_as { TypeId(u32.wrap(op.constant)) } else { types[op.b] },
+    type_id: if op.opcode is :return_as { op.type_id() } else { types[op.b] },
     payload: machine.held,
   }
 }
@@ -196,18 +196,15 @@ fn Image.handle<E>(
   op = @program.ops[machine.next]
   edit payloads = all_payloads[machine.base..]
   edit types = all_types[machine.base..]
-  if pause is :bad_arithmetic {
-    is_by_zero = (op.opcode is :divide | :divide_held and payloads[op.b] == 0)
-      or (op.opcode is :divide_constant and op.constant == 0)
-    fail @trap(machine, if is_by_zero { :division_by_zero } else { :overflow })
-  }
+  if pause is :overflow { fail @trap(machine, :overflow) }
+  if pause is :division_by_zero { fail @trap(machine, :division_by_zero) }
 
   sources = @program.ops[machine.next + 1..][..op.a]
   var few = [unset; 4], many = List<Value>()
   if sources.size > few.size { many.grow_to(sources.size, unset) }
   edit arguments = if many.is_empty() { few[..sources.size] } else { many[..] }
   for at, source in sources {
-    arguments[at] = Value { type_id: type_of(source, types), payload: payloads[source.a] }
+    arguments[at] = Value { type_id: source.passed_type(types), payload: payloads[source.a] }
   }
 
   called = u32.wrap(op.constant)

@@ -159,7 +159,11 @@ fn Lowering.original(self, register: Register) -> Register {
 
 fn Lowering.small_operand(self, register: Register) -> Operand {
   found = @find(:payload, register)
-  if found is :constant(number) and i32.of(number) is none { :register(register) } else { found }
+  if found is :constant(number) and not (-i32.max_value() <= number <= i32.max_value()) {
+    :register(register)
+  } else {
+    found
+  }
 }
 
 fn Lowering.source(self, register: Register) -> Source {

@@ -1,7 +1,7 @@
-// The loop that runs compiled ops. It never allocates or fails. It pauses instead, at the op that
-// it can't carry out, and leaves the rest to the interpreter.
+// The loop that runs compiled ops. It never allocates or calls the host. It pauses instead, at the
+// op that it can't carry out, and leaves the rest to the interpreter.
 import hint
-import ./bytecode { Register, Value }
+import ./bytecode { Register }
 import ./dispatcher { Dispatcher, FunctionId }
 import ./hierarchy { TypeId }
 import ./ops { Op, Reciprocal, wide_constant }
@@ -11,41 +11,44 @@ import ./program { Entry, Program }
 // passed to the next frame. Then none of them needs a check.
 pub const window_size = 512
 
-// A frame that's waiting for a call's result.
-pub data Caller { next: Size = 0, base: Size = 0, result: Register = 0 }
-
-// The latest choice at one call site, which is known by the op after it. Most sites only see one
-// combination of types, and nothing can be defined while a call from the host runs.
-pub data Site { after: Size = 0, start: Size = 0, types: [TypeId; 4] = [TypeId(0); 4] }
+// After this many calls, a large stack is worth setting up.
+const brief_calls = 100
 
 pub const site_count = 256
-
-pub data Machine {
-  // The op to run next.
-  next: Size,
-  held: Int,
-  // Where the frame's registers start.
-  base: Size = 0,
-  // How many callers are waiting.
-  depth: Size = 0,
-  // The position of the instruction that would run out of steps, if the code went straight on. So
-  // only an op that goes elsewhere has to count them.
-  deadline: Int,
-  // How many more calls it may make in brief mode.
-  calls_left: Size = brief_calls,
-}
-
-pub type Pause = finished | needs_host | needs_room | no_choice | bad_arithmetic | out_of_steps
 
 // `brief` checks each register, so that it can do with a small stack, which is quicker to set up.
 // Only `metered` counts steps.
 pub type Mode = brief | long | metered
 
-// After this many calls, a large stack is worth setting up.
-const brief_calls = 100
+pub type Pause =
+  | finished
+  | needs_host
+  | needs_room
+  | no_choice
+  | overflow
+  | division_by_zero
+  | out_of_steps
 
-pub inline fn type_of(op: Op, types: [TypeId]) -> TypeId {
-  if op.opcode is :argument_as { TypeId(u32.wrap(op.constant)) } else { types[op.b] }
+// A frame that's waiting for a call's result.
+pub data Caller { next: Size = 0, base: Size = 0, result: Register = 0 }
+
+// The latest choice at one call site, which is known by the op after it. Most sites only see one
+// combination of types, and nothing can be defined while a call from the host runs.
+pub data Site { after: Size = 0, start: Size = 0, types: [TypeId; 3] = [TypeId(0); 3] }
+
+pub data Machine {
+  // The op to run next.
+  next: Int,
+  held: Int,
+  // Where the frame's registers start.
+  base: Size = 0,
+  // How many callers are waiting.
+  depth: Int = 0,
+  // The position of the instruction that would run out of steps, if the code went straight on. So
+  // only an op that goes elsewhere has to count them.
+  deadline: Int,
+  // How many more calls it may make in brief mode.
+  calls_left: Int = brief_calls,
 }
 
 // This is inlined into a function for each mode, so that none of them tests the mode as it runs.
@@ -59,6 +62,7 @@ pub inline fn Machine.resume(
   edit callers: [Caller],
   edit sites: [Site],
 ) -> Pause {
+  // Copied a field at a time, the state stays in the processor's registers.
   var running = Machine {
     next: @next,
     held: @held,
@@ -68,7 +72,18 @@ pub inline fn Machine.resume(
     calls_left: @calls_left,
   }
 
-  pause = running.run(mode, routines, program, edit payloads, edit types, edit callers, edit sites)
+  pause = running.run(
+    mode,
+    routines,
+    program,
+    edit payloads,
+    edit types[..payloads.size],
+    edit callers,
+    edit sites,
+  ) catch reason {
+    reason
+  }
+
   (@next, @held, @base, @depth) = (running.next, running.held, running.base, running.depth)
   if mode is :brief { @calls_left = running.calls_left }
   if mode is :metered { @deadline = running.deadline }
@@ -84,238 +99,236 @@ inline fn Machine.run(
   edit all_types: [TypeId],
   edit callers: [Caller],
   edit sites: [Site],
-) -> Pause {
-  require all_types.size == all_payloads.size
-
+) -> Pause fails Pause {
   code = program.ops[..]
   loop {
-    end = if mode is :brief { all_payloads.size } else { @base + window_size }
-    if end > all_payloads.size { return :needs_room }
-    edit payloads = all_payloads[@base..end]
-    edit types = all_types[@base..end]
+    size = if mode is :brief { all_payloads.size - @base } else { window_size }
+    if @base + size > all_payloads.size { return :needs_room }
+    edit payloads = all_payloads[@base..@base + size][..size]
+    edit types = all_types[@base..@base + size][..size]
 
+    // This runs one frame's ops, until it calls a function or returns.
     loop {
-      op = code[@next]
-      match op.opcode {
-        :set_payload => payloads[op.to] = op.constant
-        :set_wide_payload => {
-          @next += 1
-          payloads[op.to] = wide_constant(op, code[@next])
-        }
-        :copy_payload => payloads[op.to] = payloads[op.a]
-        :set_type => types[op.to] = TypeId(u32.wrap(op.constant))
-        :copy_type => types[op.to] = types[op.b]
-        :add => @store(
-          op,
-          edit payloads,
-          payloads[op.a].checked_add(payloads[op.b]) else return :bad_arithmetic,
-        )
-        :add_held =>
-          @store(op, edit payloads, @held.checked_add(payloads[op.b]) else return :bad_arithmetic)
-        :add_constant => @store(
-          op,
-          edit payloads,
-          payloads[op.a].checked_add(op.constant) else return :bad_arithmetic,
-        )
-        :add_constant_held =>
-          @store(op, edit payloads, @held.checked_add(op.constant) else return :bad_arithmetic)
-        :subtract => @store(
-          op,
-          edit payloads,
-          payloads[op.a].checked_sub(payloads[op.b]) else return :bad_arithmetic,
-        )
-        :subtract_held =>
-          @store(op, edit payloads, @held.checked_sub(payloads[op.b]) else return :bad_arithmetic)
-        :subtract_reversed =>
-          @store(op, edit payloads, payloads[op.a].checked_sub(@held) else return :bad_arithmetic)
-        :subtract_constant => @store(
-          op,
-          edit payloads,
-          payloads[op.a].checked_sub(op.constant) else return :bad_arithmetic,
-        )
-        :subtract_constant_held =>
-          @store(op, edit payloads, @held.checked_sub(op.constant) else return :bad_arithmetic)
-        :multiply => @store(
-          op,
-          edit payloads,
-          payloads[op.a].checked_mul(payloads[op.b]) else return :bad_arithmetic,
-        )
-        :multiply_held =>
-          @store(op, edit payloads, @held.checked_mul(payloads[op.b]) else return :bad_arithmetic)
-        :multiply_constant => @store(
-          op,
-          edit payloads,
-          payloads[op.a].checked_mul(op.constant) else return :bad_arithmetic,
-        )
-        :multiply_constant_held =>
-          @store(op, edit payloads, @held.checked_mul(op.constant) else return :bad_arithmetic)
-        :divide => @store(
-          op,
-          edit payloads,
-          payloads[op.a].checked_div(payloads[op.b]) else return :bad_arithmetic,
-        )
-        :divide_held =>
-          @store(op, edit payloads, @held.checked_div(payloads[op.b]) else return :bad_arithmetic)
-        :divide_constant => @store(
-          op,
-          edit payloads,
-          payloads[op.a].checked_div(op.constant) else return :bad_arithmetic,
-        )
-        :reciprocal => @divide(op, code, edit payloads, payloads[op.a])
-        :reciprocal_held => @divide(op, code, edit payloads, @held)
-        :jump => {
-          if not @jump(mode, program, op) { return :out_of_steps }
-          continue
-        }
-        :jump_if_less => {
-          if payloads[op.a] < payloads[op.b] {
-            if not @jump(mode, program, op) { return :out_of_steps }
-            continue
-          }
-
-          @next += 1
-        }
-        :jump_if_equal => {
-          if payloads[op.a] == payloads[op.b] {
-            if not @jump(mode, program, op) { return :out_of_steps }
-            continue
-          }
-
-          @next += 1
-        }
-        :jump_if_less_constant => {
-          if payloads[op.a] < code[@next + 1].constant {
-            if not @jump(mode, program, op) { return :out_of_steps }
-            continue
-          }
-
-          @next += 1
-        }
-        :jump_if_greater_constant => {
-          if payloads[op.a] > code[@next + 1].constant {
-            if not @jump(mode, program, op) { return :out_of_steps }
-            continue
-          }
-
-          @next += 1
-        }
-        :jump_if_equal_constant => {
-          if payloads[op.a] == code[@next + 1].constant {
-            if not @jump(mode, program, op) { return :out_of_steps }
-            continue
-          }
-
-          @next += 1
-        }
+      match code[@next].opcode {
+        :set_payload => @set_payload(code, edit payloads)
+        :set_wide_payload => @set_wide_payload(code, edit payloads)
+        :copy_payload => @copy_payload(code, edit payloads)
+        :set_type => @set_type(code, edit types)
+        :copy_type => @copy_type(code, edit types)
+        :add => @add(code, edit payloads)
+        :add_held => @add_held(code, edit payloads)
+        :add_constant => @add_constant(code, edit payloads)
+        :add_constant_held => @add_constant_held(code, edit payloads)
+        :subtract => @subtract(code, edit payloads)
+        :subtract_held => @subtract_held(code, edit payloads)
+        :subtract_reversed => @subtract_reversed(code, edit payloads)
+        :multiply => @multiply(code, edit payloads)
+        :multiply_held => @multiply_held(code, edit payloads)
+        :multiply_constant => @multiply_constant(code, edit payloads)
+        :multiply_constant_held => @multiply_constant_held(code, edit payloads)
+        :divide => @divide(code, edit payloads)
+        :divide_held => @divide_held(code, edit payloads)
+        :divide_constant => @divide_constant(code, edit payloads)
+        :reciprocal => @reciprocal(code, edit payloads, payloads[code[@next].a])
+        :reciprocal_held => @reciprocal(code, edit payloads, @held)
+        :jump => @jump_if(mode, program, true)
+        :jump_if_less => @jump_if(mode, program, payloads[code[@next].a] < payloads[code[@next].b])
+        :jump_if_equal =>
+          @jump_if(mode, program, payloads[code[@next].a] == payloads[code[@next].b])
+        :jump_if_less_constant =>
+          @jump_if(mode, program, payloads[code[@next].a] < code[@next + 1].constant)
+        :jump_if_greater_constant =>
+          @jump_if(mode, program, payloads[code[@next].a] > code[@next + 1].constant)
+        :jump_if_equal_constant =>
+          @jump_if(mode, program, payloads[code[@next].a] == code[@next + 1].constant)
         :call_1 => {
-          if @enter(mode, routines, program, 1, edit payloads, edit types, edit callers, edit sites)
-              is some(pause) {
-            return pause
-          }
-
+          @enter(mode, routines, program, 1, edit payloads, edit types, edit callers, edit sites)
           break
         }
         :call_2 => {
-          if @enter(mode, routines, program, 2, edit payloads, edit types, edit callers, edit sites)
-              is some(pause) {
-            return pause
-          }
-
+          @enter(mode, routines, program, 2, edit payloads, edit types, edit callers, edit sites)
           break
         }
         :call_3 => {
-          if @enter(mode, routines, program, 3, edit payloads, edit types, edit callers, edit sites)
-              is some(pause) {
-            return pause
-          }
-
+          @enter(mode, routines, program, 3, edit payloads, edit types, edit callers, edit sites)
           break
         }
         :call => {
-          if @enter(
+          @enter(
             mode,
             routines,
             program,
-            op.a,
+            code[@next].a,
             edit payloads,
             edit types,
             edit callers,
             edit sites,
-          ) is some(pause) {
-            return pause
-          }
-
+          )
           break
         }
-        :call_host => return :needs_host
         :return_value => {
-          value = Value { type_id: types[op.b], payload: payloads[op.a] }
-          if @leave(mode, program, value, edit all_payloads, edit all_types, callers)
-              is some(pause) {
-            return pause
-          }
-
+          @held = payloads[code[@next].a]
+          type_id = types[code[@next].b]
+          @leave(mode, program, type_id, edit all_payloads, edit all_types, callers)
           break
         }
         :return_held => {
-          value = Value { type_id: types[op.b], payload: @held }
-          if @leave(mode, program, value, edit all_payloads, edit all_types, callers)
-              is some(pause) {
-            return pause
-          }
-
+          type_id = types[code[@next].b]
+          @leave(mode, program, type_id, edit all_payloads, edit all_types, callers)
           break
         }
         :return_as => {
-          value = Value { type_id: TypeId(u32.wrap(op.constant)), payload: payloads[op.a] }
-          if @leave(mode, program, value, edit all_payloads, edit all_types, callers)
-              is some(pause) {
-            return pause
-          }
-
+          @held = payloads[code[@next].a]
+          type_id = code[@next].type_id()
+          @leave(mode, program, type_id, edit all_payloads, edit all_types, callers)
           break
         }
+        :call_host => return :needs_host
         :argument | :argument_as | :extension => panic("only the first part of an op is run")
       }
-
-      @next += 1
     }
   }
 }
 
-inline fn Machine.store(edit self, op: Op, edit payloads: [Int], payload: Int) {
-  @held = payload
-  payloads[op.to] = payload
-}
+// Each of these runs one op, and moves past it. They read it themselves, so that their guards are
+// proved here. As part of `run`, that would take more time than the prover allows.
 
-inline fn Machine.divide(edit self, op: Op, code: [Op], edit payloads: [Int], dividend: Int) {
+fn Machine.set_payload(edit self, code: [Op], edit payloads: [Int]) {
+  payloads[code[@next].to] = code[@next].constant
   @next += 1
-  reciprocal = Reciprocal { multiplier: wide_constant(op, code[@next]), shift: op.b }
-  @store(op, edit payloads, reciprocal.divide(dividend))
 }
 
-inline fn Machine.is_late(self, mode: Mode, program: Program) -> Bool {
-  mode is :metered and program.positions[@next] >= @deadline
+fn Machine.set_wide_payload(edit self, code: [Op], edit payloads: [Int]) {
+  op = code[@next]
+  payloads[op.to] = wide_constant(op, code[@next + 1])
+  @next += 2
 }
 
-// Goes to an op, where the code carries on from this position.
-inline fn Machine.go_to(
-  edit self,
-  mode: Mode,
-  program: Program,
-  next: Size,
-  position: fn() -> Int,
-) {
-  if mode is :metered { @deadline += position() - program.positions[@next] - 1 }
-  @next = next
+fn Machine.copy_payload(edit self, code: [Op], edit payloads: [Int]) {
+  payloads[code[@next].to] = payloads[code[@next].a]
+  @next += 1
 }
 
-// Returns false if the steps have run out.
-inline fn Machine.jump(edit self, mode: Mode, program: Program, op: Op) -> Bool {
-  if @is_late(mode, program) { return false }
-  extension = @next + 1
-  @go_to(mode, program, @next + op.constant, () => program.positions[extension])
-  true
+fn Machine.set_type(edit self, code: [Op], edit types: [TypeId]) {
+  types[code[@next].to] = code[@next].type_id()
+  @next += 1
+}
+
+fn Machine.copy_type(edit self, code: [Op], edit types: [TypeId]) {
+  types[code[@next].to] = types[code[@next].b]
+  @next += 1
+}
+
+fn Machine.add(edit self, code: [Op], edit payloads: [Int]) {
+  op = code[@next]
+  @store(code, edit payloads, payloads[op.a].checked_add(payloads[op.b]))
+}
+
+fn Machine.add_held(edit self, code: [Op], edit payloads: [Int]) {
+  op = code[@next]
+  @store(code, edit payloads, @held.checked_add(payloads[op.b]))
+}
+
+fn Machine.add_constant(edit self, code: [Op], edit payloads: [Int]) {
+  op = code[@next]
+  @store(code, edit payloads, payloads[op.a].checked_add(op.constant))
+}
+
+fn Machine.add_constant_held(edit self, code: [Op], edit payloads: [Int]) {
+  op = code[@next]
+  @store(code, edit payloads, @held.checked_add(op.constant))
+}
+
+fn Machine.subtract(edit self, code: [Op], edit payloads: [Int]) {
+  op = code[@next]
+  @store(code, edit payloads, payloads[op.a].checked_sub(payloads[op.b]))
+}
+
+fn Machine.subtract_held(edit self, code: [Op], edit payloads: [Int]) {
+  op = code[@next]
+  @store(code, edit payloads, @held.checked_sub(payloads[op.b]))
+}
+
+fn Machine.subtract_reversed(edit self, code: [Op], edit payloads: [Int]) {
+  op = code[@next]
+  @store(code, edit payloads, payloads[op.a].checked_sub(@held))
+}
+
+fn Machine.multiply(edit self, code: [Op], edit payloads: [Int]) {
+  op = code[@next]
+  @store(code, edit payloads, payloads[op.a].checked_mul(payloads[op.b]))
+}
+
+fn Machine.multiply_held(edit self, code: [Op], edit payloads: [Int]) {
+  op = code[@next]
+  @store(code, edit payloads, @held.checked_mul(payloads[op.b]))
+}
+
+fn Machine.multiply_constant(edit self, code: [Op], edit payloads: [Int]) {
+  op = code[@next]
+  @store(code, edit payloads, payloads[op.a].checked_mul(op.constant))
+}
+
+fn Machine.multiply_constant_held(edit self, code: [Op], edit payloads: [Int]) {
+  op = code[@next]
+  @store(code, edit payloads, @held.checked_mul(op.constant))
+}
+
+fn Machine.divide(edit self, code: [Op], edit payloads: [Int]) {
+  op = code[@next]
+  @store(code, edit payloads, quotient(payloads[op.a], payloads[op.b]))
+}
+
+fn Machine.divide_held(edit self, code: [Op], edit payloads: [Int]) {
+  op = code[@next]
+  @store(code, edit payloads, quotient(@held, payloads[op.b]))
+}
+
+fn Machine.divide_constant(edit self, code: [Op], edit payloads: [Int]) {
+  op = code[@next]
+  @store(code, edit payloads, quotient(payloads[op.a], op.constant))
+}
+
+fn Machine.store(edit self, code: [Op], edit payloads: [Int], result: Int?) {
+  @held = result else {
+    @held = 0  // Otherwise every op would have to keep the old one.
+    fail Pause.overflow
+  }
+
+  payloads[code[@next].to] = @held
+  @next += 1
+}
+
+fn quotient(dividend: Int, divisor: Int) -> Int? {
+  if divisor == 0 { fail Pause.division_by_zero }
+  dividend.checked_div(divisor)
+}
+
+fn Machine.reciprocal(edit self, code: [Op], edit payloads: [Int], dividend: Int) {
+  op = code[@next]
+  @held =
+    Reciprocal { multiplier: wide_constant(op, code[@next + 1]), shift: op.b }.divide(dividend)
+  payloads[op.to] = @held
+  @next += 2
+}
+
+inline fn Machine.check_steps(self, mode: Mode, program: Program) {
+  if mode is :metered and program.positions[@next] >= @deadline { fail Pause.out_of_steps }
+}
+
+inline fn Machine.jump_if(edit self, mode: Mode, program: Program, is_taken: Bool) {
+  if mode is :metered and is_taken {
+    @check_steps(mode, program)
+    @deadline += Int(program.positions[@next + 1]) - program.positions[@next] - 1
+  }
+
+  if is_taken { @skip(program.ops, program.ops[@next].constant) } else { @skip(program.ops, 2) }
+}
+
+fn Machine.skip(edit self, code: [Op], distance: i32) {
+  require 0 <= @next < code.size
+
+  @next += distance
 }
 
 inline fn Machine.enter(
@@ -328,78 +341,80 @@ inline fn Machine.enter(
   edit types: [TypeId],
   edit callers: [Caller],
   edit sites: [Site],
-) -> Pause? {
-  if @is_late(mode, program) { return :out_of_steps }
-  if @depth >= callers.size { return :needs_room }
-
+) {
+  @check_steps(mode, program)
+  edit caller = callers.get(@depth) else fail Pause.needs_room
   op = program.ops[@next]
   after = @next + 1 + count
   arguments = program.ops[@next + 1..after]
-  function = FunctionId(u32.wrap(op.constant))
   frame_size = Int(op.b) + 1
+  if mode is :brief and (@calls_left == 0 or frame_size + count > payloads.size) {
+    fail Pause.needs_room
+  }
+
+  caller = Caller { next: after, base: @base, result: op.to }
+  for at in 0..Int(count) {
+    payloads[frame_size + at] = payloads[arguments[at].a]
+    types[frame_size + at] = arguments[at].passed_type(types)
+  }
+
+  passed = types[frame_size..frame_size + count][..count]
   var start: Size = 0
-  if mode is :brief or count > 3 {
-    callee =
-      routines.find(function, count, at => type_of(arguments[at], types)) else return :no_choice
-    if mode is :brief {
-      if @calls_left == 0 or frame_size + callee.register_count > payloads.size {
-        return :needs_room
-      }
-
-      @calls_left -= 1
-    }
-
+  if mode is :brief {
+    callee = find(routines, op, passed)
+    if frame_size + callee.register_count > payloads.size { fail Pause.needs_room }
+    @calls_left -= 1
     start = callee.start
+  } else if count > 3 {
+    start = find(routines, op, passed).start
   } else {
-    edit site = sites[after % site_count]
-    if site.after != after or not site.has_types(count, at => type_of(arguments[at], types)) {
+    edit site = sites[u8.wrap(after)]
+    if site.after != after or not site.has_types(passed) {
       hint.cold_path()
-      for at in 0..Int(count) { site.types[at] = type_of(arguments[at], types) }
-      callee = routines.find(function, count, at => site.types[at]) else return :no_choice
-      (site.after, site.start) = (after, callee.start)
+      (site.after, site.start) = (after, find(routines, op, passed).start)
+      for at, id in passed { site.types[at] = id }
     }
 
     start = site.start
   }
 
-  for at in reverse 0..Int(count) {
-    @held = payloads[arguments[at].a]
-    payloads[frame_size + at] = @held
-    types[frame_size + at] = type_of(arguments[at], types)
-  }
-
-  callers[@depth] = Caller { next: after, base: @base, result: op.to }
+  if mode is :metered { @deadline -= Int(program.positions[@next]) + 1 }
+  if count > 0 { @held = payloads[frame_size] }
   @depth += 1
   @base += frame_size
-  @go_to(mode, program, start, () => 0)
-  none
+  @next = start
 }
 
-inline fn Site.has_types(self, count: u8, type_at: fn(Int) -> TypeId) -> Bool {
-  (count < 1 or @types[0] == type_at(0))
-    and (count < 2 or @types[1] == type_at(1))
-    and (count < 3 or @types[2] == type_at(2))
+inline fn find(routines: Dispatcher<Entry>, call: Op, passed: [TypeId]) -> Entry {
+  routines.find(FunctionId(u32.wrap(call.constant)), passed.size, at => passed[at])
+    else fail Pause.no_choice
 }
 
-// The result's payload is the held one.
+inline fn Site.has_types(self, passed: [TypeId]) -> Bool {
+  (passed.size < 1 or @types[0] == passed[0])
+    and (passed.size < 2 or @types[1] == passed[1])
+    and (passed.size < 3 or @types[2] == passed[2])
+}
+
+// Returns the held payload, with this type.
 inline fn Machine.leave(
   edit self,
   mode: Mode,
   program: Program,
-  result: Value,
+  type_id: TypeId,
   edit all_payloads: [Int],
   edit all_types: [TypeId],
   callers: [Caller],
-) -> Pause? {
-  if @is_late(mode, program) { return :out_of_steps }
-  @held = result.payload
-  if @depth == 0 { return :finished }
+) {
+  @check_steps(mode, program)
+  caller = callers.get(@depth - 1) else fail Pause.finished
+  all_payloads[caller.base + caller.result] = @held
+  all_types[caller.base + caller.result] = type_id
+  if mode is :metered {
+    @deadline += Int(program.positions[caller.next - 1]) - program.positions[@next]
+  }
 
   @depth -= 1
-  caller = callers[@depth]
   @base = caller.base
-  all_payloads[@base + caller.result] = result.payload
-  all_types[@base + caller.result] = result.type_id
-  @go_to(mode, program, caller.next, () => Int(program.positions[caller.next - 1]) + 1)
-  none
+  @next = caller.next
 }

@@ -1,5 +1,6 @@
 // The compiled form of bytecode, which the machine runs.
 import ./bytecode { Register }
+import ./hierarchy { TypeId }
 
 // The machine holds the latest payload that it worked out, apart from storing it. An opcode that
 // ends in `held` uses that in place of register a, so that it needn't wait for the store.
@@ -18,8 +19,6 @@ pub type Opcode =
   | subtract_held
   // This one takes the held payload from register a's.
   | subtract_reversed
-  | subtract_constant
-  | subtract_constant_held
   | multiply
   | multiply_held
   | multiply_constant
@@ -61,6 +60,12 @@ pub data Op {
   a: Register = 0,
   b: Register = 0,
   constant: i32 = 0,
+}
+
+pub fn Op.type_id(self) -> TypeId { TypeId(u32.wrap(@constant)) }
+
+pub inline fn Op.passed_type(self, types: [TypeId]) -> TypeId {
+  if @opcode is :argument_as { @type_id() } else { types[@b] }
 }
 
 pub inline fn wide_constant(upper: Op, lower: Op) -> Int {

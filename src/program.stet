@@ -121,8 +121,10 @@ fn Assembler.compute(edit self, to: Register, operator: Operator, a: Register, o
       opcode: Opcode = if is_held { :reciprocal_held } else { :reciprocal }
       @emit_wide(Op { opcode, to, a, b: shift }, multiplier)
     }
-    :constant(number) =>
-      @emit(Op { opcode: with_constant(operator, is_held), to, a, constant: i32(number) })
+    :constant(number) => {
+      constant = i32(if operator is :subtract { -number } else { number })
+      @emit(Op { opcode: with_constant(operator, is_held), to, a, constant })
+    }
     :register(b) if @held == b and operator is :subtract =>
       @emit(Op { opcode: :subtract_reversed, to, a })
     :register(b) if @held == b and operator is :add | :multiply =>
@@ -170,13 +172,11 @@ table with_register(operator: Operator, is_held: Bool) -> Opcode {
 }
 
 table with_constant(operator: Operator, is_held: Bool) -> Opcode {
-  :add      | false => :add_constant
-  :add      | true  => :add_constant_held
-  :subtract | false => :subtract_constant
-  :subtract | true  => :subtract_constant_held
-  :multiply | false => :multiply_constant
-  :multiply | true  => :multiply_constant_held
-  :divide   | _     => :divide_constant
+  :add or :subtract | false => :add_constant
+  :add or :subtract | true  => :add_constant_held
+  :multiply         | false => :multiply_constant
+  :multiply         | true  => :multiply_constant_held
+  :divide           | _     => :divide_constant
 }
 
 table constant_branch(comparison: Comparison) -> Opcode {

@@ -14,7 +14,7 @@ pub data Source { payload: Register, type_id: Operand }
 pub type Operator = add | subtract | multiply | divide
 pub type Comparison = less | greater | equal
 
-// A constant in `compute` or `branch` fits an i32.
+// A constant in `compute` or `branch` fits an i32, and so does its negation.
 pub type Action =
   | set_payload(Register, Operand)
   | set_type(Register, Operand)
