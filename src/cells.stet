@@ -23,6 +23,8 @@ pub inline fn Cells.get(self, at: Int) -> u32? {
   if stored == 0 { none } else { stored - 1 }
 }
 
+pub inline fn Cells.prefetch(self) { @bytes.prefetch(0) }
+
 pub inline fn Cells.set(edit self, at: Int, version: u32?) {
   stored = version.map(number => number + 1) else 0
   match @width {

@@ -318,6 +318,8 @@ pub inline fn DispatchTable.choose(
   @cells.get(at)
 }
 
+pub inline fn DispatchTable.prefetch(self) { @cells.prefetch() }
+
 // Returns the applicable versions that no other applicable one is more specific than, in order.
 // Only a failed call needs them, so they aren't stored.
 pub fn DispatchTable.most_specific(self, map: GroupMap, types: [TypeId]) -> List<Int> {

@@ -154,10 +154,17 @@ pub inline fn Dispatcher.select_by<Body: Owned, Argument>(
 ) -> read Body fails Ambiguous | NoVersion | WrongArity {
   from self
 
-  @check_arity(function, arguments.size)
-  if @find(function, arguments.size, position => type_of(arguments[position])) is some(body) {
-    return body
+  called = @function(function)
+  if arguments.size != called.choices.arity() { fail @wrong_arity(function, arguments.size) }
+
+  // The usual arities get lookups with no loop.
+  chosen = match arguments.size {
+    1 => called.choices.choose(@map, 1, position => type_of(arguments[position]))
+    2 => called.choices.choose(@map, 2, position => type_of(arguments[position]))
+    else => called.choices.choose(@map, arguments.size, position => type_of(arguments[position]))
   }
+
+  if chosen is some(version) { return called.bodies[version] }
 
   call = @describe(function, arguments.map(type_of))
   rivals = @rivals(function, call.types)
@@ -176,6 +183,13 @@ internal inline fn Dispatcher.find(
 
   called = @function(function)
   called.bodies[try called.choices.choose(@map, arity, type_at)]
+}
+
+// Most functions' cells and bodies are small, so they can be on their way while the groups are
+// read.
+internal inline fn Dispatcher.prefetch(self, function: FunctionId) {
+  @function(function).choices.prefetch()
+  @function(function).bodies.prefetch(0)
 }
 
 internal fn Dispatcher.describe_version(
@@ -211,10 +225,11 @@ pub fn Dispatcher.group_counts(self, function: FunctionId) -> List<Size> {
 fn Dispatcher.function(self, id: FunctionId) -> read Function<Body> { @functions[Int(id)] }
 
 internal fn Dispatcher.check_arity(self, function: FunctionId, given: Size) {
-  expected = @arity(function)
-  if given != expected {
-    fail WrongArity { function: @function(function).name, expected, given }
-  }
+  if given != @arity(function) { fail @wrong_arity(function, given) }
+}
+
+fn Dispatcher.wrong_arity(self, function: FunctionId, given: Size) -> WrongArity {
+  WrongArity { function: @function(function).name, expected: @arity(function), given }
 }
 
 fn Dispatcher.rivals(self, function: FunctionId, types: [TypeId]) -> List<Signature> {

@@ -42,8 +42,16 @@ pub data Image {
 }
 
 // Most calls from the host are short. They start on a stack this small, which needs no allocation.
-const brief_slots = 32
-const brief_callers = 4
+const first_slots = 24
+const first_callers = 4
+
+// The stack of a call that has outgrown that one.
+type Stack {
+  payloads: List<Int>,
+  types: List<TypeId>,
+  callers: List<Caller> = [],
+  sites: List<Site> = [],
+}
 
 pub fn Image.run<E>(
   self,
@@ -52,128 +60,108 @@ pub fn Image.run<E>(
   limits: Limits,
   host: fn(u32, [Value]) -> Value? fails E,
 ) -> Value {
+  @routines.prefetch(function)
   entry = @routines.select_by(function, arguments, value => value.type_id)
+  @program.prefetch(entry)
   held = arguments.first()?.payload else 0
   var machine = Machine { next: entry.start, held, deadline: limits.max_steps else 0 }
-  if limits.max_steps is not none or entry.register_count > brief_slots {
-    payloads = arguments.map(value => value.payload)
-    return @run_long(machine, payloads, arguments.map(value => value.type_id), [], limits, host)
+  if entry.register_count > first_slots {
+    var stack = Stack {
+      payloads: arguments.map(value => value.payload),
+      types: arguments.map(value => value.type_id),
+    }
+
+    stack.grow_slots(entry.register_count)
+    return @run_on_heap(machine, stack, limits, host)
   }
 
   // The verifier has made sure that no code reads a slot before it's set.
-  var payloads = [0; brief_slots], types = [TypeId(0); brief_slots]
-  var callers = [Caller {}; brief_callers]
+  var payloads = [0; first_slots], types = [TypeId(0); first_slots]
+  var all_callers = [Caller {}; first_callers], no_sites = List<Site>()
   for at, value in arguments { (payloads[at], types[at]) = (value.payload, value.type_id) }
 
-  max_callers = min(brief_callers, limits.max_frames - 1)
+  edit callers = all_callers.first_items(limits.max_frames - 1)
+  mode = Mode { is_brief: true, is_metered: limits.max_steps is not none }
   loop {
-    pause = @resume_brief(edit machine, edit payloads, edit types, edit callers[..max_callers])
+    pause = @resume(mode, edit machine, edit payloads, edit types, edit callers, edit no_sites)
     match pause {
       :finished => return @result(machine, types)
-      :needs_room => return @run_long(
-        machine,
-        payloads.list(),
-        types.list(),
-        callers[..max_callers].list(),
-        limits,
-        host,
-      )
+      :needs_slots | :needs_callers => {
+        stack = Stack { payloads: payloads.list(), types: types.list(), callers: callers.list() }
+        return @run_on_heap(machine, stack, limits, host)
+      }
       else => @handle(pause, edit machine, edit payloads, edit types, host)
     }
   }
 }
 
-// Carries on with a stack that can grow.
-fn Image.run_long<E>(
+fn Image.run_on_heap<E>(
   self,
   paused: Machine,
-  take payloads: List<Int>,
-  take types: List<TypeId>,
-  take callers: List<Caller>,
+  take stack: Stack,
   limits: Limits,
   host: fn(u32, [Value]) -> Value? fails E,
 ) -> Value {
   hint.no_inline()
-  var machine = paused, sites = List.filled(site_count, Site {})
-  is_metered = limits.max_steps is not none
+  var machine = paused
   loop {
-    pause = if is_metered {
-      @resume_metered(edit machine, edit payloads, edit types, edit callers, edit sites)
-    } else {
-      @resume_long(edit machine, edit payloads, edit types, edit callers, edit sites)
-    }
+    mode = Mode { is_brief: machine.calls_left > 0, is_metered: limits.max_steps is not none }
+    if not mode.is_brief and stack.sites.is_empty() { stack.sites.grow_to(site_count, Site {}) }
 
-    // What ran after the steps were used up was only arithmetic, which nobody can have seen.
-    if is_metered and @program.positions[machine.next] >= machine.deadline {
-      fail Trap { ..@trap(machine, :too_many_steps), at: machine.deadline }
-    }
-
+    pause = @resume(
+      mode,
+      edit machine,
+      edit stack.payloads,
+      edit stack.types,
+      edit stack.callers,
+      edit stack.sites,
+    )
     match pause {
-      :finished => return @result(machine, types)
-      :needs_room if machine.base + window_size > payloads.size => {
-        size = window_size + max(machine.base + machine.base / 2, 4 * brief_slots)
-        payloads.grow_to(size, 0)
-        types.grow_to(size, TypeId(0))
+      :finished => return @result(machine, stack.types)
+      :needs_slots => {
+        least = if machine.calls_left > 0 { 0 } else { machine.base + window_size }
+        stack.grow_slots(max(stack.payloads.size * 3 / 2, least + 4 * first_slots))
       }
-      :needs_room => {
+      :needs_callers => {
         if machine.depth + 1 >= limits.max_frames { fail @trap(machine, :too_many_frames) }
-        callers.grow_to(min(2 * callers.size + 16, limits.max_frames - 1), Caller {})
+        stack.callers.grow_to(min(2 * machine.depth + 16, limits.max_frames - 1), Caller {})
       }
-      else => @handle(pause, edit machine, edit payloads, edit types, host)
+      else => @handle(pause, edit machine, edit stack.payloads, edit stack.types, host)
     }
   }
 }
 
-fn Image.resume_brief(
-  self,
-  edit machine: Machine,
-  edit payloads: [Int],
-  edit types: [TypeId],
-  edit callers: [Caller],
-) -> Pause {
-  hint.no_inline()
-  var sites = List<Site>()
-  machine.resume(:brief, @routines, @program, edit payloads, edit types, edit callers, edit sites)
+fn Stack.grow_slots(edit self, size: Size) {
+  @payloads.grow_to(size, 0)
+  @types.grow_to(size, TypeId(0))
 }
 
-fn Image.resume_long(
+inline fn Image.resume(
   self,
+  mode: Mode,
   edit machine: Machine,
   edit payloads: [Int],
   edit types: [TypeId],
   edit callers: [Caller],
   edit sites: [Site],
 ) -> Pause {
-  hint.no_inline()
-  machine.resume(
-    :long,
-    @routines,
-    @program,
-    edit payloads,
-    edit types,
-    edit callers,
-    edit sites[..site_count],
-  )
-}
+  pause = match (mode.is_brief, mode.is_metered) {
+    (true, false) =>
+      machine.resume<1, 0>(@routines, @program, edit payloads, edit types, edit callers, edit sites)
+    (true, true) =>
+      machine.resume<1, 1>(@routines, @program, edit payloads, edit types, edit callers, edit sites)
+    (false, false) =>
+      machine.resume<0, 0>(@routines, @program, edit payloads, edit types, edit callers, edit sites)
+    (false, true) =>
+      machine.resume<0, 1>(@routines, @program, edit payloads, edit types, edit callers, edit sites)
+  }
 
-fn Image.resume_metered(
-  self,
-  edit machine: Machine,
-  edit payloads: [Int],
-  edit types: [TypeId],
-  edit callers: [Caller],
-  edit sites: [Site],
-) -> Pause {
-  hint.no_inline()
-  machine.resume(
-    :metered,
-    @routines,
-    @program,
-    edit payloads,
-    edit types,
-    edit callers,
-    edit sites[..site_count],
-  )
+  // What ran after the steps were used up only changed registers, which nobody can have seen.
+  if mode.is_metered and @program.positions[machine.next] >= machine.deadline {
+    fail Trap { ..@trap(machine, :too_many_steps), at: machine.deadline }
+  }
+
+  pause
 }
 
 inline fn Image.result(self, machine: Machine, types: [TypeId]) -> Value {
@@ -185,7 +173,7 @@ inline fn Image.result(self, machine: Machine, types: [TypeId]) -> Value {
 }
 
 // Calls the host, or else fails with the reason for the pause.
-fn Image.handle<E>(
+inline fn Image.handle<E>(
   self,
   pause: Pause,
   edit machine: Machine,
@@ -193,30 +181,33 @@ fn Image.handle<E>(
   edit all_types: [TypeId],
   host: fn(u32, [Value]) -> Value? fails E,
 ) {
-  op = @program.ops[machine.next]
   edit payloads = all_payloads[machine.base..]
   edit types = all_types[machine.base..]
-  if pause is :overflow { fail @trap(machine, :overflow) }
-  if pause is :division_by_zero { fail @trap(machine, :division_by_zero) }
+  if pause is not :needs_host { return @fail_for(pause, machine, types) }
 
+  op = @program.ops[machine.next]
   sources = @program.ops[machine.next + 1..][..op.a]
-  var few = [unset; 4], many = List<Value>()
+  var few = [unset, unset, unset, unset], many = List<Value>()
   if sources.size > few.size { many.grow_to(sources.size, unset) }
   edit arguments = if many.is_empty() { few[..sources.size] } else { many[..] }
   for at, source in sources {
     arguments[at] = Value { type_id: source.passed_type(types), payload: payloads[source.a] }
   }
 
-  called = u32.wrap(op.constant)
-  if pause is :no_choice {
-    _ = @routines.select(FunctionId(called), arguments.map(value => value.type_id))
-    panic("the machine found no choice in the same table")
-  }
-
-  value = host(called, arguments) else fail @trap(machine, :unknown_operation)
+  value = host(op.id(), arguments) else fail @trap(machine, :unknown_operation)
   (payloads[op.to], types[op.to]) = (value.payload, value.type_id)
   machine.held = value.payload
   machine.next += 1 + sources.size
+}
+
+fn Image.fail_for(self, pause: Pause, machine: Machine, types: [TypeId]) {
+  if pause is :overflow { fail @trap(machine, :overflow) }
+  if pause is :division_by_zero { fail @trap(machine, :division_by_zero) }
+
+  op = @program.ops[machine.next]
+  sources = @program.ops[machine.next + 1..][..op.a]
+  _ = @routines.select(FunctionId(op.id()), sources.map(source => source.passed_type(types)))
+  panic("the machine found no choice in the same table")
 }
 
 const unset = Value { type_id: TypeId(0), payload: 0 }

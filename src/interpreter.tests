@@ -229,10 +229,31 @@ test "longer programs run as they do in a plain interpreter, under any limits" (
     }
   }
 
+  // These first make about as many calls as it takes to leave the brief mode.
+  idle = plain.define(edit runtime, 1, [:return_value(0)])
+  warmed = List.filled_by(5, arity => {
+    warm_up = List<Instruction>.filled(rng.between(95, 100), :call(4, idle, 0, 1))
+    plain.define(
+      edit runtime,
+      4,
+      warm_up + [:call(0, functions[arity], 0, u8(arity)), :return_value(0)],
+    )
+  })
+
   for _ in 0..30 {
     plain.max_frames = rng.between(1, 30)
     plain.max_steps = rng.below(if rng.chance(0.3) { 60 } else { 1000 })
     arity = rng.below(5)
-    plain.expect_same(runtime, functions[arity], List.filled_by(arity, _ => tame_value(edit rng)))
+    arguments = List.filled_by(4, _ => tame_value(edit rng))
+    plain.expect_same(runtime, functions[arity], arguments[..arity])
+    plain.expect_same(runtime, warmed[arity], arguments)
   }
+}
+
+fn Plain.define(edit self, edit runtime: Runtime, arity: u8, code: Code) -> FunctionId {
+  function = runtime.add_function("f", arity)
+  signature = List.filled(arity, TypeId(0))
+  runtime.add_version(function, signature, code)
+  @functions.push(Map.of_pairs([(signature, copy code)]))
+  function
 }

@@ -16,14 +16,18 @@ const brief_calls = 100
 
 pub const site_count = 256
 
-// `brief` checks each register, so that it can do with a small stack, which is quicker to set up.
-// Only `metered` counts steps.
-pub type Mode = brief | long | metered
+pub data Mode {
+  // It checks each register and remembers no choices, so that it needs little to be set up.
+  is_brief: Bool,
+  // It counts steps.
+  is_metered: Bool,
+}
 
 pub type Pause =
   | finished
   | needs_host
-  | needs_room
+  | needs_slots
+  | needs_callers
   | no_choice
   | overflow
   | division_by_zero
@@ -51,10 +55,10 @@ pub data Machine {
   calls_left: Int = brief_calls,
 }
 
-// This is inlined into a function for each mode, so that none of them tests the mode as it runs.
-pub inline fn Machine.resume(
+// The mode's flags are given as 0 or 1. That compiles a loop for each mode, which needn't test
+// them.
+pub fn Machine.resume<brief, metered>(
   edit self,
-  mode: Mode,
   routines: Dispatcher<Entry>,
   program: Program,
   edit payloads: [Int],
@@ -62,6 +66,9 @@ pub inline fn Machine.resume(
   edit callers: [Caller],
   edit sites: [Site],
 ) -> Pause {
+  hint.no_inline()
+  mode = Mode { is_brief: brief == 1, is_metered: metered == 1 }
+
   // Copied a field at a time, the state stays in the processor's registers.
   var running = Machine {
     next: @next,
@@ -85,8 +92,8 @@ pub inline fn Machine.resume(
   }
 
   (@next, @held, @base, @depth) = (running.next, running.held, running.base, running.depth)
-  if mode is :brief { @calls_left = running.calls_left }
-  if mode is :metered { @deadline = running.deadline }
+  if mode.is_brief { @calls_left = running.calls_left }
+  if mode.is_metered { @deadline = running.deadline }
   pause
 }
 
@@ -102,8 +109,8 @@ inline fn Machine.run(
 ) -> Pause fails Pause {
   code = program.ops[..]
   loop {
-    size = if mode is :brief { all_payloads.size - @base } else { window_size }
-    if @base + size > all_payloads.size { return :needs_room }
+    size = if mode.is_brief { all_payloads.size - @base } else { window_size }
+    if @base + size > all_payloads.size { return :needs_slots }
     edit payloads = all_payloads[@base..@base + size][..size]
     edit types = all_types[@base..@base + size][..size]
 
@@ -154,16 +161,7 @@ inline fn Machine.run(
           break
         }
         :call => {
-          @enter(
-            mode,
-            routines,
-            program,
-            code[@next].a,
-            edit payloads,
-            edit types,
-            edit callers,
-            edit sites,
-          )
+          @enter(mode, routines, program, 0, edit payloads, edit types, edit callers, edit sites)
           break
         }
         :return_value => {
@@ -313,11 +311,11 @@ fn Machine.reciprocal(edit self, code: [Op], edit payloads: [Int], dividend: Int
 }
 
 inline fn Machine.check_steps(self, mode: Mode, program: Program) {
-  if mode is :metered and program.positions[@next] >= @deadline { fail Pause.out_of_steps }
+  if mode.is_metered and program.positions[@next] >= @deadline { fail Pause.out_of_steps }
 }
 
 inline fn Machine.jump_if(edit self, mode: Mode, program: Program, is_taken: Bool) {
-  if mode is :metered and is_taken {
+  if mode.is_metered and is_taken {
     @check_steps(mode, program)
     @deadline += Int(program.positions[@next + 1]) - program.positions[@next] - 1
   }
@@ -336,36 +334,40 @@ inline fn Machine.enter(
   mode: Mode,
   routines: Dispatcher<Entry>,
   program: Program,
-  count: u8,
+  fixed_count: u8,
   edit payloads: [Int],
   edit types: [TypeId],
   edit callers: [Caller],
   edit sites: [Site],
 ) {
   @check_steps(mode, program)
-  edit caller = callers.get(@depth) else fail Pause.needs_room
+  edit caller = callers.get(@depth) else fail Pause.needs_callers
   op = program.ops[@next]
+  count = if fixed_count == 0 { op.a } else { fixed_count }
   after = @next + 1 + count
   arguments = program.ops[@next + 1..after]
   frame_size = Int(op.b) + 1
-  if mode is :brief and (@calls_left == 0 or frame_size + count > payloads.size) {
-    fail Pause.needs_room
+  if mode.is_brief and (@calls_left == 0 or frame_size + count > payloads.size) {
+    fail Pause.needs_slots
   }
 
   caller = Caller { next: after, base: @base, result: op.to }
-  for at in 0..Int(count) {
-    payloads[frame_size + at] = payloads[arguments[at].a]
-    types[frame_size + at] = arguments[at].passed_type(types)
+  if fixed_count == 0 {
+    pass_many(program.ops[..after], count, frame_size, edit payloads, edit types)
+  } else {
+    for at in 0..Int(count) {
+      pass(arguments[at], frame_size + at, edit payloads, edit types)
+    }
   }
 
   passed = types[frame_size..frame_size + count][..count]
   var start: Size = 0
-  if mode is :brief {
+  if mode.is_brief {
     callee = find(routines, op, passed)
-    if frame_size + callee.register_count > payloads.size { fail Pause.needs_room }
+    if frame_size + callee.register_count > payloads.size { fail Pause.needs_slots }
     @calls_left -= 1
     start = callee.start
-  } else if count > 3 {
+  } else if fixed_count == 0 {
     start = find(routines, op, passed).start
   } else {
     edit site = sites[u8.wrap(after)]
@@ -378,16 +380,28 @@ inline fn Machine.enter(
     start = site.start
   }
 
-  if mode is :metered { @deadline -= Int(program.positions[@next]) + 1 }
+  if mode.is_metered { @deadline -= Int(program.positions[@next]) + 1 }
   if count > 0 { @held = payloads[frame_size] }
   @depth += 1
   @base += frame_size
   @next = start
 }
 
+inline fn pass(argument: Op, slot: Int, edit payloads: [Int], edit types: [TypeId]) {
+  payloads[slot] = payloads[argument.a]
+  types[slot] = argument.passed_type(types)
+}
+
+// The arguments are the last ops of `code`. Inlined, this loop costs every op an instruction.
+fn pass_many(code: [Op], count: u8, first_slot: Int, edit payloads: [Int], edit types: [TypeId]) {
+  hint.no_inline()
+  for at, argument in code.last_items(count) {
+    pass(argument, first_slot + at, edit payloads, edit types)
+  }
+}
+
 inline fn find(routines: Dispatcher<Entry>, call: Op, passed: [TypeId]) -> Entry {
-  routines.find(FunctionId(u32.wrap(call.constant)), passed.size, at => passed[at])
-    else fail Pause.no_choice
+  routines.find(FunctionId(call.id()), passed.size, at => passed[at]) else fail Pause.no_choice
 }
 
 inline fn Site.has_types(self, passed: [TypeId]) -> Bool {
@@ -410,7 +424,7 @@ inline fn Machine.leave(
   caller = callers.get(@depth - 1) else fail Pause.finished
   all_payloads[caller.base + caller.result] = @held
   all_types[caller.base + caller.result] = type_id
-  if mode is :metered {
+  if mode.is_metered {
     @deadline += Int(program.positions[caller.next - 1]) - program.positions[@next]
   }
 

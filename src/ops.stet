@@ -62,7 +62,9 @@ pub data Op {
   constant: i32 = 0,
 }
 
-pub fn Op.type_id(self) -> TypeId { TypeId(u32.wrap(@constant)) }
+pub fn Op.id(self) -> u32 { u32.wrap(@constant) }
+
+pub fn Op.type_id(self) -> TypeId { TypeId(@id()) }
 
 pub inline fn Op.passed_type(self, types: [TypeId]) -> TypeId {
   if @opcode is :argument_as { @type_id() } else { types[@b] }

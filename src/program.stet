@@ -17,6 +17,11 @@ pub type Program {
 
 pub fn Program.new() -> Program { Program { ops: [], positions: [] } }
 
+// A short version's code spans two or three cache lines.
+pub inline fn Program.prefetch(self, entry: Entry) {
+  for line in 0..3 { @ops.prefetch(entry.start + 8 * line) }
+}
+
 // Jumps are relative, so the code runs the same wherever it's put.
 pub fn Program.append(edit self, other: Program) {
   @ops.extend(other.ops)

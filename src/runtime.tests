@@ -138,6 +138,41 @@ test "endless recursion traps by default" {
   expect runtime.call(forever, []) fails Trap { reason: :too_many_frames, .. }
 }
 
+test "a call site in a long loop follows its arguments' types" {
+  var runtime = numbers()
+  (arity, position) = each((u8(1), u8(0)), (2, 0), (2, 1), (3, 0), (3, 1), (3, 2), (4, 3))
+  step = runtime.add_function("step", arity)
+  for (before, after, added) in [(even, odd, 1), (odd, even, 1000)] {
+    signature = List.filled_by(arity, at => if at == position { before } else { number })
+    runtime.add_version(step, signature, [
+      :load(9, value(after, added)),
+      :add(9, 9, position),
+      :return_value(9),
+    ])
+  }
+
+  repeat = runtime.define("repeat", arity, [
+    :load(8, value(number, 150_000)),
+    :call(position, step, 0, arity),
+    :jump_if_less(position, 8, 1),
+    :return_value(position),
+  ])
+
+  expect runtime.call(repeat, List.filled(arity, value(even, 0))) == value(even, 150_150)
+}
+
+test "more call sites than the machine remembers are told apart" {
+  var runtime = numbers(), code = Code()
+  for amount in 1..=400 {
+    adder =
+      runtime.define("add", 1, [:load(1, value(odd, amount)), :add(0, 0, 1), :return_value(0)])
+    code.push(:call(0, adder, 0, 1))
+  }
+
+  outer = runtime.define("outer", 1, code + [:return_value(0)])
+  expect runtime.call(outer, [value(even, 0)]) == value(even, 80_200)
+}
+
 data Denied {}
 
 test "the host can keep state, fail, and call back in" {
