@@ -51,10 +51,32 @@ pub fn Cells.lengthen_blocks(edit self, count: Size, size: Size, new_size: Size)
   for block in reverse 1..count { @copy_run(block * size, block * new_size, size) }
 }
 
-pub inline fn Cells.copy_run(edit self, source: Int, to: Int, size: Size) {
-  if size == 1 {
-    @set(to, @get(source))
-  } else {
-    @bytes.copy_items(source * @width, to * @width, size * @width)
+// Copies one run of cells to another place in the same block, in every block.
+pub fn Cells.copy_in_blocks(edit self, block_size: Size, source: Size, to: Size, size: Size) {
+  if size == 0 { return }
+
+  count = @size() / block_size
+  edit bytes = @bytes[..]
+  match size * @width {
+    // These are the last axis's, and miss the cache in each block. A short loop overlaps more
+    // misses.
+    1 => for block in 0..count {
+      bytes[block * block_size + to] = bytes[block * block_size + source]
+    }
+    2 => {
+      step = block_size * @width
+      var read_at = source * @width, write_at = to * @width
+      for _ in 0..count {
+        bytes.store_le16(write_at, bytes.load_le16(read_at))
+        (read_at, write_at) = (read_at + step, write_at + step)
+      }
+    }
+    else => for block in 0..count {
+      @copy_run(block * block_size + source, block * block_size + to, size)
+    }
   }
+}
+
+fn Cells.copy_run(edit self, source: Int, to: Int, size: Size) {
+  @bytes.copy_items(source * @width, to * @width, size * @width)
 }

@@ -79,7 +79,13 @@ pub fn DispatchTable.rebuild(
     Grouping { groups, group_of_type } = take grouping
     edit axis = @axes[position]
     map.make_room(edit axis.column, groups.count())
-    for id, group in group_of_type { map.set(TypeId(id), axis.column, group) }
+
+    // Where there was only one group, every type is in group 0 already.
+    was_blank = axis.groups.count() == 1
+    for id, group in group_of_type {
+      if group != 0 or not was_blank { map.set(TypeId(id), axis.column, group) }
+    }
+
     axis.stride = product(group_counts[position + 1..])
     axis.capacity = groups.count()
     axis.groups = groups
@@ -147,13 +153,13 @@ fn DispatchTable.split(
 fn DispatchTable.copy_slab(edit self, position: Int, source: Size?, group: Size) {
   stride = @axes[position].stride
   block_size = @axes[position].capacity * stride
+  if source is some(original) {
+    return @cells.copy_in_blocks(block_size, original * stride, group * stride, stride)
+  }
+
   for block in 0..@block_count(position) {
-    to = block * block_size + group * stride
-    if source is some(original) {
-      @cells.copy_run(to - (group - original) * stride, to, stride)
-    } else {
-      for at in to..to + stride { @cells.set(at, none) }
-    }
+    start = block * block_size + group * stride
+    for at in start..start + stride { @cells.set(at, none) }
   }
 }
 

@@ -101,10 +101,11 @@ pub fn Groups.split_by(
   var touched = Map<Size, Founders>()
   for at, id in family {
     var is_founder = true, will_be_founder = true
-    for parent in hierarchy.types[id].parents {
+    parents = hierarchy.types[id].parents[..]
+    for parent in parents {
       if group_of(parent) != groups[at] { continue }
       is_founder = false
-      if family[family.partition_point(other => other < parent)] == parent {
+      if id != named and (parents.size == 1 or has_sorted(family, parent)) {
         will_be_founder = false
       }
     }
@@ -127,12 +128,18 @@ pub fn Groups.split_by(
     }
   }
 
+  if split.sources.is_empty() { return split }
+
   for at, id in family {
     place = touched.position(groups[at]) else panic("each part of a group has a founder")
     if split.accepting[place] != groups[at] { split.moves.push((id, split.accepting[place])) }
   }
 
   split
+}
+
+fn has_sorted(ids: [TypeId], id: TypeId) -> Bool {
+  ids.get(ids.partition_point(other => other < id)) == id
 }
 
 pub fn Groups.add_version(edit self, split: Split) {

@@ -39,6 +39,6 @@ pub fn Hierarchy.family(self, top: TypeId) -> List<TypeId> {
     next += 1
   }
 
-  found.sort_by_int(id => Int(id))
+  if not found.is_sorted() { found.sort_by_int(id => Int(id)) }
   found
 }
