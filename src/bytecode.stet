@@ -60,14 +60,9 @@ internal fn Instruction.writes(self) -> Register? {
   }
 }
 
-// What's read needs no room of its own, since it has to be an argument or written first. But even
-// an empty run of arguments has to start inside the frame.
+// What's read needs no room of its own, since it has to be an argument or written first.
 internal fn Instruction.registers_needed(self) -> Size {
-  to = @writes() else return 0
-  match self {
-    :call(_, _, first, _) | :call_host(_, _, first, _) => max(Int(to) + 1, first)
-    else => Int(to) + 1
-  }
+  if @writes() is some(to) { Int(to) + 1 } else { 0 }
 }
 
 internal fn Instruction.target(self) -> Target? {

@@ -218,6 +218,8 @@ fn visit_rows(
   start: Int,
   visit: fn(Int, SparseSet),
 ) {
+  claim terminates
+
   axis = axes.first() else return visit(start, applicable)
   var narrowed = SparseSet.empty()
   for group in region[0] {

@@ -33,7 +33,7 @@ pub fn Dispatcher.add_type(edit self, name: Str, parents: [TypeId] = []) -> Type
     fails TableTooLarge {
   require parents.all(parent => @has_type(parent))
 
-  tested claim if fails { identical(self, old self) }
+  claim if fails { identical(self, old self) }
 
   // With one parent, it has that parent's groups everywhere.
   placements = if parents.size == 1 { [] } else { @place_type(parents) }
@@ -77,7 +77,7 @@ pub fn Dispatcher.add_function(edit self, name: Str, arity: u8) -> FunctionId {
 // Adds a version, and updates the part of its function's table that it applies to.
 pub fn Dispatcher.add_version(edit self, function: FunctionId, signature: [TypeId], take body: Body)
     fails DuplicateVersion | TableTooLarge | WrongArity {
-  tested claim if fails { identical(self, old self) }
+  claim if fails { identical(self, old self) }
 
   @add_versions(function, [Version { signature, body }])
 }
@@ -87,9 +87,9 @@ pub fn Dispatcher.add_versions(edit self, function: FunctionId, take versions: L
     fails DuplicateVersion | TableTooLarge | WrongArity {
   require versions.all(version => version.signature.all(id => @has_type(id)))
 
-  tested claim if fails { identical(self, old self) }
-  tested claim identical(@hierarchy, old @hierarchy) and @functions.size == old @functions.size
-  tested claim every other in 0..@functions.size {
+  claim if fails { identical(self, old self) }
+  claim identical(@hierarchy, old @hierarchy) and @functions.size == old @functions.size
+  claim every other in 0..@functions.size {
     other == Int(function) or identical(@functions[other], (old @functions)[other])
   }
 

@@ -1,6 +1,5 @@
 // Runs one call from the host. It gives the machine its stack, and deals with each of its pauses.
 // Frames are data, so deep recursion doesn't use up the host's stack.
-import hint
 import ./bytecode { Value }
 import ./dispatcher { Dispatcher, FunctionId }
 import ./failures { Signature }
@@ -102,7 +101,6 @@ fn Image.run_on_heap<E>(
   limits: Limits,
   host: fn(u32, [Value]) -> Value? fails E,
 ) -> Value {
-  hint.no_inline()
   var machine = paused
   loop {
     mode = Mode { is_brief: machine.calls_left > 0, is_metered: limits.max_steps is not none }

@@ -1,6 +1,5 @@
 // The loop that runs compiled ops. It never allocates or calls the host. It pauses instead, at the
 // op that it can't carry out, and leaves the rest to the interpreter.
-import hint
 import ./bytecode { Register }
 import ./dispatcher { Dispatcher, FunctionId }
 import ./hierarchy { TypeId }
@@ -14,6 +13,7 @@ pub const window_size = 512
 // After this many calls, a large stack is worth setting up.
 const brief_calls = 100
 
+// This has to be a power of two.
 pub const site_count = 256
 
 pub data Mode {
@@ -66,7 +66,6 @@ pub fn Machine.resume<brief, metered>(
   edit callers: [Caller],
   edit sites: [Site],
 ) -> Pause {
-  hint.no_inline()
   mode = Mode { is_brief: brief == 1, is_metered: metered == 1 }
 
   // Copied a field at a time, the state stays in the processor's registers.
@@ -111,6 +110,8 @@ inline fn Machine.run(
   loop {
     size = if mode.is_brief { all_payloads.size - @base } else { window_size }
     if @base + size > all_payloads.size { return :needs_slots }
+
+    // Slicing again shows the compiler that the size is a constant.
     edit payloads = all_payloads[@base..@base + size][..size]
     edit types = all_types[@base..@base + size][..size]
 
@@ -329,6 +330,8 @@ fn Machine.skip(edit self, code: [Op], distance: i32) {
   @next += distance
 }
 
+// Calls a function. A constant count of arguments unrolls the loops, and 0 means that the op has
+// it. Until it can no longer pause, it only writes above the frame, so the op can be run again.
 inline fn Machine.enter(
   edit self,
   mode: Mode,
@@ -370,9 +373,8 @@ inline fn Machine.enter(
   } else if fixed_count == 0 {
     start = find(routines, op, passed).start
   } else {
-    edit site = sites[u8.wrap(after)]
+    edit site = sites[after & (site_count - 1)]
     if site.after != after or not site.has_types(passed) {
-      hint.cold_path()
       (site.after, site.start) = (after, find(routines, op, passed).start)
       for at, id in passed { site.types[at] = id }
     }
@@ -392,9 +394,8 @@ inline fn pass(argument: Op, slot: Int, edit payloads: [Int], edit types: [TypeI
   types[slot] = argument.passed_type(types)
 }
 
-// The arguments are the last ops of `code`. Inlined, this loop costs every op an instruction.
+// The arguments are the last ops of `code`.
 fn pass_many(code: [Op], count: u8, first_slot: Int, edit payloads: [Int], edit types: [TypeId]) {
-  hint.no_inline()
   for at, argument in code.last_items(count) {
     pass(argument, first_slot + at, edit payloads, edit types)
   }
@@ -404,6 +405,7 @@ inline fn find(routines: Dispatcher<Entry>, call: Op, passed: [TypeId]) -> Entry
   routines.find(FunctionId(call.id()), passed.size, at => passed[at]) else fail Pause.no_choice
 }
 
+// A loop here wouldn't be unrolled.
 inline fn Site.has_types(self, passed: [TypeId]) -> Bool {
   (passed.size < 1 or @types[0] == passed[0])
     and (passed.size < 2 or @types[1] == passed[1])

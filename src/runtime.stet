@@ -20,7 +20,7 @@ pub fn Runtime.new(max_cells: CellLimit = addressable_cells) -> Runtime {
 // Adds a subtype of each of `parents`. Existing versions apply to it at once.
 pub fn Runtime.add_type(edit self, name: Str, parents: [TypeId] = []) -> TypeId
     fails TableTooLarge {
-  tested claim if fails { identical(self, old self) }
+  claim if fails { identical(self, old self) }
 
   @image.routines.add_type(name, parents)
 }
@@ -37,7 +37,7 @@ pub fn Runtime.add_version(
   signature: [TypeId],
   code: [Instruction],
 ) fails BadCode | DuplicateVersion | TableTooLarge | WrongArity {
-  tested claim if fails { identical(self, old self) }
+  claim if fails { identical(self, old self) }
 
   @add_versions(function, [Version { signature, body: code }])
 }
@@ -45,7 +45,7 @@ pub fn Runtime.add_version(
 // Adds all of the versions with one rebuild, or fails and adds none.
 pub fn Runtime.add_versions(edit self, function: FunctionId, versions: [Version<Code>])
     fails BadCode | DuplicateVersion | TableTooLarge | WrongArity {
-  tested claim if fails { identical(self, old self) }
+  claim if fails { identical(self, old self) }
 
   verified = versions.map(version => {
     verify(@image.routines, @image.routines.describe(function, version.signature), version.body)
