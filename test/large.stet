@@ -4,6 +4,7 @@ import multidispatch { Code, Dispatcher, Runtime, TypeId, Value, Version }
 fn main() {
   deep_hierarchy()
   version_for_every_pair()
+  one_by_one()
   many_arguments()
   long_code()
   deep_recursion()
@@ -36,6 +37,31 @@ fn version_for_every_pair() {
   tables.add_versions(function, versions)
   for version in versions {
     confirm(tables.select(function, version.signature) == version.body, "40,000 versions")
+  }
+}
+
+// The columns and the cells have to widen on the way, while another function shares the map.
+fn one_by_one() {
+  var tables = Dispatcher<Int>.new(), classes = List<TypeId>(), mixed = List<TypeId>()
+  root = tables.add_type("Root")
+  mixin = tables.add_type("Mixin", [root])
+  (function, other) = (tables.add_function("f", 2), tables.add_function("g", 1))
+  tables.add_version(other, [root], 0)
+  tables.add_version(other, [mixin], 1)
+  for at in 0..5000 {
+    classes.push(tables.add_type("Class", [root]))
+    tables.add_version(function, [root, classes[at]], at)
+    mixed.push(tables.add_type("Mixed", [classes[at], mixin]))
+    tables.add_version(function, [mixin, mixed[at]], -at)
+  }
+
+  for at, class in classes {
+    confirm(tables.select(function, [class, mixed[at]]) == at, "10,000 versions, one by one")
+    confirm(tables.select(function, [mixed[0], mixed[at]]) == -at, "their mixin")
+    confirm(
+      tables.select(other, [class]) == 0 and tables.select(other, [mixed[at]]) == 1,
+      "another function",
+    )
   }
 }
 
