@@ -16,6 +16,11 @@ test "a payload stays held past a join only if every path holds it" {
   expect opcodes([:jump_if_less(0, 1, 2), :add(1, 0, 1), :return_value(1)]).has(:return_value)
 }
 
+test "nothing is held at a loop's start, even if every path from before it holds the same" {
+  code: List<Instruction> = [:jump_if_less(0, 1, 1), :add(0, 0, 0), :add(1, 1, 1), :jump(1)]
+  expect opcodes(code) == [:jump_if_less, :add, :add, :jump]
+}
+
 test "a jump goes to the first op that's left of its target" {
   program = compile(routine([:jump_if_less(0, 1, 2), :add(0, 0, 1), :move(2, 0), :return_value(2)]))
   expect program.ops[0].constant == 3 and program.positions == [0, 2, 1, 3]
