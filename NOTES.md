@@ -3,6 +3,7 @@
 ## Open questions
 - **What should a second version with the same signature do?** It's refused. If it replaced the first, the order of adding would silently decide which one runs. So a version can't be redefined or removed.
 - **Which versions are "the rivals"?** We list the applicable versions that no other applicable one is more specific than. A general fallback that they all beat is left out.
+- **Must a new version rebuild its whole table, and must every call read it?** We take SPEC.md's costs as upper bounds. One version updates just the cells that it applies to, and a call site in a long call reuses its latest choice if the types are the same.
 - **How much of a language should the bytecode runtime be?** SPEC.md names no instructions or values. Here a value is a type and a 64-bit integer, and bytecode has integer arithmetic, jumps and calls. Objects, text and floats belong to the host.
 
 ## Rules that must always hold
@@ -10,7 +11,7 @@
 2. If there is such a version, my call gets it. If there isn't, my call fails and lists the rivals.
 3. The order in which I added the versions never changes the choice, or the list of rivals.
 4. Types that select the same candidates share a group, and a choice takes one read per argument plus one more.
-5. Adding a version rebuilds only its own function's table.
+5. Adding a version changes only its own function's table.
 6. A definition that's refused changes nothing.
 7. Bad bytecode can't crash my program or see another call's registers.
 

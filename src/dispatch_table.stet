@@ -9,9 +9,10 @@ import ./groups { Grouping, Groups, Split, group_types }
 import ./hierarchy { Hierarchy, TypeId }
 import ./version_set { SparseSet, VersionSet, count_of, has_version }
 
-pub const addressable_cells = 1 << 32
+// The default limit on a table's size, and the largest.
+pub const most_cells = 1 << 32
 
-pub type CellLimit = Int where 1 <= it <= addressable_cells
+pub type CellLimit = Int where 1 <= it <= most_cells
 pub data TooManyCells {}
 
 // A new type's group in each position, or none where it needs a group of its own.
@@ -64,7 +65,7 @@ pub fn DispatchTable.rebuild(
   hierarchy: Hierarchy,
   edit map: GroupMap,
   signatures: [List<TypeId>],
-  max_cells: CellLimit = addressable_cells,
+  max_cells: CellLimit = most_cells,
 ) {
   require every at in 1..signatures.size { signatures[at - 1] < signatures[at] }
 
@@ -106,7 +107,7 @@ pub fn DispatchTable.add_version(
   hierarchy: Hierarchy,
   edit map: GroupMap,
   signature: [TypeId],
-  max_cells: CellLimit = addressable_cells,
+  max_cells: CellLimit = most_cells,
 ) {
   splits =
     List.filled_by(@arity(), position => @split(hierarchy, map, position, signature[position]))
@@ -255,7 +256,7 @@ pub fn DispatchTable.place_type(
   self,
   map: GroupMap,
   parents: [TypeId],
-  max_cells: CellLimit = addressable_cells,
+  max_cells: CellLimit = most_cells,
 ) -> Placement {
   groups = @axes.map(axis => axis.groups.group_under(axis.groups_of(map, parents)))
   counts = List.filled_by(@arity(), at => Size(@axes[at].groups.count() + Int(groups[at] is none)))

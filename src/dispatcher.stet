@@ -2,7 +2,7 @@
 //
 // An id only has a meaning in the dispatcher that it came from. Another one panics if the id is out
 // of its range, and otherwise takes it for one of its own.
-import ./dispatch_table { CellLimit, DispatchTable, Placement, addressable_cells }
+import ./dispatch_table { CellLimit, DispatchTable, Placement, most_cells }
 import ./failures { Ambiguous, DuplicateVersion, NoVersion, Signature, TableTooLarge, WrongArity }
 import ./group_map { GroupMap }
 import ./hierarchy { Hierarchy, TypeId }
@@ -22,9 +22,10 @@ pub type Dispatcher<Body: Owned> {
   max_cells: CellLimit,
 }
 
-// A table has a cell of four bytes for each combination of groups, so a few versions with many
-// arguments can need a huge one. A definition is refused if any table would exceed `max_cells`.
-pub fn Dispatcher.new(max_cells: CellLimit = addressable_cells) -> Dispatcher<Body> {
+// A table has a cell of up to four bytes for each combination of groups, so a few versions with
+// many arguments can need a huge one. A definition is refused if any table would exceed
+// `max_cells`.
+pub fn Dispatcher.new(max_cells: CellLimit = most_cells) -> Dispatcher<Body> {
   Dispatcher { hierarchy: Hierarchy(), map: GroupMap(), functions: [], max_cells }
 }
 

@@ -1,6 +1,6 @@
 // A Dispatcher whose versions are bytecode, and the calls that run them.
 import ./bytecode { Instruction, Value }
-import ./dispatch_table { CellLimit, addressable_cells }
+import ./dispatch_table { CellLimit, most_cells }
 import ./dispatcher { Dispatcher, FunctionId, Version }
 import ./failures { Ambiguous, DuplicateVersion, NoVersion, TableTooLarge, WrongArity }
 import ./hierarchy { TypeId }
@@ -13,7 +13,7 @@ pub type Code = List<Instruction>
 pub type Runtime { image: Image }
 
 // A definition is refused if any function's table would have more than `max_cells` cells.
-pub fn Runtime.new(max_cells: CellLimit = addressable_cells) -> Runtime {
+pub fn Runtime.new(max_cells: CellLimit = most_cells) -> Runtime {
   Runtime { image: Image { routines: Dispatcher.new(max_cells) } }
 }
 
