@@ -30,6 +30,19 @@ pub fn Model.unbeaten(self, signatures: [List<TypeId>], call: [TypeId]) -> List<
   })
 }
 
+// In each position, how many different sets of candidates the types have.
+pub fn Model.group_counts(self, signatures: [List<TypeId>], arity: Int) -> List<Size> {
+  List.filled_by(arity, position => {
+    Set.of(@types().map(id => signatures.map(named => @is_subtype(id, named[position])))).size
+  })
+}
+
+pub fn Model.cell_count(self, signatures: [List<TypeId>], arity: Int) -> Int {
+  var total = 1
+  for count in @group_counts(signatures, arity) { total *= count }
+  total
+}
+
 pub fn ids(numbers: [Int]) -> List<TypeId> { numbers.map(number => TypeId(number)) }
 
 pub fn Model.types(self) -> List<TypeId> { List.filled_by(@parents.size, id => TypeId(id)) }
