@@ -257,3 +257,53 @@ fn Plain.define(edit self, edit runtime: Runtime, arity: u8, code: Code) -> Func
   @functions.push(Map.of_pairs([(signature, copy code)]))
   function
 }
+
+// Mostly at the edge of a register's range, of the first stack or of a word of a RegisterSet.
+fn edgy_count(edit rng: Rng) -> Int {
+  if rng.chance(0.2) {
+    rng.below(256)
+  } else {
+    [0, 1, 2, 3, 4, 23, 24, 25, 64, 254, 255][rng.below(11)]
+  }
+}
+
+// Fills a frame, makes its calls, and returns a sum that shows a change to any register.
+fn wide_code(edit rng: Rng, arity: Int, calls: [(FunctionId, Int)]) -> Code {
+  size = max(edgy_count(edit rng) + 1, (calls.map(call => call.1) + [arity]).max() else 0)
+  var code = Code()
+  for register in arity..size {
+    code.push(:load(u8(register), Value {
+      type_id: TypeId(rng.below(4)),
+      payload: rng.below(1000),
+    }))
+  }
+
+  for (function, count) in calls {
+    (to, first) = (u8(rng.below(size)), u8(min(255, size - count)))
+    if rng.chance(0.02) { code.push(:call_host(to, 0, first, u8(count))) }
+    code.push(:call(to, function, first, u8(count)))
+  }
+
+  total = u8(rng.below(size))
+  for register in 0..size { code.push(:add(total, total, u8(register))) }
+  code + [:return_value(total)]
+}
+
+test "frames of any width keep their registers apart, early in a call and late" (seed: u32) {
+  var rng = random.new(seed), runtime = Runtime()
+  world = Model { parents: [[], ids([0]), ids([0]), ids([1])] }
+  var plain = Plain { world, functions: [], max_frames: 10, max_steps: 10_000 }
+  for parents in world.parents { _ = runtime.add_type("T", parents) }
+  idle = plain.define(edit runtime, 1, [:return_value(0)])
+
+  // Each function calls the one before it.
+  var inner = (idle, 1)
+  for _ in 0..6 {
+    arity = edgy_count(edit rng)
+    warm_up = List.filled([0, 0, 30, 120][rng.below(4)], (idle, 1))
+    function = plain.define(edit runtime, u8(arity), wide_code(edit rng, arity, warm_up + [inner]))
+    arguments = List.filled_by(arity, at => Value { type_id: TypeId(at % 4), payload: at })
+    plain.expect_same(runtime, function, arguments)
+    inner = (function, arity)
+  }
+}

@@ -106,6 +106,17 @@ test "a call may have no arguments, or 255" {
   expect runtime.call(wide, List.filled_by(255, at => value(number, at))).payload == 254
 }
 
+test "the widest frame can pass the most arguments, however many calls it has made" {
+  var runtime = numbers()
+  idle = runtime.define("idle", 1, [:return_value(0)])
+  last = runtime.define("last", 255, [:add(255, 254, 1), :return_value(255)])
+  warm_up = List<Instruction>.filled(each(0, 99, 100, 101, 120), :call(255, idle, 0, 1))
+  wide = runtime.define("wide", 255, warm_up + [:call(255, last, 0, 255), :return_value(255)])
+  arguments = List.filled_by(255, at => value(number, at))
+  expect runtime.call(wide, arguments).payload == 255
+  expect runtime.call(wide, arguments, Limits { max_steps: 1000 }).payload == 255
+}
+
 test "one bad version keeps its whole batch out" {
   var runtime = numbers()
   function = runtime.add_function("f", 1)
