@@ -1,4 +1,5 @@
 // The types that a host has declared, and their parents.
+part proofs/hierarchy
 
 // A type's parents exist before it does, so its id is greater than that of any ancestor. The tables
 // rely on that, and it also rules out cycles.
@@ -11,6 +12,24 @@ pub type Hierarchy { pub readonly types: List<TypeInfo>, children: List<List<Typ
   claim every id, info in @types {
     every parent in info.parents { Int(parent) < id }
   }
+  claim has_roots(@types)
+  claim has_children(@types, @children)
+
+// The type is `top`, or a line of parents leads from it to `top`.
+pub inline spec fn Hierarchy.is_under(self, id: Int, top: Int) -> Bool { descends(@types, id, top) }
+
+pub spec fn descends(types: [TypeInfo], id: Int, top: Int) -> Bool {
+  opaque
+
+  decreases max(id, 0)
+  claim if result { top <= id }
+  claim if id == top { result }
+
+  id == top
+    or (0 <= id < types.size and any parent in types[id].parents {
+      Int(parent) < id and descends(types, Int(parent), top)
+    })
+}
 
 pub fn Hierarchy.new() -> Hierarchy { Hierarchy { types: [], children: [] } }
 
@@ -19,26 +38,83 @@ pub fn Hierarchy.has(self, id: TypeId) -> Bool { Int(id) < @types.size }
 pub fn Hierarchy.add(edit self, name: Str, parents: [TypeId]) -> TypeId {
   require parents.all(parent => @has(parent))
 
+  claim Int(result) == old @types.size and @extends(old self, parents)
+
   id = TypeId(@types.size)
   root = parents.first().map(parent => @types[parent].root) else id
   @types.push(TypeInfo { name, parents, root })
   @children.push([])
-  for parent in parents { @children[Int(parent)].push(id) }
+  for at, parent in parents {
+    invariant @children.size == @types.size
+    invariant every other in 0..@types.size {
+      gains_child(
+        @children[other],
+        (old @children).get(other) else [],
+        id,
+        parents[..at].count(each => Int(each) == other),
+      )
+    }
+
+    @children[Int(parent)].push(id)
+  }
+
+  proof roots_stay(old @types, @types)
+  proof children_stay(old @types, old @children, @types, @children, id)
   id
+}
+
+// It's `before` with one more type, which has these parents.
+pub spec fn Hierarchy.extends(self, before: Hierarchy, parents: [TypeId]) -> Bool {
+  @types.size == before.types.size + 1
+    and before.types.is_prefix_of(@types)
+    and @types[before.types.size].parents == parents
 }
 
 // Returns the type and all that are under it, once each and in order.
 pub fn Hierarchy.family(self, top: TypeId) -> List<TypeId> {
+  claim @is_family(result, Int(top))
+
   var found: List<TypeId> = [top], seen = Set<TypeId>(), next = 0
   while next < found.size {
-    for child in @children[Int(found[next])] {
+    invariant 0 <= next <= found.size and (next == 0 or Int(top) < @types.size)
+    invariant @is_searched(top, found, seen, next, 0)
+
+    spec parent = found[next]
+    for at, child in @children[Int(found[next])] {
+      invariant next < found.size and found[next] == parent
+      invariant @is_searched(top, found, seen, next, at)
+
+      spec (found_before, seen_before) = (found, seen)
+
       // Only a type with several parents can be reached twice.
       if @types[child].parents.size == 1 or seen.add(child) { found.push(child) }
+      proof child_searched(self, top, found_before, seen_before, found, seen, next, at)
     }
 
+    proof children_searched(self, top, found, seen, next)
     next += 1
   }
 
+  spec unsorted = found
   if not found.is_sorted() { found.sort_by_int(id => Int(id)) }
+  proof search_ends(self, top, unsorted, seen, found)
   found
+}
+
+pub spec fn Hierarchy.is_family(self, ids: [TypeId], top: Int) -> Bool {
+  is_ascending(ids)
+    and (every id in ids { Int(id) < @types.size and @is_under(Int(id), top) })
+    and every id in 0..@types.size {
+      if @is_under(id, top) { has_id(ids, id) }
+    }
+}
+
+pub spec fn is_ascending(ids: [TypeId]) -> Bool {
+  every later in 0..ids.size {
+    every earlier in 0..later { ids[earlier] < ids[later] }
+  }
+}
+
+pub spec fn has_id(ids: [TypeId], id: Int) -> Bool {
+  any other in ids { Int(other) == id }
 }
