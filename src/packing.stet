@@ -13,6 +13,34 @@ pub proof fn blank_byte(byte: u8) {
   claim byte == 0 by bits
 }
 
+pub proof fn combined_bits(a: u64, b: u64) {
+  claim every k in 0..64 { has_bit(a & b, k) == (has_bit(a, k) and has_bit(b, k)) }
+  claim every k in 0..64 { has_bit(a | b, k) == (has_bit(a, k) or has_bit(b, k)) }
+  claim every k in 0..64 { has_bit(a & ~b, k) == (has_bit(a, k) and not has_bit(b, k)) }
+}
+
+pub proof fn bits_within(a: u64, b: u64) {
+  claim (a & ~b == 0) == every k in 0..64 { has_bit(b, k) or not has_bit(a, k) }
+}
+
+pub proof fn fewer_bits(a: u64, b: u64) {
+  require a & ~b == 0
+  claim a.count_ones() <= b.count_ones()
+  claim if a.count_ones() == b.count_ones() { a == b }
+}
+
+pub proof fn end_bits(word: u64) {
+  require word != 0
+  claim has_bit(word, word.trailing_zeros()) and has_bit(word, word.bit_width() - 1)
+  claim every k in 0..64 {
+    if has_bit(word, k) { word.trailing_zeros() <= k < word.bit_width() }
+  }
+
+  claim every k in 0..64 {
+    has_bit(word & (word - 1), k) == (has_bit(word, k) and k > word.trailing_zeros())
+  }
+}
+
 pub proof fn bit_of_byte(word: u64, k: Int) {
   require 0 <= k < 64
   claim has_bit(word, k) == has_bit(byte_of(word, k / 8), k % 8) by bits

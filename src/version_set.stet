@@ -1,93 +1,235 @@
 // A set of one function's versions, with a bit for each. Unlike a BitSet it has a fixed width and
 // can be a Map's key, so the sets of one function can be combined word by word and looked up.
+part proofs/version_set
+
+import ./packing { bits_within, combined_bits, end_bits, fewer_bits, same_bits }
 
 pub data VersionSet { words: List<u64> }
 
 // The words of a set that's stored elsewhere.
 pub type Versions = [u64]
 
+pub spec fn is_member(set: [u64], version: Int) -> Bool {
+  opaque
+
+  claim if result { 0 <= version < 64 * set.size }
+
+  0 <= version < 64 * set.size and has_bit(set[version / 64], version % 64)
+}
+
+pub spec fn is_subset(set: [u64], other: [u64]) -> Bool {
+  every version: Size {
+    if is_member(set, version) { is_member(other, version) }
+  }
+}
+
+pub spec fn is_increasing(numbers: [Size]) -> Bool {
+  every later in 0..numbers.size {
+    every earlier in 0..later { numbers[earlier] < numbers[later] }
+  }
+}
+
 pub inline fn has_version(set: Versions, version: Size) -> Bool {
+  claim result == is_member(set, version)
+
   ((set[version / 64] >> (version % 64)) & 1) == 1
 }
 
-pub fn count_of(set: Versions) -> Int { set.sum(word => Int(word.count_ones())) }
+pub fn count_of(set: Versions) -> Int {
+  claim result == member_count(set)
+
+  set.sum(word => Int(word.count_ones()))
+}
+
+pub spec fn member_count(set: [u64]) -> Int { set.sum(word => Int(word.count_ones())) }
 
 pub inline fn has_all(set: Versions, other: Versions) -> Bool {
+  claim if result { is_subset(other, set) }
+
   for at, word in other {
+    invariant every version in 0..64 * at {
+      if is_member(other, version) { is_member(set, version) }
+    }
+
     if (word & ~set[at]) != 0 { return false }
+    proof bits_within(word, set[at])
   }
 
   true
 }
 
 pub fn VersionSet.empty(version_count: Size) -> VersionSet {
+  claim result.words.size == (version_count + 63) / 64
+  claim every version: Size { not is_member(result.words, version) }
+
   VersionSet { words: List.filled(version_count.ceil_div(64), u64(0)) }
 }
 
 pub fn VersionSet.full(version_count: Size) -> VersionSet {
+  claim result.words.size == (version_count + 63) / 64
+  claim every version: Size {
+    is_member(result.words, version) == (version < version_count)
+  }
+
   var words = List.filled(version_count.ceil_div(64), u64.max_value())
   if version_count % 64 != 0 { words[version_count / 64] >>= 64 - version_count % 64 }
   VersionSet { words }
 }
 
-pub fn VersionSet.add(edit self, version: Size) { @words[version / 64] |= u64(1) << (version % 64) }
+pub fn VersionSet.add(edit self, version: Size) {
+  claim @words.size == old @words.size
+  claim every other: Size {
+    is_member(@words, other) == (other == version or is_member(old @words, other))
+  }
+
+  @words[version / 64] |= u64(1) << (version % 64)
+  proof member_added(old @words, @words, version)
+}
 
 pub fn VersionSet.add_all(edit self, other: Versions) {
+  claim @words.size == old @words.size
+  claim every version: Size {
+    is_member(@words, version) == (is_member(old @words, version) or is_member(other, version))
+  } by {
+    if version / 64 < other.size {
+      combined_bits((old @words)[version / 64], other[version / 64])
+    }
+  }
+
   for at, word in other { @words[at] |= word }
 }
 
 pub fn VersionSet.retain_all(edit self, other: Versions) {
+  require other.size == @words.size
+
+  claim @words.size == old @words.size
+  claim every version: Size {
+    is_member(@words, version) == (is_member(old @words, version) and is_member(other, version))
+  } by {
+    if version / 64 < other.size {
+      combined_bits((old @words)[version / 64], other[version / 64])
+    }
+  }
+
   for at, word in other { @words[at] &= word }
 }
 
 pub fn VersionSet.remove_all(edit self, other: Versions) {
+  claim @words.size == old @words.size
+  claim every version: Size {
+    is_member(@words, version) == (is_member(old @words, version) and not is_member(other, version))
+  } by {
+    if version / 64 < other.size {
+      combined_bits((old @words)[version / 64], other[version / 64])
+    }
+  }
+
   for at, word in other { @words[at] &= ~word }
 }
 
 pub fn VersionSet.members(self) -> List<Size> {
+  claim is_increasing(result)
+  claim every version: Size { result.has(version) == is_member(@words, version) }
+
   var found = List<Size>()
   for at, word in @words {
+    invariant lists_up_to(found, @words, 64 * at)
+
     var left = word
+    spec var done = 0
     while left != 0 {
+      invariant 0 <= done <= 64 and lists_up_to(found, @words, 64 * at + done)
+      invariant every k in 0..64 { has_bit(left, k) == (k >= done and has_bit(word, k)) }
+
+      proof end_bits(left)
+      proof none_to_list(found, @words, at, done, left.trailing_zeros())
+      proof one_to_list(found, @words, at * 64 + left.trailing_zeros())
+      spec done = left.trailing_zeros() + 1
       found.push(at * 64 + left.trailing_zeros())
       left &= left - 1
     }
+
+    proof zero_has_no_bits()
+    proof none_to_list(found, @words, at, done, 64)
   }
 
   found
 }
 
 // One of a VersionSet's words, which isn't zero.
-type Word { at: Size, bits: u64 }
+type Word { at: Size where it < 1 << 50, bits: u64 }
 
 // A set that only stores the words that have members. Few versions accept a given argument, so
 // narrowing by the later arguments takes a word or two, however many versions there are.
 pub type SparseSet { words: List<Word> }
+  claim are_in_order(@words)
+
+pub spec fn SparseSet.has(self, version: Int) -> Bool {
+  opaque
+
+  claim if result { 0 <= version < 1 << 56 }
+
+  version < 1 << 56 and is_in_words(@words, version)
+}
 
 pub fn SparseSet.empty() -> SparseSet { SparseSet { words: [] } }
 
 pub fn SparseSet.full(version_count: Size) -> SparseSet {
+  claim every version: Size { result.has(version) == (version < version_count) }
+
   all = VersionSet.full(version_count).words
-  SparseSet { words: List.filled_by(all.size, at => Word { at, bits: all[at] }) }
+  words = List.filled_by(all.size, at => Word { at, bits: all[at] })
+  proof all_words(words, all, version_count)
+  SparseSet { words }
 }
 
-pub fn SparseSet.count(self) -> Int { @words.sum(word => Int(word.bits.count_ones())) }
+pub fn SparseSet.count(self) -> Int {
+  claim result == @size()
+
+  @words.sum(word => Int(word.bits.count_ones()))
+}
+
+pub spec fn SparseSet.size(self) -> Int { bit_count(@words) }
 
 // Whether every member that's also in `other` is in `allowed`.
 pub inline fn SparseSet.shares_only(self, other: Versions, allowed: Versions) -> Bool {
-  @words.all(word => (word.bits & other[word.at] & ~allowed[word.at]) == 0)
+  claim result == every version: Size {
+    if @has(version) and is_member(other, version) { is_member(allowed, version) }
+  }
+
+  for at, word in @words {
+    invariant every earlier in @words[..at] { is_allowed(earlier, other, allowed) }
+
+    strays = word.bits & other[word.at] & ~allowed[word.at]
+    proof stray_bits(self, at, other, allowed)
+    if strays != 0 { return false }
+  }
+
+  true
 }
 
 pub fn SparseSet.last(self) -> Int? {
+  claim result is not some(last) or @has(last)
+  claim every version: Size {
+    if @has(version) { result is some(last) and version <= last }
+  }
+
   word = try @words.last()
+  proof end_bits(word.bits)
   word.at * 64 + word.bits.bit_width() - 1
 }
 
 // Replaces the members with those that `a` and `b` share. It reuses this set's memory.
 pub fn SparseSet.set_to_shared(edit self, a: SparseSet, b: Versions) {
+  claim every version: Size { @has(version) == (a.has(version) and is_member(b, version)) }
+
   @words.clear()
-  for word in a.words {
+  for at, word in a.words {
+    invariant are_shared(@words, a.words, at, b)
+
+    spec before = @words
     bits = word.bits & b[word.at]
     if bits != 0 { @words.push(Word { at: word.at, bits }) }
+    proof word_shared(before, @words, a.words, at, b)
   }
 }
