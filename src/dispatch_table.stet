@@ -158,10 +158,7 @@ fn DispatchTable.copy_slab(edit self, position: Int, source: Size?, group: Size)
     return @cells.copy_in_blocks(block_size, original * stride, group * stride, stride)
   }
 
-  for block in 0..@block_count(position) {
-    start = block * block_size + group * stride
-    for at in start..start + stride { @cells.set(at, none) }
-  }
+  @cells.clear_in_blocks(@block_count(position), block_size, group * stride, stride)
 }
 
 // How many combinations the earlier positions have room for.
