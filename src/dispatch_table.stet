@@ -147,7 +147,7 @@ fn DispatchTable.split(
     if @signatures[other * @arity() + position] == named { return axis.groups.split_like(other) }
   }
 
-  axis.groups.split_by(hierarchy, named, id => map.get(id, axis.column))
+  axis.groups.split_by(hierarchy, named, map, axis.column)
 }
 
 // A group's slab is all of the cells that it's in. With no source, the slab gets no choices.

@@ -6,15 +6,45 @@
 // A group's founders are the members that have no parent in it. Every other member is under one of
 // them, so counting founders is enough to tell whether a type is above the whole group. Unlike a
 // count of members, that doesn't change when a type with one parent is added.
-import ./hierarchy { Hierarchy, TypeId }
-import ./version_set { VersionSet, Versions, has_all, has_version }
+part proofs/groups
+
+import ./group_map { Column, GroupMap }
+import ./hierarchy { Hierarchy, TypeId, has_id, is_ascending, under_by_parents, under_stays }
+import ./packing { rows_apart }
+import ./version_set {
+  VersionSet, Versions, empty_word_added, has_all, has_version, is_increasing, is_member,
+  member_added, same_members,
+}
 
 pub type Groups {
-  version_count: Size,
+  pub readonly version_count: Size,
   // The first group's candidates, then the second's, and so on.
   words: List<u64>,
   founder_counts: List<u32>,
 }
+  claim @words.size == @founder_counts.size * word_count(@version_count)
+
+// Each type's group has just the type's candidates, no two groups have the same ones, and each has
+// members. `named` has each version's type, and `group_of` has the groups of the oldest types.
+pub spec fn Groups.are_right(self, hierarchy: Hierarchy, named: [TypeId], group_of: [Int]) -> Bool {
+  @version_count == named.size and is_grouping(hierarchy, named, @sets(), @founder_counts, group_of)
+}
+
+pub inline spec fn Groups.has(self, group: Int, version: Int) -> Bool {
+  is_member(@set(group), version)
+}
+
+pub spec fn Groups.set(self, group: Int) -> [u64] {
+  opaque
+
+  claim if 0 <= group < @founder_counts.size { result.size == word_count(@version_count) } by {
+    rows_apart(group, @founder_counts.size, word_count(@version_count))
+  }
+
+  row(@words, group * word_count(@version_count), word_count(@version_count))
+}
+
+pub spec fn word_count(version_count: Int) -> Int { (version_count + 63) / 64 }
 
 pub data Grouping { groups: Groups, group_of_type: List<u32> }
 
@@ -34,14 +64,30 @@ type Founders { before: u32 = 0, after: u32 = 0 }
 
 pub fn Groups.count(self) -> Size { @founder_counts.size }
 
-pub inline fn Groups.candidates(self, group: Size) -> Versions { @words.chunk(group, @width()) }
+pub inline fn Groups.candidates(self, group: Size) -> Versions {
+  claim if group < @count() { result == @set(group) } by { rows_apart(group, @count(), @width()) }
 
-fn Groups.width(self) -> Size { @version_count.ceil_div(64) }
+  @words.chunk(group, @width())
+}
+
+fn Groups.width(self) -> Size {
+  claim result == word_count(@version_count)
+
+  @version_count.ceil_div(64)
+}
 
 // Returns the groups that have this version as a candidate.
 pub fn Groups.accepting(self, version: Size) -> List<Size> {
+  claim is_increasing(result)
+  claim every group: Size {
+    result.has(group) == (group < @count() and @has(group, version))
+  }
+
   var found = List<Size>()
   for group in 0..@count() {
+    invariant is_increasing(found) and every earlier in found { earlier < group }
+    invariant every other: Size { found.has(other) == (other < group and @has(other, version)) }
+
     if has_version(@candidates(group), version) { found.push(group) }
   }
 
@@ -51,39 +97,147 @@ pub fn Groups.accepting(self, version: Size) -> List<Size> {
 // `named` has the type that each version names in this position. One pass is enough, and needs no
 // subtype tests, since a type's candidates are its parents' plus the versions that name it.
 pub fn group_types(hierarchy: Hierarchy, named: [TypeId]) -> Grouping {
-  var versions = List.filled_by(named.size, version => version)
-  versions.sort_by_int(version => Int(named[version]))
+  claim result.group_of_type.size == hierarchy.types.size
+  claim result.groups.are_right(hierarchy, named, result.group_of_type)
 
+  versions = versions_by_type(named)
   var founder_counts = Map<VersionSet, u32>()
   var group_of_type = List<u32>(), next = 0
   for id: TypeId, info in hierarchy.types {
+    invariant group_of_type.size == Int(id) and 0 <= next <= versions.size
+    invariant every at, version in versions { (at < next) == (Int(named[version]) < Int(id)) }
+    invariant is_counted(hierarchy, named, founder_counts, group_of_type)
+
     first = next
-    while next < versions.size and named[versions[next]] == id { next += 1 }
+    while next < versions.size and named[versions[next]] == id {
+      invariant first <= next <= versions.size
+        and every at in first..next { named[versions[at]] == id }
+
+      next += 1
+    }
+
+    prove every at, version in versions { (first <= at < next) == (named[version] == id) }
+    prove are_naming(versions[first..next], named, Int(id))
 
     // Most types only inherit, from one parent.
     if first == next and info.parents is [parent] {
+      proof type_inherits(
+        hierarchy,
+        named,
+        sets_in(founder_counts),
+        counts_in(founder_counts),
+        group_of_type,
+      )
       group_of_type.push(group_of_type[Int(parent)])
-      continue
+    } else {
+      place(hierarchy, named, versions[first..next], edit founder_counts, edit group_of_type)
     }
-
-    var candidates = VersionSet.empty(named.size)
-    for parent in info.parents {
-      candidates.add_all(founder_counts.key_at(group_of_type[Int(parent)]).words)
-    }
-
-    for version in versions[first..next] { candidates.add(version) }
-    group = founder_counts.position_or_insert(candidates, 0)
-    if info.parents.all(parent => group_of_type[Int(parent)] != group) {
-      founder_counts.value_at(group) += 1
-    }
-
-    group_of_type.push(u32(group))
   }
 
+  Grouping { groups: Groups.of(founder_counts, named.size), group_of_type }
+}
+
+fn versions_by_type(named: [TypeId]) -> List<Int> {
+  claim every version in result { 0 <= version < named.size }
+  claim every version in 0..named.size { result.has(version) }
+  claim every later in 0..result.size {
+    every earlier in 0..later { named[result[earlier]] <= named[result[later]] }
+  }
+
+  var versions = List.filled_by(named.size, version => version)
+  prove every version in 0..named.size { versions[version] == version and versions.has(version) }
+  versions.sort_by_int(version => Int(named[version]))
+  versions
+}
+
+// Finds or makes the next type's group, given the versions that name it.
+inline fn place(
+  hierarchy: Hierarchy,
+  named: [TypeId],
+  own: [Int],
+  edit founder_counts: Map<VersionSet, u32>,
+  edit group_of_type: List<u32>,
+) {
+  proved require is_counted(hierarchy, named, founder_counts, group_of_type)
+  proved require group_of_type.size < hierarchy.types.size
+    and are_naming(own, named, group_of_type.size)
+
+  claim group_of_type.size == old group_of_type.size + 1
+  claim is_counted(hierarchy, named, founder_counts, group_of_type)
+
+  spec (sets, counts) = (sets_in(founder_counts), counts_in(founder_counts))
+  parents = hierarchy.types[group_of_type.size].parents[..]
+  var candidates = VersionSet.empty(named.size)
+  for at, parent in parents {
+    invariant candidates.words.size == word_count(named.size)
+    invariant every version: Size {
+      is_member(candidates.words, version)
+        == is_inherited(sets, group_of_type, parents, at, version)
+    }
+
+    candidates.add_all(founder_counts.key_at(group_of_type[Int(parent)]).words)
+  }
+
+  spec inherited = candidates.words
+  for at, added in own {
+    invariant candidates.words.size == word_count(named.size)
+    invariant every version: Size {
+      is_member(candidates.words, version)
+        == (is_member(inherited, version) or own[..at].has(version))
+    }
+
+    candidates.add(added)
+  }
+
+  spec set = candidates.words
+  proof candidates_by_parents(hierarchy, named, sets, counts, group_of_type)
+  prove are_candidates(hierarchy, named, set, group_of_type.size)
+  group = founder_counts.position_or_insert(candidates, 0)
+  prove sets_in(founder_counts)[group] == set
+  prove is_counted(hierarchy, named, old founder_counts, group_of_type)
+  prove sets_in(founder_counts) == if group < sets.size { sets } else { sets + [set] }
+  prove counts_in(founder_counts) == if group < sets.size { counts } else { counts + [0] }
+  prove group < sets.size or every other in sets { other != set }
+
+  spec (new_sets, new_counts) = (sets_in(founder_counts), counts_in(founder_counts))
+  if parents.all(parent => group_of_type[Int(parent)] != group) {
+    founder_counts.value_at(group) += 1
+  }
+
+  prove sets_in(founder_counts) == new_sets
+  proof type_joins(
+    hierarchy,
+    named,
+    sets,
+    counts,
+    group_of_type,
+    new_sets,
+    counts_in(founder_counts),
+    group,
+  )
+  group_of_type.push(u32(group))
+}
+
+fn Groups.of(founder_counts: Map<VersionSet, u32>, version_count: Size) -> Groups {
+  spec sets = sets_in(founder_counts)
+  spec width = word_count(version_count)
+
+  proved require every set in sets { set.size == width }
+
+  claim result.version_count == version_count
+  claim result.sets() == sets and result.founder_counts == counts_in(founder_counts)
+
   var words = List<u64>()
-  for candidates, _ in founder_counts { words.extend(candidates.words) }
-  groups = Groups { version_count: named.size, words, founder_counts: founder_counts.values() }
-  Grouping { groups, group_of_type }
+  for group in 0..founder_counts.size {
+    invariant has_rows(words, sets[..group], width)
+
+    proof row_added(words, sets[..group], sets[group], width)
+    prove sets[..group + 1] == sets[..group] + [sets[group]]
+    words.extend(founder_counts.key_at(group).words)
+  }
+
+  prove has_rows(words, sets, width)
+  Groups { version_count, words, founder_counts: founder_counts.values() }
 }
 
 // A version that names the same type as `other` splits nothing.
@@ -94,16 +248,17 @@ pub fn Groups.split_by(
   self,
   hierarchy: Hierarchy,
   named: TypeId,
-  group_of: fn(TypeId) -> Size,
+  map: GroupMap,
+  column: Column,
 ) -> Split {
   family = hierarchy.family(named)
-  groups = family.map(group_of)
+  groups = family.map(id => Size(map.get(id, column)))
   var touched = Map<Size, Founders>()
   for at, id in family {
     var is_founder = true, will_be_founder = true
     parents = hierarchy.types[id].parents[..]
     for parent in parents {
-      if group_of(parent) != groups[at] { continue }
+      if map.get(parent, column) != groups[at] { continue }
       is_founder = false
       if id != named and (parents.size == 1 or has_sorted(family, parent)) {
         will_be_founder = false
@@ -144,8 +299,7 @@ fn has_sorted(ids: [TypeId], id: TypeId) -> Bool {
 
 pub fn Groups.add_version(edit self, split: Split) {
   version = @version_count
-  if version % 64 == 0 { @add_word() }
-  @version_count += 1
+  @make_room()
 
   for at, source in split.sources {
     @add_group(source)
@@ -156,58 +310,190 @@ pub fn Groups.add_version(edit self, split: Split) {
   for group in split.accepting { @add_candidate(group, version) }
 }
 
-// Gives each set room for 64 more versions.
-fn Groups.add_word(edit self) {
-  var wider = List<u64>()
-  for group in 0..@count() {
-    wider.extend(@candidates(group))
-    wider.push(0)
+// Counts one more version, which isn't anyone's candidate yet.
+fn Groups.make_room(edit self) {
+  claim @version_count == old @version_count + 1 and @founder_counts == old @founder_counts
+  claim every group in 0..@count() {
+    every version: Size { @has(group, version) == (old self).has(group, version) }
+  } by {
+    prove @set(group)
+      == if old @version_count % 64 == 0 {
+        (old self).set(group) + [0]
+      } else {
+        (old self).set(group)
+      }
+
+    empty_word_added((old self).set(group))
   }
 
-  @words = wider
+  if @version_count % 64 == 0 {
+    spec sets = @sets().map(set => set + [0])
+    var wider = List<u64>()
+    for group in 0..@count() {
+      invariant has_rows(wider, sets[..group], @width() + 1)
+
+      proof row_added(wider, sets[..group], sets[group], @width() + 1)
+      prove sets[..group + 1] == sets[..group] + [sets[group]]
+      spec before = wider
+      wider.extend(@candidates(group))
+      wider.push(0)
+      prove wider == before + sets[group]
+    }
+
+    prove has_rows(wider, sets, word_count(@version_count + 1))
+    @words = wider
+  }
+
+  @version_count += 1
 }
 
 // Returns the group of a new type, or none if its parents' candidates make a new combination.
 pub fn Groups.group_under(self, parent_groups: [Size]) -> Size? {
+  proved require every group in parent_groups { group < @count() }
+
+  claim @is_found(result, parent_groups)
+
   if parent_groups is [a, b] {
     if has_all(@candidates(a), @candidates(b)) { return a }
     if has_all(@candidates(b), @candidates(a)) { return b }
   }
 
-  var candidates = VersionSet.empty(@version_count)
-  for group in parent_groups { candidates.add_all(@candidates(group)) }
+  candidates = @gather(parent_groups)
 
   // Few groups have the newest of the candidates, so its word rules out most of them.
   (words, width) = (candidates.words[..], @width())
   telling = words.find_last_where(word => word != 0)
   for group in 0..@count() {
+    invariant every earlier in 0..group { @set(earlier) != words }
+
+    proof rows_apart(group, @count(), width)
+    prove @set(group) == @words[group * width..group * width + width]
     if telling is some(at) and @words[group * width + at] != words[at] { continue }
     if @candidates(group) == words { return group }
+  }
+
+  prove every group in 0..@count() { not @unites(group, parent_groups) } by {
+    if @unites(group, parent_groups) { same_members(@set(group), words) }
   }
 
   none
 }
 
-pub fn Groups.add_founder(edit self, group: Size) { @founder_counts[group] += 1 }
+// `found` is the group that has just these groups' candidates, or none if no group does.
+pub spec fn Groups.is_found(self, found: Size?, parent_groups: [Size]) -> Bool {
+  match found {
+    some(group) => group < @count() and @unites(group, parent_groups)
+    none => every group in 0..@count() { not @unites(group, parent_groups) }
+  }
+}
+
+pub spec fn Groups.unites(self, group: Int, others: [Size]) -> Bool {
+  every version: Size { @has(group, version) == @any_has(others, version) }
+}
+
+pub spec fn Groups.any_has(self, groups: [Size], version: Int) -> Bool {
+  any group in groups { @has(group, version) }
+}
+
+fn Groups.gather(self, groups: [Size]) -> VersionSet {
+  proved require every group in groups { group < @count() }
+
+  claim result.words.size == word_count(@version_count)
+  claim every version: Size {
+    is_member(result.words, version) == @any_has(groups, version)
+  }
+
+  var versions = VersionSet.empty(@version_count)
+  for at, group in groups {
+    invariant versions.words.size == word_count(@version_count)
+    invariant every version: Size {
+      is_member(versions.words, version) == any done in 0..at { @has(groups[done], version) }
+    }
+
+    versions.add_all(@candidates(group))
+  }
+
+  versions
+}
+
+pub fn Groups.add_founder(edit self, group: Size) {
+  claim @has_new_founder(old self, group)
+
+  @founder_counts[group] += 1
+}
+
+pub spec fn Groups.has_new_founder(self, before: Groups, group: Size) -> Bool {
+  @keeps_sets(before)
+    and group < before.count()
+    and @count() == before.count()
+    and every other, count in @founder_counts {
+      count == before.founder_counts[other] + Int(other == group)
+    }
+}
+
+pub spec fn Groups.has_new_group(self, before: Groups) -> Bool {
+  @keeps_sets(before) and @founder_counts == before.founder_counts + [1]
+}
+
+pub spec fn Groups.keeps_sets(self, before: Groups) -> Bool {
+  @version_count == before.version_count
+    and every group in 0..before.count() { @set(group) == before.set(group) }
+}
 
 // Adds a group for one new type. It starts with the candidates of `source`.
 pub fn Groups.add_group(edit self, source: Size?) {
-  @words.grow_by(@width(), 0)
+  proved require source is not some(group) or group < @count()
+
+  claim @has_new_group(old self)
+  claim every version: Size {
+    @has(old @count(), version) == (source is some(group) and (old self).has(group, version))
+  }
+
+  (count, width) = (@count(), @width())
+  @words.grow_by(width, 0)
   if source is some(group) {
-    @words.copy_items(group * @width(), @count() * @width(), @width())
+    proof rows_apart(group, count, width)
+    @words.copy_items(group * width, count * width, width)
   }
 
   @founder_counts.push(1)
+  prove every group in 0..count { @set(group) == (old self).set(group) } by {
+    rows_apart(group, count, width)
+  }
+
+  prove @set(count) == @words[count * width..]
+  prove source is not some(group) or @set(count) == (old self).set(group)
+  proof zero_has_no_bits()
 }
 
 pub fn Groups.add_candidate(edit self, group: Size, version: Size) {
+  proved require group < @count() and version < @version_count
+
+  claim @version_count == old @version_count and @founder_counts == old @founder_counts
+  claim every other in 0..@count() { other == group or @set(other) == (old self).set(other) } by {
+    rows_apart(other, group, @width())
+    rows_apart(other, @count(), @width())
+  }
+
+  claim every other: Size {
+    @has(group, other) == (other == version or (old self).has(group, other))
+  }
+
+  proof rows_apart(group, @count(), @width())
   @words[group * @width() + version / 64] |= u64(1) << (version % 64)
+  proof member_added((old self).set(group), @set(group), version)
 }
 
 // Returns the versions that some of `others` have as candidates, and `group` doesn't.
 pub fn Groups.missing(self, group: Size, others: [Size]) -> List<Size> {
-  var versions = VersionSet.empty(@version_count)
-  for other in others { versions.add_all(@candidates(other)) }
+  proved require group < @count() and every other in others { other < @count() }
+
+  claim is_increasing(result)
+  claim every version: Size {
+    result.has(version) == (@any_has(others, version) and not @has(group, version))
+  }
+
+  var versions = @gather(others)
   versions.remove_all(@candidates(group))
   versions.members()
 }

@@ -28,22 +28,24 @@ test "splitting for one version at a time makes the same groups as starting afre
   world = random_model(edit rng, rng.between(1, 30))
   hierarchy = world.hierarchy()
   named = world.random_types(edit rng, rng.below(if rng.chance(0.2) { 140 } else { 12 }))
-  var grown = group_types(hierarchy, [])
+  var grown = group_types(hierarchy, []).groups, map = GroupMap()
+  for _ in world.parents { map.add_type(none) }
+  column = map.add_column(world.parents.size)
   for version, name in named {
-    split = grown.groups.split_by(hierarchy, name, id => grown.group_of_type[Int(id)])
+    split = grown.split_by(hierarchy, name, map, column)
     if named[..version].find(name) is some(other) {
-      expect split.accepting.sorted() == grown.groups.split_like(other).accepting
+      expect split.accepting.sorted() == grown.split_like(other).accepting
     }
 
-    grown.groups.add_version(split)
-    for (id, group) in split.moves { grown.group_of_type[Int(id)] = u32(group) }
+    grown.add_version(split)
+    for (id, group) in split.moves { map.set(id, column, group) }
   }
 
   fresh = group_types(hierarchy, named)
-  expect grown.groups.count() == fresh.groups.count()
-  for id, group in grown.group_of_type {
-    expected = fresh.group_of_type[id]
-    expect grown.groups.candidates(group) == fresh.groups.candidates(expected)
-    expect grown.groups.founder_counts[group] == fresh.groups.founder_counts[expected]
+  expect grown.count() == fresh.groups.count()
+  for id, expected in fresh.group_of_type {
+    group = map.get(TypeId(id), column)
+    expect grown.candidates(group) == fresh.groups.candidates(expected)
+    expect grown.founder_counts[group] == fresh.groups.founder_counts[expected]
   }
 }

@@ -183,11 +183,28 @@ proof fn cell_copied(
     == before.version(start + if to <= at < to + size { source + at - to } else { at })
 
   original = if to <= at < to + size { source + at - to } else { at }
+  rows_apart(at, to, width)
+  rows_apart(at, to + size, width)
+  rows_apart(at, block_size, width)
   prove every k in 0..width {
     after.bytes.get((start + at) * width + k) == before.bytes.get((start + original) * width + k)
   } by {
-    cases width
+    byte_copied(
+      run,
+      after.bytes,
+      before.bytes,
+      start * width,
+      (start + at) * width + k,
+      (start + original) * width + k,
+    )
   }
 
   same_stored(after.bytes, (start + at) * width, before.bytes, (start + original) * width, width)
+}
+
+proof fn byte_copied(run: Run, after: [u8], before: [u8], start: Int, at: Int, original: Int) {
+  require run.is_copied_at(after, before, start), start <= at < start + run.step
+  require original
+    == if run.to <= at - start < run.to + run.size { at + run.source - run.to } else { at }
+  claim after.get(at) == before.get(original)
 }

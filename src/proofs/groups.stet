@@ -1,0 +1,451 @@
+// What makes a grouping right, and why it stays so as types join it.
+part of groups
+
+spec fn row(words: [u64], start: Int, width: Int) -> [u64] {
+  if 0 <= start <= start + width <= words.size { words[start..start + width] } else { [] }
+}
+
+spec fn has_rows(words: [u64], rows: [[u64]], width: Int) -> Bool {
+  opaque
+
+  words.size == rows.size * width
+    and every at in 0..rows.size { row(words, at * width, width) == rows[at] }
+}
+
+proof fn row_added(words: [u64], rows: [[u64]], added: [u64], width: Int) {
+  require has_rows(words, rows, width), added.size == width
+  claim has_rows(words + added, rows + [added], width)
+
+  unfold has_rows(words, rows, width)
+  prove every at in 0..rows.size + 1 {
+    row(words + added, at * width, width) == (rows + [added])[at]
+  } by {
+    rows_apart(at, rows.size, width)
+  }
+}
+
+spec fn Groups.sets(self) -> [[u64]] {
+  opaque
+
+  claim result.size == @founder_counts.size
+  claim every group in 0..result.size { result[group] == @set(group) }
+
+  range_list(0, @founder_counts.size).map(group => @set(group))
+}
+
+spec fn sets_in(founder_counts: Map<VersionSet, u32>) -> [[u64]] {
+  founder_counts.entry_list().map(entry => entry.key.words)
+}
+
+spec fn counts_in(founder_counts: Map<VersionSet, u32>) -> [u32] {
+  founder_counts.entry_list().map(entry => entry.value)
+}
+
+spec fn is_counted(
+  hierarchy: Hierarchy,
+  named: [TypeId],
+  founder_counts: Map<VersionSet, u32>,
+  group_of: [Int],
+) -> Bool {
+  is_grouping(hierarchy, named, sets_in(founder_counts), counts_in(founder_counts), group_of)
+}
+
+spec fn is_grouping(
+  hierarchy: Hierarchy,
+  named: [TypeId],
+  sets: [[u64]],
+  counts: [u32],
+  group_of: [Int],
+) -> Bool {
+  opaque
+
+  claim if result {
+    sets.size == counts.size and group_of.size <= hierarchy.types.size
+  }
+
+  sets.size == counts.size
+    and group_of.size <= hierarchy.types.size
+    and (every set in sets { set.size == word_count(named.size) })
+    and have_candidates(hierarchy, named, sets, group_of)
+    and all_differ(sets)
+    and count_founders_of(hierarchy, counts, group_of)
+}
+
+spec fn have_candidates(
+  hierarchy: Hierarchy,
+  named: [TypeId],
+  sets: [[u64]],
+  group_of: [Int],
+) -> Bool {
+  opaque
+
+  every id, group in group_of {
+    0 <= group < sets.size and are_candidates(hierarchy, named, sets[group], id)
+  }
+}
+
+pub spec fn are_candidates(hierarchy: Hierarchy, named: [TypeId], set: [u64], id: Int) -> Bool {
+  every version: Size {
+    is_member(set, version)
+      == (version < named.size and hierarchy.is_under(id, Int(named[version])))
+  }
+}
+
+pub spec fn differ(a: [u64], b: [u64]) -> Bool {
+  opaque
+
+  any version: Size { is_member(a, version) != is_member(b, version) }
+}
+
+spec fn all_differ(sets: [[u64]]) -> Bool {
+  opaque
+
+  every a in 0..sets.size {
+    every b in 0..sets.size { a == b or differ(sets[a], sets[b]) }
+  }
+}
+
+spec fn count_founders_of(hierarchy: Hierarchy, counts: [u32], group_of: [Int]) -> Bool {
+  opaque
+
+  every group, count in counts {
+    count > 0 and count == founder_count(hierarchy, group_of, group, group_of.size)
+  }
+}
+
+spec fn has_parent_in(hierarchy: Hierarchy, group_of: [Int], id: Int, group: Int) -> Bool {
+  0 <= id < hierarchy.types.size
+    and any parent in hierarchy.types[id].parents { group_of.get(Int(parent)) == group }
+}
+
+// How many of the types before `end` are founders of the group.
+spec fn founder_count(hierarchy: Hierarchy, group_of: [Int], group: Int, end: Int) -> Int {
+  decreases max(end, 0)
+  claim result >= 0
+
+  if end <= 0 { return 0 }
+  is_founder =
+    group_of.get(end - 1) == group and not has_parent_in(hierarchy, group_of, end - 1, group)
+  founder_count(hierarchy, group_of, group, end - 1) + Int(is_founder)
+}
+
+// Later types don't change who the founders are among the earlier ones.
+proof fn founders_stay(
+  before: Hierarchy,
+  after: Hierarchy,
+  group_of: [Int],
+  longer: [Int],
+  group: Int,
+  end: Int,
+) {
+  require before.types.is_prefix_of(after.types), group_of.is_prefix_of(longer)
+  require 0 <= end <= group_of.size <= before.types.size
+  decreases end
+  claim founder_count(after, longer, group, end) == founder_count(before, group_of, group, end)
+
+  if end > 0 {
+    founders_stay(before, after, group_of, longer, group, end - 1)
+    prove after.types[end - 1] == before.types[end - 1]
+    prove has_parent_in(after, longer, end - 1, group)
+      == has_parent_in(before, group_of, end - 1, group)
+  }
+}
+
+proof fn founders_are_members(hierarchy: Hierarchy, group_of: [Int], group: Int, end: Int) {
+  require not group_of.has(group)
+  decreases max(end, 0)
+  claim founder_count(hierarchy, group_of, group, end) == 0
+
+  if end > 0 { founders_are_members(hierarchy, group_of, group, end - 1) }
+}
+
+spec fn are_naming(versions: [Int], named: [TypeId], id: Int) -> Bool {
+  every version: Size {
+    versions.has(version) == (version < named.size and Int(named[version]) == id)
+  }
+}
+
+// One of the first `count` parents has the version as a candidate.
+spec fn is_inherited(
+  sets: [[u64]],
+  group_of: [Int],
+  parents: [TypeId],
+  count: Int,
+  version: Int,
+) -> Bool {
+  any at, parent in parents {
+    at < count
+      and Int(parent) < group_of.size
+      and 0 <= group_of[Int(parent)] < sets.size
+      and is_member(sets[group_of[Int(parent)]], version)
+  }
+}
+
+proof fn candidates_by_parents(
+  hierarchy: Hierarchy,
+  named: [TypeId],
+  sets: [[u64]],
+  counts: [u32],
+  group_of: [Int],
+) {
+  spec id = group_of.size
+  spec parents = hierarchy.types[id].parents
+
+  require is_grouping(hierarchy, named, sets, counts, group_of), id < hierarchy.types.size
+
+  claim every version: Size {
+    (version < named.size and hierarchy.is_under(id, Int(named[version])))
+      == ((version < named.size and Int(named[version]) == id)
+        or is_inherited(sets, group_of, parents, parents.size, version))
+  } by {
+    prove have_candidates(hierarchy, named, sets, group_of)
+    unfold have_candidates(hierarchy, named, sets, group_of)
+    prove every parent in parents {
+      are_candidates(hierarchy, named, sets[group_of[Int(parent)]], Int(parent))
+    }
+
+    if version < named.size { under_by_parents(hierarchy, id, Int(named[version])) }
+  }
+}
+
+// The next type joins the group that has its candidates, which may be a new one.
+proof fn type_joins(
+  hierarchy: Hierarchy,
+  named: [TypeId],
+  sets: [[u64]],
+  counts: [u32],
+  group_of: [Int],
+  new_sets: [[u64]],
+  new_counts: [u32],
+  joined: Int,
+) {
+  spec id = group_of.size
+
+  require is_grouping(hierarchy, named, sets, counts, group_of),
+    id < hierarchy.types.size,
+    named.size <= 1 << 56
+  require 0 <= joined <= sets.size,
+    new_sets.size == max(sets.size, joined + 1),
+    sets.is_prefix_of(new_sets)
+  require are_candidates(hierarchy, named, new_sets[joined], id),
+    new_sets[joined].size == word_count(named.size)
+  require joined < sets.size or every other in sets { other != new_sets[joined] }
+  require new_counts.size == new_sets.size
+  require every group, count in new_counts {
+    count
+      == (counts.get(group) else 0)
+        + Int(group == joined and not has_parent_in(hierarchy, group_of, id, group))
+  }
+
+  claim is_grouping(hierarchy, named, new_sets, new_counts, group_of + [joined])
+
+  longer = group_of + [joined]
+  unfold is_grouping(hierarchy, named, sets, counts, group_of)
+  prove every group, set in sets { new_sets[group] == set }
+  prove have_candidates(hierarchy, named, new_sets, longer) by {
+    unfold have_candidates(hierarchy, named, sets, group_of)
+  }
+
+  prove all_differ(new_sets) by {
+    unfold all_differ(sets)
+    if joined == sets.size {
+      prove every other in sets {
+        differ(other, new_sets[joined]) and differ(new_sets[joined], other)
+      } by {
+        unequal_sets_differ(other, new_sets[joined])
+      }
+    }
+  }
+
+  prove every group, count in new_counts {
+    count > 0 and count == founder_count(hierarchy, longer, group, id + 1)
+  } by {
+    unfold count_founders_of(hierarchy, counts, group_of)
+    founders_stay(hierarchy, hierarchy, group_of, longer, group, id)
+    prove has_parent_in(hierarchy, longer, id, group)
+      == has_parent_in(hierarchy, group_of, id, group)
+    if group == sets.size {
+      unfold have_candidates(hierarchy, named, sets, group_of)
+      founders_are_members(hierarchy, group_of, group, id)
+    }
+  }
+
+  prove count_founders_of(hierarchy, new_counts, longer)
+}
+
+proof fn unequal_sets_differ(a: [u64], b: [u64]) {
+  require a.size == b.size, a.size <= 1 << 50
+  claim a == b or (differ(a, b) and differ(b, a))
+
+  if every version: Size { is_member(a, version) == is_member(b, version) } { same_members(a, b) }
+}
+
+proof fn type_inherits(
+  hierarchy: Hierarchy,
+  named: [TypeId],
+  sets: [[u64]],
+  counts: [u32],
+  group_of: [Int],
+) {
+  spec id = group_of.size
+  spec joined = group_of[Int(hierarchy.types[id].parents[0])]
+
+  require is_grouping(hierarchy, named, sets, counts, group_of),
+    id < hierarchy.types.size,
+    named.size <= 1 << 56
+  require hierarchy.types[id].parents.size == 1, are_naming([], named, id)
+
+  claim is_grouping(hierarchy, named, sets, counts, group_of + [joined])
+
+  unfold is_grouping(hierarchy, named, sets, counts, group_of)
+  unfold have_candidates(hierarchy, named, sets, group_of)
+  candidates_by_parents(hierarchy, named, sets, counts, group_of)
+  type_joins(hierarchy, named, sets, counts, group_of, sets, counts, joined)
+}
+
+proof fn member_of(
+  groups: Groups,
+  hierarchy: Hierarchy,
+  named: [TypeId],
+  group_of: [Int],
+  group: Int,
+) {
+  require groups.are_right(hierarchy, named, group_of), 0 <= group < groups.count()
+  claim group_of.has(group)
+
+  unfold is_grouping(hierarchy, named, groups.sets(), groups.founder_counts, group_of)
+  unfold count_founders_of(hierarchy, groups.founder_counts, group_of)
+  if not group_of.has(group) {
+    founders_are_members(hierarchy, group_of, group, group_of.size)
+  }
+}
+
+// What a table needs to know of a right grouping.
+pub proof fn candidates_are_right(
+  groups: Groups,
+  hierarchy: Hierarchy,
+  named: [TypeId],
+  group_of: [Int],
+) {
+  require groups.are_right(hierarchy, named, group_of)
+  claim every id, group in group_of {
+    0 <= group < groups.count() and are_candidates(hierarchy, named, groups.set(group), id)
+  }
+
+  claim every group in 0..groups.count() { group_of.has(group) } by {
+    member_of(groups, hierarchy, named, group_of, group)
+  }
+
+  claim every a in 0..groups.count() {
+    every b in 0..groups.count() { a == b or differ(groups.set(a), groups.set(b)) }
+  }
+
+  unfold is_grouping(hierarchy, named, groups.sets(), groups.founder_counts, group_of)
+  unfold have_candidates(hierarchy, named, groups.sets(), group_of)
+  unfold all_differ(groups.sets())
+}
+
+// A grouping stays right for the types that it has, when the hierarchy gains another.
+pub proof fn grouping_stays(
+  groups: Groups,
+  before: Hierarchy,
+  after: Hierarchy,
+  named: [TypeId],
+  group_of: [Int],
+) {
+  require groups.are_right(before, named, group_of), before.types.is_prefix_of(after.types)
+  claim groups.are_right(after, named, group_of)
+
+  unfold is_grouping(before, named, groups.sets(), groups.founder_counts, group_of)
+  prove have_candidates(after, named, groups.sets(), group_of) by {
+    unfold have_candidates(before, named, groups.sets(), group_of)
+    prove every id in 0..group_of.size {
+      every top in named {
+        after.is_under(id, Int(top)) == before.is_under(id, Int(top))
+      }
+    } by {
+      under_stays(before.types, after.types, id, Int(top))
+    }
+  }
+
+  prove count_founders_of(after, groups.founder_counts, group_of) by {
+    unfold count_founders_of(before, groups.founder_counts, group_of)
+    prove every group in 0..groups.count() {
+      founder_count(after, group_of, group, group_of.size)
+        == founder_count(before, group_of, group, group_of.size)
+    } by {
+      founders_stay(before, after, group_of, group_of, group, group_of.size)
+    }
+  }
+}
+
+pub spec fn are_groups_of(parent_groups: [Size], parents: [TypeId], group_of: [Int]) -> Bool {
+  parent_groups.size == parents.size
+    and every at, parent in parents { group_of.get(Int(parent)) == Int(parent_groups[at]) }
+}
+
+// A late type belongs in the group that unites its parents' candidates.
+pub proof fn late_type_joins(
+  before: Groups,
+  after: Groups,
+  hierarchy: Hierarchy,
+  named: [TypeId],
+  group_of: [Int],
+  parent_groups: [Size],
+  found: Size?,
+) {
+  spec id = group_of.size
+  spec joined = found else before.count()
+
+  require before.are_right(hierarchy, named, group_of), id < hierarchy.types.size
+  require every top in named { Int(top) < id }
+  require are_groups_of(parent_groups, hierarchy.types[id].parents, group_of)
+  require before.is_found(found, parent_groups)
+  require match found {
+    some(group) => if parent_groups.has(group) {
+      after == before
+    } else {
+      after.has_new_founder(before, group)
+    }
+    none => after.has_new_group(before) and every version: Size {
+      after.has(joined, version) == before.any_has(parent_groups, version)
+    }
+  }
+
+  claim after.are_right(hierarchy, named, group_of + [joined])
+
+  parents = hierarchy.types[id].parents
+  prove every group in group_of { 0 <= group < before.count() } by {
+    candidates_are_right(before, hierarchy, named, group_of)
+  }
+
+  prove every version: Size {
+    is_inherited(before.sets(), group_of, parents, parents.size, version)
+      == before.any_has(parent_groups, version)
+  }
+
+  prove every version: Size {
+    after.has(joined, version) == before.any_has(parent_groups, version)
+  }
+
+  prove are_candidates(hierarchy, named, after.set(joined), id) by {
+    candidates_by_parents(hierarchy, named, before.sets(), before.founder_counts, group_of)
+  }
+
+  prove has_parent_in(hierarchy, group_of, id, joined) == parent_groups.has(joined)
+  prove before.sets().is_prefix_of(after.sets())
+  prove if found is none {
+    every group in 0..before.count() { before.set(group) != after.set(joined) }
+  }
+
+  type_joins(
+    hierarchy,
+    named,
+    before.sets(),
+    before.founder_counts,
+    group_of,
+    after.sets(),
+    after.founder_counts,
+    joined,
+  )
+}
