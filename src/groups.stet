@@ -6,7 +6,7 @@
 // A group's founders are the members that have no parent in it. Every other member is under one of
 // them, so counting founders is enough to tell whether a type is above the whole group. Unlike a
 // count of members, that doesn't change when a type with one parent is added.
-part proofs/groups
+part proofs/groups, proofs/splits
 
 import ./group_map { Column, GroupMap }
 import ./hierarchy { Hierarchy, TypeId, has_id, is_ascending, under_by_parents, under_stays }
@@ -241,7 +241,11 @@ fn Groups.of(founder_counts: Map<VersionSet, u32>, version_count: Size) -> Group
 }
 
 // A version that names the same type as `other` splits nothing.
-pub fn Groups.split_like(self, other: Size) -> Split { Split { accepting: @accepting(other) } }
+pub fn Groups.split_like(self, other: Size) -> Split {
+  claim result.is_like(self, other)
+
+  Split { accepting: @accepting(other) }
+}
 
 // A version that names this type splits each group that's only partly under it.
 pub fn Groups.split_by(
@@ -251,13 +255,72 @@ pub fn Groups.split_by(
   map: GroupMap,
   column: Column,
 ) -> Split {
+  spec group_of = map.groups(column)
+
+  proved require map.type_count == hierarchy.types.size and @counts_founders(hierarchy, group_of)
+
+  claim result.is_right(self, Cut { hierarchy, group_of, top: Int(named) })
+
+  spec cut = Cut { hierarchy, group_of, top: Int(named) }
   family = hierarchy.family(named)
   groups = family.map(id => Size(map.get(id, column)))
+  prove are_groups_of(groups, family, group_of)
+  touched = count_founders(hierarchy, named, family, groups, map, column)
+  var split = @split_partial(touched)
+  proof partial_groups_split(split, self, cut, touched)
+  if split.sources.is_empty() { return split }
+
+  spec after = cut.regrouped(@count(), split.sources)
+  var moves = List<(TypeId, Size)>()
+  for at, id in family {
+    invariant every (moved, group) in moves { after.get(Int(moved)) == Int(group) }
+    invariant every done in 0..at {
+      after[Int(family[done])] == groups[done] or has_move(moves, Int(family[done]))
+    }
+
+    entry = touched.position(groups[at]) else panic("each part of a group has a founder")
+    proof member_moves(split, self, cut, touched, Int(id), entry)
+    proof move_added(moves, id, split.accepting[entry])
+    if split.accepting[entry] != groups[at] { moves.push((id, split.accepting[entry])) }
+  }
+
+  prove are_moves(moves, group_of, after)
+  split.moves = moves
+  split
+}
+
+// Counts the founders that each group has in the family.
+inline fn count_founders(
+  hierarchy: Hierarchy,
+  named: TypeId,
+  family: [TypeId],
+  groups: [Size],
+  map: GroupMap,
+  column: Column,
+) -> Map<Size, Founders> {
+  spec cut = Cut { hierarchy, group_of: map.groups(column), top: Int(named) }
+
+  proved require map.type_count == hierarchy.types.size
+  proved require hierarchy.is_family(family, Int(named))
+    and are_groups_of(groups, family, cut.group_of)
+
+  claim cut.is_tallied(result, hierarchy.types.size)
+
   var touched = Map<Size, Founders>()
   for at, id in family {
+    invariant cut.is_tallied(touched, end_of(family, at))
+
+    proof strangers_skipped(cut, touched, family, at, Int(id))
+    spec before = touched
     var is_founder = true, will_be_founder = true
     parents = hierarchy.types[id].parents[..]
-    for parent in parents {
+    proof under_by_parents(hierarchy, Int(id), Int(named))
+    for done, parent in parents {
+      invariant is_founder
+        == every other in 0..done { cut.group_of[Int(parents[other])] != groups[at] }
+      invariant will_be_founder
+        == every other in 0..done { not cut.takes(Int(parents[other]), groups[at]) }
+
       if map.get(parent, column) != groups[at] { continue }
       is_founder = false
       if id != named and (parents.size == 1 or has_sorted(family, parent)) {
@@ -265,15 +328,31 @@ pub fn Groups.split_by(
       }
     }
 
+    prove is_founder == not has_parent_in(hierarchy, cut.group_of, Int(id), groups[at])
+    prove will_be_founder == not cut.takes_a_parent(Int(id), groups[at])
     if will_be_founder {
       edit founders = touched.get_or_insert(groups[at], Founders {})
       founders.before += u32(is_founder)
       founders.after += 1
     }
+
+    proof member_tallied(cut, before, touched, Int(id), groups[at])
   }
 
+  proof strangers_skipped(cut, touched, family, family.size, hierarchy.types.size)
+  touched
+}
+
+// Gives each touched group an accepting one, in order. That's a new group if some founders stay.
+inline fn Groups.split_partial(self, touched: Map<Size, Founders>) -> Split {
+  claim result.answers(self, touched.entry_list(), touched.size) and result.moves.is_empty()
+
   var split = Split { accepting: [] }
-  for group, founders in touched {
+  for at in 0..touched.size {
+    invariant split.answers(self, touched.entry_list(), at) and split.moves.is_empty()
+
+    spec before = split
+    (group, founders) = (touched.key_at(at), touched.value_at(at))
     if founders.before == @founder_counts[group] {
       split.accepting.push(group)
     } else {
@@ -281,33 +360,61 @@ pub fn Groups.split_by(
       split.sources.push(group)
       split.founders.push(founders)
     }
-  }
 
-  if split.sources.is_empty() { return split }
-
-  for at, id in family {
-    place = touched.position(groups[at]) else panic("each part of a group has a founder")
-    if split.accepting[place] != groups[at] { split.moves.push((id, split.accepting[place])) }
+    proof entry_answered(before, split, self, touched.entry_list(), at)
   }
 
   split
 }
 
 fn has_sorted(ids: [TypeId], id: TypeId) -> Bool {
+  proved require is_ascending(ids)
+
+  claim result == has_id(ids, Int(id))
+
   ids.get(ids.partition_point(other => other < id)) == id
 }
 
 pub fn Groups.add_version(edit self, split: Split) {
+  proved require split.fits(self)
+
+  claim @is_split(old self, split)
+
   version = @version_count
   @make_room()
+  @add_copies(split)
+
+  spec copied = self
+  for at, group in split.accepting {
+    invariant @version_count == copied.version_count and @founder_counts == copied.founder_counts
+    invariant every other in 0..@count() {
+      every member: Size {
+        @has(other, member)
+          == (copied.has(other, member) or (member == version and split.accepting[..at].has(other)))
+      }
+    }
+
+    @add_candidate(group, version)
+  }
+}
+
+// Adds the new groups, each with the candidates of its source.
+inline fn Groups.add_copies(edit self, split: Split) {
+  proved require split.fits(self)
+
+  claim @has_copies(old self, split, split.sources.size)
 
   for at, source in split.sources {
+    invariant @has_copies(old self, split, at)
+
+    spec before = self
     @add_group(source)
+    spec added = self
     @founder_counts[source] -= split.founders[at].before
     @founder_counts[@count() - 1] = split.founders[at].after
+    prove every group in 0..@count() { @set(group) == added.set(group) }
+    proof copy_added(old self, before, self, split, at)
   }
-
-  for group in split.accepting { @add_candidate(group, version) }
 }
 
 // Counts one more version, which isn't anyone's candidate yet.
