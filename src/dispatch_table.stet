@@ -3,11 +3,25 @@
 //
 // One new version only changes the cells that it applies to, and a new type only adds cells. A
 // batch of versions rebuilds the whole table.
-import ./cells { Cells }
+part table_batch, proofs/table, proofs/table_batch
+
+import ./cells { Cells, number_of }
 import ./group_map { Column, GroupMap }
-import ./groups { Grouping, Groups, Split, group_types }
-import ./hierarchy { Hierarchy, TypeId }
-import ./version_set { SparseSet, VersionSet, count_of, has_version }
+import ./groups {
+  Grouping, Groups, Split, are_candidates, candidates_are_right, differ, group_types, only_versions,
+}
+import ./hierarchy { Hierarchy, TypeId, under_is_transitive }
+import ./layout {
+  Layout, index_is_unique, path_extended, product_by_first, product_of, rest_is_in_span,
+  tight_is_dense,
+}
+import ./packing { has_rows, row, row_added, rows_apart }
+import ./rules {
+  Overloads, are_signatures, are_sorted, is_as_specific, is_call, specific_sorts_later,
+}
+import ./version_set {
+  SparseSet, VersionSet, count_of, counted_subset, has_version, is_member, member_count,
+}
 
 // The default limit on a table's size, and the largest.
 pub const most_cells = 1 << 32
@@ -35,20 +49,76 @@ pub type DispatchTable {
   signatures: List<TypeId>,
 }
 
+// Every type has the right group in each position, and every cell has the right choice. It's what
+// each definition has to keep, and what the claims about calls rest on.
+pub spec fn DispatchTable.is_right(self, hierarchy: Hierarchy, map: GroupMap) -> Bool {
+  opaque
+
+  claim if result {
+    map.type_count == hierarchy.types.size and @has_columns(map) and @has_signatures(map.type_count)
+  }
+
+  overloads = @overloads(hierarchy)
+  map.type_count == hierarchy.types.size
+    and @has_columns(map)
+    and @has_signatures(map.type_count)
+    and @is_laid_out()
+    and (every position, axis in @axes { axis.is_right(overloads, position, map) })
+    and @has_choices(overloads, no_version)
+}
+
+pub spec fn DispatchTable.overloads(self, hierarchy: Hierarchy) -> Overloads {
+  Overloads { hierarchy, signatures: @all_signatures() }
+}
+
+pub spec fn DispatchTable.all_signatures(self) -> [[TypeId]] {
+  rows_of(@signatures, @version_count, @axes.size)
+}
+
 // Makes a table that has no versions.
 pub fn DispatchTable.new(hierarchy: Hierarchy, edit map: GroupMap, arity: u8) -> DispatchTable {
-  groups = group_types(hierarchy, []).groups
-  axes = List.filled_by(arity, _ => {
-    Axis { column: map.add_column(), stride: 1, capacity: groups.count(), groups }
-  })
+  proved require map.type_count == hierarchy.types.size
 
-  cells = Cells(product(axes.map(axis => axis.groups.count())), 0)
-  DispatchTable { axes, cells, version_count: 0, signatures: [] }
+  claim result.is_right(hierarchy, map) and result.arity() == arity and result.version_count == 0
+  claim every other: Column {
+    if (old map).has(other) { map.keeps(old map, other) and result.avoids(other) }
+  }
+
+  Grouping { groups, group_of_type } = group_types(hierarchy, [])
+  proof one_group(groups, hierarchy, group_of_type)
+
+  // With no types there are no groups, and only the last axis has cells to step over.
+  count = groups.count()
+  var axes = List<Axis>()
+  for position in 0..Int(arity) {
+    invariant axes.size == position
+      and map.type_count == old map.type_count
+      and are_apart(axes, map)
+    invariant every other: Column {
+      if (old map).has(other) { map.keeps(old map, other) and all_avoid(axes, other) }
+    }
+
+    invariant every at, axis in axes { axis.is_blank(groups, map, at == arity - 1) }
+
+    spec (axes_before, map_before) = (axes, map)
+    stride = if position == arity - 1 { 1 } else { count }
+    axes.push(Axis { column: map.add_column(), stride, capacity: count, groups })
+    prove every axis in axes_before {
+      map.keeps(map_before, axis.column) and axis.column.is_apart(axes[position].column)
+    }
+  }
+
+  cells = Cells(if arity == 0 { 1 } else { count }, 0)
+  made = DispatchTable { axes, cells, version_count: 0, signatures: [] }
+  proof blank_is_right(made, hierarchy, map, groups, group_of_type)
+  made
 }
 
 pub fn DispatchTable.arity(self) -> Size { @axes.size }
 
 pub fn DispatchTable.signature(self, version: Size) -> [TypeId] {
+  claim if version < @version_count { result == @all_signatures()[version] }
+
   @signatures.chunk(version, @arity())
 }
 
@@ -56,49 +126,6 @@ pub fn DispatchTable.signature(self, version: Size) -> [TypeId] {
 pub fn DispatchTable.has_signature(self, map: GroupMap, signature: [TypeId]) -> Bool {
   @choose(map, @arity(), position => signature[position]) is some(version)
     and @signature(version) == signature
-}
-
-// Replaces all of the versions, or fails and changes nothing. A subtype has a greater id than its
-// ancestors, so in this order a version comes after all those that it's more specific than.
-pub fn DispatchTable.rebuild(
-  edit self,
-  hierarchy: Hierarchy,
-  edit map: GroupMap,
-  signatures: [List<TypeId>],
-  max_cells: CellLimit = most_cells,
-) {
-  require every at in 1..signatures.size { signatures[at - 1] < signatures[at] }
-
-  groupings = List.filled_by(@arity(), position => {
-    group_types(hierarchy, signatures.map(signature => signature[position]))
-  })
-
-  group_counts = groupings.map(grouping => grouping.groups.count())
-  if not fits(group_counts, max_cells) { fail TooManyCells {} }
-
-  for position, grouping in take groupings {
-    Grouping { groups, group_of_type } = take grouping
-    edit axis = @axes[position]
-    map.make_room(edit axis.column, groups.count())
-
-    // Where there was only one group, every type is in group 0 already.
-    was_blank = axis.groups.count() == 1
-    for id, group in group_of_type {
-      if group != 0 or not was_blank { map.set(TypeId(id), axis.column, group) }
-    }
-
-    axis.stride = product(group_counts[position + 1..])
-    axis.capacity = groups.count()
-    axis.groups = groups
-  }
-
-  @version_count = signatures.size
-  @signatures = signatures.flatten()
-
-  // A version is at least as specific as exactly the ones that apply to its own signature.
-  beaten_counts = signatures.map(signature => count_of(@applicable(map, signature).words))
-  @cells = Cells(product(group_counts), signatures.size)
-  fill(@axes, SparseSet.full(signatures.size), beaten_counts, edit @cells, 0)
 }
 
 // Adds a version that the table doesn't have, with the next number, or fails and changes nothing.
@@ -347,30 +374,44 @@ pub fn DispatchTable.most_specific(self, map: GroupMap, types: [TypeId]) -> List
 pub fn DispatchTable.group_counts(self) -> List<Size> { @axes.map(axis => axis.groups.count()) }
 
 fn DispatchTable.applicable(self, map: GroupMap, types: [TypeId]) -> VersionSet {
+  spec cell = cell_of(@axes, map, types)
+
+  claim result.words.size == (@version_count + 63) / 64
+  claim every version: Size {
+    is_member(result.words, version) == (version < @version_count and accepts(@axes, cell, version))
+  }
+
   var versions = VersionSet.full(@version_count)
-  for position, axis in @axes { versions.retain_all(axis.candidates(map, types[position])) }
+  for position, axis in @axes {
+    invariant versions.words.size == (@version_count + 63) / 64
+    invariant every version: Size {
+      is_member(versions.words, version)
+        == (version < @version_count
+          and every done in 0..position { @axes[done].groups.has(cell[done], version) })
+    }
+
+    versions.retain_all(axis.candidates(map, types[position]))
+  }
+
   versions
 }
 
-// Fills the block of cells that `axes` span, given the versions that the earlier axes have left.
-fn fill(axes: [Axis], applicable: SparseSet, beaten_counts: [Int], edit cells: Cells, start: Int) {
-  claim terminates
+// `target` is the combination of groups whose index is `at`.
+inline fn DispatchTable.put(edit self, at: Int, version: u32?, target: ProofOnly<List<Int>>) {
+  proved require @is_laid_out()
+    and is_cell(@axes, target)
+    and at == layout_of(@axes).offset(target, target.size)
 
-  last = applicable.last() else return
-  axis = axes.first() else {
-    // Only the last version can be the most specific. All those that it beats apply here too, so
-    // counting them shows whether it beats every one that does.
-    if beaten_counts[last] == applicable.count() { cells.set(start, u32(last)) }
-    return
+  claim @has_only_new_cells(old self)
+  claim every cell: List<Int> {
+    if is_cell(@axes, cell) {
+      @choice(cell) == if cell == target { number_of(version) } else { (old self).choice(cell) }
+    }
+  } by {
+    cells_are_apart(old self, cell, target)
   }
 
-  var narrowed = SparseSet.empty()
-  for group in 0..axis.groups.count() {
-    narrowed.set_to_shared(applicable, axis.groups.candidates(group))
-
-    // allow(deep-input): there's one level for each argument, and a function has at most 255.
-    fill(axes[1..], narrowed, beaten_counts, edit cells, start + group * axis.stride)
-  }
+  @cells.set(at, version)
 }
 
 // It stops early, since the whole product could overflow.
@@ -385,7 +426,14 @@ fn fits(group_counts: [Size], max_cells: CellLimit) -> Bool {
 }
 
 fn product(counts: [Size]) -> Size {
+  claim result == product_of(counts)
+
   var total = 1
-  for count in counts { total *= count }
+  for at, count in counts {
+    invariant total == product_of(counts[..at])
+
+    total *= count
+  }
+
   total
 }

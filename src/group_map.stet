@@ -51,7 +51,7 @@ pub spec fn GroupMap.has(self, column: Column) -> Bool { column.end() <= @used_b
 pub spec fn GroupMap.group(self, id: Int, column: Column) -> Int {
   opaque
 
-  claim result >= 0
+  claim 0 <= result < 1 << 32
 
   Int(field(@bytes, id * @row_size, column))
 }
@@ -70,6 +70,20 @@ pub spec fn GroupMap.groups(self, column: Column) -> [Int] {
 pub spec fn GroupMap.keeps(self, before: GroupMap, column: Column) -> Bool {
   @has(column)
     and every id in 0..before.type_count { @group(id, column) == before.group(id, column) }
+}
+
+// One column has changed, and may have moved. Every other is as it was.
+pub spec fn GroupMap.has_rewritten(
+  self,
+  before: GroupMap,
+  old_column: Column,
+  column: Column,
+) -> Bool {
+  @type_count == before.type_count and @has(column) and every other: Column {
+    if before.has(other) and other.is_apart(old_column) {
+      @keeps(before, other) and other.is_apart(column)
+    }
+  }
 }
 
 pub fn GroupMap.new() -> GroupMap {
@@ -91,13 +105,9 @@ pub fn GroupMap.set(edit self, id: TypeId, column: Column, group: Size) {
   require group <= column.mask
   proved require @has(column)
 
-  claim @type_count == old @type_count and @has(column)
+  claim @has_rewritten(old self, column, column)
   claim every other in 0..@type_count {
     @group(other, column) == if other == Int(id) { group } else { (old self).group(other, column) }
-  }
-
-  claim every other: Column {
-    if (old self).has(other) and other.is_apart(column) { @keeps(old self, other) }
   }
 
   at = @place(id, column)
@@ -202,13 +212,8 @@ pub fn GroupMap.add_column(edit self, group_count: Size = 1) -> Column {
 pub fn GroupMap.make_room(edit self, edit column: Column, group_count: Size) {
   proved require @has(column)
 
-  claim @type_count == old @type_count and @has(column)
+  claim @has_rewritten(old self, old column, column)
   claim every id in 0..@type_count { @group(id, column) == (old self).group(id, old column) }
-  claim every other: Column {
-    if (old self).has(other) and other.is_apart(old column) {
-      @keeps(old self, other) and other.is_apart(column)
-    }
-  }
 
   if group_count - 1 <= column.mask { return }
 

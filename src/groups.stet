@@ -10,7 +10,7 @@ part proofs/groups, proofs/splits
 
 import ./group_map { Column, GroupMap }
 import ./hierarchy { Hierarchy, TypeId, has_id, is_ascending, under_by_parents, under_stays }
-import ./packing { rows_apart }
+import ./packing { has_rows, row, row_added, rows_apart }
 import ./version_set {
   VersionSet, Versions, empty_word_added, has_all, has_version, is_increasing, is_member,
   member_added, same_members,
@@ -65,7 +65,7 @@ type Founders { before: u32 = 0, after: u32 = 0 }
 pub fn Groups.count(self) -> Size { @founder_counts.size }
 
 pub inline fn Groups.candidates(self, group: Size) -> Versions {
-  claim if group < @count() { result == @set(group) } by { rows_apart(group, @count(), @width()) }
+  claim result == @set(group)
 
   @words.chunk(group, @width())
 }

@@ -76,3 +76,26 @@ pub proof fn rows_apart(a: Int, b: Int, size: Int) {
   claim if a == b { a * size == b * size }
   claim if a >= 0 { a * size >= 0 }
 }
+
+pub spec fn row<T: Exact>(items: [T], start: Int, width: Int) -> [T] {
+  if 0 <= start <= start + width <= items.size { items[start..start + width] } else { [] }
+}
+
+pub spec fn has_rows<T: Exact>(items: [T], rows: [[T]], width: Int) -> Bool {
+  opaque
+
+  items.size == rows.size * width
+    and every at in 0..rows.size { identical(row(items, at * width, width), rows[at]) }
+}
+
+pub proof fn row_added<T: Exact>(items: [T], rows: [[T]], added: [T], width: Int) {
+  require has_rows(items, rows, width), added.size == width
+  claim has_rows(items + added, rows + [added], width)
+
+  unfold has_rows(items, rows, width)
+  prove every at in 0..rows.size + 1 {
+    identical(row(items + added, at * width, width), (rows + [added])[at])
+  } by {
+    rows_apart(at, rows.size, width)
+  }
+}

@@ -1,29 +1,6 @@
 // What makes a grouping right, and why it stays so as types join it.
 part of groups
 
-spec fn row(words: [u64], start: Int, width: Int) -> [u64] {
-  if 0 <= start <= start + width <= words.size { words[start..start + width] } else { [] }
-}
-
-spec fn has_rows(words: [u64], rows: [[u64]], width: Int) -> Bool {
-  opaque
-
-  words.size == rows.size * width
-    and every at in 0..rows.size { row(words, at * width, width) == rows[at] }
-}
-
-proof fn row_added(words: [u64], rows: [[u64]], added: [u64], width: Int) {
-  require has_rows(words, rows, width), added.size == width
-  claim has_rows(words + added, rows + [added], width)
-
-  unfold has_rows(words, rows, width)
-  prove every at in 0..rows.size + 1 {
-    row(words + added, at * width, width) == (rows + [added])[at]
-  } by {
-    rows_apart(at, rows.size, width)
-  }
-}
-
 spec fn Groups.sets(self) -> [[u64]] {
   opaque
 

@@ -1,0 +1,208 @@
+// Where a table keeps each cell, for proofs. A `cell` has a group for each position.
+import ./packing { rows_apart }
+
+pub spec data Layout { strides: List<Size>, capacities: List<Size> }
+  where strides.size == capacities.size
+
+// How many cells the positions from this one on have room for.
+pub spec fn Layout.span(self, position: Int) -> Int {
+  if 0 <= position < @strides.size { @capacities[position] * @strides[position] } else { 1 }
+}
+
+pub spec fn Layout.is_dense(self) -> Bool {
+  opaque
+
+  every position, stride in @strides { stride == @span(position + 1) }
+}
+
+pub spec fn Layout.has(self, cell: [Int]) -> Bool {
+  cell.size == @capacities.size
+    and every position, group in cell { 0 <= group < @capacities[position] }
+}
+
+// What the positions before `end` add to the cell's index.
+pub spec fn Layout.offset(self, cell: [Int], end: Int) -> Int {
+  opaque
+
+  decreases max(end, 0)
+  claim if end == 0 { result == 0 }
+
+  if not 0 < end <= min(cell.size, @strides.size) { return 0 }
+  @offset(cell, end - 1) + cell[end - 1] * @strides[end - 1]
+}
+
+// The number of the cell's combination of groups in the positions before `end`.
+pub spec fn Layout.block(self, cell: [Int], end: Int) -> Int {
+  opaque
+
+  decreases max(end, 0)
+
+  if not 0 < end <= min(cell.size, @strides.size) { return 0 }
+  @block(cell, end - 1) * @capacities[end - 1] + cell[end - 1]
+}
+
+pub spec fn Layout.rest(self, cell: [Int], start: Int) -> Int {
+  @offset(cell, cell.size) - @offset(cell, start)
+}
+
+pub spec fn product_of(counts: [Int]) -> Int {
+  decreases counts.size
+
+  if counts.size == 0 {
+    1
+  } else {
+    product_of(counts[..counts.size - 1]) * counts[counts.size - 1]
+  }
+}
+
+pub proof fn product_by_first(counts: [Int]) {
+  require counts.size > 0
+  decreases counts.size
+  claim product_of(counts) == counts[0] * product_of(counts[1..])
+
+  if counts.size > 1 {
+    product_by_first(counts[..counts.size - 1])
+    prove counts[1..][..counts.size - 2] == counts[..counts.size - 1][1..]
+  }
+}
+
+pub proof fn tight_is_dense(layout: Layout) {
+  require every position, stride in layout.strides {
+    stride == product_of(layout.capacities[position + 1..])
+  }
+
+  claim layout.is_dense() and layout.span(0) == product_of(layout.capacities)
+
+  prove every position in 0..layout.strides.size + 1 {
+    layout.span(position) == product_of(layout.capacities[position..])
+  } by {
+    if position < layout.strides.size {
+      product_by_first(layout.capacities[position..])
+      prove layout.capacities[position..][1..] == layout.capacities[position + 1..]
+    }
+  }
+}
+
+pub proof fn blocks_fill(layout: Layout, end: Int) {
+  require layout.is_dense(), 0 <= end <= layout.strides.size
+  decreases end
+  claim layout.span(0) == product_of(layout.capacities[..end]) * layout.span(end)
+
+  if end > 0 {
+    blocks_fill(layout, end - 1)
+    stride_is_span(layout, end - 1)
+    prove layout.capacities[..end][..end - 1] == layout.capacities[..end - 1]
+  }
+}
+
+pub proof fn stride_is_span(layout: Layout, position: Int) {
+  require layout.is_dense(), 0 <= position < layout.strides.size
+  claim layout.strides[position] == layout.span(position + 1)
+}
+
+proof fn offset_by_block(layout: Layout, cell: [Int], end: Int) {
+  require layout.is_dense(), layout.has(cell), 0 <= end <= cell.size
+  decreases end
+  claim layout.offset(cell, end) == layout.block(cell, end) * layout.span(end)
+  claim 0 <= layout.block(cell, end) < product_of(layout.capacities[..end])
+
+  unfold layout.offset(cell, end)
+  unfold layout.block(cell, end)
+  if end > 0 {
+    offset_by_block(layout, cell, end - 1)
+    stride_is_span(layout, end - 1)
+    prove layout.capacities[..end][..end - 1] == layout.capacities[..end - 1]
+    rows_apart(
+      layout.block(cell, end - 1),
+      product_of(layout.capacities[..end - 1]),
+      layout.capacities[end - 1],
+    )
+  }
+}
+
+pub proof fn rest_is_in_span(layout: Layout, cell: [Int], start: Int) {
+  require layout.is_dense(), layout.has(cell), 0 <= start <= cell.size
+  decreases cell.size - start
+  claim 0 <= layout.rest(cell, start) < layout.span(start)
+
+  if start < cell.size {
+    rest_is_in_span(layout, cell, start + 1)
+    stride_is_span(layout, start)
+    unfold layout.offset(cell, start + 1)
+    rows_apart(cell[start], layout.capacities[start], layout.strides[start])
+  }
+}
+
+// Seen from one position, an index is a block, a group's run in that, and a place in the run.
+pub proof fn index_parts(layout: Layout, cell: [Int], position: Int) {
+  spec block = layout.block(cell, position)
+  spec rest = layout.rest(cell, position + 1)
+  spec in_block = cell[position] * layout.strides[position] + rest
+
+  require layout.is_dense(), layout.has(cell), 0 <= position < cell.size
+
+  claim layout.offset(cell, cell.size) == block * layout.span(position) + in_block
+  claim 0 <= rest < layout.strides[position] and 0 <= in_block < layout.span(position)
+  claim 0 <= block < product_of(layout.capacities[..position])
+
+  offset_by_block(layout, cell, position)
+  rest_is_in_span(layout, cell, position)
+  rest_is_in_span(layout, cell, position + 1)
+  stride_is_span(layout, position)
+  unfold layout.offset(cell, position + 1)
+}
+
+pub proof fn same_block(a: Layout, a_cell: [Int], b: Layout, b_cell: [Int], end: Int) {
+  require a.has(a_cell), b.has(b_cell), 0 <= end <= min(a_cell.size, b_cell.size)
+  require every at in 0..end {
+    a_cell[at] == b_cell[at] and a.capacities[at] == b.capacities[at]
+  }
+
+  decreases end
+  claim a.block(a_cell, end) == b.block(b_cell, end)
+
+  if end > 0 { same_block(a, a_cell, b, b_cell, end - 1) }
+}
+
+pub proof fn same_offsets(
+  a: Layout,
+  a_cell: [Int],
+  b: Layout,
+  b_cell: [Int],
+  start: Int,
+  end: Int,
+) {
+  require 0
+    <= start
+    <= end
+    <= min(min(a_cell.size, b_cell.size), min(a.strides.size, b.strides.size))
+  require every at in start..end { a_cell[at] == b_cell[at] and a.strides[at] == b.strides[at] }
+  decreases end
+  claim a.offset(a_cell, end) - a.offset(a_cell, start)
+    == b.offset(b_cell, end) - b.offset(b_cell, start)
+
+  if end > start { same_offsets(a, a_cell, b, b_cell, start, end - 1) }
+}
+
+pub proof fn path_extended(layout: Layout, path: [Int], group: Int) {
+  require path.size < layout.strides.size
+  claim layout.offset(path + [group], path.size + 1)
+    == layout.offset(path, path.size) + group * layout.strides[path.size]
+
+  same_offsets(layout, path, layout, path + [group], 0, path.size)
+}
+
+pub proof fn index_is_unique(layout: Layout, a: [Int], b: [Int], end: Int) {
+  require layout.is_dense(), layout.has(a), layout.has(b), 0 <= end <= a.size
+  require layout.offset(a, a.size) == layout.offset(b, b.size)
+  decreases end
+  claim every position in 0..end { a[position] == b[position] }
+
+  if end > 0 {
+    index_is_unique(layout, a, b, end - 1)
+    same_block(layout, a, layout, b, end - 1)
+    index_parts(layout, a, end - 1)
+    index_parts(layout, b, end - 1)
+    rows_apart(a[end - 1], b[end - 1], layout.strides[end - 1])
+  }
+}

@@ -1,0 +1,253 @@
+// Why a table is right when it's new, and when it's rebuilt.
+part of dispatch_table
+
+spec fn Axis.is_blank(self, groups: Groups, map: GroupMap, is_last: Bool) -> Bool {
+  @groups == groups
+    and @capacity == groups.count()
+    and @stride == (if is_last { 1 } else { groups.count() })
+    and every id in 0..map.type_count { map.group(id, @column) == 0 }
+}
+
+proof fn one_group(groups: Groups, hierarchy: Hierarchy, group_of: [Int]) {
+  require groups.are_right(hierarchy, [], group_of)
+  claim groups.count() <= 1 and every group in group_of { group == 0 }
+
+  candidates_are_right(groups, hierarchy, [], group_of)
+  only_versions(groups, hierarchy, [], group_of)
+  prove groups.count() <= 1 or not differ(groups.set(0), groups.set(1))
+}
+
+proof fn blank_is_right(
+  choices: DispatchTable,
+  hierarchy: Hierarchy,
+  map: GroupMap,
+  groups: Groups,
+  group_of: [Int],
+) {
+  spec axes = choices.axes
+
+  require groups.are_right(hierarchy, [], group_of),
+    group_of.size == map.type_count,
+    map.type_count == hierarchy.types.size
+  require choices.version_count == 0, choices.signatures.is_empty(), are_apart(axes, map)
+  require every at, axis in axes { axis.is_blank(groups, map, at == axes.size - 1) }
+  require choices.cells.length() == if axes.size == 0 { 1 } else { groups.count() }
+  require every at in 0..choices.cells.length() { choices.cells.version(at) == no_version }
+
+  claim choices.is_right(hierarchy, map)
+
+  overloads = choices.overloads(hierarchy)
+  one_group(groups, hierarchy, group_of)
+  prove every position in 0..axes.size { layout_of(axes).span(position) == groups.count() } by {
+    cases groups.count() == 0
+  }
+
+  prove choices.is_laid_out()
+  prove every position, axis in axes { axis.is_right(overloads, position, map) } by {
+    prove map.groups(axis.column) == group_of and overloads.named(position) == []
+  }
+
+  prove every cell: List<Int> {
+    if is_cell(axes, cell) {
+      is_best(axes, overloads, cell, no_version, choices.choice(cell))
+    }
+  } by {
+    cell_is_stored(choices, cell)
+  }
+
+  prove choices.has_choices(overloads, no_version)
+    and choices.has_columns(map)
+    and choices.has_signatures(map.type_count)
+}
+
+spec fn are_groupings(groupings: [Grouping], overloads: Overloads) -> Bool {
+  every position, grouping in groupings {
+    grouping.group_of_type.size == overloads.hierarchy.types.size
+      and grouping.groups.are_right(
+        overloads.hierarchy,
+        overloads.named(position),
+        grouping.group_of_type,
+      )
+  }
+}
+
+spec fn are_beaten(overloads: Overloads, version: Int, set: [u64]) -> Bool {
+  every other: Size { is_member(set, other) == overloads.beats(version, other) }
+}
+
+spec fn is_beaten_count(overloads: Overloads, version: Int, count: Int) -> Bool {
+  any set: List<u64> {
+    are_beaten(overloads, version, set) and count == member_count(set)
+  }
+}
+
+// A version only beats earlier ones, and a group that has it has those too.
+spec fn can_fill(axes: [Axis], overloads: Overloads, beaten_counts: [Int]) -> Bool {
+  opaque
+
+  beaten_counts.size == overloads.signatures.size
+    and (every version, count in beaten_counts { is_beaten_count(overloads, version, count) })
+    and every version: Size {
+      every other: Size {
+        if overloads.beats(version, other) { other <= version and brings(axes, version, other) }
+      }
+    }
+}
+
+spec fn brings(axes: [Axis], version: Int, other: Int) -> Bool {
+  every axis in axes {
+    every group in 0..axis.groups.count() {
+      if axis.groups.has(group, version) { axis.groups.has(group, other) }
+    }
+  }
+}
+
+proof fn beaten_is_brought(
+  axis: Axis,
+  overloads: Overloads,
+  position: Int,
+  map: GroupMap,
+  version: Size,
+  other: Size,
+) {
+  require axis.is_right(overloads, position, map),
+    overloads.beats(version, other),
+    0 <= position < overloads.signatures[version].size
+  claim every group in 0..axis.groups.count() {
+    if axis.groups.has(group, version) { axis.groups.has(group, other) }
+  }
+
+  named = overloads.named(position)
+  candidates_are_right(axis.groups, overloads.hierarchy, named, map.groups(axis.column))
+  unfold is_as_specific(
+    overloads.hierarchy,
+    overloads.signatures[version],
+    overloads.signatures[other],
+  )
+  prove every id, group in map.groups(axis.column) {
+    if axis.groups.has(group, version) { axis.groups.has(group, other) }
+  } by {
+    under_is_transitive(overloads.hierarchy, id, Int(named[version]), Int(named[other]))
+  }
+}
+
+proof fn ready_to_fill(
+  choices: DispatchTable,
+  overloads: Overloads,
+  map: GroupMap,
+  beaten_counts: [Int],
+) {
+  spec axes = choices.axes
+
+  require choices.is_laid_out(),
+    every at in 0..choices.cells.length() { choices.cells.version(at) == no_version }
+  require are_sorted(overloads.signatures),
+    every signature in overloads.signatures { signature.size == axes.size }
+  require every position, axis in axes { axis.is_right(overloads, position, map) }
+  require beaten_counts.size == overloads.signatures.size
+  require every version, count in beaten_counts { is_beaten_count(overloads, version, count) }
+
+  claim can_fill(axes, overloads, beaten_counts)
+  claim every cell: List<Int> {
+    if is_cell(axes, cell) { choices.choice(cell) == no_version }
+  } by {
+    cell_is_stored(choices, cell)
+  }
+
+  prove every version: Size {
+    every other: Size {
+      if overloads.beats(version, other) { other <= version and brings(axes, version, other) }
+    }
+  } by {
+    specific_sorts_later(
+      overloads.hierarchy,
+      overloads.signatures[version],
+      overloads.signatures[other],
+    )
+    unfold are_sorted(overloads.signatures)
+    prove every position, axis in axes {
+      every group in 0..axis.groups.count() {
+        if axis.groups.has(group, version) { axis.groups.has(group, other) }
+      }
+    } by {
+      beaten_is_brought(axis, overloads, position, map, version, other)
+    }
+  }
+}
+
+proof fn nothing_applies(
+  choices: DispatchTable,
+  overloads: Overloads,
+  path: [Int],
+  applicable: SparseSet,
+) {
+  spec axes = choices.axes
+
+  require are_accepted(axes, overloads.signatures.size, path, applicable),
+    every version: Size { not applicable.has(version) }
+
+  claim every cell: List<Int> {
+    if starts(cell, path) { is_best(axes, overloads, cell, no_version, no_version) }
+  } by {
+    unfold starts(cell, path)
+    unfold are_accepted(axes, overloads.signatures.size, path, applicable)
+    prove every version: Size { not competes(axes, overloads, cell, no_version, version) } by {
+      prove not applicable.has(version)
+      unfold accepts(axes, cell, version)
+      unfold accepts(axes, path, version)
+    }
+  }
+}
+
+proof fn last_may_win(
+  choices: DispatchTable,
+  overloads: Overloads,
+  cell: [Int],
+  applicable: SparseSet,
+  beaten_counts: [Int],
+  last: Int,
+) {
+  spec axes = choices.axes
+
+  require are_accepted(axes, overloads.signatures.size, cell, applicable),
+    can_fill(axes, overloads, beaten_counts),
+    is_path(axes, cell)
+  require applicable.has(last),
+    every version: Size {
+      if applicable.has(version) { version <= last }
+    }
+
+  claim is_best(
+    axes,
+    overloads,
+    cell,
+    no_version,
+    if beaten_counts.get(last) == applicable.size() { last } else { no_version },
+  )
+
+  unfold are_accepted(axes, overloads.signatures.size, cell, applicable)
+  unfold can_fill(axes, overloads, beaten_counts)
+  prove every other: Size {
+    if overloads.beats(last, other) { applicable.has(other) }
+  } by {
+    prove brings(axes, last, other)
+    unfold accepts(axes, cell, last)
+    unfold accepts(axes, cell, other)
+  }
+
+  prove every set: List<u64> {
+    if are_beaten(overloads, last, set) {
+      (member_count(set) == applicable.size()) == wins(axes, overloads, cell, no_version, last)
+    }
+  } by {
+    counted_subset(applicable, set)
+  }
+
+  prove is_beaten_count(overloads, last, beaten_counts[last])
+  prove (beaten_counts[last] == applicable.size()) == wins(axes, overloads, cell, no_version, last)
+  prove every version: Size {
+    if wins(axes, overloads, cell, no_version, version) { version == last }
+  } by {
+    prove applicable.has(version) and overloads.beats(version, last)
+  }
+}

@@ -1,0 +1,72 @@
+// SPEC.md's rules, in terms of the hierarchy and the signatures alone. The claims are about these.
+part proofs/rules
+
+import ./hierarchy { Hierarchy, TypeId, under_is_transitive, under_stays }
+
+// One function's versions, each of which is known by its position.
+pub spec data Overloads { hierarchy: Hierarchy, signatures: List<List<TypeId>> }
+
+pub spec fn is_as_specific(hierarchy: Hierarchy, types: [TypeId], other: [TypeId]) -> Bool {
+  opaque
+
+  types.size == other.size
+    and every position, id in types { hierarchy.is_under(Int(id), Int(other[position])) }
+}
+
+pub spec fn Overloads.applies(self, version: Int, call: [TypeId]) -> Bool {
+  0 <= version < @signatures.size and is_as_specific(@hierarchy, call, @signatures[version])
+}
+
+// The version is at least as specific as the other, in every position.
+pub spec fn Overloads.beats(self, version: Int, other: Int) -> Bool {
+  0 <= version < @signatures.size and @applies(other, @signatures[version])
+}
+
+pub spec fn Overloads.is_choice(self, version: Int, call: [TypeId]) -> Bool {
+  @applies(version, call) and every other in 0..@signatures.size {
+    if @applies(other, call) { @beats(version, other) }
+  }
+}
+
+// The version applies, and no other that does is more specific.
+pub spec fn Overloads.is_rival(self, version: Int, call: [TypeId]) -> Bool {
+  @applies(version, call) and every other in 0..@signatures.size {
+    if other != version and @applies(other, call) { not @beats(other, version) }
+  }
+}
+
+// The type that each version names in this position.
+pub spec fn Overloads.named(self, position: Int) -> [TypeId] {
+  opaque
+
+  claim result.size == @signatures.size
+  claim every version, signature in @signatures {
+    result[version] == (signature.get(position) else TypeId(0))
+  }
+
+  @signatures.map(signature => signature.get(position) else TypeId(0))
+}
+
+// The signatures differ, and each has `arity` of the first `type_count` types.
+pub spec fn are_signatures(signatures: [List<TypeId>], arity: Int, type_count: Int) -> Bool {
+  (every signature in signatures { is_call(signature, arity, type_count) })
+    and are_distinct(signatures)
+}
+
+pub spec fn are_distinct(signatures: [List<TypeId>]) -> Bool {
+  opaque
+
+  signatures.all_distinct(signature => signature)
+}
+
+pub spec fn is_call(types: [TypeId], arity: Int, type_count: Int) -> Bool {
+  types.size == arity and every id in types { Int(id) < type_count }
+}
+
+pub spec fn are_sorted(signatures: [List<TypeId>]) -> Bool {
+  opaque
+
+  every later in 0..signatures.size {
+    every earlier in 0..later { signatures[earlier] < signatures[later] }
+  }
+}

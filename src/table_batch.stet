@@ -1,0 +1,252 @@
+// Rebuilds a table for a batch of versions.
+part of dispatch_table
+
+// Replaces all of the versions, or fails and changes nothing. A subtype has a greater id than its
+// ancestors, so in this order a version comes after all those that it's more specific than.
+pub fn DispatchTable.rebuild(
+  edit self,
+  hierarchy: Hierarchy,
+  edit map: GroupMap,
+  signatures: [List<TypeId>],
+  max_cells: CellLimit = most_cells,
+) {
+  proved require @is_right(hierarchy, map) and are_signatures(signatures, @arity(), map.type_count)
+  proved require are_sorted(signatures)
+
+  claim if fails { identical(self, old self) and identical(map, old map) }
+  claim if succeeds {
+    @is_right(hierarchy, map) and @all_signatures() == signatures
+  }
+
+  claim if succeeds { @spares_others(map, old self, old map) }
+
+  spec overloads = Overloads { hierarchy, signatures }
+  groupings = group_positions(hierarchy, signatures, @arity())
+  group_counts = groupings.map(grouping => grouping.groups.count())
+  if not fits(group_counts, max_cells) { fail TooManyCells {} }
+
+  proof groups_exist(self, hierarchy, map)
+  @regroup(edit map, groupings, proof_only(overloads))
+  spec grouped = self
+  @lay_out(signatures.size)
+  @set_signatures(signatures)
+  prove @has_groups_of(grouped)
+  prove every position, axis in @axes { axis.is_right(overloads, position, map) }
+  @fill_all(map, proof_only(overloads))
+  proof same_columns(grouped, self, map, old self, old map)
+  prove @overloads(hierarchy) == overloads
+}
+
+fn group_positions(
+  hierarchy: Hierarchy,
+  signatures: [List<TypeId>],
+  arity: Size,
+) -> List<Grouping> {
+  spec overloads = Overloads { hierarchy, signatures }
+
+  proved require every signature in signatures { signature.size == arity }
+
+  claim result.size == arity and are_groupings(result, overloads)
+
+  var groupings = List<Grouping>()
+  for position in 0..arity {
+    invariant groupings.size == position and are_groupings(groupings, overloads)
+
+    named = signatures.map(signature => signature[position])
+    prove named == overloads.named(position)
+    groupings.push(group_types(hierarchy, named))
+  }
+
+  groupings
+}
+
+fn DispatchTable.regroup(
+  edit self,
+  edit map: GroupMap,
+  take groupings: List<Grouping>,
+  overloads: ProofOnly<Overloads>,
+) {
+  proved require @has_columns(map) and map.type_count == overloads.hierarchy.types.size
+  proved require groupings.size == @arity() and are_groupings(groupings, overloads)
+  proved require every axis in @axes { axis.has_every_group(map) }
+
+  claim @spares_others(map, old self, old map)
+  claim every position, axis in @axes { axis.is_right(overloads, position, map) }
+
+  for position, grouping in take groupings {
+    invariant @spares_others(map, old self, old map)
+    invariant every at, axis in @axes {
+      if at < position { axis.is_right(overloads, at, map) } else { axis.has_every_group(map) }
+    }
+
+    spec (before, map_before) = (self, map)
+    @axes[position].regroup(edit map, grouping)
+    proof column_rewritten(old self, old map, before, map_before, self, map, position)
+  }
+}
+
+fn Axis.regroup(edit self, edit map: GroupMap, take grouping: Grouping) {
+  proved require map.has(@column)
+    and @has_every_group(map)
+    and grouping.group_of_type.size == map.type_count
+
+  claim map.has_rewritten(old map, old @column, @column)
+  claim @groups == grouping.groups and map.groups(@column) == grouping.group_of_type
+
+  Grouping { groups, group_of_type } = take grouping
+  map.make_room(edit @column, groups.count())
+
+  // Where there was only one group, every type is in group 0 already.
+  was_blank = @groups.count() == 1
+  for id, group in group_of_type {
+    invariant map.has_rewritten(old map, old @column, @column)
+    invariant every done in 0..id { map.group(done, @column) == group_of_type[done] }
+    invariant every later in id..map.type_count { not was_blank or map.group(later, @column) == 0 }
+
+    if group != 0 or not was_blank { map.set(TypeId(id), @column, group) }
+  }
+
+  @groups = groups
+}
+
+// Makes just enough cells for the groups, with no choice in any.
+fn DispatchTable.lay_out(edit self, version_count: Size) {
+  claim @has_groups_of(old self) and @is_laid_out()
+  claim every at in 0..@cells.length() { @cells.version(at) == no_version }
+
+  counts = @group_counts()
+  for position, count in counts {
+    invariant @has_groups_of(old self)
+    invariant every done in 0..position {
+      @axes[done].capacity == counts[done] and @axes[done].stride == product_of(counts[done + 1..])
+    }
+
+    @axes[position].stride = product(counts[position + 1..])
+    @axes[position].capacity = count
+  }
+
+  @cells = Cells(product(counts), version_count)
+  prove layout_of(@axes).capacities == counts
+  proof tight_is_dense(layout_of(@axes))
+}
+
+fn DispatchTable.set_signatures(edit self, signatures: [List<TypeId>]) {
+  proved require every signature in signatures { signature.size == @arity() }
+
+  claim @all_signatures() == signatures and @signatures.size == @version_count * @arity()
+  claim identical(@axes, old @axes) and identical(@cells, old @cells)
+
+  @version_count = signatures.size
+  @signatures.clear()
+  @signatures.reserve(signatures.size * @arity())
+  for at, signature in signatures {
+    invariant has_rows(@signatures, signatures[..at], @arity())
+
+    proof row_added(@signatures, signatures[..at], signature, @arity())
+    prove signatures[..at + 1] == signatures[..at] + [signature]
+    @signatures.extend(signature)
+  }
+
+  proof rows_are_read(@signatures, signatures, @arity())
+}
+
+fn DispatchTable.fill_all(edit self, map: GroupMap, overloads: ProofOnly<Overloads>) {
+  proved require @is_laid_out()
+    and every at in 0..@cells.length() { @cells.version(at) == no_version }
+  proved require @has_signatures(map.type_count)
+    and overloads.signatures == @all_signatures()
+    and are_sorted(overloads.signatures)
+  proved require every position, axis in @axes { axis.is_right(overloads, position, map) }
+
+  claim @has_only_new_cells(old self) and @has_choices(overloads, no_version)
+
+  // A version is at least as specific as exactly the ones that apply to its own signature.
+  var beaten_counts = List<Int>()
+  for version in 0..@version_count {
+    invariant beaten_counts.size == version
+    invariant every done, count in beaten_counts { is_beaten_count(overloads, done, count) }
+
+    beaten = @applicable(map, @signature(version))
+    proof cell_of_call(@axes, overloads, map, overloads.signatures[version])
+    prove are_beaten(overloads, version, beaten.words)
+    beaten_counts.push(count_of(beaten.words))
+  }
+
+  proof ready_to_fill(self, overloads, map, beaten_counts)
+  @fill(0, SparseSet.full(@version_count), beaten_counts, 0, proof_only([]), overloads)
+}
+
+// Fills the cells that have the groups of `path` in the earlier positions. They begin at `start`,
+// and `applicable` has the versions that those groups accept.
+fn DispatchTable.fill(
+  edit self,
+  position: Size,
+  applicable: SparseSet,
+  beaten_counts: [Int],
+  start: Int,
+  path: ProofOnly<List<Int>>,
+  overloads: ProofOnly<Overloads>,
+) {
+  proved require @is_reached(path, position, start, applicable)
+  proved require can_fill(@axes, overloads, beaten_counts)
+    and overloads.signatures.size == @version_count
+  proved require every cell: List<Int> {
+    if is_cell(@axes, cell) and starts(cell, path) { @choice(cell) == no_version }
+  }
+
+  decreases @arity() - position
+
+  claim terminates
+  claim @has_only_new_cells(old self)
+  claim every cell: List<Int> {
+    if is_cell(@axes, cell) {
+      if starts(cell, path) {
+        is_best(@axes, overloads, cell, no_version, @choice(cell))
+      } else {
+        @choice(cell) == (old self).choice(cell)
+      }
+    }
+  }
+
+  last = applicable.last() else {
+    proof nothing_applies(self, overloads, path, applicable)
+    return
+  }
+
+  if position == @arity() {
+    // Only the last version can be the most specific. All those that it beats apply here too, so
+    // counting them shows whether it beats every one that does.
+    proof last_may_win(self, overloads, path, applicable, beaten_counts, last)
+    proof whole_path(@axes, path)
+    if beaten_counts[last] == applicable.count() { @put(start, u32(last), path) }
+    return
+  }
+
+  var narrowed = SparseSet.empty()
+  proof next_groups(@axes, path)
+  for group in 0..@axes[position].groups.count() {
+    invariant @has_only_new_cells(old self)
+    invariant every cell: List<Int> {
+      if is_cell(@axes, cell) {
+        if starts(cell, path) and cell[position] < group {
+          is_best(@axes, overloads, cell, no_version, @choice(cell))
+        } else {
+          @choice(cell) == (old self).choice(cell)
+        }
+      }
+    }
+
+    narrowed.set_to_shared(applicable, @axes[position].groups.candidates(group))
+    proof group_reached(self, path, start, applicable, group, narrowed)
+
+    // allow(deep-input): there's one level for each argument, and a function has at most 255.
+    @fill(
+      position + 1,
+      narrowed,
+      beaten_counts,
+      start + group * @axes[position].stride,
+      proof_only(path + [group]),
+      overloads,
+    )
+  }
+}
