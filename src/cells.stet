@@ -146,12 +146,7 @@ pub fn Cells.copy_in_blocks(edit self, block_size: Size, source: Size, to: Size,
   proved require source + size <= block_size and to + size <= block_size
 
   claim @length() == (old self).length()
-  claim every block in 0..@length() / max(block_size, 1) {
-    every at in 0..block_size {
-      original = if to <= at < to + size { source + at - to } else { at }
-      @in_block(block, block_size, at) == (old self).in_block(block, block_size, original)
-    }
-  }
+  claim @has_copies(old self, block_size, source, to, size)
 
   if size == 0 { return }
 
@@ -165,6 +160,22 @@ pub fn Cells.copy_in_blocks(edit self, block_size: Size, source: Size, to: Size,
 
   run.copy_in_blocks(edit @bytes, count)
   proof cells_copied(old self, self, run, block_size, source, to, size)
+}
+
+pub spec fn Cells.has_copies(
+  self,
+  before: Cells,
+  block_size: Int,
+  source: Int,
+  to: Int,
+  size: Int,
+) -> Bool {
+  every block in 0..@length() / max(block_size, 1) {
+    every at in 0..block_size {
+      original = if to <= at < to + size { source + at - to } else { at }
+      @in_block(block, block_size, at) == before.in_block(block, block_size, original)
+    }
+  }
 }
 
 // Some bytes to copy within each block of `step` bytes.

@@ -3,24 +3,27 @@
 //
 // One new version only changes the cells that it applies to, and a new type only adds cells. A
 // batch of versions rebuilds the whole table.
-part table_batch, proofs/table, proofs/table_batch
+part table_batch, table_room, table_version
+part proofs/table, proofs/table_batch, proofs/table_room, proofs/table_version
 
 import ./cells { Cells, number_of }
 import ./group_map { Column, GroupMap }
 import ./groups {
-  Grouping, Groups, Split, are_candidates, candidates_are_right, differ, group_types, only_versions,
+  Cut, Grouping, Groups, Split, are_candidates, are_moves, candidates_are_right, differ,
+  founders_are_counted, group_types, has_move, like_is_right, only_versions, split_is_right,
 }
 import ./hierarchy { Hierarchy, TypeId, under_is_transitive }
 import ./layout {
-  Layout, index_is_unique, path_extended, product_by_first, product_of, rest_is_in_span,
-  tight_is_dense,
+  Layout, blocks_fill, index_is_unique, index_parts, path_extended, product_by_first, product_of,
+  rest_is_in_span, same_block, same_offsets, stride_is_span, tight_is_dense,
 }
 import ./packing { has_rows, row, row_added, rows_apart }
 import ./rules {
-  Overloads, are_signatures, are_sorted, is_as_specific, is_call, specific_sorts_later,
+  Overloads, are_distinct, are_signatures, are_sorted, beats_is_transitive, is_as_specific, is_call,
+  specific_is_reflexive, specific_sorts_later,
 }
 import ./version_set {
-  SparseSet, VersionSet, count_of, counted_subset, has_version, is_member, member_count,
+  SparseSet, VersionSet, Versions, count_of, counted_subset, has_version, is_member, member_count,
 }
 
 // The default limit on a table's size, and the largest.
@@ -128,141 +131,6 @@ pub fn DispatchTable.has_signature(self, map: GroupMap, signature: [TypeId]) -> 
     and @signature(version) == signature
 }
 
-// Adds a version that the table doesn't have, with the next number, or fails and changes nothing.
-pub fn DispatchTable.add_version(
-  edit self,
-  hierarchy: Hierarchy,
-  edit map: GroupMap,
-  signature: [TypeId],
-  max_cells: CellLimit = most_cells,
-) {
-  splits =
-    List.filled_by(@arity(), position => @split(hierarchy, map, position, signature[position]))
-  var counts = @group_counts()
-  for position, split in splits { counts[position] += split.sources.size }
-  if not fits(counts, max_cells) { fail TooManyCells {} }
-
-  @version_count += 1
-  @signatures.extend(signature)
-  @cells.make_room(@version_count)
-  for position, split in splits {
-    @reserve_groups(position, counts[position])
-    for at, source in split.sources {
-      @copy_slab(position, source, @axes[position].groups.count() + at)
-    }
-
-    edit axis = @axes[position]
-    axis.groups.add_version(split)
-    map.make_room(edit axis.column, axis.groups.count())
-    for (id, group) in split.moves { map.set(id, axis.column, group) }
-  }
-
-  @admit(map, @version_count - 1, splits.map(split => split.accepting[..]))
-}
-
-fn DispatchTable.split(
-  self,
-  hierarchy: Hierarchy,
-  map: GroupMap,
-  position: Int,
-  named: TypeId,
-) -> Split {
-  axis = @axes[position]
-
-  // This saves visiting every type each time that a version names the root.
-  for other in 0..@version_count {
-    if @signatures[other * @arity() + position] == named { return axis.groups.split_like(other) }
-  }
-
-  axis.groups.split_by(hierarchy, named, map, axis.column)
-}
-
-// A group's slab is all of the cells that it's in. With no source, the slab gets no choices.
-fn DispatchTable.copy_slab(edit self, position: Int, source: Size?, group: Size) {
-  stride = @axes[position].stride
-  block_size = @axes[position].capacity * stride
-  if source is some(original) {
-    return @cells.copy_in_blocks(block_size, original * stride, group * stride, stride)
-  }
-
-  @cells.clear_in_blocks(@block_count(position), block_size, group * stride, stride)
-}
-
-// How many combinations the earlier positions have room for.
-fn DispatchTable.block_count(self, position: Int) -> Size {
-  var total = 1
-  for axis in @axes[..position] { total *= axis.capacity }
-  total
-}
-
-// Lengthening an axis moves most of the cells, so it leaves room for an eighth more groups.
-fn DispatchTable.reserve_groups(edit self, position: Int, count: Size) {
-  (stride, before) = (@axes[position].stride, @axes[position].capacity)
-  if count <= before { return }
-
-  capacity = count + count / 8
-  @cells.lengthen_blocks(@block_count(position), before * stride, capacity * stride)
-  @axes[position].capacity = capacity
-  for earlier in reverse 0..position {
-    @axes[earlier].stride = @axes[earlier + 1].capacity * @axes[earlier + 1].stride
-  }
-}
-
-// Updates the cells that a version has just begun to apply to, given their groups in each position.
-// It may win a cell or leave it with no choice, but it can't make another version win.
-fn DispatchTable.admit(edit self, map: GroupMap, version: Size, region: [[Size]]) {
-  last = @axes.last() else {
-    @cells.set(0, u32(version))
-    return
-  }
-
-  (arity, groups) = (@arity(), region[region.size - 1])
-  beaten = @applicable(map, @signature(version)).words
-  visit_rows(@axes[..arity - 1], region, SparseSet.full(@version_count), 0, (start, applicable) => {
-    for group in groups {
-      match @cells.get(start + group) {
-        none => if applicable.shares_only(last.groups.candidates(group), beaten) {
-          @cells.set(start + group, u32(version))
-        }
-        some(chosen) => if has_version(beaten, chosen) {
-          @cells.set(start + group, u32(version))
-        } else if not applies(@axes, map, version, @signatures.chunk(chosen, arity)) {
-          @cells.set(start + group, none)
-        }
-      }
-    }
-  })
-}
-
-// Visits each combination of the region's groups on these axes, with its first cell and the
-// versions that accept it.
-fn visit_rows(
-  axes: [Axis],
-  region: [[Size]],
-  applicable: SparseSet,
-  start: Int,
-  visit: fn(Int, SparseSet),
-) {
-  claim terminates
-
-  axis = axes.first() else return visit(start, applicable)
-  var narrowed = SparseSet.empty()
-  for group in region[0] {
-    narrowed.set_to_shared(applicable, axis.groups.candidates(group))
-
-    // allow(deep-input): there's one level for each argument, and a function has at most 255.
-    visit_rows(axes[1..], region[1..], narrowed, start + group * axis.stride, visit)
-  }
-}
-
-fn applies(axes: [Axis], map: GroupMap, version: Size, types: [TypeId]) -> Bool {
-  for position, axis in axes {
-    if not has_version(axis.candidates(map, types[position]), version) { return false }
-  }
-
-  true
-}
-
 inline fn Axis.candidates(self, map: GroupMap, id: TypeId) -> [u64] {
   from self
 
@@ -291,25 +159,32 @@ pub fn DispatchTable.place_type(
 // Takes in a type that's just been added to the map.
 pub fn DispatchTable.add_type(
   edit self,
+  hierarchy: Hierarchy,
   edit map: GroupMap,
-  id: TypeId,
-  parents: [TypeId],
   placement: Placement,
 ) {
+  id = TypeId(hierarchy.types.size - 1)
+  parents = hierarchy.types[id].parents[..]
   for position, found in placement.groups {
     parent_groups = @axes[position].groups_of(map, parents)
     if found is some(joined) and not parent_groups.has(joined) {
       @axes[position].groups.add_founder(joined)
     }
 
-    group = found else @add_group(map, position, parent_groups)
+    group = found else @add_group(map, position, parent_groups, proof_only(@overloads(hierarchy)))
     map.make_room(edit @axes[position].column, group + 1)
     map.set(id, @axes[position].column, group)
   }
 }
 
 // The new group starts as a copy of one parent's, and gains the others' candidates one by one.
-fn DispatchTable.add_group(edit self, map: GroupMap, position: Int, parent_groups: [Size]) -> Size {
+fn DispatchTable.add_group(
+  edit self,
+  map: GroupMap,
+  position: Int,
+  parent_groups: [Size],
+  overloads: ProofOnly<Overloads>,
+) -> Size {
   group = @axes[position].groups.count()
   source: Size? =
     parent_groups.max_by(parent => count_of(@axes[position].groups.candidates(parent)))
@@ -323,7 +198,7 @@ fn DispatchTable.add_group(edit self, map: GroupMap, position: Int, parent_group
       if other == position { [group].list() } else { @axes[other].groups.accepting(version) }
     })
 
-    @admit(map, version, region.map(groups => groups[..]))
+    @admit(map, version, region, overloads)
   }
 
   group

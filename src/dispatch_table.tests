@@ -15,7 +15,7 @@ fn Built.add_last_type(edit self, world: Model) {
   id = world.parents.size - 1
   placement = @choices.place_type(@map, world.parents[id])
   @map.add_type(none)
-  @choices.add_type(edit @map, TypeId(id), world.parents[id], placement)
+  @choices.add_type(world.hierarchy(), edit @map, placement)
 }
 
 fn Built.cells(self) -> List<u32> {

@@ -41,7 +41,7 @@ pub fn Dispatcher.add_type(edit self, name: Str, parents: [TypeId] = []) -> Type
   id = @hierarchy.add(name, parents)
   @map.add_type(parents.first())
   for (function, placement) in placements {
-    @functions[function].choices.add_type(edit @map, id, parents, placement)
+    @functions[function].choices.add_type(@hierarchy, edit @map, placement)
   }
 
   id
