@@ -3,16 +3,22 @@
 //
 // One new version only changes the cells that it applies to, and a new type only adds cells. A
 // batch of versions rebuilds the whole table.
-part table_batch, table_room, table_version
-part proofs/table, proofs/table_batch, proofs/table_room, proofs/table_version
+part table_batch, table_room, table_type, table_version
+part proofs/table
+part proofs/table_batch
+part proofs/table_calls
+part proofs/table_room
+part proofs/table_type
+part proofs/table_version
 
 import ./cells { Cells, number_of }
 import ./group_map { Column, GroupMap }
 import ./groups {
-  Cut, Grouping, Groups, Split, are_candidates, are_moves, candidates_are_right, differ,
-  founders_are_counted, group_types, has_move, like_is_right, only_versions, split_is_right,
+  Cut, Grouping, Groups, Split, are_candidates, are_groups_of, are_moves, candidates_are_right,
+  differ, founders_are_counted, group_types, grouping_stays, has_move, late_type_joins,
+  like_is_right, only_versions, split_is_right,
 }
-import ./hierarchy { Hierarchy, TypeId, under_is_transitive }
+import ./hierarchy { Hierarchy, TypeId, under_is_transitive, under_its_root }
 import ./layout {
   Layout, blocks_fill, index_is_unique, index_parts, path_extended, product_by_first, product_of,
   rest_is_in_span, same_block, same_offsets, stride_is_span, tight_is_dense,
@@ -20,7 +26,7 @@ import ./layout {
 import ./packing { has_rows, row, row_added, rows_apart }
 import ./rules {
   Overloads, are_distinct, are_signatures, are_sorted, beats_is_transitive, is_as_specific, is_call,
-  specific_is_reflexive, specific_sorts_later,
+  specific_is_reflexive, specific_sorts_later, specific_stays,
 }
 import ./version_set {
   SparseSet, VersionSet, Versions, count_of, counted_subset, has_version, is_member, member_count,
@@ -78,6 +84,17 @@ pub spec fn DispatchTable.all_signatures(self) -> [[TypeId]] {
   rows_of(@signatures, @version_count, @axes.size)
 }
 
+// Each type that `before` has is in the same group in `map`, in every position.
+pub spec fn DispatchTable.has_same_groups(self, map: GroupMap, before: GroupMap) -> Bool {
+  every axis in @axes { map.keeps(before, axis.column) }
+}
+
+spec fn DispatchTable.treats_alike(self, map: GroupMap, a: TypeId, b: TypeId) -> Bool {
+  every axis in @axes {
+    map.group(Int(a), axis.column) == map.group(Int(b), axis.column)
+  }
+}
+
 // Makes a table that has no versions.
 pub fn DispatchTable.new(hierarchy: Hierarchy, edit map: GroupMap, arity: u8) -> DispatchTable {
   proved require map.type_count == hierarchy.types.size
@@ -127,8 +144,17 @@ pub fn DispatchTable.signature(self, version: Size) -> [TypeId] {
 
 // A version is always the choice for its own signature.
 pub fn DispatchTable.has_signature(self, map: GroupMap, signature: [TypeId]) -> Bool {
-  @choose(map, @arity(), position => signature[position]) is some(version)
-    and @signature(version) == signature
+  require signature.size == @arity()
+
+  claim every hierarchy: Hierarchy {
+    if @is_right(hierarchy, map) {
+      result == any other in @all_signatures() { other == signature }
+    }
+  } by {
+    own_signature_is_chosen(self, hierarchy, map, signature)
+  }
+
+  @choose(map, @arity(), signature, id => id) is some(version) and @signature(version) == signature
 }
 
 inline fn Axis.candidates(self, map: GroupMap, id: TypeId) -> [u64] {
@@ -137,93 +163,40 @@ inline fn Axis.candidates(self, map: GroupMap, id: TypeId) -> [u64] {
   @groups.candidates(map.get(id, @column))
 }
 
-// A quick test of whether a second parent changes nothing here. That's so if it has the groups of
-// the first parent's root, as a mixin does in every function that doesn't name it.
-pub inline fn DispatchTable.treats_alike(self, map: GroupMap, a: TypeId, b: TypeId) -> Bool {
-  @axes.all(axis => map.get(a, axis.column) == map.get(b, axis.column))
-}
-
-// Works out a new type's group in each position, or fails if the table has no room for it.
-pub fn DispatchTable.place_type(
-  self,
-  map: GroupMap,
-  parents: [TypeId],
-  max_cells: CellLimit = most_cells,
-) -> Placement {
-  groups = @axes.map(axis => axis.groups.group_under(axis.groups_of(map, parents)))
-  counts = List.filled_by(@arity(), at => Size(@axes[at].groups.count() + Int(groups[at] is none)))
-  if not fits(counts, max_cells) { fail TooManyCells {} }
-  Placement { groups }
-}
-
-// Takes in a type that's just been added to the map.
-pub fn DispatchTable.add_type(
-  edit self,
-  hierarchy: Hierarchy,
-  edit map: GroupMap,
-  placement: Placement,
-) {
-  id = TypeId(hierarchy.types.size - 1)
-  parents = hierarchy.types[id].parents[..]
-  for position, found in placement.groups {
-    parent_groups = @axes[position].groups_of(map, parents)
-    if found is some(joined) and not parent_groups.has(joined) {
-      @axes[position].groups.add_founder(joined)
-    }
-
-    group = found else @add_group(map, position, parent_groups, proof_only(@overloads(hierarchy)))
-    map.make_room(edit @axes[position].column, group + 1)
-    map.set(id, @axes[position].column, group)
-  }
-}
-
-// The new group starts as a copy of one parent's, and gains the others' candidates one by one.
-fn DispatchTable.add_group(
-  edit self,
-  map: GroupMap,
-  position: Int,
-  parent_groups: [Size],
-  overloads: ProofOnly<Overloads>,
-) -> Size {
-  group = @axes[position].groups.count()
-  source: Size? =
-    parent_groups.max_by(parent => count_of(@axes[position].groups.candidates(parent)))
-  @reserve_groups(position, group + 1)
-  @copy_slab(position, source, group)
-  @axes[position].groups.add_group(source)
-
-  for version in @axes[position].groups.missing(group, parent_groups) {
-    @axes[position].groups.add_candidate(group, version)
-    region = List.filled_by(@arity(), other => {
-      if other == position { [group].list() } else { @axes[other].groups.accepting(version) }
-    })
-
-    @admit(map, version, region, overloads)
-  }
-
-  group
-}
-
-fn Axis.groups_of(self, map: GroupMap, types: [TypeId]) -> List<Size> {
-  types.map(id => Size(map.get(id, @column)))
-}
-
-// Returns the number of the version to run, given each argument's type by its position.
-pub inline fn DispatchTable.choose(
+// Returns the number of the version to run. Given a constant `arity`, it has no loop.
+pub inline fn DispatchTable.choose<Argument>(
   self,
   map: GroupMap,
   arity: Size,
-  type_at: fn(Int) -> TypeId,
+  arguments: [Argument],
+  type_of: fn(Argument) -> TypeId,
 ) -> u32? {
+  proved require arity == @arity() and arity == arguments.size
+
+  claim number_of(result) == @answer(map, arguments.map(type_of))
+  claim if @has_columns(map) { is_call(arguments.map(type_of), arity, map.type_count) }
   claim never allocates
 
   var at = 0
   axes = @axes[..arity]
   for position in 0..arity {
-    at += map.get(type_at(position), axes[position].column) * axes[position].stride
+    invariant at == layout_of(@axes).offset(cell_of(@axes, map, arguments.map(type_of)), position)
+    invariant if @has_columns(map) {
+      every done in 0..position { Int(type_of(arguments[done])) < map.type_count }
+    }
+
+    proof unfold layout_of(@axes).offset(cell_of(@axes, map, arguments.map(type_of)), position + 1)
+    at += map.get(type_of(arguments[position]), axes[position].column) * axes[position].stride
   }
 
   @cells.get(at)
+}
+
+// The version in the call's cell, or -1.
+pub spec fn DispatchTable.answer(self, map: GroupMap, call: [TypeId]) -> Int {
+  opaque
+
+  @choice(cell_of(@axes, map, call))
 }
 
 pub inline fn DispatchTable.prefetch(self) { @cells.prefetch() }

@@ -23,7 +23,7 @@ fn Built.cells(self) -> List<u32> {
 }
 
 fn Built.choice(self, call: [TypeId]) -> List<TypeId>? {
-  @choices.signature(try @choices.choose(@map, call.size, position => call[position]))
+  @choices.signature(try @choices.choose(@map, call.size, call, id => id))
 }
 
 fn Built.rivals(self, call: [TypeId]) -> List<List<TypeId>> {

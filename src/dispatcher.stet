@@ -2,9 +2,16 @@
 //
 // An id only has a meaning in the dispatcher that it came from. Another one panics if the id is out
 // of its range, and otherwise takes it for one of its own.
-import ./dispatch_table { CellLimit, DispatchTable, Placement, most_cells }
+part proofs/dispatcher
+
+import ./rules { are_distinct, are_signatures, are_sorted, is_call }
+import ./dispatch_table {
+  CellLimit, DispatchTable, Placement, most_cells, newest_parents, other_is_avoided,
+  other_is_spared, placement_is_kept, right_is_kept, type_follows_first, type_is_awaited,
+  types_have_groups,
+}
 import ./failures { Ambiguous, DuplicateVersion, NoVersion, Signature, TableTooLarge, WrongArity }
-import ./group_map { GroupMap }
+import ./group_map { Column, GroupMap }
 import ./hierarchy { Hierarchy, TypeId }
 
 pub type FunctionId = distinct u32
@@ -20,6 +27,14 @@ pub type Dispatcher<Body: Owned> {
   map: GroupMap,
   functions: List<Function<Body>>,
   max_cells: CellLimit,
+}
+  // Every table has the right groups and choices, however its types and versions were added.
+  claim @map.type_count == @hierarchy.types.size
+  claim every function in @functions { function.is_right(@hierarchy, @map) }
+  claim share_no_columns(@functions)
+
+spec fn Function.is_right(self, hierarchy: Hierarchy, map: GroupMap) -> Bool {
+  @choices.is_right(hierarchy, map) and @bodies.size == @choices.version_count
 }
 
 // A table has a cell of up to four bytes for each combination of groups, so a few versions with
@@ -38,29 +53,60 @@ pub fn Dispatcher.add_type(edit self, name: Str, parents: [TypeId] = []) -> Type
 
   // With one parent, it has that parent's groups everywhere.
   placements = if parents.size == 1 { [] } else { @place_type(parents) }
+  prove are_placed(@functions, @map, parents, placements, @functions.size)
   id = @hierarchy.add(name, parents)
   @map.add_type(parents.first())
-  for (function, placement) in placements {
-    @functions[function].choices.add_type(@hierarchy, edit @map, placement)
+  proof placed_await_type(old self, @hierarchy, @map, parents, placements)
+  take_in_type(edit @functions, @hierarchy, edit @map, placements)
+  id
+}
+
+fn take_in_type<Body: Owned>(
+  edit functions: [Function<Body>],
+  hierarchy: Hierarchy,
+  edit map: GroupMap,
+  placements: [(Int, Placement)],
+) {
+  proved require await_type(functions, hierarchy, map, placements, 0)
+    and share_no_columns(functions)
+
+  claim map.type_count == old map.type_count and share_no_columns(functions)
+  claim every at, function in functions {
+    function.choices.is_right(hierarchy, map) and function.has_versions_of((old functions)[at])
   }
 
-  id
+  for done, (function, placement) in placements {
+    invariant await_type(functions, hierarchy, map, placements, done)
+    invariant map.type_count == old map.type_count and share_no_columns(functions)
+    invariant every at, other in functions { other.has_versions_of((old functions)[at]) }
+
+    spec (before, map_before) = (functions, map)
+    proof unfold await_type(functions, hierarchy, map, placements, done)
+    functions[function].choices.add_type(hierarchy, edit map, placement)
+    proof type_taken_in(before, map_before, functions, map, hierarchy, placements, done)
+  }
 }
 
 // Places a new type in each function where it might not have the groups of its first parent.
 fn Dispatcher.place_type(self, parents: [TypeId]) -> List<(Int, Placement)> {
-  root = parents.first().map(parent => @hierarchy.types[parent].root)
+  proved require every parent in parents { @has_type(parent) }
+
+  claim if succeeds {
+    are_placed(@functions, @map, parents, result, @functions.size)
+  }
+
   var placements = List<(Int, Placement)>()
   for at, function in @functions {
-    if root is some(top)
-        and parents[1..].all(other => function.choices.treats_alike(@map, top, other)) {
-      continue
-    }
+    invariant are_placed(@functions, @map, parents, placements, at)
 
+    if function.choices.only_needs_first(@hierarchy, @map, parents) { continue }
+
+    proof types_have_groups(function.choices, @hierarchy, @map, parents)
     placement = function.choices.place_type(@map, parents, @max_cells) catch _ {
       fail TableTooLarge { function: function.name, max_cells: @max_cells }
     }
 
+    proof placement_added(@functions, @map, parents, placements, at, placement)
     placements.push((at, placement))
   }
 
@@ -71,6 +117,15 @@ fn Dispatcher.place_type(self, parents: [TypeId]) -> List<(Int, Placement)> {
 pub fn Dispatcher.add_function(edit self, name: Str, arity: u8) -> FunctionId {
   id = FunctionId(@functions.size)
   choices = DispatchTable(@hierarchy, edit @map, arity)
+  prove every other in @functions {
+    other.is_right(@hierarchy, @map)
+      and choices.is_apart(other.choices)
+      and other.choices.is_apart(choices)
+  } by {
+    other_is_avoided(choices, old @map, @map, other.choices)
+    right_is_kept(other.choices, @hierarchy, old @map, @map)
+  }
+
   @functions.push(Function { name, choices, bodies: [] })
   id
 }
@@ -79,6 +134,7 @@ pub fn Dispatcher.add_function(edit self, name: Str, arity: u8) -> FunctionId {
 pub fn Dispatcher.add_version(edit self, function: FunctionId, signature: [TypeId], take body: Body)
     fails DuplicateVersion | TableTooLarge | WrongArity {
   claim if fails { identical(self, old self) }
+  claim @differs_only_in(function, old self)
 
   @add_versions(function, [Version { signature, body }])
 }
@@ -89,24 +145,107 @@ pub fn Dispatcher.add_versions(edit self, function: FunctionId, take versions: L
   require versions.all(version => version.signature.all(id => @has_type(id)))
 
   claim if fails { identical(self, old self) }
-  claim identical(@hierarchy, old @hierarchy) and @functions.size == old @functions.size
-  claim every other in 0..@functions.size {
-    other == Int(function) or identical(@functions[other], (old @functions)[other])
+  claim @differs_only_in(function, old self)
+
+  @check_versions(function, versions)
+  @functions[Int(function)].add_versions(@hierarchy, edit @map, versions, @max_cells) catch _ {
+    fail TableTooLarge { function: @functions[Int(function)].name, max_cells: @max_cells }
   }
 
-  for version in versions { @check_arity(function, version.signature.size) }
-  versions.sort_with((a, b) => a.signature < b.signature)
+  proof others_are_spared(old @functions, old @map, @functions, @map, @hierarchy, Int(function))
+}
+
+// The types are the same. So is every other function's table: its versions, its cells, and the
+// group that each type has in each position.
+pub spec fn Dispatcher.differs_only_in(
+  self,
+  function: FunctionId,
+  before: Dispatcher<Body>,
+) -> Bool {
+  identical(@hierarchy, before.hierarchy)
+    and @max_cells == before.max_cells
+    and @functions.size == before.functions.size
+    and every at, other in @functions {
+      at == Int(function)
+        or (identical(other, before.functions[at])
+          and other.choices.has_same_groups(@map, before.map))
+    }
+}
+
+fn Dispatcher.check_versions(self, function: FunctionId, versions: [Version<Body>])
+    fails DuplicateVersion | WrongArity {
+  require @has_function(function)
+
+  claim (fails WrongArity) == not @have_arity(function, versions)
+  claim (fails DuplicateVersion)
+    == (@have_arity(function, versions) and not @are_new(function, versions))
+
   for at, version in versions {
-    is_repeated = at > 0 and versions[at - 1].signature == version.signature
-    if is_repeated or @function(function).choices.has_signature(@map, version.signature) {
-      fail DuplicateVersion { signature: @describe(function, version.signature) }
+    invariant every done in 0..at {
+      versions[done].signature.size == @function(function).choices.arity()
+    }
+
+    @check_arity(function, version.signature.size)
+  }
+
+  spec signatures = signatures_of(versions)
+  order = sorted_order(versions.map(version => version.signature[..]))
+  prove is_order(order, signatures)
+  for at, next in order {
+    invariant every done in 1..at { signatures[order[done - 1]] != signatures[order[done]] }
+    invariant every done in 0..at {
+      not @function(function).has_signature(signatures[order[done]])
+    }
+
+    signature = versions[next].signature[..]
+    is_repeated = at > 0 and versions[order[at - 1]].signature == signature
+    if is_repeated or @function(function).choices.has_signature(@map, signature) {
+      fail DuplicateVersion { signature: @describe(function, signature) }
     }
   }
 
-  edit changed = @functions[Int(function)]
-  changed.add_versions(@hierarchy, edit @map, versions, @max_cells) catch _ {
-    fail TableTooLarge { function: changed.name, max_cells: @max_cells }
+  proof neighbors_differ(order, signatures)
+}
+
+pub spec fn Dispatcher.have_arity(self, function: FunctionId, versions: [Version<Body>]) -> Bool {
+  @functions.get(Int(function)) is some(called)
+    and every version in versions { version.signature.size == called.choices.arity() }
+}
+
+// No two of the versions have the same signature, and the function has none of those yet.
+pub spec fn Dispatcher.are_new(self, function: FunctionId, versions: [Version<Body>]) -> Bool {
+  are_distinct(signatures_of(versions))
+    and @functions.get(Int(function)) is some(called)
+    and every signature in signatures_of(versions) { not called.has_signature(signature) }
+}
+
+spec fn Function.has_signature(self, signature: [TypeId]) -> Bool {
+  any other in @choices.all_signatures() { other == signature }
+}
+
+spec fn Function.has_version(self, signature: [TypeId], body: Body) -> Bool {
+  has_pair(@choices.all_signatures(), @bodies, signature, body)
+}
+
+// It has the versions that it had, and the added ones, and no others.
+spec fn Function.has_gained(self, before: Function<Body>, added: [Version<Body>]) -> Bool {
+  opaque
+
+  every version: Version<Body> {
+    @has_version(version.signature, version.body)
+      == (before.has_version(version.signature, version.body)
+        or any other in added { identical(other, version) })
   }
+}
+
+// Returns the signatures' positions, from the least signature's to the greatest's.
+fn sorted_order(signatures: [[TypeId]]) -> List<Int> {
+  claim is_order(result, signatures)
+
+  var order = List.filled_by(signatures.size, at => at)
+  prove every at in 0..signatures.size { order[at] == at and order.has(at) }
+  order.sort_with((a, b) => signatures[a] < signatures[b])
+  order
 }
 
 fn Function.add_versions(
@@ -116,25 +255,91 @@ fn Function.add_versions(
   take versions: List<Version<Body>>,
   max_cells: CellLimit,
 ) {
+  proved require @is_right(hierarchy, map) and @can_take(versions, map.type_count)
+
+  claim if fails { identical(self, old self) and identical(map, old map) }
+  claim if succeeds { @has_taken(versions, hierarchy, map, old self, old map) }
+
   // A first version often names the root, and then a rebuild is quicker.
-  if versions.size <= 1 and not @bodies.is_empty() {
-    version = versions.pop() else return
-    @choices.add_version(hierarchy, edit map, version.signature, max_cells)
-    @bodies.push(take version.body)
-    return
+  if versions.size > 1 or @bodies.is_empty() {
+    return @rebuild(hierarchy, edit map, versions, max_cells)
   }
 
-  signatures = List.filled_by(@bodies.size, version => copy @choices.signature(version))
-    + versions.map(version => copy version.signature)
-  @choices.rebuild(hierarchy, edit map, signatures.sorted(), max_cells)
+  spec added = versions
+  if versions.pop() is some(version) {
+    prove signatures_of(added) == [version.signature]
+    @choices.add_version(hierarchy, edit map, version.signature, max_cells)
+    @bodies.push(take version.body)
+  }
 
-  // That has numbered the versions in the order of their signatures.
-  for version in take versions { @bodies.push(version.body) }
-  var numbered = List<(Int, Body)>()
-  bodies = @bodies.take()
-  for at, body in take bodies { numbered.push((at, body)) }
-  numbered.sort_with((a, b) => signatures[a.0] < signatures[b.0])
-  for (_, body) in take numbered { @bodies.push(body) }
+  proof versions_appended(old self, added)
+  prove @choices.all_signatures() == (old @choices).all_signatures() + signatures_of(added)
+  prove identical(@bodies, old @bodies + bodies_of(added))
+}
+
+// This numbers the versions in the order of their signatures.
+fn Function.rebuild(
+  edit self,
+  hierarchy: Hierarchy,
+  edit map: GroupMap,
+  take versions: List<Version<Body>>,
+  max_cells: CellLimit,
+) {
+  proved require @is_right(hierarchy, map) and @can_take(versions, map.type_count)
+
+  claim if fails { identical(self, old self) and identical(map, old map) }
+  claim if succeeds { @has_taken(versions, hierarchy, map, old self, old map) }
+
+  spec added = versions
+  signatures = List.filled_by(@bodies.size, version => @choices.signature(version))
+    + versions.map(version => version.signature[..])
+  spec all = @choices.all_signatures() + signatures_of(added)
+  prove signatures == all
+  order = sorted_order(signatures)
+  sorted = order.map(at => copy signatures[at])
+  proof signatures_joined(self, added, map.type_count)
+  proof signatures_sorted(all, order, sorted, @choices.arity(), map.type_count)
+  @choices.rebuild(hierarchy, edit map, sorted, max_cells)
+
+  for at, version in take versions {
+    invariant identical(@bodies, old @bodies + bodies_of(added)[..at])
+
+    @bodies.push(version.body)
+  }
+
+  spec unsorted = old @bodies + bodies_of(added)
+  prove identical(@bodies, unsorted)
+  @bodies = reordered(@bodies.take(), order)
+  proof versions_appended(old self, added)
+  proof pairs_reordered(all, unsorted, order, @choices.all_signatures(), @bodies)
+}
+
+fn reordered<Body: Owned>(take bodies: List<Body>, order: [Int]) -> List<Body> {
+  claim result.size == order.size
+  claim every at, source in order {
+    0 <= source < bodies.size and identical(result[at], bodies[source])
+  }
+
+  spec all = bodies
+  var waiting = List<Body?>(), placed = List<Body>()
+  for at, body in take bodies {
+    invariant waiting.size == at
+      and every done, held in waiting { held is not some(kept) or identical(kept, all[done]) }
+
+    waiting.push(some(body))
+  }
+
+  for at, source in order {
+    invariant waiting.size == all.size
+      and every other, held in waiting { held is not some(kept) or identical(kept, all[other]) }
+    invariant placed.size == at and every done in 0..at {
+      0 <= order[done] < all.size and identical(placed[done], all[order[done]])
+    }
+
+    placed.push(waiting[source].take() else panic("an order has each position once"))
+  }
+
+  placed
 }
 
 // Returns the body of the most specific version that accepts these types, or fails and says why
@@ -160,9 +365,9 @@ pub inline fn Dispatcher.select_by<Body: Owned, Argument>(
 
   // The usual arities get lookups with no loop.
   chosen = match arguments.size {
-    1 => called.choices.choose(@map, 1, position => type_of(arguments[position]))
-    2 => called.choices.choose(@map, 2, position => type_of(arguments[position]))
-    else => called.choices.choose(@map, arguments.size, position => type_of(arguments[position]))
+    1 => called.choices.choose(@map, 1, arguments, type_of)
+    2 => called.choices.choose(@map, 2, arguments, type_of)
+    else => called.choices.choose(@map, arguments.size, arguments, type_of)
   }
 
   if chosen is some(version) { return called.bodies[version] }
@@ -174,16 +379,12 @@ pub inline fn Dispatcher.select_by<Body: Owned, Argument>(
 }
 
 // For a caller that knows the function's arity. Given a constant, the lookup has no loop.
-internal inline fn Dispatcher.find(
-  self,
-  function: FunctionId,
-  arity: Size,
-  type_at: fn(Int) -> TypeId,
-) -> read Body? {
+internal inline fn Dispatcher.find(self, function: FunctionId, types: [TypeId]) -> read Body? {
   from self
+  require types.size == @function(function).choices.arity()
 
   called = @function(function)
-  called.bodies[try called.choices.choose(@map, arity, type_at)]
+  called.bodies[try called.choices.choose(@map, types.size, types, id => id)]
 }
 
 // Most functions' cells and bodies are small, so they can be on their way while the groups are

@@ -402,7 +402,7 @@ fn pass_many(code: [Op], count: u8, first_slot: Int, edit payloads: [Int], edit 
 }
 
 inline fn find(routines: Dispatcher<Entry>, call: Op, passed: [TypeId]) -> Entry {
-  routines.find(FunctionId(call.id()), passed.size, at => passed[at]) else fail Pause.no_choice
+  routines.find(FunctionId(call.id()), passed) else fail Pause.no_choice
 }
 
 // A loop here wouldn't be unrolled.

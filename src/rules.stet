@@ -28,6 +28,10 @@ pub spec fn Overloads.is_choice(self, version: Int, call: [TypeId]) -> Bool {
   }
 }
 
+pub spec fn Overloads.has_choice(self, call: [TypeId]) -> Bool {
+  any version in 0..@signatures.size { @is_choice(version, call) }
+}
+
 // The version applies, and no other that does is more specific.
 pub spec fn Overloads.is_rival(self, version: Int, call: [TypeId]) -> Bool {
   @applies(version, call) and every other in 0..@signatures.size {

@@ -1,0 +1,701 @@
+// Why a table stays right when a type is added, and while other tables change the map.
+part of dispatch_table
+
+pub spec fn DispatchTable.is_apart(self, other: DispatchTable) -> Bool {
+  opaque
+
+  every axis in other.axes { @avoids(axis.column) }
+}
+
+pub proof fn other_is_spared(
+  before: DispatchTable,
+  map_before: GroupMap,
+  after: DispatchTable,
+  map: GroupMap,
+  other: DispatchTable,
+) {
+  require after.spares_others(map, before, map_before),
+    before.is_apart(other),
+    other.has_columns(map_before)
+  claim other.has_same_groups(map, map_before) and after.is_apart(other) and other.is_apart(after)
+
+  unfold after.spares_others(map, before, map_before)
+  unfold before.is_apart(other)
+  prove every axis in other.axes {
+    map.keeps(map_before, axis.column) and after.avoids(axis.column)
+  }
+}
+
+pub proof fn other_is_avoided(
+  added: DispatchTable,
+  map_before: GroupMap,
+  map: GroupMap,
+  other: DispatchTable,
+) {
+  require every column: Column {
+    if map_before.has(column) { map.keeps(map_before, column) and added.avoids(column) }
+  }
+
+  require other.has_columns(map_before)
+  claim other.has_same_groups(map, map_before) and added.is_apart(other) and other.is_apart(added)
+
+  prove every axis in other.axes {
+    map.keeps(map_before, axis.column) and added.avoids(axis.column)
+  }
+}
+
+proof fn groups_are_kept(choices: DispatchTable, before: GroupMap, map: GroupMap) {
+  require choices.has_same_groups(map, before),
+    choices.has_columns(before),
+    before.type_count <= map.type_count
+  claim choices.has_columns(map)
+  claim every axis in choices.axes {
+    map.groups(axis.column)[..before.type_count] == before.groups(axis.column)
+  }
+
+  claim if before.type_count == map.type_count {
+    every axis in choices.axes { map.groups(axis.column) == before.groups(axis.column) }
+  }
+
+  unfold choices.has_columns(before)
+}
+
+pub proof fn right_is_kept(
+  choices: DispatchTable,
+  hierarchy: Hierarchy,
+  before: GroupMap,
+  map: GroupMap,
+) {
+  require choices.has_same_groups(map, before),
+    choices.has_columns(before),
+    map.type_count == before.type_count
+  claim if choices.is_right(hierarchy, before) { choices.is_right(hierarchy, map) }
+  claim if choices.awaits_type(hierarchy, before) { choices.awaits_type(hierarchy, map) }
+
+  groups_are_kept(choices, before, map)
+  unfold choices.is_right(hierarchy, before)
+  unfold choices.awaits_type(hierarchy, before)
+}
+
+// The table is right for all but the newest type.
+pub spec fn DispatchTable.awaits_type(self, hierarchy: Hierarchy, map: GroupMap) -> Bool {
+  opaque
+
+  claim if result {
+    @has_columns(map) and map.type_count == hierarchy.types.size and map.type_count > 0
+  }
+
+  overloads = @overloads(hierarchy)
+  map.type_count == hierarchy.types.size
+    and map.type_count > 0
+    and @has_columns(map)
+    and @has_signatures(map.type_count - 1)
+    and @is_laid_out()
+    and (every position, axis in @axes { axis.lacks_last(overloads, position, map) })
+    and @has_choices(overloads, no_version)
+}
+
+pub spec fn newest_parents(hierarchy: Hierarchy) -> [TypeId] {
+  if hierarchy.types.last() is some(info) { info.parents } else { [] }
+}
+
+pub proof fn type_is_awaited(
+  choices: DispatchTable,
+  before: Hierarchy,
+  map_before: GroupMap,
+  hierarchy: Hierarchy,
+  map: GroupMap,
+) {
+  require choices.is_right(before, map_before), hierarchy.extends(before, newest_parents(hierarchy))
+  require choices.has_same_groups(map, map_before), map.type_count == hierarchy.types.size
+  claim choices.awaits_type(hierarchy, map)
+
+  (axes, older, overloads) = (choices.axes, choices.overloads(before), choices.overloads(hierarchy))
+  groups_are_kept(choices, map_before, map)
+  unfold choices.is_right(before, map_before)
+  prove every position, axis in axes { axis.lacks_last(overloads, position, map) } by {
+    prove overloads.named(position) == older.named(position)
+    grouping_stays(
+      axis.groups,
+      before,
+      hierarchy,
+      older.named(position),
+      map_before.groups(axis.column),
+    )
+  }
+
+  prove every a in 0..choices.version_count {
+    every b in 0..choices.version_count { overloads.beats(a, b) == older.beats(a, b) }
+  } by {
+    specific_stays(before, hierarchy, older.signatures[a], older.signatures[b])
+  }
+
+  prove every cell: List<Int> {
+    if is_cell(axes, cell) {
+      is_best(axes, overloads, cell, no_version, choices.choice(cell))
+    }
+  } by {
+    choice_is_best(choices, older, no_version, cell)
+    same_best(
+      axes,
+      older,
+      cell,
+      no_version,
+      axes,
+      overloads,
+      cell,
+      no_version,
+      choices.choice(cell),
+    )
+  }
+
+  prove choices.has_choices(overloads, no_version)
+}
+
+// Placing the type
+
+spec fn groups_at(group_of: [Int], types: [TypeId]) -> [Size] {
+  opaque
+
+  claim result.size == types.size
+  claim every at, id in types {
+    if group_of.get(Int(id)) is some(group) and 0 <= group < 1 << 32 { result[at] == group }
+  }
+
+  types.map(id => if group_of.get(Int(id)) is some(group) and 0 <= group < 1 << 32 {
+    Size(group)
+  } else {
+    Size(0)
+  })
+}
+
+spec fn Axis.is_placed(self, map: GroupMap, parents: [TypeId], found: Size?) -> Bool {
+  @groups.is_found(found, groups_at(map.groups(@column), parents))
+}
+
+pub spec fn DispatchTable.is_placed(
+  self,
+  map: GroupMap,
+  parents: [TypeId],
+  placement: Placement,
+) -> Bool {
+  opaque
+
+  claim if result { placement.groups.size == @axes.size }
+
+  placement.groups.size == @axes.size
+    and every at, axis in @axes { axis.is_placed(map, parents, placement.groups[at]) }
+}
+
+pub proof fn placement_is_kept(
+  choices: DispatchTable,
+  before: GroupMap,
+  map: GroupMap,
+  parents: [TypeId],
+  placement: Placement,
+) {
+  require choices.has_same_groups(map, before), choices.is_placed(before, parents, placement)
+  require before.type_count <= map.type_count,
+    every parent in parents { Int(parent) < before.type_count }
+  claim choices.is_placed(map, parents, placement)
+
+  prove every axis in choices.axes {
+    groups_at(map.groups(axis.column), parents) == groups_at(before.groups(axis.column), parents)
+  }
+
+  unfold choices.is_placed(before, parents, placement)
+}
+
+pub spec fn DispatchTable.has_groups_for(self, map: GroupMap, types: [TypeId]) -> Bool {
+  every axis in @axes {
+    map.has(axis.column)
+      and every group in groups_at(map.groups(axis.column), types) { group < axis.groups.count() }
+  }
+}
+
+pub proof fn types_have_groups(
+  choices: DispatchTable,
+  hierarchy: Hierarchy,
+  map: GroupMap,
+  types: [TypeId],
+) {
+  require choices.is_right(hierarchy, map), every id in types { hierarchy.has(id) }
+  claim choices.has_groups_for(map, types)
+
+  groups_exist(choices, hierarchy, map)
+}
+
+// In every position, the first parent's group has all of the others' candidates.
+pub spec fn DispatchTable.follows_first(self, map: GroupMap, parents: [TypeId]) -> Bool {
+  opaque
+
+  claim if parents.size == 1 { result }
+  claim if result { parents.size > 0 }
+
+  parents.size > 0 and every axis in @axes {
+    every parent in parents { axis.covers(map, parents[0], parent) }
+  }
+}
+
+spec fn Axis.covers(self, map: GroupMap, id: TypeId, other: TypeId) -> Bool {
+  every version: Size {
+    if @groups.has(map.group(Int(other), @column), version) {
+      @groups.has(map.group(Int(id), @column), version)
+    }
+  }
+}
+
+proof fn root_adds_nothing(
+  choices: DispatchTable,
+  hierarchy: Hierarchy,
+  map: GroupMap,
+  parents: [TypeId],
+) {
+  spec first = parents[0]
+  spec root = hierarchy.types[first].root
+
+  require choices.is_right(hierarchy, map), parents.size > 0, hierarchy.has(first)
+  require every at in 1..parents.size { choices.treats_alike(map, root, parents[at]) }
+
+  claim choices.follows_first(map, parents)
+
+  overloads = choices.overloads(hierarchy)
+  under_its_root(hierarchy, Int(first))
+  prove every position, axis in choices.axes { axis.covers(map, first, root) } by {
+    prove axis.is_right(overloads, position, map) by { unfold choices.is_right(hierarchy, map) }
+    group_of_known(axis, overloads, position, map, Int(first))
+    group_of_known(axis, overloads, position, map, Int(root))
+    prove every top in overloads.named(position) {
+      if hierarchy.is_under(Int(root), Int(top)) { hierarchy.is_under(Int(first), Int(top)) }
+    } by {
+      under_is_transitive(hierarchy, Int(first), Int(root), Int(top))
+    }
+  }
+}
+
+pub proof fn type_follows_first(
+  choices: DispatchTable,
+  map_before: GroupMap,
+  hierarchy: Hierarchy,
+  map: GroupMap,
+) {
+  spec parents = newest_parents(hierarchy)
+  spec id = map_before.type_count
+
+  require choices.awaits_type(hierarchy, map), choices.follows_first(map_before, parents)
+  require choices.has_same_groups(map, map_before),
+    choices.has_columns(map_before),
+    map.type_count == id + 1
+  require every column: Column {
+    if map_before.has(column) {
+      map.group(id, column) == map_before.group(Int(parents[0]), column)
+    }
+  }
+
+  claim choices.is_right(hierarchy, map)
+
+  overloads = choices.overloads(hierarchy)
+  unfold choices.awaits_type(hierarchy, map)
+  prove every position, axis in choices.axes { axis.is_right(overloads, position, map) } by {
+    prove every parent in parents {
+      map.group(Int(parent), axis.column) == map_before.group(Int(parent), axis.column)
+    }
+
+    prove every parent in parents { axis.covers(map, parents[0], parent) } by {
+      unfold choices.follows_first(map_before, parents)
+    }
+
+    axis_follows_first(axis, overloads, position, map, choices.axes.size)
+  }
+
+  prove choices.has_signatures(map.type_count)
+}
+
+proof fn axis_follows_first(
+  axis: Axis,
+  overloads: Overloads,
+  position: Size,
+  map: GroupMap,
+  arity: Int,
+) {
+  spec parents = newest_parents(overloads.hierarchy)
+  spec id = map.type_count - 1
+
+  require axis.lacks_last(overloads, position, map),
+    map.type_count == overloads.hierarchy.types.size
+  require position < arity, are_signatures(overloads.signatures, arity, id)
+  require parents.size > 0, every parent in parents { axis.covers(map, parents[0], parent) }
+  require map.group(id, axis.column) == map.group(Int(parents[0]), axis.column)
+
+  claim axis.is_right(overloads, position, map)
+
+  all = map.groups(axis.column)
+  parent_groups = groups_at(all, parents)
+  older_types_have_groups(axis, overloads, position, map, arity)
+  prove every at, parent in parents { parent_groups[at] == map.group(Int(parent), axis.column) }
+  prove axis.groups.unites(parent_groups[0], parent_groups)
+  late_type_joins(
+    axis.groups,
+    axis.groups,
+    overloads.hierarchy,
+    overloads.named(position),
+    all[..id],
+    parent_groups,
+    parent_groups[0],
+  )
+  prove all == all[..id] + [Int(parent_groups[0])]
+}
+
+// Each version names a type that has one of these groups, and the groups have no other versions.
+spec fn Axis.is_closed(self, overloads: Overloads, position: Int, map: GroupMap) -> Bool {
+  @groups.version_count == overloads.signatures.size
+    and (every named in overloads.named(position) {
+      map.group(Int(named), @column) < @groups.count()
+    })
+    and every group in 0..@groups.count() {
+      every version: Size {
+        if @groups.has(group, version) { version < @groups.version_count }
+      }
+    }
+}
+
+proof fn older_types_have_groups(
+  axis: Axis,
+  overloads: Overloads,
+  position: Size,
+  map: GroupMap,
+  arity: Int,
+) {
+  spec id = map.type_count - 1
+  spec parents = newest_parents(overloads.hierarchy)
+  spec known = map.groups(axis.column)[..id]
+  spec parent_groups = groups_at(map.groups(axis.column), parents)
+
+  require axis.lacks_last(overloads, position, map),
+    map.type_count == overloads.hierarchy.types.size
+  require position < arity, are_signatures(overloads.signatures, arity, id)
+
+  claim every top in overloads.named(position) { Int(top) < id }
+  claim are_groups_of(parent_groups, parents, known)
+    and every group in parent_groups { group < axis.groups.count() }
+  claim axis.is_closed(overloads, position, map)
+
+  prove every older in 0..id { map.group(older, axis.column) < axis.groups.count() } by {
+    group_of_known(axis, overloads, position, map, older)
+  }
+
+  only_versions(axis.groups, overloads.hierarchy, overloads.named(position), known)
+}
+
+// Adding its group
+
+// Neither a column nor a count of founders has any say in a choice.
+proof fn choices_stay(before: DispatchTable, after: DispatchTable, overloads: Overloads) {
+  require before.is_laid_out(),
+    before.has_choices(overloads, no_version),
+    overloads.signatures.size <= 1 << 56
+  require identical(after.cells, before.cells), after.axes.size == before.axes.size
+  require every at, axis in after.axes {
+    axis.stride == before.axes[at].stride
+      and axis.capacity == before.axes[at].capacity
+      and axis.groups.count() == before.axes[at].groups.count()
+      and axis.groups.keeps_sets(before.axes[at].groups)
+  }
+
+  claim after.is_laid_out() and after.has_choices(overloads, no_version)
+
+  prove layout_of(after.axes) == layout_of(before.axes)
+  prove every cell: List<Int> {
+    if is_cell(after.axes, cell) {
+      is_best(after.axes, overloads, cell, no_version, after.choice(cell))
+    }
+  } by {
+    unfold is_cell(after.axes, cell)
+    prove is_cell(before.axes, cell)
+    choice_is_best(before, overloads, no_version, cell)
+    same_sets(before.axes, after.axes, cell)
+    same_best(
+      before.axes,
+      overloads,
+      cell,
+      no_version,
+      after.axes,
+      overloads,
+      cell,
+      no_version,
+      before.choice(cell),
+    )
+  }
+}
+
+proof fn same_sets(before: [Axis], after: [Axis], cell: [Int]) {
+  require before.size == cell.size, after.size == cell.size
+  require every at, group in cell { after[at].groups.set(group) == before[at].groups.set(group) }
+  claim every version: Size {
+    accepts(after, cell, version) == accepts(before, cell, version)
+  } by {
+    unfold accepts(after, cell, version)
+    unfold accepts(before, cell, version)
+  }
+}
+
+spec fn DispatchTable.can_add_group(
+  self,
+  overloads: Overloads,
+  map: GroupMap,
+  position: Size,
+) -> Bool {
+  position < @axes.size
+    and @is_laid_out()
+    and @has_choices(overloads, no_version)
+    and @knows_order(overloads, map)
+    and @axes[position].is_closed(overloads, position, map)
+}
+
+spec fn DispatchTable.has_new_group(
+  self,
+  first: DispatchTable,
+  overloads: Overloads,
+  position: Size,
+) -> Bool {
+  position < @axes.size
+    and @is_laid_out()
+    and @has_versions_of(first)
+    and @has_choices(overloads, no_version)
+    and @differs_only_at(first, position)
+    and @axes[position].column == first.axes[position].column
+    and @axes[position].groups.has_new_group(first.axes[position].groups)
+}
+
+proof fn cell_was_copied(
+  first: DispatchTable,
+  roomy: DispatchTable,
+  after: DispatchTable,
+  overloads: Overloads,
+  position: Size,
+  source: Size?,
+  cell: [Int],
+) {
+  spec groups = first.axes[position].groups
+
+  require position < first.axes.size,
+    after.differs_only_at(first, position),
+    is_cell(after.axes, cell)
+  require first.has_choices(overloads, no_version), overloads.signatures.size <= 1 << 56
+  require after.axes[position].groups.has_new_group(groups),
+    source is not some(group) or group < groups.count()
+  require every version: Size {
+    after.axes[position].groups.has(groups.count(), version)
+      == (source is some(group) and groups.has(group, version))
+  }
+
+  require every other: List<Int> {
+    if is_cell(first.axes, other) { roomy.choice(other) == first.choice(other) }
+  }
+
+  require after.choice(cell)
+    == if cell[position] == groups.count() {
+      roomy.choice_with(cell, position, source)
+    } else {
+      roomy.choice(cell)
+    }
+
+  claim is_best(after.axes, overloads, cell, no_version, after.choice(cell))
+
+  unfold is_cell(after.axes, cell)
+  if cell[position] < groups.count() {
+    prove cell.with_item_at(position, cell[position]) == cell and is_cell(first.axes, cell)
+    choice_inherited(first, after, overloads, no_version, cell, position, cell[position])
+  } else {
+    if source is some(group) {
+      prove is_cell(first.axes, cell.with_item_at(position, group))
+      choice_inherited(first, after, overloads, no_version, cell, position, group)
+    } else {
+      prove every version: Size { not accepts(after.axes, cell, version) }
+    }
+  }
+}
+
+proof fn order_stays(
+  first: DispatchTable,
+  after: DispatchTable,
+  overloads: Overloads,
+  map: GroupMap,
+  position: Size,
+) {
+  require first.can_add_group(overloads, map, position), after.differs_only_at(first, position)
+  require after.axes[position].column == first.axes[position].column,
+    after.axes[position].groups.keeps_sets(first.axes[position].groups)
+  claim show_order(after.axes, overloads, map)
+
+  prove every version, signature in overloads.signatures {
+    every other in 0..overloads.signatures.size {
+      accepts(after.axes, cell_of(after.axes, map, signature), other)
+        == overloads.beats(version, other)
+    }
+  } by {
+    cell = cell_of(first.axes, map, signature)
+    prove cell_of(after.axes, map, signature) == cell
+    prove cell[position]
+      == map.group(Int(overloads.named(position)[version]), first.axes[position].column)
+    same_sets(first.axes, after.axes, cell)
+    order_is_known(first, overloads, map, version)
+  }
+}
+
+spec fn is_slab_region(
+  axes: [Axis],
+  region: [List<Size>],
+  position: Int,
+  group: Size,
+  version: Int,
+) -> Bool {
+  region.size <= axes.size and every at, groups in region {
+    if at == position { groups == [group] } else { are_accepting(axes[at].groups, groups, version) }
+  }
+}
+
+// The last group in this position has gained the version, and no cell has changed yet.
+spec fn DispatchTable.has_new_candidate(
+  self,
+  before: DispatchTable,
+  position: Size,
+  version: Size,
+  region: [List<Size>],
+) -> Bool {
+  require position < before.axes.size
+
+  groups = before.axes[position].groups
+  last = groups.count() - 1
+  last >= 0
+    and @differs_only_at(before, position)
+    and identical(@cells, before.cells)
+    and layout_of(@axes) == layout_of(before.axes)
+    and @axes[position].groups.count() == groups.count()
+    and not groups.has(last, version)
+    and (every group in 0..last { @axes[position].groups.set(group) == groups.set(group) })
+    and (every other: Size {
+      @axes[position].groups.has(last, other) == (other == version or groups.has(last, other))
+    })
+    and region.size == @axes.size
+    and is_slab_region(@axes, region, position, last, version)
+}
+
+proof fn cell_gains_candidate(
+  before: DispatchTable,
+  after: DispatchTable,
+  overloads: Overloads,
+  position: Size,
+  version: Size,
+  region: [List<Size>],
+  cell: [Int],
+) {
+  spec axes = after.axes
+
+  require position < before.axes.size,
+    after.has_new_candidate(before, position, version, region),
+    is_cell(axes, cell)
+  require before.has_choices(overloads, no_version), overloads.signatures.size <= 1 << 56
+
+  claim if is_in_region(region, cell, 0) {
+    awaits(axes, overloads, cell, version, after.choice(cell))
+  } else {
+    is_best(axes, overloads, cell, no_version, after.choice(cell))
+  }
+
+  last = axes[position].groups.count() - 1
+  unfold is_cell(axes, cell)
+  prove is_cell(before.axes, cell)
+  choice_is_best(before, overloads, no_version, cell)
+  prove is_in_region(region, cell, 0)
+      == (cell[position] == last and accepts(axes, cell, version)) by {
+    prove every at, axis in axes {
+      if at != position {
+        is_among(region[at], region[at].size, cell[at]) == axis.groups.has(cell[at], version)
+      }
+    } by {
+      accepting_lists(axis.groups, region[at], version, Size(cell[at]))
+    }
+
+    prove is_among(region[position], 1, cell[position]) == (cell[position] == last)
+    unfold is_in_region(region, cell, 0)
+    unfold accepts(axes, cell, version)
+  }
+
+  prove cell.with_item_at(position, cell[position]) == cell
+  prove every other: Size {
+    if other != version or cell[position] != last {
+      accepts(axes, cell, other) == accepts(before.axes, cell, other)
+    }
+  } by {
+    same_acceptance(before, cell, after, position, cell[position], other)
+  }
+
+  prove if cell[position] == last { not accepts(before.axes, cell, version) }
+  absent = if is_in_region(region, cell, 0) { Int(version) } else { no_version }
+  same_best(
+    before.axes,
+    overloads,
+    cell,
+    no_version,
+    axes,
+    overloads,
+    cell,
+    absent,
+    before.choice(cell),
+  )
+}
+
+proof fn candidate_awaited(
+  before: DispatchTable,
+  after: DispatchTable,
+  overloads: Overloads,
+  position: Size,
+  version: Size,
+  region: [List<Size>],
+) {
+  spec axes = after.axes
+
+  require position < before.axes.size, after.has_new_candidate(before, position, version, region)
+  require before.has_choices(overloads, no_version), overloads.signatures.size <= 1 << 56
+
+  claim is_region(axes, region) and after.awaits_version(overloads, version, region)
+
+  prove every at, groups in region {
+    every group in groups { group < axes[at].groups.count() }
+  } by {
+    if at != position { accepting_lists(axes[at].groups, groups, version, group) }
+  }
+
+  prove every cell: List<Int> {
+    if is_cell(axes, cell) and is_in_region(region, cell, 0) {
+      awaits(axes, overloads, cell, version, after.choice(cell))
+    }
+  } by {
+    cell_gains_candidate(before, after, overloads, position, version, region, cell)
+  }
+}
+
+proof fn candidate_admitted(
+  before: DispatchTable,
+  widened: DispatchTable,
+  after: DispatchTable,
+  overloads: Overloads,
+  position: Size,
+  version: Size,
+  region: [List<Size>],
+) {
+  require position < before.axes.size, widened.has_new_candidate(before, position, version, region)
+  require before.has_choices(overloads, no_version), overloads.signatures.size <= 1 << 56
+  require identical(after.axes, widened.axes), after.has_admitted(widened, overloads, region, [])
+  claim after.has_choices(overloads, no_version)
+
+  unfold after.has_admitted(widened, overloads, region, [])
+  prove every cell: List<Int> {
+    if is_cell(after.axes, cell) {
+      is_best(after.axes, overloads, cell, no_version, after.choice(cell))
+    }
+  } by {
+    cell_gains_candidate(before, widened, overloads, position, version, region, cell)
+  }
+}

@@ -1,0 +1,286 @@
+// Updates a table in place for a type that's added after its versions.
+part of dispatch_table
+
+// A quick test of whether a new type can just have its first parent's groups. That's so if each
+// other parent has the groups of the first one's root, as a mixin does in every function that
+// doesn't name it.
+pub inline fn DispatchTable.only_needs_first(
+  self,
+  hierarchy: Hierarchy,
+  map: GroupMap,
+  parents: [TypeId],
+) -> Bool {
+  proved require @is_right(hierarchy, map) and every parent in parents { hierarchy.has(parent) }
+
+  claim if result { @follows_first(map, parents) }
+
+  first = parents.first() else return false
+  root = hierarchy.types[first].root
+  for at in 1..parents.size {
+    invariant every done in 1..at { @treats_alike(map, root, parents[done]) }
+
+    for position, axis in @axes {
+      invariant every done in @axes[..position] {
+        map.group(Int(root), done.column) == map.group(Int(parents[at]), done.column)
+      }
+
+      if map.get(root, axis.column) != map.get(parents[at], axis.column) { return false }
+    }
+  }
+
+  proof root_adds_nothing(self, hierarchy, map, parents)
+  true
+}
+
+// Works out a new type's group in each position, or fails if the table has no room for it.
+pub fn DispatchTable.place_type(
+  self,
+  map: GroupMap,
+  parents: [TypeId],
+  max_cells: CellLimit = most_cells,
+) -> Placement {
+  proved require @has_groups_for(map, parents)
+
+  claim if succeeds { @is_placed(map, parents, result) }
+
+  var groups = List<Size?>()
+  for position, axis in @axes {
+    invariant groups.size == position
+    invariant every at, found in groups { @axes[at].is_placed(map, parents, found) }
+
+    groups.push(axis.groups.group_under(axis.groups_of(map, parents)))
+  }
+
+  counts = List.filled_by(@arity(), at => Size(@axes[at].groups.count() + Int(groups[at] is none)))
+  if not fits(counts, max_cells) { fail TooManyCells {} }
+  Placement { groups }
+}
+
+// Takes in the type that's just been added to the hierarchy and the map.
+pub fn DispatchTable.add_type(
+  edit self,
+  hierarchy: Hierarchy,
+  edit map: GroupMap,
+  placement: Placement,
+) {
+  proved require @awaits_type(hierarchy, map)
+  proved require @is_placed(map, newest_parents(hierarchy), placement)
+
+  claim @is_right(hierarchy, map) and @all_signatures() == (old self).all_signatures()
+  claim @spares_others(map, old self, old map)
+
+  spec overloads = @overloads(hierarchy)
+  proof unfold @awaits_type(hierarchy, map)
+  for position, found in placement.groups {
+    invariant @is_laid_out() and @has_versions_of(old self) and @has_choices(overloads, no_version)
+    invariant @spares_others(map, old self, old map)
+    invariant every at, axis in @axes {
+      if at < position {
+        axis.is_right(overloads, at, map)
+      } else {
+        axis.lacks_last(overloads, at, map)
+          and axis.is_placed(map, newest_parents(hierarchy), placement.groups[at])
+      }
+    }
+
+    spec (before, map_before) = (self, map)
+    proof order_is_shown(@axes, overloads, map, map.type_count - 1)
+    @add_type_at(hierarchy, edit map, position, found)
+    proof column_rewritten(old self, old map, before, map_before, self, map, position)
+  }
+
+  prove @overloads(hierarchy) == overloads and @has_signatures(map.type_count)
+}
+
+fn DispatchTable.add_type_at(
+  edit self,
+  hierarchy: Hierarchy,
+  edit map: GroupMap,
+  position: Size,
+  found: Size?,
+) {
+  spec overloads = (old self).overloads(hierarchy)
+  spec first = (old @axes)[position]
+
+  proved require @is_laid_out()
+    and @has_choices(overloads, no_version)
+    and @knows_order(overloads, map)
+  proved require position < @arity()
+    and map.type_count == hierarchy.types.size
+    and @has_signatures(map.type_count - 1)
+  proved require map.has(first.column)
+    and first.lacks_last(overloads, position, map)
+    and first.is_placed(map, newest_parents(hierarchy), found)
+
+  claim @is_laid_out() and @has_versions_of(old self) and @has_choices(overloads, no_version)
+  claim @differs_only_at(old self, position)
+    and map.has_rewritten(old map, first.column, @axes[position].column)
+  claim @axes[position].is_right(overloads, position, map)
+
+  id = TypeId(map.type_count - 1)
+  spec known = map.groups(first.column)[..Int(id)]
+  parent_groups = @axes[position].groups_of(map, hierarchy.types[id].parents)
+  proof older_types_have_groups(first, overloads, position, map, @arity())
+  if found is some(joined) and not parent_groups.has(joined) {
+    @axes[position].groups.add_founder(joined)
+    proof choices_stay(old self, self, overloads)
+  }
+
+  group = found else @add_group(map, position, parent_groups, proof_only(overloads))
+  proof late_type_joins(
+    first.groups,
+    @axes[position].groups,
+    hierarchy,
+    overloads.named(position),
+    known,
+    parent_groups,
+    found,
+  )
+
+  spec grouped = self
+  @axes[position].set_last(edit map, id, group)
+  proof choices_stay(grouped, self, overloads)
+}
+
+fn Axis.set_last(edit self, edit map: GroupMap, id: TypeId, group: Size) {
+  proved require map.has(@column) and Int(id) == map.type_count - 1
+
+  claim identical(self, Axis { ..old self, column: @column })
+    and map.has_rewritten(old map, old @column, @column)
+  claim map.groups(@column) == (old map).groups(old @column)[..Int(id)] + [Int(group)]
+
+  map.make_room(edit @column, group + 1)
+  map.set(id, @column, group)
+}
+
+// The new group starts as a copy of one parent's, and gains the others' candidates one by one.
+fn DispatchTable.add_group(
+  edit self,
+  map: GroupMap,
+  position: Size,
+  parent_groups: [Size],
+  overloads: ProofOnly<Overloads>,
+) -> Size {
+  spec first = (old @axes)[position].groups
+
+  proved require position < @arity() and @can_add_group(overloads, map, position)
+  proved require every group in parent_groups { group < first.count() }
+
+  claim result == first.count() and @has_new_group(old self, overloads, position)
+  claim every version: Size {
+    @axes[position].groups.has(result, version) == first.any_has(parent_groups, version)
+  }
+
+  group = @axes[position].groups.count()
+  source: Size? =
+    parent_groups.max_by(parent => count_of(@axes[position].groups.candidates(parent)))
+  prove source is not some(parent) or parent_groups.has(parent)
+  @copy_group(position, source, overloads)
+
+  spec copied = @axes[position].groups
+  missing = @axes[position].groups.missing(group, parent_groups)
+  for at, version in missing {
+    invariant @has_new_group(old self, overloads, position)
+    invariant every other: Size {
+      @axes[position].groups.has(group, other)
+        == (copied.has(group, other) or missing[..at].has(other))
+    }
+
+    prove missing.has(version) and not missing[..at].has(version)
+    @add_candidate(map, position, version, proof_only(old self), overloads)
+  }
+
+  group
+}
+
+fn DispatchTable.copy_group(
+  edit self,
+  position: Size,
+  source: Size?,
+  overloads: ProofOnly<Overloads>,
+) {
+  spec first = (old @axes)[position].groups
+
+  proved require position < @arity() and @is_laid_out() and @has_choices(overloads, no_version)
+  proved require overloads.signatures == @all_signatures()
+  proved require source is not some(group) or group < first.count()
+
+  claim @has_new_group(old self, overloads, position)
+  claim every version: Size {
+    @axes[position].groups.has(first.count(), version)
+      == (source is some(group) and first.has(group, version))
+  }
+
+  group = @axes[position].groups.count()
+  @reserve_groups(position, group + 1)
+  spec roomy = self
+  @copy_slab(position, source, group)
+  spec copied = self
+  @axes[position].groups.add_group(source)
+
+  prove layout_of(@axes) == layout_of(roomy.axes) and @is_laid_out()
+  prove every cell: List<Int> {
+    if is_cell(@axes, cell) { is_best(@axes, overloads, cell, no_version, @choice(cell)) }
+  } by {
+    cell_is_stored(self, cell)
+    prove @choice(cell) == copied.choice(cell)
+    cell_was_copied(old self, roomy, self, overloads, position, source, cell)
+  }
+}
+
+// Gives the last group in this position one more candidate. `first` is the table without that
+// group.
+fn DispatchTable.add_candidate(
+  edit self,
+  map: GroupMap,
+  position: Size,
+  version: Size,
+  first: ProofOnly<DispatchTable>,
+  overloads: ProofOnly<Overloads>,
+) {
+  spec added = first.axes[position].groups.count()
+
+  proved require position < first.arity() and first.can_add_group(overloads, map, position)
+  proved require @has_new_group(first, overloads, position)
+  proved require version < @version_count and not @axes[position].groups.has(added, version)
+
+  claim @has_new_group(first, overloads, position)
+  claim every other: Size {
+    @axes[position].groups.has(added, other)
+      == (other == version or (old @axes)[position].groups.has(added, other))
+  }
+
+  group = @axes[position].groups.count() - 1
+  @axes[position].groups.add_candidate(group, version)
+  region = slab_region(@axes, position, group, version)
+
+  spec widened = self
+  proof order_stays(first, self, overloads, map, position)
+  proof candidate_awaited(old self, self, overloads, position, version, region)
+  @admit(map, version, region, overloads)
+  proof candidate_admitted(old self, widened, self, overloads, position, version, region)
+}
+
+// Returns the part of one group's slab that accepts the version.
+fn slab_region(axes: [Axis], position: Size, group: Size, version: Size) -> List<List<Size>> {
+  claim result.size == axes.size and is_slab_region(axes, result, position, group, version)
+
+  var region = List<List<Size>>()
+  for at, axis in axes {
+    invariant region.size == at and is_slab_region(axes, region, position, group, version)
+
+    groups = if at == position { [group].list() } else { axis.groups.accepting(version) }
+    prove at == position or are_accepting(axis.groups, groups, version)
+    region.push(groups)
+  }
+
+  region
+}
+
+fn Axis.groups_of(self, map: GroupMap, types: [TypeId]) -> List<Size> {
+  proved require map.has(@column)
+
+  claim result == groups_at(map.groups(@column), types)
+
+  types.map(id => Size(map.get(id, @column)))
+}
