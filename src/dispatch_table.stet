@@ -11,6 +11,7 @@ part proofs/table_room
 part proofs/table_type
 part proofs/table_version
 
+import ./signature_order { is_order, sorted_order }
 import ./cells { Cells, number_of }
 import ./group_map { Column, GroupMap }
 import ./groups {
@@ -29,7 +30,8 @@ import ./rules {
   specific_is_reflexive, specific_sorts_later, specific_stays,
 }
 import ./version_set {
-  SparseSet, VersionSet, Versions, count_of, counted_subset, has_version, is_member, member_count,
+  SparseSet, VersionSet, Versions, count_of, counted_subset, has_version, is_increasing, is_member,
+  member_count,
 }
 
 // The default limit on a table's size, and the largest.
@@ -203,20 +205,60 @@ pub inline fn DispatchTable.prefetch(self) { @cells.prefetch() }
 
 // Returns the applicable versions that no other applicable one is more specific than, in order.
 // Only a failed call needs them, so they aren't stored.
-pub fn DispatchTable.most_specific(self, map: GroupMap, types: [TypeId]) -> List<Int> {
-  var versions = @applicable(map, types).members()
-  versions.sort_with((a, b) => @signature(a) < @signature(b))
+pub fn DispatchTable.most_specific(
+  self,
+  hierarchy: Hierarchy,
+  map: GroupMap,
+  types: [TypeId],
+) -> List<Size> {
+  spec overloads = @overloads(hierarchy)
+
+  proved require @is_right(hierarchy, map) and is_call(types, @arity(), map.type_count)
+
+  claim are_most_specific(overloads, result, types)
+
+  versions = @sorted_applicable(hierarchy, map, types)
 
   // A version comes after all those that it's more specific than.
-  var beaten = VersionSet.empty(@version_count), found = List<Int>()
-  for version in reverse versions {
-    if has_version(beaten.words, version) { continue }
-    found.push(version)
-    beaten.add_all(@applicable(map, @signature(version)).words)
+  var beaten = VersionSet.empty(@version_count), found = List<Size>()
+  for at, version in reverse versions {
+    invariant are_sifted(overloads, types, versions, at, found, beaten.words)
+
+    spec (found_before, beaten_before) = (found, beaten.words)
+    if not has_version(beaten.words, version) {
+      found.push(version)
+      beaten.add_all(@applicable(map, @signature(version)).words)
+      proof call_is_accepted(self, hierarchy, map, overloads.signatures[version])
+    }
+
+    proof version_sifted(
+      overloads, types, versions, at, found_before, beaten_before, found, beaten.words,
+    )
   }
 
+  proof all_sifted(overloads, types, versions, found, beaten.words)
   found.reverse()
   found
+}
+
+fn DispatchTable.sorted_applicable(
+  self,
+  _hierarchy: Hierarchy,
+  map: GroupMap,
+  types: [TypeId],
+) -> List<Size> {
+  proved require @is_right(_hierarchy, map) and is_call(types, @arity(), map.type_count)
+
+  claim are_applicable(@overloads(_hierarchy), result, types)
+
+  proof call_is_accepted(self, _hierarchy, map, types)
+  versions = @applicable(map, types).members()
+  prove every version in versions { versions.has(version) and version < @version_count }
+  signatures = versions.map(version => @signature(version))
+  order = sorted_order(signatures)
+  sorted = order.map(at => versions[at])
+  proof applicable_are_sorted(@overloads(_hierarchy), types, versions, signatures, order, sorted)
+  sorted
 }
 
 pub fn DispatchTable.group_counts(self) -> List<Size> { @axes.map(axis => axis.groups.count()) }

@@ -26,14 +26,16 @@ fn Built.choice(self, call: [TypeId]) -> List<TypeId>? {
   @choices.signature(try @choices.choose(@map, call.size, call, id => id))
 }
 
-fn Built.rivals(self, call: [TypeId]) -> List<List<TypeId>> {
-  @choices.most_specific(@map, call).map(version => copy @choices.signature(version))
+fn Built.rivals(self, hierarchy: Hierarchy, call: [TypeId]) -> List<List<TypeId>> {
+  @choices.most_specific(hierarchy, @map, call).map(version => copy @choices.signature(version))
 }
 
 fn expect_same(grown: Built, fresh: Built, world: Model) {
   expect grown.choices.group_counts() == fresh.choices.group_counts()
+  hierarchy = world.hierarchy()
   for call in world.every_call(fresh.choices.arity()) {
-    expect grown.choice(call) == fresh.choice(call) and grown.rivals(call) == fresh.rivals(call)
+    expect grown.choice(call) == fresh.choice(call)
+      and grown.rivals(hierarchy, call) == fresh.rivals(hierarchy, call)
   }
 }
 
@@ -43,11 +45,12 @@ test "every cell has the model's choice and rivals" (seed: u32) {
   world = random_model(edit rng, rng.between(1, if arity == 3 { 7 } else { 14 }))
   signatures = world.random_signatures(edit rng, arity).sorted()
   built = build(world, arity, signatures)
+  hierarchy = world.hierarchy()
   for call in world.every_call(arity) {
     chosen = built.choice(call)
     expect chosen == world.choice(signatures, call)
 
-    rivals = built.rivals(call)
+    rivals = built.rivals(hierarchy, call)
     expect rivals == world.unbeaten(signatures, call)
   }
 }

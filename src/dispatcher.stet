@@ -2,13 +2,16 @@
 //
 // An id only has a meaning in the dispatcher that it came from. Another one panics if the id is out
 // of its range, and otherwise takes it for one of its own.
-part proofs/dispatcher
+part dispatcher_laws, proofs/dispatcher
 
-import ./rules { are_distinct, are_signatures, are_sorted, is_call }
+import ./signature_order { is_order, neighbors_differ, signatures_sorted, sorted_order }
+import ./rules {
+  Overloads, are_distinct, are_signatures, are_sorted, is_call, same_answers, same_rivals,
+}
 import ./dispatch_table {
-  CellLimit, DispatchTable, Placement, most_cells, newest_parents, other_is_avoided,
-  other_is_spared, placement_is_kept, right_is_kept, type_follows_first, type_is_awaited,
-  types_have_groups,
+  CellLimit, DispatchTable, Placement, answer_is_right, most_cells, most_specific_are_rivals,
+  newest_parents, other_is_avoided, other_is_spared, placement_is_kept, right_is_kept,
+  type_follows_first, type_is_awaited, types_have_groups,
 }
 import ./failures { Ambiguous, DuplicateVersion, NoVersion, Signature, TableTooLarge, WrongArity }
 import ./group_map { Column, GroupMap }
@@ -50,6 +53,12 @@ pub fn Dispatcher.add_type(edit self, name: Str, parents: [TypeId] = []) -> Type
   require parents.all(parent => @has_type(parent))
 
   claim if fails { identical(self, old self) }
+
+  claim if succeeds {
+    Int(result) == old @hierarchy.types.size and @hierarchy.extends(old @hierarchy, parents)
+  }
+
+  claim @functions.size == old @functions.size and @keeps_versions(old self)
 
   // With one parent, it has that parent's groups everywhere.
   placements = if parents.size == 1 { [] } else { @place_type(parents) }
@@ -115,6 +124,10 @@ fn Dispatcher.place_type(self, parents: [TypeId]) -> List<(Int, Placement)> {
 
 // Adds a function that has no versions yet.
 pub fn Dispatcher.add_function(edit self, name: Str, arity: u8) -> FunctionId {
+  claim Int(result) == old @functions.size and @functions.size == Int(result) + 1
+  claim @function(result).choices.arity() == arity and @function(result).bodies.is_empty()
+  claim identical(@hierarchy, old @hierarchy) and @keeps_versions(old self)
+
   id = FunctionId(@functions.size)
   choices = DispatchTable(@hierarchy, edit @map, arity)
   prove every other in @functions {
@@ -135,6 +148,9 @@ pub fn Dispatcher.add_version(edit self, function: FunctionId, signature: [TypeI
     fails DuplicateVersion | TableTooLarge | WrongArity {
   claim if fails { identical(self, old self) }
   claim @differs_only_in(function, old self)
+  claim if succeeds {
+    @has_gained(function, old self, [Version { signature, body }])
+  }
 
   @add_versions(function, [Version { signature, body }])
 }
@@ -146,6 +162,7 @@ pub fn Dispatcher.add_versions(edit self, function: FunctionId, take versions: L
 
   claim if fails { identical(self, old self) }
   claim @differs_only_in(function, old self)
+  claim if succeeds { @has_gained(function, old self, versions) }
 
   @check_versions(function, versions)
   @functions[Int(function)].add_versions(@hierarchy, edit @map, versions, @max_cells) catch _ {
@@ -157,7 +174,7 @@ pub fn Dispatcher.add_versions(edit self, function: FunctionId, take versions: L
 
 // The types are the same. So is every other function's table: its versions, its cells, and the
 // group that each type has in each position.
-pub spec fn Dispatcher.differs_only_in(
+internal spec fn Dispatcher.differs_only_in(
   self,
   function: FunctionId,
   before: Dispatcher<Body>,
@@ -170,6 +187,24 @@ pub spec fn Dispatcher.differs_only_in(
         or (identical(other, before.functions[at])
           and other.choices.has_same_groups(@map, before.map))
     }
+}
+
+// The function has the versions that it had, and the added ones, and no others.
+internal spec fn Dispatcher.has_gained(
+  self,
+  function: FunctionId,
+  before: Dispatcher<Body>,
+  added: [Version<Body>],
+) -> Bool {
+  @functions.get(Int(function)) is some(now)
+    and before.functions.get(Int(function)) is some(was)
+    and now.choices.arity() == was.choices.arity()
+    and now.has_gained(was, added)
+}
+
+internal spec fn Dispatcher.keeps_versions(self, before: Dispatcher<Body>) -> Bool {
+  @functions.size >= before.functions.size
+    and every at, function in before.functions { @functions[at].has_versions_of(function) }
 }
 
 fn Dispatcher.check_versions(self, function: FunctionId, versions: [Version<Body>])
@@ -207,13 +242,17 @@ fn Dispatcher.check_versions(self, function: FunctionId, versions: [Version<Body
   proof neighbors_differ(order, signatures)
 }
 
-pub spec fn Dispatcher.have_arity(self, function: FunctionId, versions: [Version<Body>]) -> Bool {
+internal spec fn Dispatcher.have_arity(
+  self,
+  function: FunctionId,
+  versions: [Version<Body>],
+) -> Bool {
   @functions.get(Int(function)) is some(called)
     and every version in versions { version.signature.size == called.choices.arity() }
 }
 
 // No two of the versions have the same signature, and the function has none of those yet.
-pub spec fn Dispatcher.are_new(self, function: FunctionId, versions: [Version<Body>]) -> Bool {
+internal spec fn Dispatcher.are_new(self, function: FunctionId, versions: [Version<Body>]) -> Bool {
   are_distinct(signatures_of(versions))
     and @functions.get(Int(function)) is some(called)
     and every signature in signatures_of(versions) { not called.has_signature(signature) }
@@ -227,7 +266,6 @@ spec fn Function.has_version(self, signature: [TypeId], body: Body) -> Bool {
   has_pair(@choices.all_signatures(), @bodies, signature, body)
 }
 
-// It has the versions that it had, and the added ones, and no others.
 spec fn Function.has_gained(self, before: Function<Body>, added: [Version<Body>]) -> Bool {
   opaque
 
@@ -236,16 +274,6 @@ spec fn Function.has_gained(self, before: Function<Body>, added: [Version<Body>]
       == (before.has_version(version.signature, version.body)
         or any other in added { identical(other, version) })
   }
-}
-
-// Returns the signatures' positions, from the least signature's to the greatest's.
-fn sorted_order(signatures: [[TypeId]]) -> List<Int> {
-  claim is_order(result, signatures)
-
-  var order = List.filled_by(signatures.size, at => at)
-  prove every at in 0..signatures.size { order[at] == at and order.has(at) }
-  order.sort_with((a, b) => signatures[a] < signatures[b])
-  order
 }
 
 fn Function.add_versions(
@@ -348,6 +376,21 @@ pub fn Dispatcher.select(self, function: FunctionId, types: [TypeId]) -> read Bo
     fails Ambiguous | NoVersion | WrongArity {
   from self
 
+  spec overloads = @overloads(function)
+  spec has_arity = types.size == @arity(function)
+
+  // The call gets the most specific version if there is one.
+  claim succeeds == (has_arity and overloads.has_choice(types))
+  claim if succeeds { @is_chosen(function, types, result) }
+
+  // Otherwise it fails, and lists just the rivals.
+  claim (fails WrongArity) == not has_arity
+  claim (fails NoVersion) == (has_arity and not overloads.any_applies(types))
+  claim if fails Ambiguous(tie) {
+    tie.rivals.size >= 2 and overloads.are_rivals(types_of(tie.rivals), types)
+  }
+
+  prove types.map(id => id) == types
   @select_by(function, types, id => id)
 }
 
@@ -360,6 +403,17 @@ pub inline fn Dispatcher.select_by<Body: Owned, Argument>(
 ) -> read Body fails Ambiguous | NoVersion | WrongArity {
   from self
 
+  spec overloads = @overloads(function)
+  spec has_arity = arguments.size == @arity(function)
+
+  claim succeeds == (has_arity and overloads.has_choice(arguments.map(type_of)))
+  claim if succeeds { @is_chosen(function, arguments.map(type_of), result) }
+  claim (fails WrongArity) == not has_arity
+  claim (fails NoVersion) == (has_arity and not overloads.any_applies(arguments.map(type_of)))
+  claim if fails Ambiguous(tie) {
+    tie.rivals.size >= 2 and overloads.are_rivals(types_of(tie.rivals), arguments.map(type_of))
+  }
+
   called = @function(function)
   if arguments.size != called.choices.arity() { fail @wrong_arity(function, arguments.size) }
 
@@ -370,12 +424,39 @@ pub inline fn Dispatcher.select_by<Body: Owned, Argument>(
     else => called.choices.choose(@map, arguments.size, arguments, type_of)
   }
 
+  proof answer_is_right(called.choices, @hierarchy, @map, arguments.map(type_of))
   if chosen is some(version) { return called.bodies[version] }
 
   call = @describe(function, arguments.map(type_of))
   rivals = @rivals(function, call.types)
   if rivals.is_empty() { fail NoVersion { call } }
   fail Ambiguous { call, rivals }
+}
+
+internal spec fn Dispatcher.overloads(self, function: FunctionId) -> Overloads {
+  signatures = if @functions.get(Int(function)) is some(called) {
+    called.choices.all_signatures()
+  } else {
+    []
+  }
+
+  Overloads { hierarchy: @hierarchy, signatures }
+}
+
+// The body's version applies to the call, and is at least as specific as every other that does.
+internal spec fn Dispatcher.is_chosen(
+  self,
+  function: FunctionId,
+  call: [TypeId],
+  body: Body,
+) -> Bool {
+  @functions.get(Int(function)) is some(called) and any version, own in called.bodies {
+    identical(own, body) and @overloads(function).is_choice(version, call)
+  }
+}
+
+internal spec fn types_of(signatures: [Signature]) -> [[TypeId]] {
+  signatures.map(signature => signature.types)
 }
 
 // For a caller that knows the function's arity. Given a constant, the lookup has no loop.
@@ -415,6 +496,8 @@ pub fn Dispatcher.arity(self, function: FunctionId) -> u8 {
 pub fn Dispatcher.type_name(self, id: TypeId) -> Str { @hierarchy.types[id].name }
 
 pub fn Dispatcher.describe(self, function: FunctionId, types: [TypeId]) -> Signature {
+  claim result.types == types
+
   names = types.map(id => @type_name(id)).join(", ")
   Signature { types, text: "{@function(function).name}({names})" }
 }
@@ -435,6 +518,18 @@ fn Dispatcher.wrong_arity(self, function: FunctionId, given: Size) -> WrongArity
 }
 
 fn Dispatcher.rivals(self, function: FunctionId, types: [TypeId]) -> List<Signature> {
+  spec overloads = @overloads(function)
+
+  proved require @has_function(function)
+    and is_call(types, @function(function).choices.arity(), @map.type_count)
+
+  claim overloads.are_rivals(types_of(result), types)
+  claim (result.size > 0) == overloads.any_applies(types)
+  claim if result.size == 1 { overloads.has_choice(types) }
+
   choices = @function(function).choices
-  choices.most_specific(@map, types).map(version => @describe(function, choices.signature(version)))
+  versions = choices.most_specific(@hierarchy, @map, types)
+  rivals = versions.map(version => @describe(function, choices.signature(version)))
+  proof most_specific_are_rivals(overloads, versions, types_of(rivals), types)
+  rivals
 }

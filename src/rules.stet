@@ -39,6 +39,23 @@ pub spec fn Overloads.is_rival(self, version: Int, call: [TypeId]) -> Bool {
   }
 }
 
+// The list has each rival's signature and no others, in order.
+pub spec fn Overloads.are_rivals(self, listed: [List<TypeId>], call: [TypeId]) -> Bool {
+  are_sorted(listed)
+    and (every signature in listed {
+      any version, own in @signatures { own == signature and @is_rival(version, call) }
+    })
+    and every version, own in @signatures {
+      if @is_rival(version, call) {
+        any signature in listed { signature == own }
+      }
+    }
+}
+
+pub spec fn Overloads.any_applies(self, call: [TypeId]) -> Bool {
+  any version in 0..@signatures.size { @applies(version, call) }
+}
+
 // The type that each version names in this position.
 pub spec fn Overloads.named(self, position: Int) -> [TypeId] {
   opaque

@@ -245,34 +245,6 @@ spec fn Function.has_taken(
     and @choices.spares_others(map, before.choices, map_before)
 }
 
-spec fn is_order(order: [Int], signatures: [[TypeId]]) -> Bool {
-  order.size == signatures.size
-    and order.all_distinct(at => at)
-    and (every at in order { 0 <= at < signatures.size })
-    and (every at in 0..signatures.size { order.has(at) })
-    and every later in 0..order.size {
-      every earlier in 0..later { not signatures[order[later]] < signatures[order[earlier]] }
-    }
-}
-
-proof fn neighbors_differ(order: [Int], signatures: [[TypeId]]) {
-  require is_order(order, signatures),
-    every at in 1..order.size { signatures[order[at - 1]] != signatures[order[at]] }
-  claim are_distinct(signatures)
-
-  prove every later in 0..order.size {
-    every earlier in 0..later { signatures[order[earlier]] != signatures[order[later]] }
-  } by {
-    prove signatures[order[later - 1]] < signatures[order[later]]
-  }
-
-  prove every a in 0..signatures.size {
-    every b in 0..a { signatures[a] != signatures[b] }
-  } by {
-    prove order.has(a) and order.has(b)
-  }
-}
-
 proof fn signatures_joined<Body: Owned>(
   function: Function<Body>,
   added: [Version<Body>],
@@ -287,20 +259,6 @@ proof fn signatures_joined<Body: Owned>(
 
   unfold are_distinct(function.choices.all_signatures())
   unfold are_distinct(signatures_of(added))
-}
-
-proof fn signatures_sorted(
-  signatures: [[TypeId]],
-  order: [Int],
-  sorted: [[TypeId]],
-  arity: Int,
-  type_count: Int,
-) {
-  require are_signatures(signatures, arity, type_count), is_order(order, signatures)
-  require sorted.size == order.size, every at, source in order { sorted[at] == signatures[source] }
-  claim are_signatures(sorted, arity, type_count) and are_sorted(sorted)
-
-  unfold are_distinct(signatures)
 }
 
 proof fn versions_appended<Body: Owned>(before: Function<Body>, added: [Version<Body>]) {
@@ -346,4 +304,71 @@ proof fn pairs_reordered<Body: Owned>(
     unfold has_pair(signatures, bodies, version.signature, version.body)
     unfold has_pair(new_signatures, new_bodies, version.signature, version.body)
   }
+}
+
+proof fn signatures_are_shared(a: Function<Int>, b: Function<Int>) {
+  require a.has_same_versions(b),
+    a.bodies.size == a.choices.version_count,
+    b.bodies.size == b.choices.version_count
+  require every signature in a.choices.all_signatures() { signature.size == a.choices.arity() }
+  claim every in_a, signature in a.choices.all_signatures() {
+    any in_b, own in b.choices.all_signatures() {
+      own == signature and b.bodies[in_b] == a.bodies[in_a]
+    }
+  } by {
+    version = Version<Int> { signature, body: a.bodies[in_a] }
+    prove a.has_version(version.signature, version.body)
+    prove b.has_version(version.signature, version.body)
+  }
+}
+
+spec fn is_right_reply(
+  tables: Dispatcher<Int>,
+  function: FunctionId,
+  call: [TypeId],
+  reply: Reply,
+) -> Bool {
+  overloads = tables.overloads(function)
+  has_arity =
+    tables.functions.get(Int(function)) is some(called) and called.choices.arity() == call.size
+  match reply {
+    :chosen(body) => has_arity and tables.is_chosen(function, call, body)
+    :rivals(listed) => has_arity
+      and overloads.any_applies(call)
+      and not overloads.has_choice(call)
+      and overloads.are_rivals(listed, call)
+    :no_version => has_arity and not overloads.any_applies(call)
+    :wrong_arity => not has_arity
+  }
+}
+
+proof fn one_right_reply(
+  a: Dispatcher<Int>,
+  b: Dispatcher<Int>,
+  function: FunctionId,
+  call: [TypeId],
+  from_a: Reply,
+  from_b: Reply,
+) {
+  require a.has_same_versions(b, function),
+    is_right_reply(a, function, call, from_a),
+    is_right_reply(b, function, call, from_b)
+  claim from_a == from_b
+
+  (in_a, in_b) = (a.overloads(function), b.overloads(function))
+  signatures_are_shared(a.function(function), b.function(function))
+  signatures_are_shared(b.function(function), a.function(function))
+  prove in_a.any_applies(call) == in_b.any_applies(call)
+  prove in_a.has_choice(call) == in_b.has_choice(call) by {
+    same_answers(in_a, in_b, call)
+    same_answers(in_b, in_a, call)
+  }
+
+  if from_a is :chosen(x) and from_b is :chosen(y) {
+    same_answers(in_a, in_b, call)
+    unfold are_distinct(in_b.signatures)
+    prove x == y
+  }
+
+  if from_a is :rivals(x) and from_b is :rivals(y) { same_rivals(in_a, in_b, call, x, y) }
 }

@@ -46,3 +46,87 @@ pub proof fn specific_stays(before: Hierarchy, after: Hierarchy, a: [TypeId], b:
     under_stays(before.types, after.types, Int(a[at]), Int(b[at]))
   }
 }
+
+spec fn Overloads.is_among(self, other: Overloads) -> Bool {
+  @hierarchy == other.hierarchy and every signature in @signatures {
+    any own in other.signatures { own == signature }
+  }
+}
+
+proof fn same_standing(a: Overloads, b: Overloads, call: [TypeId], in_a: Int, in_b: Int) {
+  require b.is_among(a), are_distinct(b.signatures)
+  require 0 <= in_a < a.signatures.size,
+    0 <= in_b < b.signatures.size,
+    a.signatures[in_a] == b.signatures[in_b]
+  claim if a.is_choice(in_a, call) { b.is_choice(in_b, call) }
+  claim if a.is_rival(in_a, call) { b.is_rival(in_b, call) }
+
+  unfold are_distinct(b.signatures)
+}
+
+// The rules take no notice of the versions' order.
+pub proof fn same_answers(a: Overloads, b: Overloads, call: [TypeId]) {
+  require a.is_among(b), b.is_among(a), are_distinct(b.signatures)
+  claim every in_a, signature in a.signatures {
+    every in_b, own in b.signatures {
+      if own == signature {
+        (b.is_choice(in_b, call) or not a.is_choice(in_a, call))
+          and (b.is_rival(in_b, call) or not a.is_rival(in_a, call))
+      }
+    }
+  } by {
+    same_standing(a, b, call, in_a, in_b)
+  }
+
+  claim every in_a, signature in a.signatures {
+    every in_b, own in b.signatures {
+      if a.is_choice(in_a, call) and b.is_choice(in_b, call) { own == signature }
+    }
+  } by {
+    specific_sorts_later(a.hierarchy, signature, own)
+  }
+}
+
+pub proof fn same_rivals(
+  a: Overloads,
+  b: Overloads,
+  call: [TypeId],
+  in_a: [List<TypeId>],
+  in_b: [List<TypeId>],
+) {
+  require a.is_among(b), b.is_among(a), are_distinct(a.signatures), are_distinct(b.signatures)
+  require a.are_rivals(in_a, call), b.are_rivals(in_b, call)
+  claim in_a == in_b
+
+  prove every signature in in_a {
+    any other in in_b { other == signature }
+  } by {
+    same_answers(a, b, call)
+  }
+
+  prove every signature in in_b {
+    any other in in_a { other == signature }
+  } by {
+    same_answers(b, a, call)
+  }
+
+  one_sorted_order(in_a, in_b)
+}
+
+proof fn one_sorted_order(a: [List<TypeId>], b: [List<TypeId>]) {
+  require are_sorted(a),
+    every signature in a {
+      any other in b { other == signature }
+    }
+
+  require are_sorted(b),
+    every signature in b {
+      any other in a { other == signature }
+    }
+
+  claim a == b
+
+  unfold are_sorted(a)
+  unfold are_sorted(b)
+  same_members_sorted(a, b, (x, y) => x < y)
+}

@@ -70,3 +70,175 @@ proof fn own_signature_is_chosen(
 
   answer_is_right(choices, hierarchy, map, call)
 }
+
+// Finding the rivals
+
+spec fn comes_before(overloads: Overloads, a: Size, b: Size) -> Bool {
+  max(a, b) < overloads.signatures.size and overloads.signatures[a] < overloads.signatures[b]
+}
+
+spec fn are_in_order(overloads: Overloads, versions: [Size]) -> Bool {
+  every later in 0..versions.size {
+    every earlier in 0..later { comes_before(overloads, versions[earlier], versions[later]) }
+  }
+}
+
+spec fn are_applicable(overloads: Overloads, versions: [Size], call: [TypeId]) -> Bool {
+  are_in_order(overloads, versions)
+    and (every version in versions { overloads.applies(version, call) })
+    and every version: Size {
+      if overloads.applies(version, call) { versions.has(version) }
+    }
+}
+
+proof fn applicable_are_sorted(
+  overloads: Overloads,
+  call: [TypeId],
+  versions: [Size],
+  signatures: [[TypeId]],
+  order: [Int],
+  sorted: [Size],
+) {
+  require are_distinct(overloads.signatures), is_increasing(versions), is_order(order, signatures)
+  require every version: Size { versions.has(version) == overloads.applies(version, call) }
+  require signatures.size == versions.size,
+    every at, version in versions { overloads.signatures.get(version) == signatures[at] }
+  require sorted.size == order.size, every at, source in order { sorted[at] == versions[source] }
+  claim are_applicable(overloads, sorted, call)
+
+  prove are_in_order(overloads, sorted) by { unfold are_distinct(overloads.signatures) }
+  prove every at, version in versions { versions.has(version) and sorted.has(version) } by {
+    prove order.has(at)
+  }
+}
+
+// `found` has the rivals among the versions from `start` on, last first, and `beaten` has all that
+// they beat.
+spec fn are_sifted(
+  overloads: Overloads,
+  call: [TypeId],
+  versions: [Size],
+  start: Int,
+  found: [Size],
+  beaten: [u64],
+) -> Bool {
+  opaque
+
+  0 <= start <= versions.size
+    and (every version: Size {
+      is_member(beaten, version) == any rival in found { overloads.beats(rival, version) }
+    })
+    and (every at in start..versions.size { is_member(beaten, versions[at]) })
+    and every place, rival in found {
+      overloads.is_rival(rival, call)
+        and (every at in 0..start { comes_before(overloads, versions[at], rival) })
+        and every earlier in 0..place { comes_before(overloads, rival, found[earlier]) }
+    }
+}
+
+proof fn version_sifted(
+  overloads: Overloads,
+  call: [TypeId],
+  versions: [Size],
+  at: Size,
+  found: [Size],
+  beaten: [u64],
+  new_found: [Size],
+  new_beaten: [u64],
+) {
+  spec version = versions[at]
+
+  require are_applicable(overloads, versions, call),
+    at < versions.size,
+    overloads.signatures.size <= 1 << 56
+  require are_sifted(overloads, call, versions, at + 1, found, beaten)
+  require if is_member(beaten, version) {
+    new_found == found and new_beaten == beaten
+  } else {
+    new_found == found + [version] and every other: Size {
+      is_member(new_beaten, other) == (is_member(beaten, other) or overloads.beats(version, other))
+    }
+  }
+
+  claim are_sifted(overloads, call, versions, at, new_found, new_beaten)
+
+  unfold are_sifted(overloads, call, versions, at + 1, found, beaten)
+  if not is_member(beaten, version) {
+    specific_is_reflexive(overloads.hierarchy, overloads.signatures[version])
+    prove every place, other in versions {
+      if place != at { not overloads.beats(other, version) }
+    } by {
+      specific_sorts_later(
+        overloads.hierarchy,
+        overloads.signatures[other],
+        overloads.signatures[version],
+      )
+      prove every rival in found {
+        not (overloads.beats(rival, other) and overloads.beats(other, version))
+      } by {
+        beats_is_transitive(overloads, rival, other, version)
+      }
+    }
+
+    prove every other: Size {
+      if other != version and overloads.applies(other, call) { not overloads.beats(other, version) }
+    }
+
+    prove overloads.is_rival(version, call)
+    prove new_found[found.size] == version
+      and every place, rival in found { new_found[place] == rival }
+  }
+
+  unfold are_sifted(overloads, call, versions, at, new_found, new_beaten)
+}
+
+// They're rivals, in order, and one of them beats each version that applies.
+pub spec fn are_most_specific(overloads: Overloads, versions: [Size], call: [TypeId]) -> Bool {
+  are_in_order(overloads, versions)
+    and (every version in versions { overloads.is_rival(version, call) })
+    and every other: Size {
+      if overloads.applies(other, call) {
+        any version in versions { overloads.beats(version, other) }
+      }
+    }
+}
+
+proof fn all_sifted(
+  overloads: Overloads,
+  call: [TypeId],
+  versions: [Size],
+  found: [Size],
+  beaten: [u64],
+) {
+  require are_applicable(overloads, versions, call),
+    are_sifted(overloads, call, versions, 0, found, beaten)
+  claim are_most_specific(overloads, found.reversed(), call)
+
+  unfold are_sifted(overloads, call, versions, 0, found, beaten)
+  prove every at, rival in found { found.reversed()[found.size - 1 - at] == rival }
+}
+
+pub proof fn most_specific_are_rivals(
+  overloads: Overloads,
+  versions: [Size],
+  listed: [[TypeId]],
+  call: [TypeId],
+) {
+  require are_most_specific(overloads, versions, call), overloads.signatures.size <= 1 << 56
+  require listed.size == versions.size,
+    every at, version in versions { listed[at] == overloads.signatures[version] }
+  claim overloads.are_rivals(listed, call)
+  claim (listed.size > 0) == overloads.any_applies(call)
+  claim if listed.size == 1 { overloads.has_choice(call) } by {
+    prove overloads.is_choice(versions[0], call)
+  }
+
+  prove are_sorted(listed)
+  prove every other in 0..overloads.signatures.size {
+    if overloads.applies(other, call) {
+      any version in versions { overloads.beats(version, other) }
+    }
+  }
+
+  prove versions.is_empty() or overloads.applies(versions[0], call)
+}

@@ -1,0 +1,105 @@
+// The rules that compare several calls or types. They're only here to be proved.
+part of dispatcher
+
+// If two dispatchers have the same types and versions, each call has the same answer in both,
+// however they came by those.
+pub fn answer_alike(
+  a: Dispatcher<Int>,
+  b: Dispatcher<Int>,
+  function: FunctionId,
+  call: [TypeId],
+) -> Bool {
+  claim if a.has_same_versions(b, function) { result }
+
+  (from_a, from_b) = (reply(a, function, call), reply(b, function, call))
+  proof if a.has_same_versions(b, function) {
+    one_right_reply(a, b, function, call, from_a, from_b)
+  }
+
+  from_a == from_b
+}
+
+type Reply = chosen(Int) | rivals(List<List<TypeId>>) | no_version | wrong_arity
+
+fn reply(tables: Dispatcher<Int>, function: FunctionId, call: [TypeId]) -> Reply {
+  claim is_right_reply(tables, function, call, result)
+
+  :chosen(tables.select(function, call) catch e {
+    return match e {
+      Ambiguous(tie) => :rivals(tie.rivals.map(rival => copy rival.types))
+      NoVersion(_) => :no_version
+      WrongArity(_) => :wrong_arity
+    }
+  })
+}
+
+spec fn Dispatcher.has_same_versions(self, other: Dispatcher<Body>, function: FunctionId) -> Bool {
+  @hierarchy == other.hierarchy
+    and @functions.get(Int(function)) is some(mine)
+    and other.functions.get(Int(function)) is some(theirs)
+    and mine.has_same_versions(theirs)
+}
+
+spec fn Function.has_same_versions(self, other: Function<Body>) -> Bool {
+  @choices.arity() == other.choices.arity() and every version: Version<Body> {
+    @has_version(version.signature, version.body)
+      == other.has_version(version.signature, version.body)
+  }
+}
+
+// Adding the same versions in another order, or in other batches, gives such a pair.
+pub fn add_in_two_ways(
+  edit a: Dispatcher<Int>,
+  edit b: Dispatcher<Int>,
+  function: FunctionId,
+  one_way: [List<Version<Int>>],
+  other_way: [List<Version<Int>>],
+) {
+  claim if succeeds and (old a).has_same_versions(old b, function) and every version: Version<Int> {
+    is_batched(one_way, one_way.size, version) == is_batched(other_way, other_way.size, version)
+  } {
+    a.has_same_versions(b, function)
+  }
+
+  add_batches(edit a, function, one_way)
+  add_batches(edit b, function, other_way)
+}
+
+fn add_batches(edit tables: Dispatcher<Int>, function: FunctionId, batches: [List<Version<Int>>]) {
+  require tables.has_function(function)
+
+  claim if succeeds {
+    has_batches(tables, old tables, function, batches, batches.size)
+  }
+
+  for at, batch in batches {
+    invariant has_batches(tables, old tables, function, batches, at)
+
+    spec before = tables
+    tables.add_versions(function, batch)
+    proof unfold tables.function(function).has_gained(before.function(function), batch)
+  }
+}
+
+spec fn is_batched(batches: [List<Version<Int>>], count: Int, version: Version<Int>) -> Bool {
+  any at, batch in batches {
+    at < count and any other in batch { identical(other, version) }
+  }
+}
+
+spec fn has_batches(
+  after: Dispatcher<Int>,
+  before: Dispatcher<Int>,
+  function: FunctionId,
+  batches: [List<Version<Int>>],
+  count: Int,
+) -> Bool {
+  after.hierarchy == before.hierarchy
+    and after.functions.get(Int(function)) is some(now)
+    and before.functions.get(Int(function)) is some(was)
+    and now.choices.arity() == was.choices.arity()
+    and every version: Version<Int> {
+      now.has_version(version.signature, version.body)
+        == (was.has_version(version.signature, version.body) or is_batched(batches, count, version))
+    }
+}

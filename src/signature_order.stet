@@ -1,0 +1,55 @@
+// Sorts signatures without moving them.
+import ./hierarchy { TypeId }
+import ./rules { are_distinct, are_signatures, are_sorted }
+
+// Returns the signatures' positions, from the least signature's to the greatest's.
+pub fn sorted_order(signatures: [[TypeId]]) -> List<Int> {
+  claim is_order(result, signatures)
+
+  var order = List.filled_by(signatures.size, at => at)
+  prove every at in 0..signatures.size { order[at] == at and order.has(at) }
+  order.sort_with((a, b) => signatures[a] < signatures[b])
+  order
+}
+
+pub spec fn is_order(order: [Int], signatures: [[TypeId]]) -> Bool {
+  order.size == signatures.size
+    and order.all_distinct(at => at)
+    and (every at in order { 0 <= at < signatures.size })
+    and (every at in 0..signatures.size { order.has(at) })
+    and every later in 0..order.size {
+      every earlier in 0..later { not signatures[order[later]] < signatures[order[earlier]] }
+    }
+}
+
+pub proof fn neighbors_differ(order: [Int], signatures: [[TypeId]]) {
+  require is_order(order, signatures),
+    every at in 1..order.size { signatures[order[at - 1]] != signatures[order[at]] }
+  claim are_distinct(signatures)
+
+  prove every later in 0..order.size {
+    every earlier in 0..later { signatures[order[earlier]] != signatures[order[later]] }
+  } by {
+    prove signatures[order[later - 1]] < signatures[order[later]]
+  }
+
+  prove every a in 0..signatures.size {
+    every b in 0..a { signatures[a] != signatures[b] }
+  } by {
+    prove order.has(a) and order.has(b)
+  }
+}
+
+pub proof fn signatures_sorted(
+  signatures: [[TypeId]],
+  order: [Int],
+  sorted: [[TypeId]],
+  arity: Int,
+  type_count: Int,
+) {
+  require are_signatures(signatures, arity, type_count), is_order(order, signatures)
+  require sorted.size == order.size, every at, source in order { sorted[at] == signatures[source] }
+  claim are_signatures(sorted, arity, type_count) and are_sorted(sorted)
+
+  unfold are_distinct(signatures)
+}
