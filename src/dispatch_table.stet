@@ -7,7 +7,7 @@ part table_batch, table_room, table_type, table_version
 part proofs/table
 part proofs/table_batch
 part proofs/table_calls
-part proofs/table_room
+part proofs/table_room, proofs/table_size
 part proofs/table_type
 part proofs/table_version
 
@@ -16,8 +16,9 @@ import ./cells { Cells, number_of }
 import ./group_map { Column, GroupMap }
 import ./groups {
   Cut, Grouping, Groups, Split, are_candidates, are_groups_of, are_moves, candidates_are_right,
-  differ, founders_are_counted, group_types, grouping_stays, has_move, late_type_joins,
-  like_is_right, only_versions, split_is_right,
+  differ, founders_are_counted, group_types, grouping_stays, groups_are_kinds, has_move,
+  late_type_counts_kinds, late_type_joins, like_is_right, only_versions, split_counts_kinds,
+  split_is_right,
 }
 import ./hierarchy { Hierarchy, TypeId, under_is_transitive, under_its_root }
 import ./layout {
@@ -26,8 +27,8 @@ import ./layout {
 }
 import ./packing { has_rows, row, row_added, rows_apart }
 import ./rules {
-  Overloads, are_distinct, are_signatures, are_sorted, beats_is_transitive, is_as_specific, is_call,
-  specific_is_reflexive, specific_sorts_later, specific_stays,
+  Overloads, are_alike, are_distinct, are_signatures, are_sorted, beats_is_transitive,
+  is_as_specific, is_call, specific_is_reflexive, specific_sorts_later, specific_stays,
 }
 import ./version_set {
   SparseSet, VersionSet, Versions, count_of, counted_subset, has_version, is_increasing, is_member,
@@ -261,7 +262,25 @@ fn DispatchTable.sorted_applicable(
   sorted
 }
 
-pub fn DispatchTable.group_counts(self) -> List<Size> { @axes.map(axis => axis.groups.count()) }
+pub fn DispatchTable.group_counts(self) -> List<Size> {
+  claim @has_group_counts(result)
+
+  @axes.map(axis => axis.groups.count())
+}
+
+pub spec fn DispatchTable.has_group_counts(self, counts: [Int]) -> Bool {
+  counts.size == @axes.size
+    and every position, axis in @axes { counts[position] == axis.groups.count() }
+}
+
+pub spec fn DispatchTable.share_group(self, map: GroupMap, position: Int, a: Int, b: Int) -> Bool {
+  @axes.get(position) is some(axis) and map.group(a, axis.column) == map.group(b, axis.column)
+}
+
+// How many cells the rules give its versions, in this hierarchy.
+pub spec fn DispatchTable.cell_count(self, hierarchy: Hierarchy) -> Int {
+  @overloads(hierarchy).cell_count(@axes.size)
+}
 
 fn DispatchTable.applicable(self, map: GroupMap, types: [TypeId]) -> VersionSet {
   spec cell = cell_of(@axes, map, types)
@@ -306,9 +325,19 @@ inline fn DispatchTable.put(edit self, at: Int, version: u32?, target: ProofOnly
 
 // It stops early, since the whole product could overflow.
 fn fits(group_counts: [Size], max_cells: CellLimit) -> Bool {
+  // Every position has a group, unless there are no types yet.
+  spec has_types = every count in group_counts { count > 0 }
+
+  claim if has_types or every count in group_counts { count == 0 } {
+    result == (product_of(group_counts) <= max_cells)
+  }
+
   var cells: i128 = 1
-  for count in group_counts {
+  for at, count in group_counts {
+    invariant cells == product_of(group_counts[..at]) and cells <= max_cells
+
     cells *= count
+    proof if has_types { product_only_grows(group_counts, at + 1) }
     if cells > max_cells { return false }
   }
 

@@ -13,7 +13,8 @@ fn build(world: Model, arity: u8, signatures: [List<TypeId>]) -> Built {
 
 fn Built.add_last_type(edit self, world: Model) {
   id = world.parents.size - 1
-  placement = @choices.place_type(@map, world.parents[id])
+  older = Model { parents: world.parents[..id] }
+  placement = @choices.place_type(older.hierarchy(), @map, world.parents[id])
   @map.add_type(none)
   @choices.add_type(world.hierarchy(), edit @map, placement)
 }

@@ -6,12 +6,13 @@ part dispatcher_laws, proofs/dispatcher
 
 import ./signature_order { is_order, neighbors_differ, signatures_sorted, sorted_order }
 import ./rules {
-  Overloads, are_distinct, are_signatures, are_sorted, is_call, same_answers, same_rivals,
+  Overloads, are_alike, are_distinct, are_signatures, are_sorted, is_call,
+  no_versions_need_one_cell, same_answers, same_group_counts, same_rivals,
 }
 import ./dispatch_table {
-  CellLimit, DispatchTable, Placement, answer_is_right, most_cells, most_specific_are_rivals,
-  newest_parents, other_is_avoided, other_is_spared, placement_is_kept, right_is_kept,
-  type_follows_first, type_is_awaited, types_have_groups,
+  CellLimit, DispatchTable, Placement, answer_is_right, follower_adds_no_cells, groups_follow_rules,
+  most_cells, most_specific_are_rivals, newest_parents, other_is_avoided, other_is_spared,
+  placement_is_kept, right_is_kept, type_follows_first, type_is_awaited, types_have_groups,
 }
 import ./failures { Ambiguous, DuplicateVersion, NoVersion, Signature, TableTooLarge, WrongArity }
 import ./group_map { Column, GroupMap }
@@ -35,6 +36,15 @@ pub type Dispatcher<Body: Owned> {
   claim @map.type_count == @hierarchy.types.size
   claim every function in @functions { function.is_right(@hierarchy, @map) }
   claim share_no_columns(@functions)
+  claim all_fit(@functions, @hierarchy, @max_cells)
+
+spec fn all_fit<Body: Owned>(
+  functions: [Function<Body>],
+  hierarchy: Hierarchy,
+  max_cells: Int,
+) -> Bool {
+  every function in functions { function.choices.cell_count(hierarchy) <= max_cells }
+}
 
 spec fn Function.is_right(self, hierarchy: Hierarchy, map: GroupMap) -> Bool {
   @choices.is_right(hierarchy, map) and @bodies.size == @choices.version_count
@@ -59,15 +69,36 @@ pub fn Dispatcher.add_type(edit self, name: Str, parents: [TypeId] = []) -> Type
   }
 
   claim @functions.size == old @functions.size and @keeps_versions(old self)
+  claim (old self).is_verdict_on_type(parents, succeeds)
 
   // With one parent, it has that parent's groups everywhere.
   placements = if parents.size == 1 { [] } else { @place_type(parents) }
   prove are_placed(@functions, @map, parents, placements, @functions.size)
+  prove every grown: Hierarchy {
+    every function in @functions {
+      if parents.size == 1 and grown.extends(@hierarchy, parents) {
+        function.choices.cell_count(grown) <= @max_cells
+      }
+    }
+  } by {
+    follower_adds_no_cells(function.choices, @hierarchy, @map, grown, parents)
+  }
+
+  prove @is_verdict_on_type(parents, true)
+
   id = @hierarchy.add(name, parents)
+  prove all_fit(@functions, @hierarchy, @max_cells)
   @map.add_type(parents.first())
   proof placed_await_type(old self, @hierarchy, @map, parents, placements)
   take_in_type(edit @functions, @hierarchy, edit @map, placements)
   id
+}
+
+// A type is accepted just when every table would fit, in the hierarchy that has it.
+internal spec fn Dispatcher.is_verdict_on_type(self, parents: [TypeId], is_accepted: Bool) -> Bool {
+  every grown: Hierarchy {
+    if grown.extends(@hierarchy, parents) { is_accepted == all_fit(@functions, grown, @max_cells) }
+  }
 }
 
 fn take_in_type<Body: Owned>(
@@ -104,14 +135,28 @@ fn Dispatcher.place_type(self, parents: [TypeId]) -> List<(Int, Placement)> {
     are_placed(@functions, @map, parents, result, @functions.size)
   }
 
+  claim @is_verdict_on_type(parents, succeeds)
+
   var placements = List<(Int, Placement)>()
   for at, function in @functions {
     invariant are_placed(@functions, @map, parents, placements, at)
+    invariant every grown: Hierarchy {
+      if grown.extends(@hierarchy, parents) {
+        every done in 0..at { @functions[done].choices.cell_count(grown) <= @max_cells }
+      }
+    }
 
-    if function.choices.only_needs_first(@hierarchy, @map, parents) { continue }
+    if function.choices.only_needs_first(@hierarchy, @map, parents) {
+      prove every grown: Hierarchy {
+        if grown.extends(@hierarchy, parents) { function.choices.cell_count(grown) <= @max_cells }
+      } by {
+        follower_adds_no_cells(function.choices, @hierarchy, @map, grown, parents)
+      }
 
-    proof types_have_groups(function.choices, @hierarchy, @map, parents)
-    placement = function.choices.place_type(@map, parents, @max_cells) catch _ {
+      continue
+    }
+
+    placement = function.choices.place_type(@hierarchy, @map, parents, @max_cells) catch _ {
       fail TableTooLarge { function: function.name, max_cells: @max_cells }
     }
 
@@ -139,6 +184,7 @@ pub fn Dispatcher.add_function(edit self, name: Str, arity: u8) -> FunctionId {
     right_is_kept(other.choices, @hierarchy, old @map, @map)
   }
 
+  proof no_versions_need_one_cell(choices.overloads(@hierarchy), arity)
   @functions.push(Function { name, choices, bodies: [] })
   id
 }
@@ -152,6 +198,10 @@ pub fn Dispatcher.add_version(edit self, function: FunctionId, signature: [TypeI
     @has_gained(function, old self, [Version { signature, body }])
   }
 
+  claim succeeds == (old self).accepts(function, [signature])
+
+  prove signatures_of([Version { signature, body }]) == [signature]
+
   @add_versions(function, [Version { signature, body }])
 }
 
@@ -163,6 +213,10 @@ pub fn Dispatcher.add_versions(edit self, function: FunctionId, take versions: L
   claim if fails { identical(self, old self) }
   claim @differs_only_in(function, old self)
   claim if succeeds { @has_gained(function, old self, versions) }
+  claim (fails WrongArity) == not (old self).have_arity(function, signatures_of(versions))
+  claim (fails DuplicateVersion)
+    == (not (fails WrongArity) and not (old self).are_new(function, signatures_of(versions)))
+  claim succeeds == (old self).accepts(function, signatures_of(versions))
 
   @check_versions(function, versions)
   @functions[Int(function)].add_versions(@hierarchy, edit @map, versions, @max_cells) catch _ {
@@ -211,9 +265,10 @@ fn Dispatcher.check_versions(self, function: FunctionId, versions: [Version<Body
     fails DuplicateVersion | WrongArity {
   require @has_function(function)
 
-  claim (fails WrongArity) == not @have_arity(function, versions)
-  claim (fails DuplicateVersion)
-    == (@have_arity(function, versions) and not @are_new(function, versions))
+  claim (fails WrongArity) == not @have_arity(function, signatures_of(versions))
+  claim succeeds
+    == (@have_arity(function, signatures_of(versions))
+      and @are_new(function, signatures_of(versions)))
 
   for at, version in versions {
     invariant every done in 0..at {
@@ -242,20 +297,46 @@ fn Dispatcher.check_versions(self, function: FunctionId, versions: [Version<Body
   proof neighbors_differ(order, signatures)
 }
 
+// The signatures are the right length and new, and with them the function's table would still fit.
+internal spec fn Dispatcher.accepts(
+  self,
+  function: FunctionId,
+  signatures: [List<TypeId>],
+) -> Bool {
+  @have_arity(function, signatures)
+    and @are_new(function, signatures)
+    and @functions.get(Int(function)) is some(called)
+    and called.cell_count_with(signatures, @hierarchy) <= @max_cells
+}
+
+spec fn Function.cell_count_with(self, added: [List<TypeId>], hierarchy: Hierarchy) -> Int {
+  Overloads { hierarchy, signatures: @choices.all_signatures() + added }.cell_count(
+    @choices.arity()
+  )
+}
+
+// It's -1 if there's no such function.
+internal spec fn Dispatcher.arity_of(self, function: FunctionId) -> Int {
+  if @functions.get(Int(function)) is some(called) { called.choices.arity() } else { -1 }
+}
+
 internal spec fn Dispatcher.have_arity(
   self,
   function: FunctionId,
-  versions: [Version<Body>],
+  signatures: [List<TypeId>],
 ) -> Bool {
-  @functions.get(Int(function)) is some(called)
-    and every version in versions { version.signature.size == called.choices.arity() }
+  every signature in signatures { signature.size == @arity_of(function) }
 }
 
 // No two of the versions have the same signature, and the function has none of those yet.
-internal spec fn Dispatcher.are_new(self, function: FunctionId, versions: [Version<Body>]) -> Bool {
-  are_distinct(signatures_of(versions))
+internal spec fn Dispatcher.are_new(
+  self,
+  function: FunctionId,
+  signatures: [List<TypeId>],
+) -> Bool {
+  are_distinct(signatures)
     and @functions.get(Int(function)) is some(called)
-    and every signature in signatures_of(versions) { not called.has_signature(signature) }
+    and every signature in signatures { not called.has_signature(signature) }
 }
 
 spec fn Function.has_signature(self, signature: [TypeId]) -> Bool {
@@ -287,6 +368,8 @@ fn Function.add_versions(
 
   claim if fails { identical(self, old self) and identical(map, old map) }
   claim if succeeds { @has_taken(versions, hierarchy, map, old self, old map) }
+  claim fails == ((old self).cell_count_with(signatures_of(versions), hierarchy) > max_cells)
+    or (old @choices).cell_count(hierarchy) > max_cells
 
   // A first version often names the root, and then a rebuild is quicker.
   if versions.size > 1 or @bodies.is_empty() {
@@ -317,6 +400,7 @@ fn Function.rebuild(
 
   claim if fails { identical(self, old self) and identical(map, old map) }
   claim if succeeds { @has_taken(versions, hierarchy, map, old self, old map) }
+  claim fails == ((old self).cell_count_with(signatures_of(versions), hierarchy) > max_cells)
 
   spec added = versions
   signatures = List.filled_by(@bodies.size, version => @choices.signature(version))
@@ -327,6 +411,7 @@ fn Function.rebuild(
   sorted = order.map(at => copy signatures[at])
   proof signatures_joined(self, added, map.type_count)
   proof signatures_sorted(all, order, sorted, @choices.arity(), map.type_count)
+  proof sorting_keeps_counts(hierarchy, all, order, sorted, @choices.arity())
   @choices.rebuild(hierarchy, edit map, sorted, max_cells)
 
   for at, version in take versions {
@@ -377,7 +462,7 @@ pub fn Dispatcher.select(self, function: FunctionId, types: [TypeId]) -> read Bo
   from self
 
   spec overloads = @overloads(function)
-  spec has_arity = types.size == @arity(function)
+  spec has_arity = types.size == @arity_of(function)
 
   // The call gets the most specific version if there is one.
   claim succeeds == (has_arity and overloads.has_choice(types))
@@ -404,7 +489,7 @@ pub inline fn Dispatcher.select_by<Body: Owned, Argument>(
   from self
 
   spec overloads = @overloads(function)
-  spec has_arity = arguments.size == @arity(function)
+  spec has_arity = arguments.size == @arity_of(function)
 
   claim succeeds == (has_arity and overloads.has_choice(arguments.map(type_of)))
   claim if succeeds { @is_chosen(function, arguments.map(type_of), result) }
@@ -504,7 +589,12 @@ pub fn Dispatcher.describe(self, function: FunctionId, types: [TypeId]) -> Signa
 
 // Returns how many groups each argument position has. Their product is the table's size in cells.
 pub fn Dispatcher.group_counts(self, function: FunctionId) -> List<Size> {
-  @function(function).choices.group_counts()
+  claim @overloads(function).group_counts(result.size) == result
+    and result.size == @arity_of(function)
+
+  choices = @function(function).choices
+  proof groups_follow_rules(choices, @hierarchy, @map)
+  choices.group_counts()
 }
 
 fn Dispatcher.function(self, id: FunctionId) -> read Function<Body> { @functions[Int(id)] }

@@ -1,6 +1,23 @@
 // The rules that compare several calls or types. They're only here to be proved.
 part of dispatcher
 
+// In each position of each function, two types share a group just when they have the same
+// candidates.
+pub proof fn alike_types_share_a_group(
+  tables: Dispatcher<Int>,
+  function: FunctionId,
+  position: Size,
+  a: TypeId,
+  b: TypeId,
+) {
+  require position < tables.arity_of(function), tables.has_type(a), tables.has_type(b)
+
+  claim tables.functions[Int(function)].choices.share_group(tables.map, position, Int(a), Int(b))
+    == are_alike(tables.hierarchy, tables.overloads(function).named(position), Int(a), Int(b))
+
+  groups_follow_rules(tables.functions[Int(function)].choices, tables.hierarchy, tables.map)
+}
+
 // If two dispatchers have the same types and versions, each call has the same answer in both,
 // however they came by those.
 pub fn answer_alike(

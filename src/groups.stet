@@ -6,8 +6,9 @@
 // A group's founders are the members that have no parent in it. Every other member is under one of
 // them, so counting founders is enough to tell whether a type is above the whole group. Unlike a
 // count of members, that doesn't change when a type with one parent is added.
-part proofs/groups, proofs/splits
+part proofs/group_counts, proofs/groups, proofs/splits
 
+import ./rules { are_alike, is_first_of_kind, kind_count }
 import ./group_map { Column, GroupMap }
 import ./hierarchy { Hierarchy, TypeId, has_id, is_ascending, under_by_parents, under_stays }
 import ./packing { has_rows, row, row_added, rows_apart }

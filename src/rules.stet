@@ -1,6 +1,7 @@
 // SPEC.md's rules, in terms of the hierarchy and the signatures alone. The claims are about these.
 part proofs/rules
 
+import ./layout { product_of }
 import ./hierarchy { Hierarchy, TypeId, under_is_transitive, under_stays }
 
 // One function's versions, each of which is known by its position.
@@ -67,6 +68,45 @@ pub spec fn Overloads.named(self, position: Int) -> [TypeId] {
 
   @signatures.map(signature => signature.get(position) else TypeId(0))
 }
+
+// The two types have the same candidates, among the versions that name these types.
+pub spec fn are_alike(hierarchy: Hierarchy, named: [TypeId], a: Int, b: Int) -> Bool {
+  opaque
+
+  every top in named {
+    hierarchy.is_under(a, Int(top)) == hierarchy.is_under(b, Int(top))
+  }
+}
+
+// How many of the types before `end` are like no older one.
+pub spec fn kind_count(hierarchy: Hierarchy, named: [TypeId], end: Int) -> Int {
+  opaque
+
+  decreases max(end, 0)
+  claim if end > 0 { result > 0 } else { result == 0 }
+
+  if end <= 0 { return 0 }
+  kind_count(hierarchy, named, end - 1) + Int(is_first_of_kind(hierarchy, named, end - 1))
+}
+
+pub spec fn is_first_of_kind(hierarchy: Hierarchy, named: [TypeId], id: Int) -> Bool {
+  every older in 0..id { not are_alike(hierarchy, named, older, id) }
+}
+
+pub spec fn Overloads.group_counts(self, arity: Size) -> [Int] {
+  opaque
+
+  claim result.size == arity
+  claim every position, count in result {
+    count == kind_count(@hierarchy, @named(position), @hierarchy.types.size)
+  }
+
+  range_list(0, arity)
+    .map(position => kind_count(@hierarchy, @named(position), @hierarchy.types.size))
+}
+
+// How large a table these versions need.
+pub spec fn Overloads.cell_count(self, arity: Size) -> Int { product_of(@group_counts(arity)) }
 
 // The signatures differ, and each has `arity` of the first `type_count` types.
 pub spec fn are_signatures(signatures: [List<TypeId>], arity: Int, type_count: Int) -> Bool {

@@ -13,6 +13,7 @@ pub fn DispatchTable.rebuild(
   proved require @is_right(hierarchy, map) and are_signatures(signatures, @arity(), map.type_count)
   proved require are_sorted(signatures)
 
+  claim fails == (Overloads { hierarchy, signatures }.cell_count(old @arity()) > max_cells)
   claim if fails { identical(self, old self) and identical(map, old map) }
   claim if succeeds {
     @is_right(hierarchy, map) and @all_signatures() == signatures
@@ -23,6 +24,18 @@ pub fn DispatchTable.rebuild(
   spec overloads = Overloads { hierarchy, signatures }
   groupings = group_positions(hierarchy, signatures, @arity())
   group_counts = groupings.map(grouping => grouping.groups.count())
+  prove every position, count in group_counts {
+    overloads.group_counts(@arity())[position] == count
+  } by {
+    groups_are_kinds(
+      groupings[position].groups,
+      hierarchy,
+      overloads.named(position),
+      groupings[position].group_of_type,
+    )
+  }
+
+  prove overloads.group_counts(@arity()) == group_counts
   if not fits(group_counts, max_cells) { fail TooManyCells {} }
 
   proof groups_exist(self, hierarchy, map)

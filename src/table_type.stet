@@ -35,14 +35,19 @@ pub inline fn DispatchTable.only_needs_first(
 // Works out a new type's group in each position, or fails if the table has no room for it.
 pub fn DispatchTable.place_type(
   self,
+  _hierarchy: Hierarchy,
   map: GroupMap,
   parents: [TypeId],
   max_cells: CellLimit = most_cells,
 ) -> Placement {
-  proved require @has_groups_for(map, parents)
+  proved require @is_right(_hierarchy, map) and every parent in parents { _hierarchy.has(parent) }
 
   claim if succeeds { @is_placed(map, parents, result) }
+  claim every grown: Hierarchy {
+    if grown.extends(_hierarchy, parents) { fails == (@cell_count(grown) > max_cells) }
+  }
 
+  proof types_have_groups(self, _hierarchy, map, parents)
   var groups = List<Size?>()
   for position, axis in @axes {
     invariant groups.size == position
@@ -52,6 +57,14 @@ pub fn DispatchTable.place_type(
   }
 
   counts = List.filled_by(@arity(), at => Size(@axes[at].groups.count() + Int(groups[at] is none)))
+  prove every grown: Hierarchy {
+    if grown.extends(_hierarchy, parents) {
+      @cell_count(grown) == product_of(counts) and every count in counts { count > 0 }
+    }
+  } by {
+    placement_is_counted(self, _hierarchy, map, grown, parents, groups, counts)
+  }
+
   if not fits(counts, max_cells) { fail TooManyCells {} }
   Placement { groups }
 }

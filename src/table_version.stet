@@ -12,6 +12,10 @@ pub fn DispatchTable.add_version(
   proved require @is_right(hierarchy, map) and is_call(signature, @arity(), map.type_count)
   proved require every other in @all_signatures() { other != signature }
 
+  claim fails
+    == (Overloads { hierarchy, signatures: (old self).all_signatures() + [signature] }.cell_count(
+      signature.size
+    ) > max_cells)
   claim if fails { identical(self, old self) and identical(map, old map) }
   claim if succeeds {
     @is_right(hierarchy, map) and @all_signatures() == (old self).all_signatures() + [signature]
@@ -22,6 +26,7 @@ pub fn DispatchTable.add_version(
   spec overloads = Overloads { hierarchy, signatures: @all_signatures() + [signature] }
   splits = @splits(hierarchy, map, signature)
   counts = List.filled_by(@arity(), at => Size(@axes[at].groups.count() + splits[at].sources.size))
+  proof splits_are_counted(self, overloads, map, splits, counts)
   if not fits(counts, max_cells) { fail TooManyCells {} }
 
   version = @version_count

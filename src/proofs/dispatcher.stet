@@ -205,7 +205,7 @@ proof fn type_taken_in<Body: Owned>(
 
 // Adding versions
 
-spec fn signatures_of<Body: Owned>(versions: [Version<Body>]) -> [[TypeId]] {
+internal spec fn signatures_of<Body: Owned>(versions: [Version<Body>]) -> [[TypeId]] {
   versions.map(version => version.signature)
 }
 
@@ -242,6 +242,7 @@ spec fn Function.has_taken(
   @name == before.name
     and @is_right(hierarchy, map)
     and @has_gained(before, versions)
+    and @choices.cell_count(hierarchy) == before.cell_count_with(signatures_of(versions), hierarchy)
     and @choices.spares_others(map, before.choices, map_before)
 }
 
@@ -259,6 +260,32 @@ proof fn signatures_joined<Body: Owned>(
 
   unfold are_distinct(function.choices.all_signatures())
   unfold are_distinct(signatures_of(added))
+}
+
+proof fn sorting_keeps_counts(
+  hierarchy: Hierarchy,
+  signatures: [[TypeId]],
+  order: [Int],
+  sorted: [[TypeId]],
+  arity: Size,
+) {
+  require is_order(order, signatures),
+    sorted.size == order.size,
+    every at, source in order { sorted[at] == signatures[source] }
+  claim Overloads { hierarchy, signatures }.group_counts(arity)
+    == Overloads { hierarchy, signatures: sorted }.group_counts(arity)
+
+  prove every at, signature in signatures {
+    any own in sorted { own == signature }
+  } by {
+    prove order.has(at)
+  }
+
+  same_group_counts(
+    Overloads { hierarchy, signatures },
+    Overloads { hierarchy, signatures: sorted },
+    arity,
+  )
 }
 
 proof fn versions_appended<Body: Owned>(before: Function<Body>, added: [Version<Body>]) {

@@ -361,6 +361,38 @@ pub spec fn are_groups_of(parent_groups: [Size], parents: [TypeId], group_of: [I
     and every at, parent in parents { group_of.get(Int(parent)) == Int(parent_groups[at]) }
 }
 
+proof fn parents_have_candidates(
+  groups: Groups,
+  hierarchy: Hierarchy,
+  named: [TypeId],
+  group_of: [Int],
+  parent_groups: [Size],
+) {
+  spec id = group_of.size
+  spec parents = hierarchy.types[id].parents
+
+  require groups.are_right(hierarchy, named, group_of),
+    id < hierarchy.types.size,
+    every top in named { Int(top) < id }
+  require are_groups_of(parent_groups, parents, group_of)
+
+  claim every version: Size {
+    groups.any_has(parent_groups, version)
+      == (version < named.size and hierarchy.is_under(id, Int(named[version])))
+  }
+
+  prove every group in group_of { 0 <= group < groups.count() } by {
+    candidates_are_right(groups, hierarchy, named, group_of)
+  }
+
+  prove every version: Size {
+    is_inherited(groups.sets(), group_of, parents, parents.size, version)
+      == groups.any_has(parent_groups, version)
+  }
+
+  candidates_by_parents(hierarchy, named, groups.sets(), groups.founder_counts, group_of)
+}
+
 // A late type belongs in the group that unites its parents' candidates.
 pub proof fn late_type_joins(
   before: Groups,
@@ -391,22 +423,12 @@ pub proof fn late_type_joins(
 
   claim after.are_right(hierarchy, named, group_of + [joined])
 
-  parents = hierarchy.types[id].parents
-  prove every group in group_of { 0 <= group < before.count() } by {
-    candidates_are_right(before, hierarchy, named, group_of)
-  }
-
-  prove every version: Size {
-    is_inherited(before.sets(), group_of, parents, parents.size, version)
-      == before.any_has(parent_groups, version)
-  }
-
   prove every version: Size {
     after.has(joined, version) == before.any_has(parent_groups, version)
   }
 
   prove are_candidates(hierarchy, named, after.set(joined), id) by {
-    candidates_by_parents(hierarchy, named, before.sets(), before.founder_counts, group_of)
+    parents_have_candidates(before, hierarchy, named, group_of, parent_groups)
   }
 
   prove has_parent_in(hierarchy, group_of, id, joined) == parent_groups.has(joined)

@@ -47,7 +47,7 @@ pub proof fn specific_stays(before: Hierarchy, after: Hierarchy, a: [TypeId], b:
   }
 }
 
-spec fn Overloads.is_among(self, other: Overloads) -> Bool {
+pub spec fn Overloads.is_among(self, other: Overloads) -> Bool {
   @hierarchy == other.hierarchy and every signature in @signatures {
     any own in other.signatures { own == signature }
   }
@@ -129,4 +129,53 @@ proof fn one_sorted_order(a: [List<TypeId>], b: [List<TypeId>]) {
   unfold are_sorted(a)
   unfold are_sorted(b)
   same_members_sorted(a, b, (x, y) => x < y)
+}
+
+proof fn same_kinds(hierarchy: Hierarchy, a: [TypeId], b: [TypeId], end: Int) {
+  require every top in a { b.has(top) }, every top in b { a.has(top) }
+  decreases max(end, 0)
+  claim kind_count(hierarchy, a, end) == kind_count(hierarchy, b, end)
+
+  if end > 0 {
+    same_kinds(hierarchy, a, b, end - 1)
+    prove every older in 0..end {
+      are_alike(hierarchy, a, older, end - 1) == are_alike(hierarchy, b, older, end - 1)
+    }
+  }
+}
+
+pub proof fn same_group_counts(a: Overloads, b: Overloads, arity: Size) {
+  require a.is_among(b), b.is_among(a)
+  claim a.group_counts(arity) == b.group_counts(arity)
+
+  prove every position in 0..arity {
+    a.group_counts(arity)[position] == b.group_counts(arity)[position]
+  } by {
+    same_kinds(a.hierarchy, a.named(position), b.named(position), a.hierarchy.types.size)
+  }
+}
+
+pub proof fn no_versions_need_one_cell(overloads: Overloads, arity: Size) {
+  require overloads.signatures.is_empty()
+  claim overloads.cell_count(arity) <= 1
+
+  prove every position, count in overloads.group_counts(arity) { 0 <= count <= 1 } by {
+    one_kind(overloads.hierarchy, overloads.named(position), overloads.hierarchy.types.size)
+  }
+
+  product_of_ones(overloads.group_counts(arity))
+}
+
+proof fn one_kind(hierarchy: Hierarchy, named: [TypeId], end: Int) {
+  require named.is_empty()
+  decreases max(end, 0)
+  claim kind_count(hierarchy, named, end) <= 1
+
+  if end > 0 { one_kind(hierarchy, named, end - 1) }
+  prove are_alike(hierarchy, named, 0, end - 1)
+}
+
+proof fn product_of_ones(counts: [Int]) {
+  require every count in counts { 0 <= count <= 1 }
+  claim 0 <= product_of(counts) <= 1
 }
