@@ -112,9 +112,7 @@ fn play(seed: u32) -> List<Verdict> {
   var rng = random.new(seed)
   var session = Session(rng.between(1, if rng.chance(0.5) { 8 } else { 40 }))
   List.filled_by(30, _ => {
-    before = copy session.real
     verdict = session.try_anything(edit rng)
-    expect verdict is :accepted or session.real == before
     for arity in 0..4 {
       if arity < 3 or rng.chance(0.2) { session.expect_as_model(arity) }
     }

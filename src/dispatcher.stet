@@ -261,6 +261,20 @@ internal spec fn Dispatcher.keeps_versions(self, before: Dispatcher<Body>) -> Bo
     and every at, function in before.functions { @functions[at].has_versions_of(function) }
 }
 
+// It has all of the types and functions that `before` has.
+internal spec fn Dispatcher.has_ids_of(self, before: Dispatcher<Body>) -> Bool {
+  @hierarchy.types.size >= before.hierarchy.types.size
+    and @functions.size >= before.functions.size
+    and every at, function in before.functions {
+      @functions[at].choices.arity() == function.choices.arity()
+    }
+}
+
+internal spec fn Dispatcher.has_body(self, function: FunctionId, body: Body) -> Bool {
+  @functions.get(Int(function)) is some(called)
+    and any own in called.bodies { identical(own, body) }
+}
+
 fn Dispatcher.check_versions(self, function: FunctionId, versions: [Version<Body>])
     fails DuplicateVersion | WrongArity {
   require @has_function(function)

@@ -5,7 +5,7 @@ import ./dispatcher { Dispatcher, FunctionId }
 import ./failures { Signature }
 import ./hierarchy { TypeId }
 import ./machine { Caller, Machine, Mode, Pause, Site, site_count, window_size }
-import ./program { Entry, Program }
+import ./program { Entry, Program, is_runnable }
 
 // What one call from the host may use.
 pub data Limits {
@@ -30,14 +30,24 @@ Trap is Shown {
   fn text(self) -> Text { "{@version.text}, instruction {@at}: {@reason.message}" }
 }
 
-// The function that has the version whose code starts here.
-pub data Owner { start: Size, function: FunctionId }
+// The function that has this version.
+pub data Owner { entry: Entry, function: FunctionId }
 
 // All that the host has defined. The owners are in the order of their code.
 pub data Image {
   routines: Dispatcher<Entry>,
   program: Program = Program(),
   owners: List<Owner> = [],
+}
+
+// All of the ops have been checked, and each version starts at one that needs only its arguments.
+pub spec fn Image.is_sound(self) -> Bool { is_runnable(@routines, @program) and @has_owners() }
+
+pub spec fn Image.has_owners(self) -> Bool {
+  opaque
+
+  (@program.ops.is_empty() or (@owners.first() is some(first) and first.entry.start == 0))
+    and every owner in @owners { @routines.has_body(owner.function, owner.entry) }
 }
 
 // Most calls from the host are short. They start on a stack this small, which needs no allocation.
@@ -211,7 +221,7 @@ fn Image.fail_for(self, pause: Pause, machine: Machine, types: [TypeId]) {
 const unset = Value { type_id: TypeId(0), payload: 0 }
 
 fn Image.trap(self, machine: Machine, reason: TrapReason) -> Trap {
-  owner = @owners[@owners.partition_point(other => other.start <= machine.next) - 1]
-  version = @routines.describe_version(owner.function, entry => entry.start == owner.start)
+  owner = @owners[@owners.partition_point(other => other.entry.start <= machine.next) - 1]
+  version = @routines.describe_version(owner.function, entry => entry == owner.entry)
   Trap { version, at: @program.positions[machine.next], reason }
 }

@@ -53,6 +53,55 @@ pub type Opcode =
   | argument_as
   | extension
 
+// What each kind of op reads and writes. The machine is proved to depend on no more than this.
+
+pub fn Opcode.reads_a(self) -> Bool {
+  self is :copy_payload | :add | :add_constant | :subtract | :subtract_reversed | :multiply
+    or self is :multiply_constant | :divide | :divide_constant | :reciprocal
+    or self is :return_value | :return_as | :argument | :argument_as
+    or (@jumps() and self is not :jump)
+}
+
+pub fn Opcode.reads_b(self) -> Bool {
+  self is :add | :add_held | :subtract | :subtract_held | :multiply | :multiply_held
+    or self is :divide | :divide_held | :jump_if_less | :jump_if_equal
+}
+
+pub fn Opcode.reads_held(self) -> Bool {
+  self is :add_held | :add_constant_held | :subtract_held | :subtract_reversed | :multiply_held
+    or self is :multiply_constant_held | :divide_held | :reciprocal_held | :return_held
+}
+
+pub fn Opcode.reads_type(self) -> Bool {
+  self is :copy_type | :return_value | :return_held | :argument
+}
+
+pub fn Opcode.names_type(self) -> Bool { self is :set_type | :return_as | :argument_as }
+
+pub fn Opcode.is_arithmetic(self) -> Bool {
+  self is :add | :add_held | :add_constant | :add_constant_held
+    or self is :subtract | :subtract_held | :subtract_reversed
+    or self is :multiply | :multiply_held | :multiply_constant | :multiply_constant_held
+    or self is :divide | :divide_held | :divide_constant | :reciprocal | :reciprocal_held
+}
+
+pub fn Opcode.writes_payload(self) -> Bool {
+  self is :set_payload | :set_wide_payload | :copy_payload or @is_arithmetic() or @calls()
+}
+
+pub fn Opcode.writes_type(self) -> Bool { self is :set_type | :copy_type or @calls() }
+
+pub fn Opcode.jumps(self) -> Bool {
+  self is :jump | :jump_if_less | :jump_if_equal
+    or self is :jump_if_less_constant | :jump_if_greater_constant | :jump_if_equal_constant
+}
+
+pub fn Opcode.calls(self) -> Bool { self is :call_1 | :call_2 | :call_3 | :call | :call_host }
+
+pub fn Opcode.ends_call(self) -> Bool { self is :return_value | :return_held | :return_as }
+
+pub fn Opcode.falls_through(self) -> Bool { self is not :jump and not @ends_call() }
+
 // A constant that's an id has the bits of a u32.
 pub data Op {
   opcode: Opcode,
@@ -65,6 +114,16 @@ pub data Op {
 pub fn Op.id(self) -> u32 { u32.wrap(@constant) }
 
 pub fn Op.type_id(self) -> TypeId { TypeId(@id()) }
+
+// How many ops it takes up, with those that follow it.
+pub fn Op.length(self) -> Size {
+  if @opcode.calls() { return 1 + Int(@a) }
+  if @opcode.jumps() or @opcode is :set_wide_payload | :reciprocal | :reciprocal_held {
+    2
+  } else {
+    1
+  }
+}
 
 pub inline fn Op.passed_type(self, types: [TypeId]) -> TypeId {
   if @opcode is :argument_as { @type_id() } else { types[@b] }

@@ -1,4 +1,6 @@
 // Every version's compiled code, end to end.
+import ./dispatcher { Dispatcher, FunctionId }
+import ./op_check { Listing, Ready, check_ops }
 import ./bytecode { Register, Target }
 import ./lowering { lower }
 import ./ops { Op, Opcode, Reciprocal }
@@ -13,6 +15,12 @@ pub type Program {
   pub readonly ops: List<Op>,
   // The instruction that each op came from. The op after a jump has the jump's target instead.
   pub readonly positions: List<Target>,
+  // What `check` found to be ready before each op.
+  ready: ProofOnly<List<Ready?>> = proof_only([]),
+}
+
+pub spec fn Program.listing(self) -> Listing {
+  Listing { ops: @ops, positions: @positions, ready: @ready }
 }
 
 pub fn Program.new() -> Program { Program { ops: [], positions: [] } }
@@ -24,8 +32,20 @@ pub inline fn Program.prefetch(self, entry: Entry) {
 
 // Jumps are relative, so the code runs the same wherever it's put.
 pub fn Program.append(edit self, other: Program) {
+  claim @listing() == (old self).listing().joined(other.listing())
+
   @ops.extend(other.ops)
   @positions.extend(other.positions)
+  @ready = proof_only(@ready + other.ready)
+}
+
+// Only a bug in the verifier or the compiler can make this panic.
+pub fn Program.check(edit self, known: Dispatcher<Entry>, arity: u8, register_count: u16) {
+  claim @listing().is_sound(known) and @listing().can_start(0, arity, register_count)
+
+  _ready = check_ops(known, @ops, @positions, arity, register_count)
+    else panic("verified code compiles to sound ops")
+  @ready = proof_only(_ready)
 }
 
 // A place that jumps arrive at. `held` is the register that the machine holds on all of them.
@@ -195,4 +215,22 @@ table call_opcode(count: Size) -> Opcode {
   2    => :call_2
   3    => :call_3
   else => :call
+}
+
+pub spec fn is_runnable(routines: Dispatcher<Entry>, program: Program) -> Bool {
+  opaque
+
+  claim if result { program.listing().is_sound(routines) }
+
+  program.listing().is_sound(routines) and every function: FunctionId {
+    every entry: Entry {
+      if routines.has_body(function, entry) {
+        program.can_enter(entry, routines.arity_of(function))
+      }
+    }
+  }
+}
+
+pub spec fn Program.can_enter(self, entry: Entry, arity: Int) -> Bool {
+  @listing().can_start(entry.start, arity, entry.register_count)
 }

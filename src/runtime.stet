@@ -1,16 +1,20 @@
 // A Dispatcher whose versions are bytecode, and the calls that run them.
+part proofs/runtime
+
+import ./op_check { joined_is_sound, stays_sound }
 import ./bytecode { Instruction, Value }
 import ./dispatch_table { CellLimit, most_cells }
-import ./dispatcher { Dispatcher, FunctionId, Version }
+import ./dispatcher { Dispatcher, FunctionId, Version, bodies_are_gained, signatures_of }
 import ./failures { Ambiguous, DuplicateVersion, NoVersion, TableTooLarge, WrongArity }
 import ./hierarchy { TypeId }
 import ./interpreter { Image, Limits, Owner, Trap }
-import ./program { Entry, Program, compile }
-import ./verifier { BadCode, verify }
+import ./program { Entry, Program, compile, is_runnable }
+import ./verifier { BadCode, Routine, verify }
 
 pub type Code = List<Instruction>
 
 pub type Runtime { image: Image }
+  claim @image.is_sound()
 
 // A definition is refused if any function's table would have more than `max_cells` cells.
 pub fn Runtime.new(max_cells: CellLimit = most_cells) -> Runtime {
@@ -21,13 +25,19 @@ pub fn Runtime.new(max_cells: CellLimit = most_cells) -> Runtime {
 pub fn Runtime.add_type(edit self, name: Str, parents: [TypeId] = []) -> TypeId
     fails TableTooLarge {
   claim if fails { identical(self, old self) }
+  claim (old @image.routines).is_verdict_on_type(parents, succeeds)
 
-  @image.routines.add_type(name, parents)
+  // allow(slow-guard): that's the check that the parents exist.
+  id = @image.routines.add_type(name, parents)
+  proof no_code_added(old @image, @image)
+  id
 }
 
 // Adds a function that has no versions yet. Code can call it from now on.
 pub fn Runtime.add_function(edit self, name: Str, arity: u8) -> FunctionId {
-  @image.routines.add_function(name, arity)
+  id = @image.routines.add_function(name, arity)
+  proof no_code_added(old @image, @image)
+  id
 }
 
 // Verifies and compiles the code, adds it as a version, and updates its function's table.
@@ -46,24 +56,66 @@ pub fn Runtime.add_version(
 pub fn Runtime.add_versions(edit self, function: FunctionId, versions: [Version<Code>])
     fails BadCode | DuplicateVersion | TableTooLarge | WrongArity {
   claim if fails { identical(self, old self) }
+  claim @image.routines.differs_only_in(function, old @image.routines)
+  claim (fails BadCode)
+    or succeeds == (old @image.routines).accepts(function, signatures_of(versions))
 
-  verified = versions.map(version => {
-    verify(@image.routines, @image.routines.describe(function, version.signature), version.body)
-  })
+  var verified = List<Routine>()
+  for at, version in versions {
+    invariant verified.size == at
+      and every done, routine in verified { routine.signature.types == versions[done].signature }
 
-  var added = Program(), compiled = List<Version<Entry>>()
-  for routine in verified {
-    @image.routines.check_arity(function, routine.signature.types.size)
-    start = @image.program.ops.size + added.ops.size
-    body = Entry { start, register_count: u16(routine.register_count) }
-    compiled.push(Version { signature: routine.signature.types, body })
-    added.append(compile(routine))
+    signature = @image.routines.describe(function, version.signature)
+    verified.push(verify(@image.routines, signature, version.body))
   }
 
-  owners = compiled.map(version => Owner { start: version.body.start, function })
+  prove verified.map(routine => routine.signature.types) == signatures_of(versions)
+  (added, compiled) = @compile_all(function, verified)
+  owners = compiled.map(version => Owner { entry: version.body, function })
+  spec entries = compiled
+
+  // allow(slow-guard): that's the check that the signatures' types exist.
   @image.routines.add_versions(function, compiled)
   @image.program.append(added)
   @image.owners.append(owners)
+  proof code_added(old @image, @image, function, added, entries)
+}
+
+// Returns the code to append to the program, and where each version will then start.
+fn Runtime.compile_all(
+  self,
+  function: FunctionId,
+  verified: [Routine],
+) -> (Program, List<Version<Entry>>) {
+  spec signatures = verified.map(routine => routine.signature.types)
+
+  claim succeeds == @image.routines.have_arity(function, signatures)
+  claim if succeeds {
+    can_append(@image, result.0, result.1) and signatures_of(result.1) == signatures
+  }
+
+  var added = Program(), compiled = List<Version<Entry>>()
+  for at, routine in verified {
+    invariant compiled.size == at and can_append(@image, added, compiled)
+    invariant every done, version in compiled { version.signature == signatures[done] }
+    invariant every done in 0..at { signatures[done].size == @image.routines.arity_of(function) }
+
+    signature = routine.signature.types[..]
+    @image.routines.check_arity(function, signature.size)
+    body = Entry {
+      start: @image.program.ops.size + added.ops.size,
+      register_count: u16(routine.register_count),
+    }
+
+    var code = compile(routine)
+    code.check(@image.routines, u8(signature.size), body.register_count)
+
+    proof joined_is_sound(added.listing(), code.listing(), @image.routines)
+    compiled.push(Version { signature, body })
+    added.append(code)
+  }
+
+  (added, compiled)
 }
 
 // Runs the version that the arguments' types select. A failure at any depth ends the whole call.

@@ -399,3 +399,50 @@ proof fn one_right_reply(
 
   if from_a is :rivals(x) and from_b is :rivals(y) { same_rivals(in_a, in_b, call, x, y) }
 }
+
+internal proof fn bodies_are_gained<Body: Owned>(
+  before: Dispatcher<Body>,
+  after: Dispatcher<Body>,
+  changed: FunctionId,
+  added: [Version<Body>],
+  function: FunctionId,
+  body: Body,
+) {
+  require after.has_gained(changed, before, added), after.differs_only_in(changed, before)
+  claim after.has_body(function, body)
+    == (before.has_body(function, body)
+      or (function == changed and any version in added { identical(version.body, body) }))
+
+  if function != changed { return }
+  (was, now) = (before.functions[Int(changed)], after.functions[Int(changed)])
+  body_has_version(was, before.map.type_count, body)
+  body_has_version(now, after.map.type_count, body)
+  unfold now.has_gained(was, added)
+}
+
+proof fn body_has_version<Body: Owned>(function: Function<Body>, type_count: Int, body: Body) {
+  require function.choices.has_signatures(type_count),
+    function.bodies.size == function.choices.version_count
+  claim (any own in function.bodies { identical(own, body) }) == any version: Version<Body> {
+    identical(version.body, body) and function.has_version(version.signature, version.body)
+  }
+
+  prove every at, own in function.bodies {
+    if identical(own, body) {
+      any version: Version<Body> {
+        identical(version.body, body) and function.has_version(version.signature, version.body)
+      }
+    }
+  } by {
+    found = Version<Body> { signature: function.choices.all_signatures()[at], body }
+    prove function.has_version(found.signature, found.body)
+    version_is_witness(function, found)
+  }
+}
+
+proof fn version_is_witness<Body: Owned>(function: Function<Body>, found: Version<Body>) {
+  require function.has_version(found.signature, found.body)
+  claim any version: Version<Body> {
+    identical(version.body, found.body) and function.has_version(version.signature, version.body)
+  }
+}
