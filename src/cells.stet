@@ -60,6 +60,7 @@ pub fn Cells.size(self) -> Size {
 pub inline fn Cells.get(self, at: Int) -> u32? {
   claim number_of(result) == @version(at)
 
+  prove if 0 <= at < @length() { 0 <= at * @width <= @bytes.size - 4 }
   proof loaded_cell(@bytes, at * @width, @width, @mask)
 
   stored = @bytes.load_le32(at * @width) & @mask

@@ -22,8 +22,9 @@ import ./groups {
 }
 import ./hierarchy { Hierarchy, TypeId, under_is_transitive, under_its_root }
 import ./layout {
-  Layout, blocks_fill, index_is_unique, index_parts, path_extended, product_by_first, product_of,
-  rest_is_in_span, same_block, same_offsets, stride_is_span, tight_is_dense,
+  Layout, blocks_fill, index_is_unique, index_parts, offset_by_block, path_extended,
+  product_by_first, product_of, rest_is_in_span, same_block, same_offsets, stride_is_span,
+  tight_is_dense,
 }
 import ./packing { has_rows, row, row_added, rows_apart }
 import ./rules {
@@ -140,8 +141,12 @@ pub fn DispatchTable.new(hierarchy: Hierarchy, edit map: GroupMap, arity: u8) ->
 pub fn DispatchTable.arity(self) -> Size { @axes.size }
 
 pub fn DispatchTable.signature(self, version: Size) -> [TypeId] {
-  claim if version < @version_count { result == @all_signatures()[version] }
+  require version < @version_count and @signatures.size == @version_count * @axes.size
 
+  claim never panics
+  claim result == @all_signatures()[version]
+
+  proof rows_apart(version, @version_count, @arity())
   @signatures.chunk(version, @arity())
 }
 
@@ -189,7 +194,22 @@ pub inline fn DispatchTable.choose<Argument>(
     }
 
     proof unfold layout_of(@axes).offset(cell_of(@axes, map, arguments.map(type_of)), position + 1)
-    at += map.get(type_of(arguments[position]), axes[position].column) * axes[position].stride
+    proof if @can_look_up(map, arguments.map(type_of)) {
+      offset_is_stored(self, cell_of(@axes, map, arguments.map(type_of)), position)
+      offset_is_stored(self, cell_of(@axes, map, arguments.map(type_of)), position + 1)
+    }
+
+    group = map.get(type_of(arguments[position]), axes[position].column)
+    prove group == cell_of(@axes, map, arguments.map(type_of))[position]
+    prove if @can_look_up(map, arguments.map(type_of)) {
+      0 <= at <= at + group * axes[position].stride < 1 << 56
+    }
+
+    at += group * axes[position].stride
+  }
+
+  proof if @can_look_up(map, arguments.map(type_of)) {
+    offset_is_stored(self, cell_of(@axes, map, arguments.map(type_of)), arity)
   }
 
   @cells.get(at)
@@ -216,6 +236,7 @@ pub fn DispatchTable.most_specific(
 
   proved require @is_right(hierarchy, map) and is_call(types, @arity(), map.type_count)
 
+  claim never panics
   claim are_most_specific(overloads, result, types)
 
   versions = @sorted_applicable(hierarchy, map, types)
@@ -224,12 +245,12 @@ pub fn DispatchTable.most_specific(
   var beaten = VersionSet.empty(@version_count), found = List<Size>()
   for at, version in reverse versions {
     invariant are_sifted(overloads, types, versions, at, found, beaten.words)
+    invariant beaten.words.size == (@version_count + 63) / 64
 
     spec (found_before, beaten_before) = (found, beaten.words)
     if not has_version(beaten.words, version) {
       found.push(version)
-      beaten.add_all(@applicable(map, @signature(version)).words)
-      proof call_is_accepted(self, hierarchy, map, overloads.signatures[version])
+      beaten.add_all(@applicable_to(hierarchy, map, @signature(version)).words)
     }
 
     proof version_sifted(
@@ -244,22 +265,45 @@ pub fn DispatchTable.most_specific(
 
 fn DispatchTable.sorted_applicable(
   self,
-  _hierarchy: Hierarchy,
+  hierarchy: Hierarchy,
   map: GroupMap,
   types: [TypeId],
 ) -> List<Size> {
-  proved require @is_right(_hierarchy, map) and is_call(types, @arity(), map.type_count)
+  proved require @is_right(hierarchy, map) and is_call(types, @arity(), map.type_count)
 
-  claim are_applicable(@overloads(_hierarchy), result, types)
+  claim never panics
+  claim are_applicable(@overloads(hierarchy), result, types)
 
-  proof call_is_accepted(self, _hierarchy, map, types)
-  versions = @applicable(map, types).members()
+  versions = @applicable_to(hierarchy, map, types).members()
   prove every version in versions { versions.has(version) and version < @version_count }
   signatures = versions.map(version => @signature(version))
   order = sorted_order(signatures)
   sorted = order.map(at => versions[at])
-  proof applicable_are_sorted(@overloads(_hierarchy), types, versions, signatures, order, sorted)
+  proof applicable_are_sorted(@overloads(hierarchy), types, versions, signatures, order, sorted)
   sorted
+}
+
+// This is `applicable`, for a table that isn't partway through a change.
+fn DispatchTable.applicable_to(
+  self,
+  _hierarchy: Hierarchy,
+  map: GroupMap,
+  types: [TypeId],
+) -> VersionSet {
+  proved require @is_right(_hierarchy, map) and is_call(types, @arity(), map.type_count)
+
+  claim never panics
+  claim result.words.size == (@version_count + 63) / 64
+  claim every version: Size {
+    is_member(result.words, version) == @overloads(_hierarchy).applies(version, types)
+  }
+
+  proof call_is_accepted(self, _hierarchy, map, types)
+  prove every axis in @axes { axis.groups.version_count == @version_count } by {
+    unfold @is_right(_hierarchy, map)
+  }
+
+  @applicable(map, types)
 }
 
 pub fn DispatchTable.group_counts(self) -> List<Size> {
@@ -282,7 +326,7 @@ pub spec fn DispatchTable.cell_count(self, hierarchy: Hierarchy) -> Int {
   @overloads(hierarchy).cell_count(@axes.size)
 }
 
-fn DispatchTable.applicable(self, map: GroupMap, types: [TypeId]) -> VersionSet {
+inline fn DispatchTable.applicable(self, map: GroupMap, types: [TypeId]) -> VersionSet {
   spec cell = cell_of(@axes, map, types)
 
   claim result.words.size == (@version_count + 63) / 64
@@ -299,6 +343,7 @@ fn DispatchTable.applicable(self, map: GroupMap, types: [TypeId]) -> VersionSet 
           and every done in 0..position { @axes[done].groups.has(cell[done], version) })
     }
 
+    prove if @can_look_up(map, types) { cell[position] < axis.groups.count() }
     versions.retain_all(axis.candidates(map, types[position]))
   }
 

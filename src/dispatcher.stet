@@ -4,15 +4,19 @@
 // of its range, and otherwise takes it for one of its own.
 part dispatcher_laws, proofs/dispatcher
 
-import ./signature_order { is_order, neighbors_differ, signatures_sorted, sorted_order }
+import ./signature_order {
+  are_places, has_each_position, is_order, neighbors_differ, places_in, signatures_sorted,
+  sorted_order,
+}
 import ./rules {
   Overloads, are_alike, are_distinct, are_signatures, are_sorted, is_call,
-  no_versions_need_one_cell, same_answers, same_group_counts, same_rivals,
+  no_versions_need_one_cell, same_answers, same_group_counts, same_rivals, specific_sorts_later,
 }
 import ./dispatch_table {
-  CellLimit, DispatchTable, Placement, answer_is_right, follower_adds_no_cells, groups_follow_rules,
-  most_cells, most_specific_are_rivals, newest_parents, other_is_avoided, other_is_spared,
-  placement_is_kept, right_is_kept, type_follows_first, type_is_awaited, types_have_groups,
+  CellLimit, DispatchTable, Placement, answer_is_right, call_is_accepted, follower_adds_no_cells,
+  groups_follow_rules, most_cells, most_specific_are_rivals, newest_parents, other_is_avoided,
+  other_is_spared, placement_is_kept, right_is_kept, type_follows_first, type_is_awaited,
+  types_have_groups,
 }
 import ./failures { Ambiguous, DuplicateVersion, NoVersion, Signature, TableTooLarge, WrongArity }
 import ./group_map { Column, GroupMap }
@@ -60,8 +64,6 @@ pub fn Dispatcher.new(max_cells: CellLimit = most_cells) -> Dispatcher<Body> {
 // Adds a subtype of each of `parents`. Existing versions apply to it at once.
 pub fn Dispatcher.add_type(edit self, name: Str, parents: [TypeId] = []) -> TypeId
     fails TableTooLarge {
-  require parents.all(parent => @has_type(parent))
-
   claim if fails { identical(self, old self) }
 
   claim if succeeds {
@@ -70,6 +72,10 @@ pub fn Dispatcher.add_type(edit self, name: Str, parents: [TypeId] = []) -> Type
 
   claim @functions.size == old @functions.size and @keeps_versions(old self)
   claim (old self).is_verdict_on_type(parents, succeeds)
+
+  if not parents.all(parent => @has_type(parent)) {
+    panic("a parent isn't one of this dispatcher's types")
+  }
 
   // With one parent, it has that parent's groups everywhere.
   placements = if parents.size == 1 { [] } else { @place_type(parents) }
@@ -208,8 +214,6 @@ pub fn Dispatcher.add_version(edit self, function: FunctionId, signature: [TypeI
 // Adds all of the versions with one rebuild, or fails and adds none.
 pub fn Dispatcher.add_versions(edit self, function: FunctionId, take versions: List<Version<Body>>)
     fails DuplicateVersion | TableTooLarge | WrongArity {
-  require versions.all(version => version.signature.all(id => @has_type(id)))
-
   claim if fails { identical(self, old self) }
   claim @differs_only_in(function, old self)
   claim if succeeds { @has_gained(function, old self, versions) }
@@ -218,6 +222,7 @@ pub fn Dispatcher.add_versions(edit self, function: FunctionId, take versions: L
     == (not (fails WrongArity) and not (old self).are_new(function, signatures_of(versions)))
   claim succeeds == (old self).accepts(function, signatures_of(versions))
 
+  // allow(slow-guard): it looks at each type once, as the other checks do.
   @check_versions(function, versions)
   @functions[Int(function)].add_versions(@hierarchy, edit @map, versions, @max_cells) catch _ {
     fail TableTooLarge { function: @functions[Int(function)].name, max_cells: @max_cells }
@@ -278,6 +283,7 @@ internal spec fn Dispatcher.has_body(self, function: FunctionId, body: Body) -> 
 fn Dispatcher.check_versions(self, function: FunctionId, versions: [Version<Body>])
     fails DuplicateVersion | WrongArity {
   require @has_function(function)
+  require versions.all(version => version.signature.all(id => @has_type(id)))
 
   claim (fails WrongArity) == not @have_arity(function, signatures_of(versions))
   claim succeeds
@@ -391,15 +397,14 @@ fn Function.add_versions(
   }
 
   spec added = versions
-  if versions.pop() is some(version) {
-    prove signatures_of(added) == [version.signature]
-    @choices.add_version(hierarchy, edit map, version.signature, max_cells)
-    @bodies.push(take version.body)
+  if versions.size == 1 {
+    prove signatures_of(added) == [versions[0].signature]
+    @choices.add_version(hierarchy, edit map, versions[0].signature, max_cells)
   }
 
-  proof versions_appended(old self, added)
+  append_bodies(edit @bodies, versions)
+  proof versions_appended(old self, added, @bodies)
   prove @choices.all_signatures() == (old @choices).all_signatures() + signatures_of(added)
-  prove identical(@bodies, old @bodies + bodies_of(added))
 }
 
 // This numbers the versions in the order of their signatures.
@@ -428,45 +433,51 @@ fn Function.rebuild(
   proof sorting_keeps_counts(hierarchy, all, order, sorted, @choices.arity())
   @choices.rebuild(hierarchy, edit map, sorted, max_cells)
 
-  for at, version in take versions {
-    invariant identical(@bodies, old @bodies + bodies_of(added)[..at])
-
-    @bodies.push(version.body)
-  }
-
-  spec unsorted = old @bodies + bodies_of(added)
-  prove identical(@bodies, unsorted)
-  @bodies = reordered(@bodies.take(), order)
-  proof versions_appended(old self, added)
-  proof pairs_reordered(all, unsorted, order, @choices.all_signatures(), @bodies)
+  append_bodies(edit @bodies, versions)
+  spec unsorted = @bodies
+  reorder(edit @bodies, order)
+  proof versions_appended(old self, added, unsorted)
+  proof pairs_reordered(all, unsorted, order, places_in(order), @choices.all_signatures(), @bodies)
 }
 
-fn reordered<Body: Owned>(take bodies: List<Body>, order: [Int]) -> List<Body> {
-  claim result.size == order.size
-  claim every at, source in order {
-    0 <= source < bodies.size and identical(result[at], bodies[source])
+// For a Body that holds a function, a proof can follow `remove` and `swap`, but not `pop` or
+// `for … in take`.
+fn append_bodies<Body: Owned>(edit bodies: List<Body>, take versions: List<Version<Body>>) {
+  claim are_appended(bodies, old bodies, versions, versions.size)
+
+  spec added = versions
+  versions.reverse()
+  while not versions.is_empty() {
+    invariant versions.size <= added.size
+      and are_appended(bodies, old bodies, added, added.size - versions.size)
+    invariant every at, left in versions { identical(left, added[added.size - 1 - at]) }
+
+    version = versions.remove(versions.size - 1)
+    bodies.push(take version.body)
   }
+}
 
-  spec all = bodies
-  var waiting = List<Body?>(), placed = List<Body>()
-  for at, body in take bodies {
-    invariant waiting.size == at
-      and every done, held in waiting { held is not some(kept) or identical(kept, all[done]) }
+// Each swap puts one body in its place.
+fn reorder<Body: Owned>(edit bodies: [Body], order: [Int]) {
+  proved require order.size == bodies.size and has_each_position(order)
 
-    waiting.push(some(body))
-  }
+  claim every at, body in bodies { is_at(body, old bodies, order[at]) }
 
-  for at, source in order {
-    invariant waiting.size == all.size
-      and every other, held in waiting { held is not some(kept) or identical(kept, all[other]) }
-    invariant placed.size == at and every done in 0..at {
-      0 <= order[done] < all.size and identical(placed[done], all[order[done]])
+  prove every now, body in bodies { is_at(body, bodies, now) }
+  var places = places_in(order), at = 0
+  while at < places.size {
+    invariant places.size == order.size
+      and 0 <= at <= places.size
+      and every done in 0..at { places[done] == done }
+    invariant every now, place in places {
+      0 <= place < order.size and is_at(bodies[now], old bodies, order[place])
     }
 
-    placed.push(waiting[source].take() else panic("an order has each position once"))
+    place = places[at]
+    bodies.swap(at, place)
+    places.swap(at, place)
+    if place == at { at += 1 }
   }
-
-  placed
 }
 
 // Returns the body of the most specific version that accepts these types, or fails and says why
@@ -516,6 +527,10 @@ pub inline fn Dispatcher.select_by<Body: Owned, Argument>(
   called = @function(function)
   if arguments.size != called.choices.arity() { fail @wrong_arity(function, arguments.size) }
 
+  proof if @can_call(function, arguments.map(type_of)) {
+    call_is_accepted(called.choices, @hierarchy, @map, arguments.map(type_of))
+  }
+
   // The usual arities get lookups with no loop.
   chosen = match arguments.size {
     1 => called.choices.choose(@map, 1, arguments, type_of)
@@ -524,12 +539,16 @@ pub inline fn Dispatcher.select_by<Body: Owned, Argument>(
   }
 
   proof answer_is_right(called.choices, @hierarchy, @map, arguments.map(type_of))
+  prove if @can_call(function, arguments.map(type_of)) and chosen is some(version) {
+    version < called.bodies.size
+  }
+
   if chosen is some(version) { return called.bodies[version] }
 
-  call = @describe(function, arguments.map(type_of))
-  rivals = @rivals(function, call.types)
-  if rivals.is_empty() { fail NoVersion { call } }
-  fail Ambiguous { call, rivals }
+  // allow(slow-guard): only a call that fails gets here.
+  tie = @tie(function, arguments.map(type_of))
+  if tie.rivals.is_empty() { fail NoVersion { call: tie.call } }
+  fail tie
 }
 
 internal spec fn Dispatcher.overloads(self, function: FunctionId) -> Overloads {
@@ -561,10 +580,42 @@ internal spec fn types_of(signatures: [Signature]) -> [[TypeId]] {
 // For a caller that knows the function's arity. Given a constant, the lookup has no loop.
 internal inline fn Dispatcher.find(self, function: FunctionId, types: [TypeId]) -> read Body? {
   from self
-  require types.size == @function(function).choices.arity()
+  proved require @can_call(function, types)
+
+  claim never panics
+  claim if result is some(body) {
+    @lookup(function, types) is some(own) and identical(own, body)
+  } else {
+    @lookup(function, types) is none
+  }
 
   called = @function(function)
+  prove types.map(id => id) == types
+  proof call_is_accepted(called.choices, @hierarchy, @map, types)
+  proof answer_is_right(called.choices, @hierarchy, @map, types)
   called.bodies[try called.choices.choose(@map, types.size, types, id => id)]
+}
+
+internal spec fn Dispatcher.can_call(self, function: FunctionId, types: [TypeId]) -> Bool {
+  types.size == @arity_of(function) and every id in types { @has_type(id) }
+}
+
+// The body of the version that the rules choose, if there is one.
+internal spec fn Dispatcher.lookup(self, function: FunctionId, types: [TypeId]) -> Body? {
+  opaque
+
+  claim if @can_call(function, types) {
+    if result is some(body) {
+      @is_chosen(function, types, body)
+    } else {
+      not @overloads(function).has_choice(types)
+    }
+  } by {
+    answer_is_right(@functions[Int(function)].choices, @hierarchy, @map, types)
+  }
+
+  called = try @functions.get(Int(function))
+  called.bodies.get(called.choices.answer(@map, types))
 }
 
 // Most functions' cells and bodies are small, so they can be on their way while the groups are
@@ -574,14 +625,27 @@ internal inline fn Dispatcher.prefetch(self, function: FunctionId) {
   @function(function).bodies.prefetch(0)
 }
 
-internal fn Dispatcher.describe_version(
+internal fn Dispatcher.describe_version<Body: Owned + Equal>(
   self,
   function: FunctionId,
-  is_wanted: fn(Body) -> Bool,
+  body: Body,
 ) -> Signature {
+  proved require @has_body(function, body)
+
+  claim never panics
+
   called = @function(function)
-  version = called.bodies.find_where(is_wanted) else panic("the function has that version")
-  @describe(function, called.choices.signature(version))
+  version = called.bodies.find(body) else panic("the function has that version")
+  @describe_known(function, called.choices.signature(version))
+}
+
+fn Dispatcher.describe_known(self, function: FunctionId, types: [TypeId]) -> Signature {
+  proved require @can_call(function, types)
+
+  claim never panics
+  claim result.types == types
+
+  @describe(function, types)
 }
 
 pub fn Dispatcher.has_type(self, id: TypeId) -> Bool { @hierarchy.has(id) }
@@ -592,9 +656,13 @@ pub fn Dispatcher.arity(self, function: FunctionId) -> u8 {
   u8(@function(function).choices.arity())
 }
 
-pub fn Dispatcher.type_name(self, id: TypeId) -> Str { @hierarchy.types[id].name }
+pub fn Dispatcher.type_name(self, id: TypeId) -> Str {
+  require @has_type(id)
 
-pub fn Dispatcher.describe(self, function: FunctionId, types: [TypeId]) -> Signature {
+  @hierarchy.types[id].name
+}
+
+pub inline fn Dispatcher.describe(self, function: FunctionId, types: [TypeId]) -> Signature {
   claim result.types == types
 
   names = types.map(id => @type_name(id)).join(", ")
@@ -611,29 +679,45 @@ pub fn Dispatcher.group_counts(self, function: FunctionId) -> List<Size> {
   choices.group_counts()
 }
 
-fn Dispatcher.function(self, id: FunctionId) -> read Function<Body> { @functions[Int(id)] }
+fn Dispatcher.function(self, id: FunctionId) -> read Function<Body> {
+  require @has_function(id)
+
+  @functions[Int(id)]
+}
 
 internal fn Dispatcher.check_arity(self, function: FunctionId, given: Size) {
   if given != @arity(function) { fail @wrong_arity(function, given) }
 }
 
 fn Dispatcher.wrong_arity(self, function: FunctionId, given: Size) -> WrongArity {
-  WrongArity { function: @function(function).name, expected: @arity(function), given }
+  require @has_function(function)
+
+  called = @function(function)
+  WrongArity { function: called.name, expected: called.choices.arity(), given }
 }
 
-fn Dispatcher.rivals(self, function: FunctionId, types: [TypeId]) -> List<Signature> {
+// It has no rivals if no version applies.
+fn Dispatcher.tie(self, function: FunctionId, types: [TypeId]) -> Ambiguous {
   spec overloads = @overloads(function)
 
-  proved require @has_function(function)
-    and is_call(types, @function(function).choices.arity(), @map.type_count)
+  require @has_function(function) and types.size == @function(function).choices.arity()
+  require types.all(id => @has_type(id))
 
-  claim overloads.are_rivals(types_of(result), types)
-  claim (result.size > 0) == overloads.any_applies(types)
-  claim if result.size == 1 { overloads.has_choice(types) }
+  claim never panics
+  claim result.call.types == types and overloads.are_rivals(types_of(result.rivals), types)
+  claim (result.rivals.size > 0) == overloads.any_applies(types)
+  claim if result.rivals.size == 1 { overloads.has_choice(types) }
 
   choices = @function(function).choices
   versions = choices.most_specific(@hierarchy, @map, types)
-  rivals = versions.map(version => @describe(function, choices.signature(version)))
+  var rivals = List<Signature>()
+  for at, version in versions {
+    invariant rivals.size == at
+      and every done, rival in rivals { rival.types == overloads.signatures[versions[done]] }
+
+    rivals.push(@describe_known(function, choices.signature(version)))
+  }
+
   proof most_specific_are_rivals(overloads, versions, types_of(rivals), types)
-  rivals
+  Ambiguous { call: @describe_known(function, types), rivals }
 }

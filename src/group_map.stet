@@ -97,6 +97,9 @@ pub inline fn GroupMap.get(self, id: TypeId, column: Column) -> u32 {
   claim if @has(column) { Int(id) < @type_count }
 
   proof rows_apart(Int(id), @type_count, @row_size)
+  prove if @has(column) and Int(id) < @type_count {
+    0 <= Int(id) * @row_size <= @bytes.size - 8 - column.byte
+  }
 
   u32((@bytes.load_le64(@place(id, column)) >> column.shift) & column.mask)
 }

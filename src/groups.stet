@@ -66,8 +66,12 @@ type Founders { before: u32 = 0, after: u32 = 0 }
 pub fn Groups.count(self) -> Size { @founder_counts.size }
 
 pub inline fn Groups.candidates(self, group: Size) -> Versions {
+  require group < @count()
+
+  claim never panics
   claim result == @set(group)
 
+  proof rows_apart(group, @count(), word_count(@version_count))
   @words.chunk(group, @width())
 }
 

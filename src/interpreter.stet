@@ -1,10 +1,18 @@
 // Runs one call from the host. It gives the machine its stack, and deals with each of its pauses.
 // Frames are data, so deep recursion doesn't use up the host's stack.
+part proofs/interpreter
+
+import ./ops { Op }
+import ./op_model { Start, Trace, new_frame }
 import ./bytecode { Value }
-import ./dispatcher { Dispatcher, FunctionId }
+import ./dispatcher { Dispatcher, FunctionId, choice_is_looked_up }
 import ./failures { Signature }
 import ./hierarchy { TypeId }
-import ./machine { Caller, Machine, Mode, Pause, Site, site_count, window_size }
+import ./machine {
+  Caller, Machine, Mode, Pause, Setting, Site, Snapshot, arguments_are_mirrored, call_is_ready,
+  entry_can_start, host_answered, site_count, stack_grown, type_is_ready, window_opened,
+  window_size,
+}
 import ./program { Entry, Program, is_runnable }
 
 // What one call from the host may use.
@@ -62,18 +70,33 @@ type Stack {
   sites: List<Site> = [],
 }
 
+// A program that calls this proves its claims again, for its own host. So none of those calls the
+// host or says that it can't panic. Runtime.call and runtime_laws.stet claim that instead.
 pub fn Image.run<E>(
   self,
   function: FunctionId,
   arguments: [Value],
   limits: Limits,
+  has_host: Bool,
   host: fn(u32, [Value]) -> Value? fails E,
 ) -> Value {
-  @routines.prefetch(function)
-  entry = @routines.select_by(function, arguments, value => value.type_id)
+  proved require @is_sound()
+
+  claim if succeeds { @start(function, arguments, has_host).can_give(result) }
+
+  @check_ids(function, arguments)
+  entry = @select(function, arguments)
   @program.prefetch(entry)
-  held = arguments.first()?.payload else 0
-  var machine = Machine { next: entry.start, held, deadline: limits.max_steps else 0 }
+  var machine = Machine {
+    next: entry.start,
+    held: arguments.first()?.payload else 0,
+    deadline: limits.max_steps else 0,
+    history: proof_only(Trace { start: @start(function, arguments, has_host), answers: [] }),
+  }
+
+  mode = Mode { is_brief: true, is_metered: limits.max_steps is not none }
+  spec setting = @setting(mode)
+  proof entry_can_start(setting, function, entry)
   if entry.register_count > first_slots {
     var stack = Stack {
       payloads: arguments.map(value => value.payload),
@@ -81,38 +104,99 @@ pub fn Image.run<E>(
     }
 
     stack.grow_slots(entry.register_count)
-    return @run_on_heap(machine, stack, limits, host)
+    proof call_begun(self, mode, has_host, function, arguments, entry, stack.snapshot(machine))
+    return @run_on_heap(machine, stack, limits, has_host, host)
   }
 
-  // The verifier has made sure that no code reads a slot before it's set.
   var payloads = [0; first_slots], types = [TypeId(0); first_slots]
   var all_callers = [Caller {}; first_callers], no_sites = List<Site>()
   for at, value in arguments { (payloads[at], types[at]) = (value.payload, value.type_id) }
 
   edit callers = all_callers.first_items(limits.max_frames - 1)
-  mode = Mode { is_brief: true, is_metered: limits.max_steps is not none }
+  proof call_begun(self, mode, has_host, function, arguments, entry, Snapshot {
+    machine,
+    payloads,
+    types,
+    callers,
+  })
+
   loop {
+    invariant setting.is_in_step(machine, payloads, types, callers)
+    invariant identical(machine.history.start, @start(function, arguments, has_host))
+
     pause = @resume(mode, edit machine, edit payloads, edit types, edit callers, edit no_sites)
     match pause {
-      :finished => return @result(machine, types)
+      :finished => {
+        proof type_is_ready(setting, machine, payloads, types)
+        return @result(machine, types)
+      }
       :needs_slots | :needs_callers => {
         stack = Stack { payloads: payloads.list(), types: types.list(), callers: callers.list() }
-        return @run_on_heap(machine, stack, limits, host)
+        return @run_on_heap(machine, stack, limits, has_host, host)
       }
-      else => @handle(pause, edit machine, edit payloads, edit types, host)
+      else => @handle(pause, edit machine, edit payloads, edit types, callers, mode, has_host, host)
     }
   }
 }
+
+// The model starts in the version that the table gives, with nothing but the arguments.
+pub spec fn Image.start(self, function: FunctionId, arguments: [Value], has_host: Bool) -> Start {
+  opaque
+
+  types = arguments.map(value => value.type_id)
+  first = if @routines.lookup(function, types) is some(entry) { entry.start } else { -1 }
+  Start {
+    routines: @routines,
+    ops: @program.ops,
+    has_host,
+    frame: new_frame(first, arguments.map(value => value.payload), types),
+  }
+}
+
+inline fn Image.check_ids(self, function: FunctionId, values: [Value]) {
+  claim @routines.has_function(function)
+    and every value in values { @routines.has_type(value.type_id) }
+
+  if not @routines.has_function(function) { foreign_id() }
+  for value in values {
+    if not @routines.has_type(value.type_id) { foreign_id() }
+  }
+}
+
+inline fn Image.select(self, function: FunctionId, arguments: [Value]) -> Entry {
+  spec types = arguments.map(value => value.type_id)
+
+  proved require @routines.has_function(function) and every id in types { @routines.has_type(id) }
+
+  claim never panics
+  claim if succeeds {
+    @routines.can_call(function, types) and @routines.is_chosen(function, types, result)
+  }
+
+  @routines.prefetch(function)
+  @routines.select_by(function, arguments, value => value.type_id)
+}
+
+pub fn foreign_id() -> never { panic("the host gave an id that isn't this runtime's") }
 
 fn Image.run_on_heap<E>(
   self,
   paused: Machine,
   take stack: Stack,
   limits: Limits,
+  has_host: Bool,
   host: fn(u32, [Value]) -> Value? fails E,
 ) -> Value {
+  proved require @has_owners() and @can_resume(paused, stack, limits)
+  proved require has_host == paused.history.start.has_host
+
+  claim if succeeds { paused.history.start.can_give(result) }
+
   var machine = paused
   loop {
+    invariant @can_resume(machine, stack, limits)
+    invariant identical(machine.history.start, paused.history.start)
+
     mode = Mode { is_brief: machine.calls_left > 0, is_metered: limits.max_steps is not none }
     if not mode.is_brief and stack.sites.is_empty() { stack.sites.grow_to(site_count, Site {}) }
 
@@ -124,17 +208,32 @@ fn Image.run_on_heap<E>(
       edit stack.callers,
       edit stack.sites,
     )
+    spec before = stack.snapshot(machine)
     match pause {
-      :finished => return @result(machine, stack.types)
+      :finished => {
+        proof type_is_ready(@setting(mode), machine, stack.payloads, stack.types)
+        return @result(machine, stack.types)
+      }
       :needs_slots => {
         least = if machine.calls_left > 0 { 0 } else { machine.base + window_size }
         stack.grow_slots(max(stack.payloads.size * 3 / 2, least + 4 * first_slots))
+        proof stack_grown(@setting(mode), before, stack.snapshot(machine))
       }
       :needs_callers => {
         if machine.depth + 1 >= limits.max_frames { fail @trap(machine, :too_many_frames) }
         stack.callers.grow_to(min(2 * machine.depth + 16, limits.max_frames - 1), Caller {})
+        proof stack_grown(@setting(mode), before, stack.snapshot(machine))
       }
-      else => @handle(pause, edit machine, edit stack.payloads, edit stack.types, host)
+      else => @handle(
+        pause,
+        edit machine,
+        edit stack.payloads,
+        edit stack.types,
+        stack.callers,
+        mode,
+        has_host,
+        host,
+      )
     }
   }
 }
@@ -153,6 +252,18 @@ inline fn Image.resume(
   edit callers: [Caller],
   edit sites: [Site],
 ) -> Pause {
+  spec setting = @setting(mode)
+
+  proved require @has_owners()
+    and setting.is_in_step(machine, payloads, types, callers)
+    and setting.are_fresh(sites)
+
+  claim never panics
+  claim setting.are_fresh(sites) and machine.continues(old machine, mode)
+  claim if succeeds {
+    result is not :out_of_steps and setting.has_paused(machine, result, payloads, types, callers)
+  }
+
   pause = match (mode.is_brief, mode.is_metered) {
     (true, false) =>
       machine.resume<1, 0>(@routines, @program, edit payloads, edit types, edit callers, edit sites)
@@ -185,43 +296,108 @@ inline fn Image.handle<E>(
   self,
   pause: Pause,
   edit machine: Machine,
-  edit all_payloads: [Int],
-  edit all_types: [TypeId],
+  edit payloads: [Int],
+  edit types: [TypeId],
+  _callers: [Caller],
+  _mode: Mode,
+  has_host: Bool,
   host: fn(u32, [Value]) -> Value? fails E,
 ) {
-  edit payloads = all_payloads[machine.base..]
-  edit types = all_types[machine.base..]
-  if pause is not :needs_host { return @fail_for(pause, machine, types) }
+  spec setting = @setting(_mode)
 
-  op = @program.ops[machine.next]
-  sources = @program.ops[machine.next + 1..][..op.a]
-  var few = [unset, unset, unset, unset], many = List<Value>()
-  if sources.size > few.size { many.grow_to(sources.size, unset) }
-  edit arguments = if many.is_empty() { few[..sources.size] } else { many[..] }
-  for at, source in sources {
-    arguments[at] = Value { type_id: source.passed_type(types), payload: payloads[source.a] }
-  }
+  proved require @has_owners() and setting.has_paused(machine, pause, payloads, types, _callers)
+  proved require has_host == machine.history.start.has_host
+  proved require pause is :needs_host | :no_choice | :overflow | :division_by_zero
 
-  value = host(op.id(), arguments) else fail @trap(machine, :unknown_operation)
-  (payloads[op.to], types[op.to]) = (value.payload, value.type_id)
-  machine.held = value.payload
-  machine.next += 1 + sources.size
-}
+  claim if succeeds { setting.is_in_step(machine, payloads, types, _callers) }
+  claim identical(machine.history.start, old machine.history.start)
 
-fn Image.fail_for(self, pause: Pause, machine: Machine, types: [TypeId]) {
   if pause is :overflow { fail @trap(machine, :overflow) }
   if pause is :division_by_zero { fail @trap(machine, :division_by_zero) }
 
+  spec before = Snapshot { machine, payloads, types, callers: _callers }
+  proof window_opened(setting, before, payloads.size - machine.base)
+  proof call_is_ready(setting, machine, payloads[machine.base..], types[machine.base..])
   op = @program.ops[machine.next]
   sources = @program.ops[machine.next + 1..][..op.a]
-  _ = @routines.select(FunctionId(op.id()), sources.map(source => source.passed_type(types)))
-  panic("the machine found no choice in the same table")
+  spec passed = machine.frame().passed(@program.ops)
+  prove are_sources(sources, payloads[machine.base..], types[machine.base..], passed)
+  var few = [unset, unset, unset, unset], many = List<Value>()
+  if sources.size > few.size { many.grow_to(sources.size, unset) }
+  edit arguments = if many.is_empty() { few[..sources.size] } else { many[..] }
+  gather(
+    sources,
+    payloads[machine.base..],
+    types[machine.base..],
+    edit arguments,
+    proof_only(passed),
+  )
+  if pause is :no_choice {
+    prove arguments.map(value => value.type_id) == machine.frame().passed_types(@program.ops)
+    return @explain(FunctionId(op.id()), arguments)
+  }
+
+  if not has_host { fail @trap(machine, :unknown_operation) }
+
+  // The host sees just what the model would show it.
+  prove arguments == passed
+  value = host(op.id(), arguments) else fail @trap(machine, :unknown_operation)
+  if not @routines.has_type(value.type_id) { foreign_id() }
+
+  (payloads[machine.base + op.to], types[machine.base + op.to]) = (value.payload, value.type_id)
+  machine.held = value.payload
+  machine.next += 1 + sources.size
+  machine.history = proof_only(machine.history.then(value))
+  proof host_answered(
+    setting,
+    before,
+    Snapshot { machine, payloads, types, callers: _callers },
+    value,
+  )
+}
+
+inline fn gather(
+  sources: [Op],
+  payloads: [Int],
+  types: [TypeId],
+  edit arguments: [Value],
+  _passed: ProofOnly<List<Value>>,
+) {
+  proved require are_sources(sources, payloads, types, _passed) and arguments.size == sources.size
+
+  claim never panics
+  claim arguments == _passed
+
+  for at, source in sources {
+    invariant every done in 0..at { arguments[done] == _passed[done] }
+
+    arguments[at] = Value { type_id: source.passed_type(types), payload: payloads[source.a] }
+  }
+}
+
+// Fails with the reason why a call has no choice.
+fn Image.explain(self, function: FunctionId, arguments: [Value]) {
+  spec types = arguments.map(value => value.type_id)
+
+  proved require @routines.can_call(function, types) and @routines.lookup(function, types) is none
+
+  claim never panics
+  claim fails
+
+  _ = @select(function, arguments)
 }
 
 const unset = Value { type_id: TypeId(0), payload: 0 }
 
 fn Image.trap(self, machine: Machine, reason: TrapReason) -> Trap {
+  proved require @has_owners()
+    and 0 <= machine.next < min(@program.ops.size, @program.positions.size)
+
+  claim never panics
+
+  proof unfold @has_owners()
+
   owner = @owners[@owners.partition_point(other => other.entry.start <= machine.next) - 1]
-  version = @routines.describe_version(owner.function, entry => entry == owner.entry)
+  version = @routines.describe_version(owner.function, owner.entry)
   Trap { version, at: @program.positions[machine.next], reason }
 }

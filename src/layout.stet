@@ -100,7 +100,7 @@ pub proof fn stride_is_span(layout: Layout, position: Int) {
   claim layout.strides[position] == layout.span(position + 1)
 }
 
-proof fn offset_by_block(layout: Layout, cell: [Int], end: Int) {
+pub proof fn offset_by_block(layout: Layout, cell: [Int], end: Int) {
   require layout.is_dense(), layout.has(cell), 0 <= end <= cell.size
   decreases end
   claim layout.offset(cell, end) == layout.block(cell, end) * layout.span(end)

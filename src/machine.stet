@@ -1,10 +1,14 @@
 // The loop that runs compiled ops. It never allocates or calls the host. It pauses instead, at the
 // op that it can't carry out, and leaves the rest to the interpreter.
-import ./bytecode { Register }
+part machine_ops, proofs/machine, proofs/machine_steps
+
+import ./op_check { Listing, Ready, has_its_ids }
+import ./op_model { Frame, State, Trace, Waiting, computed, is_taken, new_frame, op_at }
+import ./bytecode { Register, Value }
 import ./dispatcher { Dispatcher, FunctionId }
 import ./hierarchy { TypeId }
-import ./ops { Op, Reciprocal, wide_constant }
-import ./program { Entry, Program }
+import ./ops { Op, Opcode, Reciprocal, wide_constant }
+import ./program { Entry, Program, is_runnable }
 
 // With this many slots from a frame's base, any register is in range, and so is any argument that's
 // passed to the next frame. Then none of them needs a check.
@@ -53,6 +57,8 @@ pub data Machine {
   deadline: Int,
   // How many more calls it may make in brief mode.
   calls_left: Int = brief_calls,
+  // The same call's run so far in the model, which the machine is proved to keep in step with.
+  history: ProofOnly<Trace>,
 }
 
 // The mode's flags are given as 0 or 1. That compiles a loop for each mode, which needn't test
@@ -66,6 +72,18 @@ pub fn Machine.resume<brief, metered>(
   edit callers: [Caller],
   edit sites: [Site],
 ) -> Pause {
+  spec setting = Setting {
+    mode: Mode { is_brief: brief == 1, is_metered: metered == 1 },
+    routines,
+    program,
+  }
+
+  proved require setting.is_in_step(self, payloads, types, callers) and setting.are_fresh(sites)
+
+  claim never panics
+  claim setting.has_paused(self, result, payloads, types, callers) and setting.are_fresh(sites)
+  claim @continues(old self, setting.mode)
+
   mode = Mode { is_brief: brief == 1, is_metered: metered == 1 }
 
   // Copied a field at a time, the state stays in the processor's registers.
@@ -76,6 +94,7 @@ pub fn Machine.resume<brief, metered>(
     depth: @depth,
     deadline: @deadline,
     calls_left: @calls_left,
+    history: @history,
   }
 
   pause = running.run(
@@ -86,13 +105,12 @@ pub fn Machine.resume<brief, metered>(
     edit types[..payloads.size],
     edit callers,
     edit sites,
-  ) catch reason {
-    reason
-  }
+  )
 
   (@next, @held, @base, @depth) = (running.next, running.held, running.base, running.depth)
   if mode.is_brief { @calls_left = running.calls_left }
   if mode.is_metered { @deadline = running.deadline }
+  @history = running.history
   pause
 }
 
@@ -101,227 +119,190 @@ inline fn Machine.run(
   mode: Mode,
   routines: Dispatcher<Entry>,
   program: Program,
-  edit all_payloads: [Int],
-  edit all_types: [TypeId],
+  edit payloads: [Int],
+  edit types: [TypeId],
   edit callers: [Caller],
   edit sites: [Site],
-) -> Pause fails Pause {
-  code = program.ops[..]
+) -> Pause {
+  spec setting = Setting { mode, routines, program }
+
+  proved require setting.is_in_step(self, payloads, types, callers) and setting.are_fresh(sites)
+
+  claim never panics
+  claim setting.has_paused(self, result, payloads, types, callers) and setting.are_fresh(sites)
+  claim @continues(old self, mode)
+
   loop {
-    size = if mode.is_brief { all_payloads.size - @base } else { window_size }
-    if @base + size > all_payloads.size { return :needs_slots }
+    invariant setting.is_in_step(self, payloads, types, callers) and setting.are_fresh(sites)
+    invariant @continues(old self, mode)
+
+    size = if mode.is_brief { payloads.size - @base } else { window_size }
+    if @base + size > payloads.size { return :needs_slots }
+
+    spec before = Snapshot { machine: self, payloads, types, callers }
+    proof window_opened(setting, before, size)
 
     // Slicing again shows the compiler that the size is a constant.
-    edit payloads = all_payloads[@base..@base + size][..size]
-    edit types = all_types[@base..@base + size][..size]
+    (start, end) = (@base, @base + size)
+    returned = @run_frame(
+      mode,
+      routines,
+      program,
+      edit payloads[start..end][..size],
+      edit types[start..end][..size],
+      edit callers,
+      edit sites,
+    ) catch pause {
+      proof window_paused(
+        setting,
+        before,
+        Snapshot { machine: self, payloads, types, callers },
+        size,
+        pause,
+      )
+      return pause
+    }
 
-    // This runs one frame's ops, until it calls a function or returns.
-    loop {
-      match code[@next].opcode {
-        :set_payload => @set_payload(code, edit payloads)
-        :set_wide_payload => @set_wide_payload(code, edit payloads)
-        :copy_payload => @copy_payload(code, edit payloads)
-        :set_type => @set_type(code, edit types)
-        :copy_type => @copy_type(code, edit types)
-        :add => @add(code, edit payloads)
-        :add_held => @add_held(code, edit payloads)
-        :add_constant => @add_constant(code, edit payloads)
-        :add_constant_held => @add_constant_held(code, edit payloads)
-        :subtract => @subtract(code, edit payloads)
-        :subtract_held => @subtract_held(code, edit payloads)
-        :subtract_reversed => @subtract_reversed(code, edit payloads)
-        :multiply => @multiply(code, edit payloads)
-        :multiply_held => @multiply_held(code, edit payloads)
-        :multiply_constant => @multiply_constant(code, edit payloads)
-        :multiply_constant_held => @multiply_constant_held(code, edit payloads)
-        :divide => @divide(code, edit payloads)
-        :divide_held => @divide_held(code, edit payloads)
-        :divide_constant => @divide_constant(code, edit payloads)
-        :reciprocal => @reciprocal(code, edit payloads, payloads[code[@next].a])
-        :reciprocal_held => @reciprocal(code, edit payloads, @held)
-        :jump => @jump_if(mode, program, true)
-        :jump_if_less => @jump_if(mode, program, payloads[code[@next].a] < payloads[code[@next].b])
-        :jump_if_equal =>
-          @jump_if(mode, program, payloads[code[@next].a] == payloads[code[@next].b])
-        :jump_if_less_constant =>
-          @jump_if(mode, program, payloads[code[@next].a] < code[@next + 1].constant)
-        :jump_if_greater_constant =>
-          @jump_if(mode, program, payloads[code[@next].a] > code[@next + 1].constant)
-        :jump_if_equal_constant =>
-          @jump_if(mode, program, payloads[code[@next].a] == code[@next + 1].constant)
-        :call_1 => {
-          @enter(mode, routines, program, 1, edit payloads, edit types, edit callers, edit sites)
-          break
-        }
-        :call_2 => {
-          @enter(mode, routines, program, 2, edit payloads, edit types, edit callers, edit sites)
-          break
-        }
-        :call_3 => {
-          @enter(mode, routines, program, 3, edit payloads, edit types, edit callers, edit sites)
-          break
-        }
-        :call => {
-          @enter(mode, routines, program, 0, edit payloads, edit types, edit callers, edit sites)
-          break
-        }
-        :return_value => {
-          @held = payloads[code[@next].a]
-          type_id = types[code[@next].b]
-          @leave(mode, program, type_id, edit all_payloads, edit all_types, callers)
-          break
-        }
-        :return_held => {
-          type_id = types[code[@next].b]
-          @leave(mode, program, type_id, edit all_payloads, edit all_types, callers)
-          break
-        }
-        :return_as => {
-          @held = payloads[code[@next].a]
-          type_id = code[@next].type_id()
-          @leave(mode, program, type_id, edit all_payloads, edit all_types, callers)
-          break
-        }
-        :call_host => return :needs_host
-        :argument | :argument_as | :extension => panic("only the first part of an op is run")
+    proof window_closed(
+      setting,
+      before,
+      Snapshot { machine: self, payloads, types, callers },
+      size,
+      returned,
+    )
+    if returned is some(type_id) {
+      @leave(mode, routines, program, type_id, edit payloads, edit types, callers) catch pause {
+        return pause
       }
     }
   }
 }
 
-// Each of these runs one op, and moves past it. They read it themselves, so that their guards are
-// proved here. As part of `run`, that would take more time than the prover allows.
-
-fn Machine.set_payload(edit self, code: [Op], edit payloads: [Int]) {
-  payloads[code[@next].to] = code[@next].constant
-  @next += 1
-}
-
-fn Machine.set_wide_payload(edit self, code: [Op], edit payloads: [Int]) {
-  op = code[@next]
-  payloads[op.to] = wide_constant(op, code[@next + 1])
-  @next += 2
-}
-
-fn Machine.copy_payload(edit self, code: [Op], edit payloads: [Int]) {
-  payloads[code[@next].to] = payloads[code[@next].a]
-  @next += 1
-}
-
-fn Machine.set_type(edit self, code: [Op], edit types: [TypeId]) {
-  types[code[@next].to] = code[@next].type_id()
-  @next += 1
-}
-
-fn Machine.copy_type(edit self, code: [Op], edit types: [TypeId]) {
-  types[code[@next].to] = types[code[@next].b]
-  @next += 1
-}
-
-fn Machine.add(edit self, code: [Op], edit payloads: [Int]) {
-  op = code[@next]
-  @store(code, edit payloads, payloads[op.a].checked_add(payloads[op.b]))
-}
-
-fn Machine.add_held(edit self, code: [Op], edit payloads: [Int]) {
-  op = code[@next]
-  @store(code, edit payloads, @held.checked_add(payloads[op.b]))
-}
-
-fn Machine.add_constant(edit self, code: [Op], edit payloads: [Int]) {
-  op = code[@next]
-  @store(code, edit payloads, payloads[op.a].checked_add(op.constant))
-}
-
-fn Machine.add_constant_held(edit self, code: [Op], edit payloads: [Int]) {
-  op = code[@next]
-  @store(code, edit payloads, @held.checked_add(op.constant))
-}
-
-fn Machine.subtract(edit self, code: [Op], edit payloads: [Int]) {
-  op = code[@next]
-  @store(code, edit payloads, payloads[op.a].checked_sub(payloads[op.b]))
-}
-
-fn Machine.subtract_held(edit self, code: [Op], edit payloads: [Int]) {
-  op = code[@next]
-  @store(code, edit payloads, @held.checked_sub(payloads[op.b]))
-}
-
-fn Machine.subtract_reversed(edit self, code: [Op], edit payloads: [Int]) {
-  op = code[@next]
-  @store(code, edit payloads, payloads[op.a].checked_sub(@held))
-}
-
-fn Machine.multiply(edit self, code: [Op], edit payloads: [Int]) {
-  op = code[@next]
-  @store(code, edit payloads, payloads[op.a].checked_mul(payloads[op.b]))
-}
-
-fn Machine.multiply_held(edit self, code: [Op], edit payloads: [Int]) {
-  op = code[@next]
-  @store(code, edit payloads, @held.checked_mul(payloads[op.b]))
-}
-
-fn Machine.multiply_constant(edit self, code: [Op], edit payloads: [Int]) {
-  op = code[@next]
-  @store(code, edit payloads, payloads[op.a].checked_mul(op.constant))
-}
-
-fn Machine.multiply_constant_held(edit self, code: [Op], edit payloads: [Int]) {
-  op = code[@next]
-  @store(code, edit payloads, @held.checked_mul(op.constant))
-}
-
-fn Machine.divide(edit self, code: [Op], edit payloads: [Int]) {
-  op = code[@next]
-  @store(code, edit payloads, quotient(payloads[op.a], payloads[op.b]))
-}
-
-fn Machine.divide_held(edit self, code: [Op], edit payloads: [Int]) {
-  op = code[@next]
-  @store(code, edit payloads, quotient(@held, payloads[op.b]))
-}
-
-fn Machine.divide_constant(edit self, code: [Op], edit payloads: [Int]) {
-  op = code[@next]
-  @store(code, edit payloads, quotient(payloads[op.a], op.constant))
-}
-
-fn Machine.store(edit self, code: [Op], edit payloads: [Int], result: Int?) {
-  @held = result else {
-    @held = 0  // Otherwise every op would have to keep the old one.
-    fail Pause.overflow
+// Runs one frame's ops until it has called a function, or is about to return. In that case it holds
+// the result's payload, and gives its type.
+inline fn Machine.run_frame(
+  edit self,
+  mode: Mode,
+  routines: Dispatcher<Entry>,
+  program: Program,
+  edit payloads: [Int],
+  edit types: [TypeId],
+  edit callers: [Caller],
+  edit sites: [Site],
+) -> TypeId? fails Pause {
+  spec setting = Setting { mode, routines, program }
+  spec first = Snapshot {
+    machine: old self,
+    payloads: old payloads,
+    types: old types,
+    callers: old callers,
   }
 
-  payloads[code[@next].to] = @held
-  @next += 1
-}
+  proved require setting.can_run(self, payloads, types) and setting.are_fresh(sites)
 
-fn quotient(dividend: Int, divisor: Int) -> Int? {
-  if divisor == 0 { fail Pause.division_by_zero }
-  dividend.checked_div(divisor)
-}
+  claim never panics
+  claim setting.are_fresh(sites) and @continues(old self, mode)
+  claim if fails pause {
+    setting.has_stopped(first, Snapshot { machine: self, payloads, types, callers }, pause)
+  }
 
-fn Machine.reciprocal(edit self, code: [Op], edit payloads: [Int], dividend: Int) {
-  op = code[@next]
-  @held =
-    Reciprocal { multiplier: wide_constant(op, code[@next + 1]), shift: op.b }.divide(dividend)
-  payloads[op.to] = @held
-  @next += 2
+  claim if succeeds {
+    setting.has_left(first, Snapshot { machine: self, payloads, types, callers }, result)
+  }
+
+  code = program.ops[..]
+  loop {
+    invariant setting.can_run(self, payloads, types)
+      and @is_in_frame(old self)
+      and @continues(old self, mode)
+
+    spec before = Snapshot { machine: self, payloads, types, callers }
+    proof op_is_ready(setting, self, payloads, types)
+    match code[@next].opcode {
+      :set_payload => @set_payload(code, edit payloads)
+      :set_wide_payload => @set_wide_payload(code, edit payloads)
+      :copy_payload => @copy_payload(code, edit payloads)
+      :set_type => @set_type(code, edit types)
+      :copy_type => @copy_type(code, edit types)
+      :add => @add(code, edit payloads)
+      :add_held => @add_held(code, edit payloads)
+      :add_constant => @add_constant(code, edit payloads)
+      :add_constant_held => @add_constant_held(code, edit payloads)
+      :subtract => @subtract(code, edit payloads)
+      :subtract_held => @subtract_held(code, edit payloads)
+      :subtract_reversed => @subtract_reversed(code, edit payloads)
+      :multiply => @multiply(code, edit payloads)
+      :multiply_held => @multiply_held(code, edit payloads)
+      :multiply_constant => @multiply_constant(code, edit payloads)
+      :multiply_constant_held => @multiply_constant_held(code, edit payloads)
+      :divide => @divide(code, edit payloads)
+      :divide_held => @divide_held(code, edit payloads)
+      :divide_constant => @divide_constant(code, edit payloads)
+      :reciprocal => @reciprocal(code, edit payloads, payloads[code[@next].a])
+      :reciprocal_held => @reciprocal(code, edit payloads, @held)
+      :jump => @jump_if(mode, program, true)
+      :jump_if_less => @jump_if(mode, program, payloads[code[@next].a] < payloads[code[@next].b])
+      :jump_if_equal => @jump_if(mode, program, payloads[code[@next].a] == payloads[code[@next].b])
+      :jump_if_less_constant =>
+        @jump_if(mode, program, payloads[code[@next].a] < code[@next + 1].constant)
+      :jump_if_greater_constant =>
+        @jump_if(mode, program, payloads[code[@next].a] > code[@next + 1].constant)
+      :jump_if_equal_constant =>
+        @jump_if(mode, program, payloads[code[@next].a] == code[@next + 1].constant)
+      :call_1 => {
+        @enter(mode, routines, program, 1, edit payloads, edit types, edit callers, edit sites)
+        return none
+      }
+      :call_2 => {
+        @enter(mode, routines, program, 2, edit payloads, edit types, edit callers, edit sites)
+        return none
+      }
+      :call_3 => {
+        @enter(mode, routines, program, 3, edit payloads, edit types, edit callers, edit sites)
+        return none
+      }
+      :call => {
+        @enter(mode, routines, program, 0, edit payloads, edit types, edit callers, edit sites)
+        return none
+      }
+      :return_value => {
+        @held = payloads[code[@next].a]
+        return types[code[@next].b]
+      }
+      :return_held => return types[code[@next].b]
+      :return_as => {
+        @held = payloads[code[@next].a]
+        return code[@next].type_id()
+      }
+      :call_host => fail Pause.needs_host
+      :argument | :argument_as | :extension => panic("only the first part of an op is run")
+    }
+
+    @history = proof_only(@history.then(none))
+    proof op_was_run(setting, before, Snapshot { machine: self, payloads, types, callers })
+  }
 }
 
 inline fn Machine.check_steps(self, mode: Mode, program: Program) {
   if mode.is_metered and program.positions[@next] >= @deadline { fail Pause.out_of_steps }
 }
 
-inline fn Machine.jump_if(edit self, mode: Mode, program: Program, is_taken: Bool) {
-  if mode.is_metered and is_taken {
+inline fn Machine.jump_if(edit self, mode: Mode, program: Program, is_met: Bool) {
+  proved require @can_jump(mode, program)
+
+  claim never panics
+  claim if fails pause {
+    pause is :out_of_steps and @is_out_of_steps(mode, program) and identical(self, old self)
+  }
+
+  claim if succeeds { @has_jumped(old self, mode, program, is_met) }
+
+  if mode.is_metered and is_met {
     @check_steps(mode, program)
     @deadline += Int(program.positions[@next + 1]) - program.positions[@next] - 1
   }
 
-  if is_taken { @skip(program.ops, program.ops[@next].constant) } else { @skip(program.ops, 2) }
+  if is_met { @skip(program.ops, program.ops[@next].constant) } else { @skip(program.ops, 2) }
 }
 
 fn Machine.skip(edit self, code: [Op], distance: i32) {
@@ -342,7 +323,31 @@ inline fn Machine.enter(
   edit types: [TypeId],
   edit callers: [Caller],
   edit sites: [Site],
-) {
+) fails Pause {
+  spec setting = Setting { mode, routines, program }
+  spec first = Snapshot {
+    machine: old self,
+    payloads: old payloads,
+    types: old types,
+    callers: old callers,
+  }
+
+  proved require setting.can_run(self, payloads, types) and setting.are_fresh(sites)
+  proved require is_dispatch(setting.op(self))
+    and (fixed_count == 0 or fixed_count == setting.op(self).a)
+    and fixed_count <= 3
+
+  claim never panics
+  claim setting.are_fresh(sites) and @continues(old self, mode)
+  claim if fails pause {
+    setting.has_stopped(first, Snapshot { machine: self, payloads, types, callers }, pause)
+  }
+
+  claim if succeeds {
+    setting.has_entered(first, Snapshot { machine: self, payloads, types, callers })
+  }
+
+  proof call_is_ready(setting, self, payloads, types)
   @check_steps(mode, program)
   edit caller = callers.get(@depth) else fail Pause.needs_callers
   op = program.ops[@next]
@@ -356,14 +361,15 @@ inline fn Machine.enter(
 
   caller = Caller { next: after, base: @base, result: op.to }
   if fixed_count == 0 {
-    pass_many(program.ops[..after], count, frame_size, edit payloads, edit types)
+    pass_many(arguments, frame_size, edit payloads, edit types)
   } else {
-    for at in 0..Int(count) {
-      pass(arguments[at], frame_size + at, edit payloads, edit types)
-    }
+    pass(arguments, count, frame_size, edit payloads, edit types)
   }
 
+  proof arguments_passed(setting, first, payloads, types)
   passed = types[frame_size..frame_size + count][..count]
+  prove passed == @frame().passed_types(program.ops)
+  proof callee_can_start(setting, FunctionId(op.id()), passed)
   var start: Size = 0
   if mode.is_brief {
     callee = find(routines, op, passed)
@@ -373,13 +379,7 @@ inline fn Machine.enter(
   } else if fixed_count == 0 {
     start = find(routines, op, passed).start
   } else {
-    edit site = sites[after & (site_count - 1)]
-    if site.after != after or not site.has_types(passed) {
-      (site.after, site.start) = (after, find(routines, op, passed).start)
-      for at, id in passed { site.types[at] = id }
-    }
-
-    start = site.start
+    start = sites[after & (site_count - 1)].choose(routines, program, op, after, passed)
   }
 
   if mode.is_metered { @deadline -= Int(program.positions[@next]) + 1 }
@@ -387,21 +387,72 @@ inline fn Machine.enter(
   @depth += 1
   @base += frame_size
   @next = start
+  @history = proof_only(@history.then(none))
+  proof callee_entered(setting, old self, Snapshot { machine: self, payloads, types, callers })
 }
 
-inline fn pass(argument: Op, slot: Int, edit payloads: [Int], edit types: [TypeId]) {
-  payloads[slot] = payloads[argument.a]
-  types[slot] = argument.passed_type(types)
+// Returns where the chosen version starts.
+inline fn Site.choose(
+  edit self,
+  routines: Dispatcher<Entry>,
+  _program: Program,
+  call: Op,
+  after: Size,
+  passed: [TypeId],
+) -> Size fails Pause {
+  spec chosen = routines.lookup(FunctionId(call.id()), passed)
+
+  proved require @is_fresh(routines, _program.ops)
+    and routines.can_call(FunctionId(call.id()), passed)
+  proved require is_site(_program.ops, after, passed.size)
+    and _program.ops[after - 1 - passed.size] == call
+
+  claim never panics
+  claim @is_fresh(routines, _program.ops)
+  claim if chosen is some(entry) { succeeds and result == entry.start } else { fails :no_choice }
+
+  proof unfold @is_fresh(routines, _program.ops)
+  if @after != after or not @has_types(passed) {
+    (@after, @start) = (after, find(routines, call, passed).start)
+    for at, id in passed { @types[at] = id }
+  }
+
+  prove @types[..passed.size] == passed
+  @start
 }
 
-// The arguments are the last ops of `code`.
-fn pass_many(code: [Op], count: u8, first_slot: Int, edit payloads: [Int], edit types: [TypeId]) {
-  for at, argument in code.last_items(count) {
-    pass(argument, first_slot + at, edit payloads, edit types)
+inline fn pass(
+  arguments: [Op],
+  count: u8,
+  first_slot: Int,
+  edit payloads: [Int],
+  edit types: [TypeId],
+) {
+  proved require count == arguments.size
+    and can_pass(arguments, first_slot, payloads.size, types.size)
+
+  claim never panics
+  claim are_passed(arguments, count, first_slot, old payloads, old types, payloads, types)
+
+  for at in 0..Int(count) {
+    invariant are_passed(arguments, at, first_slot, old payloads, old types, payloads, types)
+
+    payloads[first_slot + at] = payloads[arguments[at].a]
+    types[first_slot + at] = arguments[at].passed_type(types)
   }
 }
 
+// This keeps a loop of unknown length out of `run`.
+fn pass_many(arguments: [Op], first_slot: Int, edit payloads: [Int], edit types: [TypeId]) {
+  proved require arguments.size <= 255
+    and can_pass(arguments, first_slot, payloads.size, types.size)
+
+  pass(arguments, u8(arguments.size), first_slot, edit payloads, edit types)
+}
+
 inline fn find(routines: Dispatcher<Entry>, call: Op, passed: [TypeId]) -> Entry {
+  proved require routines.can_call(FunctionId(call.id()), passed)
+
   routines.find(FunctionId(call.id()), passed) else fail Pause.no_choice
 }
 
@@ -416,16 +467,28 @@ inline fn Site.has_types(self, passed: [TypeId]) -> Bool {
 inline fn Machine.leave(
   edit self,
   mode: Mode,
+  _routines: Dispatcher<Entry>,
   program: Program,
   type_id: TypeId,
-  edit all_payloads: [Int],
-  edit all_types: [TypeId],
+  edit payloads: [Int],
+  edit types: [TypeId],
   callers: [Caller],
-) {
+) fails Pause {
+  spec setting = Setting { mode, routines: _routines, program }
+
+  proved require setting.is_returning(self, type_id, payloads, types, callers)
+
+  claim never panics
+  claim @continues(old self, mode)
+  claim if fails pause { setting.has_paused(self, pause, payloads, types, callers) }
+  claim if succeeds { setting.is_in_step(self, payloads, types, callers) }
+
+  spec before = Snapshot { machine: self, payloads, types, callers }
+  proof unfold all_wait(_routines, program, @waiting(), callers, @base, payloads, types)
   @check_steps(mode, program)
   caller = callers.get(@depth - 1) else fail Pause.finished
-  all_payloads[caller.base + caller.result] = @held
-  all_types[caller.base + caller.result] = type_id
+  payloads[caller.base + caller.result] = @held
+  types[caller.base + caller.result] = type_id
   if mode.is_metered {
     @deadline += Int(program.positions[caller.next - 1]) - program.positions[@next]
   }
@@ -433,4 +496,11 @@ inline fn Machine.leave(
   @depth -= 1
   @base = caller.base
   @next = caller.next
+  @history = proof_only(@history.then(none))
+  proof caller_resumed(
+    setting,
+    before,
+    Snapshot { machine: self, payloads, types, callers },
+    type_id,
+  )
 }

@@ -130,6 +130,8 @@ pub inline fn Op.passed_type(self, types: [TypeId]) -> TypeId {
 }
 
 pub inline fn wide_constant(upper: Op, lower: Op) -> Int {
+  claim (result < 0) == (upper.constant < 0)
+
   Int.wrap((u64(u32.wrap(upper.constant)) << 32) | u32.wrap(lower.constant))
 }
 
@@ -145,6 +147,23 @@ pub fn Reciprocal.new(divisor: i32) -> Reciprocal {
 }
 
 pub inline fn Reciprocal.divide(self, dividend: Int) -> Int {
+  proved require @multiplier < 0 and @shift < 64
+
+  claim never panics
+  claim result == reciprocal_quotient(@multiplier, @shift, dividend)
+
+  prove if dividend >= 0 {
+    -dividend * (1 << 63) <= dividend * @multiplier <= 0
+  } else {
+    0 <= dividend * @multiplier <= -dividend * (1 << 63)
+  }
+
   upper = Int((i128(dividend) * @multiplier) >> 64)
   ((upper + dividend) >> @shift) - (dividend >> 63)
+}
+
+pub spec fn reciprocal_quotient(multiplier: Int, shift: u8, dividend: Int) -> Int {
+  opaque
+
+  ((((dividend * multiplier) >> 64) + dividend) >> (shift % 64)) + Int(dividend < 0)
 }

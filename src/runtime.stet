@@ -1,5 +1,5 @@
 // A Dispatcher whose versions are bytecode, and the calls that run them.
-part proofs/runtime
+part runtime_laws, proofs/runtime
 
 import ./op_check { joined_is_sound, stays_sound }
 import ./bytecode { Instruction, Value }
@@ -7,7 +7,7 @@ import ./dispatch_table { CellLimit, most_cells }
 import ./dispatcher { Dispatcher, FunctionId, Version, bodies_are_gained, signatures_of }
 import ./failures { Ambiguous, DuplicateVersion, NoVersion, TableTooLarge, WrongArity }
 import ./hierarchy { TypeId }
-import ./interpreter { Image, Limits, Owner, Trap }
+import ./interpreter { Image, Limits, Owner, Trap, foreign_id }
 import ./program { Entry, Program, compile, is_runnable }
 import ./verifier { BadCode, Routine, verify }
 
@@ -74,7 +74,6 @@ pub fn Runtime.add_versions(edit self, function: FunctionId, versions: [Version<
   owners = compiled.map(version => Owner { entry: version.body, function })
   spec entries = compiled
 
-  // allow(slow-guard): that's the check that the signatures' types exist.
   @image.routines.add_versions(function, compiled)
   @image.program.append(added)
   @image.owners.append(owners)
@@ -125,7 +124,15 @@ pub fn Runtime.call(
   arguments: [Value],
   limits: Limits = Limits {},
 ) -> Value fails Ambiguous | NoVersion | Trap | WrongArity {
-  @image.run(function, arguments, limits, (_, _) => none)
+  // No bytecode can make a call panic.
+  claim never panics except [foreign_id]
+
+  // The result is the model's, in which no call can see another's registers.
+  claim if succeeds {
+    @image.start(function, arguments, has_host: false).can_give(result)
+  }
+
+  @image.run(function, arguments, limits, has_host: false, host: (_, _) => none)
 }
 
 // Like `call`, with `host` to answer each `call_host` instruction. It gets the operation's number
@@ -138,7 +145,11 @@ pub fn Runtime.call_with_host<E>(
   limits: Limits = Limits {},
   host: fn(u32, [Value]) -> Value? fails E,
 ) -> Value fails Ambiguous | NoVersion | Trap | WrongArity | E {
-  @image.run(function, arguments, limits, host)
+  claim if succeeds {
+    @image.start(function, arguments, has_host: true).can_give(result)
+  }
+
+  @image.run(function, arguments, limits, has_host: true, host: host)
 }
 
 pub fn Runtime.type_name(self, id: TypeId) -> Str { @image.routines.type_name(id) }

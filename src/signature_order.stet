@@ -22,6 +22,33 @@ pub spec fn is_order(order: [Int], signatures: [[TypeId]]) -> Bool {
     }
 }
 
+pub spec fn has_each_position(order: [Int]) -> Bool {
+  every at, source in order { 0 <= source < order.size and order.has(at) }
+}
+
+// Returns where each position comes in the order.
+pub fn places_in(order: [Int]) -> List<Int> {
+  proved require has_each_position(order)
+
+  claim are_places(result, order)
+
+  var places = List.filled(order.size, 0)
+  for at, source in order {
+    invariant places.size == order.size
+    invariant every done in 0..at { order.get(places[order[done]]) == order[done] }
+
+    places[source] = at
+  }
+
+  places
+}
+
+pub spec fn are_places(places: [Int], order: [Int]) -> Bool {
+  places.size == order.size
+    and (every source in order { 0 <= source < order.size })
+    and every source, place in places { 0 <= place < order.size and order[place] == source }
+}
+
 pub proof fn neighbors_differ(order: [Int], signatures: [[TypeId]]) {
   require is_order(order, signatures),
     every at in 1..order.size { signatures[order[at - 1]] != signatures[order[at]] }

@@ -209,8 +209,28 @@ internal spec fn signatures_of<Body: Owned>(versions: [Version<Body>]) -> [[Type
   versions.map(version => version.signature)
 }
 
-spec fn bodies_of<Body: Owned>(versions: [Version<Body>]) -> [Body] {
-  versions.map(version => version.body)
+// The bodies are the older ones, and then those of the first `count` versions.
+spec fn are_appended<Body: Owned>(
+  bodies: [Body],
+  older: [Body],
+  added: [Version<Body>],
+  count: Int,
+) -> Bool {
+  0 <= count <= added.size and bodies.size == older.size + count and every at, body in bodies {
+    if at < older.size {
+      identical(body, older[at])
+    } else {
+      identical(body, added[at - older.size].body)
+    }
+  }
+}
+
+// For a Body that holds a function, the prover only sees that equal positions have the same body
+// if this is opaque.
+spec fn is_at<Body: Owned>(body: Body, bodies: [Body], position: Int) -> Bool {
+  opaque
+
+  0 <= position < bodies.size and identical(body, bodies[position])
 }
 
 spec fn has_pair<Body: Owned>(
@@ -288,11 +308,15 @@ proof fn sorting_keeps_counts(
   )
 }
 
-proof fn versions_appended<Body: Owned>(before: Function<Body>, added: [Version<Body>]) {
+proof fn versions_appended<Body: Owned>(
+  before: Function<Body>,
+  added: [Version<Body>],
+  bodies: [Body],
+) {
   spec signatures = before.choices.all_signatures() + signatures_of(added)
-  spec bodies = before.bodies + bodies_of(added)
 
-  require before.bodies.size == before.choices.version_count
+  require before.bodies.size == before.choices.version_count,
+    are_appended(bodies, before.bodies, added, added.size)
 
   claim every version: Version<Body> {
     has_pair(signatures, bodies, version.signature, version.body)
@@ -313,15 +337,17 @@ proof fn pairs_reordered<Body: Owned>(
   signatures: [[TypeId]],
   bodies: [Body],
   order: [Int],
+  places: [Int],
   new_signatures: [[TypeId]],
   new_bodies: [Body],
 ) {
-  require is_order(order, signatures),
+  require are_places(places, order),
+    signatures.size == order.size,
     bodies.size == order.size,
     new_bodies.size == order.size,
     new_signatures.size == order.size
   require every at, source in order {
-    new_signatures[at] == signatures[source] and identical(new_bodies[at], bodies[source])
+    new_signatures[at] == signatures[source] and is_at(new_bodies[at], bodies, source)
   }
 
   claim every version: Version<Body> {
@@ -330,6 +356,10 @@ proof fn pairs_reordered<Body: Owned>(
   } by {
     unfold has_pair(signatures, bodies, version.signature, version.body)
     unfold has_pair(new_signatures, new_bodies, version.signature, version.body)
+  }
+
+  prove every source, place in places {
+    new_signatures[place] == signatures[source] and is_at(new_bodies[place], bodies, source)
   }
 }
 
@@ -445,4 +475,19 @@ proof fn version_is_witness<Body: Owned>(function: Function<Body>, found: Versio
   claim any version: Version<Body> {
     identical(version.body, found.body) and function.has_version(version.signature, version.body)
   }
+}
+
+// Only one version can be the most specific.
+internal proof fn choice_is_looked_up<Body: Owned>(
+  tables: Dispatcher<Body>,
+  function: FunctionId,
+  call: [TypeId],
+  body: Body,
+) {
+  require tables.can_call(function, call), tables.is_chosen(function, call, body)
+  claim tables.lookup(function, call) is some(found) and identical(found, body)
+
+  overloads = tables.overloads(function)
+  same_answers(overloads, overloads, call)
+  unfold are_distinct(overloads.signatures)
 }

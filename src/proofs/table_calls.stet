@@ -1,7 +1,24 @@
 // Why a right table gives each call the answer that the rules do.
 part of dispatch_table
 
-proof fn call_is_accepted(
+// Every read that the call needs is in bounds.
+pub spec fn DispatchTable.can_look_up(self, map: GroupMap, call: [TypeId]) -> Bool {
+  @has_columns(map)
+    and @is_laid_out()
+    and is_call(call, @axes.size, map.type_count)
+    and is_cell(@axes, cell_of(@axes, map, call))
+}
+
+proof fn offset_is_stored(choices: DispatchTable, cell: [Int], end: Int) {
+  require choices.is_laid_out(), is_cell(choices.axes, cell), 0 <= end <= cell.size
+  claim 0 <= layout_of(choices.axes).offset(cell, end) < choices.cells.length() <= 1 << 56
+
+  cell_is_stored(choices, cell)
+  rest_is_in_span(layout_of(choices.axes), cell, end)
+  offset_by_block(layout_of(choices.axes), cell, end)
+}
+
+pub proof fn call_is_accepted(
   choices: DispatchTable,
   hierarchy: Hierarchy,
   map: GroupMap,
@@ -11,7 +28,7 @@ proof fn call_is_accepted(
 
   require choices.is_right(hierarchy, map), is_call(call, choices.arity(), map.type_count)
 
-  claim is_cell(choices.axes, cell)
+  claim choices.can_look_up(map, call)
   claim every version in 0..choices.version_count {
     accepts(choices.axes, cell, version) == choices.overloads(hierarchy).applies(version, call)
   }
