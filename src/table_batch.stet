@@ -203,35 +203,19 @@ fn DispatchTable.fill(
   proved require @is_reached(path, position, start, applicable)
   proved require can_fill(@axes, overloads, beaten_counts)
     and overloads.signatures.size == @version_count
-  proved require every cell: List<Int> {
-    if is_cell(@axes, cell) and starts(cell, path) { @choice(cell) == no_version }
-  }
+  proved require @is_blank_under(path)
 
   decreases @arity() - position
 
   claim terminates
-  claim @has_only_new_cells(old self)
-  claim every cell: List<Int> {
-    if is_cell(@axes, cell) {
-      if starts(cell, path) {
-        is_best(@axes, overloads, cell, no_version, @choice(cell))
-      } else {
-        @choice(cell) == (old self).choice(cell)
-      }
-    }
-  }
-
-  last = applicable.last() else {
-    proof nothing_applies(self, overloads, path, applicable)
-    return
-  }
+  claim @has_only_new_cells(old self) and @is_filled_under(path, overloads, old self)
 
   if position == @arity() {
-    // Only the last version can be the most specific. All those that it beats apply here too, so
-    // counting them shows whether it beats every one that does.
-    proof last_may_win(self, overloads, path, applicable, beaten_counts, last)
-    proof whole_path(@axes, path)
-    if beaten_counts[last] == applicable.count() { @put(start, u32(last), path) }
+    return @fill_cell(applicable, beaten_counts, start, path, overloads)
+  }
+
+  if applicable.last() is none {
+    proof nothing_applies(self, overloads, path, applicable)
     return
   }
 
@@ -252,14 +236,64 @@ fn DispatchTable.fill(
     narrowed.set_to_shared(applicable, @axes[position].groups.candidates(group))
     proof group_reached(self, path, start, applicable, group, narrowed)
 
-    // allow(deep-input): there's one level for each argument, and a function has at most 255.
-    @fill(
-      position + 1,
-      narrowed,
-      beaten_counts,
-      start + group * @axes[position].stride,
-      proof_only(path + [group]),
-      overloads,
-    )
+    next = start + group * @axes[position].stride
+    if position + 1 == @arity() {
+      @fill_cell(narrowed, beaten_counts, next, proof_only(path + [group]), overloads)
+    } else {
+      // allow(deep-input): there's one level for each argument, and a function has at most 255.
+      @fill(position + 1, narrowed, beaten_counts, next, proof_only(path + [group]), overloads)
+    }
+  }
+}
+
+// It's inline, so that a cell doesn't cost a call.
+inline fn DispatchTable.fill_cell(
+  edit self,
+  applicable: SparseSet,
+  beaten_counts: [Int],
+  at: Int,
+  path: ProofOnly<List<Int>>,
+  overloads: ProofOnly<Overloads>,
+) {
+  proved require @is_reached(path, @arity(), at, applicable)
+  proved require can_fill(@axes, overloads, beaten_counts)
+    and overloads.signatures.size == @version_count
+  proved require @is_blank_under(path)
+
+  claim @has_only_new_cells(old self) and @is_filled_under(path, overloads, old self)
+
+  last = applicable.last() else {
+    proof nothing_applies(self, overloads, path, applicable)
+    return
+  }
+
+  // Only the last version can be the most specific. All those that it beats apply here too, so
+  // counting them shows whether it beats every one that does.
+  proof last_may_win(self, overloads, path, applicable, beaten_counts, last)
+  proof whole_path(@axes, path)
+  if beaten_counts[last] == applicable.count() { @put(at, u32(last), path) }
+}
+
+spec fn DispatchTable.is_blank_under(self, path: [Int]) -> Bool {
+  every cell: List<Int> {
+    if is_cell(@axes, cell) and starts(cell, path) { @choice(cell) == no_version }
+  }
+}
+
+// The cells that start with `path` are right, and the others are as they were.
+spec fn DispatchTable.is_filled_under(
+  self,
+  path: [Int],
+  overloads: Overloads,
+  before: DispatchTable,
+) -> Bool {
+  every cell: List<Int> {
+    if is_cell(@axes, cell) {
+      if starts(cell, path) {
+        is_best(@axes, overloads, cell, no_version, @choice(cell))
+      } else {
+        @choice(cell) == before.choice(cell)
+      }
+    }
   }
 }
