@@ -27,7 +27,6 @@ pub fn Runtime.add_type(edit self, name: Str, parents: [TypeId] = []) -> TypeId
   claim if fails { identical(self, old self) }
   claim (old @image.routines).is_verdict_on_type(parents, succeeds)
 
-  // allow(slow-guard): that's the check that the parents exist.
   id = @image.routines.add_type(name, parents)
   proof no_code_added(old @image, @image)
   id
