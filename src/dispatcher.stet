@@ -461,23 +461,37 @@ fn append_bodies<Body: Owned>(edit bodies: List<Body>, take versions: List<Versi
 fn reorder<Body: Owned>(edit bodies: [Body], order: [Int]) {
   proved require order.size == bodies.size and has_each_position(order)
 
-  claim every at, body in bodies { is_at(body, old bodies, order[at]) }
+  claim every at, source in order { is_from(bodies, at, old bodies, source) }
 
-  prove every now, body in bodies { is_at(body, bodies, now) }
+  prove every now in 0..bodies.size { is_from(bodies, now, bodies, now) }
   var places = places_in(order), at = 0
   while at < places.size {
     invariant places.size == order.size
       and 0 <= at <= places.size
       and every done in 0..at { places[done] == done }
     invariant every now, place in places {
-      0 <= place < order.size and is_at(bodies[now], old bodies, order[place])
+      0 <= place < order.size and is_from(bodies, now, old bodies, order[place])
     }
 
     place = places[at]
-    bodies.swap(at, place)
-    places.swap(at, place)
-    if place == at { at += 1 }
+    if place == at {
+      at += 1
+    } else {
+      spec before = bodies
+      swap_bodies(edit bodies, at, place)
+      proof moved_twice(old bodies, before, bodies)
+      places.swap(at, place)
+    }
   }
+}
+
+fn swap_bodies<Body: Owned>(edit bodies: [Body], a: Int, b: Int) {
+  proved require a != b
+
+  claim is_from(bodies, a, old bodies, b) and is_from(bodies, b, old bodies, a)
+  claim every at in 0..bodies.size { at == a or at == b or is_from(bodies, at, old bodies, at) }
+
+  bodies.swap(a, b)
 }
 
 // Returns the body of the most specific version that accepts these types, or fails and says why

@@ -227,10 +227,22 @@ spec fn are_appended<Body: Owned>(
 
 // For a Body that holds a function, the prover only sees that equal positions have the same body
 // if this is opaque.
-spec fn is_at<Body: Owned>(body: Body, bodies: [Body], position: Int) -> Bool {
+spec fn is_from<Body: Owned>(bodies: [Body], at: Int, before: [Body], source: Int) -> Bool {
   opaque
 
-  0 <= position < bodies.size and identical(body, bodies[position])
+  0 <= at < bodies.size and 0 <= source < before.size and identical(bodies[at], before[source])
+}
+
+proof fn moved_twice<Body: Owned>(first: [Body], second: [Body], third: [Body]) {
+  claim every at: Int {
+    every via: Int {
+      every source: Int {
+        if is_from(third, at, second, via) and is_from(second, via, first, source) {
+          is_from(third, at, first, source)
+        }
+      }
+    }
+  }
 }
 
 spec fn has_pair<Body: Owned>(
@@ -347,7 +359,7 @@ proof fn pairs_reordered<Body: Owned>(
     new_bodies.size == order.size,
     new_signatures.size == order.size
   require every at, source in order {
-    new_signatures[at] == signatures[source] and is_at(new_bodies[at], bodies, source)
+    new_signatures[at] == signatures[source] and is_from(new_bodies, at, bodies, source)
   }
 
   claim every version: Version<Body> {
@@ -359,7 +371,7 @@ proof fn pairs_reordered<Body: Owned>(
   }
 
   prove every source, place in places {
-    new_signatures[place] == signatures[source] and is_at(new_bodies[place], bodies, source)
+    new_signatures[place] == signatures[source] and is_from(new_bodies, place, bodies, source)
   }
 }
 
