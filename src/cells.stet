@@ -91,12 +91,7 @@ pub fn Cells.make_room(edit self, version_count: Size) {
   if width_for(version_count) <= @width { return }
 
   var wider = Cells(@size(), version_count)
-  for at in 0..@size() {
-    invariant wider.length() == @length()
-    invariant every done in 0..at { wider.version(done) == @version(done) }
-
-    wider.set(at, @get(at))
-  }
+  for at in 0..@size() { wider.set(at, @get(at)) }
 
   self = wider
 }
@@ -108,15 +103,11 @@ pub fn Cells.lengthen_blocks(edit self, count: Size, size: Size, new_size: Size)
   claim @length() == count * new_size
   claim every block in 0..count { @has_block(block, new_size, old self, size) }
 
-  proof mul_monotonic(size, new_size, count)
   @grow_to(count * new_size)
   for block in reverse 1..count {
-    invariant @length() == count * new_size
-    invariant every at in 0..min(block, count) * size { @version(at) == (old self).version(at) }
     invariant every done in block..count { @has_block(done, new_size, old self, size) }
 
     spec before = self
-    proof rows_apart(block, count, new_size)
     @copy_run(block * size, block * new_size, size)
     proof block_moved(old self, before, self, block, count, size, new_size)
   }
@@ -133,9 +124,7 @@ fn Cells.grow_to(edit self, size: Size) {
   proved require size >= @length()
 
   claim @length() == size
-  claim every at in 0..(old self).length() { @version(at) == (old self).version(at) } by {
-    cases @width
-  }
+  claim every at in 0..(old self).length() { @version(at) == (old self).version(at) }
 
   total = size * @width + padding
   @bytes.reserve_exact(total - @bytes.size)
@@ -160,7 +149,6 @@ pub fn Cells.copy_in_blocks(edit self, block_size: Size, source: Size, to: Size,
   }
 
   run.copy_in_blocks(edit @bytes, count)
-  proof cells_copied(old self, self, run, block_size, source, to, size)
 }
 
 pub spec fn Cells.has_copies(
@@ -190,31 +178,18 @@ inline fn Run.copy_in_blocks(self, edit bytes: [u8], count: Size) {
   match @size {
     // These are the last axis's, and miss the cache in each block. A short loop overlaps more
     // misses.
-    1 => for block in 0..count {
-      invariant @is_copied(bytes, old bytes, block)
-
-      spec before = bytes
-      bytes[block * @step + @to] = bytes[block * @step + @source]
-      proof run_copied(self, old bytes, before, bytes, block, block * @step)
-    }
+    1 => for block in 0..count { bytes[block * @step + @to] = bytes[block * @step + @source] }
     2 => {
       var read_at: Int = @source, write_at: Int = @to
       for _block in 0..count {
         invariant read_at == _block * @step + @source and write_at == _block * @step + @to
-        invariant @is_copied(bytes, old bytes, _block)
 
-        spec before = bytes
         bytes.store_le16(write_at, bytes.load_le16(read_at))
-        proof run_copied(self, old bytes, before, bytes, _block, _block * @step)
         (read_at, write_at) = (read_at + @step, write_at + @step)
       }
     }
     else => for block in 0..count {
-      invariant @is_copied(bytes, old bytes, block)
-
-      spec before = bytes
       bytes.copy_items(block * @step + @source, block * @step + @to, @size)
-      proof run_copied(self, old bytes, before, bytes, block, block * @step)
     }
   }
 }
@@ -227,10 +202,6 @@ pub fn Cells.clear_in_blocks(edit self, count: Size, block_size: Size, to: Size,
   claim every block in 0..count { @is_cleared(old self, block, block_size, to, size) }
 
   for block in 0..count {
-    invariant @length() == (old self).length()
-    invariant every done in 0..block { @is_cleared(old self, done, block_size, to, size) }
-    invariant every at in block * block_size..@length() { @version(at) == (old self).version(at) }
-
     spec before = self
     @clear_run(block * block_size + to, size)
     proof block_cleared(old self, before, self, block, count, block_size, to, size)
@@ -257,18 +228,11 @@ fn Cells.clear_run(edit self, start: Int, size: Size) {
     @version(at) == if start <= at < start + size { -1 } else { (old self).version(at) }
   }
 
-  for next in start..start + size {
-    invariant @length() == (old self).length()
-    invariant every at in 0..@length() {
-      @version(at) == if start <= at < next { -1 } else { (old self).version(at) }
-    }
-
-    @set(next, none)
-  }
+  for next in start..start + size { @set(next, none) }
 }
 
 fn Cells.copy_run(edit self, source: Int, to: Int, size: Size) {
-  claim @has_run(old self, source, to, size) by { cases @width }
+  claim @has_run(old self, source, to, size)
 
   @bytes.copy_items(source * @width, to * @width, size * @width)
 }

@@ -109,7 +109,6 @@ pub fn DispatchTable.new(hierarchy: Hierarchy, edit map: GroupMap, arity: u8) ->
   }
 
   Grouping { groups, group_of_type } = group_types(hierarchy, [])
-  proof one_group(groups, hierarchy, group_of_type)
 
   // With no types there are no groups, and only the last axis has cells to step over.
   count = groups.count()
@@ -118,18 +117,11 @@ pub fn DispatchTable.new(hierarchy: Hierarchy, edit map: GroupMap, arity: u8) ->
     invariant axes.size == position
       and map.type_count == old map.type_count
       and are_apart(axes, map)
-    invariant every other: Column {
-      if (old map).has(other) { map.keeps(old map, other) and all_avoid(axes, other) }
-    }
 
     invariant every at, axis in axes { axis.is_blank(groups, map, at == arity - 1) }
 
-    spec (axes_before, map_before) = (axes, map)
     stride = if position == arity - 1 { 1 } else { count }
     axes.push(Axis { column: map.add_column(), stride, capacity: count, groups })
-    prove every axis in axes_before {
-      map.keeps(map_before, axis.column) and axis.column.is_apart(axes[position].column)
-    }
   }
 
   cells = Cells(if arity == 0 { 1 } else { count }, 0)
@@ -146,7 +138,6 @@ pub fn DispatchTable.signature(self, version: Size) -> [TypeId] {
   claim never panics
   claim result == @all_signatures()[version]
 
-  proof rows_apart(version, @version_count, @arity())
   @signatures.chunk(version, @arity())
 }
 
@@ -244,8 +235,8 @@ pub fn DispatchTable.most_specific(
   // A version comes after all those that it's more specific than.
   var beaten = VersionSet.empty(@version_count), found = List<Size>()
   for at, version in reverse versions {
+    // `found` has the rivals among the later versions, and `beaten` has all that those beat.
     invariant are_sifted(overloads, types, versions, at, found, beaten.words)
-    invariant beaten.words.size == (@version_count + 63) / 64
 
     spec (found_before, beaten_before) = (found, beaten.words)
     if not has_version(beaten.words, version) {
@@ -275,7 +266,6 @@ fn DispatchTable.sorted_applicable(
   claim are_applicable(@overloads(hierarchy), result, types)
 
   versions = @applicable_to(hierarchy, map, types).members()
-  prove every version in versions { versions.has(version) and version < @version_count }
   signatures = versions.map(version => @signature(version))
   order = sorted_order(signatures)
   sorted = order.map(at => versions[at])
@@ -393,11 +383,7 @@ fn product(counts: [Size]) -> Size {
   claim result == product_of(counts)
 
   var total = 1
-  for at, count in counts {
-    invariant total == product_of(counts[..at])
-
-    total *= count
-  }
+  for count in counts { total *= count }
 
   total
 }

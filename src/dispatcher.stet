@@ -79,7 +79,6 @@ pub fn Dispatcher.add_type(edit self, name: Str, parents: [TypeId] = []) -> Type
 
   // With one parent, it has that parent's groups everywhere.
   placements = if parents.size == 1 { [] } else { @place_type(parents) }
-  prove are_placed(@functions, @map, parents, placements, @functions.size)
   prove every grown: Hierarchy {
     every function in @functions {
       if parents.size == 1 and grown.extends(@hierarchy, parents) {
@@ -90,10 +89,7 @@ pub fn Dispatcher.add_type(edit self, name: Str, parents: [TypeId] = []) -> Type
     follower_adds_no_cells(function.choices, @hierarchy, @map, grown, parents)
   }
 
-  prove @is_verdict_on_type(parents, true)
-
   id = @hierarchy.add(name, parents)
-  prove all_fit(@functions, @hierarchy, @max_cells)
   @map.add_type(parents.first())
   proof placed_await_type(old self, @hierarchy, @map, parents, placements)
   take_in_type(edit @functions, @hierarchy, edit @map, placements)
@@ -123,11 +119,8 @@ fn take_in_type<Body: Owned>(
 
   for done, (function, placement) in placements {
     invariant await_type(functions, hierarchy, map, placements, done)
-    invariant map.type_count == old map.type_count and share_no_columns(functions)
-    invariant every at, other in functions { other.has_versions_of((old functions)[at]) }
 
     spec (before, map_before) = (functions, map)
-    proof unfold await_type(functions, hierarchy, map, placements, done)
     functions[function].choices.add_type(hierarchy, edit map, placement)
     proof type_taken_in(before, map_before, functions, map, hierarchy, placements, done)
   }
@@ -145,12 +138,8 @@ fn Dispatcher.place_type(self, parents: [TypeId]) -> List<(Int, Placement)> {
 
   var placements = List<(Int, Placement)>()
   for at, function in @functions {
+    // Each earlier function has its placement, or needs none.
     invariant are_placed(@functions, @map, parents, placements, at)
-    invariant every grown: Hierarchy {
-      if grown.extends(@hierarchy, parents) {
-        every done in 0..at { @functions[done].choices.cell_count(grown) <= @max_cells }
-      }
-    }
 
     if function.choices.only_needs_first(@hierarchy, @map, parents) {
       prove every grown: Hierarchy {
@@ -166,7 +155,6 @@ fn Dispatcher.place_type(self, parents: [TypeId]) -> List<(Int, Placement)> {
       fail TableTooLarge { function: function.name, max_cells: @max_cells }
     }
 
-    proof placement_added(@functions, @map, parents, placements, at, placement)
     placements.push((at, placement))
   }
 
@@ -205,8 +193,6 @@ pub fn Dispatcher.add_version(edit self, function: FunctionId, signature: [TypeI
   }
 
   claim succeeds == (old self).accepts(function, [signature])
-
-  prove signatures_of([Version { signature, body }]) == [signature]
 
   @add_versions(function, [Version { signature, body }])
 }
@@ -300,7 +286,6 @@ fn Dispatcher.check_versions(self, function: FunctionId, versions: [Version<Body
 
   spec signatures = signatures_of(versions)
   order = sorted_order(versions.map(version => version.signature[..]))
-  prove is_order(order, signatures)
   for at, next in order {
     invariant every done in 1..at { signatures[order[done - 1]] != signatures[order[done]] }
     invariant every done in 0..at {
@@ -398,13 +383,11 @@ fn Function.add_versions(
 
   spec added = versions
   if versions.size == 1 {
-    prove signatures_of(added) == [versions[0].signature]
     @choices.add_version(hierarchy, edit map, versions[0].signature, max_cells)
   }
 
   append_bodies(edit @bodies, versions)
   proof versions_appended(old self, added, @bodies)
-  prove @choices.all_signatures() == (old @choices).all_signatures() + signatures_of(added)
 }
 
 // This numbers the versions in the order of their signatures.
@@ -425,10 +408,8 @@ fn Function.rebuild(
   signatures = List.filled_by(@bodies.size, version => @choices.signature(version))
     + versions.map(version => version.signature[..])
   spec all = @choices.all_signatures() + signatures_of(added)
-  prove signatures == all
   order = sorted_order(signatures)
   sorted = order.map(at => copy signatures[at])
-  proof signatures_joined(self, added, map.type_count)
   proof signatures_sorted(all, order, sorted, @choices.arity(), map.type_count)
   proof sorting_keeps_counts(hierarchy, all, order, sorted, @choices.arity())
   @choices.rebuild(hierarchy, edit map, sorted, max_cells)
@@ -445,13 +426,8 @@ fn Function.rebuild(
 fn append_bodies<Body: Owned>(edit bodies: List<Body>, take versions: List<Version<Body>>) {
   claim are_appended(bodies, old bodies, versions, versions.size)
 
-  spec added = versions
   versions.reverse()
   while not versions.is_empty() {
-    invariant versions.size <= added.size
-      and are_appended(bodies, old bodies, added, added.size - versions.size)
-    invariant every at, left in versions { identical(left, added[added.size - 1 - at]) }
-
     version = versions.remove(versions.size - 1)
     bodies.push(take version.body)
   }
@@ -514,7 +490,6 @@ pub fn Dispatcher.select(self, function: FunctionId, types: [TypeId]) -> read Bo
     tie.rivals.size >= 2 and overloads.are_rivals(types_of(tie.rivals), types)
   }
 
-  prove types.map(id => id) == types
   @select_by(function, types, id => id)
 }
 
@@ -725,10 +700,7 @@ fn Dispatcher.tie(self, function: FunctionId, types: [TypeId]) -> Ambiguous {
   choices = @function(function).choices
   versions = choices.most_specific(@hierarchy, @map, types)
   var rivals = List<Signature>()
-  for at, version in versions {
-    invariant rivals.size == at
-      and every done, rival in rivals { rival.types == overloads.signatures[versions[done]] }
-
+  for version in versions {
     rivals.push(@describe_known(function, choices.signature(version)))
   }
 

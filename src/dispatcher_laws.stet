@@ -89,13 +89,7 @@ fn add_batches(edit tables: Dispatcher<Int>, function: FunctionId, batches: [Lis
     has_batches(tables, old tables, function, batches, batches.size)
   }
 
-  for at, batch in batches {
-    invariant has_batches(tables, old tables, function, batches, at)
-
-    spec before = tables
-    tables.add_versions(function, batch)
-    proof unfold tables.function(function).has_gained(before.function(function), batch)
-  }
+  for batch in batches { tables.add_versions(function, batch) }
 }
 
 spec fn is_batched(batches: [List<Version<Int>>], count: Int, version: Version<Int>) -> Bool {

@@ -117,7 +117,6 @@ pub fn GroupMap.set(edit self, id: TypeId, column: Column, group: Size) {
   others = @bytes.load_le64(at) & ~(u64(column.mask) << column.shift)
   @bytes.store_le64(at, others | (u64(group) << column.shift))
 
-  prove is_stored(@bytes, old @bytes, Int(id) * @row_size, column, u32(group))
   proof stored(@bytes, old self, Int(id), column, u32(group))
   prove every row in 0..@type_count {
     is_blank(@bytes, row * @row_size, @used_bits, @row_size)
@@ -162,21 +161,9 @@ pub fn GroupMap.add_type(edit self, parent: TypeId?) {
   }
 
   spec row = @type_count * @row_size
-  prove every id in 0..@type_count { has_row(@bytes, id * @row_size, @row_size, old self, id) } by {
-    rows_apart(id, @type_count, @row_size)
-    copied_row(@bytes, id * @row_size, @row_size, old self, id)
-  }
+  prove every id in 0..@type_count { has_row(@bytes, id * @row_size, @row_size, old self, id) }
 
-  prove every at in row..@bytes.size {
-    (parent is not none and at < row + @row_size) or @bytes[at] == 0
-  }
-
-  proof if parent is some(id) {
-    rows_apart(Int(id), @type_count, @row_size)
-    copied_row(@bytes, row, @row_size, old self, Int(id))
-  }
-
-  prove is_blank(@bytes, row, @used_bits, @row_size)
+  proof if parent is some(id) { copied_row(@bytes, row, @row_size, old self, Int(id)) }
 
   @type_count += 1
 }
@@ -222,8 +209,6 @@ pub fn GroupMap.make_room(edit self, edit column: Column, group_count: Size) {
 
   wider = @add_column(group_count)
   for id in 0..@type_count {
-    invariant @type_count == old @type_count and @has(wider)
-    invariant every done in 0..id { @group(done, wider) == (old self).group(done, column) }
     invariant every other: Column {
       if (old self).has(other) { @keeps(old self, other) }
     }
@@ -253,13 +238,10 @@ fn GroupMap.widen_rows(edit self, row_size: u32) {
 
     invariant every at in @bytes.size - padding..@bytes.size { @bytes[at] == 0 }
 
-    spec before = @bytes
-    proof mul_monotonic(@row_size, row_size, row)
     proof rows_apart(row, @type_count, row_size)
     @bytes.copy_items(row * @row_size, row * row_size, @row_size)
     @bytes[row * row_size + @row_size..row * row_size + row_size].fill(0)
     prove is_widened(@bytes, row * row_size, row_size, old @bytes, row * @row_size, @row_size)
-    prove every at in row * row_size + row_size..@bytes.size { @bytes[at] == before[at] }
     prove every done in row + 1..@type_count {
       is_widened(@bytes, done * row_size, row_size, old @bytes, done * @row_size, @row_size)
     } by {

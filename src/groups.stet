@@ -71,7 +71,6 @@ pub inline fn Groups.candidates(self, group: Size) -> Versions {
   claim never panics
   claim result == @set(group)
 
-  proof rows_apart(group, @count(), word_count(@version_count))
   @words.chunk(group, @width())
 }
 
@@ -91,7 +90,6 @@ pub fn Groups.accepting(self, version: Size) -> List<Size> {
   var found = List<Size>()
   for group in 0..@count() {
     invariant is_increasing(found) and every earlier in found { earlier < group }
-    invariant every other: Size { found.has(other) == (other < group and @has(other, version)) }
 
     if has_version(@candidates(group), version) { found.push(group) }
   }
@@ -111,7 +109,6 @@ pub fn group_types(hierarchy: Hierarchy, named: [TypeId]) -> Grouping {
   for id: TypeId, info in hierarchy.types {
     invariant group_of_type.size == Int(id) and 0 <= next <= versions.size
     invariant every at, version in versions { (at < next) == (Int(named[version]) < Int(id)) }
-    invariant is_counted(hierarchy, named, founder_counts, group_of_type)
 
     first = next
     while next < versions.size and named[versions[next]] == id {
@@ -120,9 +117,6 @@ pub fn group_types(hierarchy: Hierarchy, named: [TypeId]) -> Grouping {
 
       next += 1
     }
-
-    prove every at, version in versions { (first <= at < next) == (named[version] == id) }
-    prove are_naming(versions[first..next], named, Int(id))
 
     // Most types only inherit, from one parent.
     if first == next and info.parents is [parent] {
@@ -150,7 +144,6 @@ fn versions_by_type(named: [TypeId]) -> List<Int> {
   }
 
   var versions = List.filled_by(named.size, version => version)
-  prove every version in 0..named.size { versions[version] == version and versions.has(version) }
   versions.sort_by_int(version => Int(named[version]))
   versions
 }
@@ -236,12 +229,9 @@ fn Groups.of(founder_counts: Map<VersionSet, u32>, version_count: Size) -> Group
   for group in 0..founder_counts.size {
     invariant has_rows(words, sets[..group], width)
 
-    proof row_added(words, sets[..group], sets[group], width)
-    prove sets[..group + 1] == sets[..group] + [sets[group]]
     words.extend(founder_counts.key_at(group).words)
   }
 
-  prove has_rows(words, sets, width)
   Groups { version_count, words, founder_counts: founder_counts.values() }
 }
 
@@ -269,7 +259,6 @@ pub fn Groups.split_by(
   spec cut = Cut { hierarchy, group_of, top: Int(named) }
   family = hierarchy.family(named)
   groups = family.map(id => Size(map.get(id, column)))
-  prove are_groups_of(groups, family, group_of)
   touched = count_founders(hierarchy, named, family, groups, map, column)
   var split = @split_partial(touched)
   proof partial_groups_split(split, self, cut, touched)
@@ -285,7 +274,6 @@ pub fn Groups.split_by(
 
     entry = touched.position(groups[at]) else panic("each part of a group has a founder")
     proof member_moves(split, self, cut, touched, Int(id), entry)
-    proof move_added(moves, id, split.accepting[entry])
     if split.accepting[entry] != groups[at] { moves.push((id, split.accepting[entry])) }
   }
 
@@ -316,7 +304,6 @@ inline fn count_founders(
     invariant cut.is_tallied(touched, end_of(family, at))
 
     proof strangers_skipped(cut, touched, family, at, Int(id))
-    spec before = touched
     var is_founder = true, will_be_founder = true
     parents = hierarchy.types[id].parents[..]
     proof under_by_parents(hierarchy, Int(id), Int(named))
@@ -333,18 +320,13 @@ inline fn count_founders(
       }
     }
 
-    prove is_founder == not has_parent_in(hierarchy, cut.group_of, Int(id), groups[at])
-    prove will_be_founder == not cut.takes_a_parent(Int(id), groups[at])
     if will_be_founder {
       edit founders = touched.get_or_insert(groups[at], Founders {})
       founders.before += u32(is_founder)
       founders.after += 1
     }
-
-    proof member_tallied(cut, before, touched, Int(id), groups[at])
   }
 
-  proof strangers_skipped(cut, touched, family, family.size, hierarchy.types.size)
   touched
 }
 
@@ -354,9 +336,6 @@ inline fn Groups.split_partial(self, touched: Map<Size, Founders>) -> Split {
 
   var split = Split { accepting: [] }
   for at in 0..touched.size {
-    invariant split.answers(self, touched.entry_list(), at) and split.moves.is_empty()
-
-    spec before = split
     (group, founders) = (touched.key_at(at), touched.value_at(at))
     if founders.before == @founder_counts[group] {
       split.accepting.push(group)
@@ -365,8 +344,6 @@ inline fn Groups.split_partial(self, touched: Map<Size, Founders>) -> Split {
       split.sources.push(group)
       split.founders.push(founders)
     }
-
-    proof entry_answered(before, split, self, touched.entry_list(), at)
   }
 
   split
@@ -391,7 +368,6 @@ pub fn Groups.add_version(edit self, split: Split) {
 
   spec copied = self
   for at, group in split.accepting {
-    invariant @version_count == copied.version_count and @founder_counts == copied.founder_counts
     invariant every other in 0..@count() {
       every member: Size {
         @has(other, member)
@@ -412,13 +388,11 @@ inline fn Groups.add_copies(edit self, split: Split) {
   for at, source in split.sources {
     invariant @has_copies(old self, split, at)
 
-    spec before = self
     @add_group(source)
     spec added = self
     @founder_counts[source] -= split.founders[at].before
     @founder_counts[@count() - 1] = split.founders[at].after
     prove every group in 0..@count() { @set(group) == added.set(group) }
-    proof copy_added(old self, before, self, split, at)
   }
 }
 
@@ -427,15 +401,6 @@ fn Groups.make_room(edit self) {
   claim @version_count == old @version_count + 1 and @founder_counts == old @founder_counts
   claim every group in 0..@count() {
     every version: Size { @has(group, version) == (old self).has(group, version) }
-  } by {
-    prove @set(group)
-      == if old @version_count % 64 == 0 {
-        (old self).set(group) + [0]
-      } else {
-        (old self).set(group)
-      }
-
-    empty_word_added((old self).set(group))
   }
 
   if @version_count % 64 == 0 {
@@ -444,15 +409,10 @@ fn Groups.make_room(edit self) {
     for group in 0..@count() {
       invariant has_rows(wider, sets[..group], @width() + 1)
 
-      proof row_added(wider, sets[..group], sets[group], @width() + 1)
-      prove sets[..group + 1] == sets[..group] + [sets[group]]
-      spec before = wider
       wider.extend(@candidates(group))
       wider.push(0)
-      prove wider == before + sets[group]
     }
 
-    prove has_rows(wider, sets, word_count(@version_count + 1))
     @words = wider
   }
 
@@ -476,9 +436,6 @@ pub fn Groups.group_under(self, parent_groups: [Size]) -> Size? {
   (words, width) = (candidates.words[..], @width())
   telling = words.find_last_where(word => word != 0)
   for group in 0..@count() {
-    invariant every earlier in 0..group { @set(earlier) != words }
-
-    proof rows_apart(group, @count(), width)
     prove @set(group) == @words[group * width..group * width + width]
     if telling is some(at) and @words[group * width + at] != words[at] { continue }
     if @candidates(group) == words { return group }
@@ -516,14 +473,7 @@ fn Groups.gather(self, groups: [Size]) -> VersionSet {
   }
 
   var versions = VersionSet.empty(@version_count)
-  for at, group in groups {
-    invariant versions.words.size == word_count(@version_count)
-    invariant every version: Size {
-      is_member(versions.words, version) == any done in 0..at { @has(groups[done], version) }
-    }
-
-    versions.add_all(@candidates(group))
-  }
+  for group in groups { versions.add_all(@candidates(group)) }
 
   versions
 }
@@ -563,37 +513,22 @@ pub fn Groups.add_group(edit self, source: Size?) {
 
   (count, width) = (@count(), @width())
   @words.grow_by(width, 0)
-  if source is some(group) {
-    proof rows_apart(group, count, width)
-    @words.copy_items(group * width, count * width, width)
-  }
+  if source is some(group) { @words.copy_items(group * width, count * width, width) }
 
   @founder_counts.push(1)
-  prove every group in 0..count { @set(group) == (old self).set(group) } by {
-    rows_apart(group, count, width)
-  }
-
-  prove @set(count) == @words[count * width..]
-  prove source is not some(group) or @set(count) == (old self).set(group)
-  proof zero_has_no_bits()
 }
 
 pub fn Groups.add_candidate(edit self, group: Size, version: Size) {
   proved require group < @count() and version < @version_count
 
   claim @version_count == old @version_count and @founder_counts == old @founder_counts
-  claim every other in 0..@count() { other == group or @set(other) == (old self).set(other) } by {
-    rows_apart(other, group, @width())
-    rows_apart(other, @count(), @width())
-  }
+  claim every other in 0..@count() { other == group or @set(other) == (old self).set(other) }
 
   claim every other: Size {
     @has(group, other) == (other == version or (old self).has(group, other))
   }
 
-  proof rows_apart(group, @count(), @width())
   @words[group * @width() + version / 64] |= u64(1) << (version % 64)
-  proof member_added((old self).set(group), @set(group), version)
 }
 
 // Returns the versions that some of `others` have as candidates, and `group` doesn't.

@@ -45,7 +45,6 @@ pub fn Hierarchy.add(edit self, name: Str, parents: [TypeId]) -> TypeId {
   @types.push(TypeInfo { name, parents, root })
   @children.push([])
   for at, parent in parents {
-    invariant @children.size == @types.size
     invariant every other in 0..@types.size {
       gains_child(
         @children[other],
@@ -76,14 +75,7 @@ pub fn Hierarchy.family(self, top: TypeId) -> List<TypeId> {
 
   var found: List<TypeId> = [top], seen = Set<TypeId>(), next = 0
   while next < found.size {
-    invariant 0 <= next <= found.size and (next == 0 or Int(top) < @types.size)
-    invariant @is_searched(top, found, seen, next, 0)
-
-    spec parent = found[next]
     for at, child in @children[Int(found[next])] {
-      invariant next < found.size and found[next] == parent
-      invariant @is_searched(top, found, seen, next, at)
-
       spec (found_before, seen_before) = (found, seen)
 
       // Only a type with several parents can be reached twice.
@@ -91,7 +83,6 @@ pub fn Hierarchy.family(self, top: TypeId) -> List<TypeId> {
       proof child_searched(self, top, found_before, seen_before, found, seen, next, at)
     }
 
-    proof children_searched(self, top, found, seen, next)
     next += 1
   }
 

@@ -121,6 +121,7 @@ pub fn Image.run<E>(
   })
 
   loop {
+    // The machine mirrors a run of the model, which began with this call.
     invariant setting.is_in_step(machine, payloads, types, callers)
     invariant identical(machine.history.start, @start(function, arguments, has_host))
 
@@ -316,12 +317,10 @@ inline fn Image.handle<E>(
   if pause is :division_by_zero { fail @trap(machine, :division_by_zero) }
 
   spec before = Snapshot { machine, payloads, types, callers: _callers }
-  proof window_opened(setting, before, payloads.size - machine.base)
   proof call_is_ready(setting, machine, payloads[machine.base..], types[machine.base..])
   op = @program.ops[machine.next]
   sources = @program.ops[machine.next + 1..][..op.a]
   spec passed = machine.frame().passed(@program.ops)
-  prove are_sources(sources, payloads[machine.base..], types[machine.base..], passed)
   var few = [unset, unset, unset, unset], many = List<Value>()
   if sources.size > few.size { many.grow_to(sources.size, unset) }
   edit arguments = if many.is_empty() { few[..sources.size] } else { many[..] }
@@ -369,8 +368,6 @@ inline fn gather(
   claim arguments == _passed
 
   for at, source in sources {
-    invariant every done in 0..at { arguments[done] == _passed[done] }
-
     arguments[at] = Value { type_id: source.passed_type(types), payload: payloads[source.a] }
   }
 }
@@ -394,8 +391,6 @@ fn Image.trap(self, machine: Machine, reason: TrapReason) -> Trap {
     and 0 <= machine.next < min(@program.ops.size, @program.positions.size)
 
   claim never panics
-
-  proof unfold @has_owners()
 
   owner = @owners[@owners.partition_point(other => other.entry.start <= machine.next) - 1]
   version = @routines.describe_version(owner.function, owner.entry)

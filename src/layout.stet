@@ -60,10 +60,7 @@ pub proof fn product_by_first(counts: [Int]) {
   decreases counts.size
   claim product_of(counts) == counts[0] * product_of(counts[1..])
 
-  if counts.size > 1 {
-    product_by_first(counts[..counts.size - 1])
-    prove counts[1..][..counts.size - 2] == counts[..counts.size - 1][1..]
-  }
+  if counts.size > 1 { product_by_first(counts[..counts.size - 1]) }
 }
 
 pub proof fn tight_is_dense(layout: Layout) {
@@ -76,10 +73,7 @@ pub proof fn tight_is_dense(layout: Layout) {
   prove every position in 0..layout.strides.size + 1 {
     layout.span(position) == product_of(layout.capacities[position..])
   } by {
-    if position < layout.strides.size {
-      product_by_first(layout.capacities[position..])
-      prove layout.capacities[position..][1..] == layout.capacities[position + 1..]
-    }
+    if position < layout.strides.size { product_by_first(layout.capacities[position..]) }
   }
 }
 
@@ -88,11 +82,7 @@ pub proof fn blocks_fill(layout: Layout, end: Int) {
   decreases end
   claim layout.span(0) == product_of(layout.capacities[..end]) * layout.span(end)
 
-  if end > 0 {
-    blocks_fill(layout, end - 1)
-    stride_is_span(layout, end - 1)
-    prove layout.capacities[..end][..end - 1] == layout.capacities[..end - 1]
-  }
+  if end > 0 { blocks_fill(layout, end - 1) }
 }
 
 pub proof fn stride_is_span(layout: Layout, position: Int) {
@@ -106,18 +96,7 @@ pub proof fn offset_by_block(layout: Layout, cell: [Int], end: Int) {
   claim layout.offset(cell, end) == layout.block(cell, end) * layout.span(end)
   claim 0 <= layout.block(cell, end) < product_of(layout.capacities[..end])
 
-  unfold layout.offset(cell, end)
-  unfold layout.block(cell, end)
-  if end > 0 {
-    offset_by_block(layout, cell, end - 1)
-    stride_is_span(layout, end - 1)
-    prove layout.capacities[..end][..end - 1] == layout.capacities[..end - 1]
-    rows_apart(
-      layout.block(cell, end - 1),
-      product_of(layout.capacities[..end - 1]),
-      layout.capacities[end - 1],
-    )
-  }
+  if end > 0 { offset_by_block(layout, cell, end - 1) }
 }
 
 pub proof fn rest_is_in_span(layout: Layout, cell: [Int], start: Int) {
@@ -125,12 +104,7 @@ pub proof fn rest_is_in_span(layout: Layout, cell: [Int], start: Int) {
   decreases cell.size - start
   claim 0 <= layout.rest(cell, start) < layout.span(start)
 
-  if start < cell.size {
-    rest_is_in_span(layout, cell, start + 1)
-    stride_is_span(layout, start)
-    unfold layout.offset(cell, start + 1)
-    rows_apart(cell[start], layout.capacities[start], layout.strides[start])
-  }
+  if start < cell.size { rest_is_in_span(layout, cell, start + 1) }
 }
 
 // Seen from one position, an index is a block, a group's run in that, and a place in the run.
@@ -145,11 +119,7 @@ pub proof fn index_parts(layout: Layout, cell: [Int], position: Int) {
   claim 0 <= rest < layout.strides[position] and 0 <= in_block < layout.span(position)
   claim 0 <= block < product_of(layout.capacities[..position])
 
-  offset_by_block(layout, cell, position)
   rest_is_in_span(layout, cell, position)
-  rest_is_in_span(layout, cell, position + 1)
-  stride_is_span(layout, position)
-  unfold layout.offset(cell, position + 1)
 }
 
 pub proof fn same_block(a: Layout, a_cell: [Int], b: Layout, b_cell: [Int], end: Int) {
@@ -188,8 +158,6 @@ pub proof fn path_extended(layout: Layout, path: [Int], group: Int) {
   require path.size < layout.strides.size
   claim layout.offset(path + [group], path.size + 1)
     == layout.offset(path, path.size) + group * layout.strides[path.size]
-
-  same_offsets(layout, path, layout, path + [group], 0, path.size)
 }
 
 pub proof fn index_is_unique(layout: Layout, a: [Int], b: [Int], end: Int) {
@@ -200,9 +168,7 @@ pub proof fn index_is_unique(layout: Layout, a: [Int], b: [Int], end: Int) {
 
   if end > 0 {
     index_is_unique(layout, a, b, end - 1)
-    same_block(layout, a, layout, b, end - 1)
     index_parts(layout, a, end - 1)
     index_parts(layout, b, end - 1)
-    rows_apart(a[end - 1], b[end - 1], layout.strides[end - 1])
   }
 }

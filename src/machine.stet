@@ -134,7 +134,6 @@ inline fn Machine.run(
 
   loop {
     invariant setting.is_in_step(self, payloads, types, callers) and setting.are_fresh(sites)
-    invariant @continues(old self, mode)
 
     size = if mode.is_brief { payloads.size - @base } else { window_size }
     if @base + size > payloads.size { return :needs_slots }
@@ -368,8 +367,6 @@ inline fn Machine.enter(
 
   proof arguments_passed(setting, first, payloads, types)
   passed = types[frame_size..frame_size + count][..count]
-  prove passed == @frame().passed_types(program.ops)
-  proof callee_can_start(setting, FunctionId(op.id()), passed)
   var start: Size = 0
   if mode.is_brief {
     callee = find(routines, op, passed)
@@ -411,13 +408,11 @@ inline fn Site.choose(
   claim @is_fresh(routines, _program.ops)
   claim if chosen is some(entry) { succeeds and result == entry.start } else { fails :no_choice }
 
-  proof unfold @is_fresh(routines, _program.ops)
   if @after != after or not @has_types(passed) {
     (@after, @start) = (after, find(routines, call, passed).start)
     for at, id in passed { @types[at] = id }
   }
 
-  prove @types[..passed.size] == passed
   @start
 }
 
@@ -435,8 +430,6 @@ inline fn pass(
   claim are_passed(arguments, count, first_slot, old payloads, old types, payloads, types)
 
   for at in 0..Int(count) {
-    invariant are_passed(arguments, at, first_slot, old payloads, old types, payloads, types)
-
     payloads[first_slot + at] = payloads[arguments[at].a]
     types[first_slot + at] = arguments[at].passed_type(types)
   }
@@ -484,7 +477,6 @@ inline fn Machine.leave(
   claim if succeeds { setting.is_in_step(self, payloads, types, callers) }
 
   spec before = Snapshot { machine: self, payloads, types, callers }
-  proof unfold all_wait(_routines, program, @waiting(), callers, @base, payloads, types)
   @check_steps(mode, program)
   caller = callers.get(@depth - 1) else fail Pause.finished
   payloads[caller.base + caller.result] = @held

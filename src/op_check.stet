@@ -192,14 +192,9 @@ fn check_op<Body: Owned>(
     return false
   }
 
-  spec listing = Listing { ops, positions, ready }
-  prove not op.opcode.falls_through() or listing.leads_to(before, op, end)
-  prove not op.opcode.jumps() or listing.leads_to(before, op, target)
   if not op.opcode.calls() { return true }
 
   for argument in at + 1..end {
-    invariant listing.passes(known, before, at + 1, argument)
-
     if not before.can_pass(ops[argument]) or not check_ids(known, ops[argument]) { return false }
   }
 
@@ -220,11 +215,7 @@ fn Ready.at_start(arity: u8, frame_size: u16) -> Ready {
   claim result.frame_size == frame_size and result.has_only(arity)
 
   var arguments = RegisterSet()
-  for register in 0..arity {
-    invariant every other: Register { other < register or not arguments.has(other) }
-
-    arguments.add(register)
-  }
+  for register in 0..arity { arguments.add(register) }
 
   Ready { frame_size, payloads: arguments, types: arguments, is_held: arity > 0 }
 }

@@ -152,12 +152,6 @@ pub inline fn Reciprocal.divide(self, dividend: Int) -> Int {
   claim never panics
   claim result == reciprocal_quotient(@multiplier, @shift, dividend)
 
-  prove if dividend >= 0 {
-    -dividend * (1 << 63) <= dividend * @multiplier <= 0
-  } else {
-    0 <= dividend * @multiplier <= -dividend * (1 << 63)
-  }
-
   upper = Int((i128(dividend) * @multiplier) >> 64)
   ((upper + dividend) >> @shift) - (dividend >> 63)
 }

@@ -1,11 +1,8 @@
 // Facts about words and rows, for the proofs about all that's packed into them.
-import lemmas
 
 pub proof fn same_bits(a: u64, b: u64) {
   require every k in 0..64 { has_bit(a, k) == has_bit(b, k) }
   claim a == b
-
-  lemmas.same_bits_are_equal(a, b)
 }
 
 pub proof fn blank_byte(byte: u8) {
@@ -91,11 +88,4 @@ pub spec fn has_rows<T: Exact>(items: [T], rows: [[T]], width: Int) -> Bool {
 pub proof fn row_added<T: Exact>(items: [T], rows: [[T]], added: [T], width: Int) {
   require has_rows(items, rows, width), added.size == width
   claim has_rows(items + added, rows + [added], width)
-
-  unfold has_rows(items, rows, width)
-  prove every at in 0..rows.size + 1 {
-    identical(row(items + added, at * width, width), (rows + [added])[at])
-  } by {
-    rows_apart(at, rows.size, width)
-  }
 }

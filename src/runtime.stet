@@ -28,14 +28,12 @@ pub fn Runtime.add_type(edit self, name: Str, parents: [TypeId] = []) -> TypeId
   claim (old @image.routines).is_verdict_on_type(parents, succeeds)
 
   id = @image.routines.add_type(name, parents)
-  proof no_code_added(old @image, @image)
   id
 }
 
 // Adds a function that has no versions yet. Code can call it from now on.
 pub fn Runtime.add_function(edit self, name: Str, arity: u8) -> FunctionId {
   id = @image.routines.add_function(name, arity)
-  proof no_code_added(old @image, @image)
   id
 }
 
@@ -96,7 +94,6 @@ fn Runtime.compile_all(
   for at, routine in verified {
     invariant compiled.size == at and can_append(@image, added, compiled)
     invariant every done, version in compiled { version.signature == signatures[done] }
-    invariant every done in 0..at { signatures[done].size == @image.routines.arity_of(function) }
 
     signature = routine.signature.types[..]
     @image.routines.check_arity(function, signature.size)

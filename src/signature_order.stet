@@ -7,7 +7,6 @@ pub fn sorted_order(signatures: [[TypeId]]) -> List<Int> {
   claim is_order(result, signatures)
 
   var order = List.filled_by(signatures.size, at => at)
-  prove every at in 0..signatures.size { order[at] == at and order.has(at) }
   order.sort_with((a, b) => signatures[a] < signatures[b])
   order
 }
@@ -34,7 +33,6 @@ pub fn places_in(order: [Int]) -> List<Int> {
 
   var places = List.filled(order.size, 0)
   for at, source in order {
-    invariant places.size == order.size
     invariant every done in 0..at { order.get(places[order[done]]) == order[done] }
 
     places[source] = at
@@ -56,14 +54,6 @@ pub proof fn neighbors_differ(order: [Int], signatures: [[TypeId]]) {
 
   prove every later in 0..order.size {
     every earlier in 0..later { signatures[order[earlier]] != signatures[order[later]] }
-  } by {
-    prove signatures[order[later - 1]] < signatures[order[later]]
-  }
-
-  prove every a in 0..signatures.size {
-    every b in 0..a { signatures[a] != signatures[b] }
-  } by {
-    prove order.has(a) and order.has(b)
   }
 }
 
@@ -77,6 +67,4 @@ pub proof fn signatures_sorted(
   require are_signatures(signatures, arity, type_count), is_order(order, signatures)
   require sorted.size == order.size, every at, source in order { sorted[at] == signatures[source] }
   claim are_signatures(sorted, arity, type_count) and are_sorted(sorted)
-
-  unfold are_distinct(signatures)
 }

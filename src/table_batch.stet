@@ -35,19 +35,13 @@ pub fn DispatchTable.rebuild(
     )
   }
 
-  prove overloads.group_counts(@arity()) == group_counts
   if not fits(group_counts, max_cells) { fail TooManyCells {} }
 
   proof groups_exist(self, hierarchy, map)
   @regroup(edit map, groupings, proof_only(overloads))
-  spec grouped = self
   @lay_out(signatures.size)
   @set_signatures(signatures)
-  prove @has_groups_of(grouped)
-  prove every position, axis in @axes { axis.is_right(overloads, position, map) }
   @fill_all(map, proof_only(overloads))
-  proof same_columns(grouped, self, map, old self, old map)
-  prove @overloads(hierarchy) == overloads
 }
 
 fn group_positions(
@@ -63,10 +57,7 @@ fn group_positions(
 
   var groupings = List<Grouping>()
   for position in 0..arity {
-    invariant groupings.size == position and are_groupings(groupings, overloads)
-
     named = signatures.map(signature => signature[position])
-    prove named == overloads.named(position)
     groupings.push(group_types(hierarchy, named))
   }
 
@@ -87,7 +78,6 @@ fn DispatchTable.regroup(
   claim every position, axis in @axes { axis.is_right(overloads, position, map) }
 
   for position, grouping in take groupings {
-    invariant @spares_others(map, old self, old map)
     invariant every at, axis in @axes {
       if at < position { axis.is_right(overloads, at, map) } else { axis.has_every_group(map) }
     }
@@ -112,7 +102,6 @@ fn Axis.regroup(edit self, edit map: GroupMap, take grouping: Grouping) {
   // Where there was only one group, every type is in group 0 already.
   was_blank = @groups.count() == 1
   for id, group in group_of_type {
-    invariant map.has_rewritten(old map, old @column, @column)
     invariant every done in 0..id { map.group(done, @column) == group_of_type[done] }
     invariant every later in id..map.type_count { not was_blank or map.group(later, @column) == 0 }
 
@@ -129,11 +118,6 @@ fn DispatchTable.lay_out(edit self, version_count: Size) {
 
   counts = @group_counts()
   for position, count in counts {
-    invariant @has_groups_of(old self)
-    invariant every done in 0..position {
-      @axes[done].capacity == counts[done] and @axes[done].stride == product_of(counts[done + 1..])
-    }
-
     @axes[position].stride = product(counts[position + 1..])
     @axes[position].capacity = count
   }
@@ -155,12 +139,8 @@ fn DispatchTable.set_signatures(edit self, signatures: [List<TypeId>]) {
   for at, signature in signatures {
     invariant has_rows(@signatures, signatures[..at], @arity())
 
-    proof row_added(@signatures, signatures[..at], signature, @arity())
-    prove signatures[..at + 1] == signatures[..at] + [signature]
     @signatures.extend(signature)
   }
-
-  proof rows_are_read(@signatures, signatures, @arity())
 }
 
 fn DispatchTable.fill_all(edit self, map: GroupMap, overloads: ProofOnly<Overloads>) {
@@ -176,12 +156,8 @@ fn DispatchTable.fill_all(edit self, map: GroupMap, overloads: ProofOnly<Overloa
   // A version is at least as specific as exactly the ones that apply to its own signature.
   var beaten_counts = List<Int>()
   for version in 0..@version_count {
-    invariant beaten_counts.size == version
-    invariant every done, count in beaten_counts { is_beaten_count(overloads, done, count) }
-
     beaten = @applicable(map, @signature(version))
     proof cell_of_call(@axes, overloads, map, overloads.signatures[version])
-    prove are_beaten(overloads, version, beaten.words)
     beaten_counts.push(count_of(beaten.words))
   }
 
@@ -220,9 +196,7 @@ fn DispatchTable.fill(
   }
 
   var narrowed = SparseSet.empty()
-  proof next_groups(@axes, path)
   for group in 0..@axes[position].groups.count() {
-    invariant @has_only_new_cells(old self)
     invariant every cell: List<Int> {
       if is_cell(@axes, cell) {
         if starts(cell, path) and cell[position] < group {
@@ -262,15 +236,11 @@ inline fn DispatchTable.fill_cell(
 
   claim @has_only_new_cells(old self) and @is_filled_under(path, overloads, old self)
 
-  last = applicable.last() else {
-    proof nothing_applies(self, overloads, path, applicable)
-    return
-  }
+  last = applicable.last() else return
 
   // Only the last version can be the most specific. All those that it beats apply here too, so
   // counting them shows whether it beats every one that does.
   proof last_may_win(self, overloads, path, applicable, beaten_counts, last)
-  proof whole_path(@axes, path)
   if beaten_counts[last] == applicable.count() { @put(at, u32(last), path) }
 }
 

@@ -22,10 +22,8 @@ fn DispatchTable.copy_slab(edit self, position: Size, source: Size?, group: Size
 
   stride = @axes[position].stride
   block_size = @axes[position].capacity * stride
-  proof rows_apart(group, @axes[position].capacity, stride)
   proof blocks_fill(layout_of(@axes), position)
   if source is some(original) {
-    proof rows_apart(original, group, stride)
     @cells.copy_in_blocks(block_size, original * stride, group * stride, stride)
   } else {
     @cells.clear_in_blocks(@block_count(position), block_size, group * stride, stride)
@@ -39,11 +37,7 @@ fn DispatchTable.block_count(self, position: Size) -> Size {
   claim position <= @arity() and result == product_of(capacities[..position])
 
   var total = 1
-  for at, axis in @axes[..position] {
-    invariant total == product_of(capacities[..at])
-
-    total *= axis.capacity
-  }
+  for axis in @axes[..position] { total *= axis.capacity }
 
   total
 }
@@ -63,7 +57,6 @@ fn DispatchTable.reserve_groups(edit self, position: Size, count: Size) {
 
   capacity = count + count / 8
   proof blocks_fill(layout_of(@axes), position)
-  proof rows_apart(before, capacity, stride)
   @cells.lengthen_blocks(@block_count(position), before * stride, capacity * stride)
   lengthen(edit @axes, position, capacity)
 
@@ -80,8 +73,6 @@ fn lengthen(edit axes: [Axis], position: Size, capacity: Size) {
 
   axes[position].capacity = capacity
   for earlier in reverse 0..position {
-    invariant is_lengthened(axes, old axes, position, capacity, earlier)
-
     axes[earlier].stride = axes[earlier + 1].capacity * axes[earlier + 1].stride
   }
 }

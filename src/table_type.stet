@@ -17,8 +17,6 @@ pub inline fn DispatchTable.only_needs_first(
   first = parents.first() else return false
   root = hierarchy.types[first].root
   for at in 1..parents.size {
-    invariant every done in 1..at { @treats_alike(map, root, parents[done]) }
-
     for position, axis in @axes {
       invariant every done in @axes[..position] {
         map.group(Int(root), done.column) == map.group(Int(parents[at]), done.column)
@@ -47,12 +45,8 @@ pub fn DispatchTable.place_type(
     if grown.extends(_hierarchy, parents) { fails == (@cell_count(grown) > max_cells) }
   }
 
-  proof types_have_groups(self, _hierarchy, map, parents)
   var groups = List<Size?>()
-  for position, axis in @axes {
-    invariant groups.size == position
-    invariant every at, found in groups { @axes[at].is_placed(map, parents, found) }
-
+  for axis in @axes {
     groups.push(axis.groups.group_under(axis.groups_of(map, parents)))
   }
 
@@ -83,7 +77,6 @@ pub fn DispatchTable.add_type(
   claim @spares_others(map, old self, old map)
 
   spec overloads = @overloads(hierarchy)
-  proof unfold @awaits_type(hierarchy, map)
   for position, found in placement.groups {
     invariant @is_laid_out() and @has_versions_of(old self) and @has_choices(overloads, no_version)
     invariant @spares_others(map, old self, old map)
@@ -101,8 +94,6 @@ pub fn DispatchTable.add_type(
     @add_type_at(hierarchy, edit map, position, found)
     proof column_rewritten(old self, old map, before, map_before, self, map, position)
   }
-
-  prove @overloads(hierarchy) == overloads and @has_signatures(map.type_count)
 }
 
 fn DispatchTable.add_type_at(
@@ -187,13 +178,11 @@ fn DispatchTable.add_group(
   group = @axes[position].groups.count()
   source: Size? =
     parent_groups.max_by(parent => count_of(@axes[position].groups.candidates(parent)))
-  prove source is not some(parent) or parent_groups.has(parent)
   @copy_group(position, source, overloads)
 
   spec copied = @axes[position].groups
   missing = @axes[position].groups.missing(group, parent_groups)
   for at, version in missing {
-    invariant @has_new_group(old self, overloads, position)
     invariant every other: Size {
       @axes[position].groups.has(group, other)
         == (copied.has(group, other) or missing[..at].has(other))
@@ -228,15 +217,12 @@ fn DispatchTable.copy_group(
   @reserve_groups(position, group + 1)
   spec roomy = self
   @copy_slab(position, source, group)
-  spec copied = self
   @axes[position].groups.add_group(source)
 
   prove layout_of(@axes) == layout_of(roomy.axes) and @is_laid_out()
   prove every cell: List<Int> {
     if is_cell(@axes, cell) { is_best(@axes, overloads, cell, no_version, @choice(cell)) }
   } by {
-    cell_is_stored(self, cell)
-    prove @choice(cell) == copied.choice(cell)
     cell_was_copied(old self, roomy, self, overloads, position, source, cell)
   }
 }
@@ -280,10 +266,7 @@ fn slab_region(axes: [Axis], position: Size, group: Size, version: Size) -> List
 
   var region = List<List<Size>>()
   for at, axis in axes {
-    invariant region.size == at and is_slab_region(axes, region, position, group, version)
-
     groups = if at == position { [group].list() } else { axis.groups.accepting(version) }
-    prove at == position or are_accepting(axis.groups, groups, version)
     region.push(groups)
   }
 

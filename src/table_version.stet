@@ -43,7 +43,6 @@ pub fn DispatchTable.add_version(
   @admit(map, version, region, proof_only(overloads))
   proof all_admitted(split, self, overloads, version, region)
   proof same_columns(split, self, map, counted, old map)
-  prove @overloads(hierarchy) == overloads
 }
 
 fn DispatchTable.splits(
@@ -63,11 +62,6 @@ fn DispatchTable.splits(
 
   var splits = List<Split>()
   for position, named in signature {
-    invariant splits.size == position
-    invariant every at, split in splits {
-      @axes[at].can_split(overloads, at, map.groups(@axes[at].column), split)
-    }
-
     split = @split(hierarchy, map, position, named)
     proof split_is_ready(self, hierarchy, map, signature, position, split)
     splits.push(split)
@@ -91,9 +85,6 @@ fn DispatchTable.split(
 
   axis = @axes[position]
   spec all_named = @overloads(hierarchy).named(position)
-  prove axis.groups.are_right(hierarchy, all_named, cut.group_of) by {
-    unfold @is_right(hierarchy, map)
-  }
 
   // This saves visiting every type each time that a version names the root.
   for other in 0..@version_count {
@@ -105,7 +96,6 @@ fn DispatchTable.split(
     }
   }
 
-  proof founders_are_counted(axis.groups, hierarchy, all_named, cut.group_of)
   axis.groups.split_by(hierarchy, named, map, axis.column)
 }
 
@@ -133,8 +123,6 @@ fn DispatchTable.split_axes(
   }
 
   for position, split in splits {
-    invariant @is_laid_out() and @has_versions_of(old self) and @has_choices(overloads, version)
-    invariant @spares_others(map, old self, old map)
     invariant every at, axis in @axes {
       if at < position {
         axis.is_right(overloads, at, map)
@@ -191,13 +179,10 @@ fn DispatchTable.copy_sources(edit self, position: Size, split: Split) {
   count = @axes[position].groups.count()
   @reserve_groups(position, count + split.sources.size)
   spec roomy = self
-  proof no_slabs(old self, self, position, split)
   for at, source in split.sources {
     invariant @has_only_new_cells(roomy) and @has_slabs(old self, position, split, at)
 
-    spec before = self
     @copy_slab(position, source, count + at)
-    proof slab_added(old self, before, self, position, split, at)
   }
 }
 
@@ -224,7 +209,6 @@ fn Axis.split(
 
   map.make_room(edit @column, @groups.count())
   for at, (id, group) in split.moves {
-    invariant map.has_rewritten(old map, old @column, @column)
     invariant every other in 0..map.type_count {
       map.group(other, @column) == after[other]
         or any later in at..split.moves.size { Int(split.moves[later].0) == other }
@@ -260,12 +244,10 @@ fn DispatchTable.admit(
   claim @has_admitted(old self, overloads, region, [])
 
   beaten = @applicable(map, @signature(version)).words
-  proof order_is_known(self, overloads, map, version)
   admission = Admission { version, beaten, region }
   prove admission.is_for(overloads)
   if @arity() == 0 {
     @put(0, u32(version), proof_only([]))
-    proof only_cell_admitted(old self, self, overloads, map, version, region)
     return
   }
 
@@ -301,7 +283,6 @@ fn DispatchTable.admit_under(
       and @is_admitting(old self, overloads, admission.region, path, at)
     invariant @awaits_version(overloads, admission.version, admission.region)
 
-    spec before = self
     narrowed.set_to_shared(applicable, @axes[position].groups.candidates(group))
     proof group_reached(self, path, start, applicable, group, narrowed)
     next = start + group * @axes[position].stride
@@ -315,16 +296,6 @@ fn DispatchTable.admit_under(
       next,
       proof_only(path + [Int(group)]),
       overloads,
-    )
-    proof group_admitted(
-      old self,
-      before,
-      self,
-      overloads,
-      admission.version,
-      admission.region,
-      path,
-      at,
     )
   }
 
@@ -369,19 +340,7 @@ fn DispatchTable.admit_row(
 
     prove @choice(cell) == admitted(@axes, overloads, cell, admission.version, before.choice(cell))
     proof cell_admitted(before, self, overloads, admission.region, cell)
-    proof group_admitted(
-      old self,
-      before,
-      self,
-      overloads,
-      admission.version,
-      admission.region,
-      path,
-      at,
-    )
   }
-
-  proof groups_admitted(old self, self, overloads, admission.region, path)
 }
 
 fn applies(axes: [Axis], map: GroupMap, version: Size, types: [TypeId]) -> Bool {
@@ -390,8 +349,6 @@ fn applies(axes: [Axis], map: GroupMap, version: Size, types: [TypeId]) -> Bool 
   claim result == accepts(axes, cell, version)
 
   for position, axis in axes {
-    invariant every done in 0..position { axes[done].groups.has(cell[done], version) }
-
     if not has_version(axis.candidates(map, types[position]), version) { return false }
   }
 

@@ -47,12 +47,7 @@ pub inline fn has_all(set: Versions, other: Versions) -> Bool {
   claim if result { is_subset(other, set) }
 
   for at, word in other {
-    invariant every version in 0..64 * at {
-      if is_member(other, version) { is_member(set, version) }
-    }
-
     if (word & ~set[at]) != 0 { return false }
-    proof bits_within(word, set[at])
   }
 
   true
@@ -83,17 +78,12 @@ pub fn VersionSet.add(edit self, version: Size) {
   }
 
   @words[version / 64] |= u64(1) << (version % 64)
-  proof member_added(old @words, @words, version)
 }
 
 pub fn VersionSet.add_all(edit self, other: Versions) {
   claim @words.size == old @words.size
   claim every version: Size {
     is_member(@words, version) == (is_member(old @words, version) or is_member(other, version))
-  } by {
-    if version / 64 < other.size {
-      combined_bits((old @words)[version / 64], other[version / 64])
-    }
   }
 
   for at, word in other { @words[at] |= word }
@@ -105,10 +95,6 @@ pub fn VersionSet.retain_all(edit self, other: Versions) {
   claim @words.size == old @words.size
   claim every version: Size {
     is_member(@words, version) == (is_member(old @words, version) and is_member(other, version))
-  } by {
-    if version / 64 < other.size {
-      combined_bits((old @words)[version / 64], other[version / 64])
-    }
   }
 
   for at, word in other { @words[at] &= word }
@@ -118,10 +104,6 @@ pub fn VersionSet.remove_all(edit self, other: Versions) {
   claim @words.size == old @words.size
   claim every version: Size {
     is_member(@words, version) == (is_member(old @words, version) and not is_member(other, version))
-  } by {
-    if version / 64 < other.size {
-      combined_bits((old @words)[version / 64], other[version / 64])
-    }
   }
 
   for at, word in other { @words[at] &= ~word }
@@ -133,24 +115,18 @@ pub fn VersionSet.members(self) -> List<Size> {
 
   var found = List<Size>()
   for at, word in @words {
-    invariant lists_up_to(found, @words, 64 * at)
-
     var left = word
     spec var done = 0
     while left != 0 {
       invariant 0 <= done <= 64 and lists_up_to(found, @words, 64 * at + done)
       invariant every k in 0..64 { has_bit(left, k) == (k >= done and has_bit(word, k)) }
 
-      proof end_bits(left)
       proof none_to_list(found, @words, at, done, left.trailing_zeros())
       proof one_to_list(found, @words, at * 64 + left.trailing_zeros())
       spec done = left.trailing_zeros() + 1
       found.push(at * 64 + left.trailing_zeros())
       left &= left - 1
     }
-
-    proof zero_has_no_bits()
-    proof none_to_list(found, @words, at, done, 64)
   }
 
   found
@@ -179,7 +155,6 @@ pub fn SparseSet.full(version_count: Size) -> SparseSet {
 
   all = VersionSet.full(version_count).words
   words = List.filled_by(all.size, at => Word { at, bits: all[at] })
-  proof all_words(words, all, version_count)
   SparseSet { words }
 }
 
@@ -197,11 +172,8 @@ pub inline fn SparseSet.shares_only(self, other: Versions, allowed: Versions) ->
     if @has(version) and is_member(other, version) { is_member(allowed, version) }
   }
 
-  for at, word in @words {
-    invariant every earlier in @words[..at] { is_allowed(earlier, other, allowed) }
-
+  for word in @words {
     strays = word.bits & other[word.at] & ~allowed[word.at]
-    proof stray_bits(self, at, other, allowed)
     if strays != 0 { return false }
   }
 
@@ -215,7 +187,6 @@ pub fn SparseSet.last(self) -> Int? {
   }
 
   word = try @words.last()
-  proof end_bits(word.bits)
   word.at * 64 + word.bits.bit_width() - 1
 }
 

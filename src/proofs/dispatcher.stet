@@ -30,7 +30,6 @@ proof fn others_are_spared<Body: Owned>(
     at == changed or is_kept(other.choices, hierarchy, map_before, map)
   }
 
-  unfold share_no_columns(before)
   prove every at, other in before {
     if at != changed {
       is_kept(other.choices, hierarchy, map_before, map)
@@ -38,7 +37,6 @@ proof fn others_are_spared<Body: Owned>(
         and other.choices.is_apart(after[changed].choices)
     }
   } by {
-    other_is_spared(before[changed].choices, map_before, after[changed].choices, map, other.choices)
     right_is_kept(other.choices, hierarchy, map_before, map)
   }
 }
@@ -89,24 +87,6 @@ spec fn are_placed<Body: Owned>(
     }
 }
 
-proof fn placement_added<Body: Owned>(
-  functions: [Function<Body>],
-  map: GroupMap,
-  parents: [TypeId],
-  placements: [(Int, Placement)],
-  at: Size,
-  placement: Placement,
-) {
-  require are_placed(functions, map, parents, placements, at),
-    at < functions.size,
-    functions[at].choices.is_placed(map, parents, placement)
-  claim are_placed(functions, map, parents, placements + [(at, placement)], at + 1)
-
-  longer = placements + [(at, placement)]
-  prove longer[placements.size].0 == at
-    and every earlier, entry in placements { longer[earlier].0 == entry.0 }
-}
-
 // The functions of the placements from `start` on have yet to take in the newest type.
 spec fn await_type<Body: Owned>(
   functions: [Function<Body>],
@@ -150,8 +130,6 @@ proof fn placed_await_type<Body: Owned>(
 
   claim await_type(before.functions, hierarchy, map, placements, 0)
 
-  prove newest_parents(hierarchy) == parents
-  prove every function in before.functions { function.choices.has_same_groups(map, before.map) }
   prove every function in before.functions { function.choices.awaits_type(hierarchy, map) } by {
     type_is_awaited(function.choices, before.hierarchy, before.map, hierarchy, map)
   }
@@ -190,7 +168,6 @@ proof fn type_taken_in<Body: Owned>(
 
   claim await_type(after, hierarchy, map, placements, done + 1) and share_no_columns(after)
 
-  unfold await_type(before, hierarchy, map_before, placements, done)
   others_are_spared(before, map_before, after, map, hierarchy, changed)
   prove every at, entry in placements {
     if at > done {
@@ -199,8 +176,6 @@ proof fn type_taken_in<Body: Owned>(
   } by {
     placement_is_kept(before[entry.0].choices, map_before, map, newest_parents(hierarchy), entry.1)
   }
-
-  unfold await_type(after, hierarchy, map, placements, done + 1)
 }
 
 // Adding versions
@@ -278,22 +253,6 @@ spec fn Function.has_taken(
     and @choices.spares_others(map, before.choices, map_before)
 }
 
-proof fn signatures_joined<Body: Owned>(
-  function: Function<Body>,
-  added: [Version<Body>],
-  type_count: Int,
-) {
-  require function.choices.has_signatures(type_count), function.can_take(added, type_count)
-  claim are_signatures(
-    function.choices.all_signatures() + signatures_of(added),
-    function.choices.arity(),
-    type_count,
-  )
-
-  unfold are_distinct(function.choices.all_signatures())
-  unfold are_distinct(signatures_of(added))
-}
-
 proof fn sorting_keeps_counts(
   hierarchy: Hierarchy,
   signatures: [[TypeId]],
@@ -306,12 +265,6 @@ proof fn sorting_keeps_counts(
     every at, source in order { sorted[at] == signatures[source] }
   claim Overloads { hierarchy, signatures }.group_counts(arity)
     == Overloads { hierarchy, signatures: sorted }.group_counts(arity)
-
-  prove every at, signature in signatures {
-    any own in sorted { own == signature }
-  } by {
-    prove order.has(at)
-  }
 
   same_group_counts(
     Overloads { hierarchy, signatures },
@@ -334,14 +287,6 @@ proof fn versions_appended<Body: Owned>(
     has_pair(signatures, bodies, version.signature, version.body)
       == (before.has_version(version.signature, version.body)
         or any other in added { identical(other, version) })
-  } by {
-    unfold has_pair(signatures, bodies, version.signature, version.body)
-    unfold has_pair(before.choices.all_signatures(), before.bodies, version.signature, version.body)
-  }
-
-  prove every at, version in added {
-    signatures[before.bodies.size + at] == version.signature
-      and identical(bodies[before.bodies.size + at], version.body)
   }
 }
 
@@ -459,7 +404,6 @@ internal proof fn bodies_are_gained<Body: Owned>(
   (was, now) = (before.functions[Int(changed)], after.functions[Int(changed)])
   body_has_version(was, before.map.type_count, body)
   body_has_version(now, after.map.type_count, body)
-  unfold now.has_gained(was, added)
 }
 
 proof fn body_has_version<Body: Owned>(function: Function<Body>, type_count: Int, body: Body) {
@@ -478,14 +422,6 @@ proof fn body_has_version<Body: Owned>(function: Function<Body>, type_count: Int
   } by {
     found = Version<Body> { signature: function.choices.all_signatures()[at], body }
     prove function.has_version(found.signature, found.body)
-    version_is_witness(function, found)
-  }
-}
-
-proof fn version_is_witness<Body: Owned>(function: Function<Body>, found: Version<Body>) {
-  require function.has_version(found.signature, found.body)
-  claim any version: Version<Body> {
-    identical(version.body, found.body) and function.has_version(version.signature, version.body)
   }
 }
 
@@ -501,5 +437,4 @@ internal proof fn choice_is_looked_up<Body: Owned>(
 
   overloads = tables.overloads(function)
   same_answers(overloads, overloads, call)
-  unfold are_distinct(overloads.signatures)
 }

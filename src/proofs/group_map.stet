@@ -27,7 +27,6 @@ proof fn loaded_bit(bytes: [u8], at: Int, k: Int) {
   require 0 <= at <= bytes.size - 8, 0 <= k < 64
   claim has_bit(bytes.load_le64(at), k) == bit(bytes, at, k)
 
-  loaded_word_has_bytes(bytes, at)
   bit_of_byte(bytes.load_le64(at), k)
 }
 
@@ -36,8 +35,6 @@ proof fn field_bit(bytes: [u8], row: Int, column: Column, k: Int) {
   claim has_bit(field(bytes, row, column), k)
     == (k < column.width and bit(bytes, row, column.start() + k))
 
-  unfold field(bytes, row, column)
-  bit_of_field(bytes.load_le64(row + column.byte), column.shift, column.width, column.mask, k)
   if k < column.width { loaded_bit(bytes, row + column.byte, column.shift + k) }
 }
 
@@ -50,10 +47,7 @@ proof fn same_field(a: [u8], a_row: Int, b: [u8], b_row: Int, column: Column) {
     has_bit(field(a, a_row, column), k) == has_bit(field(b, b_row, column), k)
   } by {
     field_bit(a, a_row, column, k)
-    field_bit(b, b_row, column, k)
   }
-
-  same_bits(field(a, a_row, column), field(b, b_row, column))
 }
 
 proof fn blank_field(bytes: [u8], row: Int, start: Int, row_size: Int, column: Column) {
@@ -67,8 +61,6 @@ proof fn blank_field(bytes: [u8], row: Int, start: Int, row_size: Int, column: C
     prove every k in 0..64 { not has_bit(field(bytes, row, column), k) } by {
       field_bit(bytes, row, column, k)
     }
-
-    same_bits(field(bytes, row, column), 0)
   }
 }
 
@@ -125,8 +117,6 @@ proof fn stored_row(
     }
   }
 
-  rows_apart(id, other_id, size)
-  rows_apart(other_id, before.type_count, size)
   prove every k in 0..8 * size {
     if other_id != id or not column.start() <= k < column.end() {
       bit(after, row, k) == bit(before.bytes, row, k)
@@ -153,8 +143,6 @@ proof fn stored(after: [u8], before: GroupMap, id: Int, column: Column, group: u
   claim id < before.type_count and field(after, id * size, column) == group
   claim every at in after.size - padding..after.size { after[at] == 0 }
 
-  rows_apart(id, before.type_count, size)
-  unfold field(after, id * size, column)
   field_reads_back(
     before.bytes.load_le64(id * size + column.byte),
     column.shift,
@@ -166,8 +154,6 @@ proof fn stored(after: [u8], before: GroupMap, id: Int, column: Column, group: u
     prove every k in 0..8 { not has_bit(after[at], k) } by {
       stored_bit(after, before.bytes, id * size, column, group, at, k)
     }
-
-    blank_byte(after[at])
   }
 }
 
@@ -183,10 +169,6 @@ proof fn copied_row(after: [u8], row: Int, size: Int, before: GroupMap, id: Int)
 
   claim has_row(after, row, size, before, id)
 
-  rows_apart(id, before.type_count, before.row_size)
-  prove is_blank(before.bytes, source, before.used_bits, before.row_size)
-  prove every k in 0..8 * before.row_size { bit(after, row, k) == bit(before.bytes, source, k) }
-  prove every k in before.used_bits..8 * size { not bit(after, row, k) }
   prove every column: Column {
     if before.has(column) {
       field(after, row, column) == field(before.bytes, source, column)

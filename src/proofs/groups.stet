@@ -106,28 +106,6 @@ spec fn founder_count(hierarchy: Hierarchy, group_of: [Int], group: Int, end: In
   founder_count(hierarchy, group_of, group, end - 1) + Int(is_founder)
 }
 
-// Later types don't change who the founders are among the earlier ones.
-proof fn founders_stay(
-  before: Hierarchy,
-  after: Hierarchy,
-  group_of: [Int],
-  longer: [Int],
-  group: Int,
-  end: Int,
-) {
-  require before.types.is_prefix_of(after.types), group_of.is_prefix_of(longer)
-  require 0 <= end <= group_of.size <= before.types.size
-  decreases end
-  claim founder_count(after, longer, group, end) == founder_count(before, group_of, group, end)
-
-  if end > 0 {
-    founders_stay(before, after, group_of, longer, group, end - 1)
-    prove after.types[end - 1] == before.types[end - 1]
-    prove has_parent_in(after, longer, end - 1, group)
-      == has_parent_in(before, group_of, end - 1, group)
-  }
-}
-
 proof fn founders_are_members(hierarchy: Hierarchy, group_of: [Int], group: Int, end: Int) {
   require not group_of.has(group)
   decreases max(end, 0)
@@ -174,14 +152,6 @@ proof fn candidates_by_parents(
     (version < named.size and hierarchy.is_under(id, Int(named[version])))
       == ((version < named.size and Int(named[version]) == id)
         or is_inherited(sets, group_of, parents, parents.size, version))
-  } by {
-    prove have_candidates(hierarchy, named, sets, group_of)
-    unfold have_candidates(hierarchy, named, sets, group_of)
-    prove every parent in parents {
-      are_candidates(hierarchy, named, sets[group_of[Int(parent)]], Int(parent))
-    }
-
-    if version < named.size { under_by_parents(hierarchy, id, Int(named[version])) }
   }
 }
 
@@ -216,15 +186,7 @@ proof fn type_joins(
 
   claim is_grouping(hierarchy, named, new_sets, new_counts, group_of + [joined])
 
-  longer = group_of + [joined]
-  unfold is_grouping(hierarchy, named, sets, counts, group_of)
-  prove every group, set in sets { new_sets[group] == set }
-  prove have_candidates(hierarchy, named, new_sets, longer) by {
-    unfold have_candidates(hierarchy, named, sets, group_of)
-  }
-
   prove all_differ(new_sets) by {
-    unfold all_differ(sets)
     if joined == sets.size {
       prove every other in sets {
         differ(other, new_sets[joined]) and differ(new_sets[joined], other)
@@ -233,21 +195,6 @@ proof fn type_joins(
       }
     }
   }
-
-  prove every group, count in new_counts {
-    count > 0 and count == founder_count(hierarchy, longer, group, id + 1)
-  } by {
-    unfold count_founders_of(hierarchy, counts, group_of)
-    founders_stay(hierarchy, hierarchy, group_of, longer, group, id)
-    prove has_parent_in(hierarchy, longer, id, group)
-      == has_parent_in(hierarchy, group_of, id, group)
-    if group == sets.size {
-      unfold have_candidates(hierarchy, named, sets, group_of)
-      founders_are_members(hierarchy, group_of, group, id)
-    }
-  }
-
-  prove count_founders_of(hierarchy, new_counts, longer)
 }
 
 proof fn unequal_sets_differ(a: [u64], b: [u64]) {
@@ -273,11 +220,6 @@ proof fn type_inherits(
   require hierarchy.types[id].parents.size == 1, are_naming([], named, id)
 
   claim is_grouping(hierarchy, named, sets, counts, group_of + [joined])
-
-  unfold is_grouping(hierarchy, named, sets, counts, group_of)
-  unfold have_candidates(hierarchy, named, sets, group_of)
-  candidates_by_parents(hierarchy, named, sets, counts, group_of)
-  type_joins(hierarchy, named, sets, counts, group_of, sets, counts, joined)
 }
 
 proof fn member_of(
@@ -290,8 +232,6 @@ proof fn member_of(
   require groups.are_right(hierarchy, named, group_of), 0 <= group < groups.count()
   claim group_of.has(group)
 
-  unfold is_grouping(hierarchy, named, groups.sets(), groups.founder_counts, group_of)
-  unfold count_founders_of(hierarchy, groups.founder_counts, group_of)
   if not group_of.has(group) {
     founders_are_members(hierarchy, group_of, group, group_of.size)
   }
@@ -309,17 +249,11 @@ pub proof fn candidates_are_right(
     0 <= group < groups.count() and are_candidates(hierarchy, named, groups.set(group), id)
   }
 
-  claim every group in 0..groups.count() { group_of.has(group) } by {
-    member_of(groups, hierarchy, named, group_of, group)
-  }
+  claim every group in 0..groups.count() { group_of.has(group) }
 
   claim every a in 0..groups.count() {
     every b in 0..groups.count() { a == b or differ(groups.set(a), groups.set(b)) }
   }
-
-  unfold is_grouping(hierarchy, named, groups.sets(), groups.founder_counts, group_of)
-  unfold have_candidates(hierarchy, named, groups.sets(), group_of)
-  unfold all_differ(groups.sets())
 }
 
 // A grouping stays right for the types that it has, when the hierarchy gains another.
@@ -333,25 +267,11 @@ pub proof fn grouping_stays(
   require groups.are_right(before, named, group_of), before.types.is_prefix_of(after.types)
   claim groups.are_right(after, named, group_of)
 
-  unfold is_grouping(before, named, groups.sets(), groups.founder_counts, group_of)
   prove have_candidates(after, named, groups.sets(), group_of) by {
-    unfold have_candidates(before, named, groups.sets(), group_of)
     prove every id in 0..group_of.size {
       every top in named {
         after.is_under(id, Int(top)) == before.is_under(id, Int(top))
       }
-    } by {
-      under_stays(before.types, after.types, id, Int(top))
-    }
-  }
-
-  prove count_founders_of(after, groups.founder_counts, group_of) by {
-    unfold count_founders_of(before, groups.founder_counts, group_of)
-    prove every group in 0..groups.count() {
-      founder_count(after, group_of, group, group_of.size)
-        == founder_count(before, group_of, group, group_of.size)
-    } by {
-      founders_stay(before, after, group_of, group_of, group, group_of.size)
     }
   }
 }
@@ -380,17 +300,6 @@ proof fn parents_have_candidates(
     groups.any_has(parent_groups, version)
       == (version < named.size and hierarchy.is_under(id, Int(named[version])))
   }
-
-  prove every group in group_of { 0 <= group < groups.count() } by {
-    candidates_are_right(groups, hierarchy, named, group_of)
-  }
-
-  prove every version: Size {
-    is_inherited(groups.sets(), group_of, parents, parents.size, version)
-      == groups.any_has(parent_groups, version)
-  }
-
-  candidates_by_parents(hierarchy, named, groups.sets(), groups.founder_counts, group_of)
 }
 
 // A late type belongs in the group that unites its parents' candidates.
@@ -427,15 +336,7 @@ pub proof fn late_type_joins(
     after.has(joined, version) == before.any_has(parent_groups, version)
   }
 
-  prove are_candidates(hierarchy, named, after.set(joined), id) by {
-    parents_have_candidates(before, hierarchy, named, group_of, parent_groups)
-  }
-
-  prove has_parent_in(hierarchy, group_of, id, joined) == parent_groups.has(joined)
-  prove before.sets().is_prefix_of(after.sets())
-  prove if found is none {
-    every group in 0..before.count() { before.set(group) != after.set(joined) }
-  }
+  prove are_candidates(hierarchy, named, after.set(joined), id)
 
   type_joins(
     hierarchy,

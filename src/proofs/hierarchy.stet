@@ -6,15 +6,12 @@ pub proof fn under_is_transitive(hierarchy: Hierarchy, id: Int, middle: Int, top
   decreases max(id, 0)
   claim hierarchy.is_under(id, top)
 
-  unfold descends(hierarchy.types, id, middle)
   if id != middle {
     prove every parent in hierarchy.types[id].parents {
       if hierarchy.is_under(Int(parent), middle) { hierarchy.is_under(Int(parent), top) }
     } by {
       under_is_transitive(hierarchy, Int(parent), middle, top)
     }
-
-    under_by_parents(hierarchy, id, top)
   }
 }
 
@@ -23,8 +20,6 @@ pub proof fn under_by_parents(hierarchy: Hierarchy, id: Int, top: Int) {
   claim hierarchy.is_under(id, top)
     == (id == top
       or any parent in hierarchy.types[id].parents { hierarchy.is_under(Int(parent), top) })
-
-  unfold descends(hierarchy.types, id, top)
 }
 
 // A new type changes nothing among the older ones.
@@ -33,7 +28,6 @@ pub proof fn under_stays(before: [TypeInfo], after: [TypeInfo], id: Int, top: In
   decreases id
   claim descends(after, id, top) == descends(before, id, top)
 
-  prove after[id] == before[id]
   prove every parent in before[id].parents {
     if Int(parent) < id {
       descends(after, Int(parent), top) == descends(before, Int(parent), top)
@@ -41,9 +35,6 @@ pub proof fn under_stays(before: [TypeInfo], after: [TypeInfo], id: Int, top: In
   } by {
     under_stays(before, after, Int(parent), top)
   }
-
-  unfold descends(before, id, top)
-  unfold descends(after, id, top)
 }
 
 spec fn has_roots(types: [TypeInfo]) -> Bool {
@@ -71,9 +62,6 @@ proof fn roots_stay(before: [TypeInfo], after: [TypeInfo]) {
   prove every id in 0..before.size { descends(after, id, Int(after[id].root)) } by {
     under_stays(before, after, id, Int(before[id].root))
   }
-
-  unfold descends(after, before.size, Int(added.root))
-  prove descends(after, before.size, Int(added.root))
 }
 
 // Each type lists just its children. One that has a single parent is listed once.
@@ -127,27 +115,6 @@ proof fn children_stay(
   claim has_children(types, children)
 
   unfold has_children(before, listed)
-  prove every other in 0..types.size { are_children(types, other, children[other]) } by {
-    child_added(before, types, other, listed.get(other) else [], children[other], id)
-  }
-}
-
-proof fn child_added(
-  before: [TypeInfo],
-  types: [TypeInfo],
-  parent: Int,
-  listed: [TypeId],
-  after: [TypeId],
-  id: TypeId,
-) {
-  require before.is_prefix_of(types), Int(id) == before.size, types.size == before.size + 1
-  require are_children(before, parent, listed)
-  require gains_child(after, listed, id, types[Int(id)].parents.count(each => Int(each) == parent))
-  claim are_children(types, parent, after)
-
-  count_range(types[Int(id)].parents, each => Int(each) == parent)
-  prove every at, child in listed { after[at] == child }
-  prove if has_id(types[Int(id)].parents, parent) { after[listed.size] == id }
 }
 
 // The search has been through the children of `found[..next]`, and `at` of the next one's.
@@ -221,37 +188,6 @@ proof fn child_searched(
   }
 
   claim hierarchy.is_searched(top, found_after, seen_after, next, at + 1)
-
-  unfold hierarchy.is_searched(top, found, seen, next, at)
-  unfold has_children(hierarchy.types, hierarchy.children)
-  prove are_children(hierarchy.types, Int(found[next]), hierarchy.children_of(found[next]))
-  under_by_parents(hierarchy, Int(child), Int(top))
-  prove hierarchy.is_under(Int(child), Int(top)) and child != top
-  prove if is_single { not hierarchy.was_reached(child, found, seen, next, at) }
-  prove found_after.all_distinct(id => id)
-  prove every place, id in found { found_after[place] == id }
-  prove found_after.has(child)
-  prove hierarchy.was_reached(child, found_after, seen_after, next, at + 1)
-  prove every id in found {
-    id == top or hierarchy.was_reached(id, found_after, seen_after, next, at + 1)
-  }
-
-  unfold hierarchy.is_searched(top, found_after, seen_after, next, at + 1)
-}
-
-proof fn children_searched(
-  hierarchy: Hierarchy,
-  top: TypeId,
-  found: [TypeId],
-  seen: Set<TypeId>,
-  next: Int,
-) {
-  require 0 <= next < found.size
-  require hierarchy.is_searched(top, found, seen, next, hierarchy.children_of(found[next]).size)
-  claim hierarchy.is_searched(top, found, seen, next + 1, 0)
-
-  unfold hierarchy.is_searched(top, found, seen, next, hierarchy.children_of(found[next]).size)
-  unfold hierarchy.is_searched(top, found, seen, next + 1, 0)
 }
 
 proof fn search_finds(
@@ -266,14 +202,11 @@ proof fn search_finds(
   decreases id
   claim has_id(found, id)
 
-  unfold hierarchy.is_searched(top, found, seen, found.size, 0)
   unfold has_children(hierarchy.types, hierarchy.children)
-  under_by_parents(hierarchy, id, Int(top))
   prove every parent in hierarchy.types[id].parents {
     if hierarchy.is_under(Int(parent), Int(top)) { has_id(found, id) }
   } by {
     search_finds(hierarchy, top, found, seen, Int(parent))
-    prove has_id(hierarchy.children_of(parent), id)
   }
 }
 
@@ -293,14 +226,4 @@ proof fn search_ends(
   } by {
     search_finds(hierarchy, top, found, seen, id)
   }
-
-  unfold hierarchy.is_searched(top, found, seen, found.size, 0)
-  permutation_distinct(sorted, found, id => id)
-  permutation_has_same_items(sorted, found)
-  neighbors_ascend(sorted)
-}
-
-proof fn neighbors_ascend(ids: [TypeId]) {
-  require every at in 1..ids.size { ids[at - 1] < ids[at] }
-  claim is_ascending(ids)
 }

@@ -58,8 +58,5 @@ proof fn call_begun(
   claim image.setting(mode).is_in_step(machine, first.payloads, first.types, first.callers)
 
   choice_is_looked_up(image.routines, function, types, entry)
-  entry_can_start(image.setting(mode), function, entry)
-  unfold image.start(function, arguments, has_host)
-  unfold machine.history.state()
   arguments_are_mirrored(image.setting(mode), entry, start.frame, first.payloads, first.types, 0)
 }

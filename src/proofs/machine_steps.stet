@@ -4,25 +4,6 @@ part of machine
 proof fn op_is_sound(setting: Setting, machine: Machine) {
   require setting.follows(machine)
   claim setting.program.listing().is_sound_at(setting.routines, machine.next)
-
-  unfold setting.program.listing().is_sound(setting.routines)
-}
-
-proof fn register_is_mirrored(
-  setting: Setting,
-  frame: Frame,
-  payloads: [Int],
-  types: [TypeId],
-  register: Register,
-) {
-  require mirrors(setting.routines, setting.program, frame, payloads, types, 0, -1)
-  claim setting.program.listing().ready_at(frame.next) is some(ready)
-    and (not ready.has_payload(register) or payloads.get(register) == frame.payload(register))
-    and (not ready.has_type(register)
-      or (types.get(register) == frame.type_id(register)
-        and setting.routines.has_type(frame.type_id(register))))
-
-  unfold mirrors(setting.routines, setting.program, frame, payloads, types, 0, -1)
 }
 
 proof fn only_inputs_matter(
@@ -40,8 +21,6 @@ proof fn only_inputs_matter(
     held == other_held or not op.opcode.reads_held()
   claim computed(op, extra, a, b, held) == computed(op, extra, other_a, other_b, other_held)
   claim is_taken(op, extra, a, b) == is_taken(op, extra, other_a, other_b)
-
-  cases op.opcode
 }
 
 pub proof fn type_is_ready(setting: Setting, machine: Machine, payloads: [Int], types: [TypeId]) {
@@ -53,10 +32,6 @@ pub proof fn type_is_ready(setting: Setting, machine: Machine, payloads: [Int], 
   claim if op.opcode.reads_type() or op.opcode.names_type() {
     setting.routines.has_type(machine.frame().type_of(op))
   }
-
-  op_is_sound(setting, machine)
-  unfold setting.program.listing().is_sound_at(setting.routines, machine.next)
-  register_is_mirrored(setting, machine.frame(), payloads, types, op.b)
 }
 
 // The next op is in bounds, and whatever it reads is what the model would.
@@ -79,10 +54,6 @@ proof fn op_is_ready(setting: Setting, machine: Machine, payloads: [Int], types:
   }
 
   op_is_sound(setting, machine)
-  unfold setting.program.listing().is_sound_at(setting.routines, machine.next)
-  type_is_ready(setting, machine, payloads, types)
-  register_is_mirrored(setting, frame, payloads, types, op.a)
-  register_is_mirrored(setting, frame, payloads, types, op.b)
   only_inputs_matter(
     op,
     extra,
@@ -128,18 +99,14 @@ proof fn op_was_run(setting: Setting, before: Snapshot, after: Snapshot) {
   prove after.machine.history.state() == State {
     frame: frame.after(op, op_at(setting.program.ops, frame.next + 1)),
     callers: before.machine.waiting(),
-  } by {
-    unfold before.machine.history.start.step(before.machine.history.state(), none)
   }
 
   prove after.machine.frame().next == after.machine.next
   if listing.ready_at(frame.next) is some(ready) {
     prove listing.leads_to(ready, op, after.machine.next) and setting.follows(after.machine) by {
       op_is_sound(setting, before.machine)
-      unfold listing.is_sound_at(setting.routines, frame.next)
     }
 
-    if listing.ready_at(after.machine.next) is some(next) { unfold next.can_follow(ready, op) }
     prove mirrors(
       setting.routines,
       setting.program,
@@ -150,16 +117,6 @@ proof fn op_was_run(setting: Setting, before: Snapshot, after: Snapshot) {
       -1,
     ) by {
       unfold mirrors(setting.routines, setting.program, frame, before.payloads, before.types, 0, -1)
-      unfold mirrors(
-        setting.routines,
-        setting.program,
-        after.machine.frame(),
-        after.payloads,
-        after.types,
-        0,
-        -1,
-      )
-      cases op.opcode.jumps(), op.opcode.writes_type()
     }
   }
 }
@@ -186,11 +143,6 @@ proof fn mirror_moved(
   }
 
   claim mirrors(setting.routines, setting.program, frame, new_payloads, new_types, new_base, spared)
-
-  unfold mirrors(setting.routines, setting.program, frame, payloads, types, base, spared)
-  unfold mirrors(
-    setting.routines, setting.program, frame, new_payloads, new_types, new_base, spared,
-  )
 }
 
 pub spec fn Snapshot.keeps_slots(self, before: Snapshot, end: Int) -> Bool {
@@ -219,35 +171,16 @@ proof fn callers_still_wait(
     setting.routines, setting.program, waiting, after.callers, base, after.payloads, after.types,
   )
 
-  unfold all_wait(
-    setting.routines, setting.program, waiting, before.callers, base, before.payloads, before.types,
-  )
   if waiting.last() is some(last) {
     caller = before.callers[waiting.size - 1]
     callers_still_wait(setting, waiting[..waiting.size - 1], caller.base, before, after)
-    mirror_moved(
-      setting, last.frame, caller.result, before.payloads, before.types, caller.base,
-      after.payloads, after.types, caller.base,
-    )
   }
-
-  unfold all_wait(
-    setting.routines, setting.program, waiting, after.callers, base, after.payloads, after.types,
-  )
 }
 
 pub spec fn Snapshot.window(self, start: Int, size: Int) -> Snapshot {
   require 0 <= start <= start + size <= min(@payloads.size, @types.size)
 
   Snapshot { ..self, payloads: @payloads[start..start + size], types: @types[start..start + size] }
-}
-
-proof fn frame_is_small(setting: Setting, machine: Machine) {
-  require setting.follows(machine)
-  claim frame_size_at(setting.program, machine.next) <= 256
-
-  op_is_sound(setting, machine)
-  unfold setting.program.listing().is_sound_at(setting.routines, machine.next)
 }
 
 pub proof fn window_opened(setting: Setting, whole: Snapshot, size: Int) {
@@ -258,19 +191,6 @@ pub proof fn window_opened(setting: Setting, whole: Snapshot, size: Int) {
   require base + size == whole.payloads.size or (size >= 256 and base + size <= whole.payloads.size)
 
   claim setting.has_frame(whole.machine, window.payloads, window.types, 0)
-
-  frame_is_small(setting, whole.machine)
-  mirror_moved(
-    setting,
-    whole.machine.frame(),
-    -1,
-    whole.payloads,
-    whole.types,
-    base,
-    window.payloads,
-    window.types,
-    0,
-  )
 }
 
 spec fn Setting.has_used_window(self, before: Snapshot, after: Snapshot, size: Int) -> Bool {
@@ -291,17 +211,6 @@ proof fn frame_put_back(setting: Setting, before: Snapshot, after: Snapshot, siz
   claim setting.has_registers(after.machine, after.payloads, after.types, base)
   claim setting.has_callers(after.machine, after.payloads, after.types, after.callers)
 
-  mirror_moved(
-    setting,
-    after.machine.frame(),
-    -1,
-    window.payloads,
-    window.types,
-    0,
-    after.payloads,
-    after.types,
-    base,
-  )
   callers_still_wait(setting, before.machine.waiting(), base, before, after)
 }
 
@@ -337,14 +246,10 @@ proof fn window_closed(
     setting.is_in_step(after.machine, after.payloads, after.types, after.callers)
   }
 
-  if returned is not none {
-    frame_put_back(setting, before, after, size)
-    return
-  }
+  if returned is not none { return }
 
   (machine, depth) = (after.machine, before.machine.depth)
   unfold setting.is_called_from(window, base, before.machine.waiting())
-  last = machine.waiting()[depth]
   mirror_moved(
     setting,
     machine.frame(),
@@ -356,28 +261,7 @@ proof fn window_closed(
     after.types,
     machine.base,
   )
-  mirror_moved(
-    setting,
-    last.frame,
-    last.result,
-    window.payloads,
-    window.types,
-    0,
-    after.payloads,
-    after.types,
-    base,
-  )
   callers_still_wait(setting, before.machine.waiting(), base, before, after)
-  prove machine.waiting()[..depth] == before.machine.waiting()
-  unfold all_wait(
-    setting.routines,
-    setting.program,
-    machine.waiting(),
-    after.callers,
-    machine.base,
-    after.payloads,
-    after.types,
-  )
 }
 
 pub proof fn stack_grown(setting: Setting, before: Snapshot, after: Snapshot) {
@@ -389,17 +273,6 @@ pub proof fn stack_grown(setting: Setting, before: Snapshot, after: Snapshot) {
 
   claim setting.is_in_step(machine, after.payloads, after.types, after.callers)
 
-  mirror_moved(
-    setting,
-    machine.frame(),
-    -1,
-    before.payloads,
-    before.types,
-    machine.base,
-    after.payloads,
-    after.types,
-    machine.base,
-  )
   callers_still_wait(setting, machine.waiting(), machine.base, before, after)
 }
 
@@ -437,13 +310,6 @@ pub proof fn call_is_ready(setting: Setting, machine: Machine, payloads: [Int], 
   }
 
   op_is_sound(setting, machine)
-  unfold setting.program.listing().is_sound_at(setting.routines, machine.next)
-  prove every at in machine.next + 1..machine.next + op.length() {
-    setting.can_pass_from(machine.frame(), code[at], payloads, types)
-  } by {
-    register_is_mirrored(setting, machine.frame(), payloads, types, code[at].a)
-    register_is_mirrored(setting, machine.frame(), payloads, types, code[at].b)
-  }
 }
 
 spec fn Setting.has_passed(self, machine: Machine, payloads: [Int], types: [TypeId]) -> Bool {
@@ -479,24 +345,17 @@ proof fn arguments_passed(setting: Setting, before: Snapshot, payloads: [Int], t
   claim setting.has_passed(machine, payloads, types)
 
   call_is_ready(setting, machine, before.payloads, before.types)
-  mirror_moved(setting, machine.frame(), -1, before.payloads, before.types, 0, payloads, types, 0)
 }
 
 pub proof fn entry_can_start(setting: Setting, function: FunctionId, entry: Entry) {
   require is_runnable(setting.routines, setting.program), setting.routines.has_body(function, entry)
   claim setting.program.can_enter(entry, setting.routines.arity_of(function))
-
-  unfold is_runnable(setting.routines, setting.program)
 }
 
 proof fn callee_can_start(setting: Setting, function: FunctionId, types: [TypeId]) {
   require is_runnable(setting.routines, setting.program), setting.routines.can_call(function, types)
   claim setting.routines.lookup(function, types) is not some(entry)
     or setting.program.can_enter(entry, types.size)
-
-  if setting.routines.lookup(function, types) is some(entry) {
-    entry_can_start(setting, function, entry)
-  }
 }
 
 pub proof fn arguments_are_mirrored(
@@ -517,8 +376,6 @@ pub proof fn arguments_are_mirrored(
     every id in frame.types { setting.routines.has_type(id) }
 
   claim mirrors(setting.routines, setting.program, frame, payloads, types, base, -1)
-
-  unfold mirrors(setting.routines, setting.program, frame, payloads, types, base, -1)
 }
 
 // While a call is made, the registers other than its result's are as the next op needs them.
@@ -544,9 +401,6 @@ proof fn caller_can_wait(
 
   op_is_sound(setting, machine)
   unfold listing.is_sound_at(setting.routines, machine.next)
-  if listing.ready_at(machine.next) is some(ready) and listing.ready_at(after) is some(next) {
-    unfold next.can_follow(ready, op)
-  }
 
   unfold mirrors(setting.routines, setting.program, machine.frame(), payloads, types, base, -1)
   unfold mirrors(setting.routines, setting.program, moved, payloads, types, base, op.to)
@@ -577,14 +431,6 @@ proof fn callee_entered(setting: Setting, before: Machine, after: Snapshot) {
   claim setting.is_called_from(after, before.base, before.waiting())
 
   frame = new_frame(machine.next, before.frame().passed_payloads(setting.program.ops), passed)
-  waiting = Waiting {
-    frame: Frame { ..before.frame(), next: before.next + op.length() },
-    result: op.to,
-  }
-
-  prove machine.history.state() == State { frame, callers: before.waiting() + [waiting] } by {
-    unfold before.history.start.step(before.history.state(), none)
-  }
 
   prove setting.routines.can_call(FunctionId(op.id()), passed) by {
     call_is_ready(setting, before, after.payloads, after.types)
@@ -595,8 +441,6 @@ proof fn callee_entered(setting: Setting, before: Machine, after: Snapshot) {
   if setting.routines.lookup(FunctionId(op.id()), passed) is some(entry) {
     arguments_are_mirrored(setting, entry, frame, after.payloads, after.types, op.b + 1)
   }
-
-  unfold setting.is_called_from(after, before.base, before.waiting())
 }
 
 spec fn Snapshot.has_stored(self, before: Snapshot, slot: Int, type_id: TypeId) -> Bool {
@@ -625,12 +469,6 @@ proof fn result_is_mirrored(
     setting.routines.has_type(type_id)
 
   claim mirrors(setting.routines, setting.program, frame, after.payloads, after.types, base, -1)
-
-  unfold mirrors(
-    setting.routines, setting.program, waiting.frame, before.payloads, before.types, base,
-    waiting.result,
-  )
-  unfold mirrors(setting.routines, setting.program, frame, after.payloads, after.types, base, -1)
 }
 
 proof fn caller_resumed(setting: Setting, before: Snapshot, after: Snapshot, type_id: TypeId) {
@@ -655,12 +493,8 @@ proof fn caller_resumed(setting: Setting, before: Snapshot, after: Snapshot, typ
   claim setting.is_in_step(machine, after.payloads, after.types, after.callers)
 
   (last, earlier) = (callee.waiting()[machine.depth], callee.waiting()[..machine.depth])
-  prove machine.history.state() == State {
-    frame: last.frame.given(last.result, machine.held, type_id),
-    callers: earlier,
-  } by {
-    unfold callee.history.start.step(callee.history.state(), none)
-  }
+  prove machine.history.state()
+    == State { frame: last.frame.given(last.result, machine.held, type_id), callers: earlier }
 
   unfold all_wait(
     setting.routines,
@@ -692,15 +526,6 @@ pub proof fn host_answered(setting: Setting, before: Snapshot, after: Snapshot, 
 
   claim setting.is_in_step(machine, after.payloads, after.types, after.callers)
 
-  waiting = Waiting { frame: Frame { ..asking.frame(), next: machine.next }, result: op.to }
-  prove machine.history.state() == State {
-    frame: waiting.frame.given(op.to, value.payload, value.type_id),
-    callers: asking.waiting(),
-  } by {
-    unfold asking.history.start.step(asking.history.state(), value)
-  }
-
   caller_can_wait(setting, asking, before.payloads, before.types, asking.base)
-  result_is_mirrored(setting, waiting, asking.base, before, after, value.type_id)
   callers_still_wait(setting, asking.waiting(), asking.base, before, after)
 }

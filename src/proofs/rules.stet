@@ -9,8 +9,6 @@ pub proof fn specific_is_transitive(hierarchy: Hierarchy, a: [TypeId], b: [TypeI
   claim if is_as_specific(hierarchy, a, b) and is_as_specific(hierarchy, b, c) {
     is_as_specific(hierarchy, a, c)
   } by {
-    unfold is_as_specific(hierarchy, a, b)
-    unfold is_as_specific(hierarchy, b, c)
     prove every at, id in a { hierarchy.is_under(Int(id), Int(c[at])) } by {
       under_is_transitive(hierarchy, Int(id), Int(b[at]), Int(c[at]))
     }
@@ -20,9 +18,6 @@ pub proof fn specific_is_transitive(hierarchy: Hierarchy, a: [TypeId], b: [TypeI
 pub proof fn specific_sorts_later(hierarchy: Hierarchy, a: [TypeId], b: [TypeId]) {
   claim if is_as_specific(hierarchy, a, b) { not a < b }
   claim if is_as_specific(hierarchy, a, b) and is_as_specific(hierarchy, b, a) { a == b }
-
-  unfold is_as_specific(hierarchy, a, b)
-  unfold is_as_specific(hierarchy, b, a)
 }
 
 pub proof fn beats_is_transitive(overloads: Overloads, a: Int, b: Int, c: Int) {
@@ -39,29 +34,12 @@ pub proof fn beats_is_transitive(overloads: Overloads, a: Int, b: Int, c: Int) {
 pub proof fn specific_stays(before: Hierarchy, after: Hierarchy, a: [TypeId], b: [TypeId]) {
   require before.types.is_prefix_of(after.types), every id in a { Int(id) < before.types.size }
   claim is_as_specific(after, a, b) == is_as_specific(before, a, b)
-
-  prove every at in 0..min(a.size, b.size) {
-    after.is_under(Int(a[at]), Int(b[at])) == before.is_under(Int(a[at]), Int(b[at]))
-  } by {
-    under_stays(before.types, after.types, Int(a[at]), Int(b[at]))
-  }
 }
 
 pub spec fn Overloads.is_among(self, other: Overloads) -> Bool {
   @hierarchy == other.hierarchy and every signature in @signatures {
     any own in other.signatures { own == signature }
   }
-}
-
-proof fn same_standing(a: Overloads, b: Overloads, call: [TypeId], in_a: Int, in_b: Int) {
-  require b.is_among(a), are_distinct(b.signatures)
-  require 0 <= in_a < a.signatures.size,
-    0 <= in_b < b.signatures.size,
-    a.signatures[in_a] == b.signatures[in_b]
-  claim if a.is_choice(in_a, call) { b.is_choice(in_b, call) }
-  claim if a.is_rival(in_a, call) { b.is_rival(in_b, call) }
-
-  unfold are_distinct(b.signatures)
 }
 
 // The rules take no notice of the versions' order.
@@ -74,8 +52,6 @@ pub proof fn same_answers(a: Overloads, b: Overloads, call: [TypeId]) {
           and (b.is_rival(in_b, call) or not a.is_rival(in_a, call))
       }
     }
-  } by {
-    same_standing(a, b, call, in_a, in_b)
   }
 
   claim every in_a, signature in a.signatures {
@@ -98,18 +74,6 @@ pub proof fn same_rivals(
   require a.are_rivals(in_a, call), b.are_rivals(in_b, call)
   claim in_a == in_b
 
-  prove every signature in in_a {
-    any other in in_b { other == signature }
-  } by {
-    same_answers(a, b, call)
-  }
-
-  prove every signature in in_b {
-    any other in in_a { other == signature }
-  } by {
-    same_answers(b, a, call)
-  }
-
   one_sorted_order(in_a, in_b)
 }
 
@@ -125,10 +89,6 @@ proof fn one_sorted_order(a: [List<TypeId>], b: [List<TypeId>]) {
     }
 
   claim a == b
-
-  unfold are_sorted(a)
-  unfold are_sorted(b)
-  same_members_sorted(a, b, (x, y) => x < y)
 }
 
 proof fn same_kinds(hierarchy: Hierarchy, a: [TypeId], b: [TypeId], end: Int) {
@@ -172,7 +132,6 @@ proof fn one_kind(hierarchy: Hierarchy, named: [TypeId], end: Int) {
   claim kind_count(hierarchy, named, end) <= 1
 
   if end > 0 { one_kind(hierarchy, named, end - 1) }
-  prove are_alike(hierarchy, named, 0, end - 1)
 }
 
 proof fn product_of_ones(counts: [Int]) {

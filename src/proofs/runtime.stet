@@ -1,22 +1,6 @@
 // Why each definition leaves all of a runtime's code fit to run.
 part of runtime
 
-proof fn no_code_added(before: Image, after: Image) {
-  require before.is_sound(), after.routines.has_ids_of(before.routines)
-  require identical(after.program, before.program), after.owners == before.owners
-  require every function: FunctionId {
-    every entry: Entry {
-      after.routines.has_body(function, entry) == before.routines.has_body(function, entry)
-    }
-  }
-
-  claim after.is_sound()
-
-  stays_sound(before.program.listing(), before.routines, after.routines)
-  unfold is_runnable(before.routines, before.program)
-  unfold before.has_owners()
-}
-
 spec fn can_append(image: Image, added: Program, versions: [Version<Entry>]) -> Bool {
   end = image.program.ops.size
   added.listing().is_sound(image.routines)
@@ -63,7 +47,6 @@ proof fn code_added(
     }
   } by {
     bodies_are_gained(before.routines, after.routines, changed, versions, function, entry)
-    unfold is_runnable(before.routines, before.program)
   }
 
   unfold before.has_owners()

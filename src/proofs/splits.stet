@@ -122,9 +122,6 @@ pub proof fn founders_are_counted(
 ) {
   require groups.are_right(hierarchy, named, group_of)
   claim groups.counts_founders(hierarchy, group_of)
-
-  unfold is_grouping(hierarchy, named, groups.sets(), groups.founder_counts, group_of)
-  unfold have_candidates(hierarchy, named, groups.sets(), group_of)
 }
 
 pub spec fn Split.is_like(self, groups: Groups, other: Size) -> Bool {
@@ -144,12 +141,6 @@ pub proof fn like_is_right(split: Split, groups: Groups, cut: Cut, named: [TypeI
 
   candidates_are_right(groups, cut.hierarchy, named, cut.group_of)
   prove every group in split.accepting { split.accepting.has(group) }
-  prove cut.regrouped(groups.count(), split.sources) == cut.group_of
-  prove every id, group in cut.group_of {
-    split.accepting.has(Size(group)) == cut.hierarchy.is_under(id, cut.top)
-  }
-
-  prove cut.is_accepted_by(split.accepting, cut.group_of)
 }
 
 spec fn Cut.is_tallied(self, touched: Map<Size, Founders>, end: Int) -> Bool {
@@ -169,15 +160,6 @@ spec fn end_of(family: [TypeId], count: Int) -> Int {
   if family.get(count - 1) is some(id) { Int(id) + 1 } else { 0 }
 }
 
-proof fn none_taken(cut: Cut, group: Int, start: Int, end: Int) {
-  require 0 <= start <= end, every id in start..end { not cut.hierarchy.is_under(id, cut.top) }
-  decreases end
-  claim cut.founders_before(group, end) == cut.founders_before(group, start)
-  claim cut.founders_after(group, end) == cut.founders_after(group, start)
-
-  if end > start { none_taken(cut, group, start, end - 1) }
-}
-
 proof fn strangers_skipped(
   cut: Cut,
   touched: Map<Size, Founders>,
@@ -194,39 +176,6 @@ proof fn strangers_skipped(
   prove every id in end_of(family, at)..end { not has_id(family, id) }
 
   unfold cut.is_tallied(touched, end_of(family, at))
-  prove every group: Size { cut.is_tally(touched.get(group), group, end) } by {
-    none_taken(cut, group, end_of(family, at), end)
-  }
-}
-
-proof fn member_tallied(
-  cut: Cut,
-  before: Map<Size, Founders>,
-  after: Map<Size, Founders>,
-  id: Int,
-  group: Size,
-) {
-  spec tally = before.get(group) else Founders {}
-
-  require cut.is_tallied(before, id), cut.takes(id, group)
-  require every other: Size {
-    (other == group and not cut.takes_a_parent(id, group)) or after.get(other) == before.get(other)
-  }
-
-  require cut.takes_a_parent(id, group)
-    or (after.get(group) is some(founders)
-      and founders.after == tally.after + 1
-      and founders.before
-        == tally.before + Int(not has_parent_in(cut.hierarchy, cut.group_of, id, group)))
-
-  claim cut.is_tallied(after, id + 1)
-
-  unfold cut.is_tallied(before, id)
-  prove every other: Size { cut.is_tally(after.get(other), other, id + 1) } by {
-    prove cut.is_tally(before.get(other), other, id)
-    unfold cut.founders_before(other, id + 1)
-    unfold cut.founders_after(other, id + 1)
-  }
 }
 
 // It takes all of a group if it takes all of the founders, and any part that it takes has one.
@@ -247,10 +196,7 @@ proof fn founders_tell(cut: Cut, group: Int, end: Int) {
     every id in 0..end { not cut.takes(id, group) }
   }
 
-  if end > 0 {
-    founders_tell(cut, group, end - 1)
-    under_by_parents(cut.hierarchy, end - 1, cut.top)
-  }
+  if end > 0 { founders_tell(cut, group, end - 1) }
 }
 
 // The split has dealt with the first `done` of the touched groups.
@@ -284,41 +230,6 @@ spec fn lists(groups: [Size], group: Int) -> Bool {
   any other in groups { other == group }
 }
 
-proof fn entry_answered(
-  before: Split,
-  after: Split,
-  groups: Groups,
-  entries: [MapEntry<Size, Founders>],
-  at: Int,
-) {
-  spec entry = entries[at]
-
-  require 0 <= at < entries.size, before.answers(groups, entries, at), entry.key < groups.count()
-  require if entry.value.before == groups.founder_counts[entry.key] {
-    after.accepting == before.accepting + [entry.key]
-      and after.sources == before.sources
-      and after.founders == before.founders
-  } else {
-    groups.count() + before.sources.size <= 1 << 56
-      and after.accepting == before.accepting + [Size(groups.count() + before.sources.size)]
-      and after.sources == before.sources + [entry.key]
-      and after.founders == before.founders + [entry.value]
-  }
-
-  claim after.answers(groups, entries, at + 1)
-
-  unfold before.answers(groups, entries, at)
-  prove every earlier, group in before.accepting { after.accepting[earlier] == group }
-  prove every source in 0..after.sources.size {
-    lists(after.accepting, groups.count() + source)
-  } by {
-    prove lists(before.accepting, groups.count() + source)
-      or after.accepting[at] == groups.count() + source
-  }
-
-  unfold after.answers(groups, entries, at + 1)
-}
-
 proof fn source_is_partial(split: Split, groups: Groups, touched: Map<Size, Founders>, at: Int) {
   spec source = split.sources[at]
 
@@ -331,9 +242,6 @@ proof fn source_is_partial(split: Split, groups: Groups, touched: Map<Size, Foun
   claim touched.get(source) is some(founders)
     and split.founders.get(at) == founders
     and groups.founder_counts.get(source) != founders.before
-
-  unfold split.answers(groups, touched.entry_list(), touched.size)
-  prove lists(split.accepting, groups.count() + at)
 }
 
 proof fn member_moves(
@@ -357,12 +265,6 @@ proof fn member_moves(
   }
 }
 
-proof fn move_added(moves: [(TypeId, Size)], id: TypeId, group: Size) {
-  claim every other: Int {
-    has_move(moves + [(id, group)], other) == (other == Int(id) or has_move(moves, other))
-  }
-}
-
 proof fn member_is_accepted(
   split: Split,
   groups: Groups,
@@ -382,20 +284,6 @@ proof fn member_is_accepted(
 
   group = Size(cut.group_of[id])
   founders_tell(cut, group, end)
-  prove cut.is_tally(touched.get(group), group, end) by { unfold cut.is_tallied(touched, end) }
-  if cut.takes(id, group) {
-    if touched.position(group) is some(entry) {
-      member_moves(split, groups, cut, touched, id, entry)
-    }
-  } else {
-    unfold count_founders_of(cut.hierarchy, groups.founder_counts, cut.group_of)
-    prove touched.get(group) is not some(founders)
-      or founders.before != groups.founder_counts[group]
-    unfold split.answers(groups, touched.entry_list(), touched.size)
-    prove every at, other in split.accepting { other != group } by {
-      prove touched.get(touched.entry_list()[at].key) == touched.entry_list()[at].value
-    }
-  }
 }
 
 proof fn partial_groups_split(
@@ -419,42 +307,14 @@ proof fn partial_groups_split(
   } by {
     member_is_accepted(split, groups, cut, touched, id)
   }
-
-  prove every at, source in split.sources {
-    cut.is_tally(split.founders[at], source, end)
-      and split.founders[at].before < groups.founder_counts[source]
-  } by {
-    source_is_partial(split, groups, touched, at)
-    founders_tell(cut, source, end)
-    unfold cut.is_tallied(touched, end)
-    unfold count_founders_of(cut.hierarchy, groups.founder_counts, cut.group_of)
-  }
 }
 
 proof fn answers_fit(split: Split, groups: Groups, touched: Map<Size, Founders>) {
   require split.answers(groups, touched.entry_list(), touched.size)
   claim split.fits(groups)
 
-  prove every at, source in split.sources {
-    source < groups.count() and not split.accepting.has(source)
-  } by {
-    source_is_partial(split, groups, touched, at)
-    unfold split.answers(groups, touched.entry_list(), touched.size)
-  }
-
-  prove every a in 0..split.sources.size {
-    every b in 0..a { split.sources[a] != split.sources[b] }
-  } by {
-    source_is_partial(split, groups, touched, a)
-    source_is_partial(split, groups, touched, b)
-  }
-
-  unfold split.answers(groups, touched.entry_list(), touched.size)
-  prove split.accepting.all_distinct(group => group)
   prove every group in groups.count()..groups.count() + split.sources.size {
     lists(split.accepting, group)
-  } by {
-    source_is_partial(split, groups, touched, group - groups.count())
   }
 }
 
@@ -493,28 +353,6 @@ spec fn Groups.has_copies(self, before: Groups, split: Split, done: Int) -> Bool
     }
 }
 
-proof fn copy_added(first: Groups, before: Groups, after: Groups, split: Split, at: Int) {
-  spec source = split.sources[at]
-
-  require split.fits(first), 0 <= at < split.sources.size, before.has_copies(first, split, at)
-  require after.keeps_sets(before), after.count() == before.count() + 1
-  require every version: Size {
-    after.has(before.count(), version) == before.has(source, version)
-  }
-
-  require after.founder_counts[before.count()] == split.founders[at].after
-  require every group, count in before.founder_counts {
-    after.founder_counts[group]
-      == count - if group == source { split.founders[at].before } else { 0 }
-  }
-
-  claim after.has_copies(first, split, at + 1)
-
-  unfold split.has_moved_founders(first.founder_counts, before.founder_counts, at)
-  prove before.founder_counts[source] == first.founder_counts[source]
-  prove split.has_moved_founders(first.founder_counts, after.founder_counts, at + 1)
-}
-
 pub spec fn Groups.is_split(self, before: Groups, split: Split) -> Bool {
   @version_count == before.version_count + 1
     and @count() == before.count() + split.sources.size
@@ -548,23 +386,6 @@ proof fn founders_regrouped(split: Split, groups: Groups, cut: Cut, group: Int, 
   if end == 0 { return }
   id = end - 1
   founders_regrouped(split, groups, cut, group, id)
-  under_by_parents(cut.hierarchy, id, cut.top)
-  if group >= count {
-    source = split.sources[group - count]
-    prove every other in 0..end { (after[other] == group) == cut.takes(other, source) }
-    prove has_parent_in(cut.hierarchy, after, id, group) == cut.takes_a_parent(id, source)
-  } else {
-    prove every other in 0..end {
-      (after[other] == group)
-        == (cut.group_of[other] == group
-          and not (lists(split.sources, group) and cut.takes(other, group)))
-    }
-
-    prove if after[id] == group {
-      has_parent_in(cut.hierarchy, after, id, group)
-        == has_parent_in(cut.hierarchy, cut.group_of, id, group)
-    }
-  }
 }
 
 proof fn split_groups_differ(before: Groups, after: Groups, split: Split, a: Int, b: Int) {
@@ -576,18 +397,7 @@ proof fn split_groups_differ(before: Groups, after: Groups, split: Split, a: Int
   (from_a, from_b) = (split.origin(before.count(), a), split.origin(before.count(), b))
   prove not before.has(from_a, before.version_count)
     and not before.has(from_b, before.version_count)
-  if from_a == from_b {
-    prove after.has(a, before.version_count) != after.has(b, before.version_count)
-  } else {
-    unfold all_differ(before.sets())
-    prove differ(before.sets()[from_a], before.sets()[from_b])
-    unfold differ(before.set(from_a), before.set(from_b))
-    prove every version: Size {
-      if before.has(from_a, version) != before.has(from_b, version) {
-        after.has(a, version) != after.has(b, version)
-      }
-    }
-  }
+  if from_a == from_b {} else { prove differ(before.sets()[from_a], before.sets()[from_b]) }
 }
 
 pub proof fn split_is_right(
@@ -607,19 +417,10 @@ pub proof fn split_is_right(
 
   hierarchy = cut.hierarchy
   unfold is_grouping(hierarchy, named, before.sets(), before.founder_counts, cut.group_of)
-  founders_are_counted(before, hierarchy, named, cut.group_of)
   prove every id, group in group_of {
     0 <= group < after.count() and are_candidates(hierarchy, named + [top], after.set(group), id)
-  } by {
-    unfold have_candidates(hierarchy, named, before.sets(), cut.group_of)
-    unfold cut.is_accepted_by(split.accepting, group_of)
-    prove are_candidates(hierarchy, named, before.set(cut.group_of[id]), id)
-    prove split.origin(before.count(), group) == cut.group_of[id]
-    prove 0 <= group < after.count()
-      and split.accepting.has(Size(group)) == hierarchy.is_under(id, cut.top)
   }
 
-  prove have_candidates(hierarchy, named + [top], after.sets(), group_of)
   only_versions(before, hierarchy, named, cut.group_of)
   prove every a in 0..after.count() {
     every b in 0..after.count() {
@@ -629,17 +430,11 @@ pub proof fn split_is_right(
     split_groups_differ(before, after, split, a, b)
   }
 
-  prove all_differ(after.sets())
   prove every group, count in after.founder_counts {
     count > 0 and count == founder_count(hierarchy, group_of, group, group_of.size)
   } by {
     founders_regrouped(split, before, cut, group, group_of.size)
-    unfold count_founders_of(hierarchy, before.founder_counts, cut.group_of)
-    unfold cut.has_founders(before, split.sources, split.founders)
-    unfold split.has_moved_founders(before.founder_counts, after.founder_counts, split.sources.size)
   }
-
-  prove count_founders_of(hierarchy, after.founder_counts, group_of)
 }
 
 pub proof fn only_versions(groups: Groups, hierarchy: Hierarchy, named: [TypeId], group_of: [Int]) {
@@ -650,6 +445,5 @@ pub proof fn only_versions(groups: Groups, hierarchy: Hierarchy, named: [TypeId]
     }
   } by {
     member_of(groups, hierarchy, named, group_of, group)
-    candidates_are_right(groups, hierarchy, named, group_of)
   }
 }

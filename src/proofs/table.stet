@@ -14,15 +14,6 @@ spec fn rows_of(types: [TypeId], count: Size, arity: Int) -> [[TypeId]] {
   range_list(0, count).map(version => row(types, version * arity, arity))
 }
 
-proof fn rows_are_read(types: [TypeId], rows: [[TypeId]], arity: Int) {
-  require rows.size <= 1 << 56
-  claim has_rows(types, rows, arity)
-    == (types.size == rows.size * arity and rows_of(types, rows.size, arity) == rows)
-
-  unfold has_rows(types, rows, arity)
-  unfold rows_of(types, rows.size, arity)
-}
-
 pub spec fn DispatchTable.has_signatures(self, type_count: Int) -> Bool {
   @signatures.size == @version_count * @axes.size
     and are_signatures(@all_signatures(), @axes.size, type_count)
@@ -95,10 +86,6 @@ proof fn same_columns(
 ) {
   require a.spares_others(map, first, first_map), b.has_groups_of(a)
   claim b.spares_others(map, first, first_map)
-
-  unfold a.spares_others(map, first, first_map)
-  unfold a.has_columns(map)
-  prove b.has_columns(map)
 }
 
 proof fn column_rewritten(
@@ -117,24 +104,6 @@ proof fn column_rewritten(
   claim after.spares_others(map, first, first_map)
   claim every at, axis in after.axes {
     at == position or map.groups(axis.column) == map_before.groups(axis.column)
-  }
-
-  unfold before.has_columns(map_before)
-  prove every at, axis in before.axes {
-    at == position
-      or (map.keeps(map_before, axis.column) and axis.column.is_apart(after.axes[position].column))
-  }
-
-  prove after.has_columns(map)
-  unfold before.spares_others(map_before, first, first_map)
-  prove every other: Column {
-    if first_map.has(other) and first.avoids(other) {
-      map.keeps(first_map, other) and after.avoids(other)
-    }
-  } by {
-    prove map_before.keeps(first_map, other)
-      and before.avoids(other)
-      and map.keeps(map_before, other)
   }
 }
 
@@ -166,11 +135,6 @@ proof fn group_of_known(axis: Axis, overloads: Overloads, position: Int, map: Gr
 
   claim group < axis.groups.count()
     and are_candidates(overloads.hierarchy, overloads.named(position), axis.groups.set(group), id)
-
-  all = map.groups(axis.column)
-  known = if axis.is_right(overloads, position, map) { all } else { all[..map.type_count - 1] }
-  candidates_are_right(axis.groups, overloads.hierarchy, overloads.named(position), known)
-  prove known[id] == group
 }
 
 spec fn Axis.has_every_group(self, map: GroupMap) -> Bool {
@@ -180,7 +144,6 @@ spec fn Axis.has_every_group(self, map: GroupMap) -> Bool {
 proof fn groups_exist(choices: DispatchTable, hierarchy: Hierarchy, map: GroupMap) {
   require choices.is_right(hierarchy, map)
   claim every position, axis in choices.axes { axis.has_every_group(map) } by {
-    unfold choices.is_right(hierarchy, map)
     candidates_are_right(
       axis.groups,
       hierarchy,
@@ -249,7 +212,6 @@ proof fn cell_is_stored(choices: DispatchTable, cell: [Int]) {
   claim layout_of(choices.axes).has(cell)
   claim 0 <= layout_of(choices.axes).offset(cell, cell.size) < choices.cells.length()
 
-  unfold is_cell(choices.axes, cell)
   rest_is_in_span(layout_of(choices.axes), cell, 0)
 }
 
@@ -262,7 +224,6 @@ proof fn cells_are_apart(choices: DispatchTable, a: [Int], b: [Int]) {
   claim (index == layout_of(choices.axes).offset(b, b.size)) == (a == b)
 
   cell_is_stored(choices, a)
-  cell_is_stored(choices, b)
   if index == layout_of(choices.axes).offset(b, b.size) {
     index_is_unique(layout_of(choices.axes), a, b, a.size)
   }
@@ -316,9 +277,6 @@ spec fn DispatchTable.has_choices(self, overloads: Overloads, absent: Int) -> Bo
 proof fn choice_is_best(choices: DispatchTable, overloads: Overloads, absent: Int, cell: [Int]) {
   require choices.has_choices(overloads, absent), is_cell(choices.axes, cell)
   claim is_best(choices.axes, overloads, cell, absent, choices.choice(cell))
-
-  unfold choices.has_choices(overloads, absent)
-  unfold is_cell(choices.axes, cell)
 }
 
 spec fn cell_of(axes: [Axis], map: GroupMap, types: [TypeId]) -> [Int] {
@@ -351,13 +309,6 @@ proof fn cell_of_call(axes: [Axis], overloads: Overloads, map: GroupMap, call: [
     } by {
       group_of_known(axis, overloads, position, map, Int(call[position]))
     }
-
-    unfold accepts(axes, cell, version)
-    unfold is_as_specific(overloads.hierarchy, call, signature)
-  }
-
-  prove every position, axis in axes { 0 <= cell[position] < axis.groups.count() } by {
-    group_of_known(axis, overloads, position, map, Int(call[position]))
   }
 }
 
@@ -385,42 +336,6 @@ spec fn are_accepted(axes: [Axis], version_count: Int, path: [Int], applicable: 
   }
 }
 
-proof fn whole_path(axes: [Axis], path: [Int]) {
-  require is_path(axes, path), path.size == axes.size
-  claim is_cell(axes, path)
-  claim every cell: List<Int> {
-    if is_cell(axes, cell) { starts(cell, path) == (cell == path) }
-  }
-}
-
-proof fn next_groups(axes: [Axis], path: [Int]) {
-  require path.size < axes.size
-  claim every cell: List<Int> {
-    if is_cell(axes, cell) { 0 <= cell[path.size] < axes[path.size].groups.count() }
-  }
-}
-
-proof fn group_taken(axes: [Axis], path: [Int], group: Int) {
-  require is_path(axes, path), path.size < axes.size, 0 <= group < axes[path.size].groups.count()
-  claim is_path(axes, path + [group])
-  claim layout_of(axes).offset(path + [group], path.size + 1)
-    == layout_of(axes).offset(path, path.size) + group * axes[path.size].stride
-  claim every version: Size {
-    accepts(axes, path + [group], version)
-      == (accepts(axes, path, version) and axes[path.size].groups.has(group, version))
-  }
-
-  claim every cell: List<Int> {
-    if is_cell(axes, cell) {
-      starts(cell, path + [group]) == (starts(cell, path) and cell[path.size] == group)
-    }
-  }
-
-  path_extended(layout_of(axes), path, group)
-  prove (path + [group])[path.size] == group
-    and every at, earlier in path { (path + [group])[at] == earlier }
-}
-
 proof fn group_reached(
   choices: DispatchTable,
   path: [Int],
@@ -444,7 +359,4 @@ proof fn group_reached(
       starts(cell, path + [group]) == (starts(cell, path) and cell[path.size] == group)
     }
   }
-
-  group_taken(choices.axes, path, group)
-  unfold are_accepted(choices.axes, choices.version_count, path, applicable)
 }

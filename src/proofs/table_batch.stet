@@ -11,10 +11,6 @@ spec fn Axis.is_blank(self, groups: Groups, map: GroupMap, is_last: Bool) -> Boo
 proof fn one_group(groups: Groups, hierarchy: Hierarchy, group_of: [Int]) {
   require groups.are_right(hierarchy, [], group_of)
   claim groups.count() <= 1 and every group in group_of { group == 0 }
-
-  candidates_are_right(groups, hierarchy, [], group_of)
-  only_versions(groups, hierarchy, [], group_of)
-  prove groups.count() <= 1 or not differ(groups.set(0), groups.set(1))
 }
 
 proof fn blank_is_right(
@@ -38,14 +34,9 @@ proof fn blank_is_right(
 
   overloads = choices.overloads(hierarchy)
   one_group(groups, hierarchy, group_of)
-  prove every position in 0..axes.size { layout_of(axes).span(position) == groups.count() } by {
-    cases groups.count() == 0
-  }
+  prove every position in 0..axes.size { layout_of(axes).span(position) == groups.count() }
 
   prove choices.is_laid_out()
-  prove every position, axis in axes { axis.is_right(overloads, position, map) } by {
-    prove map.groups(axis.column) == group_of and overloads.named(position) == []
-  }
 
   prove every cell: List<Int> {
     if is_cell(axes, cell) {
@@ -54,10 +45,6 @@ proof fn blank_is_right(
   } by {
     cell_is_stored(choices, cell)
   }
-
-  prove choices.has_choices(overloads, no_version)
-    and choices.has_columns(map)
-    and choices.has_signatures(map.type_count)
 }
 
 spec fn are_groupings(groupings: [Grouping], overloads: Overloads) -> Bool {
@@ -119,11 +106,6 @@ proof fn beaten_is_brought(
 
   named = overloads.named(position)
   candidates_are_right(axis.groups, overloads.hierarchy, named, map.groups(axis.column))
-  unfold is_as_specific(
-    overloads.hierarchy,
-    overloads.signatures[version],
-    overloads.signatures[other],
-  )
   prove every id, group in map.groups(axis.column) {
     if axis.groups.has(group, version) { axis.groups.has(group, other) }
   } by {
@@ -159,12 +141,6 @@ proof fn ready_to_fill(
       if overloads.beats(version, other) { other <= version and brings(axes, version, other) }
     }
   } by {
-    specific_sorts_later(
-      overloads.hierarchy,
-      overloads.signatures[version],
-      overloads.signatures[other],
-    )
-    unfold are_sorted(overloads.signatures)
     prove every position, axis in axes {
       every group in 0..axis.groups.count() {
         if axis.groups.has(group, version) { axis.groups.has(group, other) }
@@ -188,14 +164,6 @@ proof fn nothing_applies(
 
   claim every cell: List<Int> {
     if starts(cell, path) { is_best(axes, overloads, cell, no_version, no_version) }
-  } by {
-    unfold starts(cell, path)
-    unfold are_accepted(axes, overloads.signatures.size, path, applicable)
-    prove every version: Size { not competes(axes, overloads, cell, no_version, version) } by {
-      prove not applicable.has(version)
-      unfold accepts(axes, cell, version)
-      unfold accepts(axes, path, version)
-    }
   }
 }
 
@@ -226,14 +194,6 @@ proof fn last_may_win(
   )
 
   unfold are_accepted(axes, overloads.signatures.size, cell, applicable)
-  unfold can_fill(axes, overloads, beaten_counts)
-  prove every other: Size {
-    if overloads.beats(last, other) { applicable.has(other) }
-  } by {
-    prove brings(axes, last, other)
-    unfold accepts(axes, cell, last)
-    unfold accepts(axes, cell, other)
-  }
 
   prove every set: List<u64> {
     if are_beaten(overloads, last, set) {
@@ -241,13 +201,5 @@ proof fn last_may_win(
     }
   } by {
     counted_subset(applicable, set)
-  }
-
-  prove is_beaten_count(overloads, last, beaten_counts[last])
-  prove (beaten_counts[last] == applicable.size()) == wins(axes, overloads, cell, no_version, last)
-  prove every version: Size {
-    if wins(axes, overloads, cell, no_version, version) { version == last }
-  } by {
-    prove applicable.has(version) and overloads.beats(version, last)
   }
 }

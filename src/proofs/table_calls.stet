@@ -14,8 +14,6 @@ proof fn offset_is_stored(choices: DispatchTable, cell: [Int], end: Int) {
   claim 0 <= layout_of(choices.axes).offset(cell, end) < choices.cells.length() <= 1 << 56
 
   cell_is_stored(choices, cell)
-  rest_is_in_span(layout_of(choices.axes), cell, end)
-  offset_by_block(layout_of(choices.axes), cell, end)
 }
 
 pub proof fn call_is_accepted(
@@ -33,7 +31,6 @@ pub proof fn call_is_accepted(
     accepts(choices.axes, cell, version) == choices.overloads(hierarchy).applies(version, call)
   }
 
-  unfold choices.is_right(hierarchy, map)
   cell_of_call(choices.axes, choices.overloads(hierarchy), map, call)
 }
 
@@ -56,14 +53,9 @@ pub proof fn answer_is_right(
 
   cell = cell_of(choices.axes, map, call)
   call_is_accepted(choices, hierarchy, map, call)
-  prove choices.has_choices(overloads, no_version) by { unfold choices.is_right(hierarchy, map) }
-  choice_is_best(choices, overloads, no_version, cell)
   prove every version: Size {
     wins(choices.axes, overloads, cell, no_version, version) == overloads.is_choice(version, call)
   }
-
-  unfold choices.answer(map, call)
-  unfold is_best(choices.axes, overloads, cell, no_version, choices.choice(cell))
 }
 
 proof fn own_signature_is_chosen(
@@ -80,9 +72,7 @@ proof fn own_signature_is_chosen(
   claim every version, signature in choices.all_signatures() {
     if signature == call { answer >= 0 and choices.all_signatures()[answer] == call }
   } by {
-    specific_is_reflexive(hierarchy, call)
     prove choices.overloads(hierarchy).is_choice(version, call)
-    specific_sorts_later(hierarchy, call, choices.all_signatures()[answer])
   }
 
   answer_is_right(choices, hierarchy, map, call)
@@ -122,11 +112,6 @@ proof fn applicable_are_sorted(
     every at, version in versions { overloads.signatures.get(version) == signatures[at] }
   require sorted.size == order.size, every at, source in order { sorted[at] == versions[source] }
   claim are_applicable(overloads, sorted, call)
-
-  prove are_in_order(overloads, sorted) by { unfold are_distinct(overloads.signatures) }
-  prove every at, version in versions { versions.has(version) and sorted.has(version) } by {
-    prove order.has(at)
-  }
 }
 
 // `found` has the rivals among the versions from `start` on, last first, and `beaten` has all that
@@ -179,34 +164,17 @@ proof fn version_sifted(
 
   claim are_sifted(overloads, call, versions, at, new_found, new_beaten)
 
-  unfold are_sifted(overloads, call, versions, at + 1, found, beaten)
   if not is_member(beaten, version) {
-    specific_is_reflexive(overloads.hierarchy, overloads.signatures[version])
     prove every place, other in versions {
       if place != at { not overloads.beats(other, version) }
     } by {
-      specific_sorts_later(
-        overloads.hierarchy,
-        overloads.signatures[other],
-        overloads.signatures[version],
-      )
       prove every rival in found {
         not (overloads.beats(rival, other) and overloads.beats(other, version))
       } by {
         beats_is_transitive(overloads, rival, other, version)
       }
     }
-
-    prove every other: Size {
-      if other != version and overloads.applies(other, call) { not overloads.beats(other, version) }
-    }
-
-    prove overloads.is_rival(version, call)
-    prove new_found[found.size] == version
-      and every place, rival in found { new_found[place] == rival }
   }
-
-  unfold are_sifted(overloads, call, versions, at, new_found, new_beaten)
 }
 
 // They're rivals, in order, and one of them beats each version that applies.
@@ -230,9 +198,6 @@ proof fn all_sifted(
   require are_applicable(overloads, versions, call),
     are_sifted(overloads, call, versions, 0, found, beaten)
   claim are_most_specific(overloads, found.reversed(), call)
-
-  unfold are_sifted(overloads, call, versions, 0, found, beaten)
-  prove every at, rival in found { found.reversed()[found.size - 1 - at] == rival }
 }
 
 pub proof fn most_specific_are_rivals(
@@ -246,16 +211,5 @@ pub proof fn most_specific_are_rivals(
     every at, version in versions { listed[at] == overloads.signatures[version] }
   claim overloads.are_rivals(listed, call)
   claim (listed.size > 0) == overloads.any_applies(call)
-  claim if listed.size == 1 { overloads.has_choice(call) } by {
-    prove overloads.is_choice(versions[0], call)
-  }
-
-  prove are_sorted(listed)
-  prove every other in 0..overloads.signatures.size {
-    if overloads.applies(other, call) {
-      any version in versions { overloads.beats(version, other) }
-    }
-  }
-
-  prove versions.is_empty() or overloads.applies(versions[0], call)
+  claim if listed.size == 1 { overloads.has_choice(call) }
 }

@@ -66,15 +66,11 @@ proof fn slab_copied(
   choice_in_block(before, cell, position)
   choice_in_block(after, cell, position)
   rows_apart(cell[position], group, stride)
-  prove after.cells.length() / layout.span(position) == count by {
-    blocks_fill(layout, position)
-    index_splits(count, 0, layout.span(position))
-  }
+  prove after.cells.length() / layout.span(position) == count by { blocks_fill(layout, position) }
 
   if source is some(original) {
     other = cell.with_item_at(position, original)
     choice_in_block(before, other, position)
-    same_block(layout, cell, layout, other, position)
     same_offsets(layout, cell, layout, other, position + 1, cell.size)
   }
 }
@@ -109,10 +105,6 @@ proof fn lengthened_is_dense(before: [Axis], axes: [Axis], position: Size, capac
   claim layout.span(0)
     == product_of(layout_of(before).capacities[..position]) * (capacity * before[position].stride)
 
-  prove every at, stride in layout.strides { stride == layout.span(at + 1) } by {
-    stride_is_span(layout_of(before), at)
-  }
-
   blocks_fill(layout, position)
   prove layout.capacities[..position] == layout_of(before).capacities[..position]
 }
@@ -135,7 +127,6 @@ proof fn cell_moved(
 
   claim after.choice(cell) == before.choice(cell)
 
-  cell_is_stored(before, cell)
   choice_in_block(before, cell, position)
   choice_in_block(after, cell, position)
   same_block(layout, cell, layout_of(after.axes), cell, position)

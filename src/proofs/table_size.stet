@@ -23,7 +23,6 @@ pub proof fn groups_follow_rules(choices: DispatchTable, hierarchy: Hierarchy, m
     )
   }
 
-  unfold choices.is_right(hierarchy, map)
   prove every position, axis in choices.axes {
     axis.groups.count() == overloads.group_counts(choices.arity())[position]
   } by {
@@ -52,7 +51,6 @@ proof fn splits_are_counted(
     overloads.group_counts(counts.size)[at] == counts[at]
   } by {
     (named, group_of) = (overloads.named(at), map.groups(axis.column))
-    unfold awaits_split(axis.groups, overloads, at, group_of, splits[at])
     split_counts_kinds(
       axis.groups,
       splits[at],
@@ -60,7 +58,6 @@ proof fn splits_are_counted(
       named[..named.size - 1],
       named[named.size - 1],
     )
-    prove named[..named.size - 1] + [named[named.size - 1]] == named
   }
 }
 
@@ -84,10 +81,6 @@ proof fn placed_axis_is_counted(
     == axis.groups.count() + Int(found is none)
 
   (named, group_of) = (choices.overloads(hierarchy).named(position), map.groups(axis.column))
-  prove choices.overloads(grown).named(position) == named
-  prove axis.groups.are_right(hierarchy, named, group_of) by {
-    unfold choices.is_right(hierarchy, map)
-  }
 
   grouping_stays(axis.groups, hierarchy, grown, named, group_of)
   late_type_counts_kinds(axis.groups, grown, named, group_of, groups_at(group_of, parents), found)
@@ -146,7 +139,6 @@ pub proof fn follower_adds_no_cells(
   } by {
     parent_groups = groups_at(map.groups(axis.column), parents)
     prove every at, parent in parents { parent_groups[at] == map.group(Int(parent), axis.column) }
-    unfold choices.follows_first(map, parents)
     placed_axis_is_counted(choices, hierarchy, map, grown, parents, position, parent_groups[0])
   }
 }
@@ -159,7 +151,5 @@ proof fn product_only_grows(counts: [Int], end: Int) {
   if counts.size > 0 {
     shorter = counts[..counts.size - 1]
     product_only_grows(shorter, min(end, shorter.size))
-    prove counts[..end] == if end < counts.size { shorter[..end] } else { counts }
-    mul_monotonic(1, counts[counts.size - 1], product_of(shorter))
   }
 }

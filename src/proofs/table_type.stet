@@ -18,12 +18,6 @@ pub proof fn other_is_spared(
     before.is_apart(other),
     other.has_columns(map_before)
   claim other.has_same_groups(map, map_before) and after.is_apart(other) and other.is_apart(after)
-
-  unfold after.spares_others(map, before, map_before)
-  unfold before.is_apart(other)
-  prove every axis in other.axes {
-    map.keeps(map_before, axis.column) and after.avoids(axis.column)
-  }
 }
 
 pub proof fn other_is_avoided(
@@ -38,10 +32,6 @@ pub proof fn other_is_avoided(
 
   require other.has_columns(map_before)
   claim other.has_same_groups(map, map_before) and added.is_apart(other) and other.is_apart(added)
-
-  prove every axis in other.axes {
-    map.keeps(map_before, axis.column) and added.avoids(axis.column)
-  }
 }
 
 proof fn groups_are_kept(choices: DispatchTable, before: GroupMap, map: GroupMap) {
@@ -56,8 +46,6 @@ proof fn groups_are_kept(choices: DispatchTable, before: GroupMap, map: GroupMap
   claim if before.type_count == map.type_count {
     every axis in choices.axes { map.groups(axis.column) == before.groups(axis.column) }
   }
-
-  unfold choices.has_columns(before)
 }
 
 pub proof fn right_is_kept(
@@ -73,8 +61,6 @@ pub proof fn right_is_kept(
   claim if choices.awaits_type(hierarchy, before) { choices.awaits_type(hierarchy, map) }
 
   groups_are_kept(choices, before, map)
-  unfold choices.is_right(hierarchy, before)
-  unfold choices.awaits_type(hierarchy, before)
 }
 
 // The table is right for all but the newest type.
@@ -114,7 +100,6 @@ pub proof fn type_is_awaited(
   groups_are_kept(choices, map_before, map)
   unfold choices.is_right(before, map_before)
   prove every position, axis in axes { axis.lacks_last(overloads, position, map) } by {
-    prove overloads.named(position) == older.named(position)
     grouping_stays(
       axis.groups,
       before,
@@ -134,22 +119,7 @@ pub proof fn type_is_awaited(
     if is_cell(axes, cell) {
       is_best(axes, overloads, cell, no_version, choices.choice(cell))
     }
-  } by {
-    choice_is_best(choices, older, no_version, cell)
-    same_best(
-      axes,
-      older,
-      cell,
-      no_version,
-      axes,
-      overloads,
-      cell,
-      no_version,
-      choices.choice(cell),
-    )
   }
-
-  prove choices.has_choices(overloads, no_version)
 }
 
 // Placing the type
@@ -202,8 +172,6 @@ pub proof fn placement_is_kept(
   prove every axis in choices.axes {
     groups_at(map.groups(axis.column), parents) == groups_at(before.groups(axis.column), parents)
   }
-
-  unfold choices.is_placed(before, parents, placement)
 }
 
 pub spec fn DispatchTable.has_groups_for(self, map: GroupMap, types: [TypeId]) -> Bool {
@@ -221,8 +189,6 @@ pub proof fn types_have_groups(
 ) {
   require choices.is_right(hierarchy, map), every id in types { hierarchy.has(id) }
   claim choices.has_groups_for(map, types)
-
-  groups_exist(choices, hierarchy, map)
 }
 
 // In every position, the first parent's group has all of the others' candidates.
@@ -260,9 +226,7 @@ proof fn root_adds_nothing(
   claim choices.follows_first(map, parents)
 
   overloads = choices.overloads(hierarchy)
-  under_its_root(hierarchy, Int(first))
   prove every position, axis in choices.axes { axis.covers(map, first, root) } by {
-    prove axis.is_right(overloads, position, map) by { unfold choices.is_right(hierarchy, map) }
     group_of_known(axis, overloads, position, map, Int(first))
     group_of_known(axis, overloads, position, map, Int(root))
     prove every top in overloads.named(position) {
@@ -297,18 +261,8 @@ pub proof fn type_follows_first(
   overloads = choices.overloads(hierarchy)
   unfold choices.awaits_type(hierarchy, map)
   prove every position, axis in choices.axes { axis.is_right(overloads, position, map) } by {
-    prove every parent in parents {
-      map.group(Int(parent), axis.column) == map_before.group(Int(parent), axis.column)
-    }
-
-    prove every parent in parents { axis.covers(map, parents[0], parent) } by {
-      unfold choices.follows_first(map_before, parents)
-    }
-
     axis_follows_first(axis, overloads, position, map, choices.axes.size)
   }
-
-  prove choices.has_signatures(map.type_count)
 }
 
 proof fn axis_follows_first(
@@ -332,8 +286,6 @@ proof fn axis_follows_first(
   all = map.groups(axis.column)
   parent_groups = groups_at(all, parents)
   older_types_have_groups(axis, overloads, position, map, arity)
-  prove every at, parent in parents { parent_groups[at] == map.group(Int(parent), axis.column) }
-  prove axis.groups.unites(parent_groups[0], parent_groups)
   late_type_joins(
     axis.groups,
     axis.groups,
@@ -343,7 +295,6 @@ proof fn axis_follows_first(
     parent_groups,
     parent_groups[0],
   )
-  prove all == all[..id] + [Int(parent_groups[0])]
 }
 
 // Each version names a type that has one of these groups, and the groups have no other versions.
@@ -380,10 +331,6 @@ proof fn older_types_have_groups(
     and every group in parent_groups { group < axis.groups.count() }
   claim axis.is_closed(overloads, position, map)
 
-  prove every older in 0..id { map.group(older, axis.column) < axis.groups.count() } by {
-    group_of_known(axis, overloads, position, map, older)
-  }
-
   only_versions(axis.groups, overloads.hierarchy, overloads.named(position), known)
 }
 
@@ -410,21 +357,8 @@ proof fn choices_stay(before: DispatchTable, after: DispatchTable, overloads: Ov
       is_best(after.axes, overloads, cell, no_version, after.choice(cell))
     }
   } by {
-    unfold is_cell(after.axes, cell)
-    prove is_cell(before.axes, cell)
     choice_is_best(before, overloads, no_version, cell)
     same_sets(before.axes, after.axes, cell)
-    same_best(
-      before.axes,
-      overloads,
-      cell,
-      no_version,
-      after.axes,
-      overloads,
-      cell,
-      no_version,
-      before.choice(cell),
-    )
   }
 }
 
@@ -433,9 +367,6 @@ proof fn same_sets(before: [Axis], after: [Axis], cell: [Int]) {
   require every at, group in cell { after[at].groups.set(group) == before[at].groups.set(group) }
   claim every version: Size {
     accepts(after, cell, version) == accepts(before, cell, version)
-  } by {
-    unfold accepts(after, cell, version)
-    unfold accepts(before, cell, version)
   }
 }
 
@@ -502,7 +433,6 @@ proof fn cell_was_copied(
 
   claim is_best(after.axes, overloads, cell, no_version, after.choice(cell))
 
-  unfold is_cell(after.axes, cell)
   if cell[position] < groups.count() {
     prove cell.with_item_at(position, cell[position]) == cell and is_cell(first.axes, cell)
     choice_inherited(first, after, overloads, no_version, cell, position, cell[position])
@@ -510,8 +440,6 @@ proof fn cell_was_copied(
     if source is some(group) {
       prove is_cell(first.axes, cell.with_item_at(position, group))
       choice_inherited(first, after, overloads, no_version, cell, position, group)
-    } else {
-      prove every version: Size { not accepts(after.axes, cell, version) }
     }
   }
 }
@@ -536,10 +464,7 @@ proof fn order_stays(
   } by {
     cell = cell_of(first.axes, map, signature)
     prove cell_of(after.axes, map, signature) == cell
-    prove cell[position]
-      == map.group(Int(overloads.named(position)[version]), first.axes[position].column)
     same_sets(first.axes, after.axes, cell)
-    order_is_known(first, overloads, map, version)
   }
 }
 
@@ -604,34 +529,22 @@ proof fn cell_gains_candidate(
   }
 
   last = axes[position].groups.count() - 1
-  unfold is_cell(axes, cell)
   prove is_cell(before.axes, cell)
-  choice_is_best(before, overloads, no_version, cell)
   prove is_in_region(region, cell, 0)
       == (cell[position] == last and accepts(axes, cell, version)) by {
     prove every at, axis in axes {
       if at != position {
         is_among(region[at], region[at].size, cell[at]) == axis.groups.has(cell[at], version)
       }
-    } by {
-      accepting_lists(axis.groups, region[at], version, Size(cell[at]))
     }
-
-    prove is_among(region[position], 1, cell[position]) == (cell[position] == last)
-    unfold is_in_region(region, cell, 0)
-    unfold accepts(axes, cell, version)
   }
 
-  prove cell.with_item_at(position, cell[position]) == cell
   prove every other: Size {
     if other != version or cell[position] != last {
       accepts(axes, cell, other) == accepts(before.axes, cell, other)
     }
-  } by {
-    same_acceptance(before, cell, after, position, cell[position], other)
   }
 
-  prove if cell[position] == last { not accepts(before.axes, cell, version) }
   absent = if is_in_region(region, cell, 0) { Int(version) } else { no_version }
   same_best(
     before.axes,
@@ -661,12 +574,6 @@ proof fn candidate_awaited(
 
   claim is_region(axes, region) and after.awaits_version(overloads, version, region)
 
-  prove every at, groups in region {
-    every group in groups { group < axes[at].groups.count() }
-  } by {
-    if at != position { accepting_lists(axes[at].groups, groups, version, group) }
-  }
-
   prove every cell: List<Int> {
     if is_cell(axes, cell) and is_in_region(region, cell, 0) {
       awaits(axes, overloads, cell, version, after.choice(cell))
@@ -690,7 +597,6 @@ proof fn candidate_admitted(
   require identical(after.axes, widened.axes), after.has_admitted(widened, overloads, region, [])
   claim after.has_choices(overloads, no_version)
 
-  unfold after.has_admitted(widened, overloads, region, [])
   prove every cell: List<Int> {
     if is_cell(after.axes, cell) {
       is_best(after.axes, overloads, cell, no_version, after.choice(cell))

@@ -17,7 +17,6 @@ proof fn named_is_stored(
     == choices.overloads(hierarchy).named(position)[version]
 
   rows_apart(version, choices.version_count, arity)
-  prove choices.all_signatures()[version] == row(choices.signatures, version * arity, arity)
 }
 
 // A choice depends only on which versions compete, and which of those beat which.
@@ -43,14 +42,6 @@ proof fn same_best(
   }
 
   claim is_best(new_axes, new_overloads, new_cell, new_absent, chosen)
-
-  prove every version: Size {
-    wins(new_axes, new_overloads, new_cell, new_absent, version)
-      == wins(axes, overloads, cell, absent, version)
-  }
-
-  unfold is_best(axes, overloads, cell, absent, chosen)
-  unfold is_best(new_axes, new_overloads, new_cell, new_absent, chosen)
 }
 
 proof fn signature_added(
@@ -77,25 +68,15 @@ proof fn signature_added(
     and after.has_columns(map)
     and after.has_choices(overloads, before.version_count)
 
-  prove before.is_laid_out() and before.has_choices(before.overloads(hierarchy), no_version) by {
-    unfold before.is_right(hierarchy, map)
-  }
-
   prove after.all_signatures() == overloads.signatures
-      and after.signatures.size == after.version_count * axes.size by {
-    rows_are_read(before.signatures, before.all_signatures(), axes.size)
-    row_added(before.signatures, before.all_signatures(), signature, axes.size)
-    rows_are_read(after.signatures, overloads.signatures, axes.size)
-  }
+    and after.signatures.size == after.version_count * axes.size
 
-  prove are_distinct(overloads.signatures) by { unfold are_distinct(before.all_signatures()) }
   prove every cell: List<Int> {
     if is_cell(axes, cell) {
       is_best(axes, overloads, cell, before.version_count, after.choice(cell))
     }
   } by {
     cell_is_stored(before, cell)
-    choice_is_best(before, before.overloads(hierarchy), no_version, cell)
     same_best(
       axes,
       before.overloads(hierarchy),
@@ -170,14 +151,7 @@ proof fn split_is_ready(
 
   claim axis.can_split(overloads, position, map.groups(axis.column), split)
 
-  prove axis.is_right(choices.overloads(hierarchy), position, map) by {
-    unfold choices.is_right(hierarchy, map)
-  }
-
-  prove overloads.named(position)[..choices.version_count]
-    == choices.overloads(hierarchy).named(position)
-  prove overloads.named(position).last() == signature[position]
-  unfold awaits_split(axis.groups, overloads, position, map.groups(axis.column), split)
+  prove axis.is_right(choices.overloads(hierarchy), position, map)
 }
 
 spec fn are_accepting(groups: Groups, listed: [Size], version: Int) -> Bool {
@@ -206,13 +180,8 @@ proof fn groups_were_split(
     and are_moves(split.moves, group_of, regrouped)
   claim are_accepting(after, split.accepting, named.size - 1)
 
-  unfold awaits_split(before, overloads, position, group_of, split)
   split_is_right(before, after, split, cut, named[..named.size - 1], named[named.size - 1])
-  prove named[..named.size - 1] + [named[named.size - 1]] == named
   only_versions(before, overloads.hierarchy, named[..named.size - 1], group_of)
-  prove every group in 0..after.count() {
-    after.has(group, before.version_count) == split.accepting.has(group)
-  }
 }
 
 // It would be a cell, if this position had `count` groups.
@@ -243,115 +212,6 @@ spec fn DispatchTable.has_slabs(
   }
 }
 
-proof fn no_slabs(first: DispatchTable, roomy: DispatchTable, position: Size, split: Split) {
-  require position < first.axes.size
-  require every cell: List<Int> {
-    if is_cell(first.axes, cell) { roomy.choice(cell) == first.choice(cell) }
-  }
-
-  claim roomy.has_slabs(first, position, split, 0)
-
-  count = first.axes[position].groups.count()
-  prove every cell: List<Int> {
-    if will_be_cell(first.axes, cell, position, count) {
-      roomy.choice(cell)
-        == first.choice(cell.with_item_at(position, split.origin(count, cell[position])))
-    }
-  } by {
-    prove is_cell(first.axes, cell)
-      and cell.with_item_at(position, split.origin(count, cell[position])) == cell
-  }
-}
-
-proof fn slab_has(
-  first: DispatchTable,
-  choices: DispatchTable,
-  position: Size,
-  split: Split,
-  done: Size,
-  cell: [Int],
-) {
-  spec count = first.axes[position].groups.count()
-
-  require position < first.axes.size,
-    choices.has_slabs(first, position, split, done),
-    will_be_cell(first.axes, cell, position, count + done)
-
-  claim choices.choice(cell)
-    == first.choice(cell.with_item_at(position, split.origin(count, cell[position])))
-
-  unfold choices.has_slabs(first, position, split, done)
-}
-
-proof fn slab_added(
-  first: DispatchTable,
-  before: DispatchTable,
-  after: DispatchTable,
-  position: Size,
-  split: Split,
-  at: Size,
-) {
-  spec count = first.axes[position].groups.count()
-  spec source = split.sources[at]
-
-  require position < first.axes.size,
-    before.has_slabs(first, position, split, at),
-    at < split.sources.size,
-    source < count
-  require before.is_laid_out(),
-    before.has_groups_of(first),
-    count + at < before.axes[position].capacity
-  require every cell: List<Int> {
-    if layout_of(before.axes).has(cell) {
-      after.choice(cell)
-        == if cell[position] == count + at {
-          before.choice_with(cell, position, source)
-        } else {
-          before.choice(cell)
-        }
-    }
-  }
-
-  claim after.has_slabs(first, position, split, at + 1)
-
-  prove every cell: List<Int> {
-    if will_be_cell(first.axes, cell, position, count + at + 1) {
-      after.choice(cell)
-        == first.choice(cell.with_item_at(position, split.origin(count, cell[position])))
-    }
-  } by {
-    prove layout_of(before.axes).has(cell)
-    if cell[position] == count + at {
-      original = cell.with_item_at(position, source)
-      slab_has(first, before, position, split, at, original)
-      prove original.with_item_at(position, source) == original
-    } else {
-      slab_has(first, before, position, split, at, cell)
-    }
-  }
-}
-
-// The two cells differ in one position, so only that can tell their versions apart.
-proof fn same_acceptance(
-  before: DispatchTable,
-  cell: [Int],
-  after: DispatchTable,
-  position: Size,
-  group: Int,
-  version: Int,
-) {
-  require after.differs_only_at(before, position),
-    position < cell.size,
-    cell.size == before.axes.size
-  require after.axes[position].groups.has(cell[position], version)
-    == before.axes[position].groups.has(group, version)
-  claim accepts(after.axes, cell, version)
-    == accepts(before.axes, cell.with_item_at(position, group), version)
-
-  unfold accepts(after.axes, cell, version)
-  unfold accepts(before.axes, cell.with_item_at(position, group), version)
-}
-
 // A cell can take its choice from an older one that has the same versions, apart from `absent`.
 proof fn choice_inherited(
   before: DispatchTable,
@@ -376,27 +236,12 @@ proof fn choice_inherited(
 
   claim is_best(after.axes, overloads, cell, absent, before.choice(original))
 
-  prove is_cell(before.axes, original) by { unfold is_cell(after.axes, cell) }
   choice_is_best(before, overloads, absent, original)
   prove every version: Size {
     if version != absent {
       accepts(after.axes, cell, version) == accepts(before.axes, original, version)
     }
-  } by {
-    same_acceptance(before, cell, after, position, group, version)
   }
-
-  same_best(
-    before.axes,
-    overloads,
-    original,
-    absent,
-    after.axes,
-    overloads,
-    cell,
-    absent,
-    before.choice(original),
-  )
 }
 
 proof fn cell_was_split(
@@ -419,11 +264,6 @@ proof fn cell_was_split(
 
   claim is_best(after.axes, overloads, cell, groups.version_count, copied.choice(cell))
 
-  prove will_be_cell(first.axes, cell, position, groups.count() + split.sources.size) by {
-    unfold is_cell(after.axes, cell)
-  }
-
-  slab_has(first, copied, position, split, split.sources.size, cell)
   choice_inherited(
     first,
     after,
@@ -450,16 +290,6 @@ spec fn show_order(axes: [Axis], overloads: Overloads, map: GroupMap) -> Bool {
       accepts(axes, cell_of(axes, map, signature), other) == overloads.beats(version, other)
     }
   }
-}
-
-proof fn order_is_known(choices: DispatchTable, overloads: Overloads, map: GroupMap, version: Int) {
-  require choices.knows_order(overloads, map), 0 <= version < choices.version_count
-  claim every other in 0..choices.version_count {
-    accepts(choices.axes, cell_of(choices.axes, map, overloads.signatures[version]), other)
-      == overloads.beats(version, other)
-  }
-
-  unfold show_order(choices.axes, overloads, map)
 }
 
 proof fn order_is_shown(axes: [Axis], overloads: Overloads, map: GroupMap, known: Int) {
@@ -606,49 +436,6 @@ spec fn is_visited(region: [List<Size>], path: [Int], done: Int, cell: [Int]) ->
     and is_in_region(region, cell, path.size + 1)
 }
 
-proof fn group_admitted(
-  first: DispatchTable,
-  before: DispatchTable,
-  after: DispatchTable,
-  overloads: Overloads,
-  version: Int,
-  region: [List<Size>],
-  path: [Int],
-  at: Size,
-) {
-  spec group = Int(region[path.size][at])
-  spec axes = before.axes
-
-  require is_region(axes, region),
-    is_path(axes, path),
-    path.size < axes.size,
-    at < region[path.size].size,
-    identical(after.axes, axes)
-  require before.is_admitting(first, overloads, region, path, at),
-    after.has_admitted(before, overloads, region, path + [group])
-  require before.awaits_version(overloads, version, region)
-
-  claim after.is_admitting(first, overloads, region, path, at + 1) by {
-    unfold before.is_admitting(first, overloads, region, path, at)
-    group_taken(axes, path, group)
-    prove every cell: List<Int> {
-      if is_cell(axes, cell) {
-        after.is_updated(first, overloads, cell, is_visited(region, path, at + 1, cell))
-      }
-    } by {
-      prove is_visited(region, path, at + 1, cell)
-        == (is_visited(region, path, at, cell)
-          or (starts(cell, path + [group]) and is_in_region(region, cell, path.size + 1)))
-    }
-  }
-
-  claim after.awaits_version(overloads, version, region) by {
-    unfold before.awaits_version(overloads, version, region)
-  }
-
-  unfold after.has_admitted(before, overloads, region, path + [group])
-}
-
 proof fn groups_admitted(
   first: DispatchTable,
   after: DispatchTable,
@@ -660,17 +447,6 @@ proof fn groups_admitted(
     path.size < region.size,
     after.is_admitting(first, overloads, region, path, region[path.size].size)
   claim after.has_admitted(first, overloads, region, path)
-
-  unfold after.is_admitting(first, overloads, region, path, region[path.size].size)
-  prove every cell: List<Int> {
-    if is_cell(after.axes, cell) {
-      is_visited(region, path, region[path.size].size, cell)
-        == (starts(cell, path) and is_in_region(region, cell, path.size))
-    }
-  } by {
-    unfold is_in_region(region, cell, path.size)
-    unfold is_in_region(region, cell, path.size + 1)
-  }
 }
 
 proof fn cell_admitted(
@@ -688,9 +464,6 @@ proof fn cell_admitted(
   }
 
   claim after.has_admitted(before, overloads, region, cell)
-
-  unfold is_cell(after.axes, cell)
-  whole_path(after.axes, cell)
 }
 
 // What a cell's choice becomes when the version joins in.
@@ -726,36 +499,12 @@ proof fn admitted_is_best(
   claim is_best(axes, overloads, cell, no_version, admitted(axes, overloads, cell, version, chosen))
   claim chosen < overloads.signatures.size
 
-  unfold is_best(axes, overloads, cell, version, chosen)
-  unfold is_best(axes, overloads, cell, no_version, chosen)
-  unfold is_best(
-    axes,
-    overloads,
-    cell,
-    no_version,
-    admitted(axes, overloads, cell, version, chosen),
-  )
-  specific_is_reflexive(overloads.hierarchy, overloads.signatures[version])
   prove every other: Size {
     if overloads.beats(version, chosen) and overloads.beats(chosen, other) {
       overloads.beats(version, other)
     }
   } by {
     beats_is_transitive(overloads, version, chosen, other)
-  }
-
-  prove every other: Size {
-    if other != version and wins(axes, overloads, cell, no_version, other) {
-      wins(axes, overloads, cell, version, other) and overloads.beats(other, version)
-    }
-  }
-
-  prove every other: Size {
-    if overloads.beats(chosen, other) and overloads.beats(other, version) {
-      overloads.beats(chosen, version)
-    }
-  } by {
-    beats_is_transitive(overloads, chosen, other, version)
   }
 }
 
@@ -794,41 +543,9 @@ proof fn cell_awaits(
     }
   }
 
-  group_taken(axes, path, group)
   stride_is_span(layout_of(axes), path.size)
-  prove is_cell(axes, cell) and is_in_region(admission.region, cell, 0)
-  prove awaits(axes, overloads, cell, version, chosen) by {
-    unfold choices.awaits_version(overloads, version, admission.region)
-  }
 
   admitted_is_best(axes, overloads, cell, version, chosen)
-  if chosen != no_version { order_is_known(choices, overloads, map, chosen) }
-  unfold are_accepted(axes, choices.version_count, path, applicable)
-  prove every other: Size {
-    competes(axes, overloads, cell, no_version, other)
-      == (applicable.has(other) and axes[path.size].groups.has(group, other))
-  }
-}
-
-proof fn only_cell_admitted(
-  before: DispatchTable,
-  after: DispatchTable,
-  overloads: Overloads,
-  map: GroupMap,
-  version: Size,
-  region: [List<Size>],
-) {
-  require after.axes.is_empty(),
-    region.is_empty(),
-    after.knows_order(overloads, map),
-    version < after.version_count,
-    after.choice([]) == version
-  claim after.has_admitted(before, overloads, region, [])
-
-  order_is_known(after, overloads, map, version)
-  prove every other in 0..after.version_count { overloads.beats(version, other) }
-  prove is_best(after.axes, overloads, [], no_version, version)
-  cell_admitted(before, after, overloads, region, [])
 }
 
 proof fn region_accepts(axes: [Axis], region: [List<Size>], version: Int, cell: [Int]) {
@@ -836,24 +553,6 @@ proof fn region_accepts(axes: [Axis], region: [List<Size>], version: Int, cell: 
     is_cell(axes, cell),
     every at, axis in axes { are_accepting(axis.groups, region[at], version) }
   claim is_in_region(region, cell, 0) == accepts(axes, cell, version)
-
-  unfold is_cell(axes, cell)
-  prove every at, axis in axes {
-    is_among(region[at], region[at].size, cell[at]) == axis.groups.has(cell[at], version)
-  } by {
-    accepting_lists(axis.groups, region[at], version, Size(cell[at]))
-  }
-
-  unfold is_in_region(region, cell, 0)
-  unfold accepts(axes, cell, version)
-}
-
-proof fn accepting_lists(groups: Groups, listed: [Size], version: Int, group: Size) {
-  require are_accepting(groups, listed, version)
-  claim is_among(listed, listed.size, group)
-    == (group < groups.count() and groups.has(group, version))
-
-  prove is_among(listed, listed.size, group) == listed.has(group)
 }
 
 proof fn ready_to_admit(
@@ -876,20 +575,6 @@ proof fn ready_to_admit(
     and choices.awaits_version(overloads, version, region)
 
   order_is_shown(axes, overloads, map, map.type_count)
-  prove every at, groups in region {
-    every group in groups { group < axes[at].groups.count() }
-  } by {
-    accepting_lists(axes[at].groups, groups, version, group)
-  }
-
-  prove every cell: List<Int> {
-    if is_cell(axes, cell) and is_in_region(region, cell, 0) {
-      awaits(axes, overloads, cell, version, choices.choice(cell))
-    }
-  } by {
-    region_accepts(axes, region, version, cell)
-    choice_is_best(choices, overloads, version, cell)
-  }
 }
 
 proof fn all_admitted(
@@ -910,26 +595,11 @@ proof fn all_admitted(
 
   claim after.has_choices(overloads, no_version)
 
-  unfold after.has_admitted(before, overloads, region, [])
   prove every cell: List<Int> {
     if is_cell(axes, cell) {
       is_best(axes, overloads, cell, no_version, after.choice(cell))
     }
   } by {
     region_accepts(axes, region, version, cell)
-    choice_is_best(before, overloads, version, cell)
-    if not accepts(axes, cell, version) {
-      same_best(
-        axes,
-        overloads,
-        cell,
-        version,
-        axes,
-        overloads,
-        cell,
-        no_version,
-        before.choice(cell),
-      )
-    }
   }
 }

@@ -8,13 +8,6 @@ pub proof fn member_added(before: [u64], after: [u64], version: Size) {
   claim every other: Size {
     is_member(after, other) == (other == version or is_member(before, other))
   }
-
-  set_bit_if(before[version / 64], version % 64, true)
-}
-
-proof fn members_of_word(set: [u64], at: Int) {
-  require 0 <= at < set.size
-  claim every k in 0..64 { has_bit(set[at], k) == is_member(set, 64 * at + k) }
 }
 
 pub proof fn same_members(a: [u64], b: [u64]) {
@@ -22,17 +15,11 @@ pub proof fn same_members(a: [u64], b: [u64]) {
     every version in 0..64 * a.size { is_member(a, version) == is_member(b, version) }
   claim a == b
 
-  prove every at in 0..a.size { a[at] == b[at] } by {
-    members_of_word(a, at)
-    members_of_word(b, at)
-    same_bits(a[at], b[at])
-  }
+  prove every at in 0..a.size { a[at] == b[at] } by { same_bits(a[at], b[at]) }
 }
 
 pub proof fn empty_word_added(set: [u64]) {
   claim every version: Size { is_member(set + [0], version) == is_member(set, version) }
-
-  zero_has_no_bits()
 }
 
 spec fn lists_up_to(found: [Size], set: [u64], end: Int) -> Bool {
@@ -47,16 +34,11 @@ proof fn none_to_list(found: [Size], set: [u64], at: Int, start: Int, end: Int) 
   require 0 <= at < set.size, 0 <= start <= end <= 64, lists_up_to(found, set, 64 * at + start)
   require every k in start..end { not has_bit(set[at], k) }
   claim lists_up_to(found, set, 64 * at + end)
-
-  prove every version in 64 * at + start..64 * at + end { not is_member(set, version) }
 }
 
 proof fn one_to_list(found: [Size], set: [u64], version: Size) {
   require lists_up_to(found, set, version), is_member(set, version)
   claim lists_up_to(found + [version], set, version + 1)
-
-  unfold lists_up_to(found, set, version)
-  prove every earlier in found { found.has(earlier) and earlier < version }
 }
 
 spec fn are_in_order(words: [Word]) -> Bool {
@@ -79,46 +61,6 @@ proof fn members_of_sparse_word(words: [Word], at: Int) {
   claim every k in 0..64 {
     has_bit(words[at].bits, k) == is_in_words(words, 64 * words[at].at + k)
   }
-
-  unfold are_in_order(words)
-}
-
-proof fn all_words(words: [Word], all: [u64], version_count: Size) {
-  require words.size == all.size, all.size == (version_count + 63) / 64
-  require every at, word in words { word.at == at and word.bits == all[at] }
-  require every version: Size { is_member(all, version) == (version < version_count) }
-  claim are_in_order(words)
-  claim every version: Size { is_in_words(words, version) == (version < version_count) }
-
-  prove every at in 0..all.size { all[at] != 0 } by { prove is_member(all, 64 * at) }
-  prove every version: Size { is_in_words(words, version) == is_member(all, version) } by {
-    if version / 64 < all.size { prove words[version / 64].at == version / 64 }
-  }
-}
-
-spec fn is_allowed(word: Word, other: [u64], allowed: [u64]) -> Bool {
-  every version: Size {
-    if word.at == version / 64 and has_bit(word.bits, version % 64) and is_member(other, version) {
-      is_member(allowed, version)
-    }
-  }
-}
-
-proof fn stray_bits(set: SparseSet, at: Int, other: [u64], allowed: [u64]) {
-  spec word = set.words[at]
-  spec strays = word.bits & other[word.at] & ~allowed[word.at]
-  spec stray = 64 * word.at + strays.trailing_zeros()
-
-  require 0 <= at < set.words.size, word.at < other.size, word.at < allowed.size
-
-  claim if strays == 0 { is_allowed(word, other, allowed) }
-  claim if strays != 0 {
-    set.has(stray) and is_member(other, stray) and not is_member(allowed, stray)
-  }
-
-  combined_bits(word.bits, other[word.at])
-  combined_bits(word.bits & other[word.at], allowed[word.at])
-  if strays == 0 { zero_has_no_bits() } else { end_bits(strays) }
 }
 
 // `shared` has what the first `count` words of `a` share with `b`.
@@ -133,14 +75,6 @@ spec fn are_shared(shared: [Word], a: [Word], count: Int, b: [u64]) -> Bool {
     }
 }
 
-proof fn word_pushed(words: [Word], word: Word) {
-  claim every version: Size {
-    is_in_words(words + [word], version)
-      == (is_in_words(words, version)
-        or (word.at == version / 64 and has_bit(word.bits, version % 64)))
-  }
-}
-
 proof fn word_shared(before: [Word], after: [Word], a: [Word], at: Int, b: [u64]) {
   spec bits = a[at].bits & b[a[at].at]
 
@@ -149,16 +83,7 @@ proof fn word_shared(before: [Word], after: [Word], a: [Word], at: Int, b: [u64]
 
   claim are_shared(after, a, at + 1, b)
 
-  unfold are_shared(before, a, at, b)
   prove are_in_order(after) and every word in after { word.at <= a[at].at }
-  combined_bits(a[at].bits, b[a[at].at])
-  zero_has_no_bits()
-  word_pushed(before, Word { at: a[at].at, bits })
-  word_pushed(a[..at], a[at])
-  prove a[..at + 1] == a[..at] + [a[at]]
-  prove every version: Size {
-    is_in_words(after, version) == (is_in_words(a[..at + 1], version) and is_member(b, version))
-  }
 }
 
 // A subset has as many members only if it has them all.
@@ -173,19 +98,6 @@ pub proof fn counted_subset(set: SparseSet, subset: [u64]) {
   }
 
   words = set.words
-  prove every at in 0..subset.size {
-    subset[at] == 0 or any word in words { word.at == at }
-  } by {
-    if subset[at] != 0 {
-      end_bits(subset[at])
-      prove is_member(subset, 64 * at + subset[at].trailing_zeros())
-      prove is_in_words(words, 64 * at + subset[at].trailing_zeros())
-    }
-  }
-
-  prove every at, word in words { word_at(subset, word.at) & ~word.bits == 0 } by {
-    word_compared(set, subset, at)
-  }
 
   counted_words(words, subset)
   if every version: Size {
@@ -194,9 +106,6 @@ pub proof fn counted_subset(set: SparseSet, subset: [u64]) {
     prove every at, word in words { word_at(subset, word.at) == word.bits } by {
       word_compared(set, subset, at)
     }
-  } else {
-    zero_has_no_bits()
-    prove not every word in words { word_at(subset, word.at) == word.bits }
   }
 }
 
@@ -218,16 +127,8 @@ proof fn word_compared(set: SparseSet, subset: [u64], at: Int) {
   }
 
   members_of_sparse_word(set.words, at)
-  prove every k in 0..64 { has_bit(word.bits, k) == set.has(64 * word.at + k) }
   prove every k in 0..64 {
     has_bit(word_at(subset, word.at), k) == is_member(subset, 64 * word.at + k)
-  }
-
-  bits_within(word_at(subset, word.at), word.bits)
-  if every version: Size {
-    if set.has(version) { is_member(subset, version) }
-  } {
-    same_bits(word_at(subset, word.at), word.bits)
   }
 }
 
@@ -246,12 +147,7 @@ proof fn counted_words(words: [Word], subset: [u64]) {
   if words.last() is some(last) {
     earlier = words[..words.size - 1]
     rest = if last.at < subset.size { subset.with_item_at(last.at, 0) } else { subset }
-    prove every word in earlier { word_at(rest, word.at) == word_at(subset, word.at) }
     counted_words(earlier, rest)
     fewer_bits(word_at(subset, last.at), last.bits)
-    prove member_count(subset) == member_count(rest) + word_at(subset, last.at).count_ones()
-    prove bit_count(words) == bit_count(earlier) + last.bits.count_ones()
-  } else {
-    prove member_count(subset) == 0
   }
 }
