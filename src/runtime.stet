@@ -45,6 +45,8 @@ pub fn Runtime.add_version(
   code: [Instruction],
 ) fails BadCode | DuplicateVersion | TableTooLarge | WrongArity {
   claim if fails { identical(self, old self) }
+  claim @image.routines.differs_only_in(function, old @image.routines)
+  claim (fails BadCode) or succeeds == (old @image.routines).accepts(function, [signature])
 
   @add_versions(function, [Version { signature, body: code }])
 }
