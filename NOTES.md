@@ -25,3 +25,4 @@
 - Bytecode can't catch a failure, which ends the host's whole call. The runtime is still usable afterward.
 - Division rounds toward zero.
 - A host operation that calls the runtime again starts a new call, with its own limits.
+- A call panics at once if its function, an argument's type or the type of a host's answer is an id that the runtime doesn't have.
