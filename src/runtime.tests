@@ -126,6 +126,13 @@ test "one bad version keeps its whole batch out" {
   expect runtime.call(function, [value(even, 2)]) fails NoVersion { .. }
 }
 
+test "a signature that's too short isn't blamed on the code" {
+  var runtime = numbers()
+  sum = runtime.add_function("sum", 2)
+  code: Code = [:add(0, 0, 1), :return_value(0)]
+  expect runtime.add_version(sum, [even], code) fails WrongArity { expected: 2, given: 1, .. }
+}
+
 test "a call may use all of its limits, and no more" {
   var runtime = numbers()
   inner = runtime.define("inner", 1, [:return_value(0)])
