@@ -46,6 +46,7 @@ pub fn Runtime.add_version(
 ) fails BadCode | DuplicateVersion | TableTooLarge | WrongArity {
   claim if fails { identical(self, old self) }
   claim @image.routines.differs_only_in(function, old @image.routines)
+  claim (fails WrongArity) == not (old @image.routines).have_arity(function, [signature])
   claim (fails BadCode) or succeeds == (old @image.routines).accepts(function, [signature])
 
   @add_versions(function, [Version { signature, body: code }])
@@ -56,6 +57,8 @@ pub fn Runtime.add_versions(edit self, function: FunctionId, versions: [Version<
     fails BadCode | DuplicateVersion | TableTooLarge | WrongArity {
   claim if fails { identical(self, old self) }
   claim @image.routines.differs_only_in(function, old @image.routines)
+  claim (fails WrongArity)
+    == not (old @image.routines).have_arity(function, signatures_of(versions))
   claim (fails BadCode)
     or succeeds == (old @image.routines).accepts(function, signatures_of(versions))
 
