@@ -19,7 +19,7 @@
 - A type may have any number of parents, and their order breaks no tie. No position outranks another.
 - Names are only for messages, and needn't be unique.
 - Rivals are listed by their signatures, compared from the left, with an older type first.
-- A function has a fixed number of arguments, from 0 to 255.
+- A function has a fixed number of arguments, from 0 to 255. A signature of another length is refused with `WrongArity`, whatever its code is.
 - Bytecode may only name types and functions that already exist. The versions that it calls can come later.
 - Bytecode must end with a return or an unconditional jump. Instructions that can't be reached still need valid targets and ids.
 - Bytecode can't catch a failure, which ends the host's whole call. The runtime is still usable afterward.

@@ -39,8 +39,8 @@ fn Session.try_type(edit self, parents: [TypeId]) -> Verdict {
 
 fn Session.verdict_on(self, arity: Int, batch: [List<TypeId>], has_bad_code: Bool) -> Verdict {
   all = @defined[arity] + batch
-  if has_bad_code { return :bad_code }
   if batch.any(signature => signature.size != arity) { return :wrong_arity }
+  if has_bad_code { return :bad_code }
   if Set.of(all).size < all.size { return :duplicate }
   if @world.cell_count(all, arity) > @max_cells { :too_large } else { :accepted }
 }

@@ -276,13 +276,7 @@ fn Dispatcher.check_versions(self, function: FunctionId, versions: [Version<Body
     == (@have_arity(function, signatures_of(versions))
       and @are_new(function, signatures_of(versions)))
 
-  for at, version in versions {
-    invariant every done in 0..at {
-      versions[done].signature.size == @function(function).choices.arity()
-    }
-
-    @check_arity(function, version.signature.size)
-  }
+  @check_arities(function, versions)
 
   spec signatures = signatures_of(versions)
   order = sorted_order(versions.map(version => version.signature[..]))
@@ -674,8 +668,21 @@ fn Dispatcher.function(self, id: FunctionId) -> read Function<Body> {
   @functions[Int(id)]
 }
 
-internal fn Dispatcher.check_arity(self, function: FunctionId, given: Size) {
-  if given != @arity(function) { fail @wrong_arity(function, given) }
+internal fn Dispatcher.check_arities<Body: Owned, Source: Owned>(
+  self,
+  function: FunctionId,
+  versions: [Version<Source>],
+) fails WrongArity {
+  require @has_function(function)
+
+  claim succeeds == @have_arity(function, signatures_of(versions))
+
+  for at, version in versions {
+    invariant every done in 0..at { versions[done].signature.size == @arity_of(function) }
+
+    given = version.signature.size
+    if given != @arity(function) { fail @wrong_arity(function, given) }
+  }
 }
 
 fn Dispatcher.wrong_arity(self, function: FunctionId, given: Size) -> WrongArity {

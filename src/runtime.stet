@@ -62,6 +62,9 @@ pub fn Runtime.add_versions(edit self, function: FunctionId, versions: [Version<
   claim (fails BadCode)
     or succeeds == (old @image.routines).accepts(function, signatures_of(versions))
 
+  // This comes first, since a signature's length tells the verifier which registers start out set.
+  @image.routines.check_arities(function, versions)
+
   var verified = List<Routine>()
   for at, version in versions {
     invariant verified.size == at
@@ -72,7 +75,7 @@ pub fn Runtime.add_versions(edit self, function: FunctionId, versions: [Version<
   }
 
   prove verified.map(routine => routine.signature.types) == signatures_of(versions)
-  (added, compiled) = @compile_all(function, verified)
+  (added, compiled) = @compile_all(verified)
   owners = compiled.map(version => Owner { entry: version.body, function })
   spec entries = compiled
 
@@ -83,17 +86,10 @@ pub fn Runtime.add_versions(edit self, function: FunctionId, versions: [Version<
 }
 
 // Returns the code to append to the program, and where each version will then start.
-fn Runtime.compile_all(
-  self,
-  function: FunctionId,
-  verified: [Routine],
-) -> (Program, List<Version<Entry>>) {
+fn Runtime.compile_all(self, verified: [Routine]) -> (Program, List<Version<Entry>>) {
   spec signatures = verified.map(routine => routine.signature.types)
 
-  claim succeeds == @image.routines.have_arity(function, signatures)
-  claim if succeeds {
-    can_append(@image, result.0, result.1) and signatures_of(result.1) == signatures
-  }
+  claim can_append(@image, result.0, result.1) and signatures_of(result.1) == signatures
 
   var added = Program(), compiled = List<Version<Entry>>()
   for at, routine in verified {
@@ -101,7 +97,6 @@ fn Runtime.compile_all(
     invariant every done, version in compiled { version.signature == signatures[done] }
 
     signature = routine.signature.types[..]
-    @image.routines.check_arity(function, signature.size)
     body = Entry {
       start: @image.program.ops.size + added.ops.size,
       register_count: u16(routine.register_count),
