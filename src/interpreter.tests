@@ -7,7 +7,8 @@ import ./model { Model, ids, random_model }
 import ./runtime { Code, Runtime }
 import ./verifier { BadCode }
 
-type Stop = no_choice(List<TypeId>) | trapped(List<TypeId>, Int, TrapReason)
+// `no_choice` has the call's types and the rivals'.
+type Stop = no_choice(List<TypeId>, List<List<TypeId>>) | trapped(List<TypeId>, Int, TrapReason)
 
 // Function n takes n arguments.
 type Plain {
@@ -23,10 +24,12 @@ fn Plain.plain_call(
   arguments: [Value],
   depth: Int,
   edit steps: Int,
+  edit host: Host,
 ) -> Value fails Stop {
   versions = @functions[Int(function)]
   types = arguments.map(value => value.type_id)
-  signature = @world.choice(versions.keys(), types) else fail Stop.no_choice(types)
+  signature = @world.choice(versions.keys(), types)
+    else fail Stop.no_choice(types, @world.unbeaten(versions.keys(), types))
   var registers = Map<Int, Value>(), next = 0
   for at, value in arguments { registers[at] = value }
 
@@ -57,22 +60,30 @@ fn Plain.plain_call(
       :call(to, called, first, count) => {
         if depth == @max_frames { fail Stop.trapped(signature, at, :too_many_frames) }
         passed = List.filled_by(count, offset => registers[Int(first) + offset])
-        registers[to] = @plain_call(called, passed, depth + 1, edit steps)
+        registers[to] = @plain_call(called, passed, depth + 1, edit steps, edit host)
       }
       :call_host(to, operation, first, count) => {
         passed = List.filled_by(count, offset => registers[Int(first) + offset])
         registers[to] =
-          last_argument(operation, passed) else fail Stop.trapped(signature, at, :unknown_operation)
+          host.answer(operation, passed) else fail Stop.trapped(signature, at, :unknown_operation)
       }
       :return_value(source) => return registers[source]
     }
   }
 }
 
-// This is the host, whose only operation is 0.
-fn last_argument(operation: u32, passed: [Value]) -> Value? {
-  if operation == 0 { passed.last() else Value { type_id: TypeId(1), payload: 5 } } else { none }
+// It records what it's asked, and no two of its answers are the same.
+type Host { asked: List<(u32, List<Value>)> = [] }
+
+const missing_operation: u32 = 1
+
+fn Host.answer(edit self, operation: u32, passed: [Value]) -> Value? {
+  @asked.push((operation, copy passed))
+  if operation == missing_operation { return none }
+  Value { type_id: passed.last()?.type_id else TypeId(1), payload: @asked.size }
 }
+
+fn known_operation(edit rng: Rng) -> u32 { u32(rng.between(2, u32.max_value())) }
 
 fn exact_result(instruction: Instruction, a: i128, b: i128) -> i128? {
   match instruction {
@@ -106,7 +117,7 @@ fn Plain.random_instruction(self, edit rng: Rng, code_size: Int) -> Instruction 
     10 => :jump_if_equal(a, b, target)
     11 => :return_value(a)
     12 => :call(to, FunctionId(function), a, b)
-    13 => :call_host(to, u32(rng.chance(0.1)), a, b)
+    13 => :call_host(to, if rng.chance(0.1) { missing_operation } else { 0 }, a, b)
     else => :call(to, FunctionId(function), b, u8(function))
   }
 }
@@ -138,8 +149,9 @@ test "whatever the verifier accepts runs as it does in a plain interpreter" (see
 }
 
 fn Plain.expect_same(self, runtime: Runtime, function: FunctionId, arguments: [Value]) {
-  var steps = 0
-  expected = ("{@plain_call(function, arguments, 1, edit steps)}") catch stop { "{stop}" }
+  var steps = 0, host = Host {}
+  ending = ("{@plain_call(function, arguments, 1, edit steps, edit host)}") catch stop { "{stop}" }
+  expected = (ending, host)
   limits = Limits { max_frames: @max_frames, max_steps: @max_steps }
   expect outcome(runtime, function, arguments, limits) == expected
 
@@ -150,14 +162,32 @@ fn Plain.expect_same(self, runtime: Runtime, function: FunctionId, arguments: [V
   }
 }
 
-fn outcome(runtime: Runtime, function: FunctionId, arguments: [Value], limits: Limits) -> Text {
-  ("{runtime.call_with_host(function, arguments, limits, last_argument)}") catch e {
-    match e {
+// Returns how the call ended, and all that its host saw until then.
+fn outcome(
+  runtime: Runtime,
+  function: FunctionId,
+  arguments: [Value],
+  limits: Limits,
+) -> (Text, Host) {
+  var host = Host {}
+  value = runtime.call_with_host(
+    function,
+    arguments,
+    limits,
+    (operation, passed) => host.answer(operation, passed),
+  ) catch e {
+    ending = match e {
       Trap(trap) => "{Stop.trapped(trap.version.types, trap.at, trap.reason)}"
-      NoVersion { call } | Ambiguous { call, .. } => "{Stop.no_choice(call.types)}"
+      NoVersion { call } => "{Stop.no_choice(call.types, [])}"
+      Ambiguous { call, rivals } =>
+        "{Stop.no_choice(call.types, rivals.map(rival => copy rival.types))}"
       else => "{e}"
     }
+
+    return (ending, host)
   }
+
+  ("{value}", host)
 }
 
 // Mostly small, so that a program gets far, and sometimes at the edge of what an op can hold.
@@ -202,7 +232,7 @@ fn tame_code(edit rng: Rng, arity: Int) -> Code {
       15 | 16 => :jump_if_less(a, b, target)
       17 => :jump_if_equal(a, b, target)
       else => if count == 5 or rng.chance(0.2) {
-        :call_host(to, 0, first, u8(count))
+        :call_host(to, known_operation(edit rng), first, u8(count))
       } else {
         :call(to, FunctionId(count), first, u8(count))
       }
@@ -280,7 +310,10 @@ fn wide_code(edit rng: Rng, arity: Int, calls: [(FunctionId, Int)]) -> Code {
 
   for (function, count) in calls {
     (to, first) = (u8(rng.below(size)), u8(min(255, size - count)))
-    if rng.chance(0.02) { code.push(:call_host(to, 0, first, u8(count))) }
+    if rng.chance(0.02) {
+      code.push(:call_host(to, known_operation(edit rng), first, u8(count)))
+    }
+
     code.push(:call(to, function, first, u8(count)))
   }
 
