@@ -340,3 +340,60 @@ test "frames of any width keep their registers apart, early in a call and late" 
     inner = (function, arity)
   }
 }
+
+// Returns valid code for three arguments, with loops that overlap and many jumps to the same place.
+// It often shows its registers to the host, so even a run that never ends can tell what's wrong.
+fn tangled_code(edit rng: Rng) -> Code {
+  size = rng.between(4, 20)
+  targets = List.filled_by(rng.between(1, 6), _ => u32(rng.below(size + 1)))
+  code = List<Instruction>.filled_by(size, _ => {
+    (to, a, b) = (u8(rng.below(3)), u8(rng.below(3)), u8(rng.below(3)))
+    target = targets[rng.below(targets.size)]
+    match rng.below(16) {
+      0 => :load(to, tame_value(edit rng))
+      1 => :move(to, a)
+      2 | 3 => :retype(to, a, TypeId(rng.below(4)))
+      4 | 5 => :add(to, a, b)
+      6..=8 => :subtract(to, a, b)
+      9 => :jump(target)
+      10..=12 => :jump_if_less(a, b, target)
+      13 => :jump_if_equal(a, b, target)
+      else => :call_host(to, 0, a, u8(rng.between(1, 3 - a)))
+    }
+  })
+
+  code + [:return_value(u8(rng.below(3)))]
+}
+
+test "tangled jumps run as they do in a plain interpreter" (seed: u32) {
+  var rng = random.new(seed), runtime = Runtime()
+  world = Model { parents: [[], ids([0]), ids([0]), ids([1])] }
+  var plain = Plain { world, functions: [] }
+  for parents in world.parents { _ = runtime.add_type("T", parents) }
+  for _ in 0..40 {
+    function = plain.define(edit runtime, 3, tangled_code(edit rng))
+    for _ in 0..3 {
+      plain.expect_same(runtime, function, List.filled_by(3, _ => tame_value(edit rng)))
+    }
+  }
+}
+
+test "arithmetic on edge values is the same whether each is an argument or a constant" {
+  var runtime = Runtime(), plain = Plain { world: Model { parents: [[]] }, functions: [] }
+  type_id = runtime.add_type("T")
+  instruction =
+    each(Instruction.add(2, 0, 1), :subtract(2, 0, 1), :multiply(2, 0, 1), :divide(2, 0, 1))
+  sizes = [1, 2, 3, (1 << 31) - 1, 1 << 31, (1 << 31) + 1, 1 << 32, Int.max_value()]
+  edges = (sizes.flat_map(size => [size, -size].list()) + [0, Int.min_value()]).map(
+    payload => Value { type_id, payload }
+  )
+  for left in edges {
+    for right in edges {
+      loads: Code = [:load(0, left), :load(1, right)]
+      for constants in [loads[..0], loads[..1], loads[1..], loads[..]] {
+        function = plain.define(edit runtime, 2, constants + [instruction, :return_value(2)])
+        plain.expect_same(runtime, function, [left, right])
+      }
+    }
+  }
+}

@@ -6,6 +6,7 @@ fn main() {
   version_for_every_pair()
   one_by_one()
   many_arguments()
+  large_ids()
   long_code()
   deep_recursion()
 }
@@ -83,6 +84,35 @@ fn many_arguments() {
   }
 
   confirm(rival_count == 20, "20 rivals")
+}
+
+// The code names a function and types whose ids don't fit in 16 bits, in each kind of op that can.
+fn large_ids() {
+  var runtime = Runtime()
+  functions = List.filled_by(70_000, _ => runtime.add_function("f", 0))
+  root = runtime.add_type("Root")
+  values =
+    List.filled_by(70_000, payload => Value { type_id: runtime.add_type("T", [root]), payload })
+  [returned, passed, stored] = values.last_items(3) else panic("there are three")
+  runtime.add_version(functions[69_999], [], [:load(0, returned), :return_value(0)])
+  runtime.add_version(
+    functions[0],
+    [],
+    [
+      :load(2, stored),
+      :call(0, functions[69_999], 0, 0),
+      :jump_if_equal(0, 2, 1),  // The loop makes it keep register 2's type in the frame.
+      :load(1, passed),
+      :call_host(0, 0, 0, 3),
+      :return_value(0),
+    ],
+  )
+
+  answer = runtime.call_with_host(functions[0], [], (_, seen) => {
+    Value { type_id: root, payload: Int(seen == values.last_items(3)) }
+  })
+
+  confirm(answer.payload == 1, "large ids")
 }
 
 // Every block may be skipped, so the verifier has many paths to merge.
