@@ -58,19 +58,20 @@ spec fn Function.is_right(self, hierarchy: Hierarchy, map: GroupMap) -> Bool {
 // many arguments can need a huge one. A definition is refused if any table would exceed
 // `max_cells`.
 pub fn Dispatcher.new(max_cells: CellLimit = most_cells) -> Dispatcher<Body> {
+  claim result.is_new(max_cells)
+
   Dispatcher { hierarchy: Hierarchy(), map: GroupMap(), functions: [], max_cells }
+}
+
+internal spec fn Dispatcher.is_new(self, max_cells: CellLimit) -> Bool {
+  @hierarchy.types.is_empty() and @functions.is_empty() and @max_cells == max_cells
 }
 
 // Adds a subtype of each of `parents`. Existing versions apply to it at once.
 pub fn Dispatcher.add_type(edit self, name: Str, parents: [TypeId] = []) -> TypeId
     fails TableTooLarge {
   claim if fails { identical(self, old self) }
-
-  claim if succeeds {
-    Int(result) == old @hierarchy.types.size and @hierarchy.extends(old @hierarchy, parents)
-  }
-
-  claim @functions.size == old @functions.size and @keeps_versions(old self)
+  claim if succeeds { @has_new_type(old self, result, parents) }
   claim (old self).is_verdict_on_type(parents, succeeds)
 
   if not parents.all(parent => @has_type(parent)) {
@@ -94,6 +95,19 @@ pub fn Dispatcher.add_type(edit self, name: Str, parents: [TypeId] = []) -> Type
   proof placed_await_type(old self, @hierarchy, @map, parents, placements)
   take_in_type(edit @functions, @hierarchy, edit @map, placements)
   id
+}
+
+internal spec fn Dispatcher.has_new_type(
+  self,
+  before: Dispatcher<Body>,
+  id: TypeId,
+  parents: [TypeId],
+) -> Bool {
+  Int(id) == before.hierarchy.types.size
+    and @hierarchy.extends(before.hierarchy, parents)
+    and @functions.size == before.functions.size
+    and @keeps_versions(before)
+    and @max_cells == before.max_cells
 }
 
 // A type is accepted just when every table would fit, in the hierarchy that has it.
@@ -163,9 +177,7 @@ fn Dispatcher.place_type(self, parents: [TypeId]) -> List<(Int, Placement)> {
 
 // Adds a function that has no versions yet.
 pub fn Dispatcher.add_function(edit self, name: Str, arity: u8) -> FunctionId {
-  claim Int(result) == old @functions.size and @functions.size == Int(result) + 1
-  claim @function(result).choices.arity() == arity and @function(result).bodies.is_empty()
-  claim identical(@hierarchy, old @hierarchy) and @keeps_versions(old self)
+  claim @has_new_function(old self, result, arity)
 
   id = FunctionId(@functions.size)
   choices = DispatchTable(@hierarchy, edit @map, arity)
@@ -181,6 +193,21 @@ pub fn Dispatcher.add_function(edit self, name: Str, arity: u8) -> FunctionId {
   proof no_versions_need_one_cell(choices.overloads(@hierarchy), arity)
   @functions.push(Function { name, choices, bodies: [] })
   id
+}
+
+internal spec fn Dispatcher.has_new_function(
+  self,
+  before: Dispatcher<Body>,
+  id: FunctionId,
+  arity: u8,
+) -> Bool {
+  Int(id) == before.functions.size
+    and @functions.size == Int(id) + 1
+    and @arity_of(id) == arity
+    and @functions[Int(id)].bodies.is_empty()
+    and identical(@hierarchy, before.hierarchy)
+    and @keeps_versions(before)
+    and @max_cells == before.max_cells
 }
 
 // Adds a version, and updates the part of its function's table that it applies to.

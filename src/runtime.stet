@@ -18,6 +18,8 @@ pub type Runtime { image: Image }
 
 // A definition is refused if any function's table would have more than `max_cells` cells.
 pub fn Runtime.new(max_cells: CellLimit = most_cells) -> Runtime {
+  claim result.image.routines.is_new(max_cells)
+
   Runtime { image: Image { routines: Dispatcher.new(max_cells) } }
 }
 
@@ -25,6 +27,10 @@ pub fn Runtime.new(max_cells: CellLimit = most_cells) -> Runtime {
 pub fn Runtime.add_type(edit self, name: Str, parents: [TypeId] = []) -> TypeId
     fails TableTooLarge {
   claim if fails { identical(self, old self) }
+  claim if succeeds {
+    @image.routines.has_new_type(old @image.routines, result, parents)
+  }
+
   claim (old @image.routines).is_verdict_on_type(parents, succeeds)
 
   id = @image.routines.add_type(name, parents)
@@ -33,6 +39,8 @@ pub fn Runtime.add_type(edit self, name: Str, parents: [TypeId] = []) -> TypeId
 
 // Adds a function that has no versions yet. Code can call it from now on.
 pub fn Runtime.add_function(edit self, name: Str, arity: u8) -> FunctionId {
+  claim @image.routines.has_new_function(old @image.routines, result, arity)
+
   id = @image.routines.add_function(name, arity)
   id
 }
@@ -46,6 +54,7 @@ pub fn Runtime.add_version(
 ) fails BadCode | DuplicateVersion | TableTooLarge | WrongArity {
   claim if fails { identical(self, old self) }
   claim @image.routines.differs_only_in(function, old @image.routines)
+  claim if succeeds { @has_gained(function, old self, [signature]) }
   claim (fails WrongArity) == not (old @image.routines).have_arity(function, [signature])
   claim (fails BadCode) or succeeds == (old @image.routines).accepts(function, [signature])
 
@@ -57,6 +66,7 @@ pub fn Runtime.add_versions(edit self, function: FunctionId, versions: [Version<
     fails BadCode | DuplicateVersion | TableTooLarge | WrongArity {
   claim if fails { identical(self, old self) }
   claim @image.routines.differs_only_in(function, old @image.routines)
+  claim if succeeds { @has_gained(function, old self, signatures_of(versions)) }
   claim (fails WrongArity)
     == not (old @image.routines).have_arity(function, signatures_of(versions))
   claim (fails BadCode)
@@ -83,6 +93,19 @@ pub fn Runtime.add_versions(edit self, function: FunctionId, versions: [Version<
   @image.program.append(added)
   @image.owners.append(owners)
   proof code_added(old @image, @image, function, added, entries)
+}
+
+// The function has the versions that it had, one for each of these signatures, and no others.
+spec fn Runtime.has_gained(
+  self,
+  function: FunctionId,
+  before: Runtime,
+  signatures: [List<TypeId>],
+) -> Bool {
+  any added: List<Version<Entry>> {
+    signatures_of(added) == signatures
+      and @image.routines.has_gained(function, before.image.routines, added)
+  }
 }
 
 // Returns the code to append to the program, and where each version will then start.
