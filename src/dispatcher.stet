@@ -507,9 +507,7 @@ pub fn Dispatcher.select(self, function: FunctionId, types: [TypeId]) -> read Bo
   // Otherwise it fails, and lists just the rivals.
   claim (fails WrongArity) == not has_arity
   claim (fails NoVersion) == (has_arity and not overloads.any_applies(types))
-  claim if fails Ambiguous(tie) {
-    tie.rivals.size >= 2 and overloads.are_rivals(types_of(tie.rivals), types)
-  }
+  claim if fails Ambiguous(tie) { tie.call.types == types and @is_tie(function, tie) }
 
   @select_by(function, types, id => id)
 }
@@ -531,7 +529,7 @@ pub inline fn Dispatcher.select_by<Body: Owned, Argument>(
   claim (fails WrongArity) == not has_arity
   claim (fails NoVersion) == (has_arity and not overloads.any_applies(arguments.map(type_of)))
   claim if fails Ambiguous(tie) {
-    tie.rivals.size >= 2 and overloads.are_rivals(types_of(tie.rivals), arguments.map(type_of))
+    tie.call.types == arguments.map(type_of) and @is_tie(function, tie)
   }
 
   called = @function(function)
@@ -581,6 +579,11 @@ internal spec fn Dispatcher.is_chosen(
   @functions.get(Int(function)) is some(called) and any version, own in called.bodies {
     identical(own, body) and @overloads(function).is_choice(version, call)
   }
+}
+
+// It lists just the rivals for its call, and there are several.
+internal spec fn Dispatcher.is_tie(self, function: FunctionId, tie: Ambiguous) -> Bool {
+  tie.rivals.size >= 2 and @overloads(function).are_rivals(types_of(tie.rivals), tie.call.types)
 }
 
 internal spec fn types_of(signatures: [Signature]) -> [[TypeId]] {

@@ -6,7 +6,7 @@ import ./ops { Op }
 import ./op_model { Start, Trace, new_frame }
 import ./bytecode { Value }
 import ./dispatcher { Dispatcher, FunctionId, choice_is_looked_up }
-import ./failures { Signature }
+import ./failures { Ambiguous, Signature }
 import ./hierarchy { TypeId }
 import ./machine {
   Caller, Machine, Mode, Pause, Setting, Site, Snapshot, arguments_are_mirrored, call_is_ready,
@@ -83,6 +83,7 @@ pub fn Image.run<E>(
   proved require @is_sound()
 
   claim if succeeds { @start(function, arguments, has_host).can_give(result) }
+  claim if not has_host and fails Ambiguous(tie) { @can_tie(function, arguments, tie) }
 
   @check_ids(function, arguments)
   entry = @select(function, arguments)
@@ -154,6 +155,12 @@ pub spec fn Image.start(self, function: FunctionId, arguments: [Value], has_host
   }
 }
 
+// The tie is that of the host's own call, or of one that the model reaches from there.
+pub spec fn Image.can_tie(self, function: FunctionId, arguments: [Value], tie: Ambiguous) -> Bool {
+  (tie.call.types == arguments.map(value => value.type_id) and @routines.is_tie(function, tie))
+    or @start(function, arguments, has_host: false).can_tie(tie)
+}
+
 inline fn Image.check_ids(self, function: FunctionId, values: [Value]) {
   claim @routines.has_function(function)
     and every value in values { @routines.has_type(value.type_id) }
@@ -174,6 +181,8 @@ inline fn Image.select(self, function: FunctionId, arguments: [Value]) -> Entry 
     @routines.can_call(function, types) and @routines.is_chosen(function, types, result)
   }
 
+  claim if fails Ambiguous(tie) { tie.call.types == types and @routines.is_tie(function, tie) }
+
   @routines.prefetch(function)
   @routines.select_by(function, arguments, value => value.type_id)
 }
@@ -192,6 +201,7 @@ fn Image.run_on_heap<E>(
   proved require has_host == paused.history.start.has_host
 
   claim if succeeds { paused.history.start.can_give(result) }
+  claim if not has_host and fails Ambiguous(tie) { paused.history.start.can_tie(tie) }
 
   var machine = paused
   loop {
@@ -312,6 +322,7 @@ inline fn Image.handle<E>(
 
   claim if succeeds { setting.is_in_step(machine, payloads, types, _callers) }
   claim identical(machine.history.start, old machine.history.start)
+  claim if not has_host and fails Ambiguous(tie) { machine.history.start.can_tie(tie) }
 
   if pause is :overflow { fail @trap(machine, :overflow) }
   if pause is :division_by_zero { fail @trap(machine, :division_by_zero) }
@@ -380,6 +391,7 @@ fn Image.explain(self, function: FunctionId, arguments: [Value]) {
 
   claim never panics
   claim fails
+  claim if fails Ambiguous(tie) { tie.call.types == types and @routines.is_tie(function, tie) }
 
   _ = @select(function, arguments)
 }

@@ -2,6 +2,7 @@
 // every call reads its table. So nothing can come from another call but arguments and a result.
 import ./bytecode { Register, Value }
 import ./dispatcher { Dispatcher, FunctionId }
+import ./failures { Ambiguous }
 import ./hierarchy { TypeId }
 import ./ops { Op, reciprocal_quotient, wide_constant }
 import ./program { Entry }
@@ -51,6 +52,22 @@ pub spec fn Trace.gives(self, value: Value) -> Bool {
     and op.opcode.ends_call()
     and value.payload == frame.returned(op)
     and value.type_id == frame.type_of(op)
+}
+
+// A run reaches the call that's reported, and those are its rivals.
+pub spec fn Start.can_tie(self, tie: Ambiguous) -> Bool {
+  opaque
+
+  any run: Trace { identical(run.start, self) and run.ties(tie) }
+}
+
+pub spec fn Trace.ties(self, tie: Ambiguous) -> Bool {
+  frame = @state().frame
+  op = op_at(@start.ops, frame.next)
+  op.opcode.calls()
+    and op.opcode is not :call_host
+    and tie.call.types == frame.passed_types(@start.ops)
+    and @start.routines.is_tie(FunctionId(op.id()), tie)
 }
 
 // If the op ends the host's call, or makes it fail, the state stays as it is.

@@ -151,6 +151,9 @@ pub fn Runtime.call(
     @image.start(function, arguments, has_host: false).can_give(result)
   }
 
+  // A call that's ambiguous at any depth lists just the rivals.
+  claim if fails Ambiguous(tie) { @image.can_tie(function, arguments, tie) }
+
   @image.run(function, arguments, limits, has_host: false, host: (_, _) => none)
 }
 
