@@ -142,7 +142,15 @@ pub data Reciprocal { multiplier: Int, shift: u8 }
 pub fn Reciprocal.new(divisor: i32) -> Reciprocal {
   require divisor >= 2
 
+  claim every dividend in Int.min_value()..=Int.max_value() {
+    reciprocal_quotient(result.multiplier, result.shift, dividend) == dividend / divisor
+  } by {
+    reciprocal_is_exact(result, divisor, dividend)
+  }
+
   shift = u8(u32(divisor - 1).bit_width() - 1)
+  prove 1 << shift < divisor <= 2 << shift
+  prove 1 << 63 <= (1 << (64 + shift)) / divisor < (1 << 64) - 1 by { cases shift }
   Reciprocal { multiplier: Int.wrap((i128(1) << (64 + shift)) / divisor + 1), shift }
 }
 
@@ -160,4 +168,37 @@ pub spec fn reciprocal_quotient(multiplier: Int, shift: u8, dividend: Int) -> In
   opaque
 
   ((((dividend * multiplier) >> 64) + dividend) >> (shift % 64)) + Int(dividend < 0)
+}
+
+proof fn reciprocal_is_exact(reciprocal: Reciprocal, divisor: Int, dividend: Int) {
+  spec shift = reciprocal.shift
+  spec whole = reciprocal.multiplier + (1 << 64)
+
+  require shift < 31, 2 <= divisor <= 2 << shift, -(1 << 63) <= dividend < 1 << 63
+  require whole == (1 << (64 + shift)) / divisor + 1
+
+  claim reciprocal_quotient(reciprocal.multiplier, shift, dividend) == dividend / divisor
+
+  scale = 1 << (64 + shift)
+  prove reciprocal_quotient(reciprocal.multiplier, shift, dividend)
+      == (dividend * whole).floor_div(scale) + Int(dividend < 0) by {
+    cases shift
+  }
+
+  rounds_alike(dividend, divisor, whole, scale)
+}
+
+// Rounding the multiplier up adds too little to reach the next quotient.
+proof fn rounds_alike(dividend: Int, divisor: Int, whole: Int, scale: Int) {
+  require divisor > 0, scale > 0, whole == scale / divisor + 1, -scale <= dividend * divisor < scale
+  claim (dividend * whole).floor_div(scale) + Int(dividend < 0) == dividend / divisor
+
+  excess = whole * divisor - scale
+  below = dividend / divisor - Int(dividend < 0)
+  prove 0 < excess <= divisor
+  prove if dividend < 0 { -scale <= dividend * excess < 0 } else { 0 <= dividend * excess < scale }
+  prove (dividend * whole - below * scale) * divisor
+    == (dividend - below * divisor) * scale + dividend * excess
+  prove 0 <= (dividend * whole - below * scale) * divisor < scale * divisor
+  prove 0 <= dividend * whole - below * scale < scale
 }
