@@ -13,8 +13,8 @@ import ./group_map { Column, GroupMap }
 import ./hierarchy { Hierarchy, TypeId, has_id, is_ascending, under_by_parents, under_stays }
 import ./packing { has_rows, row, row_added, rows_apart }
 import ./version_set {
-  VersionSet, Versions, empty_word_added, has_all, has_version, is_increasing, is_member,
-  member_added, same_members,
+  VersionSet, Versions, count_of, empty_word_added, has_all, has_version, is_increasing, is_member,
+  member_added, member_count, same_members,
 }
 
 pub type Groups {
@@ -22,8 +22,11 @@ pub type Groups {
   // The first group's candidates, then the second's, and so on.
   words: List<u64>,
   founder_counts: List<u32>,
+  candidate_counts: List<u32>,
 }
   claim @words.size == @founder_counts.size * word_count(@version_count)
+  claim @candidate_counts.size == @founder_counts.size
+  claim every group, count in @candidate_counts { count == member_count(@set(group)) }
 
 // Each type's group has just the type's candidates, no two groups have the same ones, and each has
 // members. `named` has each version's type, and `group_of` has the groups of the oldest types.
@@ -232,7 +235,9 @@ fn Groups.of(founder_counts: Map<VersionSet, u32>, version_count: Size) -> Group
     words.extend(founder_counts.key_at(group).words)
   }
 
-  Groups { version_count, words, founder_counts: founder_counts.values() }
+  candidate_counts =
+    List.filled_by(founder_counts.size, group => u32(count_of(founder_counts.key_at(group).words)))
+  Groups { version_count, words, founder_counts: founder_counts.values(), candidate_counts }
 }
 
 // A version that names the same type as `other` splits nothing.
@@ -432,13 +437,19 @@ pub fn Groups.group_under(self, parent_groups: [Size]) -> Size? {
 
   candidates = @gather(parent_groups)
 
-  // Few groups have the newest of the candidates, so its word rules out most of them.
-  (words, width) = (candidates.words[..], @width())
-  telling = words.find_last_where(word => word != 0)
-  for group in 0..@count() {
-    prove @set(group) == @words[group * width..group * width + width]
-    if telling is some(at) and @words[group * width + at] != words[at] { continue }
-    if @candidates(group) == words { return group }
+  // Only the right group has as many candidates and agrees in these words, so no other is read in
+  // full.
+  words = candidates.words[..]
+  count = count_of(words)
+  var telling = List<Size>()
+  for at, word in words {
+    if word != 0 { telling.push(at) }
+  }
+
+  for group, own_count in @candidate_counts {
+    if own_count != count { continue }
+    own = @candidates(group)
+    if telling.all(at => own[at] == words[at]) and own == words { return group }
   }
 
   prove every group in 0..@count() { not @unites(group, parent_groups) } by {
@@ -516,6 +527,7 @@ pub fn Groups.add_group(edit self, source: Size?) {
   if source is some(group) { @words.copy_items(group * width, count * width, width) }
 
   @founder_counts.push(1)
+  @candidate_counts.push(if source is some(group) { @candidate_counts[group] } else { 0 })
 }
 
 pub fn Groups.add_candidate(edit self, group: Size, version: Size) {
@@ -528,7 +540,9 @@ pub fn Groups.add_candidate(edit self, group: Size, version: Size) {
     @has(group, other) == (other == version or (old self).has(group, other))
   }
 
+  is_new = not has_version(@candidates(group), version)
   @words[group * @width() + version / 64] |= u64(1) << (version % 64)
+  @candidate_counts[group] += u32(is_new)
 }
 
 // Returns the versions that some of `others` have as candidates, and `group` doesn't.

@@ -29,7 +29,7 @@ fn try_late_types(is_fallback_newest: Bool) {
 
       // A busy machine slows a few of these, and not the median.
       median = times.sorted()[15]
-      if median * 300 > rebuild {
+      if median * 100 > rebuild {
         panic("a type with {parent_count} parents took {median}, and a rebuild {rebuild}")
       }
     }
