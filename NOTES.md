@@ -5,6 +5,8 @@
 - **Which versions are "the rivals"?** We list the applicable versions that no other applicable one is more specific than. A general fallback that they all beat is left out.
 - **Must a new version rebuild its whole table, and must every call read it?** We take SPEC.md's costs as upper bounds. One version updates just the cells that it applies to, and a call site in a long call reuses its latest choice if the types are the same.
 - **How much of a language should the bytecode runtime be?** SPEC.md names no instructions or values. Here a value is a type and a 64-bit integer, and bytecode has integer arithmetic, jumps and calls. Objects, text and floats belong to the host.
+- **Should there be a limit on memory?** `max_cells` only counts a table's cells. A function's other memory grows with its groups times its versions, so 100,000 cells can take 2.4 GB. A limit in bytes would refuse that, and sparse sets of candidates would avoid it in a shallow hierarchy.
+- **Should a host operation's calls share the outer call's limits?** They don't. So if the host lets bytecode call the runtime again, and doesn't count the depth, bytecode can overflow its stack despite rule 7. Sharing them would mean passing the host what's left.
 
 ## Rules that must always hold
 1. The version that runs accepts my arguments, and is at least as specific as every other version that does, in every position.

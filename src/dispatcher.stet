@@ -512,7 +512,8 @@ pub fn Dispatcher.select(self, function: FunctionId, types: [TypeId]) -> read Bo
   @select_by(function, types, id => id)
 }
 
-// Like `select`, for the host's own values. It doesn't allocate unless it fails.
+// Like `select`, for the host's own values. It doesn't allocate unless it fails. Then it calls
+// `type_of` again, which has to give the same types.
 pub inline fn Dispatcher.select_by<Body: Owned, Argument>(
   self,
   function: FunctionId,
