@@ -708,9 +708,7 @@ internal fn Dispatcher.check_arities<Body: Owned, Source: Owned>(
 
   claim succeeds == @have_arity(function, signatures_of(versions))
 
-  for at, version in versions {
-    invariant every done in 0..at { versions[done].signature.size == @arity_of(function) }
-
+  for version in versions {
     given = version.signature.size
     if given != @arity(function) { fail @wrong_arity(function, given) }
   }

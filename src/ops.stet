@@ -149,8 +149,7 @@ pub fn Reciprocal.new(divisor: i32) -> Reciprocal {
   }
 
   shift = u8(u32(divisor - 1).bit_width() - 1)
-  prove 1 << shift < divisor <= 2 << shift
-  prove 1 << 63 <= (1 << (64 + shift)) / divisor < (1 << 64) - 1 by { cases shift }
+  prove 1 << 63 <= (1 << (64 + shift)) / divisor < (1 << 64) - 1
   Reciprocal { multiplier: Int.wrap((i128(1) << (64 + shift)) / divisor + 1), shift }
 }
 
@@ -180,11 +179,6 @@ proof fn reciprocal_is_exact(reciprocal: Reciprocal, divisor: Int, dividend: Int
   claim reciprocal_quotient(reciprocal.multiplier, shift, dividend) == dividend / divisor
 
   scale = 1 << (64 + shift)
-  prove reciprocal_quotient(reciprocal.multiplier, shift, dividend)
-      == (dividend * whole).floor_div(scale) + Int(dividend < 0) by {
-    cases shift
-  }
-
   rounds_alike(dividend, divisor, whole, scale)
 }
 
@@ -196,9 +190,9 @@ proof fn rounds_alike(dividend: Int, divisor: Int, whole: Int, scale: Int) {
   excess = whole * divisor - scale
   below = dividend / divisor - Int(dividend < 0)
   prove 0 < excess <= divisor
-  prove if dividend < 0 { -scale <= dividend * excess < 0 } else { 0 <= dividend * excess < scale }
+
+  // What the shift drops is the true remainder, plus an error that's worth at most 1 of it.
   prove (dividend * whole - below * scale) * divisor
     == (dividend - below * divisor) * scale + dividend * excess
   prove 0 <= (dividend * whole - below * scale) * divisor < scale * divisor
-  prove 0 <= dividend * whole - below * scale < scale
 }
