@@ -664,6 +664,20 @@ fn Dispatcher.describe_known(self, function: FunctionId, types: [TypeId]) -> Sig
 
 pub fn Dispatcher.has_type(self, id: TypeId) -> Bool { @hierarchy.has(id) }
 
+// Whether the type is `top`, or is under it.
+pub fn Dispatcher.is_subtype(self, id: TypeId, top: TypeId) -> Bool {
+  require @has_type(id) and @has_type(top)
+
+  claim never panics
+  claim result == @is_under(id, top)
+
+  @hierarchy.is_subtype(id, top)
+}
+
+internal spec fn Dispatcher.is_under(self, id: TypeId, top: TypeId) -> Bool {
+  @hierarchy.is_under(Int(id), Int(top))
+}
+
 pub fn Dispatcher.has_function(self, id: FunctionId) -> Bool { Int(id) < @functions.size }
 
 pub fn Dispatcher.arity(self, function: FunctionId) -> u8 {

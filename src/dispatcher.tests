@@ -152,3 +152,12 @@ test "the order and batching of versions change no answer" (seed: u32) {
     expect answer(piecemeal, function, call) == answer(together, function, call)
   }
 }
+
+test "a type is a subtype of just itself and its ancestors" (seed: u32) {
+  var rng = random.new(seed), echo = Echo.new()
+  world = random_model(edit rng, rng.between(1, 16))
+  for parents in world.parents { _ = echo.add_type("T", parents) }
+  for id in world.types() {
+    for top in world.types() { expect echo.is_subtype(id, top) == world.is_subtype(id, top) }
+  }
+}

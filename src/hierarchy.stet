@@ -69,6 +69,45 @@ pub spec fn Hierarchy.extends(self, before: Hierarchy, parents: [TypeId]) -> Boo
     and @types[before.types.size].parents == parents
 }
 
+// It searches upward, and visits each ancestor at most once.
+pub fn Hierarchy.is_subtype(self, id: TypeId, top: TypeId) -> Bool {
+  proved require @has(id)
+
+  claim never panics
+  claim result == @is_under(Int(id), Int(top))
+
+  // A line of single parents needs no set.
+  var start = id
+  while start > top and @types[start].parents is [parent] {
+    invariant @has(start) and @is_under(Int(start), Int(top)) == @is_under(Int(id), Int(top))
+
+    start = parent
+  }
+
+  if start <= top { return start == top }
+
+  var reached = Set.of([start]), next = 0
+  while next < reached.size {
+    invariant @has_climbed(start, top, reached.keys(), next)
+
+    spec before = reached.keys()
+    parents = @types[reached.key_at(next)].parents[..]
+    for at, parent in parents {
+      invariant before.is_prefix_of(reached.keys()) and @are_between(reached.keys(), start, top)
+      invariant every done in 0..at { parents[done] < top or reached.keys().has(parents[done]) }
+
+      proof under_is_transitive(self, Int(start), Int(before[next]), Int(parent))
+      if parent == top { return true }
+      if parent > top { reached.add(parent) }
+    }
+
+    next += 1
+  }
+
+  proof climb_misses(self, top, reached.keys(), start)
+  false
+}
+
 // Returns the type and all that are under it, once each and in order.
 pub fn Hierarchy.family(self, top: TypeId) -> List<TypeId> {
   claim @is_family(result, Int(top))

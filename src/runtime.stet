@@ -174,6 +174,13 @@ pub fn Runtime.call_with_host<E>(
   @image.run(function, arguments, limits, has_host: true, host: host)
 }
 
+// Whether the type is `top`, or is under it.
+pub fn Runtime.is_subtype(self, id: TypeId, top: TypeId) -> Bool {
+  claim result == @image.routines.is_under(id, top)
+
+  @image.routines.is_subtype(id, top)
+}
+
 pub fn Runtime.type_name(self, id: TypeId) -> Str { @image.routines.type_name(id) }
 
 // Returns how many groups each argument position has. Their product is the table's size in cells.

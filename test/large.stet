@@ -18,6 +18,7 @@ fn confirm(holds: Bool, what: Str) {
 // Each type is under the two before it, so there are exponentially many paths to the root.
 fn deep_hierarchy() {
   var tables = Dispatcher<Int>.new(), types = List<TypeId>()
+  apart = tables.add_type("Apart")
   for _ in 0..200_000 { types.push(tables.add_type("T", types.last_items(2))) }
   function = tables.add_function("f", 1)
   versions = List.filled_by(200, at => Version<Int> { signature: [types[at * 1000]], body: at })
@@ -25,6 +26,9 @@ fn deep_hierarchy() {
   for at, id in types {
     confirm(tables.select(function, [id]) == at / 1000, "a deep hierarchy")
   }
+
+  confirm(tables.is_subtype(types[199_999], types[0]), "a distant ancestor")
+  confirm(not tables.is_subtype(types[199_999], apart), "a type that no path reaches")
 }
 
 fn version_for_every_pair() {

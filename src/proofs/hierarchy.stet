@@ -37,6 +37,44 @@ pub proof fn under_stays(before: [TypeInfo], after: [TypeInfo], id: Int, top: In
   }
 }
 
+spec fn Hierarchy.are_between(self, ids: [TypeId], start: TypeId, top: TypeId) -> Bool {
+  every id in ids {
+    Int(top) < Int(id) < @types.size and @is_under(Int(start), Int(id))
+  }
+}
+
+// The parents of `reached[..next]` have all been reached, apart from those older than `top`.
+spec fn Hierarchy.has_parents(self, top: TypeId, reached: [TypeId], next: Int) -> Bool {
+  every at, id in reached {
+    Int(top) < Int(id) < @types.size
+      and (at >= next or every parent in @types[id].parents { parent < top or reached.has(parent) })
+  }
+}
+
+spec fn Hierarchy.has_climbed(
+  self,
+  start: TypeId,
+  top: TypeId,
+  reached: [TypeId],
+  next: Int,
+) -> Bool {
+  reached.first() == start
+    and @are_between(reached, start, top)
+    and @has_parents(top, reached, next)
+}
+
+proof fn climb_misses(hierarchy: Hierarchy, top: TypeId, reached: [TypeId], id: TypeId) {
+  require hierarchy.has_parents(top, reached, reached.size), reached.has(id)
+  decreases Int(id)
+  claim not hierarchy.is_under(Int(id), Int(top))
+
+  prove every parent in hierarchy.types[id].parents {
+    not hierarchy.is_under(Int(parent), Int(top))
+  } by {
+    if parent >= top { climb_misses(hierarchy, top, reached, parent) }
+  }
+}
+
 spec fn has_roots(types: [TypeInfo]) -> Bool {
   opaque
 
