@@ -3,10 +3,10 @@
 //
 // One new version only changes the cells that it applies to, and a new type only adds cells. A
 // batch of versions rebuilds the whole table.
-part table_batch, table_room, table_type, table_version
+part table_batch, table_next, table_room, table_type, table_version
 part proofs/table
 part proofs/table_batch
-part proofs/table_calls
+part proofs/table_calls, proofs/table_next
 part proofs/table_room, proofs/table_size
 part proofs/table_type
 part proofs/table_version
@@ -215,28 +215,29 @@ pub spec fn DispatchTable.answer(self, map: GroupMap, call: [TypeId]) -> Int {
 
 pub inline fn DispatchTable.prefetch(self) { @cells.prefetch() }
 
-// Returns the applicable versions that no other applicable one is more specific than, in order.
+// Returns the eligible versions that no other eligible one is more specific than, in order.
 // Only a failed call needs them, so they aren't stored.
 pub fn DispatchTable.most_specific(
   self,
   hierarchy: Hierarchy,
   map: GroupMap,
   types: [TypeId],
+  is_next: Bool = false,
 ) -> List<Size> {
   spec overloads = @overloads(hierarchy)
 
   proved require @is_right(hierarchy, map) and is_call(types, @arity(), map.type_count)
 
   claim never panics
-  claim are_most_specific(overloads, result, types)
+  claim are_most_specific(overloads, result, types, is_next)
 
-  versions = @sorted_applicable(hierarchy, map, types)
+  versions = @sorted_eligible(hierarchy, map, types, is_next)
 
   // A version comes after all those that it's more specific than.
   var beaten = VersionSet.empty(@version_count), found = List<Size>()
   for at, version in reverse versions {
     // `found` has the rivals among the later versions, and `beaten` has all that those beat.
-    invariant are_sifted(overloads, types, versions, at, found, beaten.words)
+    invariant are_sifted(overloads, types, is_next, versions, at, found, beaten.words)
 
     spec (found_before, beaten_before) = (found, beaten.words)
     if not has_version(beaten.words, version) {
@@ -245,31 +246,42 @@ pub fn DispatchTable.most_specific(
     }
 
     proof version_sifted(
-      overloads, types, versions, at, found_before, beaten_before, found, beaten.words,
+      overloads, types, is_next, versions, at, found_before, beaten_before, found, beaten.words,
     )
   }
 
-  proof all_sifted(overloads, types, versions, found, beaten.words)
+  proof all_sifted(overloads, types, is_next, versions, found, beaten.words)
   found.reverse()
   found
 }
 
-fn DispatchTable.sorted_applicable(
+fn DispatchTable.sorted_eligible(
   self,
   hierarchy: Hierarchy,
   map: GroupMap,
   types: [TypeId],
+  is_next: Bool,
 ) -> List<Size> {
   proved require @is_right(hierarchy, map) and is_call(types, @arity(), map.type_count)
 
   claim never panics
-  claim are_applicable(@overloads(hierarchy), result, types)
+  claim are_eligible(@overloads(hierarchy), result, types, is_next)
 
-  versions = @applicable_to(hierarchy, map, types).members()
+  var versions = @applicable_to(hierarchy, map, types).members()
+  if is_next { versions.retain(version => @signature(version) != types) }
+
   signatures = versions.map(version => @signature(version))
   order = sorted_order(signatures)
   sorted = order.map(at => versions[at])
-  proof applicable_are_sorted(@overloads(hierarchy), types, versions, signatures, order, sorted)
+  proof eligible_are_sorted(
+    @overloads(hierarchy),
+    types,
+    is_next,
+    versions,
+    signatures,
+    order,
+    sorted,
+  )
   sorted
 }
 

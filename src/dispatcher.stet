@@ -501,13 +501,15 @@ pub fn Dispatcher.select(self, function: FunctionId, types: [TypeId]) -> read Bo
   spec has_arity = types.size == @arity_of(function)
 
   // The call gets the most specific version if there is one.
-  claim succeeds == (has_arity and overloads.has_choice(types))
-  claim if succeeds { @is_chosen(function, types, result) }
+  claim succeeds == (has_arity and overloads.has_choice(types, is_next: false))
+  claim if succeeds { @is_chosen(function, types, result, is_next: false) }
 
   // Otherwise it fails, and lists just the rivals.
   claim (fails WrongArity) == not has_arity
-  claim (fails NoVersion) == (has_arity and not overloads.any_applies(types))
-  claim if fails Ambiguous(tie) { tie.call.types == types and @is_tie(function, tie) }
+  claim (fails NoVersion) == (has_arity and not overloads.any_applies(types, is_next: false))
+  claim if fails Ambiguous(tie) {
+    tie.call.types == types and @is_tie(function, tie, is_next: false)
+  }
 
   @select_by(function, types, id => id)
 }
@@ -525,12 +527,16 @@ pub inline fn Dispatcher.select_by<Body: Owned, Argument>(
   spec overloads = @overloads(function)
   spec has_arity = arguments.size == @arity_of(function)
 
-  claim succeeds == (has_arity and overloads.has_choice(arguments.map(type_of)))
-  claim if succeeds { @is_chosen(function, arguments.map(type_of), result) }
+  claim succeeds == (has_arity and overloads.has_choice(arguments.map(type_of), is_next: false))
+  claim if succeeds {
+    @is_chosen(function, arguments.map(type_of), result, is_next: false)
+  }
+
   claim (fails WrongArity) == not has_arity
-  claim (fails NoVersion) == (has_arity and not overloads.any_applies(arguments.map(type_of)))
+  claim (fails NoVersion)
+    == (has_arity and not overloads.any_applies(arguments.map(type_of), is_next: false))
   claim if fails Ambiguous(tie) {
-    tie.call.types == arguments.map(type_of) and @is_tie(function, tie)
+    tie.call.types == arguments.map(type_of) and @is_tie(function, tie, is_next: false)
   }
 
   called = @function(function)
@@ -555,8 +561,37 @@ pub inline fn Dispatcher.select_by<Body: Owned, Argument>(
   if chosen is some(version) { return called.bodies[version] }
 
   // allow(slow-guard): only a call that fails gets here.
-  tie = @tie(function, arguments.map(type_of))
+  tie = @tie(function, arguments.map(type_of), is_next: false)
   if tie.rivals.is_empty() { fail NoVersion { call: tie.call } }
+  fail tie
+}
+
+// Returns the next body after these types. That's the one that `select` would give if the version
+// that has exactly these types, if any, were left out.
+pub fn Dispatcher.select_next(self, function: FunctionId, types: [TypeId]) -> read Body
+    fails Ambiguous | NoVersion | WrongArity {
+  from self
+
+  spec overloads = @overloads(function)
+  spec has_arity = types.size == @arity_of(function)
+
+  require @has_function(function) and types.all(id => @has_type(id))
+
+  claim never panics
+  claim succeeds == (has_arity and overloads.has_choice(types, is_next: true))
+  claim if succeeds { @is_chosen(function, types, result, is_next: true) }
+  claim (fails WrongArity) == not has_arity
+  claim (fails NoVersion) == (has_arity and not overloads.any_applies(types, is_next: true))
+  claim if fails Ambiguous(tie) {
+    tie.call.types == types and @is_tie(function, tie, is_next: true)
+  }
+
+  called = @function(function)
+  if types.size != called.choices.arity() { fail @wrong_arity(function, types.size) }
+  if called.choices.nearest_above(@hierarchy, @map, types) is [next] { return called.bodies[next] }
+
+  tie = @tie(function, types, is_next: true)
+  if tie.rivals.is_empty() { fail NoVersion { call: tie.call, is_next: true } }
   fail tie
 }
 
@@ -570,21 +605,29 @@ internal spec fn Dispatcher.overloads(self, function: FunctionId) -> Overloads {
   Overloads { hierarchy: @hierarchy, signatures }
 }
 
-// The body's version applies to the call, and is at least as specific as every other that does.
+// The body's version is eligible for the call, and at least as specific as every other that is.
 internal spec fn Dispatcher.is_chosen(
   self,
   function: FunctionId,
   call: [TypeId],
   body: Body,
+  is_next: Bool,
 ) -> Bool {
   @functions.get(Int(function)) is some(called) and any version, own in called.bodies {
-    identical(own, body) and @overloads(function).is_choice(version, call)
+    identical(own, body) and @overloads(function).is_choice(version, call, is_next)
   }
 }
 
 // It lists just the rivals for its call, and there are several.
-internal spec fn Dispatcher.is_tie(self, function: FunctionId, tie: Ambiguous) -> Bool {
-  tie.rivals.size >= 2 and @overloads(function).are_rivals(types_of(tie.rivals), tie.call.types)
+internal spec fn Dispatcher.is_tie(
+  self,
+  function: FunctionId,
+  tie: Ambiguous,
+  is_next: Bool,
+) -> Bool {
+  tie.is_next == is_next
+    and tie.rivals.size >= 2
+    and @overloads(function).are_rivals(types_of(tie.rivals), tie.call.types, is_next)
 }
 
 internal spec fn types_of(signatures: [Signature]) -> [[TypeId]] {
@@ -620,9 +663,9 @@ internal spec fn Dispatcher.lookup(self, function: FunctionId, types: [TypeId]) 
 
   claim if @can_call(function, types) {
     if result is some(body) {
-      @is_chosen(function, types, body)
+      @is_chosen(function, types, body, is_next: false)
     } else {
-      not @overloads(function).has_choice(types)
+      not @overloads(function).has_choice(types, is_next: false)
     }
   } by {
     answer_is_right(@functions[Int(function)].choices, @hierarchy, @map, types)
@@ -735,25 +778,26 @@ fn Dispatcher.wrong_arity(self, function: FunctionId, given: Size) -> WrongArity
   WrongArity { function: called.name, expected: called.choices.arity(), given }
 }
 
-// It has no rivals if no version applies.
-fn Dispatcher.tie(self, function: FunctionId, types: [TypeId]) -> Ambiguous {
+// It has no rivals if no version is eligible.
+fn Dispatcher.tie(self, function: FunctionId, types: [TypeId], is_next: Bool) -> Ambiguous {
   spec overloads = @overloads(function)
 
   require @has_function(function) and types.size == @function(function).choices.arity()
   require types.all(id => @has_type(id))
 
   claim never panics
-  claim result.call.types == types and overloads.are_rivals(types_of(result.rivals), types)
-  claim (result.rivals.size > 0) == overloads.any_applies(types)
-  claim if result.rivals.size == 1 { overloads.has_choice(types) }
+  claim result.call.types == types and result.is_next == is_next
+  claim overloads.are_rivals(types_of(result.rivals), types, is_next)
+  claim (result.rivals.size > 0) == overloads.any_applies(types, is_next)
+  claim if result.rivals.size == 1 { overloads.has_choice(types, is_next) }
 
   choices = @function(function).choices
-  versions = choices.most_specific(@hierarchy, @map, types)
+  versions = choices.most_specific(@hierarchy, @map, types, is_next)
   var rivals = List<Signature>()
   for version in versions {
     rivals.push(@describe_known(function, choices.signature(version)))
   }
 
-  proof most_specific_are_rivals(overloads, versions, types_of(rivals), types)
-  Ambiguous { call: @describe_known(function, types), rivals }
+  proof most_specific_are_rivals(overloads, versions, types_of(rivals), types, is_next)
+  Ambiguous { call: @describe_known(function, types), rivals, is_next }
 }

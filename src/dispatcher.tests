@@ -103,6 +103,33 @@ fn expect_as_model(echo: Echo, function: FunctionId, world: Model, signatures: [
   }
 }
 
+// The next version is the usual choice among the others.
+fn expect_next_as_model(
+  echo: Echo,
+  function: FunctionId,
+  world: Model,
+  signatures: [List<TypeId>],
+) {
+  for call in world.every_call(echo.arity(function)) {
+    others = signatures.filter(signature => signature != call)
+    body = echo.select_next(function, call) catch e {
+      unbeaten = world.unbeaten(others, call)
+      expect match e {
+        NoVersion(missing) => missing.is_next and missing.call.types == call and unbeaten.is_empty()
+        Ambiguous(tie) => tie.is_next
+          and tie.call.types == call
+          and unbeaten.size >= 2
+          and tie.rivals.map(rival => copy rival.types) == unbeaten
+        WrongArity(_) => false
+      }
+
+      continue
+    }
+
+    expect world.choice(others, call) == body
+  }
+}
+
 test "types and versions may be added in any mix" (seed: u32) {
   var rng = random.new(seed), world = Model { parents: [[]] }, echo = Echo.new()
   functions = [0, 1, 2, 3].map(arity => echo.add_function("f", u8(arity)))
@@ -125,12 +152,17 @@ test "types and versions may be added in any mix" (seed: u32) {
       }
     }
 
-    for arity, function in functions { expect_as_model(echo, function, world, defined[arity]) }
+    for arity, function in functions {
+      expect_as_model(echo, function, world, defined[arity])
+      expect_next_as_model(echo, function, world, defined[arity])
+    }
   }
 }
 
 fn answer(echo: Echo, function: FunctionId, call: [TypeId]) -> Text {
-  ("{echo.select(function, call)}") catch e { "{e}" }
+  chosen = ("{echo.select(function, call)}") catch e { "{e}" }
+  next = ("{echo.select_next(function, call)}") catch e { "{e}" }
+  "{chosen}, and then {next}"
 }
 
 test "the order and batching of versions change no answer" (seed: u32) {

@@ -19,18 +19,19 @@ pub proof fn alike_types_share_a_group(
 }
 
 // If two dispatchers have the same types and versions, each call has the same answer in both,
-// however they came by those.
+// however they came by those. So does each request for a next version.
 pub fn answer_alike(
   a: Dispatcher<Int>,
   b: Dispatcher<Int>,
   function: FunctionId,
   call: [TypeId],
+  is_next: Bool,
 ) -> Bool {
   claim if a.has_same_versions(b, function) { result }
 
-  (from_a, from_b) = (reply(a, function, call), reply(b, function, call))
+  (from_a, from_b) = (reply(a, function, call, is_next), reply(b, function, call, is_next))
   proof if a.has_same_versions(b, function) {
-    one_right_reply(a, b, function, call, from_a, from_b)
+    one_right_reply(a, b, function, call, is_next, from_a, from_b)
   }
 
   from_a == from_b
@@ -38,16 +39,22 @@ pub fn answer_alike(
 
 type Reply = chosen(Int) | rivals(List<List<TypeId>>) | no_version | wrong_arity
 
-fn reply(tables: Dispatcher<Int>, function: FunctionId, call: [TypeId]) -> Reply {
-  claim is_right_reply(tables, function, call, result)
+fn reply(tables: Dispatcher<Int>, function: FunctionId, call: [TypeId], is_next: Bool) -> Reply {
+  claim is_right_reply(tables, function, call, is_next, result)
 
-  :chosen(tables.select(function, call) catch e {
+  body = (if is_next {
+    tables.select_next(function, call)
+  } else {
+    tables.select(function, call)
+  }) catch e {
     return match e {
       Ambiguous(tie) => :rivals(tie.rivals.map(rival => copy rival.types))
       NoVersion(_) => :no_version
       WrongArity(_) => :wrong_arity
     }
-  })
+  }
+
+  :chosen(body)
 }
 
 spec fn Dispatcher.has_same_versions(self, other: Dispatcher<Body>, function: FunctionId) -> Bool {

@@ -157,7 +157,8 @@ pub spec fn Image.start(self, function: FunctionId, arguments: [Value], has_host
 
 // The tie is that of the host's own call, or of one that the model reaches from there.
 pub spec fn Image.can_tie(self, function: FunctionId, arguments: [Value], tie: Ambiguous) -> Bool {
-  (tie.call.types == arguments.map(value => value.type_id) and @routines.is_tie(function, tie))
+  (tie.call.types == arguments.map(value => value.type_id)
+      and @routines.is_tie(function, tie, is_next: false))
     or @start(function, arguments, has_host: false).can_tie(tie)
 }
 
@@ -178,10 +179,13 @@ inline fn Image.select(self, function: FunctionId, arguments: [Value]) -> Entry 
 
   claim never panics
   claim if succeeds {
-    @routines.can_call(function, types) and @routines.is_chosen(function, types, result)
+    @routines.can_call(function, types)
+      and @routines.is_chosen(function, types, result, is_next: false)
   }
 
-  claim if fails Ambiguous(tie) { tie.call.types == types and @routines.is_tie(function, tie) }
+  claim if fails Ambiguous(tie) {
+    tie.call.types == types and @routines.is_tie(function, tie, is_next: false)
+  }
 
   @routines.prefetch(function)
   @routines.select_by(function, arguments, value => value.type_id)
@@ -391,7 +395,9 @@ fn Image.explain(self, function: FunctionId, arguments: [Value]) {
 
   claim never panics
   claim fails
-  claim if fails Ambiguous(tie) { tie.call.types == types and @routines.is_tie(function, tie) }
+  claim if fails Ambiguous(tie) {
+    tie.call.types == types and @routines.is_tie(function, tie, is_next: false)
+  }
 
   _ = @select(function, arguments)
 }

@@ -178,8 +178,8 @@ fn outcome(
   ) catch e {
     ending = match e {
       Trap(trap) => "{Stop.trapped(trap.version.types, trap.at, trap.reason)}"
-      NoVersion { call } => "{Stop.no_choice(call.types, [])}"
-      Ambiguous { call, rivals } =>
+      NoVersion { call, is_next: false } => "{Stop.no_choice(call.types, [])}"
+      Ambiguous { call, rivals, is_next: false } =>
         "{Stop.no_choice(call.types, rivals.map(rival => copy rival.types))}"
       else => "{e}"
     }

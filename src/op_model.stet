@@ -67,7 +67,7 @@ pub spec fn Trace.ties(self, tie: Ambiguous) -> Bool {
   op.opcode.calls()
     and op.opcode is not :call_host
     and tie.call.types == frame.passed_types(@start.ops)
-    and @start.routines.is_tie(FunctionId(op.id()), tie)
+    and @start.routines.is_tie(FunctionId(op.id()), tie, is_next: false)
 }
 
 // If the op ends the host's call, or makes it fail, the state stays as it is.

@@ -23,38 +23,49 @@ pub spec fn Overloads.beats(self, version: Int, other: Int) -> Bool {
   0 <= version < @signatures.size and @applies(other, @signatures[version])
 }
 
-pub spec fn Overloads.is_choice(self, version: Int, call: [TypeId]) -> Bool {
-  @applies(version, call) and every other in 0..@signatures.size {
-    if @applies(other, call) { @beats(version, other) }
+// The version applies, and isn't left out. Here and below, `is_next` asks for the next version
+// after the call's types, which leaves out one that has exactly those.
+pub spec fn Overloads.is_eligible(self, version: Int, call: [TypeId], is_next: Bool) -> Bool {
+  @applies(version, call) and not (is_next and @signatures[version] == call)
+}
+
+pub spec fn Overloads.is_choice(self, version: Int, call: [TypeId], is_next: Bool) -> Bool {
+  @is_eligible(version, call, is_next) and every other in 0..@signatures.size {
+    if @is_eligible(other, call, is_next) { @beats(version, other) }
   }
 }
 
-pub spec fn Overloads.has_choice(self, call: [TypeId]) -> Bool {
-  any version in 0..@signatures.size { @is_choice(version, call) }
+pub spec fn Overloads.has_choice(self, call: [TypeId], is_next: Bool) -> Bool {
+  any version in 0..@signatures.size { @is_choice(version, call, is_next) }
 }
 
-// The version applies, and no other that does is more specific.
-pub spec fn Overloads.is_rival(self, version: Int, call: [TypeId]) -> Bool {
-  @applies(version, call) and every other in 0..@signatures.size {
-    if other != version and @applies(other, call) { not @beats(other, version) }
+// The version is eligible, and no other eligible one is more specific.
+pub spec fn Overloads.is_rival(self, version: Int, call: [TypeId], is_next: Bool) -> Bool {
+  @is_eligible(version, call, is_next) and every other in 0..@signatures.size {
+    if other != version and @is_eligible(other, call, is_next) { not @beats(other, version) }
   }
 }
 
 // The list has each rival's signature and no others, in order.
-pub spec fn Overloads.are_rivals(self, listed: [List<TypeId>], call: [TypeId]) -> Bool {
+pub spec fn Overloads.are_rivals(
+  self,
+  listed: [List<TypeId>],
+  call: [TypeId],
+  is_next: Bool,
+) -> Bool {
   are_sorted(listed)
     and (every signature in listed {
-      any version, own in @signatures { own == signature and @is_rival(version, call) }
+      any version, own in @signatures { own == signature and @is_rival(version, call, is_next) }
     })
     and every version, own in @signatures {
-      if @is_rival(version, call) {
+      if @is_rival(version, call, is_next) {
         any signature in listed { signature == own }
       }
     }
 }
 
-pub spec fn Overloads.any_applies(self, call: [TypeId]) -> Bool {
-  any version in 0..@signatures.size { @applies(version, call) }
+pub spec fn Overloads.any_applies(self, call: [TypeId], is_next: Bool) -> Bool {
+  any version in 0..@signatures.size { @is_eligible(version, call, is_next) }
 }
 
 // The type that each version names in this position.

@@ -42,3 +42,20 @@ test "the host can ask whether a type is at or under another, with or without by
   expect space_tables().is_subtype(id, top) == expected
   expect space().is_subtype(id, top) == expected
 }
+
+test "a host that uses only the tables can ask for the next body" {
+  var tables = space_tables()
+  damage = tables.add_function("damage", 2)
+  tables.add_version(damage, [body, body], "any")
+  tables.add_version(damage, [ship, body], "ship")
+  tables.add_version(damage, [ship, asteroid], "rock")
+  (types, expected) = each(
+    ([ship, asteroid].list(), "ship"),
+    ([ship, body].list(), "any"),
+    ([cruiser, asteroid].list(), "rock"),
+    ([body, body].list(), "no version comes after damage(Body, Body)"),
+    ([ship].list(), "damage takes 2 arguments, not 1"),
+  )
+
+  expect (("{tables.select_next(damage, types)}") catch e { "{e}" }) == expected
+}

@@ -340,18 +340,19 @@ spec fn is_right_reply(
   tables: Dispatcher<Int>,
   function: FunctionId,
   call: [TypeId],
+  is_next: Bool,
   reply: Reply,
 ) -> Bool {
   overloads = tables.overloads(function)
   has_arity =
     tables.functions.get(Int(function)) is some(called) and called.choices.arity() == call.size
   match reply {
-    :chosen(body) => has_arity and tables.is_chosen(function, call, body)
+    :chosen(body) => has_arity and tables.is_chosen(function, call, body, is_next)
     :rivals(listed) => has_arity
-      and overloads.any_applies(call)
-      and not overloads.has_choice(call)
-      and overloads.are_rivals(listed, call)
-    :no_version => has_arity and not overloads.any_applies(call)
+      and overloads.any_applies(call, is_next)
+      and not overloads.has_choice(call, is_next)
+      and overloads.are_rivals(listed, call, is_next)
+    :no_version => has_arity and not overloads.any_applies(call, is_next)
     :wrong_arity => not has_arity
   }
 }
@@ -361,30 +362,31 @@ proof fn one_right_reply(
   b: Dispatcher<Int>,
   function: FunctionId,
   call: [TypeId],
+  is_next: Bool,
   from_a: Reply,
   from_b: Reply,
 ) {
   require a.has_same_versions(b, function),
-    is_right_reply(a, function, call, from_a),
-    is_right_reply(b, function, call, from_b)
+    is_right_reply(a, function, call, is_next, from_a),
+    is_right_reply(b, function, call, is_next, from_b)
   claim from_a == from_b
 
   (in_a, in_b) = (a.overloads(function), b.overloads(function))
   signatures_are_shared(a.function(function), b.function(function))
   signatures_are_shared(b.function(function), a.function(function))
-  prove in_a.any_applies(call) == in_b.any_applies(call)
-  prove in_a.has_choice(call) == in_b.has_choice(call) by {
-    same_answers(in_a, in_b, call)
-    same_answers(in_b, in_a, call)
+  prove in_a.any_applies(call, is_next) == in_b.any_applies(call, is_next)
+  prove in_a.has_choice(call, is_next) == in_b.has_choice(call, is_next) by {
+    same_answers(in_a, in_b, call, is_next)
+    same_answers(in_b, in_a, call, is_next)
   }
 
   if from_a is :chosen(x) and from_b is :chosen(y) {
-    same_answers(in_a, in_b, call)
+    same_answers(in_a, in_b, call, is_next)
     unfold are_distinct(in_b.signatures)
     prove x == y
   }
 
-  if from_a is :rivals(x) and from_b is :rivals(y) { same_rivals(in_a, in_b, call, x, y) }
+  if from_a is :rivals(x) and from_b is :rivals(y) { same_rivals(in_a, in_b, call, is_next, x, y) }
 }
 
 internal proof fn bodies_are_gained<Body: Owned>(
@@ -432,9 +434,9 @@ internal proof fn choice_is_looked_up<Body: Owned>(
   call: [TypeId],
   body: Body,
 ) {
-  require tables.can_call(function, call), tables.is_chosen(function, call, body)
+  require tables.can_call(function, call), tables.is_chosen(function, call, body, is_next: false)
   claim tables.lookup(function, call) is some(found) and identical(found, body)
 
   overloads = tables.overloads(function)
-  same_answers(overloads, overloads, call)
+  same_answers(overloads, overloads, call, is_next: false)
 }

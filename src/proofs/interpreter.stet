@@ -42,7 +42,7 @@ proof fn call_begun(
 
   require image.is_sound(),
     image.routines.can_call(function, types),
-    image.routines.is_chosen(function, types, entry)
+    image.routines.is_chosen(function, types, entry, is_next: false)
   require identical(machine.history, Trace { start, answers: [] }), machine.next == entry.start
   require machine.base == 0,
     machine.depth == 0,

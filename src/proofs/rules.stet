@@ -43,20 +43,20 @@ pub spec fn Overloads.is_among(self, other: Overloads) -> Bool {
 }
 
 // The rules take no notice of the versions' order.
-pub proof fn same_answers(a: Overloads, b: Overloads, call: [TypeId]) {
+pub proof fn same_answers(a: Overloads, b: Overloads, call: [TypeId], is_next: Bool) {
   require a.is_among(b), b.is_among(a), are_distinct(b.signatures)
   claim every in_a, signature in a.signatures {
     every in_b, own in b.signatures {
       if own == signature {
-        (b.is_choice(in_b, call) or not a.is_choice(in_a, call))
-          and (b.is_rival(in_b, call) or not a.is_rival(in_a, call))
+        (b.is_choice(in_b, call, is_next) or not a.is_choice(in_a, call, is_next))
+          and (b.is_rival(in_b, call, is_next) or not a.is_rival(in_a, call, is_next))
       }
     }
   }
 
   claim every in_a, signature in a.signatures {
     every in_b, own in b.signatures {
-      if a.is_choice(in_a, call) and b.is_choice(in_b, call) { own == signature }
+      if a.is_choice(in_a, call, is_next) and b.is_choice(in_b, call, is_next) { own == signature }
     }
   } by {
     specific_sorts_later(a.hierarchy, signature, own)
@@ -67,11 +67,12 @@ pub proof fn same_rivals(
   a: Overloads,
   b: Overloads,
   call: [TypeId],
+  is_next: Bool,
   in_a: [List<TypeId>],
   in_b: [List<TypeId>],
 ) {
   require a.is_among(b), b.is_among(a), are_distinct(a.signatures), are_distinct(b.signatures)
-  require a.are_rivals(in_a, call), b.are_rivals(in_b, call)
+  require a.are_rivals(in_a, call, is_next), b.are_rivals(in_b, call, is_next)
   claim in_a == in_b
 
   one_sorted_order(in_a, in_b)

@@ -46,15 +46,16 @@ pub proof fn answer_is_right(
   require choices.is_right(hierarchy, map), is_call(call, choices.arity(), map.type_count)
 
   claim if answer == no_version {
-    not overloads.has_choice(call)
+    not overloads.has_choice(call, is_next: false)
   } else {
-    overloads.is_choice(answer, call)
+    overloads.is_choice(answer, call, is_next: false)
   }
 
   cell = cell_of(choices.axes, map, call)
   call_is_accepted(choices, hierarchy, map, call)
   prove every version: Size {
-    wins(choices.axes, overloads, cell, no_version, version) == overloads.is_choice(version, call)
+    wins(choices.axes, overloads, cell, no_version, version)
+      == overloads.is_choice(version, call, is_next: false)
   }
 }
 
@@ -72,7 +73,7 @@ proof fn own_signature_is_chosen(
   claim every version, signature in choices.all_signatures() {
     if signature == call { answer >= 0 and choices.all_signatures()[answer] == call }
   } by {
-    prove choices.overloads(hierarchy).is_choice(version, call)
+    prove choices.overloads(hierarchy).is_choice(version, call, is_next: false)
   }
 
   answer_is_right(choices, hierarchy, map, call)
@@ -90,28 +91,37 @@ spec fn are_in_order(overloads: Overloads, versions: [Size]) -> Bool {
   }
 }
 
-spec fn are_applicable(overloads: Overloads, versions: [Size], call: [TypeId]) -> Bool {
+spec fn are_eligible(
+  overloads: Overloads,
+  versions: [Size],
+  call: [TypeId],
+  is_next: Bool,
+) -> Bool {
   are_in_order(overloads, versions)
-    and (every version in versions { overloads.applies(version, call) })
+    and (every version in versions { overloads.is_eligible(version, call, is_next) })
     and every version: Size {
-      if overloads.applies(version, call) { versions.has(version) }
+      if overloads.is_eligible(version, call, is_next) { versions.has(version) }
     }
 }
 
-proof fn applicable_are_sorted(
+proof fn eligible_are_sorted(
   overloads: Overloads,
   call: [TypeId],
+  is_next: Bool,
   versions: [Size],
   signatures: [[TypeId]],
   order: [Int],
   sorted: [Size],
 ) {
   require are_distinct(overloads.signatures), is_increasing(versions), is_order(order, signatures)
-  require every version: Size { versions.has(version) == overloads.applies(version, call) }
+  require every version: Size {
+    versions.has(version) == overloads.is_eligible(version, call, is_next)
+  }
+
   require signatures.size == versions.size,
     every at, version in versions { overloads.signatures.get(version) == signatures[at] }
   require sorted.size == order.size, every at, source in order { sorted[at] == versions[source] }
-  claim are_applicable(overloads, sorted, call)
+  claim are_eligible(overloads, sorted, call, is_next)
 }
 
 // `found` has the rivals among the versions from `start` on, last first, and `beaten` has all that
@@ -119,6 +129,7 @@ proof fn applicable_are_sorted(
 spec fn are_sifted(
   overloads: Overloads,
   call: [TypeId],
+  is_next: Bool,
   versions: [Size],
   start: Int,
   found: [Size],
@@ -132,7 +143,7 @@ spec fn are_sifted(
     })
     and (every at in start..versions.size { is_member(beaten, versions[at]) })
     and every place, rival in found {
-      overloads.is_rival(rival, call)
+      overloads.is_rival(rival, call, is_next)
         and (every at in 0..start { comes_before(overloads, versions[at], rival) })
         and every earlier in 0..place { comes_before(overloads, rival, found[earlier]) }
     }
@@ -141,6 +152,7 @@ spec fn are_sifted(
 proof fn version_sifted(
   overloads: Overloads,
   call: [TypeId],
+  is_next: Bool,
   versions: [Size],
   at: Size,
   found: [Size],
@@ -150,10 +162,10 @@ proof fn version_sifted(
 ) {
   spec version = versions[at]
 
-  require are_applicable(overloads, versions, call),
+  require are_eligible(overloads, versions, call, is_next),
     at < versions.size,
     overloads.signatures.size <= 1 << 56
-  require are_sifted(overloads, call, versions, at + 1, found, beaten)
+  require are_sifted(overloads, call, is_next, versions, at + 1, found, beaten)
   require if is_member(beaten, version) {
     new_found == found and new_beaten == beaten
   } else {
@@ -162,7 +174,7 @@ proof fn version_sifted(
     }
   }
 
-  claim are_sifted(overloads, call, versions, at, new_found, new_beaten)
+  claim are_sifted(overloads, call, is_next, versions, at, new_found, new_beaten)
 
   if not is_member(beaten, version) {
     prove every place, other in versions {
@@ -178,11 +190,16 @@ proof fn version_sifted(
 }
 
 // They're rivals, in order, and one of them beats each version that applies.
-pub spec fn are_most_specific(overloads: Overloads, versions: [Size], call: [TypeId]) -> Bool {
+pub spec fn are_most_specific(
+  overloads: Overloads,
+  versions: [Size],
+  call: [TypeId],
+  is_next: Bool,
+) -> Bool {
   are_in_order(overloads, versions)
-    and (every version in versions { overloads.is_rival(version, call) })
+    and (every version in versions { overloads.is_rival(version, call, is_next) })
     and every other: Size {
-      if overloads.applies(other, call) {
+      if overloads.is_eligible(other, call, is_next) {
         any version in versions { overloads.beats(version, other) }
       }
     }
@@ -191,13 +208,14 @@ pub spec fn are_most_specific(overloads: Overloads, versions: [Size], call: [Typ
 proof fn all_sifted(
   overloads: Overloads,
   call: [TypeId],
+  is_next: Bool,
   versions: [Size],
   found: [Size],
   beaten: [u64],
 ) {
-  require are_applicable(overloads, versions, call),
-    are_sifted(overloads, call, versions, 0, found, beaten)
-  claim are_most_specific(overloads, found.reversed(), call)
+  require are_eligible(overloads, versions, call, is_next),
+    are_sifted(overloads, call, is_next, versions, 0, found, beaten)
+  claim are_most_specific(overloads, found.reversed(), call, is_next)
 }
 
 pub proof fn most_specific_are_rivals(
@@ -205,11 +223,13 @@ pub proof fn most_specific_are_rivals(
   versions: [Size],
   listed: [[TypeId]],
   call: [TypeId],
+  is_next: Bool,
 ) {
-  require are_most_specific(overloads, versions, call), overloads.signatures.size <= 1 << 56
+  require are_most_specific(overloads, versions, call, is_next),
+    overloads.signatures.size <= 1 << 56
   require listed.size == versions.size,
     every at, version in versions { listed[at] == overloads.signatures[version] }
-  claim overloads.are_rivals(listed, call)
-  claim (listed.size > 0) == overloads.any_applies(call)
-  claim if listed.size == 1 { overloads.has_choice(call) }
+  claim overloads.are_rivals(listed, call, is_next)
+  claim (listed.size > 0) == overloads.any_applies(call, is_next)
+  claim if listed.size == 1 { overloads.has_choice(call, is_next) }
 }
