@@ -9,7 +9,7 @@ import ./signature_order {
   sorted_order,
 }
 import ./rules {
-  Overloads, are_alike, are_distinct, are_signatures, are_sorted, is_call,
+  Overloads, are_alike, are_distinct, are_signatures, are_sorted, is_as_specific, is_call,
   no_versions_need_one_cell, same_answers, same_group_counts, same_rivals, specific_sorts_later,
 }
 import ./dispatch_table {
@@ -561,9 +561,7 @@ pub inline fn Dispatcher.select_by<Body: Owned, Argument>(
   if chosen is some(version) { return called.bodies[version] }
 
   // allow(slow-guard): only a call that fails gets here.
-  tie = @tie(function, arguments.map(type_of), is_next: false)
-  if tie.rivals.is_empty() { fail NoVersion { call: tie.call } }
-  fail tie
+  @explain(function, arguments.map(type_of), is_next: false)
 }
 
 // Returns the next body after these types. That's the one that `select` would give if the version
@@ -590,9 +588,7 @@ pub fn Dispatcher.select_next(self, function: FunctionId, types: [TypeId]) -> re
   if types.size != called.choices.arity() { fail @wrong_arity(function, types.size) }
   if called.choices.nearest_above(@hierarchy, @map, types) is [next] { return called.bodies[next] }
 
-  tie = @tie(function, types, is_next: true)
-  if tie.rivals.is_empty() { fail NoVersion { call: tie.call, is_next: true } }
-  fail tie
+  @explain(function, types, is_next: true)
 }
 
 internal spec fn Dispatcher.overloads(self, function: FunctionId) -> Overloads {
@@ -635,8 +631,16 @@ internal spec fn types_of(signatures: [Signature]) -> [[TypeId]] {
 }
 
 // For a caller that knows the function's arity. Given a constant, the lookup has no loop.
-internal inline fn Dispatcher.find(self, function: FunctionId, types: [TypeId]) -> read Body? {
+internal inline fn Dispatcher.find<Body: Owned, Argument>(
+  self,
+  function: FunctionId,
+  arguments: [Argument],
+  type_of: pure fn(Argument) -> TypeId,
+) -> read Body? {
   from self
+
+  spec types = arguments.map(type_of)
+
   proved require @can_call(function, types)
 
   claim never panics
@@ -647,10 +651,9 @@ internal inline fn Dispatcher.find(self, function: FunctionId, types: [TypeId]) 
   }
 
   called = @function(function)
-  prove types.map(id => id) == types
   proof call_is_accepted(called.choices, @hierarchy, @map, types)
   proof answer_is_right(called.choices, @hierarchy, @map, types)
-  called.bodies[try called.choices.choose(@map, types.size, types, id => id)]
+  called.bodies[try called.choices.choose(@map, arguments.size, arguments, type_of)]
 }
 
 internal spec fn Dispatcher.can_call(self, function: FunctionId, types: [TypeId]) -> Bool {
@@ -721,6 +724,10 @@ internal spec fn Dispatcher.is_under(self, id: TypeId, top: TypeId) -> Bool {
   @hierarchy.is_under(Int(id), Int(top))
 }
 
+internal spec fn Dispatcher.are_under(self, types: [TypeId], tops: [TypeId]) -> Bool {
+  is_as_specific(@hierarchy, types, tops)
+}
+
 pub fn Dispatcher.has_function(self, id: FunctionId) -> Bool { Int(id) < @functions.size }
 
 pub fn Dispatcher.arity(self, function: FunctionId) -> u8 {
@@ -778,18 +785,19 @@ fn Dispatcher.wrong_arity(self, function: FunctionId, given: Size) -> WrongArity
   WrongArity { function: called.name, expected: called.choices.arity(), given }
 }
 
-// It has no rivals if no version is eligible.
-fn Dispatcher.tie(self, function: FunctionId, types: [TypeId], is_next: Bool) -> Ambiguous {
+// Fails with the reason why a call has no choice.
+internal fn Dispatcher.explain(self, function: FunctionId, types: [TypeId], is_next: Bool) -> never
+    fails Ambiguous | NoVersion {
   spec overloads = @overloads(function)
 
   require @has_function(function) and types.size == @function(function).choices.arity()
   require types.all(id => @has_type(id))
 
   claim never panics
-  claim result.call.types == types and result.is_next == is_next
-  claim overloads.are_rivals(types_of(result.rivals), types, is_next)
-  claim (result.rivals.size > 0) == overloads.any_applies(types, is_next)
-  claim if result.rivals.size == 1 { overloads.has_choice(types, is_next) }
+  claim (fails NoVersion) == not overloads.any_applies(types, is_next)
+  claim if fails Ambiguous(tie) and not overloads.has_choice(types, is_next) {
+    tie.call.types == types and @is_tie(function, tie, is_next)
+  }
 
   choices = @function(function).choices
   versions = choices.most_specific(@hierarchy, @map, types, is_next)
@@ -799,5 +807,7 @@ fn Dispatcher.tie(self, function: FunctionId, types: [TypeId], is_next: Bool) ->
   }
 
   proof most_specific_are_rivals(overloads, versions, types_of(rivals), types, is_next)
-  Ambiguous { call: @describe_known(function, types), rivals, is_next }
+  call = @describe_known(function, types)
+  if rivals.is_empty() { fail NoVersion { call, is_next } }
+  fail Ambiguous { call, rivals, is_next }
 }

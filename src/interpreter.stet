@@ -29,6 +29,7 @@ pub table TrapReason | message: Str {
   unknown_operation  | "the host has no such operation"
   too_many_frames    | "the call would exceed max_frames"
   too_many_steps     | "the code has run for max_steps instructions"
+  wrong_argument     | "an argument has the wrong type"
 }
 
 // The instruction at position `at` of this version couldn't be carried out.
@@ -322,7 +323,7 @@ inline fn Image.handle<E>(
 
   proved require @has_owners() and setting.has_paused(machine, pause, payloads, types, _callers)
   proved require has_host == machine.history.start.has_host
-  proved require pause is :needs_host | :no_choice | :overflow | :division_by_zero
+  proved require pause is :needs_host | :wrong_argument | :no_choice | :overflow | :division_by_zero
 
   claim if succeeds { setting.is_in_step(machine, payloads, types, _callers) }
   claim identical(machine.history.start, old machine.history.start)
@@ -330,6 +331,7 @@ inline fn Image.handle<E>(
 
   if pause is :overflow { fail @trap(machine, :overflow) }
   if pause is :division_by_zero { fail @trap(machine, :division_by_zero) }
+  if pause is :wrong_argument { fail @trap(machine, :wrong_argument) }
 
   spec before = Snapshot { machine, payloads, types, callers: _callers }
   proof call_is_ready(setting, machine, payloads[machine.base..], types[machine.base..])
@@ -347,8 +349,14 @@ inline fn Image.handle<E>(
     proof_only(passed),
   )
   if pause is :no_choice {
-    prove arguments.map(value => value.type_id) == machine.frame().passed_types(@program.ops)
-    return @explain(FunctionId(op.id()), arguments)
+    sought = if op.opcode.has_signature() {
+      sources.map(source => source.type_id())
+    } else {
+      arguments.map(value => value.type_id)
+    }
+
+    prove sought == machine.frame().sought_types(@program.ops)
+    @routines.explain(FunctionId(op.id()), sought, is_next: false)
   }
 
   if not has_host { fail @trap(machine, :unknown_operation) }
@@ -385,21 +393,6 @@ inline fn gather(
   for at, source in sources {
     arguments[at] = Value { type_id: source.passed_type(types), payload: payloads[source.a] }
   }
-}
-
-// Fails with the reason why a call has no choice.
-fn Image.explain(self, function: FunctionId, arguments: [Value]) {
-  spec types = arguments.map(value => value.type_id)
-
-  proved require @routines.can_call(function, types) and @routines.lookup(function, types) is none
-
-  claim never panics
-  claim fails
-  claim if fails Ambiguous(tie) {
-    tie.call.types == types and @routines.is_tie(function, tie, is_next: false)
-  }
-
-  _ = @select(function, arguments)
 }
 
 const unset = Value { type_id: TypeId(0), payload: 0 }

@@ -18,18 +18,22 @@ type Plain {
   max_steps: Size = 60,
 }
 
+fn Plain.choose(self, function: FunctionId, types: [TypeId]) -> List<TypeId> {
+  signatures = @functions[Int(function)].keys()
+  @world.choice(signatures, types)
+    else fail Stop.no_choice(types, @world.unbeaten(signatures, types))
+}
+
 fn Plain.plain_call(
   self,
   function: FunctionId,
+  signature: List<TypeId>,
   arguments: [Value],
   depth: Int,
   edit steps: Int,
   edit host: Host,
 ) -> Value fails Stop {
   versions = @functions[Int(function)]
-  types = arguments.map(value => value.type_id)
-  signature = @world.choice(versions.keys(), types)
-    else fail Stop.no_choice(types, @world.unbeaten(versions.keys(), types))
   var registers = Map<Int, Value>(), next = 0
   for at, value in arguments { registers[at] = value }
 
@@ -60,7 +64,18 @@ fn Plain.plain_call(
       :call(to, called, first, count) => {
         if depth == @max_frames { fail Stop.trapped(signature, at, :too_many_frames) }
         passed = List.filled_by(count, offset => registers[Int(first) + offset])
-        registers[to] = @plain_call(called, passed, depth + 1, edit steps, edit host)
+        chosen = @choose(called, types_in(passed))
+        registers[to] = @plain_call(called, chosen, passed, depth + 1, edit steps, edit host)
+      }
+      :call_as(to, called, first, types) => {
+        if depth == @max_frames { fail Stop.trapped(signature, at, :too_many_frames) }
+        passed = List.filled_by(types.size, offset => registers[Int(first) + offset])
+        if not @world.is_as_specific(types_in(passed), types) {
+          fail Stop.trapped(signature, at, :wrong_argument)
+        }
+
+        chosen = @choose(called, types)
+        registers[to] = @plain_call(called, chosen, passed, depth + 1, edit steps, edit host)
       }
       :call_host(to, operation, first, count) => {
         passed = List.filled_by(count, offset => registers[Int(first) + offset])
@@ -71,6 +86,8 @@ fn Plain.plain_call(
     }
   }
 }
+
+fn types_in(values: [Value]) -> List<TypeId> { values.map(value => value.type_id) }
 
 // It records what it's asked, and no two of its answers are the same.
 type Host { asked: List<(u32, List<Value>)> = [] }
@@ -104,7 +121,7 @@ fn Plain.random_instruction(self, edit rng: Rng, code_size: Int) -> Instruction 
   type_id = TypeId(rng.below(@world.parents.size + 1))
   target = u32(rng.below(code_size + 1))
   function = rng.below(@functions.size + 1)
-  match rng.below(17) {
+  match rng.below(18) {
     0 | 1 => :load(to, random_value(edit rng, type_id))
     2 => :move(to, a)
     3 => :retype(to, a, type_id)
@@ -118,6 +135,7 @@ fn Plain.random_instruction(self, edit rng: Rng, code_size: Int) -> Instruction 
     11 => :return_value(a)
     12 => :call(to, FunctionId(function), a, b)
     13 => :call_host(to, if rng.chance(0.1) { missing_operation } else { 0 }, a, b)
+    14 => :call_as(to, FunctionId(function), b, @world.random_types(edit rng, function))
     else => :call(to, FunctionId(function), b, u8(function))
   }
 }
@@ -150,7 +168,13 @@ test "whatever the verifier accepts runs as it does in a plain interpreter" (see
 
 fn Plain.expect_same(self, runtime: Runtime, function: FunctionId, arguments: [Value]) {
   var steps = 0, host = Host {}
-  ending = ("{@plain_call(function, arguments, 1, edit steps, edit host)}") catch stop { "{stop}" }
+  ending = {
+    chosen = @choose(function, types_in(arguments))
+    "{@plain_call(function, chosen, arguments, 1, edit steps, edit host)}"
+  } catch stop {
+    "{stop}"
+  }
+
   expected = (ending, host)
   limits = Limits { max_frames: @max_frames, max_steps: @max_steps }
   expect outcome(runtime, function, arguments, limits) == expected
@@ -233,6 +257,10 @@ fn tame_code(edit rng: Rng, arity: Int) -> Code {
       17 => :jump_if_equal(a, b, target)
       else => if count == 5 or rng.chance(0.2) {
         :call_host(to, known_operation(edit rng), first, u8(count))
+      } else if rng.chance(0.2) {
+        // Most of the types are the root, so that the arguments often fit.
+        types = List.filled_by(count, _ => TypeId(if rng.chance(0.8) { 0 } else { rng.below(4) }))
+        :call_as(to, FunctionId(count), first, types)
       } else {
         :call(to, FunctionId(count), first, u8(count))
       }
@@ -314,7 +342,13 @@ fn wide_code(edit rng: Rng, arity: Int, calls: [(FunctionId, Int)]) -> Code {
       code.push(:call_host(to, known_operation(edit rng), first, u8(count)))
     }
 
-    code.push(:call(to, function, first, u8(count)))
+    code.push(
+      if rng.chance(0.3) {
+        :call_as(to, function, first, List.filled(count, TypeId(0)))
+      } else {
+        :call(to, function, first, u8(count))
+      }
+    )
   }
 
   total = u8(rng.below(size))

@@ -1,7 +1,8 @@
 // Turns verified bytecode into steps, in one pass. Where a register is known to hold a constant or
 // a copy, a step reads the constant or the original instead.
 import ./bytecode { Instruction, Register, Target }
-import ./steps { Action, Comparison, Operand, Operator, Source, Step }
+import ./hierarchy { TypeId }
+import ./steps { Action, Bounded, Comparison, Operand, Operator, Source, Step }
 import ./verifier { Routine }
 
 // Older facts are forgotten, so that an instruction takes a bounded time to lower.
@@ -69,6 +70,8 @@ fn Lowering.add(edit self, instruction: Instruction) {
     :jump_if_less(a, b, target) => @branch(:less, :greater, a, b, target)
     :jump_if_equal(a, b, target) => @branch(:equal, :equal, a, b, target)
     :call(to, function, first, count) => @call(to, :call(to, function, @sources(first, count)))
+    :call_as(to, function, first, types) =>
+      @call(to, :call_as(to, function, @bounded(first, types)))
     :call_host(to, operation, first, count) =>
       @call(to, :call_host(to, operation, @sources(first, count)))
     :return_value(register) => @emit(:return_value(@source(register)))
@@ -152,9 +155,9 @@ fn Lowering.find(self, half: Half, register: Register) -> Operand {
     else :register(register)
 }
 
-// Returns the register that this one's payload was copied from, or else this one.
-fn Lowering.original(self, register: Register) -> Register {
-  if @find(:payload, register) is :register(original) { original } else { register }
+// Returns the register that this one's half was copied from, or else this one.
+fn Lowering.original(self, register: Register, half: Half = :payload) -> Register {
+  if @find(half, register) is :register(original) { original } else { register }
 }
 
 fn Lowering.small_operand(self, register: Register) -> Operand {
@@ -172,4 +175,12 @@ fn Lowering.source(self, register: Register) -> Source {
 
 fn Lowering.sources(self, first: Register, count: u8) -> List<Source> {
   List.filled_by(count, at => @source(u8(first + at)))
+}
+
+// An op has room for one constant, which is the bound. So a constant type stays in its register.
+fn Lowering.bounded(self, first: Register, tops: [TypeId]) -> List<Bounded> {
+  List.filled_by(tops.size, at => {
+    register = u8(first + at)
+    Bounded { payload: @original(register), type_id: @original(register, :type_id), top: tops[at] }
+  })
 }

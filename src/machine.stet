@@ -32,6 +32,7 @@ pub type Pause =
   | needs_host
   | needs_slots
   | needs_callers
+  | wrong_argument
   | no_choice
   | overflow
   | division_by_zero
@@ -260,7 +261,7 @@ inline fn Machine.run_frame(
         @enter(mode, routines, program, 3, edit payloads, edit types, edit callers, edit sites)
         return none
       }
-      :call => {
+      :call | :call_as => {
         @enter(mode, routines, program, 0, edit payloads, edit types, edit callers, edit sites)
         return none
       }
@@ -369,12 +370,17 @@ inline fn Machine.enter(
   passed = types[frame_size..frame_size + count][..count]
   var start: Size = 0
   if mode.is_brief {
-    callee = find(routines, op, passed)
+    callee = if fixed_count == 0 {
+      find_any(routines, op, arguments, passed)
+    } else {
+      find(routines, op, passed)
+    }
+
     if frame_size + callee.register_count > payloads.size { fail Pause.needs_slots }
     @calls_left -= 1
     start = callee.start
   } else if fixed_count == 0 {
-    start = find(routines, op, passed).start
+    start = find_any(routines, op, arguments, passed).start
   } else {
     start = sites[after & (site_count - 1)].choose(routines, program, op, after, passed)
   }
@@ -446,7 +452,30 @@ fn pass_many(arguments: [Op], first_slot: Int, edit payloads: [Int], edit types:
 inline fn find(routines: Dispatcher<Entry>, call: Op, passed: [TypeId]) -> Entry {
   proved require routines.can_call(FunctionId(call.id()), passed)
 
-  routines.find(FunctionId(call.id()), passed) else fail Pause.no_choice
+  prove passed.map(id => id) == passed
+  routines.find(FunctionId(call.id()), passed, id => id) else fail Pause.no_choice
+}
+
+inline fn find_any(
+  routines: Dispatcher<Entry>,
+  call: Op,
+  arguments: [Op],
+  passed: [TypeId],
+) -> Entry {
+  if call.opcode.has_signature() {
+    find_named(routines, call, arguments, passed)
+  } else {
+    find(routines, call, passed)
+  }
+}
+
+// Chooses by the types that the arguments' ops name.
+fn find_named(routines: Dispatcher<Entry>, call: Op, arguments: [Op], passed: [TypeId]) -> Entry {
+  for at, id in passed {
+    if not routines.is_subtype(id, arguments[at].type_id()) { fail Pause.wrong_argument }
+  }
+
+  routines.find(FunctionId(call.id()), arguments, op => op.type_id()) else fail Pause.no_choice
 }
 
 // A loop here wouldn't be unrolled.

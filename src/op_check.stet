@@ -43,6 +43,7 @@ pub spec fn Listing.is_sound_at<Body: Owned>(self, known: Dispatcher<Body>, at: 
   end <= @ops.size
     and before.can_run(op)
     and has_its_ids(known, op)
+    and (not op.opcode.has_signature() or @names_types(known, end - op.a, end))
     and (not op.opcode.calls()
       or (@passes(known, before, at + 1, end) and @is_no_later(end - 1, end)))
     and (not op.opcode.falls_through() or (@leads_to(before, op, end) and @is_no_later(at, end)))
@@ -63,6 +64,15 @@ pub spec fn Listing.passes<Body: Owned>(
   every at in start..end {
     @ops.get(at) is some(op) and ready.can_pass(op) and has_its_ids(known, op)
   }
+}
+
+pub spec fn Listing.names_types<Body: Owned>(
+  self,
+  known: Dispatcher<Body>,
+  start: Int,
+  end: Int,
+) -> Bool {
+  every at in start..end { @ops.get(at) is some(op) and known.has_type(op.type_id()) }
 }
 
 // Counting steps relies on this.
@@ -189,6 +199,11 @@ fn check_op<Body: Owned>(
 
   if op.opcode.jumps()
       and not (after.covers(ready, target) and positions[at + 1] <= positions[target]) {
+    return false
+  }
+
+  if op.opcode.has_signature()
+      and not ops[end - op.a..end].all(part => known.has_type(part.type_id())) {
     return false
   }
 

@@ -49,3 +49,9 @@ test "a call has to match its function and its frame" {
   expect not passes_check([Op { ..call, opcode: :call_2 }, argument, done])
   expect not passes_check([Op { ..call, opcode: :call_2, a: 2 }, argument, argument, done])
 }
+
+test "the types to choose by have to exist" {
+  call = Op { opcode: :call_as, a: 1, b: 1 }
+  expect passes_check([call, argument, done])
+  expect not passes_check([call, Op { ..argument, constant: 1 }, done])
+}

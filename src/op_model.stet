@@ -66,7 +66,7 @@ pub spec fn Trace.ties(self, tie: Ambiguous) -> Bool {
   op = op_at(@start.ops, frame.next)
   op.opcode.calls()
     and op.opcode is not :call_host
-    and tie.call.types == frame.passed_types(@start.ops)
+    and tie.call.types == frame.sought_types(@start.ops)
     and @start.routines.is_tie(FunctionId(op.id()), tie, is_next: false)
 }
 
@@ -84,7 +84,7 @@ pub spec fn Start.step(self, state: State, answer: Value?) -> State {
   }
 
   if op.opcode.calls() {
-    callee = @routines.lookup(FunctionId(op.id()), frame.passed_types(@ops)) else return state
+    callee = frame.callee(@routines, @ops) else return state
     entered = new_frame(callee.start, frame.passed_payloads(@ops), frame.passed_types(@ops))
     return State { frame: entered, callers: callers + [Waiting { frame: moved, result: op.to }] }
   }
@@ -163,6 +163,40 @@ pub spec fn Frame.passed_types(self, ops: [Op]) -> [TypeId] {
   claim every at, own in result { own == @type_of(op_at(ops, @next + 1 + at)) }
 
   range_list(0, op_at(ops, @next).a).map(at => @type_of(op_at(ops, @next + 1 + at)))
+}
+
+pub spec fn signature_at(ops: [Op], at: Int) -> [TypeId] {
+  op = op_at(ops, at)
+  named_types(ops, at + op.length() - op.a, op.a)
+}
+
+spec fn named_types(ops: [Op], first: Int, count: Size) -> [TypeId] {
+  opaque
+
+  claim result.size == count
+  claim every position, id in result { id == op_at(ops, first + position).type_id() }
+
+  range_list(0, count).map(position => op_at(ops, first + position).type_id())
+}
+
+// The types that a call chooses by.
+pub spec fn Frame.sought_types(self, ops: [Op]) -> [TypeId] {
+  if op_at(ops, @next).opcode.has_signature() {
+    signature_at(ops, @next)
+  } else {
+    @passed_types(ops)
+  }
+}
+
+pub spec fn Frame.has_wrong_argument(self, routines: Dispatcher<Entry>, ops: [Op]) -> Bool {
+  op_at(ops, @next).opcode.has_signature()
+    and not routines.are_under(@passed_types(ops), @sought_types(ops))
+}
+
+// The version that a call enters, or none if it fails.
+pub spec fn Frame.callee(self, routines: Dispatcher<Entry>, ops: [Op]) -> Entry? {
+  if @has_wrong_argument(routines, ops) { return none }
+  routines.lookup(FunctionId(op_at(ops, @next).id()), @sought_types(ops))
 }
 
 pub spec fn Frame.passed(self, ops: [Op]) -> [Value] {

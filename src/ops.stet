@@ -44,6 +44,8 @@ pub type Opcode =
   | call_3
   | call
   | call_host
+  // This chooses by the types in its arguments' constants.
+  | call_as
   // The payload is in register a. The type is in register b, or with `as` it's the constant.
   | return_value
   | return_held
@@ -96,7 +98,12 @@ pub fn Opcode.jumps(self) -> Bool {
     or self is :jump_if_less_constant | :jump_if_greater_constant | :jump_if_equal_constant
 }
 
-pub fn Opcode.calls(self) -> Bool { self is :call_1 | :call_2 | :call_3 | :call | :call_host }
+pub fn Opcode.calls(self) -> Bool {
+  self is :call_1 | :call_2 | :call_3 | :call | :call_host | :call_as
+}
+
+// Its last `a` parts have the types to choose by.
+pub fn Opcode.has_signature(self) -> Bool { self is :call_as }
 
 pub fn Opcode.ends_call(self) -> Bool { self is :return_value | :return_held | :return_as }
 

@@ -5,7 +5,7 @@ import ./bytecode { Register, Target }
 import ./lowering { lower }
 import ./ops { Op, Opcode, Reciprocal }
 import ./pruning { prune }
-import ./steps { Action, Comparison, Operand, Operator, Source }
+import ./steps { Action, Bounded, Comparison, Operand, Operator, Source }
 import ./verifier { Routine }
 
 // Where a version's code starts, and how large its frame is.
@@ -97,6 +97,7 @@ fn Assembler.add(edit self, action: Action) {
     :branch(:equal, a, :register(b), target) =>
       @jump(Op { opcode: :jump_if_equal, a, b }, 0, target)
     :call(to, function, sources) => @call(call_opcode(sources.size), to, u32(function), sources)
+    :call_as(to, function, arguments) => @call_bounded(:call_as, to, function, arguments)
     :call_host(to, operation, sources) => @call(:call_host, to, operation, sources)
     :return_value(source) => {
       @emit(
@@ -172,9 +173,26 @@ fn Assembler.jump(edit self, op: Op, constant: i32, target: Target) {
 }
 
 fn Assembler.call(edit self, opcode: Opcode, to: Register, called: u32, sources: [Source]) {
-  last_register = u8(@register_count - 1)
-  @emit(Op { opcode, to, a: u8(sources.size), b: last_register, constant: i32.wrap(called) })
+  @begin_call(opcode, to, called, sources.size)
   for source in sources { @emit(passing(source, :argument, :argument_as)) }
+}
+
+fn Assembler.call_bounded(
+  edit self,
+  opcode: Opcode,
+  to: Register,
+  function: FunctionId,
+  arguments: [Bounded],
+) {
+  @begin_call(opcode, to, u32(function), arguments.size)
+  for Bounded { payload, type_id, top } in arguments {
+    @emit(Op { opcode: :argument, a: payload, b: type_id, constant: i32.wrap(Int(top)) })
+  }
+}
+
+fn Assembler.begin_call(edit self, opcode: Opcode, to: Register, called: u32, count: Size) {
+  last_register = u8(@register_count - 1)
+  @emit(Op { opcode, to, a: u8(count), b: last_register, constant: i32.wrap(called) })
   @held = to
 }
 

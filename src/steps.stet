@@ -4,12 +4,16 @@
 // their own, later steps can read the original, and most of them can be dropped.
 import ./bytecode { Register, Target }
 import ./dispatcher { FunctionId }
+import ./hierarchy { TypeId }
 
 // Where to find a payload, or a type's id.
 pub type Operand = register(Register) | constant(Int)
 
 // Where to find the two halves of a value.
 pub data Source { payload: Register, type_id: Operand }
+
+// The registers that have an argument's halves, and the type that it has to be at or under.
+pub data Bounded { payload: Register, type_id: Register, top: TypeId }
 
 pub type Operator = add | subtract | multiply | divide
 pub type Comparison = less | greater | equal
@@ -23,6 +27,7 @@ pub type Action =
   | jump(Target)
   | branch(Comparison, Register, Operand, Target)
   | call(Register, FunctionId, List<Source>)
+  | call_as(Register, FunctionId, List<Bounded>)
   | call_host(Register, u32, List<Source>)
   | return_value(Source)
   // Jumps to the step's instruction arrive here. Only a loop is reached from later code.

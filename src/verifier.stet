@@ -81,8 +81,11 @@ fn operand_flaw<Body: Owned>(
   match instruction {
     :load(_, value) if not known.has_type(value.type_id) => :unknown_type
     :retype(_, _, id) if not known.has_type(id) => :unknown_type
-    :call(_, function, _, _) if not known.has_function(function) => :unknown_function
+    :call(_, function, _, _) | :call_as(_, function, _, _) if not known.has_function(function) =>
+      :unknown_function
     :call(_, function, _, count) if known.arity(function) != count => :wrong_arity
+    :call_as(_, function, _, types) if known.arity(function) != types.size => :wrong_arity
+    :call_as(_, _, _, types) if not types.all(id => known.has_type(id)) => :unknown_type
     else => none
   }
 }

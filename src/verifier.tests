@@ -39,6 +39,8 @@ test "code may only name what exists" {
   expect flaw_in([:call(0, FunctionId(1), 0, 1), done]) == (0, :unknown_function)
   expect flaw_in([:call(0, FunctionId(0), 0, 0), done]) == (0, :wrong_arity)
   expect flaw_in([:call(0, FunctionId(0), 0, 1), done]) is none
+  expect flaw_in([:call_as(0, FunctionId(0), 0, List.filled(257, TypeId(0))), done])
+    == (0, :wrong_arity)
 }
 
 test "a register has to be set on every path to where it's read" {
@@ -91,6 +93,11 @@ fn effect_of(instruction: Instruction, at: Int) -> Effect {
       writes: to,
       next,
     }
+    :call_as(to, _, first, types) => Effect {
+      reads: List.filled_by(types.size, offset => Int(first) + offset),
+      writes: to,
+      next,
+    }
     :return_value(a) => Effect { reads: [a] }
   }
 }
@@ -122,6 +129,9 @@ fn all_flaws(code: [Instruction], arity: Int) -> List<(Int, Flaw)> {
       :load(_, Value { type_id, .. }) | :retype(_, _, type_id) if Int(type_id) > 0 => :unknown_type
       :call(_, function, _, _) if Int(function) > 2 => :unknown_function
       :call(_, function, _, count) if Int(function) != count => :wrong_arity
+      :call_as(_, function, _, _) if Int(function) > 2 => :unknown_function
+      :call_as(_, function, _, types) if Int(function) != types.size => :wrong_arity
+      :call_as(_, _, _, types) if types.any(id => Int(id) > 0) => :unknown_type
       else => continue
     }
 
@@ -141,7 +151,7 @@ fn random_instruction(edit rng: Rng, registers: [u8], code_size: Int) -> Instruc
   (to, a, b) = (picked[0], picked[1], picked[2])
   slip = Int(rng.chance(0.1))
   (target, function) = (u32(rng.below(code_size) + slip), rng.below(3) + slip)
-  match rng.below(16) {
+  match rng.below(17) {
     0..=3 => :load(to, Value { type_id: TypeId(slip), payload: rng.below(3) })
     4 => :move(to, a)
     5 => :retype(to, a, TypeId(slip))
@@ -154,6 +164,12 @@ fn random_instruction(edit rng: Rng, registers: [u8], code_size: Int) -> Instruc
     12 => :jump_if_equal(a, b, target)
     13 => :call(to, FunctionId(function), a, u8(function - slip))
     14 => :call_host(to, u32(rng.below(1 << 32)), a, u8(rng.below(3)))
+    15 => :call_as(
+      to,
+      FunctionId(function),
+      a,
+      List.filled_by(function - slip, _ => TypeId(Int(rng.chance(0.1)))),
+    )
     else => :return_value(a)
   }
 }

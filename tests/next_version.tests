@@ -1,5 +1,5 @@
 // Examples of versions that build on more general ones, as a user would write them.
-import multidispatch { Dispatcher, Runtime, TypeId }
+import multidispatch { Dispatcher, FunctionId, Limits, Runtime, TypeId, Value }
 
 const body = TypeId(0)
 const asteroid = TypeId(1)
@@ -58,4 +58,32 @@ test "a host that uses only the tables can ask for the next body" {
   )
 
   expect (("{tables.select_next(damage, types)}") catch e { "{e}" }) == expected
+}
+
+fn value(type_id: TypeId, payload: Int = 0) -> Value { Value { type_id, payload } }
+
+fn outcome(
+  runtime: Runtime,
+  function: FunctionId,
+  arguments: [Value],
+  limits: Limits = Limits {},
+) -> Text {
+  answer = runtime.call(function, arguments, limits) catch e { return "{e}" }
+  "{runtime.type_name(answer.type_id)} {answer.payload}"
+}
+
+test "call_as chooses by the named types, for any function, and passes the real values" {
+  var runtime = space()
+  (f, g) = (runtime.add_function("f", 1), runtime.add_function("g", 1))
+  runtime.add_version(f, [ship], [:return_value(0)])
+  runtime.add_version(f, [cruiser], [:add(0, 0, 0), :return_value(0)])
+  (named, expected) = each(
+    (cruiser, "Cruiser 16"),
+    (ship, "Cruiser 8"),
+    (shielded, "no version applies to f(Shielded)"),
+    (asteroid, "g(Body), instruction 0: an argument has the wrong type"),
+  )
+
+  runtime.add_version(g, [body], [:call_as(0, f, 0, [named]), :return_value(0)])
+  expect outcome(runtime, g, [value(cruiser, 8)]) == expected
 }

@@ -190,8 +190,9 @@ pub spec fn Setting.explains(self, machine: Machine, pause: Pause) -> Bool {
   match pause {
     :finished => machine.depth == 0 and @has_result(machine, frame.type_of(op))
     :needs_host => op.opcode is :call_host
-    :no_choice => is_dispatch(op)
-      and @routines.lookup(FunctionId(op.id()), frame.passed_types(@program.ops)) is none
+    :wrong_argument | :no_choice => is_dispatch(op)
+      and frame.callee(@routines, @program.ops) is none
+      and (pause is :wrong_argument) == frame.has_wrong_argument(@routines, @program.ops)
     :overflow | :division_by_zero => computed(
       op,
       op_at(@program.ops, machine.next + 1),

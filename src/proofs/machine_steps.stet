@@ -420,7 +420,7 @@ proof fn callee_entered(setting: Setting, before: Machine, after: Snapshot) {
     op.a == 0 or machine.held == after.payloads[op.b + 1]
   require not setting.mode.is_metered
     or machine.deadline == before.deadline - position_of(setting.program, before.next) - 1
-  require setting.routines.lookup(FunctionId(op.id()), passed) is some(entry)
+  require before.frame().callee(setting.routines, setting.program.ops) is some(entry)
     and machine.next == entry.start
     and (not setting.mode.is_brief or op.b + 1 + entry.register_count <= after.payloads.size)
   require after.callers.get(before.depth) is some(caller)
@@ -438,7 +438,7 @@ proof fn callee_entered(setting: Setting, before: Machine, after: Snapshot) {
 
   callee_can_start(setting, FunctionId(op.id()), passed)
   caller_can_wait(setting, before, after.payloads, after.types, 0)
-  if setting.routines.lookup(FunctionId(op.id()), passed) is some(entry) {
+  if before.frame().callee(setting.routines, setting.program.ops) is some(entry) {
     arguments_are_mirrored(setting, entry, frame, after.payloads, after.types, op.b + 1)
   }
 }
