@@ -32,6 +32,9 @@ pub type Instruction =
   // Like `call`, but it chooses by these types, one for each argument from the register on. Each
   // argument has to be at or under its type.
   | call_as(Register, FunctionId, Register, List<TypeId>)
+  // Calls the next version after the running one. Each argument has to be at or under the running
+  // version's type.
+  | call_next(Register, Register, u8)
   // Like `call`, but it passes an operation's number and the arguments to the host.
   | call_host(Register, u32, Register, u8)
   | return_value(Register)
@@ -44,7 +47,8 @@ internal fn Instruction.only_reads(self, is_set: fn(Size) -> Bool) -> Bool {
     :add(_, a, b) | :subtract(_, a, b) | :multiply(_, a, b) | :divide(_, a, b) =>
       is_set(a) and is_set(b)
     :jump_if_less(a, b, _) | :jump_if_equal(a, b, _) => is_set(a) and is_set(b)
-    :call(_, _, first, count) | :call_host(_, _, first, count) => are_set(first, count, is_set)
+    :call(_, _, first, count) | :call_next(_, first, count) | :call_host(_, _, first, count) =>
+      are_set(first, count, is_set)
     :call_as(_, _, first, types) => are_set(first, types.size, is_set)
   }
 }
@@ -61,7 +65,8 @@ internal fn Instruction.writes(self) -> Register? {
   match self {
     :load(to, _) | :move(to, _) | :retype(to, _, _) => to
     :add(to, _, _) | :subtract(to, _, _) | :multiply(to, _, _) | :divide(to, _, _) => to
-    :call(to, _, _, _) | :call_as(to, _, _, _) | :call_host(to, _, _, _) => to
+    :call(to, _, _, _) | :call_as(to, _, _, _) | :call_next(to, _, _) | :call_host(to, _, _, _) =>
+      to
     :jump(_) | :jump_if_less(_, _, _) | :jump_if_equal(_, _, _) | :return_value(_) => none
   }
 }

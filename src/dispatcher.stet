@@ -678,6 +678,47 @@ internal spec fn Dispatcher.lookup(self, function: FunctionId, types: [TypeId]) 
   called.bodies.get(called.choices.answer(@map, types))
 }
 
+// Like `find`, for the next version.
+internal inline fn Dispatcher.find_next<Body: Owned, Argument>(
+  self,
+  function: FunctionId,
+  arguments: [Argument],
+  type_of: pure fn(Argument) -> TypeId,
+) -> read Body? {
+  from self
+
+  spec types = arguments.map(type_of)
+
+  proved require @can_call(function, types)
+
+  claim never panics
+  claim if result is some(body) {
+    @lookup_next(function, types) is some(own) and identical(own, body)
+  } else {
+    @lookup_next(function, types) is none
+  }
+
+  called = @function(function)
+  [next] = called.choices.nearest_above(@hierarchy, @map, arguments.map(type_of)) else return none
+  called.bodies[next]
+}
+
+// The body of the version that the rules put next, if there is one.
+internal spec fn Dispatcher.lookup_next(self, function: FunctionId, types: [TypeId]) -> Body? {
+  opaque
+
+  claim if result is some(body) {
+    @is_chosen(function, types, body, is_next: true)
+  } else {
+    not @overloads(function).has_choice(types, is_next: true)
+  }
+
+  called = try @functions.get(Int(function))
+  next = try range_list(0, called.bodies.size)
+    .find_where(version => @overloads(function).is_choice(version, types, is_next: true))
+  called.bodies.get(next)
+}
+
 // Most functions' cells and bodies are small, so they can be on their way while the groups are
 // read.
 internal inline fn Dispatcher.prefetch(self, function: FunctionId) {

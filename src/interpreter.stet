@@ -356,7 +356,7 @@ inline fn Image.handle<E>(
     }
 
     prove sought == machine.frame().sought_types(@program.ops)
-    @routines.explain(FunctionId(op.id()), sought, is_next: false)
+    @routines.explain(FunctionId(op.id()), sought, is_next: op.opcode is :call_next)
   }
 
   if not has_host { fail @trap(machine, :unknown_operation) }

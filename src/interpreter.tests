@@ -7,8 +7,10 @@ import ./model { Model, ids, random_model }
 import ./runtime { Code, Runtime }
 import ./verifier { BadCode }
 
-// `no_choice` has the call's types and the rivals'.
-type Stop = no_choice(List<TypeId>, List<List<TypeId>>) | trapped(List<TypeId>, Int, TrapReason)
+// `no_choice` has the call's types, the rivals', and whether it was for the next version.
+type Stop =
+  | no_choice(List<TypeId>, List<List<TypeId>>, Bool)
+  | trapped(List<TypeId>, Int, TrapReason)
 
 // Function n takes n arguments.
 type Plain {
@@ -18,10 +20,16 @@ type Plain {
   max_steps: Size = 60,
 }
 
-fn Plain.choose(self, function: FunctionId, types: [TypeId]) -> List<TypeId> {
-  signatures = @functions[Int(function)].keys()
+fn Plain.choose(
+  self,
+  function: FunctionId,
+  types: [TypeId],
+  is_next: Bool = false,
+) -> List<TypeId> {
+  signatures =
+    @functions[Int(function)].keys().filter(signature => not is_next or signature != types)
   @world.choice(signatures, types)
-    else fail Stop.no_choice(types, @world.unbeaten(signatures, types))
+    else fail Stop.no_choice(types, @world.unbeaten(signatures, types), is_next)
 }
 
 fn Plain.plain_call(
@@ -77,6 +85,16 @@ fn Plain.plain_call(
         chosen = @choose(called, types)
         registers[to] = @plain_call(called, chosen, passed, depth + 1, edit steps, edit host)
       }
+      :call_next(to, first, count) => {
+        if depth == @max_frames { fail Stop.trapped(signature, at, :too_many_frames) }
+        passed = List.filled_by(count, offset => registers[Int(first) + offset])
+        if not @world.is_as_specific(types_in(passed), signature) {
+          fail Stop.trapped(signature, at, :wrong_argument)
+        }
+
+        chosen = @choose(function, signature, is_next: true)
+        registers[to] = @plain_call(function, chosen, passed, depth + 1, edit steps, edit host)
+      }
       :call_host(to, operation, first, count) => {
         passed = List.filled_by(count, offset => registers[Int(first) + offset])
         registers[to] =
@@ -116,12 +134,12 @@ fn random_value(edit rng: Rng, type_id: TypeId) -> Value {
 }
 
 // Its ids, target and count of arguments are sometimes wrong, for the verifier to refuse.
-fn Plain.random_instruction(self, edit rng: Rng, code_size: Int) -> Instruction {
+fn Plain.random_instruction(self, edit rng: Rng, arity: Int, code_size: Int) -> Instruction {
   (to, a, b) = (u8(rng.below(4)), u8(rng.below(4)), u8(rng.below(3)))
   type_id = TypeId(rng.below(@world.parents.size + 1))
   target = u32(rng.below(code_size + 1))
   function = rng.below(@functions.size + 1)
-  match rng.below(18) {
+  match rng.below(20) {
     0 | 1 => :load(to, random_value(edit rng, type_id))
     2 => :move(to, a)
     3 => :retype(to, a, type_id)
@@ -136,6 +154,7 @@ fn Plain.random_instruction(self, edit rng: Rng, code_size: Int) -> Instruction 
     12 => :call(to, FunctionId(function), a, b)
     13 => :call_host(to, if rng.chance(0.1) { missing_operation } else { 0 }, a, b)
     14 => :call_as(to, FunctionId(function), b, @world.random_types(edit rng, function))
+    15 | 16 => :call_next(to, b / 2, u8(arity))
     else => :call(to, FunctionId(function), b, u8(function))
   }
 }
@@ -152,7 +171,7 @@ test "whatever the verifier accepts runs as it does in a plain interpreter" (see
     if plain.functions[arity].has(signature) { continue }
 
     size = rng.between(2, 7)
-    var code = List.filled_by(size, _ => plain.random_instruction(edit rng, size))
+    var code = List.filled_by(size, _ => plain.random_instruction(edit rng, arity, size))
     if rng.chance(0.9) { code[size - 1] = :return_value(u8(rng.below(4))) }
     machine.add_version(functions[arity], signature, code) catch BadCode(_) { continue }
     plain.functions[arity][signature] = code
@@ -202,9 +221,9 @@ fn outcome(
   ) catch e {
     ending = match e {
       Trap(trap) => "{Stop.trapped(trap.version.types, trap.at, trap.reason)}"
-      NoVersion { call, is_next: false } => "{Stop.no_choice(call.types, [])}"
-      Ambiguous { call, rivals, is_next: false } =>
-        "{Stop.no_choice(call.types, rivals.map(rival => copy rival.types))}"
+      NoVersion { call, is_next } => "{Stop.no_choice(call.types, [], is_next)}"
+      Ambiguous { call, rivals, is_next } =>
+        "{Stop.no_choice(call.types, rivals.map(rival => copy rival.types), is_next)}"
       else => "{e}"
     }
 
@@ -257,6 +276,8 @@ fn tame_code(edit rng: Rng, arity: Int) -> Code {
       17 => :jump_if_equal(a, b, target)
       else => if count == 5 or rng.chance(0.2) {
         :call_host(to, known_operation(edit rng), first, u8(count))
+      } else if rng.chance(0.1) {
+        :call_next(to, if rng.chance(0.8) { 0 } else { u8(low) }, u8(arity))
       } else if rng.chance(0.2) {
         // Most of the types are the root, so that the arguments often fit.
         types = List.filled_by(count, _ => TypeId(if rng.chance(0.8) { 0 } else { rng.below(4) }))

@@ -43,7 +43,7 @@ pub fn lower(routine: Routine) -> List<Step> {
       lowering.emit(:join)
     }
 
-    lowering.add(instruction)
+    lowering.add(instruction, routine)
     falls_through = instruction.falls_through()
     if instruction.target() is some(target) and not starts_loop[target] {
       if edit arriving[target] is some(shared) {
@@ -57,7 +57,7 @@ pub fn lower(routine: Routine) -> List<Step> {
   lowering.steps
 }
 
-fn Lowering.add(edit self, instruction: Instruction) {
+fn Lowering.add(edit self, instruction: Instruction, routine: Routine) {
   match instruction {
     :load(to, value) => @set_value(to, :constant(value.payload), :constant(Int(value.type_id)))
     :move(to, source) => @set_value(to, @find(:payload, source), @find(:type_id, source))
@@ -72,6 +72,8 @@ fn Lowering.add(edit self, instruction: Instruction) {
     :call(to, function, first, count) => @call(to, :call(to, function, @sources(first, count)))
     :call_as(to, function, first, types) =>
       @call(to, :call_as(to, function, @bounded(first, types)))
+    :call_next(to, first, _) =>
+      @call(to, :call_next(to, routine.function, @bounded(first, routine.signature.types)))
     :call_host(to, operation, first, count) =>
       @call(to, :call_host(to, operation, @sources(first, count)))
     :return_value(register) => @emit(:return_value(@source(register)))

@@ -261,7 +261,7 @@ inline fn Machine.run_frame(
         @enter(mode, routines, program, 3, edit payloads, edit types, edit callers, edit sites)
         return none
       }
-      :call | :call_as => {
+      :call | :call_as | :call_next => {
         @enter(mode, routines, program, 0, edit payloads, edit types, edit callers, edit sites)
         return none
       }
@@ -475,7 +475,12 @@ fn find_named(routines: Dispatcher<Entry>, call: Op, arguments: [Op], passed: [T
     if not routines.is_subtype(id, arguments[at].type_id()) { fail Pause.wrong_argument }
   }
 
-  routines.find(FunctionId(call.id()), arguments, op => op.type_id()) else fail Pause.no_choice
+  function = FunctionId(call.id())
+  if call.opcode is :call_next {
+    routines.find_next(function, arguments, op => op.type_id()) else fail Pause.no_choice
+  } else {
+    routines.find(function, arguments, op => op.type_id()) else fail Pause.no_choice
+  }
 }
 
 // A loop here wouldn't be unrolled.

@@ -67,7 +67,7 @@ pub spec fn Trace.ties(self, tie: Ambiguous) -> Bool {
   op.opcode.calls()
     and op.opcode is not :call_host
     and tie.call.types == frame.sought_types(@start.ops)
-    and @start.routines.is_tie(FunctionId(op.id()), tie, is_next: false)
+    and @start.routines.is_tie(FunctionId(op.id()), tie, is_next: op.opcode is :call_next)
 }
 
 // If the op ends the host's call, or makes it fail, the state stays as it is.
@@ -196,7 +196,13 @@ pub spec fn Frame.has_wrong_argument(self, routines: Dispatcher<Entry>, ops: [Op
 // The version that a call enters, or none if it fails.
 pub spec fn Frame.callee(self, routines: Dispatcher<Entry>, ops: [Op]) -> Entry? {
   if @has_wrong_argument(routines, ops) { return none }
-  routines.lookup(FunctionId(op_at(ops, @next).id()), @sought_types(ops))
+
+  op = op_at(ops, @next)
+  if op.opcode is :call_next {
+    routines.lookup_next(FunctionId(op.id()), @sought_types(ops))
+  } else {
+    routines.lookup(FunctionId(op.id()), @sought_types(ops))
+  }
 }
 
 pub spec fn Frame.passed(self, ops: [Op]) -> [Value] {

@@ -44,8 +44,9 @@ pub type Opcode =
   | call_3
   | call
   | call_host
-  // This chooses by the types in its arguments' constants.
+  // These choose by the types in their arguments' constants.
   | call_as
+  | call_next
   // The payload is in register a. The type is in register b, or with `as` it's the constant.
   | return_value
   | return_held
@@ -99,11 +100,11 @@ pub fn Opcode.jumps(self) -> Bool {
 }
 
 pub fn Opcode.calls(self) -> Bool {
-  self is :call_1 | :call_2 | :call_3 | :call | :call_host | :call_as
+  self is :call_1 | :call_2 | :call_3 | :call | :call_host | :call_as | :call_next
 }
 
 // Its last `a` parts have the types to choose by.
-pub fn Opcode.has_signature(self) -> Bool { self is :call_as }
+pub fn Opcode.has_signature(self) -> Bool { self is :call_as | :call_next }
 
 pub fn Opcode.ends_call(self) -> Bool { self is :return_value | :return_held | :return_as }
 

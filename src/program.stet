@@ -98,6 +98,7 @@ fn Assembler.add(edit self, action: Action) {
       @jump(Op { opcode: :jump_if_equal, a, b }, 0, target)
     :call(to, function, sources) => @call(call_opcode(sources.size), to, u32(function), sources)
     :call_as(to, function, arguments) => @call_bounded(:call_as, to, function, arguments)
+    :call_next(to, function, arguments) => @call_bounded(:call_next, to, function, arguments)
     :call_host(to, operation, sources) => @call(:call_host, to, operation, sources)
     :return_value(source) => {
       @emit(

@@ -36,7 +36,7 @@ fn Live.step_back(edit self, step: Step, edit at_target: [Live]) -> Bool {
     :set_type(to, _) if not @types.has(to) => return false
     :set_payload(to, _) | :compute(to, _, _, _) => @payloads.remove(to)
     :set_type(to, _) => @types.remove(to)
-    :call(to, _, _) | :call_as(to, _, _) | :call_host(to, _, _) => {
+    :call(to, _, _) | :call_as(to, _, _) | :call_next(to, _, _) | :call_host(to, _, _) => {
       @payloads.remove(to)
       @types.remove(to)
     }
@@ -64,7 +64,7 @@ fn Live.add_reads(edit self, action: Action) {
     :call(_, _, sources) | :call_host(_, _, sources) => for source in sources {
       @add_source(source)
     }
-    :call_as(_, _, arguments) => for argument in arguments {
+    :call_as(_, _, arguments) | :call_next(_, _, arguments) => for argument in arguments {
       @payloads.add(argument.payload)
       @types.add(argument.type_id)
     }

@@ -81,7 +81,7 @@ pub fn Runtime.add_versions(edit self, function: FunctionId, versions: [Version<
       and every done, routine in verified { routine.signature.types == versions[done].signature }
 
     signature = @image.routines.describe(function, version.signature)
-    verified.push(verify(@image.routines, signature, version.body))
+    verified.push(verify(@image.routines, function, signature, version.body))
   }
 
   prove verified.map(routine => routine.signature.types) == signatures_of(versions)

@@ -11,5 +11,5 @@ pub fn routine(code: [Instruction]) -> Routine {
   var known = Dispatcher<Routine>.new()
   id = known.add_type("Number")
   function = known.add_function("f", 2)
-  verify(known, known.describe(function, [id, id]), code)
+  verify(known, function, known.describe(function, [id, id]), code)
 }

@@ -28,6 +28,8 @@ pub type Action =
   | branch(Comparison, Register, Operand, Target)
   | call(Register, FunctionId, List<Source>)
   | call_as(Register, FunctionId, List<Bounded>)
+  // The bounds are the running version's types.
+  | call_next(Register, FunctionId, List<Bounded>)
   | call_host(Register, u32, List<Source>)
   | return_value(Source)
   // Jumps to the step's instruction arrive here. Only a loop is reached from later code.

@@ -1,6 +1,6 @@
 // Checks bytecode once, as it's added, so that the interpreter can trust it.
 import ./bytecode { Instruction }
-import ./dispatcher { Dispatcher }
+import ./dispatcher { Dispatcher, FunctionId }
 import ./failures { Signature }
 import ./register_set { RegisterSet }
 
@@ -10,6 +10,7 @@ pub type Routine {
   // An instruction that no path reaches may read any register.
   pub readonly is_reached: List<Bool>,
   pub readonly register_count: Size,
+  pub readonly function: FunctionId,
   pub readonly signature: Signature,
 }
   claim @code.size > 0 and not @code[@code.size - 1].falls_through()
@@ -39,6 +40,7 @@ BadCode is Shown {
 
 pub fn verify<Body: Owned>(
   known: Dispatcher<Body>,
+  function: FunctionId,
   version: Signature,
   code: [Instruction],
 ) -> Routine {
@@ -49,7 +51,7 @@ pub fn verify<Body: Owned>(
 
   var register_count = version.types.size
   for at, instruction in code {
-    if operand_flaw(known, instruction, code.size) is some(flaw) {
+    if operand_flaw(known, instruction, version.types.size, code.size) is some(flaw) {
       fail BadCode { version, at, flaw }
     }
 
@@ -65,7 +67,7 @@ pub fn verify<Body: Owned>(
   }
 
   is_reached = written_before.map(written => written is not none)
-  Routine { code, is_reached, register_count, signature: version }
+  Routine { code, is_reached, register_count, function, signature: version }
 }
 
 fn is_set(number: Size, arity: Size, written: RegisterSet) -> Bool {
@@ -75,6 +77,7 @@ fn is_set(number: Size, arity: Size, written: RegisterSet) -> Bool {
 fn operand_flaw<Body: Owned>(
   known: Dispatcher<Body>,
   instruction: Instruction,
+  arity: Size,
   code_size: Size,
 ) -> Flaw? {
   if instruction.target() is some(target) and target >= code_size { return :bad_jump }
@@ -86,6 +89,7 @@ fn operand_flaw<Body: Owned>(
     :call(_, function, _, count) if known.arity(function) != count => :wrong_arity
     :call_as(_, function, _, types) if known.arity(function) != types.size => :wrong_arity
     :call_as(_, _, _, types) if not types.all(id => known.has_type(id)) => :unknown_type
+    :call_next(_, _, count) if count != arity => :wrong_arity
     else => none
   }
 }

@@ -9,7 +9,7 @@ fn checked(code: [Instruction]) -> Routine {
   var known = Dispatcher<Routine>.new()
   number = known.add_type("Number")
   function = known.add_function("f", 1)
-  verify(known, known.describe(function, [number]), code)
+  verify(known, function, known.describe(function, [number]), code)
 }
 
 fn flaw_in(code: [Instruction]) -> (Int, Flaw)? {
@@ -88,11 +88,13 @@ fn effect_of(instruction: Instruction, at: Int) -> Effect {
       reads: [a, b],
       next: [at + 1, target],
     }
-    :call(to, _, first, count) | :call_host(to, _, first, count) => Effect {
-      reads: List.filled_by(count, offset => Int(first) + offset),
-      writes: to,
-      next,
-    }
+    :call(to, _, first, count)
+      | :call_next(to, first, count)
+      | :call_host(to, _, first, count) => Effect {
+        reads: List.filled_by(count, offset => Int(first) + offset),
+        writes: to,
+        next,
+      }
     :call_as(to, _, first, types) => Effect {
       reads: List.filled_by(types.size, offset => Int(first) + offset),
       writes: to,
@@ -132,6 +134,7 @@ fn all_flaws(code: [Instruction], arity: Int) -> List<(Int, Flaw)> {
       :call_as(_, function, _, _) if Int(function) > 2 => :unknown_function
       :call_as(_, function, _, types) if Int(function) != types.size => :wrong_arity
       :call_as(_, _, _, types) if types.any(id => Int(id) > 0) => :unknown_type
+      :call_next(_, _, count) if count != arity => :wrong_arity
       else => continue
     }
 
@@ -151,7 +154,7 @@ fn random_instruction(edit rng: Rng, registers: [u8], code_size: Int) -> Instruc
   (to, a, b) = (picked[0], picked[1], picked[2])
   slip = Int(rng.chance(0.1))
   (target, function) = (u32(rng.below(code_size) + slip), rng.below(3) + slip)
-  match rng.below(17) {
+  match rng.below(18) {
     0..=3 => :load(to, Value { type_id: TypeId(slip), payload: rng.below(3) })
     4 => :move(to, a)
     5 => :retype(to, a, TypeId(slip))
@@ -170,6 +173,7 @@ fn random_instruction(edit rng: Rng, registers: [u8], code_size: Int) -> Instruc
       a,
       List.filled_by(function - slip, _ => TypeId(Int(rng.chance(0.1)))),
     )
+    16 => :call_next(to, a, u8(function))
     else => :return_value(a)
   }
 }

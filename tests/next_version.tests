@@ -1,5 +1,7 @@
 // Examples of versions that build on more general ones, as a user would write them.
-import multidispatch { Dispatcher, FunctionId, Limits, Runtime, TypeId, Value }
+import multidispatch {
+  Code, Dispatcher, FunctionId, Instruction, Limits, Runtime, Trap, TypeId, Value, Version,
+}
 
 const body = TypeId(0)
 const asteroid = TypeId(1)
@@ -86,4 +88,162 @@ test "call_as chooses by the named types, for any function, and passes the real 
 
   runtime.add_version(g, [body], [:call_as(0, f, 0, [named]), :return_value(0)])
   expect outcome(runtime, g, [value(cruiser, 8)]) == expected
+}
+
+fn returning(payload: Int) -> Code { [:load(0, value(number, payload)), :return_value(0)] }
+
+// Returns ten times the next version's result, plus the digit.
+fn appending(digit: Int) -> Code {
+  [
+    :call_next(2, 0, 2),
+    :load(3, value(number, 10)),
+    :multiply(2, 2, 3),
+    :load(3, value(number, digit)),
+    :add(2, 2, 3),
+    :return_value(2),
+  ]
+}
+
+const chain: List<Version<Code>> = [
+  Version { signature: [body, body], body: returning(1) },
+  Version { signature: [ship, body], body: appending(2) },
+  Version { signature: [ship, asteroid], body: appending(3) },
+]
+
+const pass_on: Code = [:call_next(0, 0, 1), :return_value(0)]
+
+test "a chain runs from the most specific version on, however it was added" {
+  var runtime = space()
+  damage = runtime.add_function("damage", 2)
+  order = each([0, 1, 2], [0, 2, 1], [1, 0, 2], [1, 2, 0], [2, 0, 1], [2, 1, 0])
+  for batch in order.chunks(each(1, 2, 3)) {
+    runtime.add_versions(damage, batch.map(at => copy chain[at]))
+  }
+
+  expect outcome(runtime, damage, [value(ship), value(asteroid)]) == "Number 123"
+  expect outcome(runtime, damage, [value(cruiser), value(asteroid)]) == "Number 123"
+  expect outcome(runtime, damage, [value(ship), value(ship)]) == "Number 12"
+}
+
+test "a version that's added in between takes its turn at once" {
+  var runtime = space()
+  damage = runtime.add_function("damage", 2)
+  runtime.add_versions(damage, [chain[0], chain[2]])
+  expect outcome(runtime, damage, [value(ship), value(asteroid)]) == "Number 13"
+
+  runtime.add_versions(damage, [chain[1]])
+  expect outcome(runtime, damage, [value(ship), value(asteroid)]) == "Number 123"
+}
+
+test "call_next keeps its argument's type, and takes one step and one frame" {
+  var runtime = space()
+  f = runtime.add_function("f", 1)
+  runtime.add_version(f, [body], [:return_value(0)])
+  runtime.add_version(f, [ship], pass_on)
+  (limits, expected) = each(
+    (Limits {}, "Cruiser 8"),
+    (Limits { max_steps: 3, max_frames: 2 }, "Cruiser 8"),
+    (
+      Limits { max_steps: 2 },
+      "f(Ship), instruction 1: the code has run for max_steps instructions",
+    ),
+    (Limits { max_frames: 1 }, "f(Ship), instruction 0: the call would exceed max_frames"),
+  )
+
+  expect outcome(runtime, f, [value(cruiser, 8)], limits) == expected
+}
+
+// Runs this code as the version that settles a tie.
+fn settle_with(code: [Instruction]) -> Text {
+  var runtime = space()
+  damage = runtime.add_function("damage", 2)
+  runtime.add_versions(damage, chain)
+  runtime.add_version(damage, [shielded, body], returning(5))
+  runtime.add_version(damage, [cruiser, asteroid], code)
+  outcome(runtime, damage, [value(cruiser), value(asteroid)])
+}
+
+const tie_for_next = "the version after damage(Cruiser, Asteroid) is ambiguous between "
+  + "damage(Ship, Asteroid) and damage(Shielded, Body)"
+
+expect settle_with([:call_next(0, 0, 2), :return_value(0)]) == tie_for_next
+
+test "a version that settles a tie can hand over to one of the rivals" {
+  (types, expected) = each(
+    ([ship, asteroid], "Number 123"),
+    ([shielded, asteroid], "Number 5"),
+    (
+      [cruiser, body],
+      "damage(Cruiser, Body) is ambiguous between damage(Ship, Body) and damage(Shielded, Body)",
+    ),
+    ([ship, ship], "damage(Cruiser, Asteroid), instruction 0: an argument has the wrong type"),
+  )
+
+  expect settle_with([:call_as(0, FunctionId(0), 0, types.list()), :return_value(0)]) == expected
+}
+
+test "call_next may pass other arguments, if the running version would accept them" {
+  var runtime = space()
+  f = runtime.add_function("f", 1)
+  trap = "f(Ship), instruction 1: an argument has the wrong type"
+  (loaded, has_next, expected) =
+    each((cruiser, true, "Cruiser 4"), (asteroid, true, trap), (asteroid, false, trap))
+  if has_next { runtime.add_version(f, [body], [:return_value(0)]) }
+  runtime.add_version(
+    f,
+    [ship],
+    [:load(1, value(loaded, 4)), :call_next(0, 1, 1), :return_value(0)],
+  )
+  expect outcome(runtime, f, [value(ship, 8)]) == expected
+}
+
+test "a limit comes before a wrong argument" {
+  var runtime = space()
+  f = runtime.add_function("f", 1)
+  call = each(Instruction.call_next(0, 0, 1), :call_as(0, f, 0, [shielded]))
+  runtime.add_version(f, [ship], [:load(0, value(asteroid)), call, :return_value(0)])
+  expect runtime.call(f, [value(ship)], Limits { max_steps: 1, max_frames: 1 }) fails Trap {
+    reason: :too_many_steps,
+    at: 1,
+    ..,
+  }
+
+  expect runtime.call(f, [value(ship)], Limits { max_frames: 1 }) fails Trap {
+    reason: :too_many_frames,
+    at: 1,
+    ..,
+  }
+}
+
+test "a missing next version may come later" {
+  var runtime = space()
+  f = runtime.add_function("f", 1)
+  runtime.add_version(f, [ship], pass_on)
+  expect outcome(runtime, f, [value(cruiser, 8)]) == "no version comes after f(Ship)"
+
+  runtime.add_version(f, [body], [:return_value(0)])
+  expect outcome(runtime, f, [value(cruiser, 8)]) == "Cruiser 8"
+}
+
+test "a wrong count or an unset register is refused, and changes nothing" {
+  var runtime = space(), message = ""
+  damage = runtime.add_function("damage", 2)
+  (first, flaw) = each(
+    (Instruction.call_next(0, 0, 1), "the function takes another number of arguments"),
+    (:call_as(0, damage, 0, [ship]), "the function takes another number of arguments"),
+    (:call_next(0, 1, 2), "a register may be read before it's set"),
+  )
+
+  runtime.add_version(
+    damage,
+    [ship, body],
+    [first, :return_value(0)],
+  ) catch multidispatch.BadCode(bad) {
+    message = "{bad}"
+  }
+
+  expect message == "damage(Ship, Body), instruction 0: {flaw}"
+  expect runtime.group_counts(damage) == [1, 1]
+  expect outcome(runtime, damage, [value(ship), value(body)])
+    == "no version applies to damage(Ship, Body)"
 }
