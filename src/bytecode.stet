@@ -27,6 +27,8 @@ pub type Instruction =
   // These compare payloads, and ignore types.
   | jump_if_less(Register, Register, Target)
   | jump_if_equal(Register, Register, Target)
+  // Jumps if no version is more general than the running one.
+  | jump_if_no_next(Target)
   // The arguments are in consecutive registers, which are given as the first and a count.
   | call(Register, FunctionId, Register, u8)
   // Like `call`, but it chooses by these types, one for each argument from the register on. Each
@@ -42,7 +44,7 @@ pub type Instruction =
 // A call's arguments can run past the last register, so these aren't Registers.
 internal fn Instruction.only_reads(self, is_set: fn(Size) -> Bool) -> Bool {
   match self {
-    :load(_, _) | :jump(_) => true
+    :load(_, _) | :jump(_) | :jump_if_no_next(_) => true
     :move(_, source) | :retype(_, source, _) | :return_value(source) => is_set(source)
     :add(_, a, b) | :subtract(_, a, b) | :multiply(_, a, b) | :divide(_, a, b) =>
       is_set(a) and is_set(b)
@@ -67,7 +69,8 @@ internal fn Instruction.writes(self) -> Register? {
     :add(to, _, _) | :subtract(to, _, _) | :multiply(to, _, _) | :divide(to, _, _) => to
     :call(to, _, _, _) | :call_as(to, _, _, _) | :call_next(to, _, _) | :call_host(to, _, _, _) =>
       to
-    :jump(_) | :jump_if_less(_, _, _) | :jump_if_equal(_, _, _) | :return_value(_) => none
+    :jump(_) | :jump_if_less(_, _, _) | :jump_if_equal(_, _, _) | :jump_if_no_next(_) => none
+    :return_value(_) => none
   }
 }
 
@@ -79,6 +82,7 @@ internal fn Instruction.registers_needed(self) -> Size {
 internal fn Instruction.target(self) -> Target? {
   match self {
     :jump(target) | :jump_if_less(_, _, target) | :jump_if_equal(_, _, target) => target
+    :jump_if_no_next(target) => target
     else => none
   }
 }

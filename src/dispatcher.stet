@@ -703,6 +703,23 @@ internal inline fn Dispatcher.find_next<Body: Owned, Argument>(
   called.bodies[next]
 }
 
+// Whether any version is more general than these types.
+internal inline fn Dispatcher.has_more_general<Body: Owned, Argument>(
+  self,
+  function: FunctionId,
+  arguments: [Argument],
+  type_of: pure fn(Argument) -> TypeId,
+) -> Bool {
+  spec types = arguments.map(type_of)
+
+  proved require @can_call(function, types)
+
+  claim never panics
+  claim result == @overloads(function).any_applies(types, is_next: true)
+
+  not @function(function).choices.nearest_above(@hierarchy, @map, arguments.map(type_of)).is_empty()
+}
+
 // The body of the version that the rules put next, if there is one.
 internal spec fn Dispatcher.lookup_next(self, function: FunctionId, types: [TypeId]) -> Body? {
   opaque

@@ -2,6 +2,7 @@
 // by the model, starts every call with empty registers, and panics if it reads one.
 import random { Rng }
 import ./bytecode { Instruction }
+import ./dispatcher { Version }
 import ./failures { Ambiguous, NoVersion }
 import ./model { Model, ids, random_model }
 import ./runtime { Code, Runtime }
@@ -63,6 +64,11 @@ fn Plain.plain_call(
         registers[to] = Value { ..registers[a], payload }
       }
       :jump(target) => next = target
+      :jump_if_no_next(target) => if versions.all(
+        (other, _) => other == signature or not @world.is_as_specific(signature, other)
+      ) {
+        next = target
+      }
       :jump_if_less(a, b, target) => if registers[a].payload < registers[b].payload {
         next = target
       }
@@ -139,7 +145,7 @@ fn Plain.random_instruction(self, edit rng: Rng, arity: Int, code_size: Int) -> 
   type_id = TypeId(rng.below(@world.parents.size + 1))
   target = u32(rng.below(code_size + 1))
   function = rng.below(@functions.size + 1)
-  match rng.below(20) {
+  match rng.below(21) {
     0 | 1 => :load(to, random_value(edit rng, type_id))
     2 => :move(to, a)
     3 => :retype(to, a, type_id)
@@ -155,6 +161,7 @@ fn Plain.random_instruction(self, edit rng: Rng, arity: Int, code_size: Int) -> 
     13 => :call_host(to, if rng.chance(0.1) { missing_operation } else { 0 }, a, b)
     14 => :call_as(to, FunctionId(function), b, @world.random_types(edit rng, function))
     15 | 16 => :call_next(to, b / 2, u8(arity))
+    17 => :jump_if_no_next(target)
     else => :call(to, FunctionId(function), b, u8(function))
   }
 }
@@ -273,7 +280,7 @@ fn tame_code(edit rng: Rng, arity: Int) -> Code {
       13 => :divide(to, a, b)
       14 => if rng.chance(0.5) { :jump(target) } else { :return_value(a) }
       15 | 16 => :jump_if_less(a, b, target)
-      17 => :jump_if_equal(a, b, target)
+      17 => if rng.chance(0.3) { :jump_if_no_next(target) } else { :jump_if_equal(a, b, target) }
       else => if count == 5 or rng.chance(0.2) {
         :call_host(to, known_operation(edit rng), first, u8(count))
       } else if rng.chance(0.1) {
@@ -326,6 +333,67 @@ test "longer programs run as they do in a plain interpreter, under any limits" (
     arguments = List.filled_by(4, _ => tame_value(edit rng))
     plain.expect_same(runtime, functions[arity], arguments[..arity])
     plain.expect_same(runtime, warmed[arity], arguments)
+  }
+}
+
+// It shows the host its number and its arguments, may change one, and then hands over.
+fn Model.layered_code(self, edit rng: Rng, signature: [TypeId], number: Int) -> Code {
+  arity = u8(signature.size)
+  var code: Code = [:call_host(4, u32(number + 2), 0, arity)]
+  if rng.chance(0.2) {
+    code.push(:retype(u8(rng.below(3)), 4, @random_types(edit rng, 1)[0]))
+  }
+
+  if rng.chance(0.5) { code.push(:jump_if_no_next(u32(code.size + 2))) }
+
+  named = signature.map(id => {
+    allowed = @types().filter(top => @is_subtype(id, top) or rng.chance(0.1))
+    allowed[rng.below(allowed.size)]
+  })
+
+  code.push(match rng.below(6) {
+    0 => :add(4, 4, 4)
+    1 | 2 => :call_as(4, FunctionId(arity), 0, named)
+    else => :call_next(4, 0, arity)
+  })
+
+  code + [:return_value(4)]
+}
+
+test "versions hand over as they do in a plain interpreter, as types and versions are added" (
+  seed: u32,
+) {
+  var rng = random.new(seed), runtime = Runtime()
+  var plain = Plain { world: Model {}, functions: List.filled(4, Map()), max_frames: 8 }
+  functions = List.filled_by(4, arity => runtime.add_function("f", u8(arity)))
+  for round in 0..40 {
+    // The host's answers need two types from the start.
+    while plain.world.parents.size < 2 + round / 6 {
+      parents = plain.world.random_parents(edit rng)
+      _ = runtime.add_type("T", parents)
+      plain.world.parents.push(parents)
+    }
+
+    arity = [0, 1, 1, 2, 2, 2, 2, 3][rng.below(8)]
+    var batch = List<Version<Code>>()
+    for at in 0..[1, 1, 1, 4][rng.below(4)] {
+      signature = plain.world.random_types(edit rng, arity)
+      if plain.functions[arity].has(signature) { continue }
+
+      body = plain.world.layered_code(edit rng, signature, 4 * round + at)
+      plain.functions[arity][signature] = body
+      batch.push(Version { signature, body })
+    }
+
+    runtime.add_versions(functions[arity], batch)
+    others = List.filled_by(4, _ => plain.world.random_types(edit rng, arity))
+    for types in plain.functions[arity].keys() + others {
+      plain.expect_same(runtime, functions[arity], types.map(id => random_value(edit rng, id)))
+    }
+  }
+
+  for pair in plain.world.every_call(2) {
+    expect runtime.is_subtype(pair[0], pair[1]) == plain.world.is_subtype(pair[0], pair[1])
   }
 }
 

@@ -69,6 +69,8 @@ fn Lowering.add(edit self, instruction: Instruction, routine: Routine) {
     :jump(target) => @emit(:jump(target))
     :jump_if_less(a, b, target) => @branch(:less, :greater, a, b, target)
     :jump_if_equal(a, b, target) => @branch(:equal, :equal, a, b, target)
+    :jump_if_no_next(target) =>
+      @emit(:jump_if_no_next(routine.function, routine.signature.types, target))
     :call(to, function, first, count) => @call(to, :call(to, function, @sources(first, count)))
     :call_as(to, function, first, types) =>
       @call(to, :call_as(to, function, @bounded(first, types)))

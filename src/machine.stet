@@ -249,6 +249,8 @@ inline fn Machine.run_frame(
         @jump_if(mode, program, payloads[code[@next].a] > code[@next + 1].constant)
       :jump_if_equal_constant =>
         @jump_if(mode, program, payloads[code[@next].a] == code[@next + 1].constant)
+      :jump_if_no_next =>
+        @jump_if(mode, program, lacks_next(routines, code, @next), 2 + i32(code[@next].a))
       :call_1 => {
         @enter(mode, routines, program, 1, edit payloads, edit types, edit callers, edit sites)
         return none
@@ -287,8 +289,8 @@ inline fn Machine.check_steps(self, mode: Mode, program: Program) {
   if mode.is_metered and program.positions[@next] >= @deadline { fail Pause.out_of_steps }
 }
 
-inline fn Machine.jump_if(edit self, mode: Mode, program: Program, is_met: Bool) {
-  proved require @can_jump(mode, program)
+inline fn Machine.jump_if(edit self, mode: Mode, program: Program, is_met: Bool, length: i32 = 2) {
+  proved require @can_jump(mode, program) and length == program.ops[@next].length()
 
   claim never panics
   claim if fails pause {
@@ -302,7 +304,12 @@ inline fn Machine.jump_if(edit self, mode: Mode, program: Program, is_met: Bool)
     @deadline += Int(program.positions[@next + 1]) - program.positions[@next] - 1
   }
 
-  if is_met { @skip(program.ops, program.ops[@next].constant) } else { @skip(program.ops, 2) }
+  if is_met { @skip(program.ops, program.ops[@next].constant) } else { @skip(program.ops, length) }
+}
+
+fn lacks_next(routines: Dispatcher<Entry>, code: [Op], at: Int) -> Bool {
+  signature = code[at + 2..][..code[at].a]
+  not routines.has_more_general(FunctionId(code[at + 1].id()), signature, op => op.type_id())
 }
 
 fn Machine.skip(edit self, code: [Op], distance: i32) {

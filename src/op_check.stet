@@ -44,6 +44,7 @@ pub spec fn Listing.is_sound_at<Body: Owned>(self, known: Dispatcher<Body>, at: 
     and before.can_run(op)
     and has_its_ids(known, op)
     and (not op.opcode.has_signature() or @names_types(known, end - op.a, end))
+    and (op.opcode is not :jump_if_no_next or known.arity_of(FunctionId(@ops[at + 1].id())) == op.a)
     and (not op.opcode.calls()
       or (@passes(known, before, at + 1, end) and @is_no_later(end - 1, end)))
     and (not op.opcode.falls_through() or (@leads_to(before, op, end) and @is_no_later(at, end)))
@@ -207,6 +208,7 @@ fn check_op<Body: Owned>(
     return false
   }
 
+  if op.opcode is :jump_if_no_next { return takes(known, FunctionId(ops[at + 1].id()), op.a) }
   if not op.opcode.calls() { return true }
 
   for argument in at + 1..end {
@@ -221,9 +223,11 @@ fn check_ids<Body: Owned>(known: Dispatcher<Body>, op: Op) -> Bool {
 
   if op.opcode.names_type() { return known.has_type(op.type_id()) }
   if op.opcode is :call_host or not op.opcode.calls() { return true }
+  takes(known, FunctionId(op.id()), op.a)
+}
 
-  function = FunctionId(op.id())
-  known.has_function(function) and known.arity(function) == op.a
+fn takes<Body: Owned>(known: Dispatcher<Body>, function: FunctionId, count: u8) -> Bool {
+  known.has_function(function) and known.arity(function) == count
 }
 
 fn Ready.at_start(arity: u8, frame_size: u16) -> Ready {

@@ -55,3 +55,12 @@ test "the types to choose by have to exist" {
   expect passes_check([call, argument, done])
   expect not passes_check([call, Op { ..argument, constant: 1 }, done])
 }
+
+test "a jump that asks about the next version has to name a function and its types" {
+  jump = Op { opcode: :jump_if_no_next, a: 1, constant: 3 }
+  unknown = Op { ..extension, constant: 1 }
+  expect passes_check([jump, extension, extension, done])
+  expect not passes_check([jump, unknown, extension, done])
+  expect not passes_check([jump, extension, unknown, done])
+  expect not passes_check([Op { ..jump, a: 0, constant: 2 }, extension, done])
+}

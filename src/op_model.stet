@@ -95,6 +95,14 @@ pub spec fn Start.step(self, state: State, answer: Value?) -> State {
     return State { frame: resumed, callers: callers[..callers.size - 1] }
   }
 
+  if op.opcode is :jump_if_no_next {
+    jumped = Frame { ..frame, next: frame.next + op.constant }
+    return State {
+      frame: if has_no_next(@routines, @ops, frame.next) { jumped } else { moved },
+      callers,
+    }
+  }
+
   State { frame: frame.after(op, op_at(@ops, frame.next + 1)), callers }
 }
 
@@ -179,6 +187,11 @@ spec fn named_types(ops: [Op], first: Int, count: Size) -> [TypeId] {
   range_list(0, count).map(position => op_at(ops, first + position).type_id())
 }
 
+pub spec fn has_no_next(routines: Dispatcher<Entry>, ops: [Op], at: Int) -> Bool {
+  function = FunctionId(op_at(ops, at + 1).id())
+  not routines.overloads(function).any_applies(signature_at(ops, at), is_next: true)
+}
+
 // The types that a call chooses by.
 pub spec fn Frame.sought_types(self, ops: [Op]) -> [TypeId] {
   if op_at(ops, @next).opcode.has_signature() {
@@ -212,7 +225,7 @@ pub spec fn Frame.passed(self, ops: [Op]) -> [Value] {
   })
 }
 
-// This is for an op that neither calls nor returns. `extra` is the one after it.
+// This is for an op that needs nothing but its frame. `extra` is the one after it.
 pub spec fn Frame.after(self, op: Op, extra: Op) -> Frame {
   (a, b, next) = (@payload(op.a), @payload(op.b), @next + op.length())
   if op.opcode.jumps() {

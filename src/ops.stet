@@ -37,6 +37,8 @@ pub type Opcode =
   | jump_if_less_constant
   | jump_if_greater_constant
   | jump_if_equal_constant
+  // Here that op's constant is the function. Then one follows for each of its `a` types.
+  | jump_if_no_next
   // The constant is the function or the operation, a counts the arguments, and b is the caller's
   // last register. An op follows for each argument.
   | call_1
@@ -62,7 +64,7 @@ pub fn Opcode.reads_a(self) -> Bool {
   self is :copy_payload | :add | :add_constant | :subtract | :subtract_reversed | :multiply
     or self is :multiply_constant | :divide | :divide_constant | :reciprocal
     or self is :return_value | :return_as | :argument | :argument_as
-    or (@jumps() and self is not :jump)
+    or (@jumps() and self is not :jump | :jump_if_no_next)
 }
 
 pub fn Opcode.reads_b(self) -> Bool {
@@ -95,7 +97,7 @@ pub fn Opcode.writes_payload(self) -> Bool {
 pub fn Opcode.writes_type(self) -> Bool { self is :set_type | :copy_type or @calls() }
 
 pub fn Opcode.jumps(self) -> Bool {
-  self is :jump | :jump_if_less | :jump_if_equal
+  self is :jump | :jump_if_less | :jump_if_equal | :jump_if_no_next
     or self is :jump_if_less_constant | :jump_if_greater_constant | :jump_if_equal_constant
 }
 
@@ -104,7 +106,7 @@ pub fn Opcode.calls(self) -> Bool {
 }
 
 // Its last `a` parts have the types to choose by.
-pub fn Opcode.has_signature(self) -> Bool { self is :call_as | :call_next }
+pub fn Opcode.has_signature(self) -> Bool { self is :call_as | :call_next | :jump_if_no_next }
 
 pub fn Opcode.ends_call(self) -> Bool { self is :return_value | :return_held | :return_as }
 
@@ -126,6 +128,7 @@ pub fn Op.type_id(self) -> TypeId { TypeId(@id()) }
 // How many ops it takes up, with those that follow it.
 pub fn Op.length(self) -> Size {
   if @opcode.calls() { return 1 + Int(@a) }
+  if @opcode is :jump_if_no_next { return 2 + Int(@a) }
   if @opcode.jumps() or @opcode is :set_wide_payload | :reciprocal | :reciprocal_held {
     2
   } else {

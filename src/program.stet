@@ -96,6 +96,12 @@ fn Assembler.add(edit self, action: Action) {
       @jump(Op { opcode: :jump_if_less, a, b }, 0, target)
     :branch(:equal, a, :register(b), target) =>
       @jump(Op { opcode: :jump_if_equal, a, b }, 0, target)
+    :jump_if_no_next(function, signature, target) => {
+      @jump(Op { opcode: :jump_if_no_next, a: u8(signature.size) }, i32.wrap(u32(function)), target)
+      for id in signature {
+        @emit(Op { opcode: :extension, constant: i32.wrap(Int(id)) })
+      }
+    }
     :call(to, function, sources) => @call(call_opcode(sources.size), to, u32(function), sources)
     :call_as(to, function, arguments) => @call_bounded(:call_as, to, function, arguments)
     :call_next(to, function, arguments) => @call_bounded(:call_next, to, function, arguments)

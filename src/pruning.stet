@@ -41,7 +41,7 @@ fn Live.step_back(edit self, step: Step, edit at_target: [Live]) -> Bool {
       @types.remove(to)
     }
     :jump(target) => self = at_target[target]
-    :branch(_, _, _, target) => {
+    :branch(_, _, _, target) | :jump_if_no_next(_, _, target) => {
       @payloads.add_all(at_target[target].payloads)
       @types.add_all(at_target[target].types)
     }
@@ -69,7 +69,7 @@ fn Live.add_reads(edit self, action: Action) {
       @types.add(argument.type_id)
     }
     :return_value(source) => @add_source(source)
-    :jump(_) | :join | :loop_start => {}
+    :jump(_) | :jump_if_no_next(_, _, _) | :join | :loop_start => {}
   }
 }
 

@@ -26,6 +26,8 @@ pub type Action =
   | compute(Register, Operator, Register, Operand)
   | jump(Target)
   | branch(Comparison, Register, Operand, Target)
+  // It has the running version's function and types.
+  | jump_if_no_next(FunctionId, List<TypeId>, Target)
   | call(Register, FunctionId, List<Source>)
   | call_as(Register, FunctionId, List<Bounded>)
   // The bounds are the running version's types.

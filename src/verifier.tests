@@ -84,6 +84,7 @@ fn effect_of(instruction: Instruction, at: Int) -> Effect {
       next,
     }
     :jump(target) => Effect { next: [target] }
+    :jump_if_no_next(target) => Effect { next: [at + 1, target] }
     :jump_if_less(a, b, target) | :jump_if_equal(a, b, target) => Effect {
       reads: [a, b],
       next: [at + 1, target],
@@ -128,6 +129,7 @@ fn all_flaws(code: [Instruction], arity: Int) -> List<(Int, Flaw)> {
     flaw: Flaw = match instruction {
       :jump(target) | :jump_if_less(_, _, target) | :jump_if_equal(_, _, target)
         if target >= code.size => :bad_jump
+      :jump_if_no_next(target) if target >= code.size => :bad_jump
       :load(_, Value { type_id, .. }) | :retype(_, _, type_id) if Int(type_id) > 0 => :unknown_type
       :call(_, function, _, _) if Int(function) > 2 => :unknown_function
       :call(_, function, _, count) if Int(function) != count => :wrong_arity
@@ -154,7 +156,7 @@ fn random_instruction(edit rng: Rng, registers: [u8], code_size: Int) -> Instruc
   (to, a, b) = (picked[0], picked[1], picked[2])
   slip = Int(rng.chance(0.1))
   (target, function) = (u32(rng.below(code_size) + slip), rng.below(3) + slip)
-  match rng.below(18) {
+  match rng.below(19) {
     0..=3 => :load(to, Value { type_id: TypeId(slip), payload: rng.below(3) })
     4 => :move(to, a)
     5 => :retype(to, a, TypeId(slip))
@@ -174,6 +176,7 @@ fn random_instruction(edit rng: Rng, registers: [u8], code_size: Int) -> Instruc
       List.filled_by(function - slip, _ => TypeId(Int(rng.chance(0.1)))),
     )
     16 => :call_next(to, a, u8(function))
+    17 => :jump_if_no_next(target)
     else => :return_value(a)
   }
 }

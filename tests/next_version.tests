@@ -168,6 +168,10 @@ const tie_for_next = "the version after damage(Cruiser, Asteroid) is ambiguous b
 
 expect settle_with([:call_next(0, 0, 2), :return_value(0)]) == tie_for_next
 
+test "a tie doesn't jump" {
+  expect settle_with([:jump_if_no_next(2), :call_next(0, 0, 2), :return_value(0)]) == tie_for_next
+}
+
 test "a version that settles a tie can hand over to one of the rivals" {
   (types, expected) = each(
     ([ship, asteroid], "Number 123"),
@@ -223,6 +227,30 @@ test "a missing next version may come later" {
 
   runtime.add_version(f, [body], [:return_value(0)])
   expect outcome(runtime, f, [value(cruiser, 8)]) == "Cruiser 8"
+}
+
+test "jump_if_no_next jumps until a more general version is added" {
+  var runtime = space()
+  f = runtime.add_function("f", 1)
+  runtime.add_version(f, [ship], [Instruction.jump_if_no_next(3)] + pass_on + returning(0))
+  expect outcome(runtime, f, [value(cruiser, 8)]) == "Number 0"
+
+  runtime.add_version(f, [body], [:return_value(0)])
+  expect outcome(runtime, f, [value(cruiser, 8)]) == "Cruiser 8"
+}
+
+test "code that would never end runs into a limit, even with no arguments" {
+  var runtime = space()
+  (spin, dive) = (runtime.add_function("spin", 0), runtime.add_function("dive", 0))
+  runtime.add_version(spin, [], [:jump_if_no_next(0), :jump(1)])
+  runtime.add_version(dive, [], [:call_as(0, dive, 0, []), :return_value(0)])
+  expect runtime.call(spin, [], Limits { max_steps: 1000 }) fails Trap {
+    reason: :too_many_steps,
+    at: 0,
+    ..,
+  }
+
+  expect runtime.call(dive, []) fails Trap { reason: :too_many_frames, .. }
 }
 
 test "a wrong count or an unset register is refused, and changes nothing" {
