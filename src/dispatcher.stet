@@ -19,6 +19,7 @@ import ./dispatch_table {
   types_have_groups,
 }
 import ./failures { Ambiguous, DuplicateVersion, NoVersion, Signature, TableTooLarge, WrongArity }
+import ./families { Families }
 import ./group_map { Column, GroupMap }
 import ./hierarchy { Hierarchy, TypeId }
 
@@ -35,12 +36,15 @@ pub type Dispatcher<Body: Owned> {
   map: GroupMap,
   functions: List<Function<Body>>,
   max_cells: CellLimit,
+  // Answers that are kept ready for bytecode.
+  families: Families,
 }
   // Every table has the right groups and choices, however its types and versions were added.
   claim @map.type_count == @hierarchy.types.size
   claim every function in @functions { function.is_right(@hierarchy, @map) }
   claim share_no_columns(@functions)
   claim all_fit(@functions, @hierarchy, @max_cells)
+  claim @families.are_right(@hierarchy)
 
 spec fn all_fit<Body: Owned>(
   functions: [Function<Body>],
@@ -60,7 +64,13 @@ spec fn Function.is_right(self, hierarchy: Hierarchy, map: GroupMap) -> Bool {
 pub fn Dispatcher.new(max_cells: CellLimit = most_cells) -> Dispatcher<Body> {
   claim result.is_new(max_cells)
 
-  Dispatcher { hierarchy: Hierarchy(), map: GroupMap(), functions: [], max_cells }
+  Dispatcher {
+    hierarchy: Hierarchy(),
+    map: GroupMap(),
+    functions: [],
+    max_cells,
+    families: Families(),
+  }
 }
 
 internal spec fn Dispatcher.is_new(self, max_cells: CellLimit) -> Bool {
@@ -94,6 +104,7 @@ pub fn Dispatcher.add_type(edit self, name: Str, parents: [TypeId] = []) -> Type
   @map.add_type(parents.first())
   proof placed_await_type(old self, @hierarchy, @map, parents, placements)
   take_in_type(edit @functions, @hierarchy, edit @map, placements)
+  @families.add_type(@hierarchy, proof_only(old @hierarchy), parents)
   id
 }
 
@@ -769,13 +780,27 @@ fn Dispatcher.describe_known(self, function: FunctionId, types: [TypeId]) -> Sig
 pub fn Dispatcher.has_type(self, id: TypeId) -> Bool { @hierarchy.has(id) }
 
 // Whether the type is `top`, or is under it.
-pub fn Dispatcher.is_subtype(self, id: TypeId, top: TypeId) -> Bool {
+pub inline fn Dispatcher.is_subtype(self, id: TypeId, top: TypeId) -> Bool {
   require @has_type(id) and @has_type(top)
 
   claim never panics
   claim result == @is_under(id, top)
 
-  @hierarchy.is_subtype(id, top)
+  @families.is_subtype(@hierarchy, id, top) else @hierarchy.is_subtype(id, top)
+}
+
+// From now on, `is_subtype` reads one bit for any of these tops.
+internal fn Dispatcher.track_subtypes(edit self, tops: [TypeId]) {
+  claim @has_definitions_of(old self)
+
+  for top in tops { @families.track(@hierarchy, top) }
+}
+
+internal spec fn Dispatcher.has_definitions_of(self, other: Dispatcher<Body>) -> Bool {
+  identical(@hierarchy, other.hierarchy)
+    and identical(@map, other.map)
+    and identical(@functions, other.functions)
+    and @max_cells == other.max_cells
 }
 
 internal spec fn Dispatcher.is_under(self, id: TypeId, top: TypeId) -> Bool {

@@ -90,9 +90,25 @@ pub fn Runtime.add_versions(edit self, function: FunctionId, versions: [Version<
   spec entries = compiled
 
   @image.routines.add_versions(function, compiled)
+  track_needs(edit @image.routines, verified)
   @image.program.append(added)
   @image.owners.append(owners)
   proof code_added(old @image, @image, function, added, entries)
+}
+
+// Has the dispatcher keep ready the answers that this code will ask for.
+fn track_needs(edit routines: Dispatcher<Entry>, verified: [Routine]) {
+  claim routines.has_definitions_of(old routines)
+
+  for routine in verified {
+    for instruction in routine.code {
+      match instruction {
+        :call_as(_, _, _, types) => routines.track_subtypes(types)
+        :call_next(_, _, _) => routines.track_subtypes(routine.signature.types)
+        else => {}
+      }
+    }
+  }
 }
 
 // The function has the versions that it had, one for each of these signatures, and no others.
