@@ -22,6 +22,7 @@ import ./failures { Ambiguous, DuplicateVersion, NoVersion, Signature, TableTooL
 import ./families { Families }
 import ./group_map { Column, GroupMap }
 import ./hierarchy { Hierarchy, TypeId }
+import ./successors { Successors }
 
 pub type FunctionId = distinct u32
 
@@ -36,15 +37,16 @@ pub type Dispatcher<Body: Owned> {
   map: GroupMap,
   functions: List<Function<Body>>,
   max_cells: CellLimit,
-  // Answers that are kept ready for bytecode.
+  // Answers that are kept ready for bytecode. Each function has its own successors.
   families: Families,
+  successors: List<Successors>,
 }
   // Every table has the right groups and choices, however its types and versions were added.
   claim @map.type_count == @hierarchy.types.size
   claim every function in @functions { function.is_right(@hierarchy, @map) }
   claim share_no_columns(@functions)
   claim all_fit(@functions, @hierarchy, @max_cells)
-  claim @families.are_right(@hierarchy)
+  claim @families.are_right(@hierarchy) and have_successors(@functions, @hierarchy, @successors)
 
 spec fn all_fit<Body: Owned>(
   functions: [Function<Body>],
@@ -52,6 +54,16 @@ spec fn all_fit<Body: Owned>(
   max_cells: Int,
 ) -> Bool {
   every function in functions { function.choices.cell_count(hierarchy) <= max_cells }
+}
+
+spec fn have_successors<Body: Owned>(
+  functions: [Function<Body>],
+  hierarchy: Hierarchy,
+  successors: [Successors],
+) -> Bool {
+  successors.size == functions.size and every at, function in functions {
+    successors[at].are_right(function.choices.overloads(hierarchy))
+  }
 }
 
 spec fn Function.is_right(self, hierarchy: Hierarchy, map: GroupMap) -> Bool {
@@ -70,6 +82,7 @@ pub fn Dispatcher.new(max_cells: CellLimit = most_cells) -> Dispatcher<Body> {
     functions: [],
     max_cells,
     families: Families(),
+    successors: [],
   }
 }
 
@@ -203,6 +216,7 @@ pub fn Dispatcher.add_function(edit self, name: Str, arity: u8) -> FunctionId {
 
   proof no_versions_need_one_cell(choices.overloads(@hierarchy), arity)
   @functions.push(Function { name, choices, bodies: [] })
+  @successors.push(Successors())
   id
 }
 
@@ -248,11 +262,18 @@ pub fn Dispatcher.add_versions(edit self, function: FunctionId, take versions: L
 
   // allow(slow-guard): it looks at each type once, as the other checks do.
   @check_versions(function, versions)
+  count = versions.size
   @functions[Int(function)].add_versions(@hierarchy, edit @map, versions, @max_cells) catch _ {
     fail TableTooLarge { function: @functions[Int(function)].name, max_cells: @max_cells }
   }
 
   proof others_are_spared(old @functions, old @map, @functions, @map, @hierarchy, Int(function))
+  choices = @functions[Int(function)].choices
+  if count == 1 {
+    @successors[Int(function)].add_version(choices, @hierarchy, @map)
+  } else {
+    @successors[Int(function)].rebuild(choices, @hierarchy, @map)
+  }
 }
 
 // The types are the same. So is every other function's table: its versions, its cells, and the
@@ -710,7 +731,7 @@ internal inline fn Dispatcher.find_next<Body: Owned, Argument>(
   }
 
   called = @function(function)
-  [next] = called.choices.nearest_above(@hierarchy, @map, arguments.map(type_of)) else return none
+  :version(next) = @next_after(function, arguments, type_of) else return none
   called.bodies[next]
 }
 
@@ -728,7 +749,38 @@ internal inline fn Dispatcher.has_more_general<Body: Owned, Argument>(
   claim never panics
   claim result == @overloads(function).any_applies(types, is_next: true)
 
-  not @function(function).choices.nearest_above(@hierarchy, @map, arguments.map(type_of)).is_empty()
+  @next_after(function, arguments, type_of) is not :missing
+}
+
+type Next = missing | version(Size) | tied
+
+fn Next.among(nearest: [Size]) -> Next {
+  match nearest {
+    [] => :missing
+    [version] => :version(version)
+    else => :tied
+  }
+}
+
+inline fn Dispatcher.next_after<Body: Owned, Argument>(
+  self,
+  function: FunctionId,
+  arguments: [Argument],
+  type_of: pure fn(Argument) -> TypeId,
+) -> Next {
+  choices = @function(function).choices
+  if @successors[Int(function)].nearest_above(choices, @map, arguments, type_of) is some(nearest) {
+    return Next.among(nearest)
+  }
+
+  Next.among(choices.nearest_above(@hierarchy, @map, arguments.map(type_of)))
+}
+
+// From now on, finding what comes after this version takes no search.
+internal fn Dispatcher.track_next(edit self, function: FunctionId, signature: [TypeId]) {
+  claim @has_definitions_of(old self)
+
+  @successors[Int(function)].track(@functions[Int(function)].choices, @hierarchy, @map, signature)
 }
 
 // The body of the version that the rules put next, if there is one.

@@ -104,7 +104,11 @@ fn track_needs(edit routines: Dispatcher<Entry>, verified: [Routine]) {
     for instruction in routine.code {
       match instruction {
         :call_as(_, _, _, types) => routines.track_subtypes(types)
-        :call_next(_, _, _) => routines.track_subtypes(routine.signature.types)
+        :call_next(_, _, _) => {
+          routines.track_subtypes(routine.signature.types)
+          routines.track_next(routine.function, routine.signature.types)
+        }
+        :jump_if_no_next(_) => routines.track_next(routine.function, routine.signature.types)
         else => {}
       }
     }

@@ -1,0 +1,73 @@
+// Checks that call_next, call_as and jump_if_no_next each cost a few ordinary calls at most. The
+// function has many versions, the hierarchy is deep, and more is defined after the code is added.
+import multidispatch { Code, FunctionId, Instruction, Runtime, TypeId, Value, Version }
+
+const pass_count = 20_000
+const function = FunctionId(0)
+const root = TypeId(0)
+const own = TypeId(1)
+
+fn main() {
+  for arity in [u8(1), 2, 4] {
+    instructions: Code = [
+      :call(10, function, 11, arity),
+      :call_next(10, 0, arity),
+      :call_as(10, function, 0, List.filled(arity, root)),
+      :jump_if_no_next(0),
+    ]
+
+    loops = instructions.map(instruction => Loop(instruction, arity))
+
+    // A busy machine slows some of the runs, and not the fastest.
+    var times = List.filled(loops.size, 1h)
+    for _ in 0..100 {
+      for at, looping in loops { times[at] = min(times[at], looping.time()) }
+    }
+
+    for at, time in times {
+      if time > times[0] * 6 {
+        panic("{instructions[at]} took {time}, and a call {times[0]}")
+      }
+    }
+  }
+}
+
+type Loop { runtime: Runtime, arguments: List<Value> }
+
+fn Loop.new(instruction: Instruction, arity: u8) -> Loop {
+  var runtime = Runtime(), line = List<TypeId>()
+  for _ in 0..500 { line.push(runtime.add_type("T", line.last_items(2))) }
+  _ = runtime.add_function("f", arity)
+  runtime.add_version(function, List.filled(arity, own), repeating(instruction))
+
+  idle: Code = [:return_value(0)]
+  others = List.filled_by(10_000, _ => {
+    signature = [runtime.add_type("Other", [root])] + List.filled(arity - 1, root)
+    Version<Code> { signature, body: idle }
+  })
+
+  runtime.add_versions(function, others)
+  runtime.add_version(function, List.filled(arity, root), idle)
+  late = runtime.add_type("Late", line.last_items(2))
+  Loop { runtime, arguments: List.filled(arity, Value { type_id: late, payload: 0 }) }
+}
+
+// Registers 11 to 14 have the root's type.
+fn repeating(instruction: Instruction) -> Code {
+  [
+    :load(11, Value { type_id: root, payload: 0 }),
+    :load(12, Value { type_id: root, payload: 1 }),
+    :load(13, Value { type_id: root, payload: pass_count }),
+    :move(14, 11),
+    instruction,
+    :add(11, 11, 12),
+    :jump_if_less(11, 13, 4),
+    :return_value(11),
+  ]
+}
+
+fn Loop.time(self) -> Duration {
+  start = Clock.monotonic()
+  if @runtime.call(function, @arguments).payload != pass_count { panic("the loop didn't run") }
+  Clock.monotonic() - start
+}
