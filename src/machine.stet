@@ -2,6 +2,7 @@
 // op that it can't carry out, and leaves the rest to the interpreter.
 part machine_ops, proofs/machine, proofs/machine_steps
 
+import hint
 import ./op_check { Listing, Ready, has_its_ids }
 import ./op_model { Frame, State, Trace, Waiting, computed, is_taken, new_frame, op_at }
 import ./bytecode { Register, Value }
@@ -249,8 +250,10 @@ inline fn Machine.run_frame(
         @jump_if(mode, program, payloads[code[@next].a] > code[@next + 1].constant)
       :jump_if_equal_constant =>
         @jump_if(mode, program, payloads[code[@next].a] == code[@next + 1].constant)
-      :jump_if_no_next =>
+      :jump_if_no_next => {
+        hint.cold_path()  // Otherwise the other ops lose processor registers to this call.
         @jump_if(mode, program, lacks_next(routines, code, @next), 2 + i32(code[@next].a))
+      }
       :call_1 => {
         @enter(mode, routines, program, 1, edit payloads, edit types, edit callers, edit sites)
         return none
@@ -378,7 +381,7 @@ inline fn Machine.enter(
   var start: Size = 0
   if mode.is_brief {
     callee = if fixed_count == 0 {
-      find_any(routines, op, arguments, passed)
+      find_any(routines, op, program.ops, @next, passed)
     } else {
       find(routines, op, passed)
     }
@@ -387,7 +390,7 @@ inline fn Machine.enter(
     @calls_left -= 1
     start = callee.start
   } else if fixed_count == 0 {
-    start = find_any(routines, op, arguments, passed).start
+    start = find_any(routines, op, program.ops, @next, passed).start
   } else {
     start = sites[after & (site_count - 1)].choose(routines, program, op, after, passed)
   }
@@ -466,18 +469,23 @@ inline fn find(routines: Dispatcher<Entry>, call: Op, passed: [TypeId]) -> Entry
 inline fn find_any(
   routines: Dispatcher<Entry>,
   call: Op,
-  arguments: [Op],
+  code: [Op],
+  at: Int,
   passed: [TypeId],
 ) -> Entry {
   if call.opcode.has_signature() {
-    find_named(routines, call, arguments, passed)
+    hint.cold_path()
+    find_named(routines, code, at, passed)
   } else {
     find(routines, call, passed)
   }
 }
 
-// Chooses by the types that the arguments' ops name.
-fn find_named(routines: Dispatcher<Entry>, call: Op, arguments: [Op], passed: [TypeId]) -> Entry {
+// Chooses by the types that the arguments' ops name. It reads the ops itself, since passing them
+// in slowed every other op by about 5%.
+fn find_named(routines: Dispatcher<Entry>, code: [Op], start: Int, passed: [TypeId]) -> Entry {
+  call = code[start]
+  arguments = code[start + 1..][..passed.size]
   for at, id in passed {
     if not routines.is_subtype(id, arguments[at].type_id()) { fail Pause.wrong_argument }
   }
