@@ -10,19 +10,20 @@ import ./signature_order {
 }
 import ./rules {
   Overloads, are_alike, are_distinct, are_signatures, are_sorted, is_as_specific, is_call,
-  no_versions_need_one_cell, same_answers, same_group_counts, same_rivals, specific_sorts_later,
+  no_versions_need_one_cell, same_answers, same_group_counts, same_rivals, specific_is_transitive,
+  specific_sorts_later,
 }
 import ./dispatch_table {
-  CellLimit, DispatchTable, Placement, answer_is_right, call_is_accepted, follower_adds_no_cells,
-  groups_follow_rules, most_cells, most_specific_are_rivals, newest_parents, other_is_avoided,
-  other_is_spared, placement_is_kept, right_is_kept, type_follows_first, type_is_awaited,
-  types_have_groups,
+  CellLimit, DispatchTable, Placement, answer_is_right, are_nearest, call_is_accepted,
+  follower_adds_no_cells, groups_follow_rules, most_cells, most_specific_are_rivals,
+  nearest_tell_next, newest_parents, other_is_avoided, other_is_spared, placement_is_kept,
+  right_is_kept, type_follows_first, type_is_awaited, types_have_groups,
 }
 import ./failures { Ambiguous, DuplicateVersion, NoVersion, Signature, TableTooLarge, WrongArity }
 import ./families { Families }
 import ./group_map { Column, GroupMap }
 import ./hierarchy { Hierarchy, TypeId }
-import ./successors { Successors }
+import ./successors { Successors, successors_stay }
 
 pub type FunctionId = distinct u32
 
@@ -118,6 +119,16 @@ pub fn Dispatcher.add_type(edit self, name: Str, parents: [TypeId] = []) -> Type
   proof placed_await_type(old self, @hierarchy, @map, parents, placements)
   take_in_type(edit @functions, @hierarchy, edit @map, placements)
   @families.add_type(@hierarchy, proof_only(old @hierarchy), parents)
+  prove every at, function in @functions {
+    @successors[at].are_right(function.choices.overloads(@hierarchy))
+  } by {
+    successors_stay(
+      @successors[at],
+      (old @functions)[at].choices.overloads(old @hierarchy),
+      @hierarchy,
+    )
+  }
+
   id
 }
 
@@ -428,6 +439,10 @@ fn Function.add_versions(
   claim if succeeds { @has_taken(versions, hierarchy, map, old self, old map) }
   claim fails == ((old self).cell_count_with(signatures_of(versions), hierarchy) > max_cells)
     or (old @choices).cell_count(hierarchy) > max_cells
+  claim if succeeds and versions.size == 1 {
+    @choices.version_count == old @choices.version_count + 1
+      and (old @choices).all_signatures().is_prefix_of(@choices.all_signatures())
+  }
 
   // A first version often names the root, and then a rebuild is quicker.
   if versions.size > 1 or @bodies.is_empty() {
@@ -456,6 +471,7 @@ fn Function.rebuild(
   claim if fails { identical(self, old self) and identical(map, old map) }
   claim if succeeds { @has_taken(versions, hierarchy, map, old self, old map) }
   claim fails == ((old self).cell_count_with(signatures_of(versions), hierarchy) > max_cells)
+  claim if succeeds { @bodies.size == old @bodies.size + versions.size }
 
   spec added = versions
   signatures = List.filled_by(@bodies.size, version => @choices.signature(version))
@@ -618,7 +634,9 @@ pub fn Dispatcher.select_next(self, function: FunctionId, types: [TypeId]) -> re
 
   called = @function(function)
   if types.size != called.choices.arity() { fail @wrong_arity(function, types.size) }
-  if called.choices.nearest_above(@hierarchy, @map, types) is [next] { return called.bodies[next] }
+
+  prove types.map(id => id) == types
+  if @next_after(function, types, id => id) is :version(next) { return called.bodies[next] }
 
   @explain(function, types, is_next: true)
 }
@@ -643,6 +661,18 @@ internal spec fn Dispatcher.is_chosen(
 ) -> Bool {
   @functions.get(Int(function)) is some(called) and any version, own in called.bodies {
     identical(own, body) and @overloads(function).is_choice(version, call, is_next)
+  }
+}
+
+// The body's version accepts these types.
+internal spec fn Dispatcher.applies(
+  self,
+  function: FunctionId,
+  types: [TypeId],
+  body: Body,
+) -> Bool {
+  @functions.get(Int(function)) is some(called) and any version, own in called.bodies {
+    identical(own, body) and @overloads(function).applies(version, types)
   }
 }
 
@@ -754,7 +784,27 @@ internal inline fn Dispatcher.has_more_general<Body: Owned, Argument>(
 
 type Next = missing | version(Size) | tied
 
+spec fn Next.is_after(self, overloads: Overloads, types: [TypeId]) -> Bool {
+  (self is not :missing) == overloads.any_applies(types, is_next: true)
+    and (self is not :version(next) or overloads.is_choice(next, types, is_next: true))
+    and every version in 0..overloads.signatures.size {
+      if overloads.is_choice(version, types, is_next: true) {
+        self is :version(next) and next == version
+      }
+    }
+}
+
 fn Next.among(nearest: [Size]) -> Next {
+  claim every overloads: Overloads {
+    every types: List<TypeId> {
+      if are_distinct(overloads.signatures) and are_nearest(overloads, nearest, types) {
+        result.is_after(overloads, types)
+      }
+    }
+  } by {
+    nearest_tell_next(overloads, nearest, types)
+  }
+
   match nearest {
     [] => :missing
     [version] => :version(version)
@@ -768,8 +818,14 @@ inline fn Dispatcher.next_after<Body: Owned, Argument>(
   arguments: [Argument],
   type_of: pure fn(Argument) -> TypeId,
 ) -> Next {
+  proved require @can_call(function, arguments.map(type_of))
+
+  claim never panics
+  claim result.is_after(@overloads(function), arguments.map(type_of))
+
   choices = @function(function).choices
-  if @successors[Int(function)].nearest_above(choices, @map, arguments, type_of) is some(nearest) {
+  if @successors[Int(function)].nearest_above(choices, @hierarchy, @map, arguments, type_of)
+      is some(nearest) {
     return Next.among(nearest)
   }
 

@@ -18,6 +18,16 @@ pub proof fn alike_types_share_a_group(
   groups_follow_rules(tables.functions[Int(function)].choices, tables.hierarchy, tables.map)
 }
 
+// Going to the next version only ever goes up, so a chain of them can't come back to a version.
+pub proof fn next_is_more_general(overloads: Overloads, types: [TypeId], next: Size) {
+  require overloads.is_choice(next, types, is_next: true)
+
+  claim is_as_specific(overloads.hierarchy, types, overloads.signatures[next])
+    and not is_as_specific(overloads.hierarchy, overloads.signatures[next], types)
+
+  specific_sorts_later(overloads.hierarchy, types, overloads.signatures[next])
+}
+
 // If two dispatchers have the same types and versions, each call has the same answer in both,
 // however they came by those. So does each request for a next version.
 pub fn answer_alike(

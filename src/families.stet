@@ -21,6 +21,8 @@ pub spec fn Families.are_right(self, hierarchy: Hierarchy) -> Bool {
 
 // The set has just those of the first `count` types that are under `top`.
 spec fn is_family(set: BitSet, hierarchy: Hierarchy, top: Int, count: Int) -> Bool {
+  opaque
+
   top < count and every offset: Size {
     set.has(offset) == (top + offset < count and hierarchy.is_under(top + offset, top))
   }
@@ -44,6 +46,7 @@ pub inline fn Families.is_subtype(self, _hierarchy: Hierarchy, id: TypeId, top: 
 }
 
 pub fn Families.track(edit self, hierarchy: Hierarchy, top: TypeId) {
+  require hierarchy.has(top)
   proved require @are_right(hierarchy)
 
   claim @are_right(hierarchy)
@@ -52,7 +55,12 @@ pub fn Families.track(edit self, hierarchy: Hierarchy, top: TypeId) {
   if @members[Int(top)] is not none { return }
 
   var set = BitSet()
-  for id in hierarchy.family(top) { set.add(Int(id) - Int(top)) }
+  family = hierarchy.family(top)
+  for at, id in family {
+    invariant every offset: Size { set.has(offset) == has_id(family[..at], Int(top) + offset) }
+
+    set.add(Int(id) - Int(top))
+  }
 
   @members[Int(top)] = set
   @tops.push(top)
@@ -69,10 +77,49 @@ pub fn Families.add_type(
 
   claim @are_right(hierarchy)
 
-  for top in @tops {
-    edit set = @members[Int(top)] else panic("each top has its members")
-    if parents.any(parent => set.has(Int(parent) - Int(top))) {
-      set.add(hierarchy.types.size - 1 - Int(top))
+  spec count = hierarchy.types.size
+  prove every top, family in @members {
+    family is not some(set) or is_family(set, hierarchy, top, count - 1)
+  } by {
+    if family is some(set) { family_stays(set, _before, hierarchy, top) }
+  }
+
+  for at, top in @tops {
+    invariant every id, family in @members {
+      if family is some(set) {
+        has_id(@tops, id)
+          and (is_family(set, hierarchy, id, count)
+            or (not has_id(@tops[..at], id) and is_family(set, hierarchy, id, count - 1)))
+      }
     }
+
+    edit set = @members[Int(top)] else panic("each top has its members")
+    adopt_newest(edit set, hierarchy, top)
+  }
+}
+
+fn adopt_newest(edit set: BitSet, hierarchy: Hierarchy, top: TypeId) {
+  spec count = hierarchy.types.size
+
+  proved require is_family(set, hierarchy, Int(top), count - 1)
+    or is_family(set, hierarchy, Int(top), count)
+
+  claim is_family(set, hierarchy, Int(top), count)
+
+  newest = hierarchy.types.size - 1
+  proof under_by_parents(hierarchy, newest, Int(top))
+  if hierarchy.types[newest].parents.any(parent => set.has(Int(parent) - Int(top))) {
+    set.add(newest - Int(top))
+  }
+}
+
+proof fn family_stays(set: BitSet, before: Hierarchy, after: Hierarchy, top: Size) {
+  require is_family(set, before, top, before.types.size), before.types.is_prefix_of(after.types)
+  claim is_family(set, after, top, before.types.size)
+
+  prove every id in 0..before.types.size {
+    after.is_under(id, top) == before.is_under(id, top)
+  } by {
+    under_stays(before.types, after.types, id, top)
   }
 }

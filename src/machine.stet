@@ -4,7 +4,10 @@ part machine_ops, proofs/machine, proofs/machine_steps
 
 import hint
 import ./op_check { Listing, Ready, has_its_ids }
-import ./op_model { Frame, State, Trace, Waiting, computed, is_taken, new_frame, op_at }
+import ./op_model {
+  Frame, State, Trace, Waiting, callee_at, computed, has_no_next, has_wrong_argument, is_taken,
+  new_frame, op_at, signature_at,
+}
 import ./bytecode { Register, Value }
 import ./dispatcher { Dispatcher, FunctionId }
 import ./hierarchy { TypeId }
@@ -311,7 +314,14 @@ inline fn Machine.jump_if(edit self, mode: Mode, program: Program, is_met: Bool,
 }
 
 fn lacks_next(routines: Dispatcher<Entry>, code: [Op], at: Int) -> Bool {
+  proved require op_at(code, at).opcode is :jump_if_no_next
+    and can_choose(routines, code, at, op_at(code, at + 1))
+
+  claim never panics
+  claim result == has_no_next(routines, code, at)
+
   signature = code[at + 2..][..code[at].a]
+  prove signature.map(op => op.type_id()) == signature_at(code, at)
   not routines.has_more_general(FunctionId(code[at + 1].id()), signature, op => op.type_id())
 }
 
@@ -344,7 +354,8 @@ inline fn Machine.enter(
 
   proved require setting.can_run(self, payloads, types) and setting.are_fresh(sites)
   proved require is_dispatch(setting.op(self))
-    and (fixed_count == 0 or fixed_count == setting.op(self).a)
+    and (fixed_count == 0
+      or (fixed_count == setting.op(self).a and not setting.op(self).opcode.has_signature()))
     and fixed_count <= 3
 
   claim never panics
@@ -472,7 +483,13 @@ inline fn find_any(
   code: [Op],
   at: Int,
   passed: [TypeId],
-) -> Entry {
+) -> Entry fails Pause {
+  proved require can_dispatch(routines, code, at, passed) and call == code[at]
+
+  claim never panics
+  claim if succeeds { callee_at(routines, code, at, passed) == result }
+  claim if fails pause { is_refused(routines, code, at, passed, pause) }
+
   if call.opcode.has_signature() {
     hint.cold_path()
     find_named(routines, code, at, passed)
@@ -483,11 +500,19 @@ inline fn find_any(
 
 // Chooses by the types that the arguments' ops name. It reads the ops itself, since passing them
 // in slowed every other op by about 5%.
-fn find_named(routines: Dispatcher<Entry>, code: [Op], start: Int, passed: [TypeId]) -> Entry {
-  call = code[start]
-  arguments = code[start + 1..][..passed.size]
-  for at, id in passed {
-    if not routines.is_subtype(id, arguments[at].type_id()) { fail Pause.wrong_argument }
+fn find_named(routines: Dispatcher<Entry>, code: [Op], at: Int, passed: [TypeId]) -> Entry
+    fails Pause {
+  proved require can_dispatch(routines, code, at, passed) and code[at].opcode.has_signature()
+
+  claim never panics
+  claim if succeeds { callee_at(routines, code, at, passed) == result }
+  claim if fails pause { is_refused(routines, code, at, passed, pause) }
+
+  call = code[at]
+  arguments = code[at + 1..][..passed.size]
+  prove arguments.map(op => op.type_id()) == signature_at(code, at)
+  for position, id in passed {
+    if not routines.is_subtype(id, arguments[position].type_id()) { fail Pause.wrong_argument }
   }
 
   function = FunctionId(call.id())

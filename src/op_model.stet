@@ -1,7 +1,7 @@
 // What the ops mean, for proofs. Here each call has registers of its own, which start at 0, and
 // every call reads its table. So nothing can come from another call but arguments and a result.
 import ./bytecode { Register, Value }
-import ./dispatcher { Dispatcher, FunctionId }
+import ./dispatcher { Dispatcher, FunctionId, chosen_applies_below }
 import ./failures { Ambiguous }
 import ./hierarchy { TypeId }
 import ./ops { Op, reciprocal_quotient, wide_constant }
@@ -192,30 +192,51 @@ pub spec fn has_no_next(routines: Dispatcher<Entry>, ops: [Op], at: Int) -> Bool
   not routines.overloads(function).any_applies(signature_at(ops, at), is_next: true)
 }
 
-// The types that a call chooses by.
-pub spec fn Frame.sought_types(self, ops: [Op]) -> [TypeId] {
-  if op_at(ops, @next).opcode.has_signature() {
-    signature_at(ops, @next)
-  } else {
-    @passed_types(ops)
-  }
+// The types that the call at `at` chooses by.
+pub spec fn sought_at(ops: [Op], at: Int, passed: [TypeId]) -> [TypeId] {
+  if op_at(ops, at).opcode.has_signature() { signature_at(ops, at) } else { passed }
 }
 
-pub spec fn Frame.has_wrong_argument(self, routines: Dispatcher<Entry>, ops: [Op]) -> Bool {
-  op_at(ops, @next).opcode.has_signature()
-    and not routines.are_under(@passed_types(ops), @sought_types(ops))
+pub spec fn has_wrong_argument(
+  routines: Dispatcher<Entry>,
+  ops: [Op],
+  at: Int,
+  passed: [TypeId],
+) -> Bool {
+  op_at(ops, at).opcode.has_signature() and not routines.are_under(passed, signature_at(ops, at))
 }
 
-// The version that a call enters, or none if it fails.
-pub spec fn Frame.callee(self, routines: Dispatcher<Entry>, ops: [Op]) -> Entry? {
-  if @has_wrong_argument(routines, ops) { return none }
+// The version that the call enters, or none if it fails.
+pub spec fn callee_at(routines: Dispatcher<Entry>, ops: [Op], at: Int, passed: [TypeId]) -> Entry? {
+  if has_wrong_argument(routines, ops, at, passed) { return none }
 
-  op = op_at(ops, @next)
+  (op, sought) = (op_at(ops, at), sought_at(ops, at, passed))
   if op.opcode is :call_next {
-    routines.lookup_next(FunctionId(op.id()), @sought_types(ops))
+    routines.lookup_next(FunctionId(op.id()), sought)
   } else {
-    routines.lookup(FunctionId(op.id()), @sought_types(ops))
+    routines.lookup(FunctionId(op.id()), sought)
   }
+}
+
+// No version is entered with arguments that it doesn't accept, whichever op calls it.
+pub proof fn callee_accepts(routines: Dispatcher<Entry>, ops: [Op], at: Int, passed: [TypeId]) {
+  spec function = FunctionId(op_at(ops, at).id())
+
+  require routines.can_call(function, sought_at(ops, at, passed))
+
+  claim if callee_at(routines, ops, at, passed) is some(entry) {
+    routines.applies(function, passed, entry)
+  }
+
+  chosen_applies_below(routines, function, passed, sought_at(ops, at, passed))
+}
+
+pub spec fn Frame.callee(self, routines: Dispatcher<Entry>, ops: [Op]) -> Entry? {
+  callee_at(routines, ops, @next, @passed_types(ops))
+}
+
+pub spec fn Frame.sought_types(self, ops: [Op]) -> [TypeId] {
+  sought_at(ops, @next, @passed_types(ops))
 }
 
 pub spec fn Frame.passed(self, ops: [Op]) -> [Value] {

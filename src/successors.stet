@@ -1,9 +1,11 @@
 // What comes next after those of a function's versions whose code asks, so that it needs no search.
 // Other versions aren't tracked, and cost nothing.
-import ./dispatch_table { DispatchTable, are_nearest }
+import ./dispatch_table {
+  DispatchTable, answer_is_right, are_nearest, call_is_accepted, nearest_stay, newest_offered,
+}
 import ./group_map { GroupMap }
 import ./hierarchy { Hierarchy, TypeId }
-import ./rules { Overloads }
+import ./rules { Overloads, is_call }
 
 // A version's types, and the versions that are just above it.
 type Tracked { signature: List<TypeId>, nearest: List<Size> }
@@ -13,12 +15,13 @@ pub type Successors { by_version: List<Tracked?> }
 pub spec fn Successors.are_right(self, overloads: Overloads) -> Bool {
   opaque
 
-  every version, entry in @by_version {
-    if entry is some(tracked) {
-      overloads.signatures.get(version) == tracked.signature
-        and are_nearest(overloads, tracked.nearest, tracked.signature)
-    }
-  }
+  every version, entry in @by_version { is_right(entry, overloads, version) }
+}
+
+spec fn is_right(entry: Tracked?, overloads: Overloads, version: Int) -> Bool {
+  tracked = entry else return true
+  overloads.signatures.get(version) == tracked.signature
+    and are_nearest(overloads, tracked.nearest, tracked.signature)
 }
 
 pub fn Successors.new() -> Successors {
@@ -31,12 +34,23 @@ pub fn Successors.new() -> Successors {
 pub inline fn Successors.nearest_above<Argument>(
   self,
   choices: DispatchTable,
+  _hierarchy: Hierarchy,
   map: GroupMap,
   arguments: [Argument],
   type_of: pure fn(Argument) -> TypeId,
 ) -> [Size]? {
   from self
 
+  spec overloads = choices.overloads(_hierarchy)
+  spec types = arguments.map(type_of)
+
+  proved require choices.is_right(_hierarchy, map) and @are_right(overloads)
+  proved require is_call(types, choices.arity(), map.type_count)
+
+  claim never panics
+  claim if result is some(nearest) { are_nearest(overloads, nearest, types) }
+
+  proof call_is_accepted(choices, _hierarchy, map, types)
   version = try choices.choose(map, arguments.size, arguments, type_of)
   if version >= @by_version.size { return none }
 
@@ -45,6 +59,7 @@ pub inline fn Successors.nearest_above<Argument>(
     if type_of(arguments[position]) != id { return none }
   }
 
+  prove tracked.signature == types
   tracked.nearest
 }
 
@@ -79,13 +94,31 @@ pub fn Successors.add_version(
   hierarchy: Hierarchy,
   map: GroupMap,
 ) {
-  claim @are_right(choices.overloads(hierarchy))
+  spec overloads = choices.overloads(hierarchy)
+
+  proved require choices.is_right(hierarchy, map)
+    and choices.version_count > 0
+    and @are_right(overloads.without_newest())
+
+  claim @are_right(overloads)
 
   newest = choices.version_count - 1
-  for version, edit entry in @by_version {
-    if edit entry is some(tracked) and choices.beats(hierarchy, map, version, newest) {
+  for version in 0..@by_version.size {
+    invariant @by_version.size == old @by_version.size and every at, entry in @by_version {
+      if at < version {
+        is_right(entry, overloads, at)
+      } else {
+        is_right(entry, overloads.without_newest(), at)
+      }
+    }
+
+    edit tracked = @by_version[version] else continue
+    spec before = tracked.nearest
+    if choices.beats(hierarchy, map, version, newest) {
       choices.offer(hierarchy, map, newest, edit tracked.nearest)
     }
+
+    proof newest_offered(overloads, version, before, tracked.nearest)
   }
 }
 
@@ -98,5 +131,17 @@ pub fn Successors.rebuild(edit self, choices: DispatchTable, hierarchy: Hierarch
   stale = replace(edit self, Successors())
   for entry in stale.by_version {
     if entry is some(tracked) { @track(choices, hierarchy, map, tracked.signature) }
+  }
+}
+
+// A new type changes nothing among the versions.
+pub proof fn successors_stay(successors: Successors, overloads: Overloads, grown: Hierarchy) {
+  require successors.are_right(overloads), overloads.can_grow_to(grown)
+  claim successors.are_right(Overloads { ..overloads, hierarchy: grown })
+
+  prove every version, entry in successors.by_version {
+    is_right(entry, Overloads { ..overloads, hierarchy: grown }, version)
+  } by {
+    if entry is some(tracked) { nearest_stay(overloads, grown, version, tracked.nearest) }
   }
 }

@@ -19,21 +19,61 @@ pub fn DispatchTable.nearest_above(
 
   var nearest = List<Size>(), widened = copy types
   for position, id in types {
-    for parent in hierarchy.types[id].parents {
+    invariant widened == types and are_gathered(overloads, nearest, types, position, 0)
+
+    for at, parent in hierarchy.types[id].parents {
+      invariant widened.size == types.size and widened.with_item_at(position, id) == types
+      invariant are_gathered(overloads, nearest, types, position, at)
+
+      spec before = nearest
       widened[position] = parent
-      if @choose(map, @arity(), widened, each => each) is some(version) {
-        @offer(hierarchy, map, version, edit nearest)
-      } else {
-        for rival in @most_specific(hierarchy, map, widened) {
-          @offer(hierarchy, map, rival, edit nearest)
-        }
-      }
+      @offer_best(hierarchy, map, widened, edit nearest)
+      proof parent_gathered(overloads, types, position, at, widened, before, nearest)
     }
 
     widened[position] = id
+    proof position_gathered(overloads, nearest, types, position)
   }
 
+  proof all_gathered(overloads, nearest, types)
   nearest
+}
+
+// Offers the call's choice, or else its rivals.
+fn DispatchTable.offer_best(
+  self,
+  hierarchy: Hierarchy,
+  map: GroupMap,
+  call: [TypeId],
+  edit nearest: List<Size>,
+) {
+  spec overloads = @overloads(hierarchy)
+
+  proved require @is_right(hierarchy, map) and is_call(call, @arity(), map.type_count)
+  proved require are_unrelated(overloads, nearest)
+
+  claim never panics
+  claim has_taken_from(overloads, call, old nearest, nearest)
+    and beat_all(overloads, nearest, call, is_next: false)
+
+  prove call.map(id => id) == call
+  proof call_is_accepted(self, hierarchy, map, call)
+  proof answer_is_right(self, hierarchy, map, call)
+  if @choose(map, @arity(), call, id => id) is some(version) {
+    return @offer(hierarchy, map, version, edit nearest)
+  }
+
+  rivals = @most_specific(hierarchy, map, call)
+  for at, rival in rivals {
+    invariant has_taken_from(overloads, call, old nearest, nearest)
+    invariant every other in 0..@version_count {
+      every done in 0..at {
+        if overloads.beats(rivals[done], other) { any_beats(overloads, nearest, other) }
+      }
+    }
+
+    @offer(hierarchy, map, rival, edit nearest)
+  }
 }
 
 // Adds the version in place of those that it beats, unless it's beaten itself.
@@ -44,10 +84,26 @@ pub fn DispatchTable.offer(
   version: Size,
   edit nearest: List<Size>,
 ) {
+  spec overloads = @overloads(hierarchy)
+
+  proved require @is_right(hierarchy, map) and version < @version_count
+  proved require are_unrelated(overloads, nearest)
+
+  claim never panics
+  claim was_offered(overloads, version, old nearest, nearest)
+
+  proof beating_is_transitive(overloads)
   if nearest.any(other => @beats(hierarchy, map, other, version)) { return }
 
-  nearest.retain(other => not @beats(hierarchy, map, version, other))
-  nearest.push(version)
+  var kept = List<Size>()
+  for at, other in nearest {
+    invariant kept == nearest[..at].filter(each => not overloads.beats(version, each))
+
+    if not @beats(hierarchy, map, version, other) { kept.push(other) }
+  }
+
+  proof beaten_replaced(overloads, version, nearest, kept)
+  nearest = kept + [version]
 }
 
 // Whether the version is at least as specific as the other.
@@ -63,7 +119,18 @@ pub fn DispatchTable.beats(
   claim never panics
   claim result == @overloads(_hierarchy).beats(version, other)
 
+  spec types = @all_signatures()[version]
+  proof call_is_accepted(self, _hierarchy, map, types)
+  prove every axis in @axes { axis.groups.version_count == @version_count } by {
+    unfold @is_right(_hierarchy, map)
+  }
+
   for position, id in @signature(version) {
+    invariant every done in 0..position {
+      @axes[done].groups.has(cell_of(@axes, map, types)[done], other)
+    }
+
+    prove cell_of(@axes, map, types)[position] < @axes[position].groups.count()
     if not has_version(@axes[position].candidates(map, id), other) { return false }
   }
 

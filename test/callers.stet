@@ -31,7 +31,11 @@ fn read_back<Body: Owned>(take body: Body, look: fn(Body) -> Int) -> Int {
   thing = tables.add_type("Thing")
   function = tables.add_function("f", 1)
   tables.add_version(function, [thing], body)
-  look(tables.select(function, [thing]))
+  kind = tables.add_type("Kind", [thing])
+  seen = look(tables.select(function, [thing]))
+  confirm(tables.is_subtype(kind, thing), "a subtype")
+  confirm(look(tables.select_next(function, [kind])) == seen, "the next body")
+  seen
 }
 
 fn awkward_closures() {

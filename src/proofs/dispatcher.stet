@@ -440,3 +440,20 @@ internal proof fn choice_is_looked_up<Body: Owned>(
   overloads = tables.overloads(function)
   same_answers(overloads, overloads, call, is_next: false)
 }
+
+internal proof fn chosen_applies_below<Body: Owned>(
+  tables: Dispatcher<Body>,
+  function: FunctionId,
+  types: [TypeId],
+  tops: [TypeId],
+) {
+  spec overloads = tables.overloads(function)
+
+  claim every version, signature in overloads.signatures {
+    if tables.are_under(types, tops) and overloads.applies(version, tops) {
+      overloads.applies(version, types)
+    }
+  } by {
+    specific_is_transitive(tables.hierarchy, types, tops, signature)
+  }
+}

@@ -191,8 +191,7 @@ pub spec fn Setting.explains(self, machine: Machine, pause: Pause) -> Bool {
     :finished => machine.depth == 0 and @has_result(machine, frame.type_of(op))
     :needs_host => op.opcode is :call_host
     :wrong_argument | :no_choice => is_dispatch(op)
-      and frame.callee(@routines, @program.ops) is none
-      and (pause is :wrong_argument) == frame.has_wrong_argument(@routines, @program.ops)
+      and is_refused(@routines, @program.ops, machine.next, frame.passed_types(@program.ops), pause)
     :overflow | :division_by_zero => computed(
       op,
       op_at(@program.ops, machine.next + 1),
@@ -277,6 +276,36 @@ spec fn Setting.is_called_from(self, last: Snapshot, base: Int, earlier: [Waitin
     and caller.waits(@program, waiting, last.machine.base)
     and mirrors(@routines, @program, waiting.frame, last.payloads, last.types, 0, caller.result)
     and @has_frame(last.machine, last.payloads, last.types, last.machine.base - base)
+}
+
+// Choosing a version
+
+// The op at `at` has all of its parts, and its signature suits the function that `naming` has.
+spec fn can_choose(routines: Dispatcher<Entry>, code: [Op], at: Int, naming: Op) -> Bool {
+  0 <= at <= code.size - op_at(code, at).length()
+    and routines.can_call(FunctionId(naming.id()), signature_at(code, at))
+}
+
+spec fn can_dispatch(routines: Dispatcher<Entry>, code: [Op], at: Int, passed: [TypeId]) -> Bool {
+  op = op_at(code, at)
+  is_dispatch(op)
+    and routines.can_call(FunctionId(op.id()), passed)
+    and (not op.opcode.has_signature() or can_choose(routines, code, at, op))
+}
+
+spec fn is_refused(
+  routines: Dispatcher<Entry>,
+  code: [Op],
+  at: Int,
+  passed: [TypeId],
+  pause: Pause,
+) -> Bool {
+  callee_at(routines, code, at, passed) is none
+    and if has_wrong_argument(routines, code, at, passed) {
+      pause is :wrong_argument
+    } else {
+      pause is :no_choice
+    }
 }
 
 // Call sites
@@ -392,7 +421,12 @@ spec fn Machine.has_jumped(
     and @held == before.held
     and not (was_taken and before.is_out_of_steps(mode, program))
     and @next
-      == before.next + (if was_taken { op_at(program.ops, before.next).constant } else { 2 })
+      == before.next
+        + (if was_taken {
+          op_at(program.ops, before.next).constant
+        } else {
+          op_at(program.ops, before.next).length()
+        })
     and @deadline == before.deadline + if was_taken and mode.is_metered { gained } else { 0 }
 }
 

@@ -53,6 +53,10 @@ proof fn op_is_ready(setting: Setting, machine: Machine, payloads: [Int], types:
     type_given(op, types) == frame.type_of(op) and setting.routines.has_type(frame.type_of(op))
   }
 
+  claim if op.opcode is :jump_if_no_next {
+    can_choose(setting.routines, setting.program.ops, machine.next, extra)
+  }
+
   op_is_sound(setting, machine)
   only_inputs_matter(
     op,
@@ -69,7 +73,12 @@ proof fn op_is_ready(setting: Setting, machine: Machine, payloads: [Int], types:
 spec fn Setting.has_run(self, before: Snapshot, after: Snapshot) -> Bool {
   (op, frame, code) = (@op(before.machine), before.machine.frame(), @program.ops)
   if op.opcode.jumps() {
-    was_taken = is_taken(op, op_at(code, frame.next + 1), frame.payload(op.a), frame.payload(op.b))
+    was_taken = if op.opcode is :jump_if_no_next {
+      has_no_next(@routines, code, frame.next)
+    } else {
+      is_taken(op, op_at(code, frame.next + 1), frame.payload(op.a), frame.payload(op.b))
+    }
+
     after.payloads == before.payloads
       and after.types == before.types
       and after.machine.has_jumped(before.machine, @mode, @program, was_taken)
@@ -97,7 +106,11 @@ proof fn op_was_run(setting: Setting, before: Snapshot, after: Snapshot) {
   (frame, listing) = (before.machine.frame(), setting.program.listing())
   op_is_ready(setting, before.machine, before.payloads, before.types)
   prove after.machine.history.state() == State {
-    frame: frame.after(op, op_at(setting.program.ops, frame.next + 1)),
+    frame: if op.opcode.jumps() {
+      Frame { ..frame, next: after.machine.next }
+    } else {
+      frame.after(op, op_at(setting.program.ops, frame.next + 1))
+    },
     callers: before.machine.waiting(),
   }
 
@@ -306,7 +319,7 @@ pub proof fn call_is_ready(setting: Setting, machine: Machine, payloads: [Int], 
   }
 
   claim if is_dispatch(op) {
-    setting.routines.can_call(FunctionId(op.id()), machine.frame().passed_types(code))
+    can_dispatch(setting.routines, code, machine.next, machine.frame().passed_types(code))
   }
 
   op_is_sound(setting, machine)
@@ -352,9 +365,10 @@ pub proof fn entry_can_start(setting: Setting, function: FunctionId, entry: Entr
   claim setting.program.can_enter(entry, setting.routines.arity_of(function))
 }
 
-proof fn callee_can_start(setting: Setting, function: FunctionId, types: [TypeId]) {
-  require is_runnable(setting.routines, setting.program), setting.routines.can_call(function, types)
-  claim setting.routines.lookup(function, types) is not some(entry)
+proof fn callee_can_start(setting: Setting, at: Int, types: [TypeId]) {
+  require is_runnable(setting.routines, setting.program),
+    can_dispatch(setting.routines, setting.program.ops, at, types)
+  claim callee_at(setting.routines, setting.program.ops, at, types) is not some(entry)
     or setting.program.can_enter(entry, types.size)
 }
 
@@ -432,11 +446,11 @@ proof fn callee_entered(setting: Setting, before: Machine, after: Snapshot) {
 
   frame = new_frame(machine.next, before.frame().passed_payloads(setting.program.ops), passed)
 
-  prove setting.routines.can_call(FunctionId(op.id()), passed) by {
+  prove can_dispatch(setting.routines, setting.program.ops, before.next, passed) by {
     call_is_ready(setting, before, after.payloads, after.types)
   }
 
-  callee_can_start(setting, FunctionId(op.id()), passed)
+  callee_can_start(setting, before.next, passed)
   caller_can_wait(setting, before, after.payloads, after.types, 0)
   if before.frame().callee(setting.routines, setting.program.ops) is some(entry) {
     arguments_are_mirrored(setting, entry, frame, after.payloads, after.types, op.b + 1)

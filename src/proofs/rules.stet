@@ -139,3 +139,13 @@ proof fn product_of_ones(counts: [Int]) {
   require every count in counts { 0 <= count <= 1 }
   claim 0 <= product_of(counts) <= 1
 }
+
+pub spec fn Overloads.without_newest(self) -> Overloads {
+  Overloads { ..self, signatures: @signatures[..max(0, @signatures.size - 1)] }
+}
+
+pub spec fn Overloads.can_grow_to(self, grown: Hierarchy) -> Bool {
+  @hierarchy.types.is_prefix_of(grown.types) and every signature in @signatures {
+    every id in signature { Int(id) < @hierarchy.types.size }
+  }
+}
