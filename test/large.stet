@@ -9,6 +9,7 @@ fn main() {
   large_ids()
   long_code()
   deep_recursion()
+  long_chain()
 }
 
 fn confirm(holds: Bool, what: Str) {
@@ -154,4 +155,27 @@ fn deep_recursion() {
   runtime.add_version(count, [number], code)
   depth = Value { ..one, payload: 100_000 }
   confirm(runtime.call(count, [depth]) == depth, "deep recursion")
+}
+
+// Each version adds 1 to what the next gives. They come in a scattered order, half of them singly.
+fn long_chain() {
+  var runtime = Runtime(), types = List<TypeId>()
+  for _ in 0..3000 { types.push(runtime.add_type("T", types.last_items(1))) }
+  function = runtime.add_function("depth", 1)
+  body: Code = [
+    :jump_if_no_next(2),
+    :call_next(0, 0, 1),
+    :load(1, Value { type_id: types[0], payload: 1 }),
+    :add(0, 0, 1),
+    :return_value(0),
+  ]
+
+  versions =
+    List.filled_by(3000, at => Version<Code> { signature: [types[at * 1237 % 3000]], body })
+  runtime.add_versions(function, versions[..1500])
+  for single in versions[1500..].chunks(1) { runtime.add_versions(function, single) }
+  for at, type_id in types {
+    answer = runtime.call(function, [Value { type_id, payload: 0 }])
+    confirm(answer == Value { type_id, payload: at + 1 }, "a chain of 3,000 versions")
+  }
 }
