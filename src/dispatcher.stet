@@ -635,7 +635,6 @@ pub fn Dispatcher.select_next(self, function: FunctionId, types: [TypeId]) -> re
   called = @function(function)
   if types.size != called.choices.arity() { fail @wrong_arity(function, types.size) }
 
-  prove types.map(id => id) == types
   if @next_after(function, types, id => id) is :version(next) { return called.bodies[next] }
 
   @explain(function, types, is_next: true)

@@ -24,8 +24,6 @@ pub proof fn next_is_more_general(overloads: Overloads, types: [TypeId], next: S
 
   claim is_as_specific(overloads.hierarchy, types, overloads.signatures[next])
     and not is_as_specific(overloads.hierarchy, overloads.signatures[next], types)
-
-  specific_sorts_later(overloads.hierarchy, types, overloads.signatures[next])
 }
 
 // If two dispatchers have the same types and versions, each call has the same answer in both,

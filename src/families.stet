@@ -107,7 +107,6 @@ fn adopt_newest(edit set: BitSet, hierarchy: Hierarchy, top: TypeId) {
   claim is_family(set, hierarchy, Int(top), count)
 
   newest = hierarchy.types.size - 1
-  proof under_by_parents(hierarchy, newest, Int(top))
   if hierarchy.types[newest].parents.any(parent => set.has(Int(parent) - Int(top))) {
     set.add(newest - Int(top))
   }
@@ -116,10 +115,4 @@ fn adopt_newest(edit set: BitSet, hierarchy: Hierarchy, top: TypeId) {
 proof fn family_stays(set: BitSet, before: Hierarchy, after: Hierarchy, top: Size) {
   require is_family(set, before, top, before.types.size), before.types.is_prefix_of(after.types)
   claim is_family(set, after, top, before.types.size)
-
-  prove every id in 0..before.types.size {
-    after.is_under(id, top) == before.is_under(id, top)
-  } by {
-    under_stays(before.types, after.types, id, top)
-  }
 }

@@ -473,6 +473,8 @@ fn pass_many(arguments: [Op], first_slot: Int, edit payloads: [Int], edit types:
 inline fn find(routines: Dispatcher<Entry>, call: Op, passed: [TypeId]) -> Entry {
   proved require routines.can_call(FunctionId(call.id()), passed)
 
+  claim fails == (routines.lookup(FunctionId(call.id()), passed) is none)
+
   prove passed.map(id => id) == passed
   routines.find(FunctionId(call.id()), passed, id => id) else fail Pause.no_choice
 }

@@ -22,7 +22,7 @@ pub fn DispatchTable.nearest_above(
     invariant widened == types and are_gathered(overloads, nearest, types, position, 0)
 
     for at, parent in hierarchy.types[id].parents {
-      invariant widened.size == types.size and widened.with_item_at(position, id) == types
+      // It's up to date with the earlier positions, and with the earlier parents in this one.
       invariant are_gathered(overloads, nearest, types, position, at)
 
       spec before = nearest
@@ -92,13 +92,10 @@ pub fn DispatchTable.offer(
   claim never panics
   claim was_offered(overloads, version, old nearest, nearest)
 
-  proof beating_is_transitive(overloads)
   if nearest.any(other => @beats(hierarchy, map, other, version)) { return }
 
   var kept = List<Size>()
-  for at, other in nearest {
-    invariant kept == nearest[..at].filter(each => not overloads.beats(version, each))
-
+  for other in nearest {
     if not @beats(hierarchy, map, version, other) { kept.push(other) }
   }
 

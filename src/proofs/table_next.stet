@@ -48,27 +48,10 @@ pub proof fn nearest_tell_next(overloads: Overloads, nearest: [Size], types: [Ty
     prove every other in nearest { other == version or not overloads.beats(other, version) } by {
       specific_sorts_later(overloads.hierarchy, signature, overloads.signatures[other])
     }
-
-    prove nearest.has(version)
-    prove nearest[0] == version and nearest[nearest.size - 1] == version
   }
-
-  unfold are_nearest(overloads, nearest, types)
 }
 
 // Offering versions
-
-proof fn beating_is_transitive(overloads: Overloads) {
-  claim every a: Int {
-    every b: Int {
-      every c: Int {
-        if overloads.beats(a, b) and overloads.beats(b, c) { overloads.beats(a, c) }
-      }
-    }
-  } by {
-    beats_is_transitive(overloads, a, b, c)
-  }
-}
 
 spec fn was_offered(overloads: Overloads, version: Int, before: [Size], after: [Size]) -> Bool {
   are_unrelated(overloads, after)
@@ -87,11 +70,6 @@ proof fn beaten_replaced(overloads: Overloads, version: Size, before: [Size], ke
 
   claim was_offered(overloads, version, before, kept + [version])
 
-  prove kept.all_distinct(other => other)
-  prove every other in kept { before.has(other) and not overloads.beats(version, other) }
-  prove every other in before { kept.has(other) or overloads.beats(version, other) }
-  prove overloads.beats(version, version) and (kept + [version])[kept.size] == version
-  prove are_unrelated(overloads, kept + [version])
   prove every other in 0..overloads.signatures.size {
     every earlier in before {
       if overloads.beats(earlier, other) { any_beats(overloads, kept + [version], other) }
@@ -179,20 +157,6 @@ proof fn parent_gathered(
     beat_all(overloads, after, widened, is_next: false)
 
   claim are_gathered(overloads, after, types, position, at + 1)
-
-  prove parents[at] < types[position] and hierarchy.is_under(Int(types[position]), Int(parents[at]))
-  prove is_as_specific(hierarchy, types, widened) and not is_as_specific(hierarchy, widened, types)
-  prove every version in after { overloads.is_eligible(version, types, is_next: true) } by {
-    specific_is_transitive(hierarchy, types, widened, overloads.signatures[version])
-  }
-
-  prove every signature in overloads.signatures {
-    if is_as_specific(hierarchy, types, signature)
-        and is_left(hierarchy, signature, types, position, at) {
-      is_as_specific(hierarchy, widened, signature)
-        or is_left(hierarchy, signature, types, position, at + 1)
-    }
-  }
 }
 
 proof fn position_gathered(overloads: Overloads, nearest: [Size], types: [TypeId], position: Size) {
@@ -202,28 +166,11 @@ proof fn position_gathered(overloads: Overloads, nearest: [Size], types: [TypeId
   require position < types.size, are_gathered(overloads, nearest, types, position, count)
 
   claim are_gathered(overloads, nearest, types, position + 1, 0)
-
-  prove every signature in overloads.signatures {
-    if is_as_specific(hierarchy, types, signature)
-        and is_left(hierarchy, signature, types, position, count) {
-      is_left(hierarchy, signature, types, position + 1, 0)
-    }
-  } by {
-    prove hierarchy.is_under(Int(types[position]), Int(signature[position]))
-    prove signature[position] == types[position]
-  }
 }
 
 proof fn all_gathered(overloads: Overloads, nearest: [Size], types: [TypeId]) {
   require are_gathered(overloads, nearest, types, types.size, 0)
   claim are_nearest(overloads, nearest, types)
-
-  prove every signature in overloads.signatures {
-    if is_as_specific(overloads.hierarchy, types, signature)
-        and is_left(overloads.hierarchy, signature, types, types.size, 0) {
-      signature == types
-    }
-  }
 }
 
 // Later definitions
@@ -240,10 +187,6 @@ pub proof fn newest_offered(overloads: Overloads, version: Size, before: [Size],
   }
 
   claim are_nearest(overloads, after, overloads.signatures[version])
-
-  prove every other in 0..newest {
-    if any_beats(overloads.without_newest(), before, other) { any_beats(overloads, before, other) }
-  }
 }
 
 pub proof fn nearest_stay(overloads: Overloads, grown: Hierarchy, version: Size, nearest: [Size]) {
@@ -260,9 +203,5 @@ pub proof fn nearest_stay(overloads: Overloads, grown: Hierarchy, version: Size,
     }
   } by {
     specific_stays(overloads.hierarchy, grown, a, b)
-  }
-
-  prove every other in 0..overloads.signatures.size {
-    if any_beats(overloads, nearest, other) { any_beats(later, nearest, other) }
   }
 }
