@@ -5,7 +5,10 @@ import multidispatch { Code, FunctionId, Instruction, Runtime, TypeId, Value, Ve
 const pass_count = 20_000
 const function = FunctionId(0)
 const root = TypeId(0)
-const own = TypeId(1)
+
+// The running version's type. No version applies to one of its two parents, which makes a search
+// for the next version slow.
+const own = TypeId(2)
 
 fn main() {
   for arity in [u8(1), 2, 4] {
@@ -35,7 +38,8 @@ fn main() {
 type Loop { runtime: Runtime, arguments: List<Value> }
 
 fn Loop.new(instruction: Instruction, arity: u8) -> Loop {
-  var runtime = Runtime(), line = List<TypeId>()
+  var runtime = Runtime()
+  var line = List.filled_by(2, _ => runtime.add_type("Root"))
   for _ in 0..500 { line.push(runtime.add_type("T", line.last_items(2))) }
   _ = runtime.add_function("f", arity)
   runtime.add_version(function, List.filled(arity, own), repeating(instruction))
