@@ -90,7 +90,7 @@ pub fn Runtime.add_versions(edit self, function: FunctionId, versions: [Version<
   spec entries = compiled
 
   @image.routines.add_versions(function, compiled)
-  track_needs(edit @image.routines, verified)
+  if added.ops.any(op => op.opcode.has_signature()) { track_needs(edit @image.routines, verified) }
   @image.program.append(added)
   @image.owners.append(owners)
   proof code_added(old @image, @image, function, added, entries)

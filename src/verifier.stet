@@ -6,7 +6,7 @@ import ./register_set { RegisterSet }
 
 // Bytecode that has been checked. Only `verify` can make one.
 pub type Routine {
-  pub readonly code: List<Instruction>,
+  pub readonly code: [Instruction],
   // An instruction that no path reaches may read any register.
   pub readonly is_reached: List<Bool>,
   pub readonly register_count: Size,
@@ -44,6 +44,8 @@ pub fn verify<Body: Owned>(
   version: Signature,
   code: [Instruction],
 ) -> Routine {
+  from code
+
   last = code.last() else fail BadCode { version, at: 0, flaw: :no_return }
   if last.falls_through() {
     fail BadCode { version, at: code.size - 1, flaw: :no_return }

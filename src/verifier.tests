@@ -6,7 +6,7 @@ import ./runtime { Runtime }
 
 // Checks code as a version of function 0, which takes one argument of type 0.
 fn checked(code: [Instruction]) -> Routine {
-  var known = Dispatcher<Routine>.new()
+  var known = Dispatcher<Int>.new()
   number = known.add_type("Number")
   function = known.add_function("f", 1)
   verify(known, function, known.describe(function, [number]), code)
