@@ -2,7 +2,6 @@
 // op that it can't carry out, and leaves the rest to the interpreter.
 part machine_ops, proofs/machine, proofs/machine_steps
 
-import hint
 import ./op_check { Listing, Ready, has_its_ids }
 import ./op_model {
   Frame, State, Trace, Waiting, callee_at, computed, has_no_next, has_wrong_argument, is_taken,
@@ -182,8 +181,8 @@ inline fn Machine.run(
   }
 }
 
-// Runs one frame's ops until it has called a function, or is about to return. In that case it holds
-// the result's payload, and gives its type.
+// Runs one frame's ops until it has called a function, has run a `jump_if_no_next`, or is about to
+// return. In that last case it holds the result's payload, and gives its type.
 inline fn Machine.run_frame(
   edit self,
   mode: Mode,
@@ -254,8 +253,11 @@ inline fn Machine.run_frame(
       :jump_if_equal_constant =>
         @jump_if(mode, program, payloads[code[@next].a] == code[@next + 1].constant)
       :jump_if_no_next => {
-        hint.cold_path()  // Otherwise the other ops lose processor registers to this call.
+        // If this call stayed in the loop, it would take processor registers from the other ops.
         @jump_if(mode, program, lacks_next(routines, code, @next), 2 + i32(code[@next].a))
+        @history = proof_only(@history.then(none))
+        proof op_was_run(setting, before, Snapshot { machine: self, payloads, types, callers })
+        return none
       }
       :call_1 => {
         @enter(mode, routines, program, 1, edit payloads, edit types, edit callers, edit sites)
@@ -392,7 +394,7 @@ inline fn Machine.enter(
   var start: Size = 0
   if mode.is_brief {
     callee = if fixed_count == 0 {
-      find_any(routines, op, program.ops, @next, passed)
+      find_any(routines, op, program, @next, passed)
     } else {
       find(routines, op, passed)
     }
@@ -401,7 +403,7 @@ inline fn Machine.enter(
     @calls_left -= 1
     start = callee.start
   } else if fixed_count == 0 {
-    start = find_any(routines, op, program.ops, @next, passed).start
+    start = find_any(routines, op, program, @next, passed).start
   } else {
     start = sites[after & (site_count - 1)].choose(routines, program, op, after, passed)
   }
@@ -482,19 +484,18 @@ inline fn find(routines: Dispatcher<Entry>, call: Op, passed: [TypeId]) -> Entry
 inline fn find_any(
   routines: Dispatcher<Entry>,
   call: Op,
-  code: [Op],
+  program: Program,
   at: Int,
   passed: [TypeId],
 ) -> Entry fails Pause {
-  proved require can_dispatch(routines, code, at, passed) and call == code[at]
+  proved require can_dispatch(routines, program.ops, at, passed) and call == program.ops[at]
 
   claim never panics
-  claim if succeeds { callee_at(routines, code, at, passed) == result }
-  claim if fails pause { is_refused(routines, code, at, passed, pause) }
+  claim if succeeds { callee_at(routines, program.ops, at, passed) == result }
+  claim if fails pause { is_refused(routines, program.ops, at, passed, pause) }
 
   if call.opcode.has_signature() {
-    hint.cold_path()
-    find_named(routines, code, at, passed)
+    find_named(routines, program, at, passed)
   } else {
     find(routines, call, passed)
   }
@@ -502,17 +503,18 @@ inline fn find_any(
 
 // Chooses by the types that the arguments' ops name. It reads the ops itself, since passing them
 // in slowed every other op by about 5%.
-fn find_named(routines: Dispatcher<Entry>, code: [Op], at: Int, passed: [TypeId]) -> Entry
+fn find_named(routines: Dispatcher<Entry>, program: Program, at: Int, passed: [TypeId]) -> Entry
     fails Pause {
-  proved require can_dispatch(routines, code, at, passed) and code[at].opcode.has_signature()
+  proved require can_dispatch(routines, program.ops, at, passed)
+    and program.ops[at].opcode.has_signature()
 
   claim never panics
-  claim if succeeds { callee_at(routines, code, at, passed) == result }
-  claim if fails pause { is_refused(routines, code, at, passed, pause) }
+  claim if succeeds { callee_at(routines, program.ops, at, passed) == result }
+  claim if fails pause { is_refused(routines, program.ops, at, passed, pause) }
 
-  call = code[at]
-  arguments = code[at + 1..][..passed.size]
-  prove arguments.map(op => op.type_id()) == signature_at(code, at)
+  call = program.ops[at]
+  arguments = program.ops[at + 1..][..passed.size]
+  prove arguments.map(op => op.type_id()) == signature_at(program.ops, at)
   for position, id in passed {
     if not routines.is_subtype(id, arguments[position].type_id()) { fail Pause.wrong_argument }
   }

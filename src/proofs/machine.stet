@@ -255,11 +255,17 @@ spec fn Setting.has_stopped(self, first: Snapshot, last: Snapshot, pause: Pause)
 }
 
 spec fn Setting.has_left(self, first: Snapshot, last: Snapshot, returned: TypeId?) -> Bool {
-  type_id = returned else return @has_entered(first, last)
+  type_id = returned else return @has_entered(first, last) or @has_stayed(first, last)
   last.machine.is_in_frame(first.machine)
     and last.keeps_callers(first)
     and @has_registers(last.machine, last.payloads, last.types, 0)
     and @has_result(last.machine, type_id)
+}
+
+spec fn Setting.has_stayed(self, first: Snapshot, last: Snapshot) -> Bool {
+  last.machine.is_in_frame(first.machine)
+    and last.keeps_callers(first)
+    and @has_frame(last.machine, last.payloads, last.types, 0)
 }
 
 spec fn Setting.has_entered(self, first: Snapshot, last: Snapshot) -> Bool {

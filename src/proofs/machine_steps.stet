@@ -259,7 +259,10 @@ proof fn window_closed(
     setting.is_in_step(after.machine, after.payloads, after.types, after.callers)
   }
 
-  if returned is not none { return }
+  if returned is not none or setting.has_stayed(before, window) {
+    frame_put_back(setting, before, after, size)
+    return
+  }
 
   (machine, depth) = (after.machine, before.machine.depth)
   unfold setting.is_called_from(window, base, before.machine.waiting())
