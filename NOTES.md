@@ -8,15 +8,19 @@ None.
 2. If there is such a version, my call gets it. If there isn't, my call fails and lists the rivals.
 3. The order in which I added the versions never changes the choice, or the list of rivals.
 4. Types that select the same candidates share a group, and a choice takes one read per argument plus one more.
-5. Adding a version changes only its own function's table.
-6. A definition that's refused changes nothing.
+5. Adding or removing a version changes only its own function's table. The types, and every other function's versions, stay as they were.
+6. A definition or a removal that's refused changes nothing.
 7. Bad bytecode can't crash my program, escape its limits or see another call's registers. But if my host calls the runtime again, I have to limit that nesting myself.
 8. The next version is strictly more general than the running one, and at least as specific as every other such version. If there is one I get it, and a tie lists just the rivals, whatever the order of adding.
+9. A version that I've removed never runs again, by any kind of call.
 
 ## Other rules
 - A type may have any number of parents, and their order breaks no tie. No position outranks another.
 - Names are only for messages, and needn't be unique.
-- Adding a signature twice is refused, so a version can't be redefined or removed.
+- Adding a signature that's still there is refused. To redefine a version, remove it and add it again.
+- A removal names the version's exact signature. A wrong length is refused first, with `WrongArity`. If no version has just those types it's refused with `UndefinedVersion`, even when a more general one accepts them. Nothing else refuses it, so a function may lose its last version.
+- The calls that ran a removed version go to its next version. With none, or a tie, they fail as ordinary calls do. A call that ran another version still runs that one, and no code has to be added again.
+- A removal may take as long as adding all of its function's versions in one batch. Removed code needn't give its memory back.
 - The rivals are only the unbeaten versions. A general fallback that they beat is left out.
 - Rivals are listed by their signatures, compared from the left, with an older type first.
 - A function has a fixed number of arguments, from 0 to 255. A signature of another length is refused with `WrongArity`, whatever its code is.
@@ -32,7 +36,7 @@ None.
 - `jump_if_no_next` jumps just when no more general version exists. A tie doesn't jump.
 - `call_as` chooses or fails as a call with the named types would, and passes the real values. It traps unless each is at or under its named type.
 - Each of those three is one step, and both calls take a frame. A limit is reported before a wrong argument, and that before a missing or ambiguous version.
-- In a loop, each of them costs a few ordinary calls at most, however many versions the function has. Programs that don't use them don't pay for them, even in loading.
+- In a loop, each of them costs a few ordinary calls at most, however many versions the function has. They may cost programs that don't use them a few percent.
 - The host can ask for the next body after any list of types. If no version has exactly those types, nothing is left out.
 - A host operation that calls the runtime again starts a new call, with its own limits.
 - A call panics at once if its function, an argument's type or the type of a host's answer is an id that the runtime doesn't have.
