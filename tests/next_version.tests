@@ -1,34 +1,8 @@
 // Examples of versions that build on more general ones, as a user would write them.
-import multidispatch {
-  Code, Dispatcher, FunctionId, Instruction, Limits, Runtime, Trap, TypeId, Value, Version,
-}
-
-const body = TypeId(0)
-const asteroid = TypeId(1)
-const ship = TypeId(2)
-const shielded = TypeId(3)
-const cruiser = TypeId(4)
-const number = TypeId(5)
-
-const space_types: List<(Text, List<TypeId>)> = [
-  ("Body", []),
-  ("Asteroid", [body]),
-  ("Ship", [body]),
-  ("Shielded", [body]),
-  ("Cruiser", [ship, shielded]),
-  ("Number", []),
-]
-
-fn space_tables() -> Dispatcher<Text> {
-  var tables = Dispatcher<Text>.new()
-  for (name, parents) in space_types { _ = tables.add_type(name, parents) }
-  tables
-}
-
-fn space() -> Runtime {
-  var runtime = Runtime()
-  for (name, parents) in space_types { _ = runtime.add_type(name, parents) }
-  runtime
+import multidispatch { FunctionId, Instruction, Limits, Trap }
+import ./space {
+  asteroid, body, chain, cruiser, number, outcome, pass_on, returning, shielded, ship, space,
+  space_tables, value,
 }
 
 test "the host can ask whether a type is at or under another, with or without bytecode" {
@@ -62,18 +36,6 @@ test "a host that uses only the tables can ask for the next body" {
   expect (("{tables.select_next(damage, types)}") catch e { "{e}" }) == expected
 }
 
-fn value(type_id: TypeId, payload: Int = 0) -> Value { Value { type_id, payload } }
-
-fn outcome(
-  runtime: Runtime,
-  function: FunctionId,
-  arguments: [Value],
-  limits: Limits = Limits {},
-) -> Text {
-  answer = runtime.call(function, arguments, limits) catch e { return "{e}" }
-  "{runtime.type_name(answer.type_id)} {answer.payload}"
-}
-
 test "call_as chooses by the named types, for any function, and passes the real values" {
   var runtime = space()
   (f, g) = (runtime.add_function("f", 1), runtime.add_function("g", 1))
@@ -89,28 +51,6 @@ test "call_as chooses by the named types, for any function, and passes the real 
   runtime.add_version(g, [body], [:call_as(0, f, 0, [named]), :return_value(0)])
   expect outcome(runtime, g, [value(cruiser, 8)]) == expected
 }
-
-fn returning(payload: Int) -> Code { [:load(0, value(number, payload)), :return_value(0)] }
-
-// Returns ten times the next version's result, plus the digit.
-fn appending(digit: Int) -> Code {
-  [
-    :call_next(2, 0, 2),
-    :load(3, value(number, 10)),
-    :multiply(2, 2, 3),
-    :load(3, value(number, digit)),
-    :add(2, 2, 3),
-    :return_value(2),
-  ]
-}
-
-const chain: List<Version<Code>> = [
-  Version { signature: [body, body], body: returning(1) },
-  Version { signature: [ship, body], body: appending(2) },
-  Version { signature: [ship, asteroid], body: appending(3) },
-]
-
-const pass_on: Code = [:call_next(0, 0, 1), :return_value(0)]
 
 test "a chain runs from the most specific version on, however it was added" {
   var runtime = space()
