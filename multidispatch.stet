@@ -27,7 +27,7 @@ pub type FunctionId = dispatcher.FunctionId
 pub type TypeId = hierarchy.TypeId
 pub type CellLimit = dispatch_table.CellLimit
 
-// Why a call or a definition was refused.
+// Why a call, a definition or a removal was refused.
 pub type Ambiguous = failures.Ambiguous
 pub type BadCode = verifier.BadCode
 pub type DuplicateVersion = failures.DuplicateVersion
@@ -37,4 +37,5 @@ pub type Signature = failures.Signature
 pub type TableTooLarge = failures.TableTooLarge
 pub type Trap = interpreter.Trap
 pub type TrapReason = interpreter.TrapReason
+pub type UndefinedVersion = failures.UndefinedVersion
 pub type WrongArity = failures.WrongArity

@@ -2,7 +2,7 @@
 // combination of groups.
 //
 // One new version only changes the cells that it applies to, and a new type only adds cells. A
-// batch of versions rebuilds the whole table.
+// batch of versions, or a removal, rebuilds the whole table.
 part table_batch, table_next, table_room, table_type, table_version
 part proofs/table
 part proofs/table_batch
@@ -142,19 +142,24 @@ pub fn DispatchTable.signature(self, version: Size) -> [TypeId] {
   @signatures.chunk(version, @arity())
 }
 
-// A version is always the choice for its own signature.
-pub fn DispatchTable.has_signature(self, map: GroupMap, signature: [TypeId]) -> Bool {
+// Returns the version that has exactly these types. A version is always the choice for its own.
+pub fn DispatchTable.find_version(self, map: GroupMap, signature: [TypeId]) -> Size? {
   require signature.size == @arity()
 
   claim every hierarchy: Hierarchy {
     if @is_right(hierarchy, map) {
-      result == any other in @all_signatures() { other == signature }
+      if result is some(version) {
+        @all_signatures().get(version) == signature
+      } else {
+        not any other in @all_signatures() { other == signature }
+      }
     }
   } by {
     own_signature_is_chosen(self, hierarchy, map, signature)
   }
 
-  @choose(map, @arity(), signature, id => id) is some(version) and @signature(version) == signature
+  version = try @choose(map, @arity(), signature, id => id)
+  if @signature(version) == signature { version } else { none }
 }
 
 inline fn Axis.candidates(self, map: GroupMap, id: TypeId) -> [u64] {

@@ -114,7 +114,8 @@ test "a table that takes types and versions in turn agrees with one that's built
     grown.add_last_type(world)
     for _ in 0..rng.below(if rng.chance(0.2) { 20 } else { 3 }) {
       signature = world.random_types(edit rng, arity)
-      expect grown.choices.has_signature(grown.map, signature) == signatures.has(signature)
+      expect (grown.choices.find_version(grown.map, signature) is not none)
+        == signatures.has(signature)
       if signatures.add(signature) {
         grown.choices.add_version(world.hierarchy(), edit grown.map, signature)
       }

@@ -19,7 +19,9 @@ import ./dispatch_table {
   nearest_tell_next, newest_parents, other_is_avoided, other_is_spared, placement_is_kept,
   right_is_kept, type_follows_first, type_is_awaited, types_have_groups,
 }
-import ./failures { Ambiguous, DuplicateVersion, NoVersion, Signature, TableTooLarge, WrongArity }
+import ./failures {
+  Ambiguous, DuplicateVersion, NoVersion, Signature, TableTooLarge, UndefinedVersion, WrongArity,
+}
 import ./families { Families }
 import ./group_map { Column, GroupMap }
 import ./hierarchy { Hierarchy, TypeId }
@@ -287,6 +289,20 @@ pub fn Dispatcher.add_versions(edit self, function: FunctionId, take versions: L
   }
 }
 
+// Removes the version that has exactly this signature, rebuilds its function's table, and returns
+// the body. The calls that it had go to its next version.
+pub fn Dispatcher.remove_version(edit self, function: FunctionId, signature: [TypeId]) -> Body
+    fails UndefinedVersion | WrongArity {
+  if signature.size != @arity(function) { fail @wrong_arity(function, signature.size) }
+
+  version = @function(function).choices.find_version(@map, signature)
+    else fail UndefinedVersion { signature: @describe(function, signature) }
+  body = @functions[Int(function)].remove_version(@hierarchy, edit @map, version)
+  choices = @functions[Int(function)].choices
+  @successors[Int(function)].remove_version(choices, @hierarchy, @map, version)
+  body
+}
+
 // The types are the same. So is every other function's table: its versions, its cells, and the
 // group that each type has in each position.
 internal spec fn Dispatcher.differs_only_in(
@@ -358,7 +374,7 @@ fn Dispatcher.check_versions(self, function: FunctionId, versions: [Version<Body
 
     signature = versions[next].signature[..]
     is_repeated = at > 0 and versions[order[at - 1]].signature == signature
-    if is_repeated or @function(function).choices.has_signature(@map, signature) {
+    if is_repeated or @function(function).choices.find_version(@map, signature) is not none {
       fail DuplicateVersion { signature: @describe(function, signature) }
     }
   }
@@ -488,6 +504,28 @@ fn Function.rebuild(
   reorder(edit @bodies, order)
   proof versions_appended(old self, added, unsorted)
   proof pairs_reordered(all, unsorted, order, places_in(order), @choices.all_signatures(), @bodies)
+}
+
+// Like `rebuild`, this numbers the other versions anew.
+fn Function.remove_version(
+  edit self,
+  hierarchy: Hierarchy,
+  edit map: GroupMap,
+  removed: Size,
+) -> Body {
+  proved require @is_right(hierarchy, map) and removed < @bodies.size
+
+  var signatures = List.filled_by(@bodies.size, version => @choices.signature(version))
+  signatures.remove(removed)
+  order = sorted_order(signatures)
+  sorted = order.map(at => copy signatures[at])
+  @choices.rebuild(hierarchy, edit map, sorted) catch _ {
+    panic("fewer versions never need more cells")
+  }
+
+  body = @bodies.remove(removed)
+  reorder(edit @bodies, order)
+  body
 }
 
 // For a Body that holds a function, a proof can follow `remove` and `swap`, but not `pop` or

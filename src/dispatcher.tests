@@ -69,6 +69,18 @@ test "a table may reach max_cells, and a version or type that would pass it chan
   expect zoo.group_counts(travel) == [3]
 }
 
+test "a removal makes room in a full table" {
+  var zoo = Dispatcher<Int>.new(max_cells: 2)
+  (swimmer, flier) = (zoo.add_type("Swimmer"), zoo.add_type("Flier"))
+  travel = zoo.add_function("travel", 1)
+  for id in [swimmer, flier] { zoo.add_version(travel, [id], Int(id)) }
+  expect zoo.add_type("Duck", [swimmer, flier]) fails TableTooLarge { .. }
+
+  expect zoo.remove_version(travel, [swimmer]) == Int(swimmer)
+  duck = zoo.add_type("Duck", [swimmer, flier])
+  expect zoo.select(travel, [duck]) == Int(flier)
+}
+
 test "a table of 2^255 cells is refused without an overflow" {
   var wide = Dispatcher<Int>.new()
   leaf = wide.add_type("Leaf", [wide.add_type("Root")])
@@ -153,6 +165,42 @@ test "types and versions may be added in any mix" (seed: u32) {
     }
 
     for arity, function in functions {
+      expect_as_model(echo, function, world, defined[arity])
+      expect_next_as_model(echo, function, world, defined[arity])
+    }
+  }
+}
+
+test "versions may be removed in any order, among new types and versions" (seed: u32) {
+  var rng = random.new(seed), echo = Echo.new()
+  var world = random_model(edit rng, rng.between(1, 4))
+  for parents in world.parents { _ = echo.add_type("T", parents) }
+  functions = [0, 1, 2, 3].map(arity => echo.add_function("f", u8(arity)))
+  var defined = List.filled_by(4, arity => world.random_signatures(edit rng, arity))
+  for arity, function in functions { echo.add_versions(function, echo_versions(defined[arity])) }
+
+  for _ in 0..3 {
+    for _ in 0..rng.below(30) {
+      arity = rng.below(functions.size)
+      signature = world.random_types(edit rng, arity)
+      if defined[arity].find(signature) is some(at) {
+        expect echo.remove_version(functions[arity], signature) == defined[arity].remove(at)
+      } else {
+        before = copy echo
+        expect echo.remove_version(functions[arity], signature) fails UndefinedVersion { .. }
+        expect echo == before
+        if rng.chance(0.3) {
+          echo.add_version(functions[arity], signature, signature)
+          defined[arity].push(signature)
+        }
+      }
+    }
+
+    parents = world.random_parents(edit rng)
+    _ = echo.add_type("T", parents)
+    world.parents.push(parents)
+    for arity, function in functions {
+      expect echo.group_counts(function) == world.group_counts(defined[arity], arity)
       expect_as_model(echo, function, world, defined[arity])
       expect_next_as_model(echo, function, world, defined[arity])
     }

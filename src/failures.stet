@@ -1,4 +1,4 @@
-// Why a call or a definition was refused.
+// Why a call, a definition or a removal was refused.
 import ./hierarchy { TypeId }
 
 // The types of a call or a version, with a text for people such as "collide(Circle, Shape)".
@@ -14,6 +14,7 @@ pub data Ambiguous { call: Signature, rivals: List<Signature>, is_next: Bool = f
 
 pub data WrongArity { function: Text, expected: Int, given: Int }
 pub data DuplicateVersion { signature: Signature }
+pub data UndefinedVersion { signature: Signature }
 pub data TableTooLarge { function: Text, max_cells: Int }
 
 NoVersion is Shown {
@@ -41,6 +42,10 @@ WrongArity is Shown {
 
 DuplicateVersion is Shown {
   fn text(self) -> Text { "{@signature.text} can't be defined twice" }
+}
+
+UndefinedVersion is Shown {
+  fn text(self) -> Text { "{@signature.text} isn't defined" }
 }
 
 TableTooLarge is Shown {

@@ -122,6 +122,22 @@ pub fn Successors.add_version(
   }
 }
 
+// Takes in a table that has been rebuilt without the version that had this number.
+pub fn Successors.remove_version(
+  edit self,
+  choices: DispatchTable,
+  hierarchy: Hierarchy,
+  map: GroupMap,
+  removed: Size,
+) {
+  proved require choices.is_right(hierarchy, map)
+
+  claim @are_right(choices.overloads(hierarchy))
+
+  if removed < @by_version.size { @by_version[removed] = none }
+  @rebuild(choices, hierarchy, map)
+}
+
 // Tracks the same versions in a table that has numbered them anew.
 pub fn Successors.rebuild(edit self, choices: DispatchTable, hierarchy: Hierarchy, map: GroupMap) {
   proved require choices.is_right(hierarchy, map)

@@ -35,6 +35,7 @@ fn read_back<Body: Owned>(take body: Body, look: fn(Body) -> Int) -> Int {
   seen = look(tables.select(function, [thing]))
   confirm(tables.is_subtype(kind, thing), "a subtype")
   confirm(look(tables.select_next(function, [kind])) == seen, "the next body")
+  confirm(look(tables.remove_version(function, [thing])) == seen, "the removed body")
   seen
 }
 
