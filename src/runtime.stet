@@ -5,7 +5,9 @@ import ./op_check { joined_is_sound, stays_sound }
 import ./bytecode { Instruction, Value }
 import ./dispatch_table { CellLimit, most_cells }
 import ./dispatcher { Dispatcher, FunctionId, Version, bodies_are_gained, signatures_of }
-import ./failures { Ambiguous, DuplicateVersion, NoVersion, TableTooLarge, WrongArity }
+import ./failures {
+  Ambiguous, DuplicateVersion, NoVersion, TableTooLarge, UndefinedVersion, WrongArity,
+}
 import ./hierarchy { TypeId }
 import ./interpreter { Image, Limits, Owner, Trap, foreign_id }
 import ./program { Entry, Program, compile, is_runnable }
@@ -154,6 +156,13 @@ fn Runtime.compile_all(self, verified: [Routine]) -> (Program, List<Version<Entr
   }
 
   (added, compiled)
+}
+
+// Removes the version that has exactly this signature, and rebuilds its function's table. The calls
+// that it had go to its next version. Its code stays in memory, where nothing leads to it.
+pub fn Runtime.remove_version(edit self, function: FunctionId, signature: [TypeId])
+    fails UndefinedVersion | WrongArity {
+  _ = @image.routines.remove_version(function, signature)
 }
 
 // Runs the version that the arguments' types select. A failure at any depth ends the whole call.
