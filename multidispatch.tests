@@ -1,16 +1,18 @@
-// Makes random definitions under a small `max_cells`, so that many are refused. A model says which
-// ones, and what every call gives after each.
+// Makes random definitions and removals under a small `max_cells`, so that many are refused. A
+// model says which ones, and what every call gives after each.
 import random { Rng }
 import ./src/model { Model }
 
-type Verdict = accepted | bad_code | wrong_arity | duplicate | too_large
+type Verdict = accepted | bad_code | wrong_arity | duplicate | too_large | removed | undefined
 
-// Function n takes n arguments. Each version returns its position in `defined[n]`.
+// Function n takes n arguments. Each version returns its position in `added`, which keeps those
+// that have been removed.
 type Session {
   real: Runtime,
   max_cells: CellLimit,
   world: Model = Model {},
   defined: List<List<List<TypeId>>> = [],
+  added: List<List<TypeId>> = [],
 }
 
 fn Session.new(max_cells: CellLimit) -> Session {
@@ -52,7 +54,7 @@ fn Session.try_versions(
   has_bad_code: Bool,
 ) -> Verdict {
   var versions = List.filled_by(batch.size, at => {
-    number = Value { type_id: TypeId(0), payload: @defined[arity].size + at }
+    number = Value { type_id: TypeId(0), payload: @added.size + at }
     Version<Code> { signature: batch[at], body: [:load(0, number), :return_value(0)] }
   })
 
@@ -69,8 +71,31 @@ fn Session.try_versions(
   }
 
   expect verdict == @verdict_on(arity, batch, has_bad_code)
-  if verdict is :accepted { @defined[arity].extend(batch) }
+  if verdict is :accepted {
+    @defined[arity].extend(batch)
+    @added.extend(batch)
+  }
+
   verdict
+}
+
+fn Session.try_removal(edit self, arity: Int, signature: [TypeId]) -> Verdict {
+  found = @defined[arity].find_where(other => other == signature)
+  @real.remove_version(FunctionId(arity), signature) catch e {
+    match e {
+      WrongArity(_) => {
+        expect signature.size != arity
+        return :wrong_arity
+      }
+      UndefinedVersion(missing) => {
+        expect signature.size == arity and found is none and missing.signature.types == signature
+        return :undefined
+      }
+    }
+  }
+
+  @defined[arity].remove(found else panic("it removed a version that wasn't there"))
+  :removed
 }
 
 fn Session.try_anything(edit self, edit rng: Rng) -> Verdict {
@@ -83,6 +108,10 @@ fn Session.try_anything(edit self, edit rng: Rng) -> Verdict {
     count = if rng.chance(0.05) { rng.below(5) } else { arity }
     @world.random_types(edit rng, count)
   })
+
+  if rng.chance(0.25) and rng.choice(@defined[arity] + batch) is some(signature) {
+    return @try_removal(arity, signature)
+  }
 
   @try_versions(arity, batch, not batch.is_empty() and rng.chance(0.05))
 }
@@ -104,14 +133,16 @@ fn Session.expect_as_model(self, arity: Int) {
       continue
     }
 
-    expect @world.choice(signatures, call) == signatures[answer.payload]
+    // It's the newest code for that signature.
+    chosen = @world.choice(signatures, call)
+    expect @added.find_last_where(signature => chosen == signature) == answer.payload
   }
 }
 
 fn play(seed: u32) -> List<Verdict> {
   var rng = random.new(seed)
   var session = Session(rng.between(1, if rng.chance(0.5) { 8 } else { 40 }))
-  List.filled_by(30, _ => {
+  List.filled_by(40, _ => {
     verdict = session.try_anything(edit rng)
     for arity in 0..4 {
       if arity < 3 or rng.chance(0.2) { session.expect_as_model(arity) }

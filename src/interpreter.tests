@@ -360,9 +360,10 @@ fn Model.layered_code(self, edit rng: Rng, signature: [TypeId], number: Int) -> 
   code + [:return_value(4)]
 }
 
-test "versions hand over as they do in a plain interpreter, as types and versions are added" (
+test "versions hand over as they do in a plain interpreter, as definitions come and go" (
   seed: u32,
 ) {
+  removal_chance = each(0.0, 0.2)
   var rng = random.new(seed), runtime = Runtime()
   var plain = Plain { world: Model {}, functions: List.filled(4, Map()), max_frames: 8 }
   functions = List.filled_by(4, arity => runtime.add_function("f", u8(arity)))
@@ -386,8 +387,16 @@ test "versions hand over as they do in a plain interpreter, as types and version
     }
 
     runtime.add_versions(functions[arity], batch)
+    signatures = plain.functions[arity].keys()
+    for signature in signatures {
+      if rng.chance(removal_chance) {
+        runtime.remove_version(functions[arity], signature)
+        _ = plain.functions[arity].swap_remove(signature)
+      }
+    }
+
     others = List.filled_by(4, _ => plain.world.random_types(edit rng, arity))
-    for types in plain.functions[arity].keys() + others {
+    for types in signatures + others {
       plain.expect_same(runtime, functions[arity], types.map(id => random_value(edit rng, id)))
     }
   }
