@@ -44,6 +44,11 @@ fn version_for_every_pair() {
   for version in versions {
     confirm(tables.select(function, version.signature) == version.body, "40,000 versions")
   }
+
+  confirm(tables.remove_version(function, versions[0].signature) == 0, "removing one of 40,000")
+  for version in versions[1..] {
+    confirm(tables.select(function, version.signature) == version.body, "the other 39,999")
+  }
 }
 
 // The columns and the cells have to widen on the way, while another function shares the map.
@@ -89,6 +94,9 @@ fn many_arguments() {
   }
 
   confirm(rival_count == 20, "20 rivals")
+
+  confirm(tables.remove_version(function, [leaf] + [root; 19]) == 0, "removing one of those")
+  confirm(tables.select(function, [leaf, leaf] + [root; 18]) == 1, "the rival that's left")
 }
 
 // The code names a function and types whose ids don't fit in 16 bits, in each kind of op that can.
@@ -158,6 +166,7 @@ fn deep_recursion() {
 }
 
 // Each version adds 1 to what the next gives. They come in a scattered order, half of them singly.
+// Then the oldest code and every hundredth version after it are removed.
 fn long_chain() {
   var runtime = Runtime(), types = List<TypeId>()
   for _ in 0..3000 { types.push(runtime.add_type("T", types.last_items(1))) }
@@ -177,5 +186,11 @@ fn long_chain() {
   for at, type_id in types {
     answer = runtime.call(function, [Value { type_id, payload: 0 }])
     confirm(answer == Value { type_id, payload: at + 1 }, "a chain of 3,000 versions")
+  }
+
+  for at in 0..3000 by 100 { runtime.remove_version(function, [types[at]]) }
+  for at in 1..3000 {
+    answer = runtime.call(function, [Value { type_id: types[at], payload: 0 }])
+    confirm(answer.payload == at - at / 100, "a chain with gaps")
   }
 }
