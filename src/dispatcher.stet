@@ -9,9 +9,9 @@ import ./signature_order {
   sorted_order,
 }
 import ./rules {
-  Overloads, are_alike, are_distinct, are_signatures, are_sorted, is_as_specific, is_call,
-  no_versions_need_one_cell, same_answers, same_group_counts, same_rivals, specific_is_transitive,
-  specific_sorts_later,
+  Overloads, are_alike, are_distinct, are_signatures, are_sorted, choices_move_on, is_as_specific,
+  is_call, fewer_versions_fit, no_versions_need_one_cell, same_answers, same_group_counts,
+  same_rivals, specific_is_transitive, specific_sorts_later,
 }
 import ./dispatch_table {
   CellLimit, DispatchTable, Placement, answer_is_right, are_nearest, call_is_accepted,
@@ -293,11 +293,18 @@ pub fn Dispatcher.add_versions(edit self, function: FunctionId, take versions: L
 // the body. The calls that it had go to its next version.
 pub fn Dispatcher.remove_version(edit self, function: FunctionId, signature: [TypeId]) -> Body
     fails UndefinedVersion | WrongArity {
+  claim if fails { identical(self, old self) }
+  claim @differs_only_in(function, old self)
+  claim if succeeds { @has_lost(function, old self, signature, result) }
+  claim (fails WrongArity) == (signature.size != (old self).arity_of(function))
+  claim succeeds == (old self).has_signature(function, signature)
+
   if signature.size != @arity(function) { fail @wrong_arity(function, signature.size) }
 
   version = @function(function).choices.find_version(@map, signature)
     else fail UndefinedVersion { signature: @describe(function, signature) }
   body = @functions[Int(function)].remove_version(@hierarchy, edit @map, version)
+  proof others_are_spared(old @functions, old @map, @functions, @map, @hierarchy, Int(function))
   choices = @functions[Int(function)].choices
   @successors[Int(function)].remove_version(choices, @hierarchy, @map, version)
   body
@@ -331,6 +338,24 @@ internal spec fn Dispatcher.has_gained(
     and before.functions.get(Int(function)) is some(was)
     and now.choices.arity() == was.choices.arity()
     and now.has_gained(was, added)
+}
+
+// The function had this version. Now it has just the ones with other signatures.
+internal spec fn Dispatcher.has_lost(
+  self,
+  function: FunctionId,
+  before: Dispatcher<Body>,
+  signature: [TypeId],
+  body: Body,
+) -> Bool {
+  @functions.get(Int(function)) is some(now)
+    and before.functions.get(Int(function)) is some(was)
+    and now.choices.arity() == was.choices.arity()
+    and now.has_lost(was, signature, body)
+}
+
+internal spec fn Dispatcher.has_signature(self, function: FunctionId, signature: [TypeId]) -> Bool {
+  @functions.get(Int(function)) is some(called) and called.has_signature(signature)
 }
 
 internal spec fn Dispatcher.keeps_versions(self, before: Dispatcher<Body>) -> Bool {
@@ -442,6 +467,15 @@ spec fn Function.has_gained(self, before: Function<Body>, added: [Version<Body>]
   }
 }
 
+spec fn Function.has_lost(self, before: Function<Body>, signature: [TypeId], body: Body) -> Bool {
+  opaque
+
+  before.has_version(signature, body) and every version: Version<Body> {
+    @has_version(version.signature, version.body)
+      == (before.has_version(version.signature, version.body) and version.signature != signature)
+  }
+}
+
 fn Function.add_versions(
   edit self,
   hierarchy: Hierarchy,
@@ -514,17 +548,34 @@ fn Function.remove_version(
   removed: Size,
 ) -> Body {
   proved require @is_right(hierarchy, map) and removed < @bodies.size
+  proved require @choices.cell_count(hierarchy) <= most_cells
 
+  claim @is_right(hierarchy, map) and @choices.spares_others(map, old @choices, old map)
+  claim @has_lost(old self, (old @choices).all_signatures()[removed], result)
+  claim @choices.cell_count(hierarchy) <= (old @choices).cell_count(hierarchy)
+
+  spec all = @choices.all_signatures()
   var signatures = List.filled_by(@bodies.size, version => @choices.signature(version))
   signatures.remove(removed)
+  spec kept = all[..removed] + all[removed + 1..]
   order = sorted_order(signatures)
   sorted = order.map(at => copy signatures[at])
+  proof signatures_sorted(kept, order, sorted, @choices.arity(), map.type_count)
+  proof fewer_versions_fit(
+    Overloads { hierarchy, signatures: sorted },
+    @choices.overloads(hierarchy),
+    @choices.arity(),
+  )
   @choices.rebuild(hierarchy, edit map, sorted) catch _ {
+    prove false  // So this never panics.
     panic("fewer versions never need more cells")
   }
 
   body = @bodies.remove(removed)
+  spec unsorted = @bodies
   reorder(edit @bodies, order)
+  proof pair_removed(all, old @bodies, removed, kept, unsorted)
+  proof pairs_reordered(kept, unsorted, order, places_in(order), @choices.all_signatures(), @bodies)
   body
 }
 

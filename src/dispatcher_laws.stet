@@ -129,3 +129,33 @@ spec fn has_batches(
         == (was.has_version(version.signature, version.body) or is_batched(batches, count, version))
     }
 }
+
+// After a removal, a call that had that version gets what came next after it, if anything did. A
+// call that had another version still gets that one. It's the same for a call of a next version.
+pub proof fn calls_move_on(
+  before: Dispatcher<Int>,
+  after: Dispatcher<Int>,
+  function: FunctionId,
+  removed: Version<Int>,
+  call: [TypeId],
+  is_next: Bool,
+  had: Size,
+) {
+  spec overloads = before.overloads(function)
+
+  require after.has_lost(function, before, removed.signature, removed.body),
+    after.differs_only_in(function, before)
+  require overloads.is_choice(had, call, is_next)
+
+  claim if overloads.signatures[had] == removed.signature {
+    every body: Int {
+      after.is_chosen(function, call, body, is_next)
+        == before.is_chosen(function, removed.signature, body, is_next: true)
+    }
+  } else {
+    after.is_chosen(function, call, before.function(function).bodies[had], is_next)
+  }
+
+  others_remain(before.function(function), after.function(function), removed)
+  choices_move_on(overloads, after.overloads(function), removed.signature, call, is_next, had)
+}

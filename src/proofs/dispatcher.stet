@@ -320,6 +320,36 @@ proof fn pairs_reordered<Body: Owned>(
   }
 }
 
+proof fn pair_removed<Body: Owned>(
+  signatures: [[TypeId]],
+  bodies: [Body],
+  removed: Size,
+  new_signatures: [[TypeId]],
+  new_bodies: [Body],
+) {
+  require are_distinct(signatures), removed < signatures.size, bodies.size == signatures.size
+  require new_signatures == signatures[..removed] + signatures[removed + 1..],
+    new_bodies.size == new_signatures.size
+  require every at in 0..new_bodies.size {
+    is_from(new_bodies, at, bodies, at + Int(at >= removed))
+  }
+
+  claim every version: Version<Body> {
+    has_pair(new_signatures, new_bodies, version.signature, version.body)
+      == (has_pair(signatures, bodies, version.signature, version.body)
+        and version.signature != signatures[removed])
+  } by {
+    unfold has_pair(signatures, bodies, version.signature, version.body)
+    unfold has_pair(new_signatures, new_bodies, version.signature, version.body)
+  }
+
+  prove every source, signature in signatures {
+    place = source - Int(source > removed)
+    source == removed
+      or (new_signatures[place] == signature and is_from(new_bodies, place, bodies, source))
+  }
+}
+
 proof fn signatures_are_shared(a: Function<Int>, b: Function<Int>) {
   require a.has_same_versions(b),
     a.bodies.size == a.choices.version_count,
@@ -333,6 +363,34 @@ proof fn signatures_are_shared(a: Function<Int>, b: Function<Int>) {
     version = Version<Int> { signature, body: a.bodies[in_a] }
     prove a.has_version(version.signature, version.body)
     prove b.has_version(version.signature, version.body)
+  }
+}
+
+proof fn others_remain(was: Function<Int>, now: Function<Int>, removed: Version<Int>) {
+  spec (older, newer) = (was.choices.all_signatures(), now.choices.all_signatures())
+
+  require now.has_lost(was, removed.signature, removed.body),
+    was.bodies.size == older.size,
+    now.bodies.size == newer.size
+  require every signature in older { signature.size == was.choices.arity() },
+    every signature in newer { signature.size == now.choices.arity() }
+
+  claim every at, signature in older {
+    signature == removed.signature
+      or any place, own in newer { own == signature and now.bodies[place] == was.bodies[at] }
+  } by {
+    version = Version<Int> { signature, body: was.bodies[at] }
+    prove was.has_version(version.signature, version.body)
+    prove signature == removed.signature or now.has_version(version.signature, version.body)
+  }
+
+  claim every place, signature in newer {
+    signature != removed.signature
+      and any at, own in older { own == signature and now.bodies[place] == was.bodies[at] }
+  } by {
+    version = Version<Int> { signature, body: now.bodies[place] }
+    prove now.has_version(version.signature, version.body)
+    prove was.has_version(version.signature, version.body)
   }
 }
 

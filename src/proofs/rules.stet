@@ -63,6 +63,43 @@ pub proof fn same_answers(a: Overloads, b: Overloads, call: [TypeId], is_next: B
   }
 }
 
+// All that applies to a call is at or above its choice, so without that it has the next version.
+pub proof fn choices_move_on(
+  before: Overloads,
+  after: Overloads,
+  removed: [TypeId],
+  call: [TypeId],
+  is_next: Bool,
+  had: Size,
+) {
+  require after.is_among(before), before.is_choice(had, call, is_next)
+  require every signature in after.signatures { signature != removed }
+  require every signature in before.signatures {
+    signature == removed or any own in after.signatures { own == signature }
+  }
+
+  claim every at, signature in before.signatures {
+    every place, own in after.signatures {
+      if own == signature {
+        if before.signatures[had] == removed {
+          after.is_choice(place, call, is_next) == before.is_choice(at, removed, is_next: true)
+        } else {
+          at != had or after.is_choice(place, call, is_next)
+        }
+      }
+    }
+  }
+
+  prove every at, signature in before.signatures {
+    if before.signatures[had] == removed and signature != removed {
+      before.is_eligible(at, call, is_next) == before.is_eligible(at, removed, is_next: true)
+    }
+  } by {
+    specific_is_transitive(before.hierarchy, call, removed, signature)
+    specific_sorts_later(before.hierarchy, call, removed)
+  }
+}
+
 pub proof fn same_rivals(
   a: Overloads,
   b: Overloads,
@@ -114,6 +151,41 @@ pub proof fn same_group_counts(a: Overloads, b: Overloads, arity: Size) {
   } by {
     same_kinds(a.hierarchy, a.named(position), b.named(position), a.hierarchy.types.size)
   }
+}
+
+// Types that all of the versions treat alike are alike to some of them too.
+pub proof fn fewer_versions_fit(fewer: Overloads, all: Overloads, arity: Size) {
+  require fewer.is_among(all)
+  claim fewer.cell_count(arity) <= all.cell_count(arity)
+
+  prove every position, count in fewer.group_counts(arity) {
+    0 <= count <= all.group_counts(arity)[position]
+  } by {
+    fewer_kinds(all.hierarchy, fewer.named(position), all.named(position), all.hierarchy.types.size)
+  }
+
+  smaller_product(fewer.group_counts(arity), all.group_counts(arity))
+}
+
+proof fn fewer_kinds(hierarchy: Hierarchy, fewer: [TypeId], all: [TypeId], end: Int) {
+  require every top in fewer { all.has(top) }
+  decreases max(end, 0)
+  claim kind_count(hierarchy, fewer, end) <= kind_count(hierarchy, all, end)
+
+  if end > 0 {
+    fewer_kinds(hierarchy, fewer, all, end - 1)
+    prove every older in 0..end {
+      are_alike(hierarchy, fewer, older, end - 1) or not are_alike(hierarchy, all, older, end - 1)
+    }
+  }
+}
+
+proof fn smaller_product(a: [Int], b: [Int]) {
+  require a.size == b.size, every at, count in a { 0 <= count <= b[at] }
+  decreases a.size
+  claim 0 <= product_of(a) <= product_of(b)
+
+  if a.size > 0 { smaller_product(a[..a.size - 1], b[..b.size - 1]) }
 }
 
 pub proof fn no_versions_need_one_cell(overloads: Overloads, arity: Size) {
