@@ -377,6 +377,25 @@ internal spec fn Dispatcher.has_body(self, function: FunctionId, body: Body) -> 
     and any own in called.bodies { identical(own, body) }
 }
 
+internal spec fn Dispatcher.has_distinct_bodies(self, function: FunctionId) -> Bool {
+  called = @functions.get(Int(function)) else return true
+  called.has_distinct_bodies()
+}
+
+spec fn Function.has_distinct_bodies(self) -> Bool {
+  opaque
+
+  every a: Version<Body> {
+    every b: Version<Body> {
+      if @has_version(a.signature, a.body)
+          and @has_version(b.signature, b.body)
+          and identical(a.body, b.body) {
+        a.signature == b.signature
+      }
+    }
+  }
+}
+
 fn Dispatcher.check_versions(self, function: FunctionId, versions: [Version<Body>])
     fails DuplicateVersion | WrongArity {
   require @has_function(function)

@@ -1,7 +1,8 @@
 // Runs one call from the host. It gives the machine its stack, and deals with each of its pauses.
 // Frames are data, so deep recursion doesn't use up the host's stack.
-part proofs/interpreter
+part proofs/interpreter, proofs/owners
 
+import ./op_check { Listing }
 import ./ops { Op }
 import ./op_model { Start, Trace, new_frame }
 import ./bytecode { Value }
@@ -39,10 +40,11 @@ Trap is Shown {
   fn text(self) -> Text { "{@version.text}, instruction {@at}: {@reason.message}" }
 }
 
-// The function that has this version.
+// The function that has this version, or had it.
 pub data Owner { entry: Entry, function: FunctionId }
 
-// All that the host has defined. The owners are in the order of their code.
+// All that the host has defined. The owners are in the order of their code, and a removed version's
+// stays with its code.
 pub data Image {
   routines: Dispatcher<Entry>,
   program: Program = Program(),
@@ -50,13 +52,19 @@ pub data Image {
 }
 
 // All of the ops have been checked, and each version starts at one that needs only its arguments.
-pub spec fn Image.is_sound(self) -> Bool { is_runnable(@routines, @program) and @has_owners() }
+pub spec fn Image.is_sound(self) -> Bool {
+  is_runnable(@routines, @program) and @has_owners() and @keeps_code_apart()
+}
 
+// Each op that can be run belongs to a version that's still there.
 pub spec fn Image.has_owners(self) -> Bool {
   opaque
 
   (@program.ops.is_empty() or (@owners.first() is some(first) and first.entry.start == 0))
-    and every owner in @owners { @routines.has_body(owner.function, owner.entry) }
+    and every owner, own in @owners {
+      @routines.has_body(own.function, own.entry)
+        or every at in own.entry.start..@end_of(owner) { not @program.listing().can_run(at) }
+    }
 }
 
 // Most calls from the host are short. They start on a stack this small, which needs no allocation.
@@ -400,6 +408,7 @@ const unset = Value { type_id: TypeId(0), payload: 0 }
 fn Image.trap(self, machine: Machine, reason: TrapReason) -> Trap {
   proved require @has_owners()
     and 0 <= machine.next < min(@program.ops.size, @program.positions.size)
+    and @program.listing().can_run(machine.next)
 
   claim never panics
 

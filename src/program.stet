@@ -39,6 +39,13 @@ pub fn Program.append(edit self, other: Program) {
   @ready = proof_only(@ready + other.ready)
 }
 
+// This only tells the proofs that these ops won't be run again.
+pub fn Program.retire(edit self, start: ProofOnly<Int>, end: ProofOnly<Int>) {
+  claim @listing() == (old self).listing().retired(start, end)
+
+  @ready = proof_only(@listing().retired(start, end).ready)
+}
+
 // Only a bug in the verifier or the compiler can make this panic.
 pub fn Program.check(edit self, known: Dispatcher<Entry>, arity: u8, register_count: u16) {
   claim @listing().is_sound(known) and @listing().can_start(0, arity, register_count)

@@ -1,15 +1,20 @@
 // A Dispatcher whose versions are bytecode, and the calls that run them.
 part runtime_laws, proofs/runtime
 
-import ./op_check { joined_is_sound, stays_sound }
+import ./op_check {
+  ends_are_cuts, joined_is_sound, joined_keeps_cuts, retired_is_sound, stays_sound,
+}
 import ./bytecode { Instruction, Value }
 import ./dispatch_table { CellLimit, most_cells }
-import ./dispatcher { Dispatcher, FunctionId, Version, bodies_are_gained, signatures_of }
+import ./dispatcher {
+  Dispatcher, FunctionId, Version, bodies_are_gained, body_is_lost, new_bodies_are_distinct,
+  signatures_of,
+}
 import ./failures {
   Ambiguous, DuplicateVersion, NoVersion, TableTooLarge, UndefinedVersion, WrongArity,
 }
 import ./hierarchy { TypeId }
-import ./interpreter { Image, Limits, Owner, Trap, foreign_id }
+import ./interpreter { Image, Limits, Owner, Trap, are_stretches, foreign_id }
 import ./program { Entry, Program, compile, is_runnable }
 import ./verifier { BadCode, Routine, verify }
 
@@ -17,6 +22,8 @@ pub type Code = List<Instruction>
 
 pub type Runtime { image: Image }
   claim @image.is_sound()
+  // A removed version's code stays retired, even if its signature is added again.
+  claim every method { @image.revives_nothing(old @image) }
 
 // A definition is refused if any function's table would have more than `max_cells` cells.
 pub fn Runtime.new(max_cells: CellLimit = most_cells) -> Runtime {
@@ -77,16 +84,7 @@ pub fn Runtime.add_versions(edit self, function: FunctionId, versions: [Version<
   // This comes first, since a signature's length tells the verifier which registers start out set.
   @image.routines.check_arities(function, versions)
 
-  var verified = List<Routine>()
-  for at, version in versions {
-    invariant verified.size == at
-      and every done, routine in verified { routine.signature.types == versions[done].signature }
-
-    signature = @image.routines.describe(function, version.signature)
-    verified.push(verify(@image.routines, function, signature, version.body))
-  }
-
-  prove verified.map(routine => routine.signature.types) == signatures_of(versions)
+  verified = verify_all(@image.routines, function, versions)
   (added, compiled) = @compile_all(verified)
   owners = compiled.map(version => Owner { entry: version.body, function })
   spec entries = compiled
@@ -96,6 +94,29 @@ pub fn Runtime.add_versions(edit self, function: FunctionId, versions: [Version<
   @image.program.append(added)
   @image.owners.append(owners)
   proof code_added(old @image, @image, function, added, entries)
+}
+
+fn verify_all(
+  routines: Dispatcher<Entry>,
+  function: FunctionId,
+  versions: [Version<Code>],
+) -> List<Routine> fails BadCode {
+  from versions
+
+  claim if succeeds {
+    result.map(routine => routine.signature.types) == signatures_of(versions)
+  }
+
+  var verified = List<Routine>()
+  for at, version in versions {
+    invariant verified.size == at
+      and every done, routine in verified { routine.signature.types == versions[done].signature }
+
+    signature = routines.describe(function, version.signature)
+    verified.push(verify(routines, function, signature, version.body))
+  }
+
+  verified
 }
 
 // Has the dispatcher keep ready the answers that this code will ask for.
@@ -151,6 +172,8 @@ fn Runtime.compile_all(self, verified: [Routine]) -> (Program, List<Version<Entr
     code.check(@image.routines, u8(signature.size), body.register_count)
 
     proof joined_is_sound(added.listing(), code.listing(), @image.routines)
+    proof ends_are_cuts(code.listing(), @image.routines)
+    proof joined_keeps_cuts(added.listing(), code.listing(), @image.routines)
     compiled.push(Version { signature, body })
     added.append(code)
   }
@@ -162,7 +185,24 @@ fn Runtime.compile_all(self, verified: [Routine]) -> (Program, List<Version<Entr
 // that it had go to its next version. Its code stays in memory, where nothing leads to it.
 pub fn Runtime.remove_version(edit self, function: FunctionId, signature: [TypeId])
     fails UndefinedVersion | WrongArity {
-  _ = @image.routines.remove_version(function, signature)
+  claim if fails { identical(self, old self) }
+  claim @image.routines.differs_only_in(function, old @image.routines)
+  claim if succeeds { @has_lost(function, old self, signature) }
+  claim (fails WrongArity) == (signature.size != (old @image.routines).arity_of(function))
+  claim succeeds == (old @image.routines).has_signature(function, signature)
+
+  _entry = @image.routines.remove_version(function, signature)
+  spec owner = @image.owners.find(Owner { entry: _entry, function }) else 0
+  @image.program.retire(proof_only(_entry.start), proof_only(@image.end_of(owner)))
+  proof code_retired(old @image, @image, function, Version { signature, body: _entry }, owner)
+}
+
+// The function has lost just the version with this signature, and that one's code can't be run.
+spec fn Runtime.has_lost(self, function: FunctionId, before: Runtime, signature: [TypeId]) -> Bool {
+  any entry: Entry {
+    @image.routines.has_lost(function, before.image.routines, signature, entry)
+      and @image.has_retired(Owner { entry, function })
+  }
 }
 
 // Runs the version that the arguments' types select. A failure at any depth ends the whole call.

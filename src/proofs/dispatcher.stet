@@ -343,6 +343,13 @@ proof fn pair_removed<Body: Owned>(
     unfold has_pair(new_signatures, new_bodies, version.signature, version.body)
   }
 
+  prove every place, signature in new_signatures {
+    source = place + Int(place >= removed)
+    signatures[source] == signature
+      and signature != signatures[removed]
+      and is_from(new_bodies, place, bodies, source)
+  }
+
   prove every source, signature in signatures {
     place = source - Int(source > removed)
     source == removed
@@ -462,6 +469,44 @@ internal proof fn bodies_are_gained<Body: Owned>(
 
   if function != changed { return }
   (was, now) = (before.functions[Int(changed)], after.functions[Int(changed)])
+  body_has_version(was, before.map.type_count, body)
+  body_has_version(now, after.map.type_count, body)
+}
+
+internal proof fn new_bodies_are_distinct<Body: Owned>(
+  before: Dispatcher<Body>,
+  after: Dispatcher<Body>,
+  changed: FunctionId,
+  added: [Version<Body>],
+) {
+  require after.has_gained(changed, before, added), before.has_distinct_bodies(changed)
+  require every at, version in added {
+    not before.has_body(changed, version.body)
+      and every earlier in 0..at { not identical(added[earlier].body, version.body) }
+  }
+
+  claim after.has_distinct_bodies(changed)
+}
+
+internal proof fn body_is_lost<Body: Owned>(
+  before: Dispatcher<Body>,
+  after: Dispatcher<Body>,
+  changed: FunctionId,
+  removed: Version<Body>,
+  function: FunctionId,
+  body: Body,
+) {
+  require after.has_lost(changed, before, removed.signature, removed.body),
+    after.differs_only_in(changed, before),
+    before.has_distinct_bodies(changed)
+
+  claim before.has_body(changed, removed.body) and after.has_distinct_bodies(changed)
+  claim after.has_body(function, body)
+    == (before.has_body(function, body)
+      and not (function == changed and identical(body, removed.body)))
+
+  (was, now) = (before.functions[Int(changed)], after.functions[Int(changed)])
+  unfold are_distinct(was.choices.all_signatures())
   body_has_version(was, before.map.type_count, body)
   body_has_version(now, after.map.type_count, body)
 }

@@ -22,3 +22,86 @@ pub proof fn joined_is_sound<Body: Owned>(a: Listing, b: Listing, known: Dispatc
   require a.is_sound(known), b.is_sound(known)
   claim a.joined(b).is_sound(known)
 }
+
+// Retiring a version's ops
+
+pub spec fn Listing.can_run(self, at: Int) -> Bool { @ready_at(at) is not none }
+
+// No op that can be run leads from one side of this point to the other.
+pub spec fn Listing.is_cut(self, cut: Int) -> Bool {
+  opaque
+
+  every at in 0..@ops.size { @keeps_side(at, cut) }
+}
+
+spec fn Listing.keeps_side(self, at: Int, cut: Int) -> Bool {
+  op = @ops.get(at) else return true
+  not @can_run(at)
+    or ((not op.opcode.falls_through() or (at < cut) == (at + op.length() < cut))
+      and (not op.opcode.jumps() or (at < cut) == (at + op.constant < cut)))
+}
+
+pub spec fn Listing.retired(self, start: Int, end: Int) -> Listing {
+  opaque
+
+  claim result.ops == @ops and result.positions == @positions and result.ready.size == @ready.size
+  claim every at, own in result.ready {
+    own == if start <= at < end { none } else { @ready[at] }
+  }
+
+  ready = range_list(0, @ready.size).map(at => if start <= at < end { none } else { @ready[at] })
+  Listing { ..self, ready }
+}
+
+pub proof fn ends_are_cuts<Body: Owned>(listing: Listing, known: Dispatcher<Body>) {
+  require listing.is_sound(known)
+  claim listing.is_cut(0) and listing.is_cut(listing.ops.size)
+
+  prove every at in 0..listing.ops.size {
+    listing.keeps_side(at, 0) and listing.keeps_side(at, listing.ops.size)
+  } by {
+    unfold listing.is_sound_at(known, at)
+  }
+}
+
+pub proof fn joined_keeps_cuts<Body: Owned>(a: Listing, b: Listing, known: Dispatcher<Body>) {
+  require a.is_sound(known), b.is_sound(known)
+
+  claim every cut in 0..a.ops.size + b.ops.size {
+    if (cut < a.ops.size and a.is_cut(cut)) or (cut >= a.ops.size and b.is_cut(cut - a.ops.size)) {
+      a.joined(b).is_cut(cut)
+    }
+  } by {
+    prove every at in 0..a.ops.size + b.ops.size { a.joined(b).keeps_side(at, cut) } by {
+      prove a.keeps_side(at, a.ops.size) and b.keeps_side(at - a.ops.size, 0)
+      prove if cut < a.ops.size {
+        a.keeps_side(at, cut)
+      } else {
+        b.keeps_side(at - a.ops.size, cut - a.ops.size)
+      }
+    }
+  }
+
+  ends_are_cuts(a, known)
+  ends_are_cuts(b, known)
+}
+
+pub proof fn retired_is_sound<Body: Owned>(
+  listing: Listing,
+  known: Dispatcher<Body>,
+  start: Int,
+  end: Int,
+) {
+  spec after = listing.retired(start, end)
+
+  require listing.is_sound(known), listing.is_cut(start), listing.is_cut(end)
+
+  claim after.is_sound(known)
+  claim every cut: Int { after.is_cut(cut) or not listing.is_cut(cut) }
+
+  prove every at in 0..listing.ops.size { after.is_sound_at(known, at) } by {
+    prove listing.keeps_side(at, start) and listing.keeps_side(at, end)
+    unfold listing.is_sound_at(known, at)
+    unfold after.is_sound_at(known, at)
+  }
+}
