@@ -506,7 +506,6 @@ internal proof fn body_is_lost<Body: Owned>(
       and not (function == changed and identical(body, removed.body)))
 
   (was, now) = (before.functions[Int(changed)], after.functions[Int(changed)])
-  unfold are_distinct(was.choices.all_signatures())
   body_has_version(was, before.map.type_count, body)
   body_has_version(now, after.map.type_count, body)
 }

@@ -56,12 +56,6 @@ pub spec fn Listing.retired(self, start: Int, end: Int) -> Listing {
 pub proof fn ends_are_cuts<Body: Owned>(listing: Listing, known: Dispatcher<Body>) {
   require listing.is_sound(known)
   claim listing.is_cut(0) and listing.is_cut(listing.ops.size)
-
-  prove every at in 0..listing.ops.size {
-    listing.keeps_side(at, 0) and listing.keeps_side(at, listing.ops.size)
-  } by {
-    unfold listing.is_sound_at(known, at)
-  }
 }
 
 pub proof fn joined_keeps_cuts<Body: Owned>(a: Listing, b: Listing, known: Dispatcher<Body>) {
@@ -71,19 +65,7 @@ pub proof fn joined_keeps_cuts<Body: Owned>(a: Listing, b: Listing, known: Dispa
     if (cut < a.ops.size and a.is_cut(cut)) or (cut >= a.ops.size and b.is_cut(cut - a.ops.size)) {
       a.joined(b).is_cut(cut)
     }
-  } by {
-    prove every at in 0..a.ops.size + b.ops.size { a.joined(b).keeps_side(at, cut) } by {
-      prove a.keeps_side(at, a.ops.size) and b.keeps_side(at - a.ops.size, 0)
-      prove if cut < a.ops.size {
-        a.keeps_side(at, cut)
-      } else {
-        b.keeps_side(at - a.ops.size, cut - a.ops.size)
-      }
-    }
   }
-
-  ends_are_cuts(a, known)
-  ends_are_cuts(b, known)
 }
 
 pub proof fn retired_is_sound<Body: Owned>(
@@ -98,10 +80,4 @@ pub proof fn retired_is_sound<Body: Owned>(
 
   claim after.is_sound(known)
   claim every cut: Int { after.is_cut(cut) or not listing.is_cut(cut) }
-
-  prove every at in 0..listing.ops.size { after.is_sound_at(known, at) } by {
-    prove listing.keeps_side(at, start) and listing.keeps_side(at, end)
-    unfold listing.is_sound_at(known, at)
-    unfold after.is_sound_at(known, at)
-  }
 }

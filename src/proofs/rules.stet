@@ -96,7 +96,6 @@ pub proof fn choices_move_on(
     }
   } by {
     specific_is_transitive(before.hierarchy, call, removed, signature)
-    specific_sorts_later(before.hierarchy, call, removed)
   }
 }
 
