@@ -34,3 +34,32 @@ README.md or NOTES.md names each of these. I tried them, and they could hurt a u
 - Removing a version from a host operation, directly and through a method. Neither compiles, as README.md says.
 - Removing from a dispatcher that has been copied, which leaves the copy alone.
 - README.md's four examples, and `stet prove` of test/callers.stet, in a new project that adds the package.
+
+## 2027-01-08, second review, at bd3c356
+
+The code hasn't changed since the review above, so its findings stand, and I looked elsewhere. I found no wrong answer, lost definition or panic. I found one more bug of speed, which needs a function with tens of thousands of versions. Times are from `stet build`, on a shared machine.
+
+### Bug
+
+**Types with several parents take minutes to add after a function that has many versions for each parent.**
+- Input: in a `Dispatcher<Int>`, add Root, and under it 20 mixins and 5,000 kinds. In one batch, give f a version for each (mixin, kind). Then add a type under each set of three mixins, which makes 1,140 types.
+- Right: seconds. With those types added before the batch, everything loads in 6 s, and the table has the same 1,161 × 5,001 groups. README.md says that adding a type rebuilds nothing, and that a late type costs far less than a rebuild.
+- Seen: 310 s. With 3,000 kinds it's 101 s against 1 s, and with 1,000 it's 5 s against 0.1 s.
+- One type shows it too. With 2 mixins and 20,000 kinds, a type under both takes about 2 s, where loading everything afresh, with that type first, takes 0.4 s.
+- Milder: with 40,000 versions for random pairs of 500 types, 10,000 more types, of which a tenth have two parents, take 8 s after the batch. The other order takes 0.5 s in all.
+
+### Gaps, for the owner to decide
+Neither of these contradicts README.md, but they could hurt a user.
+- **Small batches are far slower than no batches.** A host that loads each module by `add_versions`, to get all or none, pays for a rebuild each time. 40,000 types with a version each take 396 s in batches of ten, and 11 s one by one. 10,000 take 19 s in pairs, and 0.2 s one by one. README.md says that a batch rebuilds, but its only advice is to add versions together.
+- **In a very deep hierarchy, the order of adding versions changes the time 400-fold.** Take a line of 2,500 types, with f(T, T) for each, added one by one. That takes 0.2 s from the top down, and 80 s from the bottom up. With four arguments and a line of 100, it's 0.3 s against 32 s. I don't count it as a bug, since a line of 20 takes only 15 ms.
+
+### What else I tried
+All of it was from a new project that adds the package.
+- Sixteen kinds of body, including an optional, an empty record, floats, a recursive variant, a function, types with a `where` or a claim, and another `Dispatcher`. Each was added, selected and removed correctly, and each program passed `stet prove`.
+- Bodies with a cleanup. It ran once for each, whether the body was refused, removed or left in.
+- 200 tasks calling one runtime at once, with a host that sleeps. A host that fails 40,000 frames down, 10 million frames under the largest `Limits`, a limit of 5 billion steps, and an endless loop stopped by `tasks.isolated`. That program also passed `stet release`.
+- Every `max_steps` and every `max_frames` for a recursion of 1,506 steps and 302 frames, through `call_next` and the host. Each trap named the right version and instruction.
+- 60,000 drawn bodies of up to 600 instructions and 255 registers, mostly loads and moves, run four times each against a plain interpreter of my own. All results, traps and host arguments agreed.
+- A table of exactly 2^32 cells. It chose correctly, took one more version in its last row, and refused a type that needed another group.
+- Bodies of 600,000 to 900,000 instructions. Straight code or one long switch is added in 0.3 s. With a branch around each write of 254 registers it takes 20 s, and with random jumps 34 s. 9,000 instructions with those branches take 0.1 s.
+- Changing a copy of a `Runtime`, which leaves the original alone, and a name with a newline, a quote and braces.
