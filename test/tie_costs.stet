@@ -1,10 +1,14 @@
 // Checks that a tie over the next version doesn't slow the removal or the batch that leaves it.
-import multidispatch { Code, Runtime, Version }
+import multidispatch { Code, Runtime, TypeId, Version }
+import random
 import ./timing { confirm_bound, confirm_call, echo, time_of }
 
 const pass_on: Code = [:call_next(0, 0, 1), :return_value(0)]
 
-fn main() { tie_of_mixins() }
+fn main() {
+  tie_of_mixins()
+  for seed in 0..12 { drawn_tie(u32(seed)) }
+}
 
 fn tie_of_mixins() {
   var blank = Runtime()
@@ -35,5 +39,43 @@ fn tie_of_mixins() {
     time = time_of(() => partial.add_versions(f, tied))
     confirm_call(partial, f, [users[0]], tie)
     (time, batch)
+  })
+}
+
+// The tie may be narrow or wide, in any position, and under a fallback or not. The versions below
+// it ask in either way, and may be under each other, or under a rival too.
+fn drawn_tie(seed: u32) {
+  var rng = random.new(seed), blank = Runtime()
+  root = blank.add_type("Root")
+  tops = List.filled(rng.below(2), root)
+  mixins = List.filled_by([3, 30, 300, 3000][seed % 4], _ => blank.add_type("M", tops))
+  all = blank.add_type("All", mixins)
+  between = blank.add_type("Between", [all])
+  var users = List<TypeId>()
+  for _ in 0..rng.between(500, 3000) {
+    first = users.get(rng.below(10_000)) else if rng.chance(0.5) { all } else { between }
+    others = List.filled_by(rng.below(3), _ => mixins[rng.below(mixins.size)])
+    users.push(blank.add_type("U", [first] + others))
+  }
+
+  arity = rng.between(1, 3)
+  position = rng.below(arity)
+  asking: Code = if rng.chance(0.5) {
+    [:call_next(0, 0, u8(arity)), :return_value(0)]
+  } else {
+    [:jump_if_no_next(1), :return_value(0)]
+  }
+
+  versions = ([all] + tops + mixins + users).map(id => Version<Code> {
+    signature: List.filled_by(arity, at => if at == position { id } else { root }),
+    body: if id > all { asking } else { echo },
+  })
+
+  f = blank.add_function("f", u8(arity))
+  confirm_bound("drawn tie {seed}", 3, () => {
+    var full = copy blank, partial = copy blank
+    batch = time_of(() => full.add_versions(f, versions))
+    removal = time_of(() => full.remove_version(f, versions[0].signature))
+    (max(removal, time_of(() => partial.add_versions(f, versions[1..]))), batch)
   })
 }
