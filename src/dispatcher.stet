@@ -14,10 +14,10 @@ import ./rules {
   same_rivals, specific_is_transitive, specific_sorts_later,
 }
 import ./dispatch_table {
-  CellLimit, DispatchTable, Placement, answer_is_right, are_nearest, call_is_accepted,
-  follower_adds_no_cells, groups_follow_rules, most_cells, most_specific_are_rivals,
-  nearest_tell_next, newest_parents, other_is_avoided, other_is_spared, placement_is_kept,
-  right_is_kept, type_follows_first, type_is_awaited, types_have_groups,
+  CellLimit, DispatchTable, Next, Placement, answer_is_right, call_is_accepted,
+  follower_adds_no_cells, groups_follow_rules, most_cells, most_specific_are_rivals, newest_parents,
+  next_follows_rules, other_is_avoided, other_is_spared, placement_is_kept, right_is_kept,
+  type_follows_first, type_is_awaited, types_have_groups,
 }
 import ./failures {
   Ambiguous, DuplicateVersion, NoVersion, Signature, TableTooLarge, UndefinedVersion, WrongArity,
@@ -889,36 +889,6 @@ internal inline fn Dispatcher.has_more_general<Body: Owned, Argument>(
   @next_after(function, arguments, type_of) is not :missing
 }
 
-type Next = missing | version(Size) | tied
-
-spec fn Next.is_after(self, overloads: Overloads, types: [TypeId]) -> Bool {
-  (self is not :missing) == overloads.any_applies(types, is_next: true)
-    and (self is not :version(next) or overloads.is_choice(next, types, is_next: true))
-    and every version in 0..overloads.signatures.size {
-      if overloads.is_choice(version, types, is_next: true) {
-        self is :version(next) and next == version
-      }
-    }
-}
-
-fn Next.among(nearest: [Size]) -> Next {
-  claim every overloads: Overloads {
-    every types: List<TypeId> {
-      if are_distinct(overloads.signatures) and are_nearest(overloads, nearest, types) {
-        result.is_after(overloads, types)
-      }
-    }
-  } by {
-    nearest_tell_next(overloads, nearest, types)
-  }
-
-  match nearest {
-    [] => :missing
-    [version] => :version(version)
-    else => :tied
-  }
-}
-
 inline fn Dispatcher.next_after<Body: Owned, Argument>(
   self,
   function: FunctionId,
@@ -931,12 +901,10 @@ inline fn Dispatcher.next_after<Body: Owned, Argument>(
   claim result.is_after(@overloads(function), arguments.map(type_of))
 
   choices = @function(function).choices
-  if @successors[Int(function)].nearest_above(choices, @hierarchy, @map, arguments, type_of)
-      is some(nearest) {
-    return Next.among(nearest)
-  }
-
-  Next.among(choices.nearest_above(@hierarchy, @map, arguments.map(type_of)))
+  next = @successors[Int(function)].next_after(choices, @hierarchy, @map, arguments, type_of)
+    else choices.next_after(@hierarchy, @map, arguments.map(type_of))
+  proof next_follows_rules(@overloads(function), arguments.map(type_of), next)
+  next
 }
 
 // From now on, finding what comes after this version takes no search.

@@ -1,14 +1,11 @@
 // What comes next after those of a function's versions whose code asks, so that it needs no search.
 // Other versions aren't tracked, and cost nothing.
-import ./dispatch_table {
-  DispatchTable, answer_is_right, are_nearest, call_is_accepted, nearest_stay, newest_offered,
-}
+import ./dispatch_table { DispatchTable, Next, answer_is_right, call_is_accepted, next_stays }
 import ./group_map { GroupMap }
 import ./hierarchy { Hierarchy, TypeId }
 import ./rules { Overloads, is_call }
 
-// A version's types, and the versions that are just above it.
-type Tracked { signature: List<TypeId>, nearest: List<Size> }
+type Tracked { signature: List<TypeId>, next: Next }
 
 pub type Successors { by_version: List<Tracked?> }
 
@@ -21,7 +18,7 @@ pub spec fn Successors.are_right(self, overloads: Overloads) -> Bool {
 spec fn is_right(entry: Tracked?, overloads: Overloads, version: Int) -> Bool {
   tracked = entry else return true
   overloads.signatures.get(version) == tracked.signature
-    and are_nearest(overloads, tracked.nearest, tracked.signature)
+    and tracked.next.is_among(overloads, tracked.signature, overloads.signatures.size)
 }
 
 pub fn Successors.new() -> Successors {
@@ -30,17 +27,15 @@ pub fn Successors.new() -> Successors {
   Successors { by_version: [] }
 }
 
-// Returns the versions that are just above these types, if those are a tracked version's.
-pub inline fn Successors.nearest_above<Argument>(
+// Returns what comes after these types, if those are a tracked version's.
+pub inline fn Successors.next_after<Argument>(
   self,
   choices: DispatchTable,
   _hierarchy: Hierarchy,
   map: GroupMap,
   arguments: [Argument],
   type_of: pure fn(Argument) -> TypeId,
-) -> [Size]? {
-  from self
-
+) -> Next? {
   spec overloads = choices.overloads(_hierarchy)
   spec types = arguments.map(type_of)
 
@@ -48,7 +43,7 @@ pub inline fn Successors.nearest_above<Argument>(
   proved require is_call(types, choices.arity(), map.type_count)
 
   claim never panics
-  claim if result is some(nearest) { are_nearest(overloads, nearest, types) }
+  claim if result is some(next) { next.is_among(overloads, types, choices.version_count) }
 
   proof call_is_accepted(choices, _hierarchy, map, types)
   version = try choices.choose(map, arguments.size, arguments, type_of)
@@ -60,7 +55,7 @@ pub inline fn Successors.nearest_above<Argument>(
   }
 
   prove tracked.signature == types
-  tracked.nearest
+  tracked.next
 }
 
 pub fn Successors.track(
@@ -81,10 +76,7 @@ pub fn Successors.track(
   if @by_version[version] is not none { return }
 
   own = choices.signature(version)
-  @by_version[version] = Tracked {
-    signature: own,
-    nearest: choices.nearest_above(hierarchy, map, own),
-  }
+  @by_version[version] = Tracked { signature: own, next: choices.next_after(hierarchy, map, own) }
 }
 
 // Takes in the table's newest version.
@@ -113,12 +105,8 @@ pub fn Successors.add_version(
     }
 
     edit tracked = @by_version[version] else continue
-    spec before = tracked.nearest
-    if choices.beats(hierarchy, map, version, newest) {
-      choices.offer(hierarchy, map, newest, edit tracked.nearest)
-    }
-
-    proof newest_offered(overloads, version, before, tracked.nearest)
+    proof next_stays(overloads.without_newest(), overloads, version, tracked.next)
+    choices.update_next(hierarchy, map, version, newest, edit tracked.next)
   }
 }
 
@@ -158,6 +146,8 @@ pub proof fn successors_stay(successors: Successors, overloads: Overloads, grown
   prove every version, entry in successors.by_version {
     is_right(entry, Overloads { ..overloads, hierarchy: grown }, version)
   } by {
-    if entry is some(tracked) { nearest_stay(overloads, grown, version, tracked.nearest) }
+    if entry is some(tracked) {
+      next_stays(overloads, Overloads { ..overloads, hierarchy: grown }, version, tracked.next)
+    }
   }
 }

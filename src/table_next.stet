@@ -1,106 +1,200 @@
-// Finds the versions that are just above some types. One of those is the next version, and several
-// are a tie.
+// Finds the next version after some types. It never lists a tie's rivals, since there may be
+// thousands, and only a call that fails needs them.
 part of dispatch_table
 
-// A more general version still applies when one of the types is swapped for the right parent. So
-// the table's answers for those calls are the only versions to compare.
-pub fn DispatchTable.nearest_above(
+// A tie holds any one of the more general versions. Whatever settles it has to beat that one.
+pub type Next = missing | version(Size) | tied(Size)
+
+pub spec fn Next.is_after(self, overloads: Overloads, types: [TypeId]) -> Bool {
+  (self is not :missing) == overloads.any_applies(types, is_next: true)
+    and (self is not :version(next) or overloads.is_choice(next, types, is_next: true))
+    and every version in 0..overloads.signatures.size {
+      if overloads.is_choice(version, types, is_next: true) {
+        self is :version(next) and next == version
+      }
+    }
+}
+
+pub fn DispatchTable.next_after(
   self,
   hierarchy: Hierarchy,
   map: GroupMap,
   types: [TypeId],
-) -> List<Size> {
+) -> Next {
   spec overloads = @overloads(hierarchy)
 
   proved require @is_right(hierarchy, map) and is_call(types, @arity(), map.type_count)
 
   claim never panics
-  claim are_nearest(overloads, result, types)
+  claim result.is_among(overloads, types, @version_count)
 
-  var nearest = List<Size>(), widened = copy types
-  for position, id in types {
-    invariant widened == types and are_gathered(overloads, nearest, types, position, 0)
-
-    for at, parent in hierarchy.types[id].parents {
-      // It's up to date with the earlier positions, and with the earlier parents in this one.
-      invariant are_gathered(overloads, nearest, types, position, at)
-
-      spec before = nearest
-      widened[position] = parent
-      @offer_best(hierarchy, map, widened, edit nearest)
-      proof parent_gathered(overloads, types, position, at, widened, before, nearest)
-    }
-
-    widened[position] = id
-    proof position_gathered(overloads, nearest, types, position)
+  above = @choices_above(hierarchy, map, types)
+  best = @likeliest(hierarchy, map, above.choices)
+  proof only_best_can_be_next(overloads, types, above, best)
+  if best is some(version)
+      and not above.choices.all(other => @beats(hierarchy, map, version, other)) {
+    return :tied(version)
   }
 
-  proof all_gathered(overloads, nearest, types)
-  nearest
+  if above.has_gaps and @find_unbeaten(hierarchy, map, types, best) is some(other) {
+    return :tied(other)
+  }
+
+  if best is some(version) { :version(version) } else { :missing }
 }
 
-// Offers the call's choice, or else its rivals.
-fn DispatchTable.offer_best(
+// The table's answers when one of some types is swapped for a parent. A gap is such a call that has
+// no choice.
+type Above { choices: List<Size> = [], has_gaps: Bool = false }
+
+// Each more general version applies to one of those calls, so the next version is among the
+// choices.
+fn DispatchTable.choices_above(
   self,
   hierarchy: Hierarchy,
   map: GroupMap,
-  call: [TypeId],
-  edit nearest: List<Size>,
-) {
+  types: [TypeId],
+) -> Above {
   spec overloads = @overloads(hierarchy)
 
-  proved require @is_right(hierarchy, map) and is_call(call, @arity(), map.type_count)
-  proved require are_unrelated(overloads, nearest)
+  proved require @is_right(hierarchy, map) and is_call(types, @arity(), map.type_count)
 
   claim never panics
-  claim has_taken_from(overloads, call, old nearest, nearest)
-    and beat_all(overloads, nearest, call, is_next: false)
+  claim result.is_gathered(overloads, types, types.size, 0)
 
-  prove call.map(id => id) == call
-  proof call_is_accepted(self, hierarchy, map, call)
-  proof answer_is_right(self, hierarchy, map, call)
-  if @choose(map, @arity(), call, id => id) is some(version) {
-    return @offer(hierarchy, map, version, edit nearest)
-  }
+  var above = Above {}, widened = copy types
+  for position, id in types {
+    invariant widened == types and above.is_gathered(overloads, types, position, 0)
 
-  rivals = @most_specific(hierarchy, map, call)
-  for at, rival in rivals {
-    invariant has_taken_from(overloads, call, old nearest, nearest)
-    invariant every other in 0..@version_count {
-      every done in 0..at {
-        if overloads.beats(rivals[done], other) { any_beats(overloads, nearest, other) }
-      }
+    for at, parent in hierarchy.types[id].parents {
+      // It's up to date with the earlier positions, and with the earlier parents in this one.
+      invariant above.is_gathered(overloads, types, position, at)
+
+      spec before = above
+      widened[position] = parent
+      chosen = @choice_for(hierarchy, map, widened)
+      if chosen is some(version) { above.choices.push(version) } else { above.has_gaps = true }
+      proof parent_gathered(overloads, types, position, at, widened, chosen, before, above)
     }
 
-    @offer(hierarchy, map, rival, edit nearest)
+    widened[position] = id
+    proof position_gathered(overloads, above, types, position)
   }
+
+  above
 }
 
-// Adds the version in place of those that it beats, unless it's beaten itself.
-pub fn DispatchTable.offer(
+fn DispatchTable.choice_for(self, _hierarchy: Hierarchy, map: GroupMap, call: [TypeId]) -> Size? {
+  proved require @is_right(_hierarchy, map) and is_call(call, @arity(), map.type_count)
+
+  claim never panics
+  claim is_answer(@overloads(_hierarchy), call, result)
+
+  prove call.map(id => id) == call
+  proof call_is_accepted(self, _hierarchy, map, call)
+  proof answer_is_right(self, _hierarchy, map, call)
+  Size(try @choose(map, @arity(), call, id => id))
+}
+
+// If one of the versions beats them all, it's this one.
+fn DispatchTable.likeliest(self, hierarchy: Hierarchy, map: GroupMap, versions: [Size]) -> Size? {
+  spec overloads = @overloads(hierarchy)
+
+  proved require @is_right(hierarchy, map)
+    and every version in versions { version < @version_count }
+
+  claim never panics
+  claim is_likeliest(overloads, versions, result)
+
+  var best = try versions.first()
+  for at in 1..versions.size {
+    invariant versions.has(best) and every done in 0..at {
+      if beats_each(overloads, versions[done], versions) { overloads.beats(best, versions[done]) }
+    }
+
+    prove every done in 0..at {
+      if overloads.beats(versions[at], best) and overloads.beats(best, versions[done]) {
+        overloads.beats(versions[at], versions[done])
+      }
+    } by {
+      beats_is_transitive(overloads, versions[at], best, versions[done])
+    }
+
+    if @beats(hierarchy, map, versions[at], best) { best = versions[at] }
+  }
+
+  best
+}
+
+// Returns a version that's more general than the types, and that `best` doesn't beat.
+fn DispatchTable.find_unbeaten(
+  self,
+  hierarchy: Hierarchy,
+  map: GroupMap,
+  types: [TypeId],
+  best: Size?,
+) -> Size? {
+  spec overloads = @overloads(hierarchy)
+
+  proved require @is_right(hierarchy, map) and is_call(types, @arity(), map.type_count)
+  proved require best is not some(version) or version < @version_count
+
+  claim never panics
+  claim if result is some(other) {
+    is_unbeaten(overloads, types, best, other)
+  } else {
+    every other: Size { not is_unbeaten(overloads, types, best, other) }
+  }
+
+  var left = @applicable_to(hierarchy, map, types)
+  if best is some(version) {
+    left.remove_all(@applicable_to(hierarchy, map, @signature(version)).words)
+  }
+
+  // Only one version can have just these types.
+  last = try left.last()
+  if @signature(last) != types { return last }
+  left.remove(last)
+  left.last()
+}
+
+// Brings `next` up to date, which came after `version` while the table had `count` versions.
+pub inline fn DispatchTable.update_next(
   self,
   hierarchy: Hierarchy,
   map: GroupMap,
   version: Size,
-  edit nearest: List<Size>,
+  count: Size,
+  edit next: Next,
 ) {
   spec overloads = @overloads(hierarchy)
+  spec types = overloads.signatures[version]
 
-  proved require @is_right(hierarchy, map) and version < @version_count
-  proved require are_unrelated(overloads, nearest)
+  proved require @is_right(hierarchy, map) and version < count <= @version_count
+  proved require next.is_among(overloads, types, count)
 
-  claim never panics
-  claim was_offered(overloads, version, old nearest, nearest)
+  claim next.is_among(overloads, types, @version_count)
 
-  if nearest.any(other => @beats(hierarchy, map, other, version)) { return }
+  for newer in count..@version_count {
+    invariant next.is_among(overloads, types, newer)
 
-  var kept = List<Size>()
-  for other in nearest {
-    if not @beats(hierarchy, map, version, other) { kept.push(other) }
+    proof newer_joins(overloads, version, newer, next)
+    if not @beats(hierarchy, map, version, newer) { continue }
+    match next {
+      :missing => next = :version(newer)
+      :version(best) => if @beats(hierarchy, map, best, newer) {
+        continue
+      } else if @beats(hierarchy, map, newer, best) {
+        next = :version(newer)
+      } else {
+        next = :tied(best)
+      }
+      :tied(other) => if @beats(hierarchy, map, newer, other) {
+        next = @next_after(hierarchy, map, @signature(version))
+        return
+      }
+    }
   }
-
-  proof beaten_replaced(overloads, version, nearest, kept)
-  nearest = kept + [version]
 }
 
 // Whether the version is at least as specific as the other.

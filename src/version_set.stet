@@ -80,6 +80,17 @@ pub fn VersionSet.add(edit self, version: Size) {
   @words[version / 64] |= u64(1) << (version % 64)
 }
 
+pub fn VersionSet.remove(edit self, version: Size) {
+  require version / 64 < @words.size
+
+  claim never panics
+  claim every other: Size {
+    is_member(@words, other) == (other != version and is_member(old @words, other))
+  }
+
+  @words[version / 64] &= ~(u64(1) << (version % 64))
+}
+
 pub fn VersionSet.add_all(edit self, other: Versions) {
   claim @words.size == old @words.size
   claim every version: Size {
@@ -107,6 +118,19 @@ pub fn VersionSet.remove_all(edit self, other: Versions) {
   }
 
   for at, word in other { @words[at] &= ~word }
+}
+
+pub fn VersionSet.last(self) -> Size? {
+  claim never panics
+  claim if result is some(last) {
+    is_member(@words, last)
+  } else {
+    every version: Size { not is_member(@words, version) }
+  }
+
+  at = try @words.find_last_where(word => word != 0)
+  proof end_bits(@words[at])
+  at * 64 + @words[at].bit_width() - 1
 }
 
 pub fn VersionSet.members(self) -> List<Size> {

@@ -21,6 +21,7 @@ test "a set has just the members that were added" (present: [Pick]) {
   members = Set.of(present.map(member)).keys().sorted()
   expect dense(present).members() == members and count_of(dense(present).words) == members.size
   expect sparse(present).count() == members.size and sparse(present).last() == members.max()
+  expect dense(present).last() == members.max()
 }
 
 test "sets whose words don't line up are compared" (a: [Pick], b: [Pick], allowed: [Pick]) {

@@ -1,122 +1,87 @@
-// Why the nearest versions above some types tell which is next.
+// Why the choices just above some types tell which version is next.
 part of dispatch_table
 
-// They're above the types, none beats another, and one of them beats each version that's above.
-pub spec fn are_nearest(overloads: Overloads, nearest: [Size], types: [TypeId]) -> Bool {
+// It's right, going by just the first `count` versions.
+pub spec fn Next.is_among(self, overloads: Overloads, types: [TypeId], count: Int) -> Bool {
   opaque
 
-  claim if result { are_unrelated(overloads, nearest) }
-
-  are_unrelated(overloads, nearest)
-    and are_above(overloads, nearest, types)
-    and beat_all(overloads, nearest, types, is_next: true)
-}
-
-spec fn are_unrelated(overloads: Overloads, versions: [Size]) -> Bool {
-  versions.all_distinct(version => version) and every version in versions {
-    version < overloads.signatures.size
-      and every other in versions { other == version or not overloads.beats(version, other) }
+  match self {
+    :missing => every other in 0..count { not overloads.is_eligible(other, types, is_next: true) }
+    :version(next) => is_nearest(overloads, types, count, next)
+    :tied(above) => above < count
+      and overloads.is_eligible(above, types, is_next: true)
+      and every other in 0..count { not is_nearest(overloads, types, count, other) }
   }
 }
 
-spec fn are_above(overloads: Overloads, versions: [Size], types: [TypeId]) -> Bool {
-  every version in versions { overloads.is_eligible(version, types, is_next: true) }
-}
-
-spec fn any_beats(overloads: Overloads, versions: [Size], other: Int) -> Bool {
+spec fn is_nearest(overloads: Overloads, types: [TypeId], count: Int, version: Int) -> Bool {
   opaque
 
-  any version in versions { overloads.beats(version, other) }
+  version < count
+    and overloads.is_eligible(version, types, is_next: true)
+    and every other in 0..count {
+      if overloads.is_eligible(other, types, is_next: true) { overloads.beats(version, other) }
+    }
 }
 
-spec fn beat_all(overloads: Overloads, versions: [Size], call: [TypeId], is_next: Bool) -> Bool {
-  every other in 0..overloads.signatures.size {
-    if overloads.is_eligible(other, call, is_next) { any_beats(overloads, versions, other) }
-  }
-}
+pub proof fn next_follows_rules(overloads: Overloads, types: [TypeId], next: Next) {
+  require are_distinct(overloads.signatures),
+    next.is_among(overloads, types, overloads.signatures.size)
+  claim next.is_after(overloads, types)
 
-pub proof fn nearest_tell_next(overloads: Overloads, nearest: [Size], types: [TypeId]) {
-  require are_distinct(overloads.signatures), are_nearest(overloads, nearest, types)
-
-  claim (nearest.size > 0) == overloads.any_applies(types, is_next: true)
-  claim if nearest.size == 1 { overloads.is_choice(nearest[0], types, is_next: true) }
-  claim every version, signature in overloads.signatures {
+  prove every version, signature in overloads.signatures {
     if overloads.is_choice(version, types, is_next: true) {
-      nearest.size == 1 and nearest[0] == version
+      next is :version(own) and own == version
     }
   } by {
-    prove every other in nearest { other == version or not overloads.beats(other, version) } by {
-      specific_sorts_later(overloads.hierarchy, signature, overloads.signatures[other])
+    prove is_nearest(overloads, types, overloads.signatures.size, version)
+    if next is :version(own) {
+      specific_sorts_later(overloads.hierarchy, signature, overloads.signatures[own])
     }
   }
-}
-
-// Offering versions
-
-spec fn was_offered(overloads: Overloads, version: Int, before: [Size], after: [Size]) -> Bool {
-  are_unrelated(overloads, after)
-    and (every kept in after { kept == version or before.has(kept) })
-    and every other in 0..overloads.signatures.size {
-      if overloads.beats(version, other) or any_beats(overloads, before, other) {
-        any_beats(overloads, after, other)
-      }
-    }
-}
-
-proof fn beaten_replaced(overloads: Overloads, version: Size, before: [Size], kept: [Size]) {
-  require are_unrelated(overloads, before), version < overloads.signatures.size
-  require every other in before { not overloads.beats(other, version) }
-  require kept == before.filter(other => not overloads.beats(version, other))
-
-  claim was_offered(overloads, version, before, kept + [version])
-
-  prove every other in 0..overloads.signatures.size {
-    every earlier in before {
-      if overloads.beats(earlier, other) { any_beats(overloads, kept + [version], other) }
-    }
-  } by {
-    beats_is_transitive(overloads, version, earlier, other)
-  }
-}
-
-// Only versions that apply to the call were offered.
-spec fn has_taken_from(
-  overloads: Overloads,
-  call: [TypeId],
-  before: [Size],
-  after: [Size],
-) -> Bool {
-  are_unrelated(overloads, after)
-    and (every kept in after { overloads.applies(kept, call) or before.has(kept) })
-    and every other in 0..overloads.signatures.size {
-      if any_beats(overloads, before, other) { any_beats(overloads, after, other) }
-    }
 }
 
 // Going through the parents
+
+spec fn is_answer(overloads: Overloads, call: [TypeId], chosen: Size?) -> Bool {
+  if chosen is some(version) {
+    overloads.is_choice(version, call, is_next: false)
+  } else {
+    not overloads.has_choice(call, is_next: false)
+  }
+}
 
 spec fn parents_at(hierarchy: Hierarchy, types: [TypeId], position: Int) -> [TypeId] {
   id = types.get(position) else return []
   if hierarchy.types.get(Int(id)) is some(info) { info.parents } else { [] }
 }
 
-// The versions that are left to beat have the same types before `position`, and there they're above
-// none of the first `count` parents.
-spec fn are_gathered(
+// One of the choices beats the version, or else it was lost in a gap, and isn't next.
+spec fn Above.covers(self, overloads: Overloads, types: [TypeId], other: Int) -> Bool {
+  opaque
+
+  (any version in @choices { overloads.beats(version, other) })
+    or (@has_gaps and not overloads.is_choice(other, types, is_next: true))
+}
+
+// The versions that are left to cover have the same types before `position`, and there they're
+// above none of the first `count` parents.
+spec fn Above.is_gathered(
+  self,
   overloads: Overloads,
-  nearest: [Size],
   types: [TypeId],
   position: Int,
   count: Int,
 ) -> Bool {
   opaque
 
-  claim if result { are_unrelated(overloads, nearest) }
+  claim if result {
+    every version in @choices { version < overloads.signatures.size }
+  }
 
-  are_unrelated(overloads, nearest)
-    and are_above(overloads, nearest, types)
+  (every version in @choices { overloads.is_eligible(version, types, is_next: true) })
     and every other, signature in overloads.signatures {
-      if overloads.applies(other, types) and not any_beats(overloads, nearest, other) {
+      if overloads.applies(other, types) and not @covers(overloads, types, other) {
         is_left(overloads.hierarchy, signature, types, position, count)
       }
     }
@@ -145,63 +110,199 @@ proof fn parent_gathered(
   position: Size,
   at: Size,
   widened: [TypeId],
-  before: [Size],
-  after: [Size],
+  chosen: Size?,
+  before: Above,
+  after: Above,
 ) {
   spec hierarchy = overloads.hierarchy
   spec parents = parents_at(hierarchy, types, position)
 
   require at < parents.size, widened == types.with_item_at(position, parents[at])
-  require are_gathered(overloads, before, types, position, at)
-  require has_taken_from(overloads, widened, before, after),
-    beat_all(overloads, after, widened, is_next: false)
+  require before.is_gathered(overloads, types, position, at), is_answer(overloads, widened, chosen)
+  require after.has_gaps == (before.has_gaps or chosen is none)
+  require if chosen is some(version) {
+    after.choices == before.choices + [version]
+  } else {
+    after.choices == before.choices
+  }
 
-  claim are_gathered(overloads, after, types, position, at + 1)
+  claim after.is_gathered(overloads, types, position, at + 1)
+
+  prove is_as_specific(hierarchy, types, widened)
+  prove not is_as_specific(hierarchy, widened, types)
+  prove every other, signature in overloads.signatures {
+    if overloads.applies(other, widened) { overloads.is_eligible(other, types, is_next: true) }
+  } by {
+    specific_is_transitive(hierarchy, types, widened, signature)
+  }
+
+  prove every other in 0..overloads.signatures.size {
+    if overloads.applies(other, widened) or before.covers(overloads, types, other) {
+      after.covers(overloads, types, other)
+    }
+  }
 }
 
-proof fn position_gathered(overloads: Overloads, nearest: [Size], types: [TypeId], position: Size) {
+proof fn position_gathered(overloads: Overloads, above: Above, types: [TypeId], position: Size) {
   spec hierarchy = overloads.hierarchy
   spec count = parents_at(hierarchy, types, position).size
 
-  require position < types.size, are_gathered(overloads, nearest, types, position, count)
+  require position < types.size, above.is_gathered(overloads, types, position, count)
 
-  claim are_gathered(overloads, nearest, types, position + 1, 0)
+  claim above.is_gathered(overloads, types, position + 1, 0)
 }
 
-proof fn all_gathered(overloads: Overloads, nearest: [Size], types: [TypeId]) {
-  require are_gathered(overloads, nearest, types, types.size, 0)
-  claim are_nearest(overloads, nearest, types)
+// Comparing the choices
+
+spec fn beats_each(overloads: Overloads, version: Int, others: [Size]) -> Bool {
+  every other in others { overloads.beats(version, other) }
+}
+
+spec fn is_likeliest(overloads: Overloads, versions: [Size], likeliest: Size?) -> Bool {
+  best = likeliest else return versions.is_empty()
+  versions.has(best) and every version in versions {
+    if beats_each(overloads, version, versions) { overloads.beats(best, version) }
+  }
+}
+
+spec fn is_unbeaten(overloads: Overloads, types: [TypeId], best: Size?, other: Int) -> Bool {
+  overloads.is_eligible(other, types, is_next: true)
+    and not (best is some(version) and overloads.beats(version, other))
+}
+
+proof fn only_best_can_be_next(overloads: Overloads, types: [TypeId], above: Above, best: Size?) {
+  spec count = overloads.signatures.size
+
+  require above.is_gathered(overloads, types, types.size, 0),
+    is_likeliest(overloads, above.choices, best)
+
+  claim every version in above.choices { overloads.is_eligible(version, types, is_next: true) }
+  claim every other: Size {
+    if is_unbeaten(overloads, types, best, other) {
+      every version in 0..count { not is_nearest(overloads, types, count, version) }
+    }
+  } by {
+    prove every version in 0..count { not is_nearest(overloads, types, count, version) } by {
+      if best is some(own) { beats_is_transitive(overloads, own, version, other) }
+    }
+  }
+
+  claim every other in 0..count {
+    if not above.has_gaps and (best is not some(own) or beats_each(overloads, own, above.choices)) {
+      not is_unbeaten(overloads, types, best, other)
+    }
+  }
+
+  prove every other in 0..count {
+    if overloads.is_eligible(other, types, is_next: true) { above.covers(overloads, types, other) }
+  }
+
+  if best is some(own) {
+    prove every other in 0..count {
+      every version in above.choices {
+        if overloads.beats(own, version) and overloads.beats(version, other) {
+          overloads.beats(own, other)
+        }
+      }
+    } by {
+      beats_is_transitive(overloads, own, version, other)
+    }
+  }
+
+  prove every next in 0..count {
+    every version in above.choices {
+      if is_nearest(overloads, types, count, next) and overloads.beats(version, next) {
+        beats_each(overloads, version, above.choices)
+      }
+    }
+  } by {
+    prove every other in above.choices { overloads.beats(version, other) } by {
+      beats_is_transitive(overloads, version, next, other)
+    }
+  }
+
+  prove every next in 0..count {
+    if is_nearest(overloads, types, count, next) {
+      best is some(own) and overloads.beats(own, next)
+    }
+  } by {
+    prove overloads.is_choice(next, types, is_next: true)
+    prove above.covers(overloads, types, next)
+  }
 }
 
 // Later definitions
 
-pub proof fn newest_offered(overloads: Overloads, version: Size, before: [Size], after: [Size]) {
-  spec newest = overloads.signatures.size - 1
+// What becomes of the next version when the one numbered `newer` is counted too.
+proof fn newer_joins(overloads: Overloads, version: Size, newer: Size, next: Next) {
+  spec types = overloads.signatures[version]
+  spec stays = next.is_among(overloads, types, newer + 1)
+  spec is_taken = Next.version(newer).is_among(overloads, types, newer + 1)
 
-  require are_distinct(overloads.signatures), version < newest
-  require are_nearest(overloads.without_newest(), before, overloads.signatures[version])
-  require if overloads.beats(version, newest) {
-    was_offered(overloads, newest, before, after)
-  } else {
-    after == before
+  require are_distinct(overloads.signatures), version < newer < overloads.signatures.size
+  require next.is_among(overloads, types, newer)
+
+  claim overloads.beats(version, newer) or stays
+  claim if overloads.beats(version, newer) {
+    match next {
+      :missing => is_taken
+      :version(best) => best < newer
+        and if overloads.beats(best, newer) {
+          stays
+        } else if overloads.beats(newer, best) {
+          is_taken
+        } else {
+          Next.tied(best).is_among(overloads, types, newer + 1)
+        }
+      :tied(other) => other < newer and (overloads.beats(newer, other) or stays)
+    }
   }
 
-  claim are_nearest(overloads, after, overloads.signatures[version])
+  prove overloads.is_eligible(newer, types, is_next: true) == overloads.beats(version, newer)
+  if next is :version(best) {
+    prove every other in 0..newer {
+      (if overloads.beats(newer, best) and overloads.beats(best, other) {
+        overloads.beats(newer, other)
+      } else {
+        true
+      })
+        and if overloads.beats(best, other) and overloads.beats(other, newer) {
+          overloads.beats(best, newer)
+        } else {
+          true
+        }
+    } by {
+      beats_is_transitive(overloads, newer, best, other)
+      beats_is_transitive(overloads, best, other, newer)
+    }
+  }
 }
 
-pub proof fn nearest_stay(overloads: Overloads, grown: Hierarchy, version: Size, nearest: [Size]) {
-  spec later = Overloads { ..overloads, hierarchy: grown }
+// Neither new types nor new versions change anything among the older versions.
+pub proof fn next_stays(overloads: Overloads, later: Overloads, version: Size, next: Next) {
+  spec count = overloads.signatures.size
+  spec types = overloads.signatures[version]
 
-  require overloads.can_grow_to(grown), version < overloads.signatures.size
-  require are_nearest(overloads, nearest, overloads.signatures[version])
+  require overloads.can_grow_to(later.hierarchy),
+    overloads.signatures.is_prefix_of(later.signatures)
+  require version < count, next.is_among(overloads, types, count)
 
-  claim are_nearest(later, nearest, overloads.signatures[version])
+  claim next.is_among(later, types, count)
 
   prove every a in overloads.signatures {
     every b in overloads.signatures {
-      is_as_specific(grown, a, b) == is_as_specific(overloads.hierarchy, a, b)
+      is_as_specific(later.hierarchy, a, b) == is_as_specific(overloads.hierarchy, a, b)
     }
   } by {
-    specific_stays(overloads.hierarchy, grown, a, b)
+    specific_stays(overloads.hierarchy, later.hierarchy, a, b)
+  }
+
+  prove every other in 0..count {
+    later.is_eligible(other, types, is_next: true)
+      == overloads.is_eligible(other, types, is_next: true)
+  }
+
+  prove every other in 0..count {
+    is_nearest(later, types, count, other) == is_nearest(overloads, types, count, other)
   }
 }
