@@ -11,6 +11,11 @@ fn main() {
   sets_of_three(3000)
   one_late_type()
   random_pairs()
+  for arity in 2..=3 {
+    for position in 0..arity {
+      for seed in 0..4 { drawn_grid(arity, position, u32(seed)) }
+    }
+  }
 }
 
 // The versions only name the first `early_count` types.
@@ -128,4 +133,30 @@ fn random_pairs() {
   }
 
   _ = world.compare_orders("random pairs")
+}
+
+// The mixins are in one position, and the others have kinds. All or half of the combinations have
+// a version, and the rest have none, or tie. Each late type has two to four mixins.
+fn drawn_grid(arity: Size, position: Size, seed: u32) {
+  var world = World {}, rng = random.new(seed)
+  (density, has_fallbacks) = (if seed % 2 == 0 { 1.0 } else { 0.5 }, seed >= 2)
+  root = world.add_type("Root", [])
+  mixins = List.filled_by(20, _ => world.add_type("M", [root]))
+  kinds = List.filled_by(if arity == 2 { 1600 } else { 40 }, _ => world.add_type("K", [root]))
+  var signatures: List<List<TypeId>> = [[]]
+  for at in 0..arity {
+    var named = copy if at == position { mixins } else { kinds }
+    if has_fallbacks { named.push(root) }
+    signatures = signatures.flat_map(start => named.map(id => start + [id]))
+  }
+
+  for signature in signatures {
+    if rng.chance(density) { world.add_version(signature) }
+  }
+
+  for _ in 0..1000 {
+    _ = world.add_type("Late", List.filled_by(rng.between(2, 4), _ => mixins[rng.below(20)]))
+  }
+
+  _ = world.compare_orders("grid {seed}, with mixins in position {position} of {arity}")
 }
