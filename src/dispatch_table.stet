@@ -3,12 +3,12 @@
 //
 // One new version only changes the cells that it applies to, and a new type only adds cells. A
 // batch of versions, or a removal, rebuilds the whole table.
-part table_batch, table_next, table_room, table_type, table_version
+part table_batch, table_merge, table_next, table_room, table_type, table_version
 part proofs/table
 part proofs/table_batch
 part proofs/table_calls, proofs/table_next
 part proofs/table_room, proofs/table_size
-part proofs/table_type
+part proofs/table_merge, proofs/table_type
 part proofs/table_version
 
 import ./signature_order { is_order, sorted_order }
@@ -22,9 +22,9 @@ import ./groups {
 }
 import ./hierarchy { Hierarchy, TypeId, under_is_transitive, under_its_root }
 import ./layout {
-  Layout, blocks_fill, index_is_unique, index_parts, offset_by_block, path_extended,
-  product_by_first, product_of, rest_is_in_span, same_block, same_offsets, stride_is_span,
-  tight_is_dense,
+  Layout, blocks_fill, index_is_unique, index_parts, lone_offset, offset_by_block, offset_moved,
+  path_extended, product_by_first, product_of, rest_is_in_span, same_block, same_offsets,
+  stride_is_span, tight_is_dense,
 }
 import ./packing { has_rows, row, row_added, rows_apart }
 import ./rules {
@@ -33,8 +33,8 @@ import ./rules {
   specific_stays,
 }
 import ./version_set {
-  SparseSet, VersionSet, Versions, count_of, counted_subset, has_version, is_increasing, is_member,
-  member_count,
+  SparseSet, VersionSet, Versions, count_of, counted_subset, has_all, has_version, is_increasing,
+  is_member, member_count,
 }
 
 // The default limit on a table's size, and the largest.

@@ -84,7 +84,7 @@ fn Groups.width(self) -> Size {
 }
 
 // Returns the groups that have this version as a candidate.
-pub fn Groups.accepting(self, version: Size) -> List<Size> {
+fn Groups.accepting(self, version: Size) -> List<Size> {
   claim is_increasing(result)
   claim every group: Size {
     result.has(group) == (group < @count() and @has(group, version))
@@ -530,7 +530,7 @@ pub fn Groups.add_group(edit self, source: Size?) {
   @candidate_counts.push(if source is some(group) { @candidate_counts[group] } else { 0 })
 }
 
-pub fn Groups.add_candidate(edit self, group: Size, version: Size) {
+fn Groups.add_candidate(edit self, group: Size, version: Size) {
   proved require group < @count() and version < @version_count
 
   claim @version_count == old @version_count and @founder_counts == old @founder_counts
@@ -545,16 +545,42 @@ pub fn Groups.add_candidate(edit self, group: Size, version: Size) {
   @candidate_counts[group] += u32(is_new)
 }
 
-// Returns the versions that some of `others` have as candidates, and `group` doesn't.
-pub fn Groups.missing(self, group: Size, others: [Size]) -> List<Size> {
-  proved require group < @count() and every other in others { other < @count() }
+// Gives the group the candidates of `source` too.
+pub fn Groups.add_candidates(edit self, group: Size, source: Size) {
+  proved require source < group < @count()
 
-  claim is_increasing(result)
+  claim @has_united(old self, group, source)
+
+  united = @gather([group, source])
+  start = group * @width()
+  @words[start..start + @width()].copy_from(united.words)
+  @candidate_counts[group] = u32(count_of(united.words))
+  prove @set(group) == united.words
+  prove every other in 0..@founder_counts.size {
+    other == group or @set(other) == (old self).set(other)
+  } by {
+    rows_apart(other, group, word_count(@version_count))
+  }
+}
+
+pub spec fn Groups.has_united(self, before: Groups, group: Int, source: Int) -> Bool {
+  @version_count == before.version_count
+    and @founder_counts == before.founder_counts
+    and (every other in 0..@count() { other == group or @set(other) == before.set(other) })
+    and every version: Size {
+      @has(group, version) == (before.has(group, version) or before.has(source, version))
+    }
+}
+
+// Returns the group's candidates that the other doesn't have.
+pub fn Groups.difference(self, group: Size, other: Size) -> VersionSet {
+  proved require group < @count() and other < @count()
+
   claim every version: Size {
-    result.has(version) == (@any_has(others, version) and not @has(group, version))
+    is_member(result.words, version) == (@has(group, version) and not @has(other, version))
   }
 
-  var versions = @gather(others)
-  versions.remove_all(@candidates(group))
-  versions.members()
+  var versions = VersionSet { words: @candidates(group) }
+  versions.remove_all(@candidates(other))
+  versions
 }

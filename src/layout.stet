@@ -172,3 +172,23 @@ pub proof fn index_is_unique(layout: Layout, a: [Int], b: [Int], end: Int) {
     index_parts(layout, b, end - 1)
   }
 }
+
+pub proof fn offset_moved(layout: Layout, cell: [Int], position: Size, group: Int, end: Int) {
+  require position < cell.size, 0 <= end <= cell.size, cell.size == layout.strides.size
+  decreases end
+  claim layout.offset(cell.with_item_at(position, group), end)
+    == layout.offset(cell, end)
+      + if position < end { (group - cell[position]) * layout.strides[position] } else { 0 }
+
+  if end > 0 { offset_moved(layout, cell, position, group, end - 1) }
+}
+
+pub proof fn lone_offset(layout: Layout, cell: [Int], position: Size, end: Int) {
+  require position < cell.size, 0 <= end <= cell.size, cell.size == layout.strides.size
+  require every at, group in cell { at == position or group == 0 }
+  decreases end
+  claim layout.offset(cell, end)
+    == if position < end { cell[position] * layout.strides[position] } else { 0 }
+
+  if end > 0 { lone_offset(layout, cell, position, end - 1) }
+}

@@ -90,7 +90,7 @@ pub fn DispatchTable.add_type(
     }
 
     spec (before, map_before) = (self, map)
-    proof order_is_shown(@axes, overloads, map, map.type_count - 1)
+    proof types_need_cells(self, overloads, map)
     @add_type_at(hierarchy, edit map, position, found)
     proof column_rewritten(old self, old map, before, map_before, self, map, position)
   }
@@ -106,9 +106,8 @@ fn DispatchTable.add_type_at(
   spec overloads = (old self).overloads(hierarchy)
   spec first = (old @axes)[position]
 
-  proved require @is_laid_out()
-    and @has_choices(overloads, no_version)
-    and @knows_order(overloads, map)
+  proved require @is_laid_out() and @has_choices(overloads, no_version)
+  proved require map.type_count == 1 or @has_cells()
   proved require position < @arity()
     and map.type_count == hierarchy.types.size
     and @has_signatures(map.type_count - 1)
@@ -130,7 +129,7 @@ fn DispatchTable.add_type_at(
     proof choices_stay(old self, self, overloads)
   }
 
-  group = found else @add_group(map, position, parent_groups, proof_only(overloads))
+  group = found else @add_group(position, parent_groups, proof_only(overloads))
   proof late_type_joins(
     first.groups,
     @axes[position].groups,
@@ -157,18 +156,18 @@ fn Axis.set_last(edit self, edit map: GroupMap, id: TypeId, group: Size) {
   map.set(id, @column, group)
 }
 
-// The new group starts as a copy of one parent's, and gains the others' candidates one by one.
+// The new group starts as a copy of one parent's, and then takes in the others.
 fn DispatchTable.add_group(
   edit self,
-  map: GroupMap,
   position: Size,
   parent_groups: [Size],
   overloads: ProofOnly<Overloads>,
 ) -> Size {
   spec first = (old @axes)[position].groups
 
-  proved require position < @arity() and @can_add_group(overloads, map, position)
+  proved require position < @arity() and @can_add_group(overloads, position)
   proved require every group in parent_groups { group < first.count() }
+  proved require parent_groups.is_empty() or @has_cells()
 
   claim result == first.count() and @has_new_group(old self, overloads, position)
   claim every version: Size {
@@ -181,15 +180,17 @@ fn DispatchTable.add_group(
   @copy_group(position, source, overloads)
 
   spec copied = @axes[position].groups
-  missing = @axes[position].groups.missing(group, parent_groups)
-  for at, version in missing {
-    invariant every other: Size {
-      @axes[position].groups.has(group, other)
-        == (copied.has(group, other) or missing[..at].has(other))
+  for at, parent in parent_groups {
+    invariant @has_new_group(old self, overloads, position)
+    invariant is_closed(@axes[position].groups, overloads, group)
+    invariant every version: Size {
+      @axes[position].groups.has(group, version)
+        == (copied.has(group, version) or first.any_has(parent_groups[..at], version))
     }
 
-    prove missing.has(version) and not missing[..at].has(version)
-    @add_candidate(map, position, version, proof_only(old self), overloads)
+    prove is_closed(first, overloads, parent)
+      and is_closed(@axes[position].groups, overloads, parent)
+    @merge_group(position, parent, overloads)
   }
 
   group
@@ -225,52 +226,6 @@ fn DispatchTable.copy_group(
   } by {
     cell_was_copied(old self, roomy, self, overloads, position, source, cell)
   }
-}
-
-// Gives the last group in this position one more candidate. `first` is the table without that
-// group.
-fn DispatchTable.add_candidate(
-  edit self,
-  map: GroupMap,
-  position: Size,
-  version: Size,
-  first: ProofOnly<DispatchTable>,
-  overloads: ProofOnly<Overloads>,
-) {
-  spec added = first.axes[position].groups.count()
-
-  proved require position < first.arity() and first.can_add_group(overloads, map, position)
-  proved require @has_new_group(first, overloads, position)
-  proved require version < @version_count and not @axes[position].groups.has(added, version)
-
-  claim @has_new_group(first, overloads, position)
-  claim every other: Size {
-    @axes[position].groups.has(added, other)
-      == (other == version or (old @axes)[position].groups.has(added, other))
-  }
-
-  group = @axes[position].groups.count() - 1
-  @axes[position].groups.add_candidate(group, version)
-  region = slab_region(@axes, position, group, version)
-
-  spec widened = self
-  proof order_stays(first, self, overloads, map, position)
-  proof candidate_awaited(old self, self, overloads, position, version, region)
-  @admit(map, version, region, overloads)
-  proof candidate_admitted(old self, widened, self, overloads, position, version, region)
-}
-
-// Returns the part of one group's slab that accepts the version.
-fn slab_region(axes: [Axis], position: Size, group: Size, version: Size) -> List<List<Size>> {
-  claim result.size == axes.size and is_slab_region(axes, result, position, group, version)
-
-  var region = List<List<Size>>()
-  for at, axis in axes {
-    groups = if at == position { [group].list() } else { axis.groups.accepting(version) }
-    region.push(groups)
-  }
-
-  region
 }
 
 fn Axis.groups_of(self, map: GroupMap, types: [TypeId]) -> List<Size> {

@@ -182,6 +182,14 @@ pub fn SparseSet.full(version_count: Size) -> SparseSet {
   SparseSet { words }
 }
 
+pub fn SparseSet.of(set: VersionSet) -> SparseSet {
+  claim every version: Size { result.has(version) == is_member(set.words, version) }
+
+  var sparse = SparseSet.empty()
+  sparse.set_to_shared(SparseSet.full(64 * set.words.size), set.words)
+  sparse
+}
+
 pub fn SparseSet.count(self) -> Int {
   claim result == @size()
 
@@ -202,6 +210,20 @@ pub inline fn SparseSet.shares_only(self, other: Versions, allowed: Versions) ->
   }
 
   true
+}
+
+pub inline fn SparseSet.shares_any(self, other: Versions) -> Bool {
+  claim result == @meets(other)
+
+  for word in @words {
+    if (word.bits & other[word.at]) != 0 { return true }
+  }
+
+  false
+}
+
+pub spec fn SparseSet.meets(self, other: [u64]) -> Bool {
+  any version: Size { @has(version) and is_member(other, version) }
 }
 
 pub fn SparseSet.last(self) -> Int? {

@@ -90,24 +90,24 @@ spec fn brings(axes: [Axis], version: Int, other: Int) -> Bool {
 }
 
 proof fn beaten_is_brought(
-  axis: Axis,
+  groups: Groups,
   overloads: Overloads,
   position: Int,
-  map: GroupMap,
+  group_of: [Int],
   version: Size,
   other: Size,
 ) {
-  require axis.is_right(overloads, position, map),
+  require groups.are_right(overloads.hierarchy, overloads.named(position), group_of),
     overloads.beats(version, other),
     0 <= position < overloads.signatures[version].size
-  claim every group in 0..axis.groups.count() {
-    if axis.groups.has(group, version) { axis.groups.has(group, other) }
+  claim every group in 0..groups.count() {
+    if groups.has(group, version) { groups.has(group, other) }
   }
 
   named = overloads.named(position)
-  candidates_are_right(axis.groups, overloads.hierarchy, named, map.groups(axis.column))
-  prove every id, group in map.groups(axis.column) {
-    if axis.groups.has(group, version) { axis.groups.has(group, other) }
+  candidates_are_right(groups, overloads.hierarchy, named, group_of)
+  prove every id, group in group_of {
+    if groups.has(group, version) { groups.has(group, other) }
   } by {
     under_is_transitive(overloads.hierarchy, id, Int(named[version]), Int(named[other]))
   }
@@ -146,7 +146,7 @@ proof fn ready_to_fill(
         if axis.groups.has(group, version) { axis.groups.has(group, other) }
       }
     } by {
-      beaten_is_brought(axis, overloads, position, map, version, other)
+      beaten_is_brought(axis.groups, overloads, position, map.groups(axis.column), version, other)
     }
   }
 }

@@ -297,17 +297,24 @@ proof fn axis_follows_first(
   )
 }
 
-// Each version names a type that has one of these groups, and the groups have no other versions.
-spec fn Axis.is_closed(self, overloads: Overloads, position: Int, map: GroupMap) -> Bool {
-  @groups.version_count == overloads.signatures.size
-    and (every named in overloads.named(position) {
-      map.group(Int(named), @column) < @groups.count()
-    })
-    and every group in 0..@groups.count() {
-      every version: Size {
-        if @groups.has(group, version) { version < @groups.version_count }
-      }
+spec fn Axis.is_closed(self, overloads: Overloads) -> Bool {
+  every group in 0..@groups.count() { is_closed(@groups, overloads, group) }
+}
+
+spec fn DispatchTable.has_cells(self) -> Bool {
+  every axis in @axes { axis.groups.count() > 0 }
+}
+
+proof fn types_need_cells(choices: DispatchTable, overloads: Overloads, map: GroupMap) {
+  require every at, axis in choices.axes {
+    axis.is_right(overloads, at, map) or axis.lacks_last(overloads, at, map)
+  }
+
+  claim if map.type_count > 1 { choices.has_cells() } by {
+    prove every at, axis in choices.axes { axis.groups.count() > 0 } by {
+      group_of_known(axis, overloads, at, map, 0)
     }
+  }
 }
 
 proof fn older_types_have_groups(
@@ -329,9 +336,20 @@ proof fn older_types_have_groups(
   claim every top in overloads.named(position) { Int(top) < id }
   claim are_groups_of(parent_groups, parents, known)
     and every group in parent_groups { group < axis.groups.count() }
-  claim axis.is_closed(overloads, position, map)
+  claim axis.is_closed(overloads)
 
   only_versions(axis.groups, overloads.hierarchy, overloads.named(position), known)
+  prove every version: Size {
+    every other: Size {
+      if overloads.beats(version, other) {
+        every group in 0..axis.groups.count() {
+          if axis.groups.has(group, version) { axis.groups.has(group, other) }
+        }
+      }
+    }
+  } by {
+    beaten_is_brought(axis.groups, overloads, position, known, version, other)
+  }
 }
 
 // Adding its group
@@ -370,17 +388,12 @@ proof fn same_sets(before: [Axis], after: [Axis], cell: [Int]) {
   }
 }
 
-spec fn DispatchTable.can_add_group(
-  self,
-  overloads: Overloads,
-  map: GroupMap,
-  position: Size,
-) -> Bool {
+spec fn DispatchTable.can_add_group(self, overloads: Overloads, position: Size) -> Bool {
   position < @axes.size
     and @is_laid_out()
     and @has_choices(overloads, no_version)
-    and @knows_order(overloads, map)
-    and @axes[position].is_closed(overloads, position, map)
+    and overloads.signatures == @all_signatures()
+    and @axes[position].is_closed(overloads)
 }
 
 spec fn DispatchTable.has_new_group(
@@ -441,167 +454,5 @@ proof fn cell_was_copied(
       prove is_cell(first.axes, cell.with_item_at(position, group))
       choice_inherited(first, after, overloads, no_version, cell, position, group)
     }
-  }
-}
-
-proof fn order_stays(
-  first: DispatchTable,
-  after: DispatchTable,
-  overloads: Overloads,
-  map: GroupMap,
-  position: Size,
-) {
-  require first.can_add_group(overloads, map, position), after.differs_only_at(first, position)
-  require after.axes[position].column == first.axes[position].column,
-    after.axes[position].groups.keeps_sets(first.axes[position].groups)
-  claim show_order(after.axes, overloads, map)
-
-  prove every version, signature in overloads.signatures {
-    every other in 0..overloads.signatures.size {
-      accepts(after.axes, cell_of(after.axes, map, signature), other)
-        == overloads.beats(version, other)
-    }
-  } by {
-    cell = cell_of(first.axes, map, signature)
-    prove cell_of(after.axes, map, signature) == cell
-    same_sets(first.axes, after.axes, cell)
-  }
-}
-
-spec fn is_slab_region(
-  axes: [Axis],
-  region: [List<Size>],
-  position: Int,
-  group: Size,
-  version: Int,
-) -> Bool {
-  region.size <= axes.size and every at, groups in region {
-    if at == position { groups == [group] } else { are_accepting(axes[at].groups, groups, version) }
-  }
-}
-
-// The last group in this position has gained the version, and no cell has changed yet.
-spec fn DispatchTable.has_new_candidate(
-  self,
-  before: DispatchTable,
-  position: Size,
-  version: Size,
-  region: [List<Size>],
-) -> Bool {
-  require position < before.axes.size
-
-  groups = before.axes[position].groups
-  last = groups.count() - 1
-  last >= 0
-    and @differs_only_at(before, position)
-    and identical(@cells, before.cells)
-    and layout_of(@axes) == layout_of(before.axes)
-    and @axes[position].groups.count() == groups.count()
-    and not groups.has(last, version)
-    and (every group in 0..last { @axes[position].groups.set(group) == groups.set(group) })
-    and (every other: Size {
-      @axes[position].groups.has(last, other) == (other == version or groups.has(last, other))
-    })
-    and region.size == @axes.size
-    and is_slab_region(@axes, region, position, last, version)
-}
-
-proof fn cell_gains_candidate(
-  before: DispatchTable,
-  after: DispatchTable,
-  overloads: Overloads,
-  position: Size,
-  version: Size,
-  region: [List<Size>],
-  cell: [Int],
-) {
-  spec axes = after.axes
-
-  require position < before.axes.size,
-    after.has_new_candidate(before, position, version, region),
-    is_cell(axes, cell)
-  require before.has_choices(overloads, no_version), overloads.signatures.size <= 1 << 56
-
-  claim if is_in_region(region, cell, 0) {
-    awaits(axes, overloads, cell, version, after.choice(cell))
-  } else {
-    is_best(axes, overloads, cell, no_version, after.choice(cell))
-  }
-
-  last = axes[position].groups.count() - 1
-  prove is_cell(before.axes, cell)
-  prove is_in_region(region, cell, 0)
-      == (cell[position] == last and accepts(axes, cell, version)) by {
-    prove every at, axis in axes {
-      if at != position {
-        is_among(region[at], region[at].size, cell[at]) == axis.groups.has(cell[at], version)
-      }
-    }
-  }
-
-  prove every other: Size {
-    if other != version or cell[position] != last {
-      accepts(axes, cell, other) == accepts(before.axes, cell, other)
-    }
-  }
-
-  absent = if is_in_region(region, cell, 0) { Int(version) } else { no_version }
-  same_best(
-    before.axes,
-    overloads,
-    cell,
-    no_version,
-    axes,
-    overloads,
-    cell,
-    absent,
-    before.choice(cell),
-  )
-}
-
-proof fn candidate_awaited(
-  before: DispatchTable,
-  after: DispatchTable,
-  overloads: Overloads,
-  position: Size,
-  version: Size,
-  region: [List<Size>],
-) {
-  spec axes = after.axes
-
-  require position < before.axes.size, after.has_new_candidate(before, position, version, region)
-  require before.has_choices(overloads, no_version), overloads.signatures.size <= 1 << 56
-
-  claim is_region(axes, region) and after.awaits_version(overloads, version, region)
-
-  prove every cell: List<Int> {
-    if is_cell(axes, cell) and is_in_region(region, cell, 0) {
-      awaits(axes, overloads, cell, version, after.choice(cell))
-    }
-  } by {
-    cell_gains_candidate(before, after, overloads, position, version, region, cell)
-  }
-}
-
-proof fn candidate_admitted(
-  before: DispatchTable,
-  widened: DispatchTable,
-  after: DispatchTable,
-  overloads: Overloads,
-  position: Size,
-  version: Size,
-  region: [List<Size>],
-) {
-  require position < before.axes.size, widened.has_new_candidate(before, position, version, region)
-  require before.has_choices(overloads, no_version), overloads.signatures.size <= 1 << 56
-  require identical(after.axes, widened.axes), after.has_admitted(widened, overloads, region, [])
-  claim after.has_choices(overloads, no_version)
-
-  prove every cell: List<Int> {
-    if is_cell(after.axes, cell) {
-      is_best(after.axes, overloads, cell, no_version, after.choice(cell))
-    }
-  } by {
-    cell_gains_candidate(before, widened, overloads, position, version, region, cell)
   }
 }
