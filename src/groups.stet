@@ -13,8 +13,9 @@ import ./group_map { Column, GroupMap }
 import ./hierarchy { Hierarchy, TypeId, has_id, is_ascending, under_by_parents, under_stays }
 import ./packing { has_rows, row, row_added, rows_apart }
 import ./version_set {
-  VersionSet, Versions, count_of, empty_word_added, has_all, has_version, is_increasing, is_member,
-  member_added, member_count, same_members,
+  SparseSet, Summary, VersionSet, Versions, are_blocks_of, block_added, block_shift, blocks_united,
+  count_of, empty_word_added, has_all, has_version, is_increasing, is_member, member_added,
+  member_count, same_members,
 }
 
 pub type Groups {
@@ -22,11 +23,11 @@ pub type Groups {
   // The first group's candidates, then the second's, and so on.
   words: List<u64>,
   founder_counts: List<u32>,
-  candidate_counts: List<u32>,
+  summaries: List<Summary>,
 }
   claim @words.size == @founder_counts.size * word_count(@version_count)
-  claim @candidate_counts.size == @founder_counts.size
-  claim every group, count in @candidate_counts { count == member_count(@set(group)) }
+  claim @summaries.size == @founder_counts.size
+  claim every group, summary in @summaries { summary.is_of(@set(group)) }
 
 // Each type's group has just the type's candidates, no two groups have the same ones, and each has
 // members. `named` has each version's type, and `group_of` has the groups of the oldest types.
@@ -77,6 +78,14 @@ pub inline fn Groups.candidates(self, group: Size) -> Versions {
   @words.chunk(group, @width())
 }
 
+pub inline fn Groups.blocks(self, group: Size) -> u32 {
+  claim are_blocks_of(result, @set(group))
+
+  @summaries[group].blocks
+}
+
+pub fn Groups.candidate_count(self, group: Size) -> Size { @summaries[group].count }
+
 fn Groups.width(self) -> Size {
   claim result == word_count(@version_count)
 
@@ -98,6 +107,29 @@ fn Groups.accepting(self, version: Size) -> List<Size> {
   }
 
   found
+}
+
+// Returns the groups that have any of these candidates. If that would be slow, it returns them all.
+pub fn Groups.may_accept(self, versions: SparseSet) -> List<Size> {
+  claim @lists_accepting(result, versions)
+
+  if versions.is_wide() { return List.filled_by(@count(), group => Size(group)) }
+
+  var found = List<Size>()
+  for group in 0..@count() {
+    invariant is_increasing(found) and every earlier in found { earlier < group }
+    invariant every done in 0..group { found.has(done) or not versions.meets(@set(done)) }
+
+    if versions.shares_any(@candidates(group)) { found.push(group) }
+  }
+
+  found
+}
+
+pub spec fn Groups.lists_accepting(self, listed: [Size], versions: SparseSet) -> Bool {
+  is_increasing(listed)
+    and (every group in listed { group < @count() })
+    and every group in 0..@count() { listed.has(group) or not versions.meets(@set(group)) }
 }
 
 // `named` has the type that each version names in this position. One pass is enough, and needs no
@@ -228,16 +260,16 @@ fn Groups.of(founder_counts: Map<VersionSet, u32>, version_count: Size) -> Group
   claim result.version_count == version_count
   claim result.sets() == sets and result.founder_counts == counts_in(founder_counts)
 
-  var words = List<u64>()
+  var words = List<u64>(), summaries = List.filled(founder_counts.size, Summary {})
   for group in 0..founder_counts.size {
-    invariant has_rows(words, sets[..group], width)
+    invariant has_rows(words, sets[..group], width) and summaries.size == sets.size
+    invariant every done in 0..group { summaries[done].is_of(sets[done]) }
 
     words.extend(founder_counts.key_at(group).words)
+    summaries[group] = Summary.of(founder_counts.key_at(group).words)
   }
 
-  candidate_counts =
-    List.filled_by(founder_counts.size, group => u32(count_of(founder_counts.key_at(group).words)))
-  Groups { version_count, words, founder_counts: founder_counts.values(), candidate_counts }
+  Groups { version_count, words, founder_counts: founder_counts.values(), summaries }
 }
 
 // A version that names the same type as `other` splits nothing.
@@ -418,6 +450,10 @@ fn Groups.make_room(edit self) {
       wider.push(0)
     }
 
+    if block_shift(@width() + 1) != block_shift(@width()) {
+      @summaries = List.filled_by(@count(), group => Summary.of(wider.chunk(group, @width() + 1)))
+    }
+
     @words = wider
   }
 
@@ -446,8 +482,8 @@ pub fn Groups.group_under(self, parent_groups: [Size]) -> Size? {
     if word != 0 { telling.push(at) }
   }
 
-  for group, own_count in @candidate_counts {
-    if own_count != count { continue }
+  for group, own_summary in @summaries {
+    if own_summary.count != count { continue }
     own = @candidates(group)
     if telling.all(at => own[at] == words[at]) and own == words { return group }
   }
@@ -527,7 +563,7 @@ pub fn Groups.add_group(edit self, source: Size?) {
   if source is some(group) { @words.copy_items(group * width, count * width, width) }
 
   @founder_counts.push(1)
-  @candidate_counts.push(if source is some(group) { @candidate_counts[group] } else { 0 })
+  @summaries.push(if source is some(group) { @summaries[group] } else { Summary {} })
 }
 
 fn Groups.add_candidate(edit self, group: Size, version: Size) {
@@ -540,9 +576,22 @@ fn Groups.add_candidate(edit self, group: Size, version: Size) {
     @has(group, other) == (other == version or (old self).has(group, other))
   }
 
+  block = (version / 64) >> block_shift(@width())
   is_new = not has_version(@candidates(group), version)
   @words[group * @width() + version / 64] |= u64(1) << (version % 64)
-  @candidate_counts[group] += u32(is_new)
+  @summaries[group].count += u32(is_new)
+  @summaries[group].blocks |= u32(1) << block
+
+  proof candidate_added(
+    old @words,
+    @words,
+    word_count(@version_count),
+    @founder_counts.size,
+    group,
+    version,
+    (old @summaries)[group],
+    @summaries[group],
+  )
 }
 
 // Gives the group the candidates of `source` too.
@@ -551,11 +600,17 @@ pub fn Groups.add_candidates(edit self, group: Size, source: Size) {
 
   claim @has_united(old self, group, source)
 
-  united = @gather([group, source])
-  start = group * @width()
-  @words[start..start + @width()].copy_from(united.words)
-  @candidate_counts[group] = u32(count_of(united.words))
-  prove @set(group) == united.words
+  (width, start) = (@width(), group * @width())
+  var united = copy @candidates(group)
+  for at, word in @candidates(source) { united[at] |= word }
+  proof blocks_united(@set(group), @set(source), united, @blocks(group), @blocks(source))
+  @summaries[group] = Summary {
+    count: u32(count_of(united)),
+    blocks: @blocks(group) | @blocks(source),
+  }
+
+  @words[start..start + width].copy_from(united)
+  prove @set(group) == united
   prove every other in 0..@founder_counts.size {
     other == group or @set(other) == (old self).set(other)
   } by {

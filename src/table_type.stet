@@ -175,8 +175,7 @@ fn DispatchTable.add_group(
   }
 
   group = @axes[position].groups.count()
-  source: Size? =
-    parent_groups.max_by(parent => count_of(@axes[position].groups.candidates(parent)))
+  source: Size? = parent_groups.max_by(parent => @axes[position].groups.candidate_count(parent))
   @copy_group(position, source, overloads)
 
   spec copied = @axes[position].groups

@@ -1,6 +1,6 @@
 // A set of one function's versions, with a bit for each. Unlike a BitSet it has a fixed width and
 // can be a Map's key, so the sets of one function can be combined word by word and looked up.
-part proofs/version_set
+part set_summary, proofs/version_set
 
 import ./packing { bits_within, combined_bits, end_bits, fewer_bits, same_bits }
 
@@ -185,9 +185,9 @@ pub fn SparseSet.full(version_count: Size) -> SparseSet {
 pub fn SparseSet.of(set: VersionSet) -> SparseSet {
   claim every version: Size { result.has(version) == is_member(set.words, version) }
 
-  var sparse = SparseSet.empty()
-  sparse.set_to_shared(SparseSet.full(64 * set.words.size), set.words)
-  sparse
+  var words = List.filled_by(set.words.size, at => Word { at, bits: set.words[at] })
+  words.retain(word => word.bits != 0)
+  SparseSet { words }
 }
 
 pub fn SparseSet.count(self) -> Int {
@@ -215,11 +215,7 @@ pub inline fn SparseSet.shares_only(self, other: Versions, allowed: Versions) ->
 pub inline fn SparseSet.shares_any(self, other: Versions) -> Bool {
   claim result == @meets(other)
 
-  for word in @words {
-    if (word.bits & other[word.at]) != 0 { return true }
-  }
-
-  false
+  @words.any(word => (word.bits & other[word.at]) != 0)
 }
 
 pub spec fn SparseSet.meets(self, other: [u64]) -> Bool {

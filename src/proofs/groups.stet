@@ -349,3 +349,40 @@ pub proof fn late_type_joins(
     joined,
   )
 }
+
+proof fn candidate_added(
+  before: [u64],
+  after: [u64],
+  width: Size,
+  count: Size,
+  group: Size,
+  version: Size,
+  was: Summary,
+  summary: Summary,
+) {
+  spec at = group * width + version / 64
+  spec (old_set, set) = (row(before, group * width, width), row(after, group * width, width))
+
+  require before.size == count * width, group < count, version / 64 < width, was.is_of(old_set)
+  require after == before.with_item_at(at, before[at] | (u64(1) << (version % 64)))
+  require summary.count == was.count + Int(not is_member(old_set, version))
+  require summary.blocks == was.blocks | (u32(1) << ((version / 64) >> block_shift(width)))
+
+  claim summary.is_of(set)
+  claim every other in 0..count {
+    other == group or row(after, other * width, width) == row(before, other * width, width)
+  } by {
+    rows_apart(other, group, width)
+    rows_apart(other, count, width)
+  }
+
+  claim every other: Size {
+    is_member(set, other) == (other == version or is_member(old_set, other))
+  }
+
+  rows_apart(group, count, width)
+  member_added(old_set, set, version)
+  prove set[version / 64].count_ones()
+    == old_set[version / 64].count_ones() + Int(not is_member(old_set, version))
+  block_added(old_set, set, was.blocks, version / 64)
+}

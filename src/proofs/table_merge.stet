@@ -63,6 +63,46 @@ spec fn Merge.is_of(self, groups: Groups) -> Bool {
 
 // The walk over the cells
 
+spec fn is_merge_region(
+  axes: [Axis],
+  position: Int,
+  gained: SparseSet,
+  region: [List<Size>],
+) -> Bool {
+  region.size <= axes.size and every at, listed in region {
+    if at == position {
+      listed.size == 1 and listed[0] == axes[at].groups.count() - 1
+    } else {
+      axes[at].groups.lists_accepting(listed, gained)
+    }
+  }
+}
+
+spec fn Merge.has_region(self, axes: [Axis]) -> Bool {
+  opaque
+
+  claim if result { @region.size == axes.size }
+
+  @region.size == axes.size and every at, listed in @region {
+    groups = axes[at].groups
+    if at == @position {
+      listed.size == 1 and listed[0] == groups.count() - 1
+    } else {
+      is_increasing(listed)
+        and (every group in listed { group < groups.count() })
+        and every group in 0..groups.count() {
+          listed.has(group) or every version: Size {
+            not (is_member(@gained.words, version) and groups.has(group, version))
+          }
+        }
+    }
+  }
+}
+
+spec fn end_of(groups: [Size], count: Int) -> Int {
+  if groups.get(count - 1) is some(group) { group + 1 } else { 0 }
+}
+
 spec fn is_in_slab(axes: [Axis], merge: Merge, cell: [Int]) -> Bool {
   is_cell(axes, cell)
     and merge.position < axes.size
@@ -370,6 +410,48 @@ proof fn nothing_gained(
       }
     }
 
+    prove not any_applies(axes, cell, merge.gained)
+    merged_choice(first, now, overloads, merge, cell)
+  }
+}
+
+proof fn groups_skipped(
+  first: DispatchTable,
+  entered: DispatchTable,
+  now: DispatchTable,
+  overloads: Overloads,
+  merge: Merge,
+  corner: [Int],
+  position: Size,
+  done: Size,
+) {
+  spec axes = now.axes
+  spec listed = merge.region[position]
+  spec end = listed.get(done) else axes[position].groups.count()
+
+  require now.is_merging(first, overloads, merge),
+    merge.has_region(axes),
+    identical(entered.axes, axes)
+  require position < axes.size, is_in_slab(axes, merge, corner), done <= listed.size
+  require entered.is_unmerged(first, merge, corner, position, 0)
+  require now.has_merged(entered, overloads, merge, corner, position, end_of(listed, done))
+
+  claim now.has_merged(entered, overloads, merge, corner, position, end)
+  claim if done < listed.size {
+    end < axes[position].groups.count() and (position != merge.position or end == corner[position])
+  }
+
+  unfold merge.has_region(axes)
+  prove end_of(listed, done) <= end
+  prove every cell: List<Int> {
+    if is_in_slab(axes, merge, cell)
+        and agree(cell, corner, position)
+        and end_of(listed, done) <= cell[position] < end {
+      is_best(axes, overloads, cell, no_version, now.choice(cell))
+    }
+  } by {
+    prove position != merge.position and not listed.has(cell[position])
+    prove now.choice(cell) == first.choice(cell)
     prove not any_applies(axes, cell, merge.gained)
     merged_choice(first, now, overloads, merge, cell)
   }

@@ -292,14 +292,10 @@ spec fn show_order(axes: [Axis], overloads: Overloads, map: GroupMap) -> Bool {
   }
 }
 
-proof fn order_is_shown(axes: [Axis], overloads: Overloads, map: GroupMap, known: Int) {
-  require are_signatures(overloads.signatures, axes.size, known),
-    overloads.signatures.size <= 1 << 56,
-    known <= map.type_count
-  require every position, axis in axes {
-    axis.is_right(overloads, position, map)
-      or (axis.lacks_last(overloads, position, map) and known < map.type_count)
-  }
+proof fn order_is_shown(axes: [Axis], overloads: Overloads, map: GroupMap) {
+  require are_signatures(overloads.signatures, axes.size, map.type_count),
+    overloads.signatures.size <= 1 << 56
+  require every position, axis in axes { axis.is_right(overloads, position, map) }
 
   claim show_order(axes, overloads, map)
 
@@ -574,7 +570,7 @@ proof fn ready_to_admit(
     and is_region(axes, region)
     and choices.awaits_version(overloads, version, region)
 
-  order_is_shown(axes, overloads, map, map.type_count)
+  order_is_shown(axes, overloads, map)
 }
 
 proof fn all_admitted(

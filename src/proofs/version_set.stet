@@ -151,3 +151,42 @@ proof fn counted_words(words: [Word], subset: [u64]) {
     fewer_bits(word_at(subset, last.at), last.bits)
   }
 }
+
+proof fn gap_is_empty(set: [u64], blocks: u32, start: Size, at: Int) {
+  spec shift = block_shift(set.size)
+  spec block = start >> shift
+
+  require set.size <= 1 << 56, are_blocks_of(blocks, set), block < 32
+  require start <= at < (block + (blocks >> block).trailing_zeros()) << shift
+
+  claim word_at(set, at) == 0
+
+  prove block <= at >> shift < block + (blocks >> block).trailing_zeros()
+  prove not has_bit(blocks, at >> shift)
+}
+
+proof fn words_skipped(shared: [Word], a: [Word], start: Int, end: Int, b: [u64]) {
+  require are_in_order(a), are_shared(shared, a, start, b), 0 <= start <= end <= a.size
+  require every skipped in start..end { word_at(b, a[skipped].at) == 0 }
+  claim are_shared(shared, a, end, b)
+}
+
+pub proof fn block_added(before: [u64], after: [u64], blocks: u32, at: Size) {
+  spec block = at >> block_shift(before.size)
+
+  require at < before.size <= 1 << 56, after.size == before.size, are_blocks_of(blocks, before)
+  require every other in 0..before.size { other == at or after[other] == before[other] }
+
+  claim are_blocks_of(blocks | (u32(1) << block), after)
+}
+
+pub proof fn blocks_united(a: [u64], b: [u64], united: [u64], of_a: u32, of_b: u32) {
+  require a.size == united.size, b.size == united.size, united.size <= 1 << 56
+  require are_blocks_of(of_a, a),
+    are_blocks_of(of_b, b),
+    every at, word in united { word == a[at] | b[at] }
+  claim are_blocks_of(of_a | of_b, united)
+  claim every version: Size {
+    is_member(united, version) == (is_member(a, version) or is_member(b, version))
+  }
+}
