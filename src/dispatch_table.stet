@@ -94,12 +94,6 @@ pub spec fn DispatchTable.has_same_groups(self, map: GroupMap, before: GroupMap)
   every axis in @axes { map.keeps(before, axis.column) }
 }
 
-spec fn DispatchTable.treats_alike(self, map: GroupMap, a: TypeId, b: TypeId) -> Bool {
-  every axis in @axes {
-    map.group(Int(a), axis.column) == map.group(Int(b), axis.column)
-  }
-}
-
 // Makes a table that has no versions.
 pub fn DispatchTable.new(hierarchy: Hierarchy, edit map: GroupMap, arity: u8) -> DispatchTable {
   proved require map.type_count == hierarchy.types.size

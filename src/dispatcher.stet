@@ -17,7 +17,7 @@ import ./dispatch_table {
   CellLimit, DispatchTable, Next, Placement, answer_is_right, call_is_accepted,
   follower_adds_no_cells, groups_follow_rules, most_cells, most_specific_are_rivals, newest_parents,
   next_follows_rules, other_is_avoided, other_is_spared, placement_is_kept, right_is_kept,
-  type_follows_first, type_is_awaited, types_have_groups,
+  type_follows, type_is_awaited, types_have_groups,
 }
 import ./failures {
   Ambiguous, DuplicateVersion, NoVersion, Signature, TableTooLarge, UndefinedVersion, WrongArity,
@@ -104,8 +104,9 @@ pub fn Dispatcher.add_type(edit self, name: Str, parents: [TypeId] = []) -> Type
     panic("a parent isn't one of this dispatcher's types")
   }
 
-  // With one parent, it has that parent's groups everywhere.
-  placements = if parents.size == 1 { [] } else { @place_type(parents) }
+  // It starts with its model's groups. With one parent, those are right everywhere.
+  model = @model_for(parents)
+  placements = if parents.size == 1 { [] } else { @place_type(parents, model) }
   prove every grown: Hierarchy {
     every function in @functions {
       if parents.size == 1 and grown.extends(@hierarchy, parents) {
@@ -113,12 +114,12 @@ pub fn Dispatcher.add_type(edit self, name: Str, parents: [TypeId] = []) -> Type
       }
     }
   } by {
-    follower_adds_no_cells(function.choices, @hierarchy, @map, grown, parents)
+    follower_adds_no_cells(function.choices, @hierarchy, @map, grown, parents, parents[0])
   }
 
   id = @hierarchy.add(name, parents)
-  @map.add_type(parents.first())
-  proof placed_await_type(old self, @hierarchy, @map, parents, placements)
+  @map.add_type(model)
+  proof placed_await_type(old self, @hierarchy, @map, parents, model, placements)
   take_in_type(edit @functions, @hierarchy, edit @map, placements)
   @families.add_type(@hierarchy, proof_only(old @hierarchy), parents)
   prove every at, function in @functions {
@@ -177,12 +178,32 @@ fn take_in_type<Body: Owned>(
   }
 }
 
-// Places a new type in each function where it might not have the groups of its first parent.
-fn Dispatcher.place_type(self, parents: [TypeId]) -> List<(Int, Placement)> {
+// Returns a type whose groups a new one is likely to share. Among parents with different roots,
+// that's the one that a sample of the functions accepts most often, wherever the mixins are listed.
+fn Dispatcher.model_for(self, parents: [TypeId]) -> TypeId? {
+  claim if result is some(model) { parents.has(model) } else { parents.is_empty() }
+
+  first = try parents.first()
+  root = @hierarchy.types[first].root
+  if parents[1..].all(parent => @hierarchy.types[parent].root == root) { return first }
+
+  parents.max_by(parent => {
+    var total = 0
+    for at in 0..@functions.size by @functions.size.isqrt() | 1 {
+      total += @functions[at].choices.positions_accepting(@map, parent)
+    }
+
+    total
+  })
+}
+
+// Places a new type in each function where it might not have the groups of its model.
+fn Dispatcher.place_type(self, parents: [TypeId], model: TypeId?) -> List<(Int, Placement)> {
   proved require every parent in parents { @has_type(parent) }
+  proved require model is not some(lead) or parents.has(lead)
 
   claim if succeeds {
-    are_placed(@functions, @map, parents, result, @functions.size)
+    are_placed(@functions, @map, parents, model, result, @functions.size)
   }
 
   claim @is_verdict_on_type(parents, succeeds)
@@ -190,13 +211,13 @@ fn Dispatcher.place_type(self, parents: [TypeId]) -> List<(Int, Placement)> {
   var placements = List<(Int, Placement)>()
   for at, function in @functions {
     // Each earlier function has its placement, or needs none.
-    invariant are_placed(@functions, @map, parents, placements, at)
+    invariant are_placed(@functions, @map, parents, model, placements, at)
 
-    if function.choices.only_needs_first(@hierarchy, @map, parents) {
+    if model is some(lead) and function.choices.only_needs(@hierarchy, @map, parents, lead) {
       prove every grown: Hierarchy {
         if grown.extends(@hierarchy, parents) { function.choices.cell_count(grown) <= @max_cells }
       } by {
-        follower_adds_no_cells(function.choices, @hierarchy, @map, grown, parents)
+        follower_adds_no_cells(function.choices, @hierarchy, @map, grown, parents, lead)
       }
 
       continue

@@ -15,7 +15,7 @@ import ./packing { has_rows, row, row_added, rows_apart }
 import ./version_set {
   SparseSet, Summary, VersionSet, Versions, are_blocks_of, block_added, block_shift, blocks_united,
   count_of, empty_word_added, has_all, has_version, is_increasing, is_member, member_added,
-  member_count, same_members,
+  member_count, none_counted, same_members,
 }
 
 pub type Groups {
@@ -84,7 +84,16 @@ pub inline fn Groups.blocks(self, group: Size) -> u32 {
   @summaries[group].blocks
 }
 
-pub fn Groups.candidate_count(self, group: Size) -> Size { @summaries[group].count }
+pub inline fn Groups.candidate_count(self, group: Size) -> Size {
+  claim (result == 0) == @is_bare(group)
+
+  proof none_counted(@set(group))
+  @summaries[group].count
+}
+
+pub spec fn Groups.is_bare(self, group: Int) -> Bool {
+  every version: Size { not @has(group, version) }
+}
 
 fn Groups.width(self) -> Size {
   claim result == word_count(@version_count)

@@ -1,33 +1,45 @@
 // Updates a table in place for a type that's added after its versions.
 part of dispatch_table
 
-// A quick test of whether a new type can just have its first parent's groups. That's so if each
-// other parent has the groups of the first one's root, as a mixin does in every function that
-// doesn't name it.
-pub inline fn DispatchTable.only_needs_first(
+// A quick test of whether a new type can just have the groups of `lead`, one of its parents. That's
+// so if each other parent has no candidates, or just those of the lead's root, as a mixin does in
+// every function that doesn't name it.
+pub inline fn DispatchTable.only_needs(
   self,
   hierarchy: Hierarchy,
   map: GroupMap,
   parents: [TypeId],
+  lead: TypeId,
 ) -> Bool {
   proved require @is_right(hierarchy, map) and every parent in parents { hierarchy.has(parent) }
+  proved require parents.has(lead)
 
-  claim if result { @follows_first(map, parents) }
+  claim if result { @follows(map, parents, lead) }
 
-  first = parents.first() else return false
-  root = hierarchy.types[first].root
-  for at in 1..parents.size {
+  root = hierarchy.types[lead].root
+  for at, parent in parents {
+    invariant every done in 0..at {
+      parents[done] == lead or adds_nothing(@axes, map, root, parents[done])
+    }
+
+    if parent == lead { continue }
     for position, axis in @axes {
-      invariant every done in @axes[..position] {
-        map.group(Int(root), done.column) == map.group(Int(parents[at]), done.column)
-      }
+      invariant adds_nothing(@axes[..position], map, root, parent)
 
-      if map.get(root, axis.column) != map.get(parents[at], axis.column) { return false }
+      group = map.get(parent, axis.column)
+      if group != map.get(root, axis.column) and axis.groups.candidate_count(group) > 0 {
+        return false
+      }
     }
   }
 
-  proof root_adds_nothing(self, hierarchy, map, parents)
+  proof root_adds_nothing(self, hierarchy, map, parents, lead)
   true
+}
+
+// In how many positions some version accepts the type.
+pub fn DispatchTable.positions_accepting(self, map: GroupMap, id: TypeId) -> Int {
+  @axes.count(axis => axis.groups.candidate_count(map.get(id, axis.column)) > 0)
 }
 
 // Works out a new type's group in each position, or fails if the table has no room for it.

@@ -76,6 +76,7 @@ spec fn are_placed<Body: Owned>(
   functions: [Function<Body>],
   map: GroupMap,
   parents: [TypeId],
+  model: TypeId?,
   placements: [(Int, Placement)],
   end: Int,
 ) -> Bool {
@@ -83,7 +84,8 @@ spec fn are_placed<Body: Owned>(
     and are_in_order(placements, end)
     and (every entry in placements { functions[entry.0].choices.is_placed(map, parents, entry.1) })
     and every at in 0..end {
-      functions[at].choices.follows_first(map, parents) or is_listed(placements, 0, at)
+      (model is some(id) and functions[at].choices.follows(map, parents, id))
+        or is_listed(placements, 0, at)
     }
 }
 
@@ -114,17 +116,20 @@ proof fn placed_await_type<Body: Owned>(
   hierarchy: Hierarchy,
   map: GroupMap,
   parents: [TypeId],
+  model: TypeId?,
   placements: [(Int, Placement)],
 ) {
-  require are_placed(before.functions, before.map, parents, placements, before.functions.size)
+  require are_placed(
+    before.functions, before.map, parents, model, placements, before.functions.size,
+  )
   require hierarchy.extends(before.hierarchy, parents), map.type_count == hierarchy.types.size
   require every column: Column {
     if before.map.has(column) { map.keeps(before.map, column) }
   }
 
   require every column: Column {
-    if before.map.has(column) and parents.size > 0 {
-      map.group(before.map.type_count, column) == before.map.group(Int(parents[0]), column)
+    if before.map.has(column) and model is some(id) {
+      map.group(before.map.type_count, column) == before.map.group(Int(id), column)
     }
   }
 
@@ -140,12 +145,13 @@ proof fn placed_await_type<Body: Owned>(
     placement_is_kept(before.functions[entry.0].choices, before.map, map, parents, entry.1)
   }
 
+  id = model else return
   prove every function in before.functions {
-    if function.choices.follows_first(before.map, parents) {
+    if function.choices.follows(before.map, parents, id) {
       function.choices.is_right(hierarchy, map)
     }
   } by {
-    type_follows_first(function.choices, before.map, hierarchy, map)
+    type_follows(function.choices, before.map, hierarchy, map, id)
   }
 }
 

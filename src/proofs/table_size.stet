@@ -119,12 +119,13 @@ pub proof fn follower_adds_no_cells(
   map: GroupMap,
   grown: Hierarchy,
   parents: [TypeId],
+  model: TypeId,
 ) {
   spec arity = choices.arity()
 
   require choices.is_right(hierarchy, map),
     grown.extends(hierarchy, parents),
-    choices.follows_first(map, parents)
+    choices.follows(map, parents, model)
 
   claim choices.overloads(grown).group_counts(arity)
     == choices.overloads(hierarchy).group_counts(arity)
@@ -139,7 +140,15 @@ pub proof fn follower_adds_no_cells(
   } by {
     parent_groups = groups_at(map.groups(axis.column), parents)
     prove every at, parent in parents { parent_groups[at] == map.group(Int(parent), axis.column) }
-    placed_axis_is_counted(choices, hierarchy, map, grown, parents, position, parent_groups[0])
+    placed_axis_is_counted(
+      choices,
+      hierarchy,
+      map,
+      grown,
+      parents,
+      position,
+      Size(map.group(Int(model), axis.column)),
+    )
   }
 }
 

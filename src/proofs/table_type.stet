@@ -191,15 +191,21 @@ pub proof fn types_have_groups(
   claim choices.has_groups_for(map, types)
 }
 
-// In every position, the first parent's group has all of the others' candidates.
-pub spec fn DispatchTable.follows_first(self, map: GroupMap, parents: [TypeId]) -> Bool {
+// In every position, the model is a parent whose group has all of the others' candidates.
+pub spec fn DispatchTable.follows(self, map: GroupMap, parents: [TypeId], model: TypeId) -> Bool {
   opaque
 
-  claim if parents.size == 1 { result }
-  claim if result { parents.size > 0 }
+  claim if parents.size == 1 and parents[0] == model { result }
 
-  parents.size > 0 and every axis in @axes {
-    every parent in parents { axis.covers(map, parents[0], parent) }
+  parents.has(model) and every axis in @axes {
+    every parent in parents { axis.covers(map, model, parent) }
+  }
+}
+
+spec fn adds_nothing(axes: [Axis], map: GroupMap, root: TypeId, parent: TypeId) -> Bool {
+  every axis in axes {
+    group = map.group(Int(parent), axis.column)
+    group == map.group(Int(root), axis.column) or axis.groups.is_bare(group)
   }
 }
 
@@ -216,43 +222,46 @@ proof fn root_adds_nothing(
   hierarchy: Hierarchy,
   map: GroupMap,
   parents: [TypeId],
+  lead: TypeId,
 ) {
-  spec first = parents[0]
-  spec root = hierarchy.types[first].root
+  spec root = hierarchy.types[lead].root
 
-  require choices.is_right(hierarchy, map), parents.size > 0, hierarchy.has(first)
-  require every at in 1..parents.size { choices.treats_alike(map, root, parents[at]) }
+  require choices.is_right(hierarchy, map), parents.has(lead), hierarchy.has(lead)
+  require every parent in parents {
+    parent == lead or adds_nothing(choices.axes, map, root, parent)
+  }
 
-  claim choices.follows_first(map, parents)
+  claim choices.follows(map, parents, lead)
 
   overloads = choices.overloads(hierarchy)
-  prove every position, axis in choices.axes { axis.covers(map, first, root) } by {
-    group_of_known(axis, overloads, position, map, Int(first))
+  prove every position, axis in choices.axes { axis.covers(map, lead, root) } by {
+    group_of_known(axis, overloads, position, map, Int(lead))
     group_of_known(axis, overloads, position, map, Int(root))
     prove every top in overloads.named(position) {
-      if hierarchy.is_under(Int(root), Int(top)) { hierarchy.is_under(Int(first), Int(top)) }
+      if hierarchy.is_under(Int(root), Int(top)) { hierarchy.is_under(Int(lead), Int(top)) }
     } by {
-      under_is_transitive(hierarchy, Int(first), Int(root), Int(top))
+      under_is_transitive(hierarchy, Int(lead), Int(root), Int(top))
     }
   }
 }
 
-pub proof fn type_follows_first(
+pub proof fn type_follows(
   choices: DispatchTable,
   map_before: GroupMap,
   hierarchy: Hierarchy,
   map: GroupMap,
+  model: TypeId,
 ) {
   spec parents = newest_parents(hierarchy)
   spec id = map_before.type_count
 
-  require choices.awaits_type(hierarchy, map), choices.follows_first(map_before, parents)
+  require choices.awaits_type(hierarchy, map), choices.follows(map_before, parents, model)
   require choices.has_same_groups(map, map_before),
     choices.has_columns(map_before),
     map.type_count == id + 1
   require every column: Column {
     if map_before.has(column) {
-      map.group(id, column) == map_before.group(Int(parents[0]), column)
+      map.group(id, column) == map_before.group(Int(model), column)
     }
   }
 
@@ -261,16 +270,17 @@ pub proof fn type_follows_first(
   overloads = choices.overloads(hierarchy)
   unfold choices.awaits_type(hierarchy, map)
   prove every position, axis in choices.axes { axis.is_right(overloads, position, map) } by {
-    axis_follows_first(axis, overloads, position, map, choices.axes.size)
+    axis_follows(axis, overloads, position, map, choices.axes.size, model)
   }
 }
 
-proof fn axis_follows_first(
+proof fn axis_follows(
   axis: Axis,
   overloads: Overloads,
   position: Size,
   map: GroupMap,
   arity: Int,
+  model: TypeId,
 ) {
   spec parents = newest_parents(overloads.hierarchy)
   spec id = map.type_count - 1
@@ -278,8 +288,8 @@ proof fn axis_follows_first(
   require axis.lacks_last(overloads, position, map),
     map.type_count == overloads.hierarchy.types.size
   require position < arity, are_signatures(overloads.signatures, arity, id)
-  require parents.size > 0, every parent in parents { axis.covers(map, parents[0], parent) }
-  require map.group(id, axis.column) == map.group(Int(parents[0]), axis.column)
+  require parents.has(model), every parent in parents { axis.covers(map, model, parent) }
+  require map.group(id, axis.column) == map.group(Int(model), axis.column)
 
   claim axis.is_right(overloads, position, map)
 
@@ -293,7 +303,7 @@ proof fn axis_follows_first(
     overloads.named(position),
     all[..id],
     parent_groups,
-    parent_groups[0],
+    Size(map.group(Int(model), axis.column)),
   )
 }
 

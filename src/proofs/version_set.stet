@@ -190,3 +190,15 @@ pub proof fn blocks_united(a: [u64], b: [u64], united: [u64], of_a: u32, of_b: u
     is_member(united, version) == (is_member(a, version) or is_member(b, version))
   }
 }
+
+pub proof fn none_counted(set: [u64]) {
+  require set.size <= 1 << 50
+  claim (member_count(set) == 0) == every version: Size { not is_member(set, version) }
+
+  prove (member_count(set) == 0) == every word in set { word == 0 }
+  prove every at, word in set {
+    if word != 0 { is_member(set, 64 * at + word.trailing_zeros()) }
+  } by {
+    end_bits(word)
+  }
+}
