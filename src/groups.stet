@@ -6,11 +6,18 @@
 // A group's founders are the members that have no parent in it. Every other member is under one of
 // them, so counting founders is enough to tell whether a type is above the whole group. Unlike a
 // count of members, that doesn't change when a type with one parent is added.
+//
+// A group is bare if it has no candidates. A new root, which has no parent, is a founder of the
+// bare group in every function. So that it needn't visit them all, they count their new roots
+// later.
 part proofs/group_counts, proofs/groups, proofs/splits
 
 import ./rules { are_alike, is_first_of_kind, kind_count }
 import ./group_map { Column, GroupMap }
-import ./hierarchy { Hierarchy, TypeId, has_id, is_ascending, under_by_parents, under_stays }
+import ./hierarchy {
+  Hierarchy, TypeId, has_id, is_ascending, root_count_stays, roots_before, under_by_parents,
+  under_stays,
+}
 import ./packing { has_rows, row, row_added, rows_apart }
 import ./version_set {
   SparseSet, Summary, VersionSet, Versions, are_blocks_of, block_added, block_shift, blocks_united,
@@ -24,6 +31,8 @@ pub type Groups {
   words: List<u64>,
   founder_counts: List<u32>,
   summaries: List<Summary>,
+  // How many roots there were when `founder_counts` was last up to date.
+  root_count: Size,
 }
   claim @words.size == @founder_counts.size * word_count(@version_count)
   claim @summaries.size == @founder_counts.size
@@ -32,7 +41,8 @@ pub type Groups {
 // Each type's group has just the type's candidates, no two groups have the same ones, and each has
 // members. `named` has each version's type, and `group_of` has the groups of the oldest types.
 pub spec fn Groups.are_right(self, hierarchy: Hierarchy, named: [TypeId], group_of: [Int]) -> Bool {
-  @version_count == named.size and is_grouping(hierarchy, named, @sets(), @founder_counts, group_of)
+  @version_count == named.size
+    and is_grouping(hierarchy, named, @sets(), @founders_among(hierarchy, group_of.size), group_of)
 }
 
 pub inline spec fn Groups.has(self, group: Int, version: Int) -> Bool {
@@ -62,6 +72,7 @@ pub type Split {
   // The types that move to a new group.
   pub readonly moves: List<(TypeId, Size)> = [],
   founders: List<Founders> = [],
+  root_count: Size,
 }
 
 // How many of a new group's members are founders, before they leave their old group and after.
@@ -177,7 +188,7 @@ pub fn group_types(hierarchy: Hierarchy, named: [TypeId]) -> Grouping {
     }
   }
 
-  Grouping { groups: Groups.of(founder_counts, named.size), group_of_type }
+  Grouping { groups: Groups.of(founder_counts, named.size, hierarchy.root_count), group_of_type }
 }
 
 fn versions_by_type(named: [TypeId]) -> List<Int> {
@@ -260,7 +271,11 @@ inline fn place(
   group_of_type.push(u32(group))
 }
 
-fn Groups.of(founder_counts: Map<VersionSet, u32>, version_count: Size) -> Groups {
+fn Groups.of(
+  founder_counts: Map<VersionSet, u32>,
+  version_count: Size,
+  root_count: Size,
+) -> Groups {
   spec sets = sets_in(founder_counts)
   spec width = word_count(version_count)
 
@@ -268,6 +283,7 @@ fn Groups.of(founder_counts: Map<VersionSet, u32>, version_count: Size) -> Group
 
   claim result.version_count == version_count
   claim result.sets() == sets and result.founder_counts == counts_in(founder_counts)
+  claim result.root_count == root_count
 
   var words = List<u64>(), summaries = List.filled(founder_counts.size, Summary {})
   for group in 0..founder_counts.size {
@@ -278,14 +294,14 @@ fn Groups.of(founder_counts: Map<VersionSet, u32>, version_count: Size) -> Group
     summaries[group] = Summary.of(founder_counts.key_at(group).words)
   }
 
-  Groups { version_count, words, founder_counts: founder_counts.values(), summaries }
+  Groups { version_count, words, founder_counts: founder_counts.values(), summaries, root_count }
 }
 
 // A version that names the same type as `other` splits nothing.
-pub fn Groups.split_like(self, other: Size) -> Split {
-  claim result.is_like(self, other)
+pub fn Groups.split_like(self, hierarchy: Hierarchy, other: Size) -> Split {
+  claim result.is_like(self, other) and result.is_for(hierarchy)
 
-  Split { accepting: @accepting(other) }
+  Split { accepting: @accepting(other), root_count: hierarchy.root_count }
 }
 
 // A version that names this type splits each group that's only partly under it.
@@ -306,7 +322,7 @@ pub fn Groups.split_by(
   family = hierarchy.family(named)
   groups = family.map(id => Size(map.get(id, column)))
   touched = count_founders(hierarchy, named, family, groups, map, column)
-  var split = @split_partial(touched)
+  var split = @split_partial(touched, hierarchy.root_count)
   proof partial_groups_split(split, self, cut, touched)
   if split.sources.is_empty() { return split }
 
@@ -377,13 +393,14 @@ inline fn count_founders(
 }
 
 // Gives each touched group an accepting one, in order. That's a new group if some founders stay.
-inline fn Groups.split_partial(self, touched: Map<Size, Founders>) -> Split {
+inline fn Groups.split_partial(self, touched: Map<Size, Founders>, root_count: Size) -> Split {
   claim result.answers(self, touched.entry_list(), touched.size) and result.moves.is_empty()
+  claim result.root_count == root_count
 
-  var split = Split { accepting: [] }
+  var split = Split { accepting: [], root_count }
   for at in 0..touched.size {
     (group, founders) = (touched.key_at(at), touched.value_at(at))
-    if founders.before == @founder_counts[group] {
+    if founders.before == @founders_now(group, root_count) {
       split.accepting.push(group)
     } else {
       split.accepting.push(@count() + split.sources.size)
@@ -393,6 +410,29 @@ inline fn Groups.split_partial(self, touched: Map<Size, Founders>) -> Split {
   }
 
   split
+}
+
+// How many founders the group has, now that there are this many roots.
+inline fn Groups.founders_now(self, group: Size, root_count: Size) -> Int {
+  claim group < @count() and result == @founders(root_count)[group]
+
+  Int(@founder_counts[group])
+    + if @summaries[group].count == 0 { root_count - @root_count } else { 0 }
+}
+
+pub fn Groups.count_roots(edit self, root_count: Size) {
+  claim @has_counted_roots(old self, root_count)
+
+  if root_count == @root_count { return }
+  @founder_counts = List.filled_by(@count(), group => u32(@founders_now(group, root_count)))
+  @root_count = root_count
+}
+
+pub spec fn Groups.has_counted_roots(self, before: Groups, root_count: Int) -> Bool {
+  @keeps_sets(before)
+    and @root_count == root_count
+    and @count() == before.count()
+    and every group, count in @founder_counts { count == before.founders(root_count)[group] }
 }
 
 fn has_sorted(ids: [TypeId], id: TypeId) -> Bool {
@@ -409,6 +449,7 @@ pub fn Groups.add_version(edit self, split: Split) {
   claim @is_split(old self, split)
 
   version = @version_count
+  @count_roots(split.root_count)
   @make_room()
   @add_copies(split)
 
@@ -444,7 +485,7 @@ inline fn Groups.add_copies(edit self, split: Split) {
 
 // Counts one more version, which isn't anyone's candidate yet.
 fn Groups.make_room(edit self) {
-  claim @version_count == old @version_count + 1 and @founder_counts == old @founder_counts
+  claim @version_count == old @version_count + 1 and @has_founders_of(old self)
   claim every group in 0..@count() {
     every version: Size { @has(group, version) == (old self).has(group, version) }
   }
@@ -544,13 +585,20 @@ pub spec fn Groups.has_new_founder(self, before: Groups, group: Size) -> Bool {
   @keeps_sets(before)
     and group < before.count()
     and @count() == before.count()
+    and @root_count == before.root_count
     and every other, count in @founder_counts {
       count == before.founder_counts[other] + Int(other == group)
     }
 }
 
 pub spec fn Groups.has_new_group(self, before: Groups) -> Bool {
-  @keeps_sets(before) and @founder_counts == before.founder_counts + [1]
+  @keeps_sets(before)
+    and @founder_counts == before.founder_counts + [1]
+    and @root_count == before.root_count
+}
+
+pub spec fn Groups.has_founders_of(self, before: Groups) -> Bool {
+  @founder_counts == before.founder_counts and @root_count == before.root_count
 }
 
 pub spec fn Groups.keeps_sets(self, before: Groups) -> Bool {
@@ -578,7 +626,7 @@ pub fn Groups.add_group(edit self, source: Size?) {
 fn Groups.add_candidate(edit self, group: Size, version: Size) {
   proved require group < @count() and version < @version_count
 
-  claim @version_count == old @version_count and @founder_counts == old @founder_counts
+  claim @version_count == old @version_count and @has_founders_of(old self)
   claim every other in 0..@count() { other == group or @set(other) == (old self).set(other) }
 
   claim every other: Size {
@@ -629,7 +677,7 @@ pub fn Groups.add_candidates(edit self, group: Size, source: Size) {
 
 pub spec fn Groups.has_united(self, before: Groups, group: Int, source: Int) -> Bool {
   @version_count == before.version_count
-    and @founder_counts == before.founder_counts
+    and @has_founders_of(before)
     and (every other in 0..@count() { other == group or @set(other) == before.set(other) })
     and every version: Size {
       @has(group, version) == (before.has(group, version) or before.has(source, version))

@@ -34,7 +34,7 @@ test "splitting for one version at a time makes the same groups as starting afre
   for version, name in named {
     split = grown.split_by(hierarchy, name, map, column)
     if named[..version].find(name) is some(other) {
-      expect split.accepting.sorted() == grown.split_like(other).accepting
+      expect split.accepting.sorted() == grown.split_like(hierarchy, other).accepting
     }
 
     grown.add_version(split)

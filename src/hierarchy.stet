@@ -8,12 +8,26 @@ pub type TypeId = index of Hierarchy.types
 // `root` is where the type's line of first parents ends, which may be the type itself.
 pub data TypeInfo { name: Text, parents: List<TypeId>, root: TypeId }
 
-pub type Hierarchy { pub readonly types: List<TypeInfo>, children: List<List<TypeId>> }
+pub type Hierarchy {
+  pub readonly types: List<TypeInfo>,
+  children: List<List<TypeId>>,
+  // How many of the types have no parent.
+  pub readonly root_count: Size,
+}
   claim every id, info in @types {
     every parent in info.parents { Int(parent) < id }
   }
   claim has_roots(@types)
   claim has_children(@types, @children)
+  claim @root_count == roots_before(@types, @types.size)
+
+// How many of the types before `end` have no parent.
+pub spec fn roots_before(types: [TypeInfo], end: Int) -> Int {
+  decreases max(end, 0)
+
+  if end <= 0 { return 0 }
+  roots_before(types, end - 1) + Int(types.get(end - 1) is some(info) and info.parents.is_empty())
+}
 
 // The type is `top`, or a line of parents leads from it to `top`.
 pub inline spec fn Hierarchy.is_under(self, id: Int, top: Int) -> Bool { descends(@types, id, top) }
@@ -31,7 +45,7 @@ pub spec fn descends(types: [TypeInfo], id: Int, top: Int) -> Bool {
     })
 }
 
-pub fn Hierarchy.new() -> Hierarchy { Hierarchy { types: [], children: [] } }
+pub fn Hierarchy.new() -> Hierarchy { Hierarchy { types: [], children: [], root_count: 0 } }
 
 pub fn Hierarchy.has(self, id: TypeId) -> Bool { Int(id) < @types.size }
 
@@ -44,6 +58,7 @@ pub fn Hierarchy.add(edit self, name: Str, parents: [TypeId]) -> TypeId {
   root = parents.first().map(parent => @types[parent].root) else id
   @types.push(TypeInfo { name, parents, root })
   @children.push([])
+  if parents.is_empty() { @root_count += 1 }
   for at, parent in parents {
     invariant every other in 0..@types.size {
       gains_child(
@@ -57,6 +72,7 @@ pub fn Hierarchy.add(edit self, name: Str, parents: [TypeId]) -> TypeId {
     @children[Int(parent)].push(id)
   }
 
+  proof root_count_stays(old @types, @types, old @types.size)
   proof roots_stay(old @types, @types)
   proof children_stay(old @types, old @children, @types, @children, id)
   id

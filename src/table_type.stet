@@ -136,14 +136,19 @@ fn DispatchTable.add_type_at(
   spec known = map.groups(first.column)[..Int(id)]
   parent_groups = @axes[position].groups_of(map, hierarchy.types[id].parents)
   proof older_types_have_groups(first, overloads, position, map, @arity())
-  if found is some(joined) and not parent_groups.has(joined) {
+  if found is some(joined) and not parent_groups.is_empty() and not parent_groups.has(joined) {
     @axes[position].groups.add_founder(joined)
-    proof choices_stay(old self, self, overloads)
   }
 
+  if found is none { @axes[position].groups.count_roots(hierarchy.root_count) }
+  proof choices_stay(old self, self, overloads)
+
+  spec counted = @axes[position].groups
+  prove @axes[position].is_closed(overloads)
   group = found else @add_group(position, parent_groups, proof_only(overloads))
   proof late_type_joins(
     first.groups,
+    counted,
     @axes[position].groups,
     hierarchy,
     overloads.named(position),

@@ -90,7 +90,7 @@ fn DispatchTable.split(
   for other in 0..@version_count {
     if @signatures[other * @arity() + position] == named {
       proof named_is_stored(self, hierarchy, other, position)
-      like = axis.groups.split_like(other)
+      like = axis.groups.split_like(hierarchy, other)
       proof like_is_right(like, axis.groups, cut, all_named, other)
       return like
     }

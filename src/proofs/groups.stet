@@ -10,6 +10,26 @@ spec fn Groups.sets(self) -> [[u64]] {
   range_list(0, @founder_counts.size).map(group => @set(group))
 }
 
+// How many founders each group has, when there are this many roots.
+pub spec fn Groups.founders(self, root_count: Int) -> [Int] {
+  opaque
+
+  claim result.size == @founder_counts.size
+  claim every group in 0..result.size {
+    result[group]
+      == @founder_counts[group]
+        + if @summaries[group].count == 0 { root_count - @root_count } else { 0 }
+  }
+
+  range_list(0, @founder_counts.size).map(group => {
+    @founder_counts[group] + if @summaries[group].count == 0 { root_count - @root_count } else { 0 }
+  })
+}
+
+spec fn Groups.founders_among(self, hierarchy: Hierarchy, type_count: Int) -> [Int] {
+  @founders(roots_before(hierarchy.types, type_count))
+}
+
 spec fn sets_in(founder_counts: Map<VersionSet, u32>) -> [[u64]] {
   founder_counts.entry_list().map(entry => entry.key.words)
 }
@@ -31,7 +51,7 @@ spec fn is_grouping(
   hierarchy: Hierarchy,
   named: [TypeId],
   sets: [[u64]],
-  counts: [u32],
+  counts: [Int],
   group_of: [Int],
 ) -> Bool {
   opaque
@@ -82,7 +102,7 @@ spec fn all_differ(sets: [[u64]]) -> Bool {
   }
 }
 
-spec fn count_founders_of(hierarchy: Hierarchy, counts: [u32], group_of: [Int]) -> Bool {
+spec fn count_founders_of(hierarchy: Hierarchy, counts: [Int], group_of: [Int]) -> Bool {
   opaque
 
   every group, count in counts {
@@ -140,7 +160,7 @@ proof fn candidates_by_parents(
   hierarchy: Hierarchy,
   named: [TypeId],
   sets: [[u64]],
-  counts: [u32],
+  counts: [Int],
   group_of: [Int],
 ) {
   spec id = group_of.size
@@ -160,10 +180,10 @@ proof fn type_joins(
   hierarchy: Hierarchy,
   named: [TypeId],
   sets: [[u64]],
-  counts: [u32],
+  counts: [Int],
   group_of: [Int],
   new_sets: [[u64]],
-  new_counts: [u32],
+  new_counts: [Int],
   joined: Int,
 ) {
   spec id = group_of.size
@@ -208,7 +228,7 @@ proof fn type_inherits(
   hierarchy: Hierarchy,
   named: [TypeId],
   sets: [[u64]],
-  counts: [u32],
+  counts: [Int],
   group_of: [Int],
 ) {
   spec id = group_of.size
@@ -267,6 +287,7 @@ pub proof fn grouping_stays(
   require groups.are_right(before, named, group_of), before.types.is_prefix_of(after.types)
   claim groups.are_right(after, named, group_of)
 
+  root_count_stays(before.types, after.types, group_of.size)
   prove have_candidates(after, named, groups.sets(), group_of) by {
     prove every id in 0..group_of.size {
       every top in named {
@@ -305,6 +326,7 @@ proof fn parents_have_candidates(
 // A late type belongs in the group that unites its parents' candidates.
 pub proof fn late_type_joins(
   before: Groups,
+  counted: Groups,
   after: Groups,
   hierarchy: Hierarchy,
   named: [TypeId],
@@ -320,14 +342,16 @@ pub proof fn late_type_joins(
   require are_groups_of(parent_groups, hierarchy.types[id].parents, group_of)
   require before.is_found(found, parent_groups)
   require match found {
-    some(group) => if parent_groups.has(group) {
+    some(group) => if parent_groups.is_empty() or parent_groups.has(group) {
       after == before
     } else {
       after.has_new_founder(before, group)
     }
-    none => after.has_new_group(before) and every version: Size {
-      after.has(joined, version) == before.any_has(parent_groups, version)
-    }
+    none => counted.has_counted_roots(before, roots_before(hierarchy.types, id + 1))
+      and after.has_new_group(counted)
+      and every version: Size {
+        after.has(joined, version) == before.any_has(parent_groups, version)
+      }
   }
 
   claim after.are_right(hierarchy, named, group_of + [joined])
@@ -337,15 +361,22 @@ pub proof fn late_type_joins(
   }
 
   prove are_candidates(hierarchy, named, after.set(joined), id)
+  prove every group, summary in before.summaries {
+    summary.count == after.summaries[group].count
+      and (not parent_groups.is_empty() or (summary.count == 0) == (group == joined))
+  } by {
+    none_counted(before.set(group))
+    candidates_are_right(before, hierarchy, named, group_of)
+  }
 
   type_joins(
     hierarchy,
     named,
     before.sets(),
-    before.founder_counts,
+    before.founders_among(hierarchy, id),
     group_of,
     after.sets(),
-    after.founder_counts,
+    after.founders_among(hierarchy, id + 1),
     joined,
   )
 }

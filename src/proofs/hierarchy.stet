@@ -102,6 +102,14 @@ proof fn roots_stay(before: [TypeInfo], after: [TypeInfo]) {
   }
 }
 
+pub proof fn root_count_stays(before: [TypeInfo], after: [TypeInfo], end: Int) {
+  require before.is_prefix_of(after), end <= before.size
+  decreases max(end, 0)
+  claim roots_before(after, end) == roots_before(before, end)
+
+  if end > 0 { root_count_stays(before, after, end - 1) }
+}
+
 // Each type lists just its children. One that has a single parent is listed once.
 spec fn has_children(types: [TypeInfo], children: [List<TypeId>]) -> Bool {
   opaque

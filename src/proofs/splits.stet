@@ -83,6 +83,7 @@ spec fn are_parts(accepting: [Size], sources: [Size], founders: [Founders], coun
 pub spec fn Split.is_right(self, groups: Groups, cut: Cut) -> Bool {
   after = cut.regrouped(groups.count(), @sources)
   @fits(groups)
+    and @root_count == roots_before(cut.hierarchy.types, cut.group_of.size)
     and cut.is_accepted_by(@accepting, after)
     and cut.has_founders(groups, @sources, @founders)
     and are_moves(@moves, cut.group_of, after)
@@ -103,14 +104,14 @@ spec fn Cut.has_founders(self, groups: Groups, sources: [Size], founders: [Found
     founders.get(at) is some(taken)
       and source < groups.count()
       and @founders_before(source, @group_of.size) == taken.before
-      and taken.before < groups.founder_counts[source]
+      and taken.before < groups.founders_among(@hierarchy, @group_of.size)[source]
       and @founders_after(source, @group_of.size) == taken.after
       and taken.after > 0
   }
 }
 
 pub spec fn Groups.counts_founders(self, hierarchy: Hierarchy, group_of: [Int]) -> Bool {
-  count_founders_of(hierarchy, @founder_counts, group_of)
+  count_founders_of(hierarchy, @founders_among(hierarchy, group_of.size), group_of)
     and every group in group_of { 0 <= group < @count() }
 }
 
@@ -134,8 +135,11 @@ pub spec fn Split.is_like(self, groups: Groups, other: Size) -> Bool {
     }
 }
 
+pub spec fn Split.is_for(self, hierarchy: Hierarchy) -> Bool { @root_count == hierarchy.root_count }
+
 pub proof fn like_is_right(split: Split, groups: Groups, cut: Cut, named: [TypeId], other: Size) {
   require groups.are_right(cut.hierarchy, named, cut.group_of), split.is_like(groups, other)
+  require split.is_for(cut.hierarchy), cut.group_of.size == cut.hierarchy.types.size
   require other < named.size, Int(named[other]) == cut.top
   claim split.is_right(groups, cut)
 
@@ -215,7 +219,7 @@ spec fn Split.answers(
     and (every at, group in @accepting {
       entry = entries[at]
       entry.key < count
-        and if entry.value.before == groups.founder_counts[entry.key] {
+        and if entry.value.before == groups.founders(@root_count)[entry.key] {
           group == entry.key
         } else {
           count <= group < count + @sources.size
@@ -241,7 +245,7 @@ proof fn source_is_partial(split: Split, groups: Groups, touched: Map<Size, Foun
     and group == groups.count() + at
   claim touched.get(source) is some(founders)
     and split.founders.get(at) == founders
-    and groups.founder_counts.get(source) != founders.before
+    and groups.founders(split.root_count).get(source) != Int(founders.before)
 }
 
 proof fn member_moves(
@@ -276,6 +280,7 @@ proof fn member_is_accepted(
 
   require split.answers(groups, touched.entry_list(), touched.size), cut.is_tallied(touched, end)
   require groups.counts_founders(cut.hierarchy, cut.group_of),
+    split.is_for(cut.hierarchy),
     0 <= id < end,
     end == cut.hierarchy.types.size
 
@@ -296,12 +301,23 @@ proof fn partial_groups_split(
   spec after = cut.regrouped(groups.count(), split.sources)
 
   require split.answers(groups, touched.entry_list(), touched.size), cut.is_tallied(touched, end)
-  require groups.counts_founders(cut.hierarchy, cut.group_of), end == cut.hierarchy.types.size
+  require groups.counts_founders(cut.hierarchy, cut.group_of),
+    split.is_for(cut.hierarchy),
+    end == cut.hierarchy.types.size
 
   claim split.fits(groups) and cut.is_accepted_by(split.accepting, after)
   claim cut.has_founders(groups, split.sources, split.founders)
 
   answers_fit(split, groups, touched)
+  prove every at, source in split.sources {
+    split.founders.get(at) is some(taken)
+      and cut.is_tally(taken, source, end)
+      and taken.before < groups.founders(split.root_count)[source]
+  } by {
+    source_is_partial(split, groups, touched, at)
+    founders_tell(cut, source, end)
+  }
+
   prove every id, group in after {
     lists(split.accepting, group) == cut.hierarchy.is_under(id, cut.top)
   } by {
@@ -324,7 +340,7 @@ pub spec fn Split.origin(self, count: Int, group: Int) -> Int {
 }
 
 // The first `done` of the new groups have their founders, which their sources have lost.
-spec fn Split.has_moved_founders(self, before: [u32], after: [u32], done: Int) -> Bool {
+spec fn Split.has_moved_founders(self, before: [Int], after: [Int], done: Int) -> Bool {
   opaque
 
   claim if result { after.size == before.size + done }
@@ -345,6 +361,7 @@ spec fn Split.has_moved_founders(self, before: [u32], after: [u32], done: Int) -
 
 spec fn Groups.has_copies(self, before: Groups, split: Split, done: Int) -> Bool {
   @version_count == before.version_count
+    and @root_count == before.root_count
     and split.has_moved_founders(before.founder_counts, @founder_counts, done)
     and every group in 0..@count() {
       every version: Size {
@@ -356,7 +373,8 @@ spec fn Groups.has_copies(self, before: Groups, split: Split, done: Int) -> Bool
 pub spec fn Groups.is_split(self, before: Groups, split: Split) -> Bool {
   @version_count == before.version_count + 1
     and @count() == before.count() + split.sources.size
-    and split.has_moved_founders(before.founder_counts, @founder_counts, split.sources.size)
+    and @root_count == split.root_count
+    and split.has_moved_founders(before.founders(@root_count), @founder_counts, split.sources.size)
     and every group in 0..@count() {
       every version: Size {
         @has(group, version)
@@ -416,7 +434,13 @@ pub proof fn split_is_right(
   claim after.are_right(cut.hierarchy, named + [top], group_of)
 
   hierarchy = cut.hierarchy
-  unfold is_grouping(hierarchy, named, before.sets(), before.founder_counts, cut.group_of)
+  unfold is_grouping(
+    hierarchy,
+    named,
+    before.sets(),
+    before.founders(split.root_count),
+    cut.group_of,
+  )
   prove every id, group in group_of {
     0 <= group < after.count() and are_candidates(hierarchy, named + [top], after.set(group), id)
   }
@@ -430,7 +454,7 @@ pub proof fn split_is_right(
     split_groups_differ(before, after, split, a, b)
   }
 
-  prove every group, count in after.founder_counts {
+  prove every group, count in after.founders(split.root_count) {
     count > 0 and count == founder_count(hierarchy, group_of, group, group_of.size)
   } by {
     founders_regrouped(split, before, cut, group, group_of.size)

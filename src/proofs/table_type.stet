@@ -299,6 +299,7 @@ proof fn axis_follows(
   late_type_joins(
     axis.groups,
     axis.groups,
+    axis.groups,
     overloads.hierarchy,
     overloads.named(position),
     all[..id],
