@@ -29,8 +29,8 @@ import ./layout {
 import ./packing { has_rows, row, row_added, rows_apart }
 import ./rules {
   Overloads, are_alike, are_distinct, are_signatures, are_sorted, beats_is_transitive,
-  is_as_specific, is_call, specific_is_reflexive, specific_is_transitive, specific_sorts_later,
-  specific_stays,
+  is_as_specific, is_call, any_names, specific_is_reflexive, specific_is_transitive,
+  specific_sorts_later, specific_stays,
 }
 import ./version_set {
   SparseSet, VersionSet, Versions, count_of, counted_subset, has_all, has_version, is_increasing,

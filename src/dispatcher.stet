@@ -4,20 +4,21 @@
 // of its range, and otherwise takes it for one of its own.
 part dispatcher_laws, proofs/dispatcher
 
+import bitset { BitSet }
 import ./signature_order {
   are_places, has_each_position, is_order, neighbors_differ, places_in, signatures_sorted,
   sorted_order,
 }
 import ./rules {
   Overloads, are_alike, are_distinct, are_signatures, are_sorted, choices_move_on, is_as_specific,
-  is_call, fewer_versions_fit, no_versions_need_one_cell, same_answers, same_group_counts,
-  same_rivals, specific_is_transitive, specific_sorts_later,
+  is_call, fewer_versions_fit, any_names, no_versions_need_one_cell, same_answers,
+  same_group_counts, same_rivals, specific_is_transitive, specific_sorts_later,
 }
 import ./dispatch_table {
   CellLimit, DispatchTable, Next, Placement, answer_is_right, call_is_accepted,
   follower_adds_no_cells, groups_follow_rules, most_cells, most_specific_are_rivals, newest_parents,
   next_follows_rules, other_is_avoided, other_is_spared, placement_is_kept, right_is_kept,
-  type_follows, type_is_awaited, types_have_groups,
+  root_follows_unnamed, type_follows, type_is_awaited, types_have_groups,
 }
 import ./failures {
   Ambiguous, DuplicateVersion, NoVersion, Signature, TableTooLarge, UndefinedVersion, WrongArity,
@@ -43,6 +44,10 @@ pub type Dispatcher<Body: Owned> {
   // Answers that are kept ready for bytecode. Each function has its own successors.
   families: Families,
   successors: List<Successors>,
+  // The newest type that has no parent, and the functions that have named it in a signature. In all
+  // the others, the next such type has the same groups.
+  newest_root: TypeId?,
+  root_namers: BitSet,
 }
   // Every table has the right groups and choices, however its types and versions were added.
   claim @map.type_count == @hierarchy.types.size
@@ -50,6 +55,7 @@ pub type Dispatcher<Body: Owned> {
   claim share_no_columns(@functions)
   claim all_fit(@functions, @hierarchy, @max_cells)
   claim @families.are_right(@hierarchy) and have_successors(@functions, @hierarchy, @successors)
+  claim @newest_root is not some(root) or are_namers(@functions, @hierarchy, root, @root_namers)
 
 spec fn all_fit<Body: Owned>(
   functions: [Function<Body>],
@@ -69,6 +75,20 @@ spec fn have_successors<Body: Owned>(
   }
 }
 
+spec fn are_namers<Body: Owned>(
+  functions: [Function<Body>],
+  hierarchy: Hierarchy,
+  root: TypeId,
+  namers: BitSet,
+) -> Bool {
+  hierarchy.has(root)
+    and hierarchy.types[root].parents.is_empty()
+    and (every at: Size { at < functions.size or not namers.has(at) })
+    and every at, function in functions {
+      namers.has(at) or not any_names(function.choices.all_signatures(), root)
+    }
+}
+
 spec fn Function.is_right(self, hierarchy: Hierarchy, map: GroupMap) -> Bool {
   @choices.is_right(hierarchy, map) and @bodies.size == @choices.version_count
 }
@@ -86,6 +106,8 @@ pub fn Dispatcher.new(max_cells: CellLimit = most_cells) -> Dispatcher<Body> {
     max_cells,
     families: Families(),
     successors: [],
+    newest_root: none,
+    root_namers: BitSet(),
   }
 }
 
@@ -130,6 +152,16 @@ pub fn Dispatcher.add_type(edit self, name: Str, parents: [TypeId] = []) -> Type
       (old @functions)[at].choices.overloads(old @hierarchy),
       @hierarchy,
     )
+  }
+
+  if parents.is_empty() {
+    @newest_root = id
+    @root_namers.clear()
+    prove every at, function in @functions {
+      not any_names(function.choices.all_signatures(), id)
+    } by {
+      prove (old @functions)[at].choices.has_signatures(Int(id))
+    }
   }
 
   id
@@ -181,9 +213,9 @@ fn take_in_type<Body: Owned>(
 // Returns a type whose groups a new one is likely to share. Among parents with different roots,
 // that's the one that a sample of the functions accepts most often, wherever the mixins are listed.
 fn Dispatcher.model_for(self, parents: [TypeId]) -> TypeId? {
-  claim if result is some(model) { parents.has(model) } else { parents.is_empty() }
+  claim @is_model(result, parents)
 
-  first = try parents.first()
+  first = parents.first() else return @newest_root
   root = @hierarchy.types[first].root
   if parents[1..].all(parent => @hierarchy.types[parent].root == root) { return first }
 
@@ -197,10 +229,14 @@ fn Dispatcher.model_for(self, parents: [TypeId]) -> TypeId? {
   })
 }
 
+spec fn Dispatcher.is_model(self, model: TypeId?, parents: [TypeId]) -> Bool {
+  if parents.is_empty() { model == @newest_root } else { model is some(lead) and parents.has(lead) }
+}
+
 // Places a new type in each function where it might not have the groups of its model.
 fn Dispatcher.place_type(self, parents: [TypeId], model: TypeId?) -> List<(Int, Placement)> {
   proved require every parent in parents { @has_type(parent) }
-  proved require model is not some(lead) or parents.has(lead)
+  proved require @is_model(model, parents)
 
   claim if succeeds {
     are_placed(@functions, @map, parents, model, result, @functions.size)
@@ -208,29 +244,73 @@ fn Dispatcher.place_type(self, parents: [TypeId], model: TypeId?) -> List<(Int, 
 
   claim @is_verdict_on_type(parents, succeeds)
 
-  var placements = List<(Int, Placement)>()
-  for at, function in @functions {
+  var placements = List<(Int, Placement)>(), next = 0
+  while next < @functions.size {
     // Each earlier function has its placement, or needs none.
-    invariant are_placed(@functions, @map, parents, model, placements, at)
-
-    if model is some(lead) and function.choices.only_needs(@hierarchy, @map, parents, lead) {
-      prove every grown: Hierarchy {
-        if grown.extends(@hierarchy, parents) { function.choices.cell_count(grown) <= @max_cells }
-      } by {
-        follower_adds_no_cells(function.choices, @hierarchy, @map, grown, parents, lead)
+    invariant 0 <= next and are_placed(@functions, @map, parents, model, placements, next)
+    invariant every grown: Hierarchy {
+      if grown.extends(@hierarchy, parents) {
+        every done in 0..next { @functions[done].choices.cell_count(grown) <= @max_cells }
       }
-
-      continue
     }
 
+    at = @skip_followers(next, parents, model)
+    prove every grown: Hierarchy {
+      every skipped in next..at {
+        if grown.extends(@hierarchy, parents) {
+          @functions[skipped].choices.cell_count(grown) <= @max_cells
+        }
+      }
+    } by {
+      if model is some(id) {
+        follower_adds_no_cells(@functions[skipped].choices, @hierarchy, @map, grown, parents, id)
+      }
+    }
+
+    function = @functions.get(at) else break
     placement = function.choices.place_type(@hierarchy, @map, parents, @max_cells) catch _ {
       fail TableTooLarge { function: function.name, max_cells: @max_cells }
     }
 
     placements.push((at, placement))
+    next = at + 1
   }
 
   placements
+}
+
+// Returns the first function from `start` on in which the new type might differ from its model, or
+// else the count of functions.
+inline fn Dispatcher.skip_followers(self, start: Size, parents: [TypeId], model: TypeId?) -> Size {
+  proved require start <= @functions.size and every parent in parents { @has_type(parent) }
+  proved require @is_model(model, parents)
+
+  claim start <= result <= @functions.size
+  claim every skipped in start..result {
+    model is some(id) and @functions[skipped].choices.follows(@map, parents, id)
+  }
+
+  lead = model else return start
+  if parents.is_empty() {
+    end = @root_namers.first_from(start) else @functions.size
+    prove every skipped in start..end {
+      @functions[skipped].choices.follows(@map, parents, lead)
+    } by {
+      root_follows_unnamed(@functions[skipped].choices, @hierarchy, @map, lead)
+    }
+
+    return end
+  }
+
+  for at in start..@functions.size {
+    invariant every skipped in start..at {
+      @functions[skipped].choices.follows(@map, parents, lead)
+    }
+
+    if not @functions[at].choices.only_needs(@hierarchy, @map, parents, lead) { return at }
+  }
+
+  @functions.size
 }
 
 // Adds a function that has no versions yet.
@@ -297,11 +377,14 @@ pub fn Dispatcher.add_versions(edit self, function: FunctionId, take versions: L
   // allow(slow-guard): it looks at each type once, as the other checks do.
   @check_versions(function, versions)
   count = versions.size
+  names_root = @newest_root is some(root) and versions.any(version => version.signature.has(root))
+  prove @newest_root is not some(root) or names_root or not any_names(signatures_of(versions), root)
   @functions[Int(function)].add_versions(@hierarchy, edit @map, versions, @max_cells) catch _ {
     fail TableTooLarge { function: @functions[Int(function)].name, max_cells: @max_cells }
   }
 
   proof others_are_spared(old @functions, old @map, @functions, @map, @hierarchy, Int(function))
+  if names_root { @root_namers.add(Int(function)) }
   choices = @functions[Int(function)].choices
   if count == 1 {
     @successors[Int(function)].add_version(choices, @hierarchy, @map)
@@ -592,6 +675,7 @@ fn Function.remove_version(
 
   claim @is_right(hierarchy, map) and @choices.spares_others(map, old @choices, old map)
   claim @has_lost(old self, (old @choices).all_signatures()[removed], result)
+  claim names_no_more(@choices.all_signatures(), (old @choices).all_signatures(), [])
   claim @choices.cell_count(hierarchy) <= (old @choices).cell_count(hierarchy)
 
   spec all = @choices.all_signatures()

@@ -241,3 +241,37 @@ test "a type is a subtype of just itself and its ancestors" (seed: u32) {
     for top in world.types() { expect echo.is_subtype(id, top) == world.is_subtype(id, top) }
   }
 }
+
+test "types with no parent come and are named, in any order and under any limit" (seed: u32) {
+  var rng = random.new(seed), world = Model {}
+  max_cells = rng.between(2, 12)
+  var echo = Echo.new(max_cells), defined = List.filled(3, List<List<TypeId>>())
+  functions = List.filled_by(3, _ => echo.add_function("f", 1))
+  for _ in 0..30 {
+    before = copy echo
+    if world.parents.is_empty() or rng.chance(0.4) {
+      parents = if rng.chance(0.7) { [] } else { world.random_parents(edit rng) }
+      grown = Model { parents: world.parents + [copy parents] }
+      if defined.all(signatures => grown.cell_count(signatures, 1) <= max_cells) {
+        _ = echo.add_type("T", parents)
+        world = grown
+      } else {
+        expect echo.add_type("T", parents) fails TableTooLarge { .. }
+        expect echo == before
+      }
+    } else {
+      (at, signature) = (rng.below(3), world.random_types(edit rng, 1))
+      if defined[at].find(signature) is some(found) {
+        expect echo.remove_version(functions[at], signature) == defined[at].remove(found)
+      } else if world.cell_count(defined[at] + [copy signature], 1) <= max_cells {
+        echo.add_version(functions[at], signature, signature)
+        defined[at].push(signature)
+      }
+    }
+
+    for at, function in functions {
+      expect echo.group_counts(function) == world.group_counts(defined[at], 1)
+      expect_as_model(echo, function, world, defined[at])
+    }
+  }
+}

@@ -255,8 +255,23 @@ spec fn Function.has_taken(
   @name == before.name
     and @is_right(hierarchy, map)
     and @has_gained(before, versions)
+    and names_no_more(
+      @choices.all_signatures(),
+      before.choices.all_signatures(),
+      signatures_of(versions),
+    )
     and @choices.cell_count(hierarchy) == before.cell_count_with(signatures_of(versions), hierarchy)
     and @choices.spares_others(map, before.choices, map_before)
+}
+
+spec fn names_no_more(
+  signatures: [List<TypeId>],
+  older: [List<TypeId>],
+  added: [List<TypeId>],
+) -> Bool {
+  every id: TypeId {
+    if any_names(signatures, id) { any_names(older, id) or any_names(added, id) }
+  }
 }
 
 proof fn sorting_keeps_counts(

@@ -220,3 +220,9 @@ pub spec fn Overloads.can_grow_to(self, grown: Hierarchy) -> Bool {
     every id in signature { Int(id) < @hierarchy.types.size }
   }
 }
+
+pub spec fn any_names(signatures: [List<TypeId>], id: TypeId) -> Bool {
+  opaque
+
+  any signature in signatures { signature.has(id) }
+}

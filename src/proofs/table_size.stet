@@ -139,6 +139,7 @@ pub proof fn follower_adds_no_cells(
     choices.overloads(grown).group_counts(arity)[position] == axis.groups.count()
   } by {
     parent_groups = groups_at(map.groups(axis.column), parents)
+    group_of_known(axis, choices.overloads(hierarchy), position, map, Int(model))
     prove every at, parent in parents { parent_groups[at] == map.group(Int(parent), axis.column) }
     placed_axis_is_counted(
       choices,

@@ -191,11 +191,17 @@ pub proof fn types_have_groups(
   claim choices.has_groups_for(map, types)
 }
 
-// In every position, the model is a parent whose group has all of the others' candidates.
+// In every position, the model is a parent whose group has all of the others' candidates. With no
+// parents, its group has no candidates.
 pub spec fn DispatchTable.follows(self, map: GroupMap, parents: [TypeId], model: TypeId) -> Bool {
   opaque
 
   claim if parents.size == 1 and parents[0] == model { result }
+
+  if parents.is_empty() {
+    return Int(model) < map.type_count
+      and every axis in @axes { axis.groups.is_bare(map.group(Int(model), axis.column)) }
+  }
 
   parents.has(model) and every axis in @axes {
     every parent in parents { axis.covers(map, model, parent) }
@@ -245,6 +251,24 @@ proof fn root_adds_nothing(
   }
 }
 
+pub proof fn root_follows_unnamed(
+  choices: DispatchTable,
+  hierarchy: Hierarchy,
+  map: GroupMap,
+  root: TypeId,
+) {
+  require choices.is_right(hierarchy, map), hierarchy.has(root)
+  require hierarchy.types[root].parents.is_empty(), not any_names(choices.all_signatures(), root)
+
+  claim choices.follows(map, [], root)
+
+  prove every position, axis in choices.axes {
+    axis.groups.is_bare(map.group(Int(root), axis.column))
+  } by {
+    group_of_known(axis, choices.overloads(hierarchy), position, map, Int(root))
+  }
+}
+
 pub proof fn type_follows(
   choices: DispatchTable,
   map_before: GroupMap,
@@ -288,7 +312,9 @@ proof fn axis_follows(
   require axis.lacks_last(overloads, position, map),
     map.type_count == overloads.hierarchy.types.size
   require position < arity, are_signatures(overloads.signatures, arity, id)
-  require parents.has(model), every parent in parents { axis.covers(map, model, parent) }
+  require Int(model) < id, every parent in parents { axis.covers(map, model, parent) }
+  require parents.has(model)
+    or (parents.is_empty() and axis.groups.is_bare(map.group(Int(model), axis.column)))
   require map.group(id, axis.column) == map.group(Int(model), axis.column)
 
   claim axis.is_right(overloads, position, map)
