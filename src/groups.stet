@@ -160,8 +160,10 @@ pub fn group_types(hierarchy: Hierarchy, named: [TypeId]) -> Grouping {
 
   versions = versions_by_type(named)
   var founder_counts = Map<VersionSet, u32>()
-  var group_of_type = List<u32>(), next = 0
+  var group_of_type = List<u32>(), next = 0, bare: u32? = none
   for id: TypeId, info in hierarchy.types {
+    invariant is_counted(hierarchy, named, founder_counts, group_of_type)
+    invariant bare is not some(group) or is_bare(sets_in(founder_counts), group)
     invariant group_of_type.size == Int(id) and 0 <= next <= versions.size
     invariant every at, version in versions { (at < next) == (Int(named[version]) < Int(id)) }
 
@@ -173,7 +175,7 @@ pub fn group_types(hierarchy: Hierarchy, named: [TypeId]) -> Grouping {
       next += 1
     }
 
-    // Most types only inherit, from one parent.
+    // Most types only inherit, from one parent or from none.
     if first == next and info.parents is [parent] {
       proof type_inherits(
         hierarchy,
@@ -183,8 +185,35 @@ pub fn group_types(hierarchy: Hierarchy, named: [TypeId]) -> Grouping {
         group_of_type,
       )
       group_of_type.push(group_of_type[Int(parent)])
+    } else if first == next and info.parents.is_empty() and bare is some(group) {
+      spec (sets, counts) = (sets_in(founder_counts), counts_in(founder_counts))
+      founder_counts.value_at(group) += 1
+      prove sets_in(founder_counts) == sets
+      proof candidates_by_parents(hierarchy, named, sets, counts, group_of_type)
+      proof type_joins(
+        hierarchy,
+        named,
+        sets,
+        counts,
+        group_of_type,
+        sets,
+        counts_in(founder_counts),
+        group,
+      )
+      group_of_type.push(group)
     } else {
       place(hierarchy, named, versions[first..next], edit founder_counts, edit group_of_type)
+      if first == next and info.parents.is_empty() {
+        bare = group_of_type[Int(id)]
+        proof unnamed_root_is_bare(
+          hierarchy,
+          named,
+          sets_in(founder_counts),
+          counts_in(founder_counts),
+          group_of_type,
+          Int(id),
+        )
+      }
     }
   }
 
@@ -217,6 +246,7 @@ inline fn place(
 
   claim group_of_type.size == old group_of_type.size + 1
   claim is_counted(hierarchy, named, founder_counts, group_of_type)
+  claim sets_in(old founder_counts).is_prefix_of(sets_in(founder_counts))
 
   spec (sets, counts) = (sets_in(founder_counts), counts_in(founder_counts))
   parents = hierarchy.types[group_of_type.size].parents[..]

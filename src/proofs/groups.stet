@@ -242,6 +242,24 @@ proof fn type_inherits(
   claim is_grouping(hierarchy, named, sets, counts, group_of + [joined])
 }
 
+spec fn is_bare(sets: [[u64]], group: Int) -> Bool {
+  0 <= group < sets.size and every version: Size { not is_member(sets[group], version) }
+}
+
+proof fn unnamed_root_is_bare(
+  hierarchy: Hierarchy,
+  named: [TypeId],
+  sets: [[u64]],
+  counts: [Int],
+  group_of: [Int],
+  id: Size,
+) {
+  require is_grouping(hierarchy, named, sets, counts, group_of), id < group_of.size
+  require hierarchy.types[id].parents.is_empty(), are_naming([], named, id)
+
+  claim is_bare(sets, group_of[id])
+}
+
 proof fn member_of(
   groups: Groups,
   hierarchy: Hierarchy,
