@@ -1,6 +1,6 @@
 // Checks that loading in batches of any size takes at most three times as long as one by one, and
 // gives the same groups and choices.
-import multidispatch { Code, FunctionId, Runtime, TypeId, Value, Version }
+import multidispatch { CellLimit, Code, FunctionId, Runtime, TypeId, Value, Version }
 import random { Rng }
 import ./timing { confirm, confirm_bound, confirm_call, echo, outcome, time_of }
 
@@ -13,6 +13,7 @@ fn main() {
   }
 
   modules()
+  for seed in 0..12 { drawn_function(u32(seed)) }
 }
 
 // The table ends one cell short of its limit.
@@ -138,4 +139,55 @@ fn modules() {
 
     (time, yardstick)
   })
+}
+
+// The hierarchy is flat, a tree, a tree with mixed parents, or deep. The versions come in a drawn
+// order, or from the top down, and the limit may leave no room to spare.
+fn drawn_function(seed: u32) {
+  var rng = random.new(seed), drawn = Set.of([List.filled(arity_of(seed), root)])
+  arity = arity_of(seed)
+  type_count = [8000, 1500, 150][arity - 1]
+  hierarchy = List.filled_by(type_count, id => {
+    count = if id == 0 { 0 } else { 1 + Int(seed % 4 == 2 and rng.chance(0.1)) }
+    List.filled_by(count, _ => match seed % 4 {
+      0 => root
+      3 => TypeId(max(0, id - 1 - rng.below(type_count / 10)))
+      else => TypeId(rng.below(id))
+    })
+  })
+
+  for _ in 0..type_count {
+    drawn.add(List.filled_by(arity, _ => TypeId(rng.below(type_count))))
+  }
+
+  signatures = if rng.chance(0.5) { drawn.keys() } else { drawn.keys().sorted() }
+  versions = List.filled_by(signatures.size, at => numbered(signatures[at], at))
+
+  var whole = with_types(hierarchy, arity, 1 << 32), cell_count = 1
+  whole.add_versions(f, versions)
+  for count in whole.group_counts(f) { cell_count *= count }
+  blank = with_types(hierarchy, arity, if rng.chance(0.5) { cell_count } else { 1 << 32 })
+  for size in [2, rng.between(3, 20), rng.between(20, 200), versions.size / 3, versions.size] {
+    confirm_bound("drawn function {seed}, in batches of {size}", 3, () => {
+      var batched = copy blank, single = copy blank
+      time = time_of(() => {
+        for batch in versions.chunks(size) { batched.add_versions(f, batch) }
+      })
+
+      confirm_same(batched, whole, f, type_count, 1000)
+      (
+        time,
+        time_of(() => {
+          for one in versions.chunks(1) { single.add_versions(f, one) }
+        }),
+      )
+    })
+  }
+}
+
+fn with_types(hierarchy: [List<TypeId>], arity: u8, max_cells: CellLimit) -> Runtime {
+  var runtime = Runtime(max_cells)
+  for id, parents in hierarchy { _ = runtime.add_type("T{id}", parents) }
+  _ = runtime.add_function("f", arity)
+  runtime
 }
