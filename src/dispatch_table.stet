@@ -2,23 +2,24 @@
 // combination of groups.
 //
 // One new version only changes the cells that it applies to, and a new type only adds cells. A
-// batch of versions, or a removal, rebuilds the whole table.
-part table_batch, table_merge, table_next, table_room, table_type, table_version
+// large batch of versions, or a removal, rebuilds the whole table.
+part table_batch, table_merge, table_next, table_plan, table_room, table_type, table_version
 part proofs/table
 part proofs/table_batch
 part proofs/table_calls, proofs/table_next
-part proofs/table_room, proofs/table_size
+part proofs/table_plan, proofs/table_room, proofs/table_size
 part proofs/table_merge, proofs/table_type
 part proofs/table_version
 
 import ./signature_order { is_order, sorted_order }
 import ./cells { Cells, number_of }
+import ./forecast { Forecast, forecast_is_enough }
 import ./group_map { Column, GroupMap }
 import ./groups {
   Cut, Grouping, Groups, Split, are_candidates, are_groups_of, are_moves, candidates_are_right,
   differ, founders_are_counted, group_types, grouping_stays, groups_are_kinds, has_move,
-  late_type_counts_kinds, late_type_joins, like_is_right, only_versions, split_counts_kinds,
-  split_is_right,
+  late_type_counts_kinds, late_type_joins, like_is_right, moves_tell, only_versions,
+  split_counts_kinds, split_is_right,
 }
 import ./hierarchy { Hierarchy, TypeId, under_is_transitive, under_its_root }
 import ./layout {
@@ -30,7 +31,7 @@ import ./packing { has_rows, row, row_added, rows_apart }
 import ./rules {
   Overloads, are_alike, are_distinct, are_signatures, are_sorted, beats_is_transitive,
   is_as_specific, is_call, any_names, specific_is_reflexive, specific_is_transitive,
-  specific_sorts_later, specific_stays,
+  specific_sorts_later, specific_stays, smaller_product, types_bound_groups,
 }
 import ./version_set {
   SparseSet, VersionSet, Versions, count_of, counted_subset, has_all, has_version, is_increasing,

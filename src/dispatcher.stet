@@ -363,7 +363,7 @@ pub fn Dispatcher.add_version(edit self, function: FunctionId, signature: [TypeI
   @add_versions(function, [Version { signature, body }])
 }
 
-// Adds all of the versions with one rebuild, or fails and adds none.
+// Adds all of the versions, or fails and adds none.
 pub fn Dispatcher.add_versions(edit self, function: FunctionId, take versions: List<Version<Body>>)
     fails DuplicateVersion | TableTooLarge | WrongArity {
   claim if fails { identical(self, old self) }
@@ -376,21 +376,20 @@ pub fn Dispatcher.add_versions(edit self, function: FunctionId, take versions: L
 
   // allow(slow-guard): it looks at each type once, as the other checks do.
   @check_versions(function, versions)
-  count = versions.size
   names_root = @newest_root is some(root) and versions.any(version => version.signature.has(root))
   prove @newest_root is not some(root) or names_root or not any_names(signatures_of(versions), root)
-  @functions[Int(function)].add_versions(@hierarchy, edit @map, versions, @max_cells) catch _ {
+  @functions[Int(function)].add_versions(
+    @hierarchy,
+    edit @map,
+    edit @successors[Int(function)],
+    versions,
+    @max_cells,
+  ) catch _ {
     fail TableTooLarge { function: @functions[Int(function)].name, max_cells: @max_cells }
   }
 
   proof others_are_spared(old @functions, old @map, @functions, @map, @hierarchy, Int(function))
   if names_root { @root_namers.add(Int(function)) }
-  choices = @functions[Int(function)].choices
-  if count == 1 {
-    @successors[Int(function)].add_version(choices, @hierarchy, @map)
-  } else {
-    @successors[Int(function)].rebuild(choices, @hierarchy, @map)
-  }
 }
 
 // Removes the version that has exactly this signature, rebuilds its function's table, and returns
@@ -603,32 +602,89 @@ fn Function.add_versions(
   edit self,
   hierarchy: Hierarchy,
   edit map: GroupMap,
+  edit successors: Successors,
   take versions: List<Version<Body>>,
   max_cells: CellLimit,
 ) {
   proved require @is_right(hierarchy, map) and @can_take(versions, map.type_count)
+  proved require successors.are_right(@choices.overloads(hierarchy))
 
-  claim if fails { identical(self, old self) and identical(map, old map) }
-  claim if succeeds { @has_taken(versions, hierarchy, map, old self, old map) }
-  claim fails == ((old self).cell_count_with(signatures_of(versions), hierarchy) > max_cells)
-    or (old @choices).cell_count(hierarchy) > max_cells
-  claim if succeeds and versions.size == 1 {
-    @choices.version_count == old @choices.version_count + 1
-      and (old @choices).all_signatures().is_prefix_of(@choices.all_signatures())
+  claim if fails {
+    identical(self, old self) and identical(map, old map) and identical(successors, old successors)
   }
 
+  claim if succeeds { @has_taken(versions, hierarchy, map, old self, old map) }
+  claim successors.are_right(@choices.overloads(hierarchy))
+  claim fails == ((old self).cell_count_with(signatures_of(versions), hierarchy) > max_cells)
+    or (old @choices).cell_count(hierarchy) > max_cells
+
   // A first version often names the root, and then a rebuild is quicker.
-  if versions.size > 1 or @bodies.is_empty() {
-    return @rebuild(hierarchy, edit map, versions, max_cells)
+  signatures = versions.map(version => version.signature[..])
+  needs_rebuild = versions.size > 0
+    and (@bodies.is_empty()
+      or (versions.size > 1
+        and not @choices.prefers_singles(
+          hierarchy, map, signatures, successors.tracked_count, max_cells,
+        )))
+  if needs_rebuild {
+    @rebuild(hierarchy, edit map, versions, max_cells)
+    return successors.rebuild(@choices, hierarchy, map)
   }
 
   spec added = versions
-  if versions.size == 1 {
-    @choices.add_version(hierarchy, edit map, versions[0].signature, max_cells)
-  }
-
+  add_singly(edit @choices, edit successors, hierarchy, edit map, signatures, max_cells)
   append_bodies(edit @bodies, versions)
   proof versions_appended(old self, added, @bodies)
+}
+
+// Nothing could be taken back, so several versions have to be known to fit.
+fn add_singly(
+  edit choices: DispatchTable,
+  edit successors: Successors,
+  hierarchy: Hierarchy,
+  edit map: GroupMap,
+  signatures: [[TypeId]],
+  max_cells: CellLimit,
+) {
+  spec all = Overloads { hierarchy, signatures: (old choices).all_signatures() + signatures }
+  spec will_fit = all.cell_count((old choices).arity()) <= max_cells
+
+  proved require choices.is_right(hierarchy, map)
+    and successors.are_right(choices.overloads(hierarchy))
+  proved require are_signatures(all.signatures, choices.arity(), map.type_count)
+  proved require signatures.size <= 1 or will_fit
+
+  claim succeeds == (will_fit or signatures.is_empty())
+  claim if fails {
+    identical(choices, old choices)
+      and identical(map, old map)
+      and identical(successors, old successors)
+  }
+
+  claim if succeeds {
+    choices.is_right(hierarchy, map)
+      and choices.all_signatures() == all.signatures
+      and choices.spares_others(map, old choices, old map)
+      and successors.are_right(choices.overloads(hierarchy))
+  }
+
+  for at, signature in signatures {
+    invariant choices.is_right(hierarchy, map) and choices.spares_others(map, old choices, old map)
+    invariant choices.all_signatures() == (old choices).all_signatures() + signatures[..at]
+    invariant successors.are_right(choices.overloads(hierarchy))
+    invariant at > 0
+      or (identical(choices, old choices)
+        and identical(map, old map)
+        and identical(successors, old successors))
+
+    proof fewer_versions_fit(
+      Overloads { hierarchy, signatures: choices.all_signatures() + [signature] },
+      all,
+      choices.arity(),
+    )
+    choices.add_version(hierarchy, edit map, signature, max_cells)
+    successors.add_version(choices, hierarchy, map)
+  }
 }
 
 // This numbers the versions in the order of their signatures.

@@ -71,6 +71,8 @@ pub type Split {
   pub readonly sources: List<Size> = [],
   // The types that move to a new group.
   pub readonly moves: List<(TypeId, Size)> = [],
+  // How many types it took a look at.
+  pub readonly visited_count: Size = 0,
   founders: List<Founders> = [],
   root_count: Size,
 }
@@ -101,6 +103,8 @@ pub inline fn Groups.candidate_count(self, group: Size) -> Size {
   proof none_counted(@set(group))
   @summaries[group].count
 }
+
+pub fn Groups.total_candidates(self) -> Int { @summaries.sum(summary => Int(summary.count)) }
 
 pub spec fn Groups.is_bare(self, group: Int) -> Bool {
   every version: Size { not @has(group, version) }
@@ -353,6 +357,7 @@ pub fn Groups.split_by(
   groups = family.map(id => Size(map.get(id, column)))
   touched = count_founders(hierarchy, named, family, groups, map, column)
   var split = @split_partial(touched, hierarchy.root_count)
+  split.visited_count = family.size
   proof partial_groups_split(split, self, cut, touched)
   if split.sources.is_empty() { return split }
 

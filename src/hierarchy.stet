@@ -13,6 +13,8 @@ pub type Hierarchy {
   children: List<List<TypeId>>,
   // How many of the types have no parent.
   pub readonly root_count: Size,
+  // How many parents they have in all, beyond each one's first.
+  pub readonly mixin_count: Size,
 }
   claim every id, info in @types {
     every parent in info.parents { Int(parent) < id }
@@ -45,7 +47,9 @@ pub spec fn descends(types: [TypeInfo], id: Int, top: Int) -> Bool {
     })
 }
 
-pub fn Hierarchy.new() -> Hierarchy { Hierarchy { types: [], children: [], root_count: 0 } }
+pub fn Hierarchy.new() -> Hierarchy {
+  Hierarchy { types: [], children: [], root_count: 0, mixin_count: 0 }
+}
 
 pub fn Hierarchy.has(self, id: TypeId) -> Bool { Int(id) < @types.size }
 
@@ -58,7 +62,7 @@ pub fn Hierarchy.add(edit self, name: Str, parents: [TypeId]) -> TypeId {
   root = parents.first().map(parent => @types[parent].root) else id
   @types.push(TypeInfo { name, parents, root })
   @children.push([])
-  if parents.is_empty() { @root_count += 1 }
+  if parents.is_empty() { @root_count += 1 } else { @mixin_count += parents.size - 1 }
   for at, parent in parents {
     invariant every other in 0..@types.size {
       gains_child(

@@ -70,7 +70,7 @@ pub fn Runtime.add_version(
   @add_versions(function, [Version { signature, body: code }])
 }
 
-// Adds all of the versions with one rebuild, or fails and adds none.
+// Adds all of the versions, or fails and adds none.
 pub fn Runtime.add_versions(edit self, function: FunctionId, versions: [Version<Code>])
     fails BadCode | DuplicateVersion | TableTooLarge | WrongArity {
   claim if fails { identical(self, old self) }

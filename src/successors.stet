@@ -1,13 +1,15 @@
 // What comes next after those of a function's versions whose code asks, so that it needs no search.
 // Other versions aren't tracked, and cost nothing.
-import ./dispatch_table { DispatchTable, Next, answer_is_right, call_is_accepted, next_stays }
+import ./dispatch_table {
+  DispatchTable, Next, answer_is_right, call_is_accepted, newest_joins, next_stays,
+}
 import ./group_map { GroupMap }
 import ./hierarchy { Hierarchy, TypeId }
 import ./rules { Overloads, is_call }
 
 type Tracked { signature: List<TypeId>, next: Next }
 
-pub type Successors { by_version: List<Tracked?> }
+pub type Successors { by_version: List<Tracked?>, pub readonly tracked_count: Size }
 
 pub spec fn Successors.are_right(self, overloads: Overloads) -> Bool {
   opaque
@@ -24,7 +26,7 @@ spec fn is_right(entry: Tracked?, overloads: Overloads, version: Int) -> Bool {
 pub fn Successors.new() -> Successors {
   claim every overloads: Overloads { result.are_right(overloads) }
 
-  Successors { by_version: [] }
+  Successors { by_version: [], tracked_count: 0 }
 }
 
 // Returns what comes after these types, if those are a tracked version's.
@@ -75,6 +77,7 @@ pub fn Successors.track(
   @by_version.grow_to(Int(version) + 1, none)
   if @by_version[version] is not none { return }
 
+  @tracked_count += 1
   own = choices.signature(version)
   @by_version[version] = Tracked { signature: own, next: choices.next_after(hierarchy, map, own) }
 }
@@ -106,7 +109,10 @@ pub fn Successors.add_version(
 
     edit tracked = @by_version[version] else continue
     proof next_stays(overloads.without_newest(), overloads, version, tracked.next)
-    choices.update_next(hierarchy, map, version, newest, edit tracked.next)
+    proof newest_joins(overloads, version, tracked.next)
+    if choices.beats(hierarchy, map, version, newest) {
+      tracked.next = choices.next_with_newest(hierarchy, map, version, tracked.next)
+    }
   }
 }
 

@@ -158,42 +158,33 @@ fn DispatchTable.find_unbeaten(
   left.last()
 }
 
-// Brings `next` up to date, which came after `version` while the table had `count` versions.
-pub inline fn DispatchTable.update_next(
+// Returns what comes after a version that beats the newest one, given what did without that.
+pub fn DispatchTable.next_with_newest(
   self,
   hierarchy: Hierarchy,
   map: GroupMap,
   version: Size,
-  count: Size,
-  edit next: Next,
-) {
+  was: Next,
+) -> Next {
   spec overloads = @overloads(hierarchy)
   spec types = overloads.signatures[version]
 
-  proved require @is_right(hierarchy, map) and version < count <= @version_count
-  proved require next.is_among(overloads, types, count)
+  proved require @is_right(hierarchy, map) and version < @version_count - 1
+  proved require overloads.beats(version, @version_count - 1)
+    and was.is_among(overloads, types, @version_count - 1)
 
-  claim next.is_among(overloads, types, @version_count)
+  claim result.is_among(overloads, types, @version_count)
 
-  for newer in count..@version_count {
-    invariant next.is_among(overloads, types, newer)
-
-    proof newer_joins(overloads, version, newer, next)
-    if not @beats(hierarchy, map, version, newer) { continue }
-    match next {
-      :missing => next = :version(newer)
-      :version(best) => if @beats(hierarchy, map, best, newer) {
-        continue
-      } else if @beats(hierarchy, map, newer, best) {
-        next = :version(newer)
-      } else {
-        next = :tied(best)
-      }
-      :tied(other) => if @beats(hierarchy, map, newer, other) {
-        next = @next_after(hierarchy, map, @signature(version))
-        return
-      }
-    }
+  newest = @version_count - 1
+  proof newest_joins(overloads, version, was)
+  match was {
+    :missing => :version(newest)
+    :version(best) if @beats(hierarchy, map, best, newest) => was
+    :version(best) if @beats(hierarchy, map, newest, best) => :version(newest)
+    :version(best) => :tied(best)
+    :tied(other) if @beats(hierarchy, map, newest, other) =>
+      @next_after(hierarchy, map, @signature(version))
+    :tied(_) => was
   }
 }
 

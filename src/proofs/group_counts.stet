@@ -24,6 +24,7 @@ spec fn is_used(group_of: [Int], end: Int, group: Int) -> Bool {
 
 spec fn used_count(group_of: [Int], end: Int, count: Int) -> Int {
   decreases max(count, 0)
+  claim 0 <= result <= max(count, 0)
 
   if count <= 0 {
     0
@@ -57,6 +58,30 @@ proof fn kinds_are_used_groups(
   if end > 0 {
     kinds_are_used_groups(hierarchy, named, group_of, count, end - 1)
     one_more_used(group_of, end - 1, count)
+  }
+}
+
+// If only alike types share a label, there are no more kinds than labels.
+pub proof fn labels_bound_kinds(
+  hierarchy: Hierarchy,
+  named: [TypeId],
+  labels: [Int],
+  count: Size,
+  end: Int,
+) {
+  require 0 <= end <= labels.size, every label in labels { 0 <= label < count }
+  require every a in 0..labels.size {
+    every b in 0..labels.size {
+      if labels[a] == labels[b] { are_alike(hierarchy, named, a, b) }
+    }
+  }
+
+  decreases end
+  claim kind_count(hierarchy, named, end) <= used_count(labels, end, count) <= count
+
+  if end > 0 {
+    labels_bound_kinds(hierarchy, named, labels, count, end - 1)
+    one_more_used(labels, end - 1, count)
   }
 }
 

@@ -179,7 +179,26 @@ proof fn fewer_kinds(hierarchy: Hierarchy, fewer: [TypeId], all: [TypeId], end: 
   }
 }
 
-proof fn smaller_product(a: [Int], b: [Int]) {
+pub proof fn types_bound_groups(overloads: Overloads, arity: Size) {
+  claim every position, count in overloads.group_counts(arity) {
+    count <= overloads.hierarchy.types.size
+  } by {
+    fewer_kinds_than_types(
+      overloads.hierarchy,
+      overloads.named(position),
+      overloads.hierarchy.types.size,
+    )
+  }
+}
+
+proof fn fewer_kinds_than_types(hierarchy: Hierarchy, named: [TypeId], end: Size) {
+  decreases end
+  claim kind_count(hierarchy, named, end) <= end
+
+  if end > 0 { fewer_kinds_than_types(hierarchy, named, end - 1) }
+}
+
+pub proof fn smaller_product(a: [Int], b: [Int]) {
   require a.size == b.size, every at, count in a { 0 <= count <= b[at] }
   decreases a.size
   claim 0 <= product_of(a) <= product_of(b)

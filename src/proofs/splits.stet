@@ -65,6 +65,36 @@ pub spec fn are_moves(moves: [(TypeId, Size)], before: [Int], after: [Int]) -> B
     and every id, group in after { before.get(id) == group or has_move(moves, id) }
 }
 
+// Two types that move to one group, or stay in one, are on the same side of `top`.
+pub spec fn tell_top(
+  moves: [(TypeId, Size)],
+  hierarchy: Hierarchy,
+  group_of: [Int],
+  top: Int,
+) -> Bool {
+  opaque
+
+  (every (a, group) in moves {
+    Int(a) < group_of.size and every (b, other) in moves {
+      if group == other {
+        hierarchy.is_under(Int(a), top) == hierarchy.is_under(Int(b), top)
+      }
+    }
+  })
+    and every a in 0..group_of.size {
+      every b in 0..group_of.size {
+        if group_of[a] == group_of[b] and not has_move(moves, a) and not has_move(moves, b) {
+          hierarchy.is_under(a, top) == hierarchy.is_under(b, top)
+        }
+      }
+    }
+}
+
+pub proof fn moves_tell(split: Split, groups: Groups, cut: Cut) {
+  require split.is_right(groups, cut)
+  claim tell_top(split.moves, cut.hierarchy, cut.group_of, cut.top)
+}
+
 pub spec fn Split.fits(self, groups: Groups) -> Bool {
   are_parts(@accepting, @sources, @founders, groups.count())
 }

@@ -233,47 +233,48 @@ proof fn only_best_can_be_next(overloads: Overloads, types: [TypeId], above: Abo
 
 // Later definitions
 
-// What becomes of the next version when the one numbered `newer` is counted too.
-proof fn newer_joins(overloads: Overloads, version: Size, newer: Size, next: Next) {
+// What becomes of the next version when the newest is counted too.
+pub proof fn newest_joins(overloads: Overloads, version: Size, next: Next) {
+  spec newest = overloads.signatures.size - 1
   spec types = overloads.signatures[version]
-  spec stays = next.is_among(overloads, types, newer + 1)
-  spec is_taken = Next.version(newer).is_among(overloads, types, newer + 1)
+  spec stays = next.is_among(overloads, types, newest + 1)
+  spec is_taken = Next.version(newest).is_among(overloads, types, newest + 1)
 
-  require are_distinct(overloads.signatures), version < newer < overloads.signatures.size
-  require next.is_among(overloads, types, newer)
+  require are_distinct(overloads.signatures), version < newest < 1 << 56
+  require next.is_among(overloads, types, newest)
 
-  claim overloads.beats(version, newer) or stays
-  claim if overloads.beats(version, newer) {
+  claim overloads.beats(version, newest) or stays
+  claim if overloads.beats(version, newest) {
     match next {
       :missing => is_taken
-      :version(best) => best < newer
-        and if overloads.beats(best, newer) {
+      :version(best) => best < newest
+        and if overloads.beats(best, newest) {
           stays
-        } else if overloads.beats(newer, best) {
+        } else if overloads.beats(newest, best) {
           is_taken
         } else {
-          Next.tied(best).is_among(overloads, types, newer + 1)
+          Next.tied(best).is_among(overloads, types, newest + 1)
         }
-      :tied(other) => other < newer and (overloads.beats(newer, other) or stays)
+      :tied(other) => other < newest and (overloads.beats(newest, other) or stays)
     }
   }
 
-  prove overloads.is_eligible(newer, types, is_next: true) == overloads.beats(version, newer)
+  prove overloads.is_eligible(newest, types, is_next: true) == overloads.beats(version, newest)
   if next is :version(best) {
-    prove every other in 0..newer {
-      (if overloads.beats(newer, best) and overloads.beats(best, other) {
-        overloads.beats(newer, other)
+    prove every other in 0..newest {
+      (if overloads.beats(newest, best) and overloads.beats(best, other) {
+        overloads.beats(newest, other)
       } else {
         true
       })
-        and if overloads.beats(best, other) and overloads.beats(other, newer) {
-          overloads.beats(best, newer)
+        and if overloads.beats(best, other) and overloads.beats(other, newest) {
+          overloads.beats(best, newest)
         } else {
           true
         }
     } by {
-      beats_is_transitive(overloads, newer, best, other)
-      beats_is_transitive(overloads, best, other, newer)
+      beats_is_transitive(overloads, newest, best, other)
+      beats_is_transitive(overloads, best, other, newest)
     }
   }
 }
