@@ -231,7 +231,7 @@ fn Cells.clear_run(edit self, start: Int, size: Size) {
   for next in start..start + size { @set(next, none) }
 }
 
-fn Cells.copy_run(edit self, source: Int, to: Int, size: Size) {
+pub fn Cells.copy_run(edit self, source: Int, to: Int, size: Size) {
   claim @has_run(old self, source, to, size)
 
   @bytes.copy_items(source * @width, to * @width, size * @width)

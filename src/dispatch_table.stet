@@ -24,8 +24,8 @@ import ./groups {
 import ./hierarchy { Hierarchy, TypeId, under_is_transitive, under_its_root }
 import ./layout {
   Layout, blocks_fill, index_is_unique, index_parts, lone_offset, offset_by_block, offset_moved,
-  path_extended, product_by_first, product_of, rest_is_in_span, same_block, same_offsets,
-  stride_is_span, tight_is_dense,
+  path_extended, product_by_first, product_of, rest_is_in_span, run_has_path, same_block,
+  same_offsets, stride_is_span, tight_is_dense,
 }
 import ./packing { has_rows, row, row_added, rows_apart }
 import ./rules {

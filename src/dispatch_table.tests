@@ -124,3 +124,15 @@ test "a table that takes types and versions in turn agrees with one that's built
 
   expect_same(grown, build(world, arity, signatures.keys().sorted()), world)
 }
+
+test "long rows that are copied from others have the model's choices" (seed: u32) {
+  var rng = random.new(seed)
+  world = random_model(edit rng, 40)
+  signatures = Set.of(List.filled_by(60, _ => world.random_types(edit rng, 3))).keys().sorted()
+  built = build(world, 3, signatures)
+  for _ in 0..100 {
+    var call = copy signatures[rng.below(signatures.size)]
+    call[1] = TypeId(rng.below(40))
+    expect built.choice(call) == world.choice(signatures, call)
+  }
+}

@@ -192,3 +192,27 @@ pub proof fn lone_offset(layout: Layout, cell: [Int], position: Size, end: Int) 
 
   if end > 0 { lone_offset(layout, cell, position, end - 1) }
 }
+
+// The cells that start with a path are just those in one run.
+pub proof fn run_has_path(layout: Layout, path: [Int], cell: [Int], end: Int) {
+  spec start = layout.offset(path, end)
+
+  require layout.is_dense(), layout.has(cell), 0 <= end <= path.size <= cell.size
+  require every at, group in path { 0 <= group < layout.capacities[at] }
+  decreases end
+
+  claim (start <= layout.offset(cell, cell.size) < start + layout.span(end))
+    == every at in 0..end { cell[at] == path[at] }
+
+  rest_is_in_span(layout, cell, end)
+  if end == 0 { return }
+
+  last = end - 1
+  run_has_path(layout, path, cell, last)
+  stride_is_span(layout, last)
+  rows_apart(cell[last], path[last], layout.strides[last])
+  rows_apart(path[last], layout.capacities[last], layout.strides[last])
+  if every at in 0..last { cell[at] == path[at] } {
+    same_offsets(layout, cell, layout, path, 0, last)
+  }
+}

@@ -195,28 +195,112 @@ fn DispatchTable.fill(
     return
   }
 
-  var narrowed = SparseSet.empty()
+  if position + 1 == @arity() {
+    return @fill_row(applicable, beaten_counts, start, path, overloads)
+  }
+
+  // After the first position, most groups accept the same versions as an earlier one. Their cells
+  // are copied, unless there are too few to pay for the lookup.
+  stride = @axes[position].stride
+  var narrowed = SparseSet.empty(), seen = Map<SparseSet, Size>()
   for group in 0..@axes[position].groups.count() {
-    invariant every cell: List<Int> {
-      if is_cell(@axes, cell) {
-        if starts(cell, path) and cell[position] < group {
-          is_best(@axes, overloads, cell, no_version, @choice(cell))
-        } else {
-          @choice(cell) == (old self).choice(cell)
-        }
-      }
+    invariant @has_only_new_cells(old self) and @is_filled_before(path, group, overloads, old self)
+    invariant every set, source in seen {
+      source < group and are_accepted(@axes, @version_count, path + [Int(source)], set)
     }
 
     narrowed.set_to_shared(applicable, @axes[position].groups.candidates(group))
     proof group_reached(self, path, start, applicable, group, narrowed)
 
-    next = start + group * @axes[position].stride
-    if position + 1 == @arity() {
-      @fill_cell(narrowed, beaten_counts, next, proof_only(path + [group]), overloads)
+    source = if position > 0 and stride >= 24 { seen.get_or_insert(narrowed, group) } else { group }
+    if source < group {
+      @repeat_run(position, start, source, group, proof_only(narrowed), path, overloads)
     } else {
       // allow(deep-input): there's one level for each argument, and a function has at most 255.
-      @fill(position + 1, narrowed, beaten_counts, next, proof_only(path + [group]), overloads)
+      @fill(
+        position + 1,
+        narrowed,
+        beaten_counts,
+        start + group * stride,
+        proof_only(path + [group]),
+        overloads,
+      )
     }
+  }
+}
+
+// The same for the last position.
+fn DispatchTable.fill_row(
+  edit self,
+  applicable: SparseSet,
+  beaten_counts: [Int],
+  start: Int,
+  path: ProofOnly<List<Int>>,
+  overloads: ProofOnly<Overloads>,
+) {
+  proved require @is_reached(path, @arity() - 1, start, applicable)
+  proved require can_fill(@axes, overloads, beaten_counts)
+    and overloads.signatures.size == @version_count
+  proved require @is_blank_under(path)
+
+  claim terminates
+  claim @has_only_new_cells(old self) and @is_filled_under(path, overloads, old self)
+
+  last = @arity() - 1
+  proof stride_is_span(layout_of(@axes), last)
+  var narrowed = SparseSet.empty()
+  for group in 0..@axes[last].groups.count() {
+    invariant @has_only_new_cells(old self) and @is_filled_before(path, group, overloads, old self)
+
+    narrowed.set_to_shared(applicable, @axes[last].groups.candidates(group))
+    proof group_reached(self, path, start, applicable, group, narrowed)
+    @fill_cell(narrowed, beaten_counts, start + group, proof_only(path + [group]), overloads)
+  }
+}
+
+// Gives a group the choices of an earlier one that accepts the same versions after `path`.
+fn DispatchTable.repeat_run(
+  edit self,
+  position: Size,
+  start: Int,
+  source: Int,
+  group: Int,
+  applicable: ProofOnly<SparseSet>,
+  path: ProofOnly<List<Int>>,
+  overloads: ProofOnly<Overloads>,
+) {
+  spec older = path + [source]
+  spec newer = path + [group]
+
+  proved require position < @arity() and 0 <= source < group
+  proved require @is_reached(
+    newer,
+    position + 1,
+    start + group * @axes[position].stride,
+    applicable,
+  )
+  proved require are_accepted(@axes, @version_count, older, applicable)
+    and overloads.signatures.size == @version_count
+  proved require @is_filled_under(older, overloads, self)
+
+  claim @has_only_new_cells(old self) and @is_filled_under(newer, overloads, old self)
+
+  stride = @axes[position].stride
+  @cells.copy_run(start + source * stride, start + group * stride, stride)
+  prove every cell: List<Int> {
+    if is_cell(@axes, cell) { @is_updated(old self, overloads, cell, starts(cell, newer)) }
+  } by {
+    cell_repeated(
+      old self,
+      self,
+      overloads,
+      path,
+      source,
+      group,
+      start + group * stride,
+      applicable,
+      cell,
+    )
   }
 }
 
@@ -264,6 +348,21 @@ spec fn DispatchTable.is_filled_under(
       } else {
         @choice(cell) == before.choice(cell)
       }
+    }
+  }
+}
+
+// The same, for just the first `count` of the groups that can come next.
+spec fn DispatchTable.is_filled_before(
+  self,
+  path: [Int],
+  count: Int,
+  overloads: Overloads,
+  before: DispatchTable,
+) -> Bool {
+  path.size < @axes.size and every cell: List<Int> {
+    if is_cell(@axes, cell) {
+      @is_updated(before, overloads, cell, starts(cell, path) and cell[path.size] < count)
     }
   }
 }

@@ -100,9 +100,10 @@ fn DispatchTable.rebuild_cost(self, hierarchy: Hierarchy, added: Size, tracked_c
   words = versions / 64.0
   var cost = 1000.0 + versions * (200.0 + 0.4 * words) + 150.0 * F64(tracked_count), cells = 1.0
   for axis in @axes {
-    cells *= F64(axis.groups.count())
+    count = @likely_count(axis, hierarchy, added)
+    cells *= count
     cost += 5.0 * F64(hierarchy.types.size) + F64(hierarchy.mixin_count) * (100.0 + 1.5 * words)
-    cost += axis.likely_count(hierarchy, added) * (100.0 + 6.0 * words)
+    cost += count * (100.0 + 6.0 * words)
     cost += versions * (100.0 + 0.4 * words) + 8.0 * cells
   }
 
@@ -119,7 +120,7 @@ fn DispatchTable.single_cost(self, hierarchy: Hierarchy, added: Size, tracked_co
   words = F64(@version_count + added) / 64.0
   var cost = 300.0 + 12.0 * F64(tracked_count)
   for axis in @axes {
-    cost += 400.0 + 2.0 * words + axis.likely_count(hierarchy, added) * (1.5 + words / 40.0)
+    cost += 400.0 + 2.0 * words + @likely_count(axis, hierarchy, added) * (1.5 + words / 40.0)
   }
 
   cost
@@ -140,7 +141,8 @@ fn DispatchTable.update_cost(self, splits: [Split]) -> F64 {
   cost
 }
 
-// Most new versions add one group.
-fn Axis.likely_count(self, hierarchy: Hierarchy, added: Size) -> F64 {
-  F64(min(@groups.count() + added, hierarchy.types.size))
+// It supposes that new versions add groups at the same rate as the older ones, up to one each.
+fn DispatchTable.likely_count(self, axis: Axis, hierarchy: Hierarchy, added: Size) -> F64 {
+  count = axis.groups.count()
+  F64(min(count + added * count / max(@version_count, count), hierarchy.types.size))
 }

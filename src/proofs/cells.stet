@@ -18,7 +18,7 @@ proof fn loaded_cell(bytes: [u8], at: Int, width: u8, mask: u32) {
   claim if 0 <= at <= bytes.size - 4 { bytes.load_le32(at) & mask == stored_at(bytes, at, width) }
 }
 
-spec fn Cells.has_run(self, before: Cells, source: Int, to: Int, size: Int) -> Bool {
+pub spec fn Cells.has_run(self, before: Cells, source: Int, to: Int, size: Int) -> Bool {
   @length() == before.length() and every at in 0..@length() {
     @version(at) == before.version(if to <= at < to + size { source + at - to } else { at })
   }

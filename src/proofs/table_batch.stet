@@ -203,3 +203,57 @@ proof fn last_may_win(
     counted_subset(applicable, set)
   }
 }
+
+proof fn cell_repeated(
+  before: DispatchTable,
+  after: DispatchTable,
+  overloads: Overloads,
+  path: [Int],
+  source: Int,
+  group: Int,
+  start: Int,
+  applicable: SparseSet,
+  cell: [Int],
+) {
+  spec axes = before.axes
+  spec (older, newer) = (path + [source], path + [group])
+  spec stride = axes[path.size].stride
+
+  require before.is_reached(newer, path.size + 1, start, applicable),
+    0 <= source < group,
+    is_cell(axes, cell)
+  require are_accepted(axes, before.version_count, older, applicable),
+    overloads.signatures.size == before.version_count
+  require before.is_filled_under(older, overloads, before)
+  require after.has_only_new_cells(before),
+    after.cells.has_run(before.cells, start - (group - source) * stride, start, stride)
+
+  claim after.is_updated(before, overloads, cell, starts(cell, newer))
+
+  cell_is_stored(before, cell)
+  run_has_path(layout_of(axes), newer, cell, newer.size)
+  if not starts(cell, newer) { return }
+
+  original = cell.with_item_at(path.size, source)
+  offset_moved(layout_of(axes), cell, path.size, source, cell.size)
+  prove is_cell(axes, original)
+    and starts(original, older)
+    and after.choice(cell) == before.choice(original)
+  prove every version in 0..before.version_count {
+    accepts(axes, cell, version) == accepts(axes, original, version)
+  } by {
+    prove accepts(axes, newer, version) == accepts(axes, older, version)
+  }
+
+  same_best(
+    axes,
+    overloads,
+    original,
+    no_version,
+    axes,
+    overloads,
+    cell,
+    no_version,
+    after.choice(cell),
+  )
+}
