@@ -619,22 +619,26 @@ fn Function.add_versions(
     or (old @choices).cell_count(hierarchy) > max_cells
 
   // A first version often names the root, and then a rebuild is quicker.
-  signatures = versions.map(version => version.signature[..])
-  needs_rebuild = versions.size > 0
-    and (@bodies.is_empty()
-      or (versions.size > 1
-        and not @choices.prefers_singles(
-          hierarchy, map, signatures, successors.tracked_count, max_cells,
-        )))
-  if needs_rebuild {
-    @rebuild(hierarchy, edit map, versions, max_cells)
-    return successors.rebuild(@choices, hierarchy, map)
+  if versions.is_empty() or not @bodies.is_empty() {
+    signatures = versions.map(version => version.signature[..])
+    if signatures.size <= 1
+        or @choices.prefers_singles(
+          hierarchy,
+          map,
+          signatures,
+          successors.tracked_count(),
+          max_cells,
+        ) {
+      spec added = versions
+      add_singly(edit @choices, edit successors, hierarchy, edit map, signatures, max_cells)
+      append_bodies(edit @bodies, versions)
+      proof versions_appended(old self, added, @bodies)
+      return
+    }
   }
 
-  spec added = versions
-  add_singly(edit @choices, edit successors, hierarchy, edit map, signatures, max_cells)
-  append_bodies(edit @bodies, versions)
-  proof versions_appended(old self, added, @bodies)
+  @rebuild(hierarchy, edit map, versions, max_cells)
+  successors.rebuild(@choices, hierarchy, map)
 }
 
 // Nothing could be taken back, so several versions have to be known to fit.

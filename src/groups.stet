@@ -528,6 +528,9 @@ fn Groups.make_room(edit self) {
   if @version_count % 64 == 0 {
     spec sets = @sets().map(set => set + [0])
     var wider = List<u64>()
+
+    // A power of two lets the next widening reuse the memory that this one frees.
+    wider.reserve(1 << (@count() * (@width() + 1)).bit_width())
     for group in 0..@count() {
       invariant has_rows(wider, sets[..group], @width() + 1)
 

@@ -9,7 +9,7 @@ import ./rules { Overloads, is_call }
 
 type Tracked { signature: List<TypeId>, next: Next }
 
-pub type Successors { by_version: List<Tracked?>, pub readonly tracked_count: Size }
+pub type Successors { by_version: List<Tracked?> }
 
 pub spec fn Successors.are_right(self, overloads: Overloads) -> Bool {
   opaque
@@ -26,8 +26,10 @@ spec fn is_right(entry: Tracked?, overloads: Overloads, version: Int) -> Bool {
 pub fn Successors.new() -> Successors {
   claim every overloads: Overloads { result.are_right(overloads) }
 
-  Successors { by_version: [], tracked_count: 0 }
+  Successors { by_version: [] }
 }
+
+pub fn Successors.tracked_count(self) -> Size { @by_version.count(entry => entry is not none) }
 
 // Returns what comes after these types, if those are a tracked version's.
 pub inline fn Successors.next_after<Argument>(
@@ -77,7 +79,6 @@ pub fn Successors.track(
   @by_version.grow_to(Int(version) + 1, none)
   if @by_version[version] is not none { return }
 
-  @tracked_count += 1
   own = choices.signature(version)
   @by_version[version] = Tracked { signature: own, next: choices.next_after(hierarchy, map, own) }
 }

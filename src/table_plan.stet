@@ -120,7 +120,7 @@ fn DispatchTable.single_cost(self, hierarchy: Hierarchy, added: Size, tracked_co
   words = F64(@version_count + added) / 64.0
   var cost = 300.0 + 12.0 * F64(tracked_count)
   for axis in @axes {
-    cost += 400.0 + 2.0 * words + @likely_count(axis, hierarchy, added) * (1.5 + words / 40.0)
+    cost += 400.0 + 2.0 * words + @likely_count(axis, hierarchy, added) * (1.2 + words / 70.0)
   }
 
   cost

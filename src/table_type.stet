@@ -134,9 +134,12 @@ fn DispatchTable.add_type_at(
 
   id = TypeId(map.type_count - 1)
   spec known = map.groups(first.column)[..Int(id)]
-  parent_groups = @axes[position].groups_of(map, hierarchy.types[id].parents)
+  parents = hierarchy.types[id].parents[..]
+  spec parent_groups = groups_at(map.groups(first.column), parents)
   proof older_types_have_groups(first, overloads, position, map, @arity())
-  if found is some(joined) and not parent_groups.is_empty() and not parent_groups.has(joined) {
+  if found is some(joined)
+      and not parents.is_empty()
+      and parents.all(parent => map.get(parent, @axes[position].column) != joined) {
     @axes[position].groups.add_founder(joined)
   }
 
@@ -145,7 +148,8 @@ fn DispatchTable.add_type_at(
 
   spec counted = @axes[position].groups
   prove @axes[position].is_closed(overloads)
-  group = found else @add_group(position, parent_groups, proof_only(overloads))
+  group =
+    found else @add_group(position, @axes[position].groups_of(map, parents), proof_only(overloads))
   proof late_type_joins(
     first.groups,
     counted,
