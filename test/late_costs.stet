@@ -11,6 +11,7 @@ fn main() {
   sets_of_three(3000)
   one_late_type()
   random_pairs()
+  for mixin_count in [300, 5000] { many_combinations(mixin_count) }
   for arity in 2..=3 {
     for position in 0..arity {
       for seed in 0..4 { drawn_grid(arity, position, u32(seed)) }
@@ -159,4 +160,15 @@ fn drawn_grid(arity: Size, position: Size, seed: u32) {
   }
 
   _ = world.compare_orders("grid {seed}, with mixins in position {position} of {arity}")
+}
+
+// There's one argument, and most of the late types need a group of their own.
+fn many_combinations(mixin_count: Size) {
+  var world = World {}, rng = random.new(1)
+  for _ in 0..mixin_count { world.add_version([world.add_type("M", [])]) }
+  for _ in 0..40_000 {
+    _ = world.add_type("Late", random_types(edit rng, rng.between(2, 3), mixin_count))
+  }
+
+  _ = world.compare_orders("combinations of {mixin_count} mixins")
 }
