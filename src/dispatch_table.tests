@@ -136,3 +136,18 @@ test "long rows that are copied from others have the model's choices" (seed: u32
     expect built.choice(call) == world.choice(signatures, call)
   }
 }
+
+test "late types find their groups among over 64, before and after new versions" (seed: u32) {
+  var rng = random.new(seed), world = Model { parents: List.filled(20, List<TypeId>()) }
+  var signatures = world.every_call(1), grown = build(world, 1, signatures)
+  for id in 20..230 {
+    world.parents.push(List.filled_by(rng.below(4), _ => TypeId(rng.below(20))))
+    grown.add_last_type(world)
+    if id % 90 == 0 {
+      signatures.push(ids([id]))
+      grown.choices.add_version(world.hierarchy(), edit grown.map, ids([id]))
+    }
+  }
+
+  expect_same(grown, build(world, 1, signatures), world)
+}

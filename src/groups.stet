@@ -21,7 +21,7 @@ import ./hierarchy {
 import ./packing { has_rows, row, row_added, rows_apart }
 import ./version_set {
   SparseSet, Summary, VersionSet, Versions, are_blocks_of, block_added, block_shift, blocks_united,
-  count_of, empty_word_added, has_all, has_version, is_increasing, is_member, member_added,
+  count_of, empty_word_added, has_all, has_version, hash_of, is_increasing, is_member, member_added,
   member_count, none_counted, same_members,
 }
 
@@ -33,7 +33,13 @@ pub type Groups {
   summaries: List<Summary>,
   // How many roots there were when `founder_counts` was last up to date.
   root_count: Size,
+  // Hashes of the first groups' candidates, in order. Late types add them, and a version drops
+  // them.
+  hashes: Box<Set<u64>>? = none,
 }
+  claim @hashes is not some(hashes)
+    or (hashes.size <= @founder_counts.size
+      and every group in 0..hashes.size { hashes.keys()[group] == hash_of(@set(group)) })
   claim @words.size == @founder_counts.size * word_count(@version_count)
   claim @summaries.size == @founder_counts.size
   claim every group, summary in @summaries { summary.is_of(@set(group)) }
@@ -520,11 +526,12 @@ inline fn Groups.add_copies(edit self, split: Split) {
 
 // Counts one more version, which isn't anyone's candidate yet.
 fn Groups.make_room(edit self) {
-  claim @version_count == old @version_count + 1 and @has_founders_of(old self)
+  claim @version_count == old @version_count + 1 and @has_founders_of(old self) and @hashes is none
   claim every group in 0..@count() {
     every version: Size { @has(group, version) == (old self).has(group, version) }
   }
 
+  @hashes = none
   if @version_count % 64 == 0 {
     spec sets = @sets().map(set => set + [0])
     var wider = List<u64>()
@@ -560,18 +567,25 @@ pub fn Groups.group_under(self, parent_groups: [Size]) -> Size? {
   }
 
   candidates = @gather(parent_groups)
+  words = candidates.words[..]
+  if @hashes is some(hashes)
+      and hashes.position(hash_of(words)) is some(group)
+      and @candidates(group) == words {
+    return group
+  }
 
   // Only the right group has as many candidates and agrees in these words, so no other is read in
   // full.
-  words = candidates.words[..]
   count = count_of(words)
   var telling = List<Size>()
   for at, word in words {
     if word != 0 { telling.push(at) }
   }
 
-  for group, own_summary in @summaries {
-    if own_summary.count != count { continue }
+  for group in @hashed_count()..@count() {
+    invariant every done in 0..group { @set(done) != words }
+
+    if @summaries[group].count != count { continue }
     own = @candidates(group)
     if telling.all(at => own[at] == words[at]) and own == words { return group }
   }
@@ -581,6 +595,31 @@ pub fn Groups.group_under(self, parent_groups: [Size]) -> Size? {
   }
 
   none
+}
+
+fn Groups.hashed_count(self) -> Size { @hashes.map(hashes => hashes.size) else 0 }
+
+// Hashes a few more groups, in much less time than a search of the others takes.
+pub fn Groups.hash_more(edit self) {
+  claim @keeps_sets(old self) and @count() == (old self).count() and @has_groups_of(old self)
+
+  start = @hashed_count()
+  if @count() - start < 64 { return }
+
+  var hashes = @hashes.take() else Box.of(Set<u64>())
+  for group in start..start + 2 + (@count() - start) / (4 * @width() + 100) {
+    invariant hashes.size == group
+      and every done in 0..group { hashes.key_at(done) == hash_of(@set(done)) }
+
+    if not hashes.add(hash_of(@candidates(group))) { break }
+  }
+
+  @hashes = hashes
+}
+
+pub spec fn Groups.has_groups_of(self, before: Groups) -> Bool {
+  @sets() == before.sets()
+    and every root_count: Int { @founders(root_count) == before.founders(root_count) }
 }
 
 // `found` is the group that has just these groups' candidates, or none if no group does.
@@ -662,7 +701,7 @@ pub fn Groups.add_group(edit self, source: Size?) {
 }
 
 fn Groups.add_candidate(edit self, group: Size, version: Size) {
-  proved require group < @count() and version < @version_count
+  proved require group < @count() and version < @version_count and @hashes is none
 
   claim @version_count == old @version_count and @has_founders_of(old self)
   claim every other in 0..@count() { other == group or @set(other) == (old self).set(other) }
@@ -695,6 +734,7 @@ pub fn Groups.add_candidates(edit self, group: Size, source: Size) {
 
   claim @has_united(old self, group, source)
 
+  if group < @hashed_count() { @hashes = none }
   (width, start) = (@width(), group * @width())
   var united = copy @candidates(group)
   for at, word in @candidates(source) { united[at] |= word }

@@ -26,6 +26,7 @@ pub type Hierarchy {
 // How many of the types before `end` have no parent.
 pub spec fn roots_before(types: [TypeInfo], end: Int) -> Int {
   decreases max(end, 0)
+  claim 0 <= result <= max(end, 0)
 
   if end <= 0 { return 0 }
   roots_before(types, end - 1) + Int(types.get(end - 1) is some(info) and info.parents.is_empty())

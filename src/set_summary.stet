@@ -80,7 +80,14 @@ inline fn seek(words: [Word], start: Size, blocks: u32, set: Versions) -> Size {
     }
 
     if words[words.size - 1].at < end { return words.size }
-    next += words[next..].partition_point(word => word.at < end)
+
+    // If the set has every word up to there, it needs no search.
+    guess = next + (end - words[next].at)
+    next = if words.get(guess)?.at == end {
+      guess
+    } else {
+      next + words[next..].partition_point(word => word.at < end)
+    }
   }
 
   next

@@ -94,7 +94,7 @@ fn Axis.regroup(edit self, edit map: GroupMap, take grouping: Grouping) {
     and grouping.group_of_type.size == map.type_count
 
   claim map.has_rewritten(old map, old @column, @column)
-  claim @groups == grouping.groups and map.groups(@column) == grouping.group_of_type
+  claim identical(@groups, grouping.groups) and map.groups(@column) == grouping.group_of_type
 
   Grouping { groups, group_of_type } = take grouping
   map.make_room(edit @column, groups.count())

@@ -162,6 +162,7 @@ fn DispatchTable.add_type_at(
   )
 
   spec grouped = self
+  @axes[position].groups.hash_more()
   @axes[position].set_last(edit map, id, group)
   proof choices_stay(grouped, self, overloads)
 }

@@ -43,6 +43,19 @@ pub fn count_of(set: Versions) -> Int {
 
 pub spec fn member_count(set: [u64]) -> Int { set.sum(word => Int(word.count_ones())) }
 
+pub fn hash_of(set: Versions) -> u64 {
+  var hash: u64 = 0
+  for at, word in set {
+    if word == 0 { continue }
+    for part in [u64(at + 1), word] {
+      hash = (hash ^ part) *% 0x9e37_79b9_7f4a_7c15
+      hash ^= hash >> 32
+    }
+  }
+
+  hash
+}
+
 pub inline fn has_all(set: Versions, other: Versions) -> Bool {
   claim if result { is_subset(other, set) }
 

@@ -361,7 +361,7 @@ pub proof fn late_type_joins(
   require before.is_found(found, parent_groups)
   require match found {
     some(group) => if parent_groups.is_empty() or parent_groups.has(group) {
-      after == before
+      identical(after, before)
     } else {
       after.has_new_founder(before, group)
     }

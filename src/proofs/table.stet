@@ -73,7 +73,7 @@ spec fn DispatchTable.has_groups_of(self, other: DispatchTable) -> Bool {
 spec fn DispatchTable.differs_only_at(self, other: DispatchTable, position: Int) -> Bool {
   @axes.size == other.axes.size and every at, axis in @axes {
     at == position
-      or (axis.column == other.axes[at].column and axis.groups == other.axes[at].groups)
+      or (axis.column == other.axes[at].column and identical(axis.groups, other.axes[at].groups))
   }
 }
 

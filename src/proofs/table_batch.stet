@@ -2,7 +2,7 @@
 part of dispatch_table
 
 spec fn Axis.is_blank(self, groups: Groups, map: GroupMap, is_last: Bool) -> Bool {
-  @groups == groups
+  identical(@groups, groups)
     and @capacity == groups.count()
     and @stride == (if is_last { 1 } else { groups.count() })
     and every id in 0..map.type_count { map.group(id, @column) == 0 }

@@ -85,7 +85,7 @@ spec fn is_lengthened(
 ) -> Bool {
   axes.size == before.size and position < axes.size and every at, axis in axes {
     axis.column == before[at].column
-      and axis.groups == before[at].groups
+      and identical(axis.groups, before[at].groups)
       and axis.capacity == (if at == position { capacity } else { before[at].capacity })
       and axis.stride
         == if start <= at < position {
