@@ -11,7 +11,7 @@ pub type Forecast {
   pub readonly count: Size,
   new_labels: Map<Size, Size>,
   // The types that the versions name.
-  tops: Set<TypeId>,
+  tops: ProofOnly<List<TypeId>>,
 }
 
 spec fn Forecast.label(self, group_of: [Int], id: Size) -> Int {
@@ -46,7 +46,7 @@ pub fn Forecast.new(count: Size) -> Forecast {
     }
   }
 
-  Forecast { count, new_labels: Map(), tops: Set() }
+  Forecast { count, new_labels: Map(), tops: proof_only([]) }
 }
 
 // Takes in a version that names `top`, given the moves that it would make by itself.
@@ -55,7 +55,7 @@ pub fn Forecast.add(
   _hierarchy: Hierarchy,
   map: GroupMap,
   column: Column,
-  top: TypeId,
+  top: ProofOnly<TypeId>,
   moves: [(TypeId, Size)],
 ) {
   spec group_of = map.groups(column)
@@ -66,8 +66,6 @@ pub fn Forecast.add(
   claim every other: TypeId {
     @has_top(other) == (other == top or (old self).has_top(other))
   }
-
-  if @tops.has(top) { return }
 
   // A part is the types that have one label, and move to one group.
   var parts = Map<(Size, Size), Size>(), labels = List<Size>()
@@ -98,7 +96,7 @@ pub fn Forecast.add(
   }
 
   @count += parts.size
-  @tops.add(top)
+  @tops = proof_only(@tops + [top])
 }
 
 pub proof fn forecast_is_enough(

@@ -1,7 +1,7 @@
 // Decides whether a batch's versions go into a table one by one, or by a rebuild.
 //
-// The costs here are rough nanoseconds, fitted to the loads in test/batch_costs.stet and bench/. A
-// poor estimate only costs time.
+// The costs here are rough nanoseconds, and only their ratios matter. A poor estimate only costs
+// time, which test/batch_costs.stet checks.
 part of dispatch_table
 
 // Whether adding these one by one would be quicker, and certain to fit. `tracked_count` is how many
@@ -22,18 +22,22 @@ pub fn DispatchTable.prefers_singles(
   claim if result { overloads.cell_count(@arity()) <= max_cells }
 
   // In a close call, a rebuild leaves the smaller table.
-  var budget = 0.65 * @rebuild_cost(hierarchy, signatures.size, tracked_count)
+  budget = 0.65 * @rebuild_cost(hierarchy, signatures.size, tracked_count)
     - F64(signatures.size) * @single_cost(hierarchy, signatures.size / 2, tracked_count)
   if budget < 0.0 { return false }
 
-  var planned = List<List<Split>>()
+  // In each position, it has the split that each named type would make by itself.
+  var planned = List.filled(@arity(), Map<TypeId, Split>()), spent = 0.0, largest = 0.0
   for at, signature in signatures {
-    invariant planned.size == at and @are_planned(hierarchy, map, signatures, planned)
+    invariant @are_planned(hierarchy, map, planned)
+      and every done in 0..at { has_splits(planned, signatures[done]) }
 
-    splits = @splits(hierarchy, map, signature)
-    budget -= @update_cost(splits)
-    if budget < 0.0 { return false }
-    planned.push(splits)
+    cost = @plan_version(hierarchy, map, signature, edit planned)
+    (spent, largest) = (spent + cost, max(largest, cost))
+
+    // Planning takes time too, so it stops once the usual version is plainly too costly.
+    likely_total = (spent - largest) * F64(signatures.size) / F64(max(at, 8))
+    if spent > budget or likely_total > 2.0 * budget { return false }
   }
 
   // No position can have more groups than there are types, which saves counting them.
@@ -43,7 +47,8 @@ pub fn DispatchTable.prefers_singles(
     for position in 0..@arity() {
       invariant are_bounds(counts, overloads.group_counts(@arity()))
 
-      counts[position] = @forecast(hierarchy, map, position, signatures, planned)
+      counts[position] =
+        @forecast(hierarchy, map, position, planned[position], proof_only(overloads))
     }
   }
 
@@ -51,20 +56,56 @@ pub fn DispatchTable.prefers_singles(
   map.type_count > 0 and fits(counts, max_cells)
 }
 
-// Returns at least as many groups as the position would have with these versions.
+// Returns what the version costs for the types and cells that it applies to.
+fn DispatchTable.plan_version(
+  self,
+  hierarchy: Hierarchy,
+  map: GroupMap,
+  signature: [TypeId],
+  edit planned: [Map<TypeId, Split>],
+) -> F64 {
+  proved require @is_right(hierarchy, map) and signature.size == @arity()
+  proved require @are_planned(hierarchy, map, planned)
+
+  claim @are_planned(hierarchy, map, planned) and has_splits(planned, signature)
+  claim keeps_splits(planned, old planned)
+
+  var cost = 0.0, cells = 1.0
+  for position, top in signature {
+    invariant @are_planned(hierarchy, map, planned) and keeps_splits(planned, old planned)
+    invariant every done in 0..position { planned[done].has(signature[done]) }
+
+    if not planned[position].has(top) {
+      split = @split(hierarchy, map, position, top)
+      cost += 50.0 * F64(split.visited_count)
+      planned[position][top] = split
+    }
+
+    // Each accepting group in the first position narrows all of the versions.
+    if position == 1 { cost += cells * (20.0 + F64(@version_count) / 50.0) }
+    cells *= F64(planned[position][top].accepting.size)
+    cost += 8.0 * cells
+  }
+
+  cost
+}
+
+// Returns at least as many groups as the position would have with all of these splits.
 fn DispatchTable.forecast(
   self,
   hierarchy: Hierarchy,
   map: GroupMap,
   position: Size,
-  signatures: [[TypeId]],
-  planned: [List<Split>],
+  splits: Map<TypeId, Split>,
+  overloads: ProofOnly<Overloads>,
 ) -> Size {
-  spec overloads = Overloads { hierarchy, signatures: @all_signatures() + signatures }
-
-  proved require @is_right(hierarchy, map) and position < @arity()
-  proved require planned.size == signatures.size
-    and @are_planned(hierarchy, map, signatures, planned)
+  proved require @is_right(hierarchy, map)
+    and position < @arity()
+    and overloads.hierarchy == hierarchy
+  proved require @axes[position].has_splits(hierarchy, map, splits)
+  proved require every top in overloads.named(position) {
+    @overloads(hierarchy).named(position).has(top) or splits.has(top)
+  }
 
   claim overloads.group_counts(@arity())[position] <= result
 
@@ -72,17 +113,12 @@ fn DispatchTable.forecast(
   spec group_of = map.groups(axis.column)
   proof groups_are_kinds(axis.groups, hierarchy, @overloads(hierarchy).named(position), group_of)
   var forecast = Forecast(axis.groups.count())
-  for at, signature in signatures {
+  for top, split in splits {
     invariant forecast.is_right(hierarchy, group_of)
-    invariant every done in 0..at { forecast.has_top(signatures[done][position]) }
+    invariant every other, _ in splits { _rest.has(other) or forecast.has_top(other) }
 
-    proof moves_tell(planned[at][position], axis.groups, Cut {
-      hierarchy,
-      group_of,
-      top: Int(signature[position]),
-    })
-
-    forecast.add(hierarchy, map, axis.column, signature[position], planned[at][position].moves)
+    proof moves_tell(split, axis.groups, Cut { hierarchy, group_of, top: Int(top) })
+    forecast.add(hierarchy, map, axis.column, proof_only(top), split.moves)
   }
 
   proof forecast_is_enough(
@@ -98,13 +134,15 @@ fn DispatchTable.forecast(
 fn DispatchTable.rebuild_cost(self, hierarchy: Hierarchy, added: Size, tracked_count: Size) -> F64 {
   versions = F64(@version_count + added)
   words = versions / 64.0
-  var cost = 1000.0 + versions * (200.0 + 0.4 * words) + 150.0 * F64(tracked_count), cells = 1.0
+  var cost = 1000.0 + versions * (200.0 + 0.4 * words) + 150.0 * F64(tracked_count)
+  var cells = 1.0, growth = 1.0
   for axis in @axes {
     count = @likely_count(axis, hierarchy, added)
-    cells *= count
+    cells *= F64(axis.groups.count())
+    growth = min(2.0, growth * count / F64(axis.groups.count()))
     cost += 5.0 * F64(hierarchy.types.size) + F64(hierarchy.mixin_count) * (100.0 + 1.5 * words)
     cost += count * (100.0 + 6.0 * words)
-    cost += versions * (100.0 + 0.4 * words) + 8.0 * cells
+    cost += versions * (100.0 + 0.4 * words) + 8.0 * cells * growth
   }
 
   // Each group in the second position narrows the candidates of each in the first.
@@ -120,22 +158,7 @@ fn DispatchTable.single_cost(self, hierarchy: Hierarchy, added: Size, tracked_co
   words = F64(@version_count + added) / 64.0
   var cost = 300.0 + 12.0 * F64(tracked_count)
   for axis in @axes {
-    cost += 400.0 + 2.0 * words + @likely_count(axis, hierarchy, added) * (1.2 + words / 70.0)
-  }
-
-  cost
-}
-
-// What a version costs for the types and cells that it applies to.
-fn DispatchTable.update_cost(self, splits: [Split]) -> F64 {
-  var cost = 0.0, cells = 1.0
-  for split in splits {
-    cells *= F64(split.accepting.size)
-    cost += 50.0 * F64(split.visited_count) + 8.0 * cells
-  }
-
-  if splits is [first, _, ..] {
-    cost += F64(first.accepting.size) * F64(@version_count) / 64.0
+    cost += 400.0 + 8.0 * words + @likely_count(axis, hierarchy, added) * (1.2 + words / 70.0)
   }
 
   cost

@@ -55,7 +55,7 @@ fn DispatchTable.splits(
 
   proved require @is_right(hierarchy, map) and signature.size == @arity()
 
-  claim @are_splits(hierarchy, map, signature, result)
+  claim result.size == @arity()
   claim every position, split in result {
     @axes[position].can_split(overloads, position, map.groups(@axes[position].column), split)
   }

@@ -1,5 +1,5 @@
 // Checks that loading in batches of any size takes at most three times as long as one by one, and
-// gives the same groups and choices.
+// gives the same groups and choices. A large batch still has to be as quick as a rebuild.
 import multidispatch { CellLimit, Code, FunctionId, Runtime, TypeId, Value, Version }
 import random { Rng }
 import ./timing { confirm, confirm_bound, confirm_call, echo, outcome, time_of }
@@ -13,6 +13,7 @@ fn main() {
   }
 
   modules()
+  for arity in 1..=4 { large_batch(u8(arity)) }
   for seed in 0..12 { drawn_function(u32(seed)) }
 }
 
@@ -183,6 +184,18 @@ fn drawn_function(seed: u32) {
       )
     })
   }
+}
+
+// A function's first batch is always a rebuild.
+fn large_batch(arity: u8) {
+  blank = with_types(List.filled_by(10_000, id => List.filled(min(id, 1), root)), arity, 1 << 32)
+  versions =
+    List.filled_by(9999, at => numbered([TypeId(at + 1)] + List.filled(arity - 1, root), at))
+  confirm_bound("a large batch with {arity} arguments", 2, () => {
+    var begun = copy blank, fresh = copy blank
+    begun.add_version(f, List.filled(arity, if arity == 1 { root } else { TypeId(1) }), echo)
+    (time_of(() => begun.add_versions(f, versions)), time_of(() => fresh.add_versions(f, versions)))
+  })
 }
 
 fn with_types(hierarchy: [List<TypeId>], arity: u8, max_cells: CellLimit) -> Runtime {

@@ -1,35 +1,36 @@
 // Why a batch that's taken one by one fits, from its first version to its last.
 part of dispatch_table
 
-// Each of the first signatures has the splits that it would make by itself.
 spec fn DispatchTable.are_planned(
   self,
   hierarchy: Hierarchy,
   map: GroupMap,
-  signatures: [[TypeId]],
-  planned: [List<Split>],
+  planned: [Map<TypeId, Split>],
 ) -> Bool {
-  planned.size <= signatures.size
-    and every at, splits in planned { @are_splits(hierarchy, map, signatures[at], splits) }
+  planned.size == @axes.size
+    and every position, axis in @axes { axis.has_splits(hierarchy, map, planned[position]) }
 }
 
-spec fn DispatchTable.are_splits(
+spec fn Axis.has_splits(
   self,
   hierarchy: Hierarchy,
   map: GroupMap,
-  signature: [TypeId],
-  splits: [Split],
+  splits: Map<TypeId, Split>,
 ) -> Bool {
   opaque
 
-  claim if result { signature.size == @axes.size and splits.size == @axes.size }
+  every top, split in splits {
+    split.is_right(@groups, Cut { hierarchy, group_of: map.groups(@column), top: Int(top) })
+  }
+}
 
-  signature.size == @axes.size and splits.size == @axes.size and every position, axis in @axes {
-    splits[position].is_right(axis.groups, Cut {
-      hierarchy,
-      group_of: map.groups(axis.column),
-      top: Int(signature[position]),
-    })
+spec fn has_splits(planned: [Map<TypeId, Split>], signature: [TypeId]) -> Bool {
+  planned.size == signature.size and every position, top in signature { planned[position].has(top) }
+}
+
+spec fn keeps_splits(planned: [Map<TypeId, Split>], before: [Map<TypeId, Split>]) -> Bool {
+  planned.size == before.size and every position, splits in before {
+    every top: TypeId { planned[position].has(top) or not splits.has(top) }
   }
 }
 
