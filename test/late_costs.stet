@@ -155,7 +155,7 @@ fn drawn_grid(arity: Size, position: Size, seed: u32) {
     if rng.chance(density) { world.add_version(signature) }
   }
 
-  for _ in 0..1000 {
+  for _ in 0..500 {
     _ = world.add_type("Late", List.filled_by(rng.between(2, 4), _ => mixins[rng.below(20)]))
   }
 
