@@ -20,7 +20,8 @@ None.
 - Adding a signature that's still there is refused. To redefine a version, remove it and add it again.
 - A removal names the version's exact signature. A wrong length is refused first, with `WrongArity`. If no version has just those types it's refused with `UndefinedVersion`, even when a more general one accepts them. Nothing else refuses it, so a function may lose its last version.
 - The calls that ran a removed version go to its next version. With none, or a tie, they fail as ordinary calls do. A call that ran another version still runs that one, and no code has to be added again.
-- A removal may take as long as adding all of its function's versions in one batch. Removed code needn't give its memory back.
+- A removal may take as long as adding all of its function's versions in one batch, or three times that if it leaves a tie. It may also take time for each type there is. Removed code needn't give its memory back.
+- A batch that leaves a tie over a next version takes at most three times as long as one that settles it.
 - The rivals are only the unbeaten versions. A general fallback that they beat is left out.
 - Rivals are listed by their signatures, compared from the left, with an older type first.
 - A function has a fixed number of arguments, from 0 to 255. A signature of another length is refused with `WrongArity`, whatever its code is.

@@ -1,5 +1,7 @@
 # Reviews
 
+The three bugs below, and the gap about small batches, have since been fixed. The owner has accepted the other gaps, which README.md describes.
+
 ## 2027-01-08, at bf1cf28
 
 I found no wrong answer, lost definition or undocumented panic. I found two bugs of speed, and both need large programs. Times are from `stet build`, on a shared machine.
