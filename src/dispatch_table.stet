@@ -29,9 +29,9 @@ import ./layout {
 }
 import ./packing { has_rows, row, row_added, rows_apart }
 import ./rules {
-  Overloads, are_alike, are_distinct, are_signatures, are_sorted, beats_is_transitive,
-  is_as_specific, is_call, any_names, specific_is_reflexive, specific_is_transitive,
-  specific_sorts_later, specific_stays, smaller_product, types_bound_groups,
+  Overloads, any_names, are_alike, are_distinct, are_signatures, are_sorted, beats_is_transitive,
+  is_as_specific, is_call, specific_is_reflexive, specific_is_transitive, specific_sorts_later,
+  specific_stays, smaller_product, types_bound_groups,
 }
 import ./version_set {
   SparseSet, VersionSet, Versions, count_of, counted_subset, has_all, has_version, is_increasing,

@@ -22,7 +22,7 @@ import ./packing { has_rows, row, row_added, rows_apart }
 import ./version_set {
   SparseSet, Summary, VersionSet, Versions, are_blocks_of, block_added, block_shift, blocks_united,
   count_of, empty_word_added, has_all, has_version, hash_of, is_increasing, is_member, member_added,
-  member_count, none_counted, same_members,
+  member_count, none_counted, same_members, summary_stays,
 }
 
 pub type Groups {
@@ -547,6 +547,10 @@ fn Groups.make_room(edit self) {
 
     if block_shift(@width() + 1) != block_shift(@width()) {
       @summaries = List.filled_by(@count(), group => Summary.of(wider.chunk(group, @width() + 1)))
+    }
+
+    prove every group, summary in @summaries { summary.is_of(sets[group]) } by {
+      summary_stays((old @summaries)[group], (old self).set(group))
     }
 
     @words = wider

@@ -202,3 +202,8 @@ pub proof fn none_counted(set: [u64]) {
     end_bits(word)
   }
 }
+
+pub proof fn summary_stays(summary: Summary, set: [u64]) {
+  require summary.is_of(set), set.size < 1 << 56
+  claim if block_shift(set.size + 1) == block_shift(set.size) { summary.is_of(set + [0]) }
+}
