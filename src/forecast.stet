@@ -81,7 +81,6 @@ pub fn Forecast.add(
   }
 
   for at, (id, _) in moves {
-    invariant @count == old @count and identical(@tops, old @tops)
     invariant every other: Size {
       if has_move(moves[..at], other) {
         any done in 0..at {
@@ -117,6 +116,5 @@ pub proof fn forecast_is_enough(
   claim kind_count(hierarchy, named, group_of.size) <= forecast.count
 
   labels = range_list(0, group_of.size).map(id => forecast.label(group_of, id))
-  prove every id in 0..group_of.size { labels[id] == forecast.label(group_of, id) }
   labels_bound_kinds(hierarchy, named, labels, forecast.count, labels.size)
 }

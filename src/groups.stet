@@ -148,7 +148,6 @@ pub fn Groups.may_accept(self, versions: SparseSet) -> List<Size> {
   var found = List<Size>()
   for group in 0..@count() {
     invariant is_increasing(found) and every earlier in found { earlier < group }
-    invariant every done in 0..group { found.has(done) or not versions.meets(@set(done)) }
 
     if versions.shares_any(@candidates(group)) { found.push(group) }
   }
@@ -172,7 +171,6 @@ pub fn group_types(hierarchy: Hierarchy, named: [TypeId]) -> Grouping {
   var founder_counts = Map<VersionSet, u32>()
   var group_of_type = List<u32>(), next = 0, bare: u32? = none
   for id: TypeId, info in hierarchy.types {
-    invariant is_counted(hierarchy, named, founder_counts, group_of_type)
     invariant bare is not some(group) or is_bare(sets_in(founder_counts), group)
     invariant group_of_type.size == Int(id) and 0 <= next <= versions.size
     invariant every at, version in versions { (at < next) == (Int(named[version]) < Int(id)) }
@@ -288,9 +286,6 @@ inline fn place(
   group = founder_counts.position_or_insert(candidates, 0)
   prove sets_in(founder_counts)[group] == set
   prove is_counted(hierarchy, named, old founder_counts, group_of_type)
-  prove sets_in(founder_counts) == if group < sets.size { sets } else { sets + [set] }
-  prove counts_in(founder_counts) == if group < sets.size { counts } else { counts + [0] }
-  prove group < sets.size or every other in sets { other != set }
 
   spec (new_sets, new_counts) = (sets_in(founder_counts), counts_in(founder_counts))
   if parents.all(parent => group_of_type[Int(parent)] != group) {

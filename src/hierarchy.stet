@@ -77,7 +77,6 @@ pub fn Hierarchy.add(edit self, name: Str, parents: [TypeId]) -> TypeId {
     @children[Int(parent)].push(id)
   }
 
-  proof root_count_stays(old @types, @types, old @types.size)
   proof roots_stay(old @types, @types)
   proof children_stay(old @types, old @children, @types, @children, id)
   id

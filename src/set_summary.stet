@@ -27,7 +27,6 @@ pub fn Summary.of(set: Versions) -> Summary {
   var blocks: u32 = 0, start = 0
   shift = block_shift(set.size)
   while start < set.size {
-    invariant 0 <= start <= set.size
     invariant every done in 0..start { set[done] == 0 or has_bit(blocks, done >> shift) }
 
     block = start >> shift
@@ -45,11 +44,7 @@ inline fn has_any(words: [u64]) -> Bool {
   claim result or every word in words { word == 0 }
 
   var all: u64 = 0
-  for at, word in words {
-    invariant all != 0 or every done in 0..at { words[done] == 0 }
-
-    all |= word
-  }
+  for word in words { all |= word }
 
   all != 0
 }
@@ -101,7 +96,6 @@ pub fn SparseSet.shares_any_in(self, other: Versions, blocks: u32) -> Bool {
 
   var next = seek(@words, 0, blocks, other)
   while next < @words.size {
-    invariant next <= @words.size
     invariant every done in 0..next { @words[done].bits & word_at(other, @words[done].at) == 0 }
 
     if (@words[next].bits & other[@words[next].at]) != 0 { return true }
@@ -121,14 +115,11 @@ pub fn SparseSet.set_to_shared_in(edit self, a: SparseSet, b: Versions, blocks: 
   var next = seek(a.words, 0, blocks, b)
   proof words_skipped(@words, a.words, 0, next, b)
   while next < a.words.size {
-    invariant next <= a.words.size and are_shared(@words, a.words, next, b)
-
     spec (before, at) = (@words, next)
     word = a.words[next]
     bits = word.bits & b[word.at]
     if bits != 0 { @words.push(Word { at: word.at, bits }) }
     proof word_shared(before, @words, a.words, at, b)
     next = seek(a.words, next + 1, blocks, b)
-    proof words_skipped(@words, a.words, at + 1, next, b)
   }
 }

@@ -52,8 +52,6 @@ fn merge_region(axes: [Axis], position: Size, gained: SparseSet) -> List<List<Si
 
   var region = List<List<Size>>()
   for at, axis in axes {
-    invariant region.size == at and is_merge_region(axes, position, gained, region)
-
     region.push(
       if at == position {
         [Size(axis.groups.count() - 1)].list()
@@ -185,6 +183,7 @@ fn DispatchTable.merge_row(
   distance = (merged.groups.count() - 1 - merge.source) * merged.stride
   lowest = if position == merge.position { count - 1 } else { 0 }
   for done, group in merge.region[position] {
+    // The row's cells are right up to the last group that was visited, and no others have changed.
     invariant @has_only_new_cells(old self)
       and @has_merged(
         old self,

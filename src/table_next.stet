@@ -112,14 +112,6 @@ fn DispatchTable.likeliest(self, hierarchy: Hierarchy, map: GroupMap, versions: 
       if beats_each(overloads, versions[done], versions) { overloads.beats(best, versions[done]) }
     }
 
-    prove every done in 0..at {
-      if overloads.beats(versions[at], best) and overloads.beats(best, versions[done]) {
-        overloads.beats(versions[at], versions[done])
-      }
-    } by {
-      beats_is_transitive(overloads, versions[at], best, versions[done])
-    }
-
     if @beats(hierarchy, map, versions[at], best) { best = versions[at] }
   }
 

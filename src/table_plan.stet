@@ -73,7 +73,6 @@ fn DispatchTable.plan_version(
   var cost = 0.0, cells = 1.0
   for position, top in signature {
     invariant @are_planned(hierarchy, map, planned) and keeps_splits(planned, old planned)
-    invariant every done in 0..position { planned[done].has(signature[done]) }
 
     if not planned[position].has(top) {
       split = @split(hierarchy, map, position, top)

@@ -17,11 +17,7 @@ pub inline fn DispatchTable.only_needs(
   claim if result { @follows(map, parents, lead) }
 
   root = hierarchy.types[lead].root
-  for at, parent in parents {
-    invariant every done in 0..at {
-      parents[done] == lead or adds_nothing(@axes, map, root, parents[done])
-    }
-
+  for parent in parents {
     if parent == lead { continue }
     for position, axis in @axes {
       invariant adds_nothing(@axes[..position], map, root, parent)

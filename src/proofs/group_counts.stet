@@ -123,7 +123,6 @@ pub proof fn split_counts_kinds(
   founders_are_counted(groups, hierarchy, named, cut.group_of)
   prove every group in 0..count { after.has(group) } by {
     founders_regrouped(split, groups, cut, group, after.size)
-    unfold cut.has_founders(groups, split.sources, split.founders)
   }
 
   prove every a in 0..after.size {

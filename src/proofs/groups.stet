@@ -305,7 +305,6 @@ pub proof fn grouping_stays(
   require groups.are_right(before, named, group_of), before.types.is_prefix_of(after.types)
   claim groups.are_right(after, named, group_of)
 
-  root_count_stays(before.types, after.types, group_of.size)
   prove have_candidates(after, named, groups.sets(), group_of) by {
     prove every id in 0..group_of.size {
       every top in named {

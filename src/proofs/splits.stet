@@ -174,7 +174,6 @@ pub proof fn like_is_right(split: Split, groups: Groups, cut: Cut, named: [TypeI
   claim split.is_right(groups, cut)
 
   candidates_are_right(groups, cut.hierarchy, named, cut.group_of)
-  prove every group in split.accepting { split.accepting.has(group) }
 }
 
 spec fn Cut.is_tallied(self, touched: Map<Size, Founders>, end: Int) -> Bool {
@@ -345,7 +344,6 @@ proof fn partial_groups_split(
       and taken.before < groups.founders(split.root_count)[source]
   } by {
     source_is_partial(split, groups, touched, at)
-    founders_tell(cut, source, end)
   }
 
   prove every id, group in after {

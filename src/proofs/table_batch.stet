@@ -34,7 +34,6 @@ proof fn blank_is_right(
 
   overloads = choices.overloads(hierarchy)
   one_group(groups, hierarchy, group_of)
-  prove every position in 0..axes.size { layout_of(axes).span(position) == groups.count() }
 
   prove choices.is_laid_out()
 

@@ -267,14 +267,10 @@ proof fn group_is_unmerged(
 
   other = inner.with_item_at(merge.position, merge.source)
   offset_moved(layout_of(axes), corner, position, group, corner.size)
-  offset_moved(layout_of(axes), inner, merge.position, merge.source, corner.size)
   agreement_extends(corner, position, group)
   prove is_cell(axes, inner) and is_cell(axes, other) and agree(inner, corner, position)
   prove now.is_unmerged(first, merge, corner, position, group)
   prove now.choice(inner) == first.choice(inner) and now.choice(other) == first.choice(other)
-  prove every version: Size {
-    passes(axes, inner, position, version) == passes(axes, corner, position, version)
-  }
 }
 
 proof fn agreement_extends(corner: [Int], position: Size, group: Int) {
@@ -308,11 +304,6 @@ proof fn corner_reached(
   }
 
   claim narrowed.are_for(axes, merge, inner, position + 1)
-
-  prove every version: Size {
-    passes(axes, inner, position + 1, version)
-      == (passes(axes, corner, position, version) and axes[position].groups.has(group, version))
-  }
 }
 
 proof fn part_merged(
@@ -339,8 +330,6 @@ proof fn part_merged(
   )
 
   claim after.has_merged(entered, overloads, merge, corner, position, group + 1)
-
-  agreement_extends(corner, position, group)
 }
 
 proof fn cell_merged(
@@ -367,13 +356,6 @@ proof fn cell_merged(
   }
 
   claim after.has_merged(entered, overloads, merge, corner, position, group + 1)
-
-  prove every cell: List<Int> {
-    if is_cell(axes, cell) {
-      (is_in_slab(axes, merge, cell) and agree(cell, corner, position) and cell[position] == group)
-        == (cell == inner)
-    }
-  }
 }
 
 proof fn nothing_gained(
@@ -442,7 +424,6 @@ proof fn groups_skipped(
   }
 
   unfold merge.has_region(axes)
-  prove end_of(listed, done) <= end
   prove every cell: List<Int> {
     if is_in_slab(axes, merge, cell)
         and agree(cell, corner, position)
@@ -450,9 +431,6 @@ proof fn groups_skipped(
       is_best(axes, overloads, cell, no_version, now.choice(cell))
     }
   } by {
-    prove position != merge.position and not listed.has(cell[position])
-    prove now.choice(cell) == first.choice(cell)
-    prove not any_applies(axes, cell, merge.gained)
     merged_choice(first, now, overloads, merge, cell)
   }
 }
@@ -486,7 +464,6 @@ proof fn all_merged(
     }
   } by {
     if not is_in_slab(axes, merge, cell) {
-      prove is_cell(first.axes, cell)
       choice_is_best(first, overloads, no_version, cell)
       same_sets(first.axes, axes, cell)
     }
@@ -551,7 +528,6 @@ proof fn merged_choice(
 
   groups = first.axes[merge.position].groups
   last = groups.count() - 1
-  prove is_cell(first.axes, cell) and is_cell(first.axes, source)
   choice_is_best(first, overloads, no_version, cell)
   choice_is_best(first, overloads, no_version, source)
   prove every version: Size {
@@ -569,10 +545,6 @@ proof fn merged_choice(
       groups.has(last, version) or groups.has(merge.source, version)
     }
   }
-
-  unfold merge.is_of(groups)
-  unfold is_closed(groups, overloads, last)
-  unfold is_closed(groups, overloads, merge.source)
 }
 
 proof fn choice_is_merged(
@@ -606,7 +578,4 @@ proof fn choice_is_merged(
         == (passes(axes, cell, position, version) and is_member(candidates, version))
     }
   }
-
-  prove contenders.gained.meets(candidates) == any_applies(axes, cell, merge.gained)
-  prove contenders.own.meets(candidates) == any_applies(axes, cell, merge.own)
 }

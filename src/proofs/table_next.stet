@@ -28,17 +28,6 @@ pub proof fn next_follows_rules(overloads: Overloads, types: [TypeId], next: Nex
   require are_distinct(overloads.signatures),
     next.is_among(overloads, types, overloads.signatures.size)
   claim next.is_after(overloads, types)
-
-  prove every version, signature in overloads.signatures {
-    if overloads.is_choice(version, types, is_next: true) {
-      next is :version(own) and own == version
-    }
-  } by {
-    prove is_nearest(overloads, types, overloads.signatures.size, version)
-    if next is :version(own) {
-      specific_sorts_later(overloads.hierarchy, signature, overloads.signatures[own])
-    }
-  }
 }
 
 // Going through the parents
@@ -127,20 +116,6 @@ proof fn parent_gathered(
   }
 
   claim after.is_gathered(overloads, types, position, at + 1)
-
-  prove is_as_specific(hierarchy, types, widened)
-  prove not is_as_specific(hierarchy, widened, types)
-  prove every other, signature in overloads.signatures {
-    if overloads.applies(other, widened) { overloads.is_eligible(other, types, is_next: true) }
-  } by {
-    specific_is_transitive(hierarchy, types, widened, signature)
-  }
-
-  prove every other in 0..overloads.signatures.size {
-    if overloads.applies(other, widened) or before.covers(overloads, types, other) {
-      after.covers(overloads, types, other)
-    }
-  }
 }
 
 proof fn position_gathered(overloads: Overloads, above: Above, types: [TypeId], position: Size) {
@@ -196,39 +171,6 @@ proof fn only_best_can_be_next(overloads: Overloads, types: [TypeId], above: Abo
   prove every other in 0..count {
     if overloads.is_eligible(other, types, is_next: true) { above.covers(overloads, types, other) }
   }
-
-  if best is some(own) {
-    prove every other in 0..count {
-      every version in above.choices {
-        if overloads.beats(own, version) and overloads.beats(version, other) {
-          overloads.beats(own, other)
-        }
-      }
-    } by {
-      beats_is_transitive(overloads, own, version, other)
-    }
-  }
-
-  prove every next in 0..count {
-    every version in above.choices {
-      if is_nearest(overloads, types, count, next) and overloads.beats(version, next) {
-        beats_each(overloads, version, above.choices)
-      }
-    }
-  } by {
-    prove every other in above.choices { overloads.beats(version, other) } by {
-      beats_is_transitive(overloads, version, next, other)
-    }
-  }
-
-  prove every next in 0..count {
-    if is_nearest(overloads, types, count, next) {
-      best is some(own) and overloads.beats(own, next)
-    }
-  } by {
-    prove overloads.is_choice(next, types, is_next: true)
-    prove above.covers(overloads, types, next)
-  }
 }
 
 // Later definitions
@@ -274,7 +216,6 @@ pub proof fn newest_joins(overloads: Overloads, version: Size, next: Next) {
         }
     } by {
       beats_is_transitive(overloads, newest, best, other)
-      beats_is_transitive(overloads, best, other, newest)
     }
   }
 }
@@ -296,11 +237,6 @@ pub proof fn next_stays(overloads: Overloads, later: Overloads, version: Size, n
     }
   } by {
     specific_stays(overloads.hierarchy, later.hierarchy, a, b)
-  }
-
-  prove every other in 0..count {
-    later.is_eligible(other, types, is_next: true)
-      == overloads.is_eligible(other, types, is_next: true)
   }
 
   prove every other in 0..count {

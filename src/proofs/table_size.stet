@@ -134,7 +134,6 @@ pub proof fn follower_adds_no_cells(
     groups_follow_rules(choices, hierarchy, map)
   }
 
-  types_have_groups(choices, hierarchy, map, parents)
   prove every position, axis in choices.axes {
     choices.overloads(grown).group_counts(arity)[position] == axis.groups.count()
   } by {

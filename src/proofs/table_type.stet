@@ -321,7 +321,6 @@ proof fn axis_follows(
 
   all = map.groups(axis.column)
   parent_groups = groups_at(all, parents)
-  older_types_have_groups(axis, overloads, position, map, arity)
   late_type_joins(
     axis.groups,
     axis.groups,
@@ -347,11 +346,7 @@ proof fn types_need_cells(choices: DispatchTable, overloads: Overloads, map: Gro
     axis.is_right(overloads, at, map) or axis.lacks_last(overloads, at, map)
   }
 
-  claim if map.type_count > 1 { choices.has_cells() } by {
-    prove every at, axis in choices.axes { axis.groups.count() > 0 } by {
-      group_of_known(axis, overloads, at, map, 0)
-    }
-  }
+  claim if map.type_count > 1 { choices.has_cells() }
 }
 
 proof fn older_types_have_groups(
