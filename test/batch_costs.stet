@@ -2,7 +2,7 @@
 // gives the same groups and choices. A large batch still has to be as quick as a rebuild.
 import multidispatch { CellLimit, Code, FunctionId, Runtime, TypeId, Value, Version }
 import random { Rng }
-import ./timing { confirm, confirm_bound, confirm_call, echo, outcome, time_of }
+import ./helpers { confirm, confirm_bound, confirm_call, echo, outcome, time_of }
 
 const f = FunctionId(0)
 const root = TypeId(0)

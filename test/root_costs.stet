@@ -2,7 +2,7 @@
 // would under a root.
 import multidispatch { FunctionId, Runtime, TypeId }
 import random
-import ./timing { confirm, confirm_bound, confirm_call, echo, time_of }
+import ./helpers { confirm, confirm_bound, confirm_call, echo, time_of }
 
 fn main() {
   confirm_bound("records", 3, () => (records(has_root: false), records(has_root: true)))

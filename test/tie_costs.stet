@@ -1,7 +1,7 @@
 // Checks that a tie over the next version doesn't slow the removal or the batch that leaves it.
 import multidispatch { Code, Runtime, TypeId, Version }
 import random
-import ./timing { confirm_bound, confirm_call, echo, time_of }
+import ./helpers { confirm_bound, confirm_call, echo, time_of }
 
 const pass_on: Code = [:call_next(0, 0, 1), :return_value(0)]
 

@@ -2,7 +2,7 @@
 // before them, and give the same groups and choices.
 import multidispatch { Dispatcher, FunctionId, TypeId, Version }
 import random { Rng }
-import ./timing { confirm, confirm_bound, time_of }
+import ./helpers { confirm, confirm_bound, time_of }
 
 const f = FunctionId(0)
 
