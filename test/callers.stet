@@ -1,6 +1,7 @@
 // A program proves the package's claims again for its own bodies and closures. This one has awkward
 // ones, so that `stet prove` notices a claim that would stop someone's release.
 import multidispatch { Dispatcher, Runtime, TypeId, Value, Version }
+import ./helpers { confirm }
 
 data Recipe { weight: F64, parts: Map<Text, Int> }
 unique type Ticket { number: Int }
@@ -11,10 +12,6 @@ fn main() {
   awkward_bodies()
   awkward_closures()
   awkward_hosts()
-}
-
-fn confirm(holds: Bool, what: Str) {
-  if not holds { panic("wrong answer for {what}") }
 }
 
 fn double(number: Int) -> Int { 2 * number }

@@ -1,4 +1,4 @@
-// What the scripts that compare two times share.
+// What the scripts share: taking times, comparing them, and confirming answers.
 import multidispatch { Code, FunctionId, Runtime, TypeId, Value }
 
 pub const echo: Code = [:return_value(0)]
@@ -9,8 +9,21 @@ pub fn time_of<E>(action: fn() fails E) -> Duration fails E {
   Clock.monotonic() - start
 }
 
+// Runs `times` this often, and returns the fastest time of each job that it does. A busy machine
+// slows some of the runs, and not the fastest.
+pub fn fastest_times<E>(run_count: Int, times: fn() -> List<Duration> fails E) -> List<Duration>
+    fails E {
+  var fastest = times()
+  for _ in 1..run_count {
+    for job, time in times() { fastest[job] = min(fastest[job], time) }
+  }
+
+  fastest
+}
+
 // `times` does the same job in two ways, and the first may take `factor` times as long as the
-// second. A busy machine slows some of the runs, and not the fastest.
+// second. It's for jobs that are too long to repeat often, so it stops once their fastest runs
+// pass.
 pub fn confirm_bound<E>(what: Str, factor: Int, times: fn() -> (Duration, Duration) fails E)
     fails E {
   var time = 1h, yardstick = 1h
@@ -21,6 +34,10 @@ pub fn confirm_bound<E>(what: Str, factor: Int, times: fn() -> (Duration, Durati
     if time <= yardstick * factor { break }
   }
 
+  confirm_within(what, factor, time, yardstick)
+}
+
+pub fn confirm_within(what: Str, factor: Int, time: Duration, yardstick: Duration) {
   Log.line("{what}: {time}, against {yardstick}")
   if time > yardstick * factor { panic("{what} took over {factor} times as long") }
 }

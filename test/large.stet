@@ -1,5 +1,6 @@
 // Tries the shapes that generated tests are too small for: deep, wide and long.
 import multidispatch { Code, Dispatcher, Runtime, TypeId, Value, Version }
+import ./helpers { confirm }
 
 fn main() {
   deep_hierarchy()
@@ -10,10 +11,6 @@ fn main() {
   long_code()
   deep_recursion()
   long_chain()
-}
-
-fn confirm(holds: Bool, what: Str) {
-  if not holds { panic("wrong answer for {what}") }
 }
 
 // Each type is under the two before it, so there are exponentially many paths to the root.

@@ -2,6 +2,7 @@
 // parents are, and whether or not the newest version applies to them all.
 import multidispatch { Dispatcher, Version }
 import random
+import ./helpers { time_of }
 
 const version_count = 30_000
 
@@ -34,10 +35,4 @@ fn try_late_types(is_fallback_newest: Bool) {
       }
     }
   }
-}
-
-fn time_of<E>(action: fn() fails E) -> Duration fails E {
-  start = Clock.monotonic()
-  action()
-  Clock.monotonic() - start
 }

@@ -1,6 +1,7 @@
 // Checks that call_next, call_as and jump_if_no_next each cost a few ordinary calls at most. The
 // function has many versions, the hierarchy is deep, and more is defined after the code is added.
 import multidispatch { Code, FunctionId, Instruction, Runtime, TypeId, Value, Version }
+import ./helpers { confirm, confirm_within, echo, fastest_times, time_of }
 
 const pass_count = 20_000
 const function = FunctionId(0)
@@ -20,18 +21,8 @@ fn main() {
     ]
 
     loops = instructions.map(instruction => Loop(instruction, arity))
-
-    // A busy machine slows some of the runs, and not the fastest.
-    var times = List.filled(loops.size, 1h)
-    for _ in 0..100 {
-      for at, looping in loops { times[at] = min(times[at], looping.time()) }
-    }
-
-    for at, time in times {
-      if time > times[0] * 6 {
-        panic("{instructions[at]} took {time}, and a call {times[0]}")
-      }
-    }
+    times = fastest_times(100, () => loops.map(looping => looping.time()))
+    for at, time in times { confirm_within("{instructions[at]}", 6, time, times[0]) }
   }
 }
 
@@ -44,14 +35,13 @@ fn Loop.new(instruction: Instruction, arity: u8) -> Loop {
   _ = runtime.add_function("f", arity)
   runtime.add_version(function, List.filled(arity, own), repeating(instruction))
 
-  idle: Code = [:return_value(0)]
   others = List.filled_by(10_000, _ => {
     signature = [runtime.add_type("Other", [root])] + List.filled(arity - 1, root)
-    Version<Code> { signature, body: idle }
+    Version<Code> { signature, body: echo }
   })
 
   runtime.add_versions(function, others)
-  runtime.add_version(function, List.filled(arity, root), idle)
+  runtime.add_version(function, List.filled(arity, root), echo)
   late = runtime.add_type("Late", line.last_items(2))
   Loop { runtime, arguments: List.filled(arity, Value { type_id: late, payload: 0 }) }
 }
@@ -71,7 +61,5 @@ fn repeating(instruction: Instruction) -> Code {
 }
 
 fn Loop.time(self) -> Duration {
-  start = Clock.monotonic()
-  if @runtime.call(function, @arguments).payload != pass_count { panic("the loop didn't run") }
-  Clock.monotonic() - start
+  time_of(() => confirm(@runtime.call(function, @arguments).payload == pass_count, "the loop"))
 }

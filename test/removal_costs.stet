@@ -1,11 +1,14 @@
 // Checks that a removal costs about as much as adding its function's versions in one batch, whether
 // or not they ask for their next version, and however much other functions have.
 import multidispatch { Code, Runtime, Version }
+import ./helpers { confirm_within, echo, fastest_times, time_of }
+
+const idle: Code = [:jump(0)]
 
 fn main() {
-  try_removals(10_000, [:return_value(0)])
+  try_removals(10_000, echo)
   try_removals(10_000, [:jump_if_no_next(2), :call_next(0, 0, 1), :return_value(0)])
-  try_removals(10, [:return_value(0)])
+  try_removals(10, echo)
 }
 
 fn try_removals(version_count: Int, body: Code) {
@@ -17,21 +20,12 @@ fn try_removals(version_count: Int, body: Code) {
     runtime.add_version(runtime.add_function("other", 0), [], idle)
   }
 
-  // A busy machine slows some of the runs, and not the fastest.
-  var batch = 1h, removal = 1h
-  for _ in 0..10 {
+  times = fastest_times(10, () => {
     function = runtime.add_function("f", 1)
-    batch = min(batch, time_of(() => runtime.add_versions(function, versions)))
-    removal = min(removal, time_of(() => runtime.remove_version(function, [root])))
-  }
+    batch = time_of(() => runtime.add_versions(function, versions))
+    removal = time_of(() => runtime.remove_version(function, [root]))
+    [removal, batch]
+  })
 
-  if removal > batch * 2 { panic("a removal took {removal}, and a batch {batch}") }
-}
-
-const idle: Code = [:jump(0)]
-
-fn time_of<E>(action: fn() fails E) -> Duration fails E {
-  start = Clock.monotonic()
-  action()
-  Clock.monotonic() - start
+  confirm_within("a removal among {version_count} versions", 2, times[0], times[1])
 }
