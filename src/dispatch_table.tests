@@ -4,6 +4,10 @@ import ./model { Model, ids, random_model }
 type Built { choices: DispatchTable, map: GroupMap }
 
 fn build(world: Model, arity: u8, signatures: [List<TypeId>]) -> Built {
+  require signatures.all(signature => signature.size == arity)
+  require signatures.all(signature => signature.all(id => Int(id) < world.parents.size))
+  require signatures.is_sorted() and Set.of(signatures).size == signatures.size
+
   var map = GroupMap()
   for _ in world.parents { map.add_type(none) }
   var choices = DispatchTable(world.hierarchy(), edit map, arity)

@@ -1,5 +1,5 @@
 import random
-import ./model { Model, ids, random_model }
+import ./model { Model, random_model }
 
 fn outcome(shapes: Dispatcher<Text>, function: FunctionId, types: [TypeId]) -> Text {
   shapes.select(function, types) catch e { return "{e}" }
@@ -95,51 +95,47 @@ fn echo_versions(signatures: [List<TypeId>]) -> List<Version<List<TypeId>>> {
   signatures.map(signature => Version { signature, body: copy signature })
 }
 
+// Tries `select` and `select_next` on every call.
 fn expect_as_model(echo: Echo, function: FunctionId, world: Model, signatures: [List<TypeId>]) {
   for call in world.every_call(echo.arity(function)) {
-    expected = world.choice(signatures, call)
-    body = echo.select(function, call) catch e {
-      unbeaten = world.unbeaten(signatures, call)
-      expect expected is none
-      expect match e {
-        NoVersion(missing) => missing.call.types == call and unbeaten.is_empty()
-        Ambiguous(tie) =>
-          unbeaten.size >= 2 and tie.rivals.map(rival => copy rival.types) == unbeaten
-        WrongArity(_) => false
-      }
+    expect_choice(echo, function, world, signatures, call, is_next: false)
 
-      continue
-    }
-
-    expect expected == body
+    // The next version is the usual choice among the others.
+    others = signatures.filter(signature => signature != call)
+    expect_choice(echo, function, world, others, call, is_next: true)
   }
 }
 
-// The next version is the usual choice among the others.
-fn expect_next_as_model(
+fn expect_choice(
   echo: Echo,
   function: FunctionId,
   world: Model,
-  signatures: [List<TypeId>],
+  eligible: [List<TypeId>],
+  call: [TypeId],
+  is_next: Bool,
 ) {
-  for call in world.every_call(echo.arity(function)) {
-    others = signatures.filter(signature => signature != call)
-    body = echo.select_next(function, call) catch e {
-      unbeaten = world.unbeaten(others, call)
-      expect match e {
-        NoVersion(missing) => missing.is_next and missing.call.types == call and unbeaten.is_empty()
-        Ambiguous(tie) => tie.is_next
-          and tie.call.types == call
-          and unbeaten.size >= 2
-          and tie.rivals.map(rival => copy rival.types) == unbeaten
-        WrongArity(_) => false
-      }
-
-      continue
+  expected = world.choice(eligible, call)
+  body = (if is_next {
+    echo.select_next(function, call)
+  } else {
+    echo.select(function, call)
+  }) catch e {
+    unbeaten = world.unbeaten(eligible, call)
+    expect expected is none
+    expect match e {
+      NoVersion(missing) =>
+        missing.is_next == is_next and missing.call.types == call and unbeaten.is_empty()
+      Ambiguous(tie) => tie.is_next == is_next
+        and tie.call.types == call
+        and unbeaten.size >= 2
+        and tie.rivals.map(rival => copy rival.types) == unbeaten
+      WrongArity(_) => false
     }
 
-    expect world.choice(others, call) == body
+    return
   }
+
+  expect expected == body
 }
 
 test "types and versions may be added in any mix" (seed: u32) {
@@ -164,10 +160,7 @@ test "types and versions may be added in any mix" (seed: u32) {
       }
     }
 
-    for arity, function in functions {
-      expect_as_model(echo, function, world, defined[arity])
-      expect_next_as_model(echo, function, world, defined[arity])
-    }
+    for arity, function in functions { expect_as_model(echo, function, world, defined[arity]) }
   }
 }
 
@@ -202,7 +195,6 @@ test "versions may be removed in any order, among new types and versions" (seed:
     for arity, function in functions {
       expect echo.group_counts(function) == world.group_counts(defined[arity], arity)
       expect_as_model(echo, function, world, defined[arity])
-      expect_next_as_model(echo, function, world, defined[arity])
     }
   }
 }

@@ -3,25 +3,19 @@ import ./bytecode { Value }
 import ./dispatcher { FunctionId }
 import ./hierarchy { TypeId }
 import ./runtime { Runtime }
+import ./samples { routine }
 
-// Checks code as a version of function 0, which takes one argument of type 0.
-fn checked(code: [Instruction]) -> Routine {
-  var known = Dispatcher<Int>.new()
-  number = known.add_type("Number")
-  function = known.add_function("f", 1)
-  verify(known, function, known.describe(function, [number]), code)
-}
-
+// The code's function takes one argument.
 fn flaw_in(code: [Instruction]) -> (Int, Flaw)? {
-  _ = checked(code) catch BadCode(bad) { return (bad.at, bad.flaw) }
+  _ = routine(code, arity: 1) catch BadCode(bad) { return (bad.at, bad.flaw) }
   none
 }
 
 const done: Instruction = :return_value(0)
 
 test "a routine has room for its arguments and all that it writes" {
-  expect checked([done]).register_count == 1
-  expect checked([:move(255, 0), :return_value(255)]).register_count == 256
+  expect routine([done], arity: 1).register_count == 1
+  expect routine([:move(255, 0), :return_value(255)], arity: 1).register_count == 256
 }
 
 test "control can't leave the code" {
@@ -62,11 +56,11 @@ test "a call's arguments can't run past the last register" {
   expect flaw_in([:move(255, 0), :call_host(0, 0, 255, 2), done]) == (1, :unset_register)
 }
 
-expect checked([:jump(2), done, done]).is_reached == [true, false, true]
+expect routine([:jump(2), done, done], arity: 1).is_reached == [true, false, true]
 
 test "the message says where the flaw is" {
   var message = ""
-  _ = checked([:jump(7)]) catch e { message = "{e}" }
+  _ = routine([:jump(7)], arity: 1) catch e { message = "{e}" }
   expect message == "f(Number), instruction 0: the jump leaves the code"
 }
 
