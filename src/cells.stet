@@ -1,8 +1,6 @@
 // A table's cells. Each holds a version's number or none, in as few bytes as the versions allow.
 part proofs/cells
 
-import ./packing { rows_apart }
-
 // Every read takes four bytes, whatever the width, so the last cell needs some after it.
 const padding = 3
 

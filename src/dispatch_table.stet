@@ -17,21 +17,18 @@ import ./forecast { Forecast, forecast_is_enough }
 import ./group_map { Column, GroupMap }
 import ./groups {
   Cut, Grouping, Groups, Split, are_candidates, are_groups_of, are_moves, candidates_are_right,
-  differ, founders_are_counted, group_types, grouping_stays, groups_are_kinds, has_move,
-  late_type_counts_kinds, late_type_joins, like_is_right, moves_tell, only_versions,
-  split_counts_kinds, split_is_right,
+  group_types, grouping_stays, groups_are_kinds, late_type_counts_kinds, late_type_joins,
+  like_is_right, moves_tell, only_versions, split_counts_kinds, split_is_right,
 }
-import ./hierarchy { Hierarchy, TypeId, under_is_transitive, under_its_root }
+import ./hierarchy { Hierarchy, TypeId, under_is_transitive }
 import ./layout {
-  Layout, blocks_fill, index_is_unique, index_parts, lone_offset, offset_by_block, offset_moved,
-  path_extended, product_by_first, product_of, rest_is_in_span, run_has_path, same_block,
-  same_offsets, stride_is_span, tight_is_dense,
+  Layout, blocks_fill, index_is_unique, index_parts, lone_offset, offset_moved, product_of,
+  rest_is_in_span, run_has_path, same_block, same_offsets, stride_is_span, tight_is_dense,
 }
-import ./packing { has_rows, row, row_added, rows_apart }
+import ./packing { has_rows, row, rows_apart }
 import ./rules {
   Overloads, any_names, are_alike, are_distinct, are_signatures, are_sorted, beats_is_transitive,
-  is_as_specific, is_call, specific_is_reflexive, specific_is_transitive, specific_sorts_later,
-  specific_stays, smaller_product, types_bound_groups,
+  is_as_specific, is_call, specific_stays, smaller_product, types_bound_groups,
 }
 import ./version_set {
   SparseSet, VersionSet, Versions, count_of, counted_subset, has_all, has_version, is_increasing,

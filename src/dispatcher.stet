@@ -10,15 +10,15 @@ import ./signature_order {
   sorted_order,
 }
 import ./rules {
-  Overloads, are_alike, are_distinct, are_signatures, are_sorted, choices_move_on, is_as_specific,
-  is_call, fewer_versions_fit, any_names, no_versions_need_one_cell, same_answers,
-  same_group_counts, same_rivals, specific_is_transitive, specific_sorts_later,
+  Overloads, are_alike, are_distinct, are_signatures, choices_move_on, is_as_specific,
+  fewer_versions_fit, any_names, no_versions_need_one_cell, same_answers, same_group_counts,
+  same_rivals, specific_is_transitive,
 }
 import ./dispatch_table {
   CellLimit, DispatchTable, Next, Placement, answer_is_right, call_is_accepted,
   follower_adds_no_cells, groups_follow_rules, most_cells, most_specific_are_rivals, newest_parents,
-  next_follows_rules, other_is_avoided, other_is_spared, placement_is_kept, right_is_kept,
-  root_follows_unnamed, type_follows, type_is_awaited, types_have_groups,
+  next_follows_rules, other_is_avoided, placement_is_kept, right_is_kept, root_follows_unnamed,
+  type_follows, type_is_awaited,
 }
 import ./failures {
   Ambiguous, DuplicateVersion, NoVersion, Signature, TableTooLarge, UndefinedVersion, WrongArity,

@@ -1,7 +1,7 @@
 // Which types are under each of the types that bytecode checks arguments against, so that a check
 // reads one bit. Other types aren't tracked, and cost nothing.
 import bitset { BitSet }
-import ./hierarchy { Hierarchy, TypeId, has_id, under_by_parents, under_stays }
+import ./hierarchy { Hierarchy, TypeId, has_id }
 
 pub type Families {
   tops: List<TypeId>,

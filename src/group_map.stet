@@ -5,10 +5,7 @@
 part proofs/group_map
 
 import ./hierarchy { TypeId }
-import ./packing {
-  bit_of_byte, bit_of_field, bit_outside_field, blank_byte, field_reads_back, rows_apart, same_bits,
-  with_field,
-}
+import ./packing { bit_of_byte, bit_outside_field, field_reads_back, rows_apart, with_field }
 
 // Every read takes eight bytes, so the last row needs some after it. There are too few for another
 // read, so an unknown type still panics.

@@ -12,17 +12,14 @@
 // later.
 part proofs/group_counts, proofs/groups, proofs/splits
 
-import ./rules { are_alike, is_first_of_kind, kind_count }
+import ./rules { are_alike, kind_count }
 import ./group_map { Column, GroupMap }
-import ./hierarchy {
-  Hierarchy, TypeId, has_id, is_ascending, root_count_stays, roots_before, under_by_parents,
-  under_stays,
-}
-import ./packing { has_rows, row, row_added, rows_apart }
+import ./hierarchy { Hierarchy, TypeId, has_id, is_ascending, roots_before, under_by_parents }
+import ./packing { has_rows, row, rows_apart }
 import ./version_set {
   SparseSet, Summary, VersionSet, Versions, are_blocks_of, block_added, block_shift, blocks_united,
-  count_of, empty_word_added, has_all, has_version, hash_of, is_increasing, is_member, member_added,
-  member_count, none_counted, same_members, summary_stays,
+  count_of, has_all, has_version, hash_of, is_increasing, is_member, member_added, none_counted,
+  same_members, summary_stays,
 }
 
 pub type Groups {

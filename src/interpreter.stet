@@ -11,8 +11,7 @@ import ./failures { Ambiguous, Signature }
 import ./hierarchy { TypeId }
 import ./machine {
   Caller, Machine, Mode, Pause, Setting, Site, Snapshot, arguments_are_mirrored, call_is_ready,
-  entry_can_start, host_answered, site_count, stack_grown, type_is_ready, window_opened,
-  window_size,
+  entry_can_start, host_answered, site_count, stack_grown, type_is_ready, window_size,
 }
 import ./program { Entry, Program, is_runnable }
 

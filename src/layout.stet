@@ -90,15 +90,6 @@ pub proof fn stride_is_span(layout: Layout, position: Int) {
   claim layout.strides[position] == layout.span(position + 1)
 }
 
-pub proof fn offset_by_block(layout: Layout, cell: [Int], end: Int) {
-  require layout.is_dense(), layout.has(cell), 0 <= end <= cell.size
-  decreases end
-  claim layout.offset(cell, end) == layout.block(cell, end) * layout.span(end)
-  claim 0 <= layout.block(cell, end) < product_of(layout.capacities[..end])
-
-  if end > 0 { offset_by_block(layout, cell, end - 1) }
-}
-
 pub proof fn rest_is_in_span(layout: Layout, cell: [Int], start: Int) {
   require layout.is_dense(), layout.has(cell), 0 <= start <= cell.size
   decreases cell.size - start
@@ -152,12 +143,6 @@ pub proof fn same_offsets(
     == b.offset(b_cell, end) - b.offset(b_cell, start)
 
   if end > start { same_offsets(a, a_cell, b, b_cell, start, end - 1) }
-}
-
-pub proof fn path_extended(layout: Layout, path: [Int], group: Int) {
-  require path.size < layout.strides.size
-  claim layout.offset(path + [group], path.size + 1)
-    == layout.offset(path, path.size) + group * layout.strides[path.size]
 }
 
 pub proof fn index_is_unique(layout: Layout, a: [Int], b: [Int], end: Int) {

@@ -2,7 +2,6 @@
 // op that it can't carry out, and leaves the rest to the interpreter.
 part machine_ops, proofs/machine, proofs/machine_steps
 
-import ./op_check { Listing, Ready, has_its_ids }
 import ./op_model {
   Frame, State, Trace, Waiting, callee_at, computed, has_no_next, has_wrong_argument, is_taken,
   new_frame, op_at, signature_at,

@@ -5,21 +5,6 @@ pub proof fn same_bits(a: u64, b: u64) {
   claim a == b
 }
 
-pub proof fn blank_byte(byte: u8) {
-  require every k in 0..8 { not has_bit(byte, k) }
-  claim byte == 0 by bits
-}
-
-pub proof fn combined_bits(a: u64, b: u64) {
-  claim every k in 0..64 { has_bit(a & b, k) == (has_bit(a, k) and has_bit(b, k)) }
-  claim every k in 0..64 { has_bit(a | b, k) == (has_bit(a, k) or has_bit(b, k)) }
-  claim every k in 0..64 { has_bit(a & ~b, k) == (has_bit(a, k) and not has_bit(b, k)) }
-}
-
-pub proof fn bits_within(a: u64, b: u64) {
-  claim (a & ~b == 0) == every k in 0..64 { has_bit(b, k) or not has_bit(a, k) }
-}
-
 pub proof fn fewer_bits(a: u64, b: u64) {
   require a & ~b == 0
   claim a.count_ones() <= b.count_ones()
@@ -41,11 +26,6 @@ pub proof fn end_bits(word: u64) {
 pub proof fn bit_of_byte(word: u64, k: Int) {
   require 0 <= k < 64
   claim has_bit(word, k) == has_bit(byte_of(word, k / 8), k % 8) by bits
-}
-
-pub proof fn bit_of_field(word: u64, shift: u8, width: u8, mask: u32, k: Int) {
-  require shift < 8, width <= 32, mask == (1 << width) - 1, 0 <= k < 64
-  claim has_bit((word >> shift) & mask, k) == (k < width and has_bit(word, shift + k)) by bits
 }
 
 pub spec fn with_field(word: u64, shift: u8, mask: u32, value: u32) -> u64 {
@@ -83,9 +63,4 @@ pub spec fn has_rows<T: Exact>(items: [T], rows: [[T]], width: Int) -> Bool {
 
   items.size == rows.size * width
     and every at in 0..rows.size { identical(row(items, at * width, width), rows[at]) }
-}
-
-pub proof fn row_added<T: Exact>(items: [T], rows: [[T]], added: [T], width: Int) {
-  require has_rows(items, rows, width), added.size == width
-  claim has_rows(items + added, rows + [added], width)
 }

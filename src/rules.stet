@@ -2,7 +2,7 @@
 part proofs/rules
 
 import ./layout { product_of }
-import ./hierarchy { Hierarchy, TypeId, under_is_transitive, under_stays }
+import ./hierarchy { Hierarchy, TypeId, under_is_transitive }
 
 // One function's versions, each of which is known by its position.
 pub spec data Overloads { hierarchy: Hierarchy, signatures: List<List<TypeId>> }

@@ -1,8 +1,6 @@
 // What comes next after those of a function's versions whose code asks, so that it needs no search.
 // Other versions aren't tracked, and cost nothing.
-import ./dispatch_table {
-  DispatchTable, Next, answer_is_right, call_is_accepted, newest_joins, next_stays,
-}
+import ./dispatch_table { DispatchTable, Next, call_is_accepted, newest_joins, next_stays }
 import ./group_map { GroupMap }
 import ./hierarchy { Hierarchy, TypeId }
 import ./rules { Overloads, is_call }

@@ -2,7 +2,7 @@
 // can be a Map's key, so the sets of one function can be combined word by word and looked up.
 part set_summary, proofs/version_set
 
-import ./packing { bits_within, combined_bits, end_bits, fewer_bits, same_bits }
+import ./packing { end_bits, fewer_bits, same_bits }
 
 pub data VersionSet { words: List<u64> }
 

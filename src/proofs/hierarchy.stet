@@ -81,11 +81,6 @@ spec fn has_roots(types: [TypeInfo]) -> Bool {
   every id, info in types { descends(types, id, Int(info.root)) }
 }
 
-pub proof fn under_its_root(hierarchy: Hierarchy, id: Int) {
-  require 0 <= id < hierarchy.types.size
-  claim hierarchy.is_under(id, Int(hierarchy.types[id].root))
-}
-
 proof fn roots_stay(before: [TypeInfo], after: [TypeInfo]) {
   spec added = after[before.size]
 
@@ -100,14 +95,6 @@ proof fn roots_stay(before: [TypeInfo], after: [TypeInfo]) {
   prove every id in 0..before.size { descends(after, id, Int(after[id].root)) } by {
     under_stays(before, after, id, Int(before[id].root))
   }
-}
-
-pub proof fn root_count_stays(before: [TypeInfo], after: [TypeInfo], end: Int) {
-  require before.is_prefix_of(after), end <= before.size
-  decreases max(end, 0)
-  claim roots_before(after, end) == roots_before(before, end)
-
-  if end > 0 { root_count_stays(before, after, end - 1) }
 }
 
 // Each type lists just its children. One that has a single parent is listed once.

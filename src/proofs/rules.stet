@@ -1,10 +1,6 @@
 // Being at least as specific is a partial order, and sorting signatures respects it.
 part of rules
 
-pub proof fn specific_is_reflexive(hierarchy: Hierarchy, types: [TypeId]) {
-  claim is_as_specific(hierarchy, types, types)
-}
-
 pub proof fn specific_is_transitive(hierarchy: Hierarchy, a: [TypeId], b: [TypeId], c: [TypeId]) {
   claim if is_as_specific(hierarchy, a, b) and is_as_specific(hierarchy, b, c) {
     is_as_specific(hierarchy, a, c)

@@ -7,19 +7,6 @@ pub spec fn DispatchTable.is_apart(self, other: DispatchTable) -> Bool {
   every axis in other.axes { @avoids(axis.column) }
 }
 
-pub proof fn other_is_spared(
-  before: DispatchTable,
-  map_before: GroupMap,
-  after: DispatchTable,
-  map: GroupMap,
-  other: DispatchTable,
-) {
-  require after.spares_others(map, before, map_before),
-    before.is_apart(other),
-    other.has_columns(map_before)
-  claim other.has_same_groups(map, map_before) and after.is_apart(other) and other.is_apart(after)
-}
-
 pub proof fn other_is_avoided(
   added: DispatchTable,
   map_before: GroupMap,
@@ -172,23 +159,6 @@ pub proof fn placement_is_kept(
   prove every axis in choices.axes {
     groups_at(map.groups(axis.column), parents) == groups_at(before.groups(axis.column), parents)
   }
-}
-
-pub spec fn DispatchTable.has_groups_for(self, map: GroupMap, types: [TypeId]) -> Bool {
-  every axis in @axes {
-    map.has(axis.column)
-      and every group in groups_at(map.groups(axis.column), types) { group < axis.groups.count() }
-  }
-}
-
-pub proof fn types_have_groups(
-  choices: DispatchTable,
-  hierarchy: Hierarchy,
-  map: GroupMap,
-  types: [TypeId],
-) {
-  require choices.is_right(hierarchy, map), every id in types { hierarchy.has(id) }
-  claim choices.has_groups_for(map, types)
 }
 
 // In every position, the model is a parent whose group has all of the others' candidates. With no

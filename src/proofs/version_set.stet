@@ -18,10 +18,6 @@ pub proof fn same_members(a: [u64], b: [u64]) {
   prove every at in 0..a.size { a[at] == b[at] } by { same_bits(a[at], b[at]) }
 }
 
-pub proof fn empty_word_added(set: [u64]) {
-  claim every version: Size { is_member(set + [0], version) == is_member(set, version) }
-}
-
 spec fn lists_up_to(found: [Size], set: [u64], end: Int) -> Bool {
   opaque
 
