@@ -126,9 +126,9 @@ pub fn Dispatcher.add_type(edit self, name: Str, parents: [TypeId] = []) -> Type
     panic("a parent isn't one of this dispatcher's types")
   }
 
-  // It starts with its model's groups. With one parent, those are right everywhere.
-  model = @model_for(parents)
-  placements = if parents.size == 1 { [] } else { @place_type(parents, model) }
+  // It starts with its template's groups. With one parent, those are right everywhere.
+  template = @template_for(parents)
+  placements = if parents.size == 1 { [] } else { @place_type(parents, template) }
   prove every grown: Hierarchy {
     every function in @functions {
       if parents.size == 1 and grown.extends(@hierarchy, parents) {
@@ -140,8 +140,8 @@ pub fn Dispatcher.add_type(edit self, name: Str, parents: [TypeId] = []) -> Type
   }
 
   id = @hierarchy.add(name, parents)
-  @map.add_type(model)
-  proof placed_await_type(old self, @hierarchy, @map, parents, model, placements)
+  @map.add_type(template)
+  proof placed_await_type(old self, @hierarchy, @map, parents, template, placements)
   take_in_type(edit @functions, @hierarchy, edit @map, placements)
   @families.add_type(@hierarchy, proof_only(old @hierarchy), parents)
   prove every at, function in @functions {
@@ -210,10 +210,11 @@ fn take_in_type<Body: Owned>(
   }
 }
 
-// Returns a type whose groups a new one is likely to share. Among parents with different roots,
+// Returns a new type's template, which is a type whose groups it's likely to share, and starts
+// with. Among parents with different roots,
 // that's the one that a sample of the functions accepts most often, wherever the mixins are listed.
-fn Dispatcher.model_for(self, parents: [TypeId]) -> TypeId? {
-  claim @is_model(result, parents)
+fn Dispatcher.template_for(self, parents: [TypeId]) -> TypeId? {
+  claim @is_template(result, parents)
 
   first = parents.first() else return @newest_root
   root = @hierarchy.types[first].root
@@ -229,17 +230,21 @@ fn Dispatcher.model_for(self, parents: [TypeId]) -> TypeId? {
   })
 }
 
-spec fn Dispatcher.is_model(self, model: TypeId?, parents: [TypeId]) -> Bool {
-  if parents.is_empty() { model == @newest_root } else { model is some(lead) and parents.has(lead) }
+spec fn Dispatcher.is_template(self, template: TypeId?, parents: [TypeId]) -> Bool {
+  if parents.is_empty() {
+    template == @newest_root
+  } else {
+    template is some(id) and parents.has(id)
+  }
 }
 
-// Places a new type in each function where it might not have the groups of its model.
-fn Dispatcher.place_type(self, parents: [TypeId], model: TypeId?) -> List<(Int, Placement)> {
+// Places a new type in each function where it might not have the groups of its template.
+fn Dispatcher.place_type(self, parents: [TypeId], template: TypeId?) -> List<(Int, Placement)> {
   proved require every parent in parents { @has_type(parent) }
-  proved require @is_model(model, parents)
+  proved require @is_template(template, parents)
 
   claim if succeeds {
-    are_placed(@functions, @map, parents, model, result, @functions.size)
+    are_placed(@functions, @map, parents, template, result, @functions.size)
   }
 
   claim @is_verdict_on_type(parents, succeeds)
@@ -247,14 +252,14 @@ fn Dispatcher.place_type(self, parents: [TypeId], model: TypeId?) -> List<(Int, 
   var placements = List<(Int, Placement)>(), next = 0
   while next < @functions.size {
     // Each earlier function has its placement, or needs none.
-    invariant 0 <= next and are_placed(@functions, @map, parents, model, placements, next)
+    invariant 0 <= next and are_placed(@functions, @map, parents, template, placements, next)
     invariant every grown: Hierarchy {
       if grown.extends(@hierarchy, parents) {
         every done in 0..next { @functions[done].choices.cell_count(grown) <= @max_cells }
       }
     }
 
-    at = @skip_followers(next, parents, model)
+    at = @skip_followers(next, parents, template)
     prove every grown: Hierarchy {
       every skipped in next..at {
         if grown.extends(@hierarchy, parents) {
@@ -262,7 +267,7 @@ fn Dispatcher.place_type(self, parents: [TypeId], model: TypeId?) -> List<(Int, 
         }
       }
     } by {
-      if model is some(id) {
+      if template is some(id) {
         follower_adds_no_cells(@functions[skipped].choices, @hierarchy, @map, grown, parents, id)
       }
     }
@@ -279,35 +284,38 @@ fn Dispatcher.place_type(self, parents: [TypeId], model: TypeId?) -> List<(Int, 
   placements
 }
 
-// Returns the first function from `start` on in which the new type might differ from its model, or
-// else the count of functions.
-inline fn Dispatcher.skip_followers(self, start: Size, parents: [TypeId], model: TypeId?) -> Size {
+// Returns the first function from `start` on in which the new type might differ from its template,
+// or else the count of functions.
+inline fn Dispatcher.skip_followers(
+  self,
+  start: Size,
+  parents: [TypeId],
+  template: TypeId?,
+) -> Size {
   proved require start <= @functions.size and every parent in parents { @has_type(parent) }
-  proved require @is_model(model, parents)
+  proved require @is_template(template, parents)
 
   claim start <= result <= @functions.size
   claim every skipped in start..result {
-    model is some(id) and @functions[skipped].choices.follows(@map, parents, id)
+    template is some(own) and @functions[skipped].choices.follows(@map, parents, own)
   }
 
-  lead = model else return start
+  id = template else return start
   if parents.is_empty() {
     end = @root_namers.first_from(start) else @functions.size
     prove every skipped in start..end {
-      @functions[skipped].choices.follows(@map, parents, lead)
+      @functions[skipped].choices.follows(@map, parents, id)
     } by {
-      root_follows_unnamed(@functions[skipped].choices, @hierarchy, @map, lead)
+      root_follows_unnamed(@functions[skipped].choices, @hierarchy, @map, id)
     }
 
     return end
   }
 
   for at in start..@functions.size {
-    invariant every skipped in start..at {
-      @functions[skipped].choices.follows(@map, parents, lead)
-    }
+    invariant every skipped in start..at { @functions[skipped].choices.follows(@map, parents, id) }
 
-    if not @functions[at].choices.only_needs(@hierarchy, @map, parents, lead) { return at }
+    if not @functions[at].choices.only_needs(@hierarchy, @map, parents, id) { return at }
   }
 
   @functions.size
@@ -827,7 +835,7 @@ pub fn Dispatcher.select(self, function: FunctionId, types: [TypeId]) -> read Bo
 
   // Otherwise it fails, and lists just the rivals.
   claim (fails WrongArity) == not has_arity
-  claim (fails NoVersion) == (has_arity and not overloads.any_applies(types, is_next: false))
+  claim (fails NoVersion) == (has_arity and not overloads.any_eligible(types, is_next: false))
   claim if fails Ambiguous(tie) {
     tie.call.types == types and @is_tie(function, tie, is_next: false)
   }
@@ -855,7 +863,7 @@ pub inline fn Dispatcher.select_by<Body: Owned, Argument>(
 
   claim (fails WrongArity) == not has_arity
   claim (fails NoVersion)
-    == (has_arity and not overloads.any_applies(arguments.map(type_of), is_next: false))
+    == (has_arity and not overloads.any_eligible(arguments.map(type_of), is_next: false))
   claim if fails Ambiguous(tie) {
     tie.call.types == arguments.map(type_of) and @is_tie(function, tie, is_next: false)
   }
@@ -900,7 +908,7 @@ pub fn Dispatcher.select_next(self, function: FunctionId, types: [TypeId]) -> re
   claim succeeds == (has_arity and overloads.has_choice(types, is_next: true))
   claim if succeeds { @is_chosen(function, types, result, is_next: true) }
   claim (fails WrongArity) == not has_arity
-  claim (fails NoVersion) == (has_arity and not overloads.any_applies(types, is_next: true))
+  claim (fails NoVersion) == (has_arity and not overloads.any_eligible(types, is_next: true))
   claim if fails Ambiguous(tie) {
     tie.call.types == types and @is_tie(function, tie, is_next: true)
   }
@@ -1049,7 +1057,7 @@ internal inline fn Dispatcher.has_more_general<Body: Owned, Argument>(
   proved require @can_call(function, types)
 
   claim never panics
-  claim result == @overloads(function).any_applies(types, is_next: true)
+  claim result == @overloads(function).any_eligible(types, is_next: true)
 
   @next_after(function, arguments, type_of) is not :missing
 }
@@ -1225,7 +1233,7 @@ internal fn Dispatcher.explain(self, function: FunctionId, types: [TypeId], is_n
   require types.all(id => @has_type(id))
 
   claim never panics
-  claim (fails NoVersion) == not overloads.any_applies(types, is_next)
+  claim (fails NoVersion) == not overloads.any_eligible(types, is_next)
   claim if fails Ambiguous(tie) and not overloads.has_choice(types, is_next) {
     tie.call.types == types and @is_tie(function, tie, is_next)
   }

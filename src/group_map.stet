@@ -137,9 +137,9 @@ inline fn GroupMap.place(self, id: TypeId, column: Column) -> Int {
   Int(id) * @row_size + column.byte
 }
 
-// The new type starts with its model's groups, or with 0s if it has no model.
-pub fn GroupMap.add_type(edit self, model: TypeId?) {
-  proved require model is not some(id) or Int(id) < @type_count
+// The new type starts with its template's groups, or with 0s if it has no template.
+pub fn GroupMap.add_type(edit self, template: TypeId?) {
+  proved require template is not some(id) or Int(id) < @type_count
 
   claim @type_count == old @type_count + 1
   claim every column: Column {
@@ -147,20 +147,20 @@ pub fn GroupMap.add_type(edit self, model: TypeId?) {
   }
 
   claim every column: Column {
-    if (old self).has(column) and model is some(id) {
+    if (old self).has(column) and template is some(id) {
       @group(old @type_count, column) == (old self).group(Int(id), column)
     }
   }
 
   @bytes.grow_by(@row_size, 0)
-  if model is some(id) {
+  if template is some(id) {
     @bytes.copy_items(Int(id) * @row_size, @type_count * @row_size, @row_size)
   }
 
   spec row = @type_count * @row_size
   prove every id in 0..@type_count { has_row(@bytes, id * @row_size, @row_size, old self, id) }
 
-  proof if model is some(id) { copied_row(@bytes, row, @row_size, old self, Int(id)) }
+  proof if template is some(id) { copied_row(@bytes, row, @row_size, old self, Int(id)) }
 
   @type_count += 1
 }

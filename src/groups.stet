@@ -483,7 +483,7 @@ pub fn Groups.add_version(edit self, split: Split) {
 
   version = @version_count
   @count_roots(split.root_count)
-  @make_room()
+  @add_blank_version()
   @add_copies(split)
 
   spec copied = self
@@ -516,8 +516,9 @@ inline fn Groups.add_copies(edit self, split: Split) {
   }
 }
 
-// Counts one more version, which isn't anyone's candidate yet.
-fn Groups.make_room(edit self) {
+// Counts one more version, which isn't anyone's candidate yet. It drops the hashes, since the sets
+// are about to change.
+fn Groups.add_blank_version(edit self) {
   claim @version_count == old @version_count + 1 and @has_founders_of(old self) and @hashes is none
   claim every group in 0..@count() {
     every version: Size { @has(group, version) == (old self).has(group, version) }

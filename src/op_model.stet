@@ -189,7 +189,7 @@ spec fn named_types(ops: [Op], first: Int, count: Size) -> [TypeId] {
 
 pub spec fn has_no_next(routines: Dispatcher<Entry>, ops: [Op], at: Int) -> Bool {
   function = FunctionId(op_at(ops, at + 1).id())
-  not routines.overloads(function).any_applies(signature_at(ops, at), is_next: true)
+  not routines.overloads(function).any_eligible(signature_at(ops, at), is_next: true)
 }
 
 // The types that the call at `at` chooses by.

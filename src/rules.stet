@@ -64,7 +64,7 @@ pub spec fn Overloads.are_rivals(
     }
 }
 
-pub spec fn Overloads.any_applies(self, call: [TypeId], is_next: Bool) -> Bool {
+pub spec fn Overloads.any_eligible(self, call: [TypeId], is_next: Bool) -> Bool {
   any version in 0..@signatures.size { @is_eligible(version, call, is_next) }
 }
 

@@ -2,6 +2,12 @@
 //
 // A group has every version that its candidates beat. So no version that only one of two groups has
 // can be beaten by a candidate of the other, and where each brings such a version, they tie.
+//
+// The walks for a version or a rebuild follow a `path`, which has a group for each position so far.
+// This one stays in the new group's cells, so one position's group is fixed from the start, and the
+// walk may end before it reaches that position. A path couldn't name those cells, so it follows a
+// `corner`. That's a whole cell: the path, with the new group in its own position and group 0 in
+// the other later ones.
 part of dispatch_table
 
 // The last group in `position` is taking in the candidates of `source`.

@@ -6,7 +6,7 @@ part of dispatch_table
 pub type Next = missing | version(Size) | tied(Size)
 
 pub spec fn Next.is_after(self, overloads: Overloads, types: [TypeId]) -> Bool {
-  (self is not :missing) == overloads.any_applies(types, is_next: true)
+  (self is not :missing) == overloads.any_eligible(types, is_next: true)
     and (self is not :version(next) or overloads.is_choice(next, types, is_next: true))
     and every version in 0..overloads.signatures.size {
       if overloads.is_choice(version, types, is_next: true) {

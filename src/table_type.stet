@@ -1,24 +1,24 @@
 // Updates a table in place for a type that's added after its versions.
 part of dispatch_table
 
-// A quick test of whether a new type can just have the groups of `lead`, one of its parents. That's
-// so if each other parent has no candidates, or just those of the lead's root, as a mixin does in
-// every function that doesn't name it.
+// A quick test of whether a new type can just have the groups of its template, which is a parent.
+// That's so if each other parent has no candidates, or just those of the template's root, as a
+// mixin does in every function that doesn't name it.
 pub inline fn DispatchTable.only_needs(
   self,
   hierarchy: Hierarchy,
   map: GroupMap,
   parents: [TypeId],
-  lead: TypeId,
+  template: TypeId,
 ) -> Bool {
   proved require @is_right(hierarchy, map) and every parent in parents { hierarchy.has(parent) }
-  proved require parents.has(lead)
+  proved require parents.has(template)
 
-  claim if result { @follows(map, parents, lead) }
+  claim if result { @follows(map, parents, template) }
 
-  root = hierarchy.types[lead].root
+  root = hierarchy.types[template].root
   for parent in parents {
-    if parent == lead { continue }
+    if parent == template { continue }
     for position, axis in @axes {
       invariant adds_nothing(@axes[..position], map, root, parent)
 
@@ -29,7 +29,7 @@ pub inline fn DispatchTable.only_needs(
     }
   }
 
-  proof root_adds_nothing(self, hierarchy, map, parents, lead)
+  proof root_adds_nothing(self, hierarchy, map, parents, template)
   true
 }
 

@@ -76,7 +76,7 @@ spec fn are_placed<Body: Owned>(
   functions: [Function<Body>],
   map: GroupMap,
   parents: [TypeId],
-  model: TypeId?,
+  template: TypeId?,
   placements: [(Int, Placement)],
   end: Int,
 ) -> Bool {
@@ -84,7 +84,7 @@ spec fn are_placed<Body: Owned>(
     and are_in_order(placements, end)
     and (every entry in placements { functions[entry.0].choices.is_placed(map, parents, entry.1) })
     and every at in 0..end {
-      (model is some(id) and functions[at].choices.follows(map, parents, id))
+      (template is some(id) and functions[at].choices.follows(map, parents, id))
         or is_listed(placements, 0, at)
     }
 }
@@ -116,11 +116,11 @@ proof fn placed_await_type<Body: Owned>(
   hierarchy: Hierarchy,
   map: GroupMap,
   parents: [TypeId],
-  model: TypeId?,
+  template: TypeId?,
   placements: [(Int, Placement)],
 ) {
   require are_placed(
-    before.functions, before.map, parents, model, placements, before.functions.size,
+    before.functions, before.map, parents, template, placements, before.functions.size,
   )
   require hierarchy.extends(before.hierarchy, parents), map.type_count == hierarchy.types.size
   require every column: Column {
@@ -128,7 +128,7 @@ proof fn placed_await_type<Body: Owned>(
   }
 
   require every column: Column {
-    if before.map.has(column) and model is some(id) {
+    if before.map.has(column) and template is some(id) {
       map.group(before.map.type_count, column) == before.map.group(Int(id), column)
     }
   }
@@ -145,7 +145,7 @@ proof fn placed_await_type<Body: Owned>(
     placement_is_kept(before.functions[entry.0].choices, before.map, map, parents, entry.1)
   }
 
-  id = model else return
+  id = template else return
   prove every function in before.functions {
     if function.choices.follows(before.map, parents, id) {
       function.choices.is_right(hierarchy, map)
@@ -435,10 +435,10 @@ spec fn is_right_reply(
   match reply {
     :chosen(body) => has_arity and tables.is_chosen(function, call, body, is_next)
     :rivals(listed) => has_arity
-      and overloads.any_applies(call, is_next)
+      and overloads.any_eligible(call, is_next)
       and not overloads.has_choice(call, is_next)
       and overloads.are_rivals(listed, call, is_next)
-    :no_version => has_arity and not overloads.any_applies(call, is_next)
+    :no_version => has_arity and not overloads.any_eligible(call, is_next)
     :wrong_arity => not has_arity
   }
 }
@@ -460,7 +460,7 @@ proof fn one_right_reply(
   (in_a, in_b) = (a.overloads(function), b.overloads(function))
   signatures_are_shared(a.function(function), b.function(function))
   signatures_are_shared(b.function(function), a.function(function))
-  prove in_a.any_applies(call, is_next) == in_b.any_applies(call, is_next)
+  prove in_a.any_eligible(call, is_next) == in_b.any_eligible(call, is_next)
   prove in_a.has_choice(call, is_next) == in_b.has_choice(call, is_next) by {
     same_answers(in_a, in_b, call, is_next)
     same_answers(in_b, in_a, call, is_next)

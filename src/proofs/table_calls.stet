@@ -230,6 +230,6 @@ pub proof fn most_specific_are_rivals(
   require listed.size == versions.size,
     every at, version in versions { listed[at] == overloads.signatures[version] }
   claim overloads.are_rivals(listed, call, is_next)
-  claim (listed.size > 0) == overloads.any_applies(call, is_next)
+  claim (listed.size > 0) == overloads.any_eligible(call, is_next)
   claim if listed.size == 1 { overloads.has_choice(call, is_next) }
 }

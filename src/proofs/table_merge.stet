@@ -392,7 +392,7 @@ proof fn nothing_gained(
       }
     }
 
-    prove not any_applies(axes, cell, merge.gained)
+    prove not any_eligible(axes, cell, merge.gained)
     merged_choice(first, now, overloads, merge, cell)
   }
 }
@@ -496,7 +496,7 @@ spec fn Merge.outcome(
   if is_brought(own, @own, contenders.own, candidates) { no_version } else { other }
 }
 
-spec fn any_applies(axes: [Axis], cell: [Int], versions: VersionSet) -> Bool {
+spec fn any_eligible(axes: [Axis], cell: [Int], versions: VersionSet) -> Bool {
   opaque
 
   any version: Size {
@@ -514,8 +514,8 @@ proof fn merged_choice(
   spec axes = now.axes
   spec source = cell.with_item_at(merge.position, merge.source)
   spec (own, other) = (first.choice(cell), first.choice(source))
-  spec gains = any_applies(axes, cell, merge.gained)
-  spec keeps = any_applies(axes, cell, merge.own)
+  spec gains = any_eligible(axes, cell, merge.gained)
+  spec keeps = any_eligible(axes, cell, merge.own)
 
   require now.is_merging(first, overloads, merge), is_in_slab(axes, merge, cell)
 

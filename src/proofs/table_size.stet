@@ -119,13 +119,13 @@ pub proof fn follower_adds_no_cells(
   map: GroupMap,
   grown: Hierarchy,
   parents: [TypeId],
-  model: TypeId,
+  template: TypeId,
 ) {
   spec arity = choices.arity()
 
   require choices.is_right(hierarchy, map),
     grown.extends(hierarchy, parents),
-    choices.follows(map, parents, model)
+    choices.follows(map, parents, template)
 
   claim choices.overloads(grown).group_counts(arity)
     == choices.overloads(hierarchy).group_counts(arity)
@@ -138,7 +138,7 @@ pub proof fn follower_adds_no_cells(
     choices.overloads(grown).group_counts(arity)[position] == axis.groups.count()
   } by {
     parent_groups = groups_at(map.groups(axis.column), parents)
-    group_of_known(axis, choices.overloads(hierarchy), position, map, Int(model))
+    group_of_known(axis, choices.overloads(hierarchy), position, map, Int(template))
     prove every at, parent in parents { parent_groups[at] == map.group(Int(parent), axis.column) }
     placed_axis_is_counted(
       choices,
@@ -147,7 +147,7 @@ pub proof fn follower_adds_no_cells(
       grown,
       parents,
       position,
-      Size(map.group(Int(model), axis.column)),
+      Size(map.group(Int(template), axis.column)),
     )
   }
 }

@@ -161,20 +161,25 @@ pub proof fn placement_is_kept(
   }
 }
 
-// In every position, the model is a parent whose group has all of the others' candidates. With no
-// parents, its group has no candidates.
-pub spec fn DispatchTable.follows(self, map: GroupMap, parents: [TypeId], model: TypeId) -> Bool {
+// In every position, the template is a parent whose group has all of the others' candidates. With
+// no parents, its group has no candidates.
+pub spec fn DispatchTable.follows(
+  self,
+  map: GroupMap,
+  parents: [TypeId],
+  template: TypeId,
+) -> Bool {
   opaque
 
-  claim if parents.size == 1 and parents[0] == model { result }
+  claim if parents.size == 1 and parents[0] == template { result }
 
   if parents.is_empty() {
-    return Int(model) < map.type_count
-      and every axis in @axes { axis.groups.is_bare(map.group(Int(model), axis.column)) }
+    return Int(template) < map.type_count
+      and every axis in @axes { axis.groups.is_bare(map.group(Int(template), axis.column)) }
   }
 
-  parents.has(model) and every axis in @axes {
-    every parent in parents { axis.covers(map, model, parent) }
+  parents.has(template) and every axis in @axes {
+    every parent in parents { axis.covers(map, template, parent) }
   }
 }
 
@@ -198,25 +203,25 @@ proof fn root_adds_nothing(
   hierarchy: Hierarchy,
   map: GroupMap,
   parents: [TypeId],
-  lead: TypeId,
+  template: TypeId,
 ) {
-  spec root = hierarchy.types[lead].root
+  spec root = hierarchy.types[template].root
 
-  require choices.is_right(hierarchy, map), parents.has(lead), hierarchy.has(lead)
+  require choices.is_right(hierarchy, map), parents.has(template), hierarchy.has(template)
   require every parent in parents {
-    parent == lead or adds_nothing(choices.axes, map, root, parent)
+    parent == template or adds_nothing(choices.axes, map, root, parent)
   }
 
-  claim choices.follows(map, parents, lead)
+  claim choices.follows(map, parents, template)
 
   overloads = choices.overloads(hierarchy)
-  prove every position, axis in choices.axes { axis.covers(map, lead, root) } by {
-    group_of_known(axis, overloads, position, map, Int(lead))
+  prove every position, axis in choices.axes { axis.covers(map, template, root) } by {
+    group_of_known(axis, overloads, position, map, Int(template))
     group_of_known(axis, overloads, position, map, Int(root))
     prove every top in overloads.named(position) {
-      if hierarchy.is_under(Int(root), Int(top)) { hierarchy.is_under(Int(lead), Int(top)) }
+      if hierarchy.is_under(Int(root), Int(top)) { hierarchy.is_under(Int(template), Int(top)) }
     } by {
-      under_is_transitive(hierarchy, Int(lead), Int(root), Int(top))
+      under_is_transitive(hierarchy, Int(template), Int(root), Int(top))
     }
   }
 }
@@ -244,18 +249,18 @@ pub proof fn type_follows(
   map_before: GroupMap,
   hierarchy: Hierarchy,
   map: GroupMap,
-  model: TypeId,
+  template: TypeId,
 ) {
   spec parents = newest_parents(hierarchy)
   spec id = map_before.type_count
 
-  require choices.awaits_type(hierarchy, map), choices.follows(map_before, parents, model)
+  require choices.awaits_type(hierarchy, map), choices.follows(map_before, parents, template)
   require choices.has_same_groups(map, map_before),
     choices.has_columns(map_before),
     map.type_count == id + 1
   require every column: Column {
     if map_before.has(column) {
-      map.group(id, column) == map_before.group(Int(model), column)
+      map.group(id, column) == map_before.group(Int(template), column)
     }
   }
 
@@ -264,7 +269,7 @@ pub proof fn type_follows(
   overloads = choices.overloads(hierarchy)
   unfold choices.awaits_type(hierarchy, map)
   prove every position, axis in choices.axes { axis.is_right(overloads, position, map) } by {
-    axis_follows(axis, overloads, position, map, choices.axes.size, model)
+    axis_follows(axis, overloads, position, map, choices.axes.size, template)
   }
 }
 
@@ -274,7 +279,7 @@ proof fn axis_follows(
   position: Size,
   map: GroupMap,
   arity: Int,
-  model: TypeId,
+  template: TypeId,
 ) {
   spec parents = newest_parents(overloads.hierarchy)
   spec id = map.type_count - 1
@@ -282,10 +287,10 @@ proof fn axis_follows(
   require axis.lacks_last(overloads, position, map),
     map.type_count == overloads.hierarchy.types.size
   require position < arity, are_signatures(overloads.signatures, arity, id)
-  require Int(model) < id, every parent in parents { axis.covers(map, model, parent) }
-  require parents.has(model)
-    or (parents.is_empty() and axis.groups.is_bare(map.group(Int(model), axis.column)))
-  require map.group(id, axis.column) == map.group(Int(model), axis.column)
+  require Int(template) < id, every parent in parents { axis.covers(map, template, parent) }
+  require parents.has(template)
+    or (parents.is_empty() and axis.groups.is_bare(map.group(Int(template), axis.column)))
+  require map.group(id, axis.column) == map.group(Int(template), axis.column)
 
   claim axis.is_right(overloads, position, map)
 
@@ -299,7 +304,7 @@ proof fn axis_follows(
     overloads.named(position),
     all[..id],
     parent_groups,
-    Size(map.group(Int(model), axis.column)),
+    Size(map.group(Int(template), axis.column)),
   )
 }
 
