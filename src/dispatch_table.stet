@@ -350,6 +350,22 @@ inline fn DispatchTable.applicable(self, map: GroupMap, types: [TypeId]) -> Vers
   versions
 }
 
+// Whether this one version is among those that `applicable` returns.
+inline fn DispatchTable.applies(self, map: GroupMap, version: Size, types: [TypeId]) -> Bool {
+  spec cell = cell_of(@axes, map, types)
+
+  claim result == accepts(@axes, cell, version)
+
+  for position, axis in @axes {
+    invariant every done in 0..position { @axes[done].groups.has(cell[done], version) }
+
+    prove if @can_look_up(map, types) { cell[position] < axis.groups.count() }
+    if not has_version(axis.candidates(map, types[position]), version) { return false }
+  }
+
+  true
+}
+
 // `target` is the combination of groups whose index is `at`.
 inline fn DispatchTable.put(edit self, at: Int, version: u32?, target: ProofOnly<List<Int>>) {
   proved require @is_laid_out()

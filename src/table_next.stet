@@ -199,14 +199,5 @@ pub fn DispatchTable.beats(
     unfold @is_right(_hierarchy, map)
   }
 
-  for position, id in @signature(version) {
-    invariant every done in 0..position {
-      @axes[done].groups.has(cell_of(@axes, map, types)[done], other)
-    }
-
-    prove cell_of(@axes, map, types)[position] < @axes[position].groups.count()
-    if not has_version(@axes[position].candidates(map, id), other) { return false }
-  }
-
-  true
+  @applies(map, other, @signature(version))
 }

@@ -333,7 +333,7 @@ fn DispatchTable.admit_row(
       }
       some(chosen) => if has_version(admission.beaten, chosen) {
         @put(start + group, version, proof_only(cell))
-      } else if not applies(@axes, map, version, @signature(chosen)) {
+      } else if not @applies(map, version, @signature(chosen)) {
         @put(start + group, none, proof_only(cell))
       }
     }
@@ -341,16 +341,4 @@ fn DispatchTable.admit_row(
     prove @choice(cell) == admitted(@axes, overloads, cell, admission.version, before.choice(cell))
     proof cell_admitted(before, self, overloads, admission.region, cell)
   }
-}
-
-fn applies(axes: [Axis], map: GroupMap, version: Size, types: [TypeId]) -> Bool {
-  spec cell = cell_of(axes, map, types)
-
-  claim result == accepts(axes, cell, version)
-
-  for position, axis in axes {
-    if not has_version(axis.candidates(map, types[position]), version) { return false }
-  }
-
-  true
 }
