@@ -2,6 +2,7 @@
 //
 // An id only has a meaning in the dispatcher that it came from. Another one panics if the id is out
 // of its range, and otherwise takes it for one of its own.
+part dispatcher_lookups, dispatcher_refusals
 part dispatcher_laws, proofs/dispatcher
 
 import bitset { BitSet }
@@ -507,36 +508,6 @@ spec fn Function.has_distinct_bodies(self) -> Bool {
   }
 }
 
-fn Dispatcher.check_versions(self, function: FunctionId, versions: [Version<Body>])
-    fails DuplicateVersion | WrongArity {
-  require @has_function(function)
-  require versions.all(version => version.signature.all(id => @has_type(id)))
-
-  claim (fails WrongArity) == not @have_arity(function, signatures_of(versions))
-  claim succeeds
-    == (@have_arity(function, signatures_of(versions))
-      and @are_new(function, signatures_of(versions)))
-
-  @check_arities(function, versions)
-
-  spec signatures = signatures_of(versions)
-  order = sorted_order(versions.map(version => version.signature[..]))
-  for at, next in order {
-    invariant every done in 1..at { signatures[order[done - 1]] != signatures[order[done]] }
-    invariant every done in 0..at {
-      not @function(function).has_signature(signatures[order[done]])
-    }
-
-    signature = versions[next].signature[..]
-    is_repeated = at > 0 and versions[order[at - 1]].signature == signature
-    if is_repeated or @function(function).choices.find_version(@map, signature) is not none {
-      fail DuplicateVersion { signature: @describe(function, signature) }
-    }
-  }
-
-  proof neighbors_differ(order, signatures)
-}
-
 // The signatures are the right length and new, and with them the function's table would still fit.
 internal spec fn Dispatcher.accepts(
   self,
@@ -972,32 +943,6 @@ internal spec fn types_of(signatures: [Signature]) -> [[TypeId]] {
   signatures.map(signature => signature.types)
 }
 
-// For a caller that knows the function's arity. Given a constant, the lookup has no loop.
-internal inline fn Dispatcher.find<Body: Owned, Argument>(
-  self,
-  function: FunctionId,
-  arguments: [Argument],
-  type_of: pure fn(Argument) -> TypeId,
-) -> read Body? {
-  from self
-
-  spec types = arguments.map(type_of)
-
-  proved require @can_call(function, types)
-
-  claim never panics
-  claim if result is some(body) {
-    @lookup(function, types) is some(own) and identical(own, body)
-  } else {
-    @lookup(function, types) is none
-  }
-
-  called = @function(function)
-  proof call_is_accepted(called.choices, @hierarchy, @map, types)
-  proof answer_is_right(called.choices, @hierarchy, @map, types)
-  called.bodies[try called.choices.choose(@map, arguments.size, arguments, type_of)]
-}
-
 internal spec fn Dispatcher.can_call(self, function: FunctionId, types: [TypeId]) -> Bool {
   types.size == @arity_of(function) and every id in types { @has_type(id) }
 }
@@ -1020,73 +965,6 @@ internal spec fn Dispatcher.lookup(self, function: FunctionId, types: [TypeId]) 
   called.bodies.get(called.choices.answer(@map, types))
 }
 
-// Like `find`, for the next version.
-internal inline fn Dispatcher.find_next<Body: Owned, Argument>(
-  self,
-  function: FunctionId,
-  arguments: [Argument],
-  type_of: pure fn(Argument) -> TypeId,
-) -> read Body? {
-  from self
-
-  spec types = arguments.map(type_of)
-
-  proved require @can_call(function, types)
-
-  claim never panics
-  claim if result is some(body) {
-    @lookup_next(function, types) is some(own) and identical(own, body)
-  } else {
-    @lookup_next(function, types) is none
-  }
-
-  called = @function(function)
-  :version(next) = @next_after(function, arguments, type_of) else return none
-  called.bodies[next]
-}
-
-// Whether any version is more general than these types.
-internal inline fn Dispatcher.has_more_general<Body: Owned, Argument>(
-  self,
-  function: FunctionId,
-  arguments: [Argument],
-  type_of: pure fn(Argument) -> TypeId,
-) -> Bool {
-  spec types = arguments.map(type_of)
-
-  proved require @can_call(function, types)
-
-  claim never panics
-  claim result == @overloads(function).any_eligible(types, is_next: true)
-
-  @next_after(function, arguments, type_of) is not :missing
-}
-
-inline fn Dispatcher.next_after<Body: Owned, Argument>(
-  self,
-  function: FunctionId,
-  arguments: [Argument],
-  type_of: pure fn(Argument) -> TypeId,
-) -> Next {
-  proved require @can_call(function, arguments.map(type_of))
-
-  claim never panics
-  claim result.is_after(@overloads(function), arguments.map(type_of))
-
-  choices = @function(function).choices
-  next = @successors[Int(function)].next_after(choices, @hierarchy, @map, arguments, type_of)
-    else choices.next_after(@hierarchy, @map, arguments.map(type_of))
-  proof next_follows_rules(@overloads(function), arguments.map(type_of), next)
-  next
-}
-
-// From now on, finding what comes after this version takes no search.
-internal fn Dispatcher.track_next(edit self, function: FunctionId, signature: [TypeId]) {
-  claim @has_definitions_of(old self)
-
-  @successors[Int(function)].track(@functions[Int(function)].choices, @hierarchy, @map, signature)
-}
-
 // The body of the version that the rules put next, if there is one.
 internal spec fn Dispatcher.lookup_next(self, function: FunctionId, types: [TypeId]) -> Body? {
   opaque
@@ -1103,36 +981,6 @@ internal spec fn Dispatcher.lookup_next(self, function: FunctionId, types: [Type
   called.bodies.get(next)
 }
 
-// Most functions' cells and bodies are small, so they can be on their way while the groups are
-// read.
-internal inline fn Dispatcher.prefetch(self, function: FunctionId) {
-  @function(function).choices.prefetch()
-  @function(function).bodies.prefetch(0)
-}
-
-internal fn Dispatcher.describe_version<Body: Owned + Equal>(
-  self,
-  function: FunctionId,
-  body: Body,
-) -> Signature {
-  proved require @has_body(function, body)
-
-  claim never panics
-
-  called = @function(function)
-  version = called.bodies.find(body) else panic("the function has that version")
-  @describe_known(function, called.choices.signature(version))
-}
-
-fn Dispatcher.describe_known(self, function: FunctionId, types: [TypeId]) -> Signature {
-  proved require @can_call(function, types)
-
-  claim never panics
-  claim result.types == types
-
-  @describe(function, types)
-}
-
 pub fn Dispatcher.has_type(self, id: TypeId) -> Bool { @hierarchy.has(id) }
 
 // Whether the type is `top`, or is under it.
@@ -1143,13 +991,6 @@ pub inline fn Dispatcher.is_subtype(self, id: TypeId, top: TypeId) -> Bool {
   claim result == @is_under(id, top)
 
   @families.is_subtype(@hierarchy, id, top) else @hierarchy.is_subtype(id, top)
-}
-
-// From now on, `is_subtype` reads one bit for any of these tops.
-internal fn Dispatcher.track_subtypes(edit self, tops: [TypeId]) {
-  claim @has_definitions_of(old self)
-
-  for top in tops { @families.track(@hierarchy, top) }
 }
 
 internal spec fn Dispatcher.has_definitions_of(self, other: Dispatcher<Body>) -> Bool {
@@ -1200,53 +1041,4 @@ fn Dispatcher.function(self, id: FunctionId) -> read Function<Body> {
   require @has_function(id)
 
   @functions[Int(id)]
-}
-
-internal fn Dispatcher.check_arities<Body: Owned, Source: Owned>(
-  self,
-  function: FunctionId,
-  versions: [Version<Source>],
-) fails WrongArity {
-  require @has_function(function)
-
-  claim succeeds == @have_arity(function, signatures_of(versions))
-
-  for version in versions {
-    given = version.signature.size
-    if given != @arity(function) { fail @wrong_arity(function, given) }
-  }
-}
-
-fn Dispatcher.wrong_arity(self, function: FunctionId, given: Size) -> WrongArity {
-  require @has_function(function)
-
-  called = @function(function)
-  WrongArity { function: called.name, expected: called.choices.arity(), given }
-}
-
-// Fails with the reason why a call has no choice.
-internal fn Dispatcher.explain(self, function: FunctionId, types: [TypeId], is_next: Bool) -> never
-    fails Ambiguous | NoVersion {
-  spec overloads = @overloads(function)
-
-  require @has_function(function) and types.size == @function(function).choices.arity()
-  require types.all(id => @has_type(id))
-
-  claim never panics
-  claim (fails NoVersion) == not overloads.any_eligible(types, is_next)
-  claim if fails Ambiguous(tie) and not overloads.has_choice(types, is_next) {
-    tie.call.types == types and @is_tie(function, tie, is_next)
-  }
-
-  choices = @function(function).choices
-  versions = choices.most_specific(@hierarchy, @map, types, is_next)
-  var rivals = List<Signature>()
-  for version in versions {
-    rivals.push(@describe_known(function, choices.signature(version)))
-  }
-
-  proof most_specific_are_rivals(overloads, versions, types_of(rivals), types, is_next)
-  call = @describe_known(function, types)
-  if rivals.is_empty() { fail NoVersion { call, is_next } }
-  fail Ambiguous { call, rivals, is_next }
 }
