@@ -2,7 +2,7 @@
 //
 // An id only has a meaning in the dispatcher that it came from. Another one panics if the id is out
 // of its range, and otherwise takes it for one of its own.
-part dispatcher_lookups, dispatcher_refusals
+part dispatcher_function, dispatcher_lookups, dispatcher_refusals, dispatcher_types
 part dispatcher_laws, proofs/dispatcher
 
 import bitset { BitSet }
@@ -33,9 +33,6 @@ pub type FunctionId = distinct u32
 
 // The body is whatever the host runs when the version is chosen.
 pub data Version<Body: Owned> { signature: List<TypeId>, body: Body }
-
-// A body's position is its version's number in the table.
-type Function<Body: Owned> { name: Text, choices: DispatchTable, bodies: List<Body> }
 
 pub type Dispatcher<Body: Owned> {
   hierarchy: Hierarchy,
@@ -88,10 +85,6 @@ spec fn are_namers<Body: Owned>(
     and every at, function in functions {
       namers.has(at) or not any_names(function.choices.all_signatures(), root)
     }
-}
-
-spec fn Function.is_right(self, hierarchy: Hierarchy, map: GroupMap) -> Bool {
-  @choices.is_right(hierarchy, map) and @bodies.size == @choices.version_count
 }
 
 // A table has a cell of up to four bytes for each combination of groups, so a few versions with
@@ -186,140 +179,6 @@ internal spec fn Dispatcher.is_verdict_on_type(self, parents: [TypeId], is_accep
   every grown: Hierarchy {
     if grown.extends(@hierarchy, parents) { is_accepted == all_fit(@functions, grown, @max_cells) }
   }
-}
-
-fn take_in_type<Body: Owned>(
-  edit functions: [Function<Body>],
-  hierarchy: Hierarchy,
-  edit map: GroupMap,
-  placements: [(Int, Placement)],
-) {
-  proved require await_type(functions, hierarchy, map, placements, 0)
-    and share_no_columns(functions)
-
-  claim map.type_count == old map.type_count and share_no_columns(functions)
-  claim every at, function in functions {
-    function.choices.is_right(hierarchy, map) and function.has_versions_of((old functions)[at])
-  }
-
-  for done, (function, placement) in placements {
-    invariant await_type(functions, hierarchy, map, placements, done)
-
-    spec (before, map_before) = (functions, map)
-    functions[function].choices.add_type(hierarchy, edit map, placement)
-    proof type_taken_in(before, map_before, functions, map, hierarchy, placements, done)
-  }
-}
-
-// Returns a new type's template, which is a type whose groups it's likely to share, and starts
-// with. Among parents with different roots,
-// that's the one that a sample of the functions accepts most often, wherever the mixins are listed.
-fn Dispatcher.template_for(self, parents: [TypeId]) -> TypeId? {
-  claim @is_template(result, parents)
-
-  first = parents.first() else return @newest_root
-  root = @hierarchy.types[first].root
-  if parents[1..].all(parent => @hierarchy.types[parent].root == root) { return first }
-
-  parents.max_by(parent => {
-    var total = 0
-    for at in 0..@functions.size by @functions.size.isqrt() | 1 {
-      total += @functions[at].choices.positions_accepting(@map, parent)
-    }
-
-    total
-  })
-}
-
-spec fn Dispatcher.is_template(self, template: TypeId?, parents: [TypeId]) -> Bool {
-  if parents.is_empty() {
-    template == @newest_root
-  } else {
-    template is some(id) and parents.has(id)
-  }
-}
-
-// Places a new type in each function where it might not have the groups of its template.
-fn Dispatcher.place_type(self, parents: [TypeId], template: TypeId?) -> List<(Int, Placement)> {
-  proved require every parent in parents { @has_type(parent) }
-  proved require @is_template(template, parents)
-
-  claim if succeeds {
-    are_placed(@functions, @map, parents, template, result, @functions.size)
-  }
-
-  claim @is_verdict_on_type(parents, succeeds)
-
-  var placements = List<(Int, Placement)>(), next = 0
-  while next < @functions.size {
-    // Each earlier function has its placement, or needs none.
-    invariant 0 <= next and are_placed(@functions, @map, parents, template, placements, next)
-    invariant every grown: Hierarchy {
-      if grown.extends(@hierarchy, parents) {
-        every done in 0..next { @functions[done].choices.cell_count(grown) <= @max_cells }
-      }
-    }
-
-    at = @skip_followers(next, parents, template)
-    prove every grown: Hierarchy {
-      every skipped in next..at {
-        if grown.extends(@hierarchy, parents) {
-          @functions[skipped].choices.cell_count(grown) <= @max_cells
-        }
-      }
-    } by {
-      if template is some(id) {
-        follower_adds_no_cells(@functions[skipped].choices, @hierarchy, @map, grown, parents, id)
-      }
-    }
-
-    function = @functions.get(at) else break
-    placement = function.choices.place_type(@hierarchy, @map, parents, @max_cells) catch _ {
-      fail TableTooLarge { function: function.name, max_cells: @max_cells }
-    }
-
-    placements.push((at, placement))
-    next = at + 1
-  }
-
-  placements
-}
-
-// Returns the first function from `start` on in which the new type might differ from its template,
-// or else the count of functions.
-inline fn Dispatcher.skip_followers(
-  self,
-  start: Size,
-  parents: [TypeId],
-  template: TypeId?,
-) -> Size {
-  proved require start <= @functions.size and every parent in parents { @has_type(parent) }
-  proved require @is_template(template, parents)
-
-  claim start <= result <= @functions.size
-  claim every skipped in start..result {
-    template is some(own) and @functions[skipped].choices.follows(@map, parents, own)
-  }
-
-  id = template else return start
-  if parents.is_empty() {
-    end = @root_namers.first_from(start) else @functions.size
-    prove every skipped in start..end {
-      @functions[skipped].choices.follows(@map, parents, id)
-    } by {
-      root_follows_unnamed(@functions[skipped].choices, @hierarchy, @map, id)
-    }
-
-    return end
-  }
-
-  for at in start..@functions.size {
-    invariant every skipped in start..at { @functions[skipped].choices.follows(@map, parents, id) }
-
-    if not @functions[at].choices.only_needs(@hierarchy, @map, parents, id) { return at }
-  }
-
-  @functions.size
 }
 
 // Adds a function that has no versions yet.
@@ -575,220 +434,6 @@ spec fn Function.has_lost(self, before: Function<Body>, signature: [TypeId], bod
     @has_version(version.signature, version.body)
       == (before.has_version(version.signature, version.body) and version.signature != signature)
   }
-}
-
-fn Function.add_versions(
-  edit self,
-  hierarchy: Hierarchy,
-  edit map: GroupMap,
-  edit successors: Successors,
-  take versions: List<Version<Body>>,
-  max_cells: CellLimit,
-) {
-  proved require @is_right(hierarchy, map) and @can_take(versions, map.type_count)
-  proved require successors.are_right(@choices.overloads(hierarchy))
-
-  claim if fails {
-    identical(self, old self) and identical(map, old map) and identical(successors, old successors)
-  }
-
-  claim if succeeds { @has_taken(versions, hierarchy, map, old self, old map) }
-  claim successors.are_right(@choices.overloads(hierarchy))
-  claim fails == ((old self).cell_count_with(signatures_of(versions), hierarchy) > max_cells)
-    or (old @choices).cell_count(hierarchy) > max_cells
-
-  // A first version often names the root, and then a rebuild is quicker.
-  if versions.is_empty() or not @bodies.is_empty() {
-    signatures = versions.map(version => version.signature[..])
-    if signatures.size <= 1
-        or @choices.prefers_singles(
-          hierarchy,
-          map,
-          signatures,
-          successors.tracked_count(),
-          max_cells,
-        ) {
-      spec added = versions
-      add_singly(edit @choices, edit successors, hierarchy, edit map, signatures, max_cells)
-      append_bodies(edit @bodies, versions)
-      proof versions_appended(old self, added, @bodies)
-      return
-    }
-  }
-
-  @rebuild(hierarchy, edit map, versions, max_cells)
-  successors.rebuild(@choices, hierarchy, map)
-}
-
-// Nothing could be taken back, so several versions have to be known to fit.
-fn add_singly(
-  edit choices: DispatchTable,
-  edit successors: Successors,
-  hierarchy: Hierarchy,
-  edit map: GroupMap,
-  signatures: [[TypeId]],
-  max_cells: CellLimit,
-) {
-  spec all = Overloads { hierarchy, signatures: (old choices).all_signatures() + signatures }
-  spec will_fit = all.cell_count((old choices).arity()) <= max_cells
-
-  proved require choices.is_right(hierarchy, map)
-    and successors.are_right(choices.overloads(hierarchy))
-  proved require are_signatures(all.signatures, choices.arity(), map.type_count)
-  proved require signatures.size <= 1 or will_fit
-
-  claim succeeds == (will_fit or signatures.is_empty())
-  claim if fails {
-    identical(choices, old choices)
-      and identical(map, old map)
-      and identical(successors, old successors)
-  }
-
-  claim if succeeds {
-    choices.is_right(hierarchy, map)
-      and choices.all_signatures() == all.signatures
-      and choices.spares_others(map, old choices, old map)
-      and successors.are_right(choices.overloads(hierarchy))
-  }
-
-  for at, signature in signatures {
-    invariant choices.is_right(hierarchy, map) and choices.spares_others(map, old choices, old map)
-    invariant choices.all_signatures() == (old choices).all_signatures() + signatures[..at]
-    invariant successors.are_right(choices.overloads(hierarchy))
-    invariant at > 0
-      or (identical(choices, old choices)
-        and identical(map, old map)
-        and identical(successors, old successors))
-
-    proof fewer_versions_fit(
-      Overloads { hierarchy, signatures: choices.all_signatures() + [signature] },
-      all,
-      choices.arity(),
-    )
-    choices.add_version(hierarchy, edit map, signature, max_cells)
-    successors.add_version(choices, hierarchy, map)
-  }
-}
-
-// This numbers the versions in the order of their signatures.
-fn Function.rebuild(
-  edit self,
-  hierarchy: Hierarchy,
-  edit map: GroupMap,
-  take versions: List<Version<Body>>,
-  max_cells: CellLimit,
-) {
-  proved require @is_right(hierarchy, map) and @can_take(versions, map.type_count)
-
-  claim if fails { identical(self, old self) and identical(map, old map) }
-  claim if succeeds { @has_taken(versions, hierarchy, map, old self, old map) }
-  claim fails == ((old self).cell_count_with(signatures_of(versions), hierarchy) > max_cells)
-  claim if succeeds { @bodies.size == old @bodies.size + versions.size }
-
-  spec added = versions
-  signatures = List.filled_by(@bodies.size, version => @choices.signature(version))
-    + versions.map(version => version.signature[..])
-  spec all = @choices.all_signatures() + signatures_of(added)
-  order = sorted_order(signatures)
-  sorted = order.map(at => copy signatures[at])
-  proof signatures_sorted(all, order, sorted, @choices.arity(), map.type_count)
-  proof sorting_keeps_counts(hierarchy, all, order, sorted, @choices.arity())
-  @choices.rebuild(hierarchy, edit map, sorted, max_cells)
-
-  append_bodies(edit @bodies, versions)
-  spec unsorted = @bodies
-  reorder(edit @bodies, order)
-  proof versions_appended(old self, added, unsorted)
-  proof pairs_reordered(all, unsorted, order, places_in(order), @choices.all_signatures(), @bodies)
-}
-
-// Like `rebuild`, this numbers the other versions anew.
-fn Function.remove_version(
-  edit self,
-  hierarchy: Hierarchy,
-  edit map: GroupMap,
-  removed: Size,
-) -> Body {
-  proved require @is_right(hierarchy, map) and removed < @bodies.size
-  proved require @choices.cell_count(hierarchy) <= most_cells
-
-  claim @is_right(hierarchy, map) and @choices.spares_others(map, old @choices, old map)
-  claim @has_lost(old self, (old @choices).all_signatures()[removed], result)
-  claim names_no_more(@choices.all_signatures(), (old @choices).all_signatures(), [])
-  claim @choices.cell_count(hierarchy) <= (old @choices).cell_count(hierarchy)
-
-  spec all = @choices.all_signatures()
-  var signatures = List.filled_by(@bodies.size, version => @choices.signature(version))
-  signatures.remove(removed)
-  spec kept = all[..removed] + all[removed + 1..]
-  order = sorted_order(signatures)
-  sorted = order.map(at => copy signatures[at])
-  proof signatures_sorted(kept, order, sorted, @choices.arity(), map.type_count)
-  proof fewer_versions_fit(
-    Overloads { hierarchy, signatures: sorted },
-    @choices.overloads(hierarchy),
-    @choices.arity(),
-  )
-  @choices.rebuild(hierarchy, edit map, sorted) catch _ {
-    prove false  // So this never panics.
-    panic("fewer versions never need more cells")
-  }
-
-  body = @bodies.remove(removed)
-  spec unsorted = @bodies
-  reorder(edit @bodies, order)
-  proof pair_removed(all, old @bodies, removed, kept, unsorted)
-  proof pairs_reordered(kept, unsorted, order, places_in(order), @choices.all_signatures(), @bodies)
-  body
-}
-
-// For a Body that holds a function, a proof can follow `remove` and `swap`, but not `pop` or
-// `for … in take`.
-fn append_bodies<Body: Owned>(edit bodies: List<Body>, take versions: List<Version<Body>>) {
-  claim are_appended(bodies, old bodies, versions, versions.size)
-
-  versions.reverse()
-  while not versions.is_empty() {
-    version = versions.remove(versions.size - 1)
-    bodies.push(take version.body)
-  }
-}
-
-// Each swap puts one body in its place.
-fn reorder<Body: Owned>(edit bodies: [Body], order: [Int]) {
-  proved require order.size == bodies.size and has_each_position(order)
-
-  claim every at, source in order { is_from(bodies, at, old bodies, source) }
-
-  prove every now in 0..bodies.size { is_from(bodies, now, bodies, now) }
-  var places = places_in(order), at = 0
-  while at < places.size {
-    invariant places.size == order.size
-      and 0 <= at <= places.size
-      and every done in 0..at { places[done] == done }
-    invariant every now, place in places {
-      0 <= place < order.size and is_from(bodies, now, old bodies, order[place])
-    }
-
-    place = places[at]
-    if place == at {
-      at += 1
-    } else {
-      spec before = bodies
-      swap_bodies(edit bodies, at, place)
-      proof moved_twice(old bodies, before, bodies)
-      places.swap(at, place)
-    }
-  }
-}
-
-fn swap_bodies<Body: Owned>(edit bodies: [Body], a: Int, b: Int) {
-  proved require a != b
-
-  claim is_from(bodies, a, old bodies, b) and is_from(bodies, b, old bodies, a)
-  claim every at in 0..bodies.size { at == a or at == b or is_from(bodies, at, old bodies, at) }
-
-  bodies.swap(a, b)
 }
 
 // Returns the body of the most specific version that accepts these types, or fails and says why
