@@ -204,10 +204,13 @@ pub fn Dispatcher.remove_version(edit self, function: FunctionId, signature: [Ty
 
   version = @function(function).choices.find_version(@map, signature)
     else fail UndefinedVersion { signature: @describe(function, signature) }
-  body = @functions[Int(function)].remove_version(@hierarchy, edit @map, version)
+  body = @functions[Int(function)].remove_version(
+    @hierarchy,
+    edit @map,
+    edit @successors[Int(function)],
+    version,
+  )
   proof others_are_spared(old @functions, old @map, @functions, @map, @hierarchy, Int(function))
-  choices = @functions[Int(function)].choices
-  @successors[Int(function)].remove_version(choices, @hierarchy, @map, version)
   body
 }
 

@@ -28,27 +28,73 @@ fn Function.add_versions(
   claim fails == ((old self).cell_count_with(signatures_of(versions), hierarchy) > max_cells)
     or (old @choices).cell_count(hierarchy) > max_cells
 
-  // A first version often names the root, and then a rebuild is quicker.
-  if versions.is_empty() or not @bodies.is_empty() {
-    signatures = versions.map(version => version.signature[..])
-    if signatures.size <= 1
-        or @choices.prefers_singles(
-          hierarchy,
-          map,
-          signatures,
-          successors.tracked_count(),
-          max_cells,
-        ) {
-      spec added = versions
-      add_singly(edit @choices, edit successors, hierarchy, edit map, signatures, max_cells)
-      append_bodies(edit @bodies, versions)
-      proof versions_appended(old self, added, @bodies)
-      return
-    }
+  spec added = versions
+  signatures = versions.map(version => version.signature[..])
+  if @prefers_singles(hierarchy, map, successors, signatures, max_cells) {
+    add_singly(edit @choices, edit successors, hierarchy, edit map, signatures, max_cells)
+    append_bodies(edit @bodies, versions)
+    proof versions_appended(old self, added, @bodies)
+    return
   }
 
-  @rebuild(hierarchy, edit map, versions, max_cells)
-  successors.rebuild(@choices, hierarchy, map)
+  spec all = @choices.all_signatures() + signatures_of(added)
+  order = rebuild(edit @choices, edit successors, hierarchy, edit map, none, signatures, max_cells)
+  append_bodies(edit @bodies, versions)
+  spec unsorted = @bodies
+  reorder(edit @bodies, order)
+  proof versions_appended(old self, added, unsorted)
+  proof pairs_reordered(all, unsorted, order, places_in(order), @choices.all_signatures(), @bodies)
+}
+
+fn Function.remove_version(
+  edit self,
+  hierarchy: Hierarchy,
+  edit map: GroupMap,
+  edit successors: Successors,
+  removed: Size,
+) -> Body {
+  proved require @is_right(hierarchy, map) and removed < @bodies.size
+  proved require @choices.cell_count(hierarchy) <= most_cells
+
+  claim @is_right(hierarchy, map) and @choices.spares_others(map, old @choices, old map)
+  claim successors.are_right(@choices.overloads(hierarchy))
+  claim @has_lost(old self, (old @choices).all_signatures()[removed], result)
+  claim names_no_more(@choices.all_signatures(), (old @choices).all_signatures(), [])
+  claim @choices.cell_count(hierarchy) <= (old @choices).cell_count(hierarchy)
+
+  spec all = @choices.all_signatures()
+  spec kept = without(all, removed)
+  proof fewer_versions_fit(
+    Overloads { hierarchy, signatures: kept },
+    @choices.overloads(hierarchy),
+    @choices.arity(),
+  )
+  order = rebuild(edit @choices, edit successors, hierarchy, edit map, removed, []) catch _ {
+    prove false  // So this never panics.
+    panic("fewer versions never need more cells")
+  }
+
+  body = @bodies.remove(removed)
+  spec unsorted = @bodies
+  reorder(edit @bodies, order)
+  proof pair_removed(all, old @bodies, removed, kept, unsorted)
+  proof pairs_reordered(kept, unsorted, order, places_in(order), @choices.all_signatures(), @bodies)
+  body
+}
+
+inline fn Function.prefers_singles(
+  self,
+  hierarchy: Hierarchy,
+  map: GroupMap,
+  successors: Successors,
+  signatures: [[TypeId]],
+  max_cells: CellLimit,
+) -> Bool {
+  // A first version often names the root, and then a rebuild is quicker.
+  if @bodies.is_empty() { return signatures.is_empty() }
+
+  signatures.size <= 1
+    or @choices.prefers_singles(hierarchy, map, signatures, successors.tracked_count(), max_cells)
 }
 
 // Nothing could be taken back, so several versions have to be known to fit.
@@ -101,76 +147,50 @@ fn add_singly(
   }
 }
 
-// This numbers the versions in the order of their signatures.
-fn Function.rebuild(
-  edit self,
+// Rebuilds the table and its successors, without the `removed` version and with the `added` ones.
+// That numbers the versions in the order of their signatures. It returns the position that each had
+// before, among those that stay and then the added ones, so that the bodies can follow.
+fn rebuild(
+  edit choices: DispatchTable,
+  edit successors: Successors,
   hierarchy: Hierarchy,
   edit map: GroupMap,
-  take versions: List<Version<Body>>,
-  max_cells: CellLimit,
-) {
-  proved require @is_right(hierarchy, map) and @can_take(versions, map.type_count)
+  removed: Size?,
+  added: [[TypeId]],
+  max_cells: CellLimit = most_cells,
+) -> List<Int> {
+  spec all = without((old choices).all_signatures(), removed) + added
+  spec cell_count = Overloads { hierarchy, signatures: all }.cell_count((old choices).arity())
 
-  claim if fails { identical(self, old self) and identical(map, old map) }
-  claim if succeeds { @has_taken(versions, hierarchy, map, old self, old map) }
-  claim fails == ((old self).cell_count_with(signatures_of(versions), hierarchy) > max_cells)
-  claim if succeeds { @bodies.size == old @bodies.size + versions.size }
+  proved require choices.is_right(hierarchy, map)
+    and are_signatures(all, choices.arity(), map.type_count)
+  proved require removed is not some(version) or version < choices.version_count
 
-  spec added = versions
-  signatures = List.filled_by(@bodies.size, version => @choices.signature(version))
-    + versions.map(version => version.signature[..])
-  spec all = @choices.all_signatures() + signatures_of(added)
-  order = sorted_order(signatures)
-  sorted = order.map(at => copy signatures[at])
-  proof signatures_sorted(all, order, sorted, @choices.arity(), map.type_count)
-  proof sorting_keeps_counts(hierarchy, all, order, sorted, @choices.arity())
-  @choices.rebuild(hierarchy, edit map, sorted, max_cells)
-
-  append_bodies(edit @bodies, versions)
-  spec unsorted = @bodies
-  reorder(edit @bodies, order)
-  proof versions_appended(old self, added, unsorted)
-  proof pairs_reordered(all, unsorted, order, places_in(order), @choices.all_signatures(), @bodies)
-}
-
-// Like `rebuild`, this numbers the other versions anew.
-fn Function.remove_version(
-  edit self,
-  hierarchy: Hierarchy,
-  edit map: GroupMap,
-  removed: Size,
-) -> Body {
-  proved require @is_right(hierarchy, map) and removed < @bodies.size
-  proved require @choices.cell_count(hierarchy) <= most_cells
-
-  claim @is_right(hierarchy, map) and @choices.spares_others(map, old @choices, old map)
-  claim @has_lost(old self, (old @choices).all_signatures()[removed], result)
-  claim names_no_more(@choices.all_signatures(), (old @choices).all_signatures(), [])
-  claim @choices.cell_count(hierarchy) <= (old @choices).cell_count(hierarchy)
-
-  spec all = @choices.all_signatures()
-  var signatures = List.filled_by(@bodies.size, version => @choices.signature(version))
-  signatures.remove(removed)
-  spec kept = all[..removed] + all[removed + 1..]
-  order = sorted_order(signatures)
-  sorted = order.map(at => copy signatures[at])
-  proof signatures_sorted(kept, order, sorted, @choices.arity(), map.type_count)
-  proof fewer_versions_fit(
-    Overloads { hierarchy, signatures: sorted },
-    @choices.overloads(hierarchy),
-    @choices.arity(),
-  )
-  @choices.rebuild(hierarchy, edit map, sorted) catch _ {
-    prove false  // So this never panics.
-    panic("fewer versions never need more cells")
+  claim fails == (cell_count > max_cells)
+  claim if fails {
+    identical(choices, old choices)
+      and identical(map, old map)
+      and identical(successors, old successors)
   }
 
-  body = @bodies.remove(removed)
-  spec unsorted = @bodies
-  reorder(edit @bodies, order)
-  proof pair_removed(all, old @bodies, removed, kept, unsorted)
-  proof pairs_reordered(kept, unsorted, order, places_in(order), @choices.all_signatures(), @bodies)
-  body
+  claim if succeeds {
+    choices.is_right(hierarchy, map)
+      and is_reordered(choices.all_signatures(), all, result)
+      and choices.cell_count(hierarchy) == cell_count
+      and choices.spares_others(map, old choices, old map)
+      and successors.are_right(choices.overloads(hierarchy))
+  }
+
+  var signatures = List.filled_by(choices.version_count, version => choices.signature(version))
+  if removed is some(version) { signatures.remove(version) }
+  signatures.extend(added)
+  order = sorted_order(signatures)
+  sorted = order.map(at => copy signatures[at])
+  proof signatures_sorted(all, order, sorted, choices.arity(), map.type_count)
+  proof sorting_keeps_counts(hierarchy, all, order, sorted, choices.arity())
+  choices.rebuild(hierarchy, edit map, sorted, max_cells)
+  successors.rebuild(choices, hierarchy, map, removed)
+  order
 }
 
 // For a Body that holds a function, a proof can follow `remove` and `swap`, but not `pop` or

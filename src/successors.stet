@@ -115,28 +115,20 @@ pub fn Successors.add_version(
   }
 }
 
-// Takes in a table that has been rebuilt without the version that had this number.
-pub fn Successors.remove_version(
+// Tracks the same versions in a table that has numbered them anew. If it has lost one, `removed` is
+// the number that it had.
+pub fn Successors.rebuild(
   edit self,
   choices: DispatchTable,
   hierarchy: Hierarchy,
   map: GroupMap,
-  removed: Size,
+  removed: Size?,
 ) {
   proved require choices.is_right(hierarchy, map)
 
   claim @are_right(choices.overloads(hierarchy))
 
-  if removed < @by_version.size { @by_version[removed] = none }
-  @rebuild(choices, hierarchy, map)
-}
-
-// Tracks the same versions in a table that has numbered them anew.
-pub fn Successors.rebuild(edit self, choices: DispatchTable, hierarchy: Hierarchy, map: GroupMap) {
-  proved require choices.is_right(hierarchy, map)
-
-  claim @are_right(choices.overloads(hierarchy))
-
+  if removed is some(version) and version < @by_version.size { @by_version[version] = none }
   stale = replace(edit self, Successors())
   for entry in stale.by_version {
     if entry is some(tracked) { @track(choices, hierarchy, map, tracked.signature) }

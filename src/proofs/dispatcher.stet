@@ -274,6 +274,20 @@ spec fn names_no_more(
   }
 }
 
+spec fn without(signatures: [[TypeId]], removed: Size?) -> [[TypeId]] {
+  if removed is some(at) and at < signatures.size {
+    signatures[..at] + signatures[at + 1..]
+  } else {
+    signatures
+  }
+}
+
+spec fn is_reordered(sorted: [[TypeId]], signatures: [[TypeId]], order: [Int]) -> Bool {
+  is_order(order, signatures)
+    and sorted.size == order.size
+    and every at, source in order { sorted[at] == signatures[source] }
+}
+
 proof fn sorting_keeps_counts(
   hierarchy: Hierarchy,
   signatures: [[TypeId]],
@@ -281,9 +295,7 @@ proof fn sorting_keeps_counts(
   sorted: [[TypeId]],
   arity: Size,
 ) {
-  require is_order(order, signatures),
-    sorted.size == order.size,
-    every at, source in order { sorted[at] == signatures[source] }
+  require is_reordered(sorted, signatures, order)
   claim Overloads { hierarchy, signatures }.group_counts(arity)
     == Overloads { hierarchy, signatures: sorted }.group_counts(arity)
 
