@@ -10,7 +10,7 @@
 // A group is bare if it has no candidates. A new root, which has no parent, is a founder of the
 // bare group in every function. So that it needn't visit them all, they count their new roots
 // later.
-part groups_fresh, groups_version
+part groups_fresh, groups_type, groups_version
 part proofs/group_counts, proofs/groups, proofs/splits
 
 import ./rules { are_alike, kind_count }
@@ -101,28 +101,6 @@ fn Groups.width(self) -> Size {
   @version_count.ceil_div(64)
 }
 
-// Returns the groups that have any of these candidates. If that would be slow, it returns them all.
-pub fn Groups.may_accept(self, versions: SparseSet) -> List<Size> {
-  claim @lists_accepting(result, versions)
-
-  if versions.is_wide() { return List.filled_by(@count(), group => Size(group)) }
-
-  var found = List<Size>()
-  for group in 0..@count() {
-    invariant is_increasing(found) and every earlier in found { earlier < group }
-
-    if versions.shares_any(@candidates(group)) { found.push(group) }
-  }
-
-  found
-}
-
-pub spec fn Groups.lists_accepting(self, listed: [Size], versions: SparseSet) -> Bool {
-  is_increasing(listed)
-    and (every group in listed { group < @count() })
-    and every group in 0..@count() { listed.has(group) or not versions.meets(@set(group)) }
-}
-
 // How many founders the group has, now that there are this many roots.
 inline fn Groups.founders_now(self, group: Size, root_count: Size) -> Int {
   claim group < @count() and result == @founders(root_count)[group]
@@ -144,119 +122,6 @@ pub spec fn Groups.has_counted_roots(self, before: Groups, root_count: Int) -> B
     and @root_count == root_count
     and @count() == before.count()
     and every group, count in @founder_counts { count == before.founders(root_count)[group] }
-}
-
-// Returns the group of a new type, or none if its parents' candidates make a new combination.
-pub fn Groups.group_under(self, parent_groups: [Size]) -> Size? {
-  proved require every group in parent_groups { group < @count() }
-
-  claim @is_found(result, parent_groups)
-
-  if parent_groups is [a, b] {
-    if has_all(@candidates(a), @candidates(b)) { return a }
-    if has_all(@candidates(b), @candidates(a)) { return b }
-  }
-
-  candidates = @gather(parent_groups)
-  words = candidates.words[..]
-  if @hashes is some(hashes)
-      and hashes.position(hash_of(words)) is some(group)
-      and @candidates(group) == words {
-    return group
-  }
-
-  // Only the right group has as many candidates and agrees in these words, so no other is read in
-  // full.
-  count = count_of(words)
-  var telling = List<Size>()
-  for at, word in words {
-    if word != 0 { telling.push(at) }
-  }
-
-  for group in @hashed_count()..@count() {
-    invariant every done in 0..group { @set(done) != words }
-
-    if @summaries[group].count != count { continue }
-    own = @candidates(group)
-    if telling.all(at => own[at] == words[at]) and own == words { return group }
-  }
-
-  prove every group in 0..@count() { not @unites(group, parent_groups) } by {
-    if @unites(group, parent_groups) { same_members(@set(group), words) }
-  }
-
-  none
-}
-
-fn Groups.hashed_count(self) -> Size { @hashes.map(hashes => hashes.size) else 0 }
-
-// Hashes a few more groups, in much less time than a search of the others takes.
-pub fn Groups.hash_more(edit self) {
-  claim @keeps_sets(old self) and @count() == (old self).count() and @has_groups_of(old self)
-
-  start = @hashed_count()
-  if @count() - start < 64 { return }
-
-  var hashes = @hashes.take() else Box.of(Set<u64>())
-  for group in start..start + 2 + (@count() - start) / (4 * @width() + 100) {
-    invariant hashes.size == group
-      and every done in 0..group { hashes.key_at(done) == hash_of(@set(done)) }
-
-    if not hashes.add(hash_of(@candidates(group))) { break }
-  }
-
-  @hashes = hashes
-}
-
-pub spec fn Groups.has_groups_of(self, before: Groups) -> Bool {
-  @sets() == before.sets()
-    and every root_count: Int { @founders(root_count) == before.founders(root_count) }
-}
-
-// `found` is the group that has just these groups' candidates, or none if no group does.
-pub spec fn Groups.is_found(self, found: Size?, parent_groups: [Size]) -> Bool {
-  match found {
-    some(group) => group < @count() and @unites(group, parent_groups)
-    none => every group in 0..@count() { not @unites(group, parent_groups) }
-  }
-}
-
-pub spec fn Groups.unites(self, group: Int, others: [Size]) -> Bool {
-  every version: Size { @has(group, version) == @any_has(others, version) }
-}
-
-pub spec fn Groups.any_has(self, groups: [Size], version: Int) -> Bool {
-  any group in groups { @has(group, version) }
-}
-
-fn Groups.gather(self, groups: [Size]) -> VersionSet {
-  proved require every group in groups { group < @count() }
-
-  claim result.words.size == word_count(@version_count)
-  claim every version: Size {
-    is_member(result.words, version) == @any_has(groups, version)
-  }
-
-  var versions = VersionSet.empty(@version_count)
-  for group in groups { versions.add_all(@candidates(group)) }
-
-  versions
-}
-
-pub fn Groups.add_founder(edit self, group: Size) {
-  claim @has_new_founder(old self, group)
-
-  @founder_counts[group] += 1
-}
-
-pub spec fn Groups.has_new_founder(self, before: Groups, group: Size) -> Bool {
-  @keeps_sets(before)
-    and group < before.count()
-    and @count() == before.count()
-    and @root_count == before.root_count
-    and every other, count in @founder_counts {
-      count == before.founder_counts[other] + Int(other == group)
-    }
 }
 
 pub spec fn Groups.has_new_group(self, before: Groups) -> Bool {
@@ -289,51 +154,4 @@ pub fn Groups.add_group(edit self, source: Size?) {
 
   @founder_counts.push(1)
   @summaries.push(if source is some(group) { @summaries[group] } else { Summary {} })
-}
-
-// Gives the group the candidates of `source` too.
-pub fn Groups.add_candidates(edit self, group: Size, source: Size) {
-  proved require source < group < @count()
-
-  claim @has_united(old self, group, source)
-
-  if group < @hashed_count() { @hashes = none }
-  (width, start) = (@width(), group * @width())
-  var united = copy @candidates(group)
-  for at, word in @candidates(source) { united[at] |= word }
-  proof blocks_united(@set(group), @set(source), united, @blocks(group), @blocks(source))
-  @summaries[group] = Summary {
-    count: u32(count_of(united)),
-    blocks: @blocks(group) | @blocks(source),
-  }
-
-  @words[start..start + width].copy_from(united)
-  prove @set(group) == united
-  prove every other in 0..@founder_counts.size {
-    other == group or @set(other) == (old self).set(other)
-  } by {
-    rows_apart(other, group, word_count(@version_count))
-  }
-}
-
-pub spec fn Groups.has_united(self, before: Groups, group: Int, source: Int) -> Bool {
-  @version_count == before.version_count
-    and @has_founders_of(before)
-    and (every other in 0..@count() { other == group or @set(other) == before.set(other) })
-    and every version: Size {
-      @has(group, version) == (before.has(group, version) or before.has(source, version))
-    }
-}
-
-// Returns the group's candidates that the other doesn't have.
-pub fn Groups.difference(self, group: Size, other: Size) -> VersionSet {
-  proved require group < @count() and other < @count()
-
-  claim every version: Size {
-    is_member(result.words, version) == (@has(group, version) and not @has(other, version))
-  }
-
-  var versions = VersionSet { words: @candidates(group) }
-  versions.remove_all(@candidates(other))
-  versions
 }
