@@ -46,6 +46,7 @@ test "splitting for one version at a time makes the same groups as starting afre
   for id, expected in fresh.group_of_type {
     group = map.get(TypeId(id), column)
     expect grown.candidates(group) == fresh.groups.candidates(expected)
-    expect grown.founder_counts[group] == fresh.groups.founder_counts[expected]
+    expect grown.founders(group, hierarchy.root_count)
+      == fresh.groups.founders(expected, hierarchy.root_count)
   }
 }

@@ -25,7 +25,8 @@ pub fn group_types(hierarchy: Hierarchy, named: [TypeId]) -> Grouping {
       next += 1
     }
 
-    // Most types only inherit, from one parent or from none.
+    // Most types have no version of their own, and then their group may need no lookup. It's that
+    // of their only parent, or for a root, the bare one.
     if first == next and info.parents is [parent] {
       proof type_inherits(
         hierarchy,
@@ -159,8 +160,7 @@ fn Groups.of(
   proved require every set in sets { set.size == width }
 
   claim result.version_count == version_count
-  claim result.sets() == sets and result.founder_counts == counts_in(founder_counts)
-  claim result.root_count == root_count
+  claim result.sets() == sets and result.all_founders(root_count) == counts_in(founder_counts)
 
   var words = List<u64>(), summaries = List.filled(founder_counts.size, Summary {})
   for group in 0..founder_counts.size {
@@ -171,5 +171,16 @@ fn Groups.of(
     summaries[group] = Summary.of(founder_counts.key_at(group).words)
   }
 
-  Groups { version_count, words, founder_counts: founder_counts.values(), summaries, root_count }
+  founder_tallies = List.filled(founder_counts.size, u32(0))
+  var groups = Groups { version_count, words, founder_tallies, summaries }
+  for group in 0..founder_counts.size {
+    invariant groups.version_count == version_count and groups.sets() == sets
+    invariant every done in 0..group {
+      groups.all_founders(root_count)[done] == counts_in(founder_counts)[done]
+    }
+
+    groups.set_founders(group, founder_counts.value_at(group), root_count)
+  }
+
+  groups
 }

@@ -95,23 +95,32 @@ pub fn Groups.hash_more(edit self) {
 
 pub spec fn Groups.has_groups_of(self, before: Groups) -> Bool {
   @sets() == before.sets()
-    and every root_count: Int { @founders(root_count) == before.founders(root_count) }
+    and every root_count: Int { @all_founders(root_count) == before.all_founders(root_count) }
 }
 
-pub fn Groups.add_founder(edit self, group: Size) {
-  claim @has_new_founder(old self, group)
+// Counts the newest type as one of its group's founders. `root_count` includes it, if it's a root.
+pub fn Groups.add_founder(edit self, group: Size, is_first: Bool, is_root: Bool, root_count: Size) {
+  claim @has_new_founder(old self, group, is_first, is_root, root_count)
 
-  @founder_counts[group] += 1
+  older = if is_first { 0 } else { @founders(group, root_count - Int(is_root)) }
+  @set_founders(group, older + 1, root_count)
 }
 
-pub spec fn Groups.has_new_founder(self, before: Groups, group: Size) -> Bool {
-  @keeps_sets(before)
-    and group < before.count()
-    and @count() == before.count()
-    and @root_count == before.root_count
-    and every other, count in @founder_counts {
-      count == before.founder_counts[other] + Int(other == group)
-    }
+pub spec fn Groups.has_new_founder(
+  self,
+  before: Groups,
+  group: Size,
+  is_first: Bool,
+  is_root: Bool,
+  root_count: Int,
+) -> Bool {
+  older = if is_first {
+    0
+  } else {
+    before.all_founders(root_count - Int(is_root)).get(group) else 0
+  }
+
+  @has_set_founders(before, group, older + 1, root_count)
 }
 
 // Gives the group the candidates of `source` too.
@@ -132,7 +141,7 @@ pub fn Groups.add_candidates(edit self, group: Size, source: Size) {
 
   @words[start..start + width].copy_from(united)
   prove @set(group) == united
-  prove every other in 0..@founder_counts.size {
+  prove every other in 0..@founder_tallies.size {
     other == group or @set(other) == (old self).set(other)
   } by {
     rows_apart(other, group, word_count(@version_count))
@@ -141,7 +150,7 @@ pub fn Groups.add_candidates(edit self, group: Size, source: Size) {
 
 pub spec fn Groups.has_united(self, before: Groups, group: Int, source: Int) -> Bool {
   @version_count == before.version_count
-    and @has_founders_of(before)
+    and @founder_tallies == before.founder_tallies
     and (every other in 0..@count() { other == group or @set(other) == before.set(other) })
     and every version: Size {
       @has(group, version) == (before.has(group, version) or before.has(source, version))

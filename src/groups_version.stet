@@ -11,7 +11,8 @@ pub type Split {
   pub readonly moves: List<(TypeId, Size)> = [],
   // How many types it took a look at.
   pub readonly visited_count: Size = 0,
-  founders: List<Founders> = [],
+  // How many founders each group will have, if it's new or the version cuts or takes it.
+  recounts: List<(Size, Int)> = [],
   root_count: Size,
 }
 
@@ -142,17 +143,24 @@ fn has_sorted(ids: [TypeId], id: TypeId) -> Bool {
 // Gives each touched group an accepting one, in order. That's a new group if some founders stay.
 inline fn Groups.split_partial(self, touched: Map<Size, Founders>, root_count: Size) -> Split {
   claim result.answers(self, touched.entry_list(), touched.size) and result.moves.is_empty()
-  claim result.root_count == root_count
+  claim result.root_count == root_count and result.recounts_touched(self, touched)
 
   var split = Split { accepting: [], root_count }
   for at in 0..touched.size {
-    (group, founders) = (touched.key_at(at), touched.value_at(at))
-    if founders.before == @founders_now(group, root_count) {
+    invariant split.answers(self, touched.entry_list(), at)
+      and split.recounts_touched(self, touched)
+
+    (group, taken) = (touched.key_at(at), touched.value_at(at))
+    total = @founders(group, root_count)
+    if taken.before == total {
       split.accepting.push(group)
+      split.recounts.push((group, total))
     } else {
-      split.accepting.push(@count() + split.sources.size)
+      new_group = @count() + split.sources.size
+      split.accepting.push(new_group)
       split.sources.push(group)
-      split.founders.push(founders)
+      split.recounts.push((group, total - taken.before))
+      split.recounts.push((new_group, taken.after))
     }
   }
 
@@ -165,7 +173,6 @@ pub fn Groups.add_version(edit self, split: Split) {
   claim @is_split(old self, split)
 
   version = @version_count
-  @count_roots(split.root_count)
   @add_blank_version()
   @add_copies(split)
 
@@ -180,12 +187,29 @@ pub fn Groups.add_version(edit self, split: Split) {
 
     @add_candidate(group, version)
   }
+
+  // This comes last, since a group may have stopped being bare.
+  @recount(split)
+}
+
+inline fn Groups.recount(edit self, split: Split) {
+  claim @keeps_sets(old self) and @is_recounted(old self, split.recounts, split.root_count)
+  claim @count() == (old self).count()
+
+  for at, (group, count) in split.recounts {
+    invariant @keeps_sets(old self) and @count() == (old self).count()
+    invariant @is_recounted(old self, split.recounts[..at], split.root_count)
+
+    @set_founders(group, count, split.root_count)
+  }
 }
 
 // Counts one more version, which isn't anyone's candidate yet. It drops the hashes, since the sets
 // are about to change.
 fn Groups.add_blank_version(edit self) {
-  claim @version_count == old @version_count + 1 and @has_founders_of(old self) and @hashes is none
+  claim @version_count == old @version_count + 1
+    and @founder_tallies == old @founder_tallies
+    and @hashes is none
   claim every group in 0..@count() {
     every version: Size { @has(group, version) == (old self).has(group, version) }
   }
@@ -228,17 +252,13 @@ inline fn Groups.add_copies(edit self, split: Split) {
     invariant @has_copies(old self, split, at)
 
     @add_group(source)
-    spec added = self
-    @founder_counts[source] -= split.founders[at].before
-    @founder_counts[@count() - 1] = split.founders[at].after
-    prove every group in 0..@count() { @set(group) == added.set(group) }
   }
 }
 
 fn Groups.add_candidate(edit self, group: Size, version: Size) {
   proved require group < @count() and version < @version_count and @hashes is none
 
-  claim @version_count == old @version_count and @has_founders_of(old self)
+  claim @version_count == old @version_count and @founder_tallies == old @founder_tallies
   claim every other in 0..@count() { other == group or @set(other) == (old self).set(other) }
 
   claim every other: Size {
@@ -255,7 +275,7 @@ fn Groups.add_candidate(edit self, group: Size, version: Size) {
     old @words,
     @words,
     word_count(@version_count),
-    @founder_counts.size,
+    @founder_tallies.size,
     group,
     version,
     (old @summaries)[group],

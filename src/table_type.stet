@@ -133,22 +133,24 @@ fn DispatchTable.add_type_at(
   parents = hierarchy.types[id].parents[..]
   spec parent_groups = groups_at(map.groups(first.column), parents)
   proof older_types_have_groups(first, overloads, position, map, @arity())
-  if found is some(joined)
-      and not parents.is_empty()
-      and parents.all(parent => map.get(parent, @axes[position].column) != joined) {
-    @axes[position].groups.add_founder(joined)
-  }
-
-  if found is none { @axes[position].groups.count_roots(hierarchy.root_count) }
-  proof choices_stay(old self, self, overloads)
-
-  spec counted = @axes[position].groups
   prove @axes[position].is_closed(overloads)
   group =
     found else @add_group(position, @axes[position].groups_of(map, parents), proof_only(overloads))
+
+  spec grown = self
+  if found is none or parents.all(parent => map.get(parent, @axes[position].column) != group) {
+    @axes[position].groups.add_founder(
+      group,
+      found is none,
+      parents.is_empty(),
+      hierarchy.root_count,
+    )
+  }
+
+  proof choices_stay(grown, self, overloads)
   proof late_type_joins(
     first.groups,
-    counted,
+    grown.axes[position].groups,
     @axes[position].groups,
     hierarchy,
     overloads.named(position),

@@ -4,30 +4,10 @@ part of groups
 spec fn Groups.sets(self) -> [[u64]] {
   opaque
 
-  claim result.size == @founder_counts.size
+  claim result.size == @founder_tallies.size
   claim every group in 0..result.size { result[group] == @set(group) }
 
-  range_list(0, @founder_counts.size).map(group => @set(group))
-}
-
-// How many founders each group has, when there are this many roots.
-pub spec fn Groups.founders(self, root_count: Int) -> [Int] {
-  opaque
-
-  claim result.size == @founder_counts.size
-  claim every group in 0..result.size {
-    result[group]
-      == @founder_counts[group]
-        + if @summaries[group].count == 0 { root_count - @root_count } else { 0 }
-  }
-
-  range_list(0, @founder_counts.size).map(group => {
-    @founder_counts[group] + if @summaries[group].count == 0 { root_count - @root_count } else { 0 }
-  })
-}
-
-spec fn Groups.founders_among(self, hierarchy: Hierarchy, type_count: Int) -> [Int] {
-  @founders(roots_before(hierarchy.types, type_count))
+  range_list(0, @founder_tallies.size).map(group => @set(group))
 }
 
 spec fn sets_in(founder_counts: Map<VersionSet, u32>) -> [[u64]] {
@@ -340,10 +320,11 @@ proof fn parents_have_candidates(
   }
 }
 
-// A late type belongs in the group that unites its parents' candidates.
+// A late type belongs in the group that unites its parents' candidates. `grown` has that group, and
+// `after` has counted the type too. A root that joins the bare group needn't be counted.
 pub proof fn late_type_joins(
   before: Groups,
-  counted: Groups,
+  grown: Groups,
   after: Groups,
   hierarchy: Hierarchy,
   named: [TypeId],
@@ -353,22 +334,25 @@ pub proof fn late_type_joins(
 ) {
   spec id = group_of.size
   spec joined = found else before.count()
+  spec (is_root, root_count) = (parent_groups.is_empty(), roots_before(hierarchy.types, id + 1))
 
   require before.are_right(hierarchy, named, group_of), id < hierarchy.types.size
   require every top in named { Int(top) < id }
   require are_groups_of(parent_groups, hierarchy.types[id].parents, group_of)
   require before.is_found(found, parent_groups)
-  require match found {
-    some(group) => if parent_groups.is_empty() or parent_groups.has(group) {
-      identical(after, before)
-    } else {
-      after.has_new_founder(before, group)
+  require if found is none {
+    grown.has_new_group(before) and every version: Size {
+      grown.has(joined, version) == before.any_has(parent_groups, version)
     }
-    none => counted.has_counted_roots(before, roots_before(hierarchy.types, id + 1))
-      and after.has_new_group(counted)
-      and every version: Size {
-        after.has(joined, version) == before.any_has(parent_groups, version)
-      }
+  } else {
+    identical(grown, before)
+  }
+
+  require if parent_groups.has(joined) {
+    identical(after, before)
+  } else {
+    after.has_new_founder(grown, joined, found is none, is_root, root_count)
+      or (is_root and found is not none and identical(after, before))
   }
 
   claim after.are_right(hierarchy, named, group_of + [joined])
@@ -390,10 +374,10 @@ pub proof fn late_type_joins(
     hierarchy,
     named,
     before.sets(),
-    before.founders_among(hierarchy, id),
+    before.all_founders(roots_before(hierarchy.types, id)),
     group_of,
     after.sets(),
-    after.founders_among(hierarchy, id + 1),
+    after.all_founders(root_count),
     joined,
   )
 }

@@ -96,12 +96,11 @@ pub proof fn moves_tell(split: Split, groups: Groups, cut: Cut) {
 }
 
 pub spec fn Split.fits(self, groups: Groups) -> Bool {
-  are_parts(@accepting, @sources, @founders, groups.count())
+  are_parts(@accepting, @sources, groups.count())
 }
 
-spec fn are_parts(accepting: [Size], sources: [Size], founders: [Founders], count: Int) -> Bool {
-  founders.size == sources.size
-    and sources.all_distinct(group => group)
+spec fn are_parts(accepting: [Size], sources: [Size], count: Int) -> Bool {
+  sources.all_distinct(group => group)
     and accepting.all_distinct(group => group)
     and (every source in sources { source < count and not accepting.has(source) })
     and (every group in accepting { group < count + sources.size })
@@ -115,7 +114,7 @@ pub spec fn Split.is_right(self, groups: Groups, cut: Cut) -> Bool {
   @fits(groups)
     and @root_count == roots_before(cut.hierarchy.types, cut.group_of.size)
     and cut.is_accepted_by(@accepting, after)
-    and cut.has_founders(groups, @sources, @founders)
+    and cut.has_founders(groups, @accepting, @sources, @recounts)
     and are_moves(@moves, cut.group_of, after)
 }
 
@@ -127,22 +126,51 @@ spec fn Cut.is_accepted_by(self, accepting: [Size], after: [Int]) -> Bool {
   }
 }
 
-spec fn Cut.has_founders(self, groups: Groups, sources: [Size], founders: [Founders]) -> Bool {
+// Both parts of each source have founders, and the recounts are right. Any other group keeps its
+// founders, and is only bare if it stays so.
+spec fn Cut.has_founders(
+  self,
+  groups: Groups,
+  accepting: [Size],
+  sources: [Size],
+  recounts: [(Size, Int)],
+) -> Bool {
   opaque
 
-  every at, source in sources {
-    founders.get(at) is some(taken)
-      and source < groups.count()
-      and @founders_before(source, @group_of.size) == taken.before
-      and taken.before < groups.founders_among(@hierarchy, @group_of.size)[source]
-      and @founders_after(source, @group_of.size) == taken.after
-      and taken.after > 0
-  }
+  (count, end) = (groups.count(), @group_of.size)
+  (every source in sources {
+    source < count
+      and @founders_before(source, end) < founder_count(@hierarchy, @group_of, source, end)
+      and @founders_after(source, end) > 0
+  })
+    and (every (group, founders) in recounts {
+      founders == @founders_left(count, sources, group, end)
+    })
+    and every group in 0..count + sources.size {
+      has_recount(recounts, group)
+        or (group < count
+          and not lists(sources, group)
+          and not (lists(accepting, group) and groups.is_bare(group)))
+    }
+}
+
+// How many founders a group has among the types before `end`, once `sources` have split.
+spec fn Cut.founders_left(self, count: Int, sources: [Size], group: Int, end: Int) -> Int {
+  if sources.get(group - count) is some(source) { return @founders_after(source, end) }
+  founder_count(@hierarchy, @group_of, group, end)
+    - if lists(sources, group) { @founders_before(group, end) } else { 0 }
+}
+
+spec fn has_recount(recounts: [(Size, Int)], group: Int) -> Bool {
+  any entry in recounts { entry.0 == group }
 }
 
 pub spec fn Groups.counts_founders(self, hierarchy: Hierarchy, group_of: [Int]) -> Bool {
-  count_founders_of(hierarchy, @founders_among(hierarchy, group_of.size), group_of)
-    and every group in group_of { 0 <= group < @count() }
+  count_founders_of(
+    hierarchy,
+    @all_founders(roots_before(hierarchy.types, group_of.size)),
+    group_of,
+  ) and every group in group_of { 0 <= group < @count() }
 }
 
 pub proof fn founders_are_counted(
@@ -158,7 +186,7 @@ pub proof fn founders_are_counted(
 pub spec fn Split.is_like(self, groups: Groups, other: Size) -> Bool {
   @sources.is_empty()
     and @moves.is_empty()
-    and @founders.is_empty()
+    and @recounts.is_empty()
     and is_increasing(@accepting)
     and every group: Size {
       @accepting.has(group) == (group < groups.count() and groups.has(group, other))
@@ -244,19 +272,33 @@ spec fn Split.answers(
   count = groups.count()
   @accepting.size == done
     and done <= entries.size
-    and @founders.size == @sources.size
     and (every at, group in @accepting {
       entry = entries[at]
       entry.key < count
-        and if entry.value.before == groups.founders(@root_count)[entry.key] {
+        and has_recount(@recounts, entry.key)
+        and has_recount(@recounts, group)
+        and if entry.value.before == groups.all_founders(@root_count)[entry.key] {
           group == entry.key
         } else {
-          count <= group < count + @sources.size
-            and @sources[group - count] == entry.key
-            and @founders[group - count] == entry.value
+          count <= group < count + @sources.size and @sources[group - count] == entry.key
         }
     })
     and every at in 0..@sources.size { lists(@accepting, count + at) }
+}
+
+// Each recount is what the touched groups' founders come to.
+spec fn Split.recounts_touched(self, groups: Groups, touched: Map<Size, Founders>) -> Bool {
+  opaque
+
+  every (group, founders) in @recounts {
+    group < groups.count() + @sources.size
+      and touched.get(Size(@origin(groups.count(), group))) is some(taken)
+      and if groups.all_founders(@root_count).get(group) is some(total) {
+        founders == if taken.before == total { total } else { total - taken.before }
+      } else {
+        founders == taken.after
+      }
+  }
 }
 
 spec fn lists(groups: [Size], group: Int) -> Bool {
@@ -273,8 +315,7 @@ proof fn source_is_partial(split: Split, groups: Groups, touched: Map<Size, Foun
     and split.accepting.get(entry) is some(group)
     and group == groups.count() + at
   claim touched.get(source) is some(founders)
-    and split.founders.get(at) == founders
-    and groups.founders(split.root_count).get(source) != Int(founders.before)
+    and groups.all_founders(split.root_count).get(source) != Int(founders.before)
 }
 
 proof fn member_moves(
@@ -330,18 +371,19 @@ proof fn partial_groups_split(
   spec after = cut.regrouped(groups.count(), split.sources)
 
   require split.answers(groups, touched.entry_list(), touched.size), cut.is_tallied(touched, end)
+  require split.recounts_touched(groups, touched)
   require groups.counts_founders(cut.hierarchy, cut.group_of),
     split.is_for(cut.hierarchy),
     end == cut.hierarchy.types.size
 
   claim split.fits(groups) and cut.is_accepted_by(split.accepting, after)
-  claim cut.has_founders(groups, split.sources, split.founders)
+  claim cut.has_founders(groups, split.accepting, split.sources, split.recounts)
 
   answers_fit(split, groups, touched)
   prove every at, source in split.sources {
-    split.founders.get(at) is some(taken)
+    touched.get(source) is some(taken)
       and cut.is_tally(taken, source, end)
-      and taken.before < groups.founders(split.root_count)[source]
+      and taken.before < groups.all_founders(split.root_count)[source]
   } by {
     source_is_partial(split, groups, touched, at)
   }
@@ -367,30 +409,28 @@ pub spec fn Split.origin(self, count: Int, group: Int) -> Int {
   @sources.get(group - count) else group
 }
 
-// The first `done` of the new groups have their founders, which their sources have lost.
-spec fn Split.has_moved_founders(self, before: [Int], after: [Int], done: Int) -> Bool {
+// Each group has the founders of one of its recounts, or else the tally that it had.
+spec fn Groups.is_recounted(
+  self,
+  before: Groups,
+  recounts: [(Size, Int)],
+  root_count: Int,
+) -> Bool {
   opaque
 
-  claim if result { after.size == before.size + done }
-
-  after.size == before.size + done
-    and 0 <= done <= @sources.size
-    and @founders.size == @sources.size
-    and (every at in 0..done {
-      source = @sources[at]
-      source < before.size
-        and after[source] == before[source] - @founders[at].before
-        and after[before.size + at] == @founders[at].after
-    })
-    and every group in 0..before.size {
-      after[group] == before[group] or any at in 0..done { @sources[at] == group }
+  every group, founders in @all_founders(root_count) {
+    if has_recount(recounts, group) {
+      any entry in recounts { entry.0 == group and entry.1 == founders }
+    } else {
+      group >= before.count() or @founder_tallies[group] == before.founder_tallies[group]
     }
+  }
 }
 
 spec fn Groups.has_copies(self, before: Groups, split: Split, done: Int) -> Bool {
   @version_count == before.version_count
-    and @root_count == before.root_count
-    and split.has_moved_founders(before.founder_counts, @founder_counts, done)
+    and @count() == before.count() + done
+    and before.founder_tallies.is_prefix_of(@founder_tallies)
     and every group in 0..@count() {
       every version: Size {
         @has(group, version) == before.has(split.origin(before.count(), group), version)
@@ -401,8 +441,7 @@ spec fn Groups.has_copies(self, before: Groups, split: Split, done: Int) -> Bool
 pub spec fn Groups.is_split(self, before: Groups, split: Split) -> Bool {
   @version_count == before.version_count + 1
     and @count() == before.count() + split.sources.size
-    and @root_count == split.root_count
-    and split.has_moved_founders(before.founders(@root_count), @founder_counts, split.sources.size)
+    and @is_recounted(before, split.recounts, split.root_count)
     and every group in 0..@count() {
       every version: Size {
         @has(group, version)
@@ -422,12 +461,7 @@ proof fn founders_regrouped(split: Split, groups: Groups, cut: Cut, group: Int, 
   decreases end
 
   claim founder_count(cut.hierarchy, after, group, end)
-    == if group >= count {
-      cut.founders_after(split.sources[group - count], end)
-    } else {
-      founder_count(cut.hierarchy, cut.group_of, group, end)
-        - if lists(split.sources, group) { cut.founders_before(group, end) } else { 0 }
-    }
+    == cut.founders_left(count, split.sources, group, end)
 
   if end == 0 { return }
   id = end - 1
@@ -466,7 +500,7 @@ pub proof fn split_is_right(
     hierarchy,
     named,
     before.sets(),
-    before.founders(split.root_count),
+    before.all_founders(split.root_count),
     cut.group_of,
   )
   prove every id, group in group_of {
@@ -482,10 +516,12 @@ pub proof fn split_is_right(
     split_groups_differ(before, after, split, a, b)
   }
 
-  prove every group, count in after.founders(split.root_count) {
+  prove every group, count in after.all_founders(split.root_count) {
     count > 0 and count == founder_count(hierarchy, group_of, group, group_of.size)
   } by {
     founders_regrouped(split, before, cut, group, group_of.size)
+    none_counted(before.set(group))
+    none_counted(after.set(group))
   }
 }
 
