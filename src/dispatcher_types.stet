@@ -13,9 +13,13 @@ fn Dispatcher.template_for(self, parents: [TypeId]) -> TypeId? {
   root = @hierarchy.types[first].root
   if parents[1..].all(parent => @hierarchy.types[parent].root == root) { return first }
 
+  // A sample of about the square root costs little beside the visit to every function that follows,
+  // and a poor guess only costs time, which test/root_costs.stet checks. An odd step is never 0,
+  // and meets both kinds of function where two kinds take turns.
+  step = @functions.size.isqrt() | 1
   parents.max_by(parent => {
     var total = 0
-    for at in 0..@functions.size by @functions.size.isqrt() | 1 {
+    for at in 0..@functions.size by step {
       total += @functions[at].choices.positions_accepting(@map, parent)
     }
 

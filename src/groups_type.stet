@@ -75,15 +75,29 @@ fn Groups.gather(self, groups: [Size]) -> VersionSet {
 
 fn Groups.hashed_count(self) -> Size { @hashes.map(hashes => hashes.size) else 0 }
 
-// Hashes a few more groups, in much less time than a search of the others takes.
+// A search of fewer groups than this is too short for hashes to pay for their time and memory.
+const least_unhashed = 64
+
+// A late type adds at most one group, so hashing two is the least that catches up.
+const least_pace = 2
+
+// What hashing a group may cost, for each of its words and for storing the hash. The unit is one
+// group of the search in `group_under`, which usually compares just a count. `stet profile` of
+// `many_combinations`, in test/late_vs_early_types.stet, shows both functions' times.
+const hash_word_cost = 4
+const hash_store_cost = 100
+
+// Hashes a few more groups, in less time than a search of the others takes. So one late type pays
+// little for hashes that it may never need, and a long run of them soon stops searching.
 pub fn Groups.hash_more(edit self) {
   claim @keeps_sets(old self) and @count() == (old self).count() and @has_groups_of(old self)
 
   start = @hashed_count()
-  if @count() - start < 64 { return }
+  if @count() - start < least_unhashed { return }
 
   var hashes = @hashes.take() else Box.of(Set<u64>())
-  for group in start..start + 2 + (@count() - start) / (4 * @width() + 100) {
+  pace = least_pace + (@count() - start) / (hash_word_cost * @width() + hash_store_cost)
+  for group in start..start + pace {
     invariant hashes.size == group
       and every done in 0..group { hashes.key_at(done) == hash_of(@set(done)) }
 
