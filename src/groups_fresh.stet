@@ -171,8 +171,7 @@ fn Groups.of(
     summaries[group] = Summary.of(founder_counts.key_at(group).words)
   }
 
-  founder_tallies = List.filled(founder_counts.size, u32(0))
-  var groups = Groups { version_count, words, founder_tallies, summaries }
+  var groups = Groups { version_count, words, founder_tallies: founder_counts.values(), summaries }
   for group in 0..founder_counts.size {
     invariant groups.version_count == version_count and groups.sets() == sets
     invariant every done in 0..group {
