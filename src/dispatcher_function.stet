@@ -156,10 +156,10 @@ fn rebuild(
   hierarchy: Hierarchy,
   edit map: GroupMap,
   removed: Size?,
-  added: [[TypeId]],
+  take added: List<[TypeId]>,
   max_cells: CellLimit = most_cells,
 ) -> List<Int> {
-  spec all = without((old choices).all_signatures(), removed) + added
+  spec all = without((old choices).all_signatures(), removed) + (old added)
   spec cell_count = Overloads { hierarchy, signatures: all }.cell_count((old choices).arity())
 
   proved require choices.is_right(hierarchy, map)
@@ -183,7 +183,7 @@ fn rebuild(
 
   var signatures = List.filled_by(choices.version_count, version => choices.signature(version))
   if removed is some(version) { signatures.remove(version) }
-  signatures.extend(added)
+  signatures.append(added)
   order = sorted_order(signatures)
   sorted = order.map(at => copy signatures[at])
   proof signatures_sorted(all, order, sorted, choices.arity(), map.type_count)
