@@ -82,8 +82,8 @@ const least_unhashed = 64
 const least_pace = 2
 
 // What hashing a group may cost, for each of its words and for storing the hash. The unit is one
-// group of the search in `group_under`, which usually compares just a count. `stet profile` of
-// `many_combinations`, in test/late_vs_early_types.stet, shows both functions' times.
+// group of the search in `group_under`, which usually compares just a count. To measure the two
+// again, run `stet profile` on just `many_combinations`, from test/late_vs_early_types.stet.
 const hash_word_cost = 4
 const hash_store_cost = 100
 
