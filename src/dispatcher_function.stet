@@ -129,7 +129,6 @@ fn add_singly(
   }
 
   for at, signature in signatures {
-    invariant choices.is_right(hierarchy, map) and choices.spares_others(map, old choices, old map)
     invariant choices.all_signatures() == (old choices).all_signatures() + signatures[..at]
     invariant successors.are_right(choices.overloads(hierarchy))
     invariant at > 0

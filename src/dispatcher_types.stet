@@ -50,6 +50,8 @@ fn Dispatcher.place_type(self, parents: [TypeId], template: TypeId?) -> List<(In
   while next < @functions.size {
     // Each earlier function has its placement, or needs none.
     invariant 0 <= next and are_placed(@functions, @map, parents, template, placements, next)
+
+    // Each of those has room for the type, too.
     invariant every grown: Hierarchy {
       if grown.extends(@hierarchy, parents) {
         every done in 0..next { @functions[done].choices.cell_count(grown) <= @max_cells }
@@ -110,8 +112,6 @@ inline fn Dispatcher.skip_followers(
   }
 
   for at in start..@functions.size {
-    invariant every skipped in start..at { @functions[skipped].choices.follows(@map, parents, id) }
-
     if not @functions[at].choices.only_needs(@hierarchy, @map, parents, id) { return at }
   }
 
@@ -133,6 +133,7 @@ fn take_in_type<Body: Owned>(
   }
 
   for done, (function, placement) in placements {
+    // The functions that are still to come await the type, and all the others are right.
     invariant await_type(functions, hierarchy, map, placements, done)
 
     spec (before, map_before) = (functions, map)

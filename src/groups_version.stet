@@ -147,6 +147,7 @@ inline fn Groups.split_partial(self, touched: Map<Size, Founders>, root_count: S
 
   var split = Split { accepting: [], root_count }
   for at in 0..touched.size {
+    // Each earlier group has an accepting one, and both have their recounts.
     invariant split.answers(self, touched.entry_list(), at)
       and split.recounts_touched(self, touched)
 
@@ -196,12 +197,7 @@ inline fn Groups.recount(edit self, split: Split) {
   claim @keeps_sets(old self) and @is_recounted(old self, split.recounts, split.root_count)
   claim @count() == (old self).count()
 
-  for at, (group, count) in split.recounts {
-    invariant @keeps_sets(old self) and @count() == (old self).count()
-    invariant @is_recounted(old self, split.recounts[..at], split.root_count)
-
-    @set_founders(group, count, split.root_count)
-  }
+  for (group, count) in split.recounts { @set_founders(group, count, split.root_count) }
 }
 
 // Counts one more version, which isn't anyone's candidate yet. It drops the hashes, since the sets

@@ -476,7 +476,6 @@ inline fn find(routines: Dispatcher<Entry>, call: Op, passed: [TypeId]) -> Entry
 
   claim fails == (routines.lookup(FunctionId(call.id()), passed) is none)
 
-  prove passed.map(id => id) == passed
   routines.find(FunctionId(call.id()), passed, id => id) else fail Pause.no_choice
 }
 

@@ -160,7 +160,6 @@ fn Runtime.compile_all(self, verified: [Routine]) -> (Program, List<Version<Entr
   var added = Program(), compiled = List<Version<Entry>>()
   for at, routine in verified {
     invariant compiled.size == at and can_append(@image, added, compiled)
-    invariant every done, version in compiled { version.signature == signatures[done] }
 
     signature = routine.signature.types[..]
     body = Entry {

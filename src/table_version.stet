@@ -89,7 +89,6 @@ fn DispatchTable.split(
   // This saves visiting every type each time that a version names the root.
   for other in 0..@version_count {
     if @signatures[other * @arity() + position] == named {
-      proof named_is_stored(self, hierarchy, other, position)
       like = axis.groups.split_like(hierarchy, other)
       proof like_is_right(like, axis.groups, cut, all_named, other)
       return like
@@ -245,7 +244,6 @@ fn DispatchTable.admit(
 
   beaten = @applicable(map, @signature(version)).words
   admission = Admission { version, beaten, region }
-  prove admission.is_for(overloads)
   if @arity() == 0 {
     @put(0, u32(version), proof_only([]))
     return
@@ -279,6 +277,7 @@ fn DispatchTable.admit_under(
 
   var narrowed = SparseSet.empty()
   for at, group in admission.region[position] {
+    // The cells under the earlier groups have admitted the version, and no others have changed.
     invariant @has_only_new_cells(old self)
       and @is_admitting(old self, overloads, admission.region, path, at)
     invariant @awaits_version(overloads, admission.version, admission.region)
@@ -323,7 +322,6 @@ fn DispatchTable.admit_row(
   for at, group in admission.region[last] {
     invariant @has_only_new_cells(old self)
       and @is_admitting(old self, overloads, admission.region, path, at)
-    invariant @awaits_version(overloads, admission.version, admission.region)
 
     spec (before, cell) = (self, path + [Int(group)])
     proof cell_awaits(self, map, admission, overloads, path, start, applicable, at)
@@ -338,7 +336,7 @@ fn DispatchTable.admit_row(
       }
     }
 
+    // Those cases come to the rule in `admitted`.
     prove @choice(cell) == admitted(@axes, overloads, cell, admission.version, before.choice(cell))
-    proof cell_admitted(before, self, overloads, admission.region, cell)
   }
 }

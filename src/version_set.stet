@@ -142,7 +142,6 @@ pub fn VersionSet.last(self) -> Size? {
   }
 
   at = try @words.find_last_where(word => word != 0)
-  proof end_bits(@words[at])
   at * 64 + @words[at].bit_width() - 1
 }
 
@@ -159,7 +158,6 @@ pub fn VersionSet.members(self) -> List<Size> {
       invariant every k in 0..64 { has_bit(left, k) == (k >= done and has_bit(word, k)) }
 
       proof none_to_list(found, @words, at, done, left.trailing_zeros())
-      proof one_to_list(found, @words, at * 64 + left.trailing_zeros())
       spec done = left.trailing_zeros() + 1
       found.push(at * 64 + left.trailing_zeros())
       left &= left - 1

@@ -125,7 +125,6 @@ proof fn stored_row(
     stored_bit(after, before.bytes, id * size, column, group, row, k)
   }
 
-  prove is_blank(before.bytes, row, before.used_bits, size)
   prove every other: Column {
     if before.has(other) and (other_id != id or other.is_apart(column)) {
       field(after, row, other) == field(before.bytes, row, other)

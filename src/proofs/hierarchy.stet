@@ -235,7 +235,6 @@ proof fn search_finds(
   decreases id
   claim has_id(found, id)
 
-  unfold has_children(hierarchy.types, hierarchy.children)
   prove every parent in hierarchy.types[id].parents {
     if hierarchy.is_under(Int(parent), Int(top)) { has_id(found, id) }
   } by {

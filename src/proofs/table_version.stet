@@ -1,24 +1,6 @@
 // Why a table stays right when it takes one version.
 part of dispatch_table
 
-proof fn named_is_stored(
-  choices: DispatchTable,
-  hierarchy: Hierarchy,
-  version: Size,
-  position: Size,
-) {
-  spec arity = choices.axes.size
-
-  require choices.signatures.size == choices.version_count * arity,
-    version < choices.version_count,
-    position < arity
-
-  claim choices.signatures.get(version * arity + position)
-    == choices.overloads(hierarchy).named(position)[version]
-
-  rows_apart(version, choices.version_count, arity)
-}
-
 // A choice depends only on which versions compete, and which of those beat which.
 proof fn same_best(
   axes: [Axis],
@@ -443,23 +425,6 @@ proof fn groups_admitted(
     path.size < region.size,
     after.is_admitting(first, overloads, region, path, region[path.size].size)
   claim after.has_admitted(first, overloads, region, path)
-}
-
-proof fn cell_admitted(
-  before: DispatchTable,
-  after: DispatchTable,
-  overloads: Overloads,
-  region: [List<Size>],
-  cell: [Int],
-) {
-  require is_cell(after.axes, cell),
-    region.size == cell.size,
-    is_best(after.axes, overloads, cell, no_version, after.choice(cell))
-  require every other: List<Int> {
-    if is_cell(after.axes, other) and other != cell { after.choice(other) == before.choice(other) }
-  }
-
-  claim after.has_admitted(before, overloads, region, cell)
 }
 
 // What a cell's choice becomes when the version joins in.

@@ -32,11 +32,6 @@ proof fn none_to_list(found: [Size], set: [u64], at: Int, start: Int, end: Int) 
   claim lists_up_to(found, set, 64 * at + end)
 }
 
-proof fn one_to_list(found: [Size], set: [u64], version: Size) {
-  require lists_up_to(found, set, version), is_member(set, version)
-  claim lists_up_to(found + [version], set, version + 1)
-}
-
 spec fn are_in_order(words: [Word]) -> Bool {
   opaque
 
@@ -51,13 +46,6 @@ spec fn is_in_words(words: [Word], version: Int) -> Bool {
 }
 
 spec fn bit_count(words: [Word]) -> Int { words.sum(word => Int(word.bits.count_ones())) }
-
-proof fn members_of_sparse_word(words: [Word], at: Int) {
-  require are_in_order(words), 0 <= at < words.size
-  claim every k in 0..64 {
-    has_bit(words[at].bits, k) == is_in_words(words, 64 * words[at].at + k)
-  }
-}
 
 // `shared` has what the first `count` words of `a` share with `b`.
 spec fn are_shared(shared: [Word], a: [Word], count: Int, b: [u64]) -> Bool {
@@ -122,7 +110,6 @@ proof fn word_compared(set: SparseSet, subset: [u64], at: Int) {
     word_at(subset, word.at) == word.bits
   }
 
-  members_of_sparse_word(set.words, at)
   prove every k in 0..64 {
     has_bit(word_at(subset, word.at), k) == is_member(subset, 64 * word.at + k)
   }
@@ -156,9 +143,6 @@ proof fn gap_is_empty(set: [u64], blocks: u32, start: Size, at: Int) {
   require start <= at < (block + (blocks >> block).trailing_zeros()) << shift
 
   claim word_at(set, at) == 0
-
-  prove block <= at >> shift < block + (blocks >> block).trailing_zeros()
-  prove not has_bit(blocks, at >> shift)
 }
 
 proof fn words_skipped(shared: [Word], a: [Word], start: Int, end: Int, b: [u64]) {
