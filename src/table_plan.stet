@@ -6,8 +6,8 @@
 // Each weight names the code that it pays for. To measure one again, write a program that does
 // little else, and run `stet profile` on it. Divide that code's time by how often it ran. For a
 // Cost, do so with a few hundred versions and with tens of thousands, to tell its two parts apart.
-// Then run `stet test --scripts --only batch_costs -v`, which times batches of every size against
-// single versions, and fails if a plan was poor.
+// Then run `stet build test/batch_costs.stet -o tmp/costs && tmp/costs`, which times batches of
+// every size against single versions, and fails if a plan was poor.
 part of dispatch_table
 
 // What one step costs, where part of that is for each word in a set of the function's versions.
